@@ -1,0 +1,115 @@
+// Reads what may be a clause's number from the start of a line. Whether it really is one depends
+// on the lines around it, which outline.stet knows.
+import ./vocabulary
+import ./words { Counting, Word, lower_at }
+
+pub type Shape =
+  | attachment                   // Schedule 1
+  | part                         // Part A
+  | article                      // Article IV
+  | decimal(List<Int>)           // 4.2, in `steps`
+  | item(List<(Counting, Int)>)  // (a), a) or a., with each way to read it
+
+// `size` is how many words it takes up. `is_marked` says that it's more than a bare figure or an
+// initial, thanks to a dot, a bracket or a noun.
+pub data Label { shape: Shape, number: Text, size: Int, is_marked: Bool }
+
+// Leaves room between 4 and 5 for 4A to 4Z.
+pub const step = 32
+
+pub fn read_label(line: [Word]) -> Label? {
+  label = try (named_label(line) else decimal_label(line) else item_label(line))
+  next = lower_at(line, label.size)
+  is_quantity = vocabulary.time_units.has(next)
+    or vocabulary.amount_units.has(next)
+    or vocabulary.months.has(next)
+    or next == "per"
+
+  // "30 Business Days" and "1.5 million" are figures, but "4.2 Business Continuity" is a heading.
+  after = lower_at(line, label.size + 1)
+  is_heading = next is "business" | "working" | "calendar" and not vocabulary.time_units.has(after)
+  ends_in_figure = label.size == 1 and not line[0].is_item_mark()
+  if ends_in_figure and is_quantity and not is_heading and next is not "£" | "$" | "€" {
+    return none
+  }
+
+  label
+}
+
+// Whether a word can follow "Schedule" or "Article" as its number.
+pub fn is_heading_number(word: Word) -> Bool {
+  word.starts_with_digit()
+    or (word.is_capitalized()
+      and (word.text.size == 1 or words.roman_value(word.lower) is not none))
+}
+
+fn named_label(line: [Word]) -> Label? {
+  [noun, number, ..] = line else return none
+  if not (noun.is_capitalized() or noun.text == "§") { return none }
+
+  // "Schedule 1 lists the fees" and "Clause 4 (Fees) survives" are sentences.
+  size = if lower_at(line, 2) is "." | ":" | "-" { 3 } else { 2 }
+  if line.get(size) is some(next) and not (next.is_capitalized() or next.text is "\"" | "[") {
+    return none
+  }
+
+  if vocabulary.clause_nouns.has(noun.lower) {
+    return Label {
+      shape: :decimal(try steps(number.text)),
+      number: number.text,
+      size,
+      is_marked: true,
+    }
+  }
+
+  kind = try vocabulary.heading_noun(noun.lower)
+  if not is_heading_number(number) { return none }
+  shape: Shape = match kind[..] {
+    "Article" => :article
+    "Part" => :part
+    else => :attachment
+  }
+
+  Label { shape, number: "{kind} {number.text}", size, is_marked: true }
+}
+
+fn decimal_label(line: [Word]) -> Label? {
+  first = try line.first()
+  parts = try steps(first.text)
+  size = if lower_at(line, 1) is "." | ")" and not line[1].follows_space { 2 } else { 1 }
+  if line.get(size) is some(next) and not next.follows_space and not next.is_capitalized() {
+    return none
+  }
+
+  Label { shape: :decimal(parts), number: first.text, size, is_marked: size == 2 or parts.size > 1 }
+}
+
+fn item_label(line: [Word]) -> Label? {
+  first = try line.first()
+  if first.is_item_mark() {
+    readings = words.item_positions(first.text[1..first.text.size - 1])
+    if readings.is_empty() { return none }
+    return Label { shape: :item(readings), number: first.text, size: 1, is_marked: true }
+  }
+
+  [_, closer, next, ..] = line else return none
+  readings = words.item_positions(first.text)
+  if readings.is_empty() or closer.text is not "." | ")" or not next.follows_space { return none }
+  Label { shape: :item(readings), number: "({first.text})", size: 2, is_marked: closer.text == ")" }
+}
+
+// Reads "4.2A" as a list that sorts in the order of the clauses.
+fn steps(number: Str) -> List<Int>? {
+  var parts = List<Int>()
+  for part in number.split('.') {
+    last = try part.bytes.last()
+    has_letter = last is 'A'..='Z'
+    digits = if has_letter { part[..part.size - 1] } else { part }
+    if digits.size > 3 { return none }
+    parts.push(
+      Int(try digits.parse_digits(10)) * step + if has_letter { Int(last - 'A') + 1 } else { 0 }
+    )
+  }
+
+  parts
+}

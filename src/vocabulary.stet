@@ -1,0 +1,36 @@
+// The English words that more than one module has to recognize, in lower case.
+import ./words { set_of }
+
+pub const clause_nouns = set_of(
+  "clause clauses section sections paragraph paragraphs subclause subclauses subsection subsections subparagraph subparagraphs para paras cl sec §",
+)
+
+pub const attachment_nouns = set_of("schedule exhibit annex appendix attachment")
+
+pub const time_units = set_of(
+  "minute minutes hour hours day days week weeks month months quarter quarters year years business working calendar",
+)
+
+pub const months = set_of(
+  "january february march april may june july august september october november december",
+)
+
+pub const amount_units = set_of(
+  "£ $ € ¥ ₹ % percent cent cents pence pound pounds sterling dollar dollars euro euros gbp usd eur chf cad aud thousand million billion",
+)
+
+// Returns the kind of heading that a word such as "Schedules" refers to, as in "Schedule".
+pub fn heading_noun(lower: Str) -> Text? {
+  singular = match lower {
+    "annexes" => "annex"
+    "appendices" => "appendix"
+    else => lower.trim_suffix("s")
+  }
+
+  if not (attachment_nouns.has(singular) or singular is "article" | "part") { return none }
+  singular[..1].upper_ascii() + singular[1..]
+}
+
+pub fn is_reference_noun(lower: Str) -> Bool {
+  clause_nouns.has(lower) or heading_noun(lower) is not none
+}
