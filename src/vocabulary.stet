@@ -2,21 +2,20 @@
 import ./words { set_of }
 
 pub const clause_nouns = set_of(
-  "clause clauses section sections paragraph paragraphs subclause subclauses subsection subsections subparagraph subparagraphs para paras cl sec §",
+  "clause clauses section sections paragraph paragraphs subclause subclauses subsection subsections subparagraph subparagraphs para paras cl sec §"
 )
 
 pub const attachment_nouns = set_of("schedule exhibit annex appendix attachment")
 
 pub const time_units = set_of(
-  "minute minutes hour hours day days week weeks month months quarter quarters year years business working calendar",
+  "minute minutes hour hours day days week weeks month months quarter quarters year years business working calendar"
 )
 
-pub const months = set_of(
-  "january february march april may june july august september october november december",
-)
+pub const months =
+  set_of("january february march april may june july august september october november december")
 
 pub const amount_units = set_of(
-  "£ $ € ¥ ₹ % percent cent cents pence pound pounds sterling dollar dollars euro euros gbp usd eur chf cad aud thousand million billion",
+  "£ $ € ¥ ₹ % percent cent cents pence pound pounds sterling dollar dollars euro euros gbp usd eur chf cad aud thousand million billion"
 )
 
 // Returns the kind of heading that a word such as "Schedules" refers to, as in "Schedule".

@@ -1,0 +1,229 @@
+// A contract as a tree of clauses. Each word of the text is in exactly one clause, as part of its
+// label or of its body.
+import ./labels { Label }
+import ./outline { Outline, Placement }
+import ./vocabulary
+import ./words { Word, lower_at }
+
+// A numbered clause, or a paragraph with no number. Its own words are `first..end` in the draft,
+// and its descendants are the clauses that follow it, up to `subtree_end`.
+pub data Clause {
+  label: Text,   // as written, such as "(a)"
+  number: Text,  // in full, such as "4.2(a)" or "Schedule 1", or "" if it has none
+  line: Int,
+  parent: Int?,
+  is_paragraph: Bool,
+  first: Int,
+  end: Int,
+  subtree_end: Int,
+}
+
+// `owners` gives the clause of each word.
+pub data Draft { clauses: List<Clause>, words: List<Word>, owners: List<Int> }
+
+pub fn Draft.body(self, clause: Int) -> [Word] {
+  @words[@clauses[clause].first..@clauses[clause].end]
+}
+
+// Whether `inner` is `outer` or one of its descendants.
+pub fn Draft.contains(self, outer: Int, inner: Int) -> Bool {
+  outer <= inner < @clauses[outer].subtree_end
+}
+
+// Lists a clause and then its ancestors, from the nearest.
+pub fn Draft.lineage(self, clause: Int) -> List<Int> {
+  var chain: List<Int> = [clause]
+  while @clauses[chain[chain.size - 1]].parent is some(parent) { chain.push(parent) }
+  chain
+}
+
+pub fn read(text: Str) -> Draft {
+  raw_lines = text.replace("\r\n", "\n").replace("\r", "\n").lines().map(without_markdown)
+  lines = raw_lines.map(line => words.split(line))
+  in_contents = contents_lines(raw_lines, lines)
+  candidates = List.filled_by(lines.size, at => if in_contents[at] {
+    none
+  } else {
+    labels.read_label(lines[at])
+  })
+
+  var reader = Reader {
+    draft: Draft { clauses: [], words: [], owners: [] },
+    outline: Outline.new(),
+  }
+
+  for at, line in lines {
+    if line.is_empty() { continue }
+    above: [Word] = if at == 0 or in_contents[at] or in_contents[at - 1] {
+      []
+    } else {
+      lines[at - 1]
+    }
+
+    if candidates[at] is some(label) {
+      next_item = candidates[at + 1..].first_where(later => later is not none)
+      placement =
+        reader.outline.place(label, if next_item is some(some(next)) { next.number } else { "" })
+      if reader.accepts(label, placement, line, above) {
+        reader.start_numbered(label, placement, line, at + 1)
+        continue
+      }
+    }
+
+    reader.add_plain(line, above, at + 1)
+  }
+
+  reader.draft
+}
+
+type Reader { draft: Draft, outline: Outline, marks_top_numbers: Bool = false }
+
+// A figure that was taken for a label could be changed under cover of renumbering, so a label has
+// to fit both the numbers and the sentence before it.
+fn Reader.accepts(self, label: Label, placement: Placement, line: [Word], above: [Word]) -> Bool {
+  next = line.get(label.size)
+  starts_sentence = next is some(word) and (word.is_capitalized() or word.text is "\"" | "[")
+  is_in_order = placement.fit is :next | :first
+  if invites_number(above) {
+    return label.shape is :item(_) and placement.fit == :next and not ends_in_reference(above)
+  }
+
+  match label.shape {
+    :attachment | :part | :article => not runs_on(above) or line.size == label.size
+    :decimal(parts) => if not label.is_marked {
+      starts_sentence and is_in_order and not @marks_top_numbers
+    } else if next is none {
+      is_in_order and not runs_on(above)
+    } else if runs_on(above) {
+      starts_sentence and is_in_order
+    } else {
+      starts_sentence or is_in_order or (placement.fit == :later and parts.size > 1)
+    }
+    :item(_) => if runs_on(above) {
+      placement.fit == :next or (placement.fit == :first and starts_sentence)
+    } else {
+      is_in_order or label.is_marked
+    }
+  }
+}
+
+fn Reader.start_numbered(
+  edit self,
+  label: Label,
+  placement: Placement,
+  line: [Word],
+  line_number: Int,
+) {
+  if label.shape is :decimal([_]) and label.is_marked { @marks_top_numbers = true }
+
+  // A number that's out of order stays among the words too, so any change to it counts as an edit.
+  label_size = if placement.fit == :stray { 0 } else { label.size }
+  clause = @start(placement, line_number)
+  outer = @draft.lineage(clause)
+    .map(each => @draft.clauses[each].number)
+    .first_where(number => number != "")
+  prefix = if label.shape is :item(_) and outer is some(number) and not number.has(' ') {
+    number
+  } else {
+    ""
+  }
+
+  @draft.clauses[clause].number = prefix + label.number
+  @draft.clauses[clause].label = words.join(line[..label_size])
+  @add_words(line[label_size..])
+}
+
+fn Reader.add_plain(edit self, line: [Word], above: [Word], line_number: Int) {
+  if line[0].text is "•" | "◦" | "▪" or (line[0].text is "-" | "*" and not runs_on(above)) {
+    _ = @start(@outline.place_bullet(), line_number)
+  } else if above.is_empty() {
+    _ = @start(@outline.place_paragraph(not line[0].is_capitalized()), line_number)
+  }
+
+  @add_words(line)
+}
+
+fn Reader.start(edit self, placement: Placement, line: Int) -> Int {
+  clause = @draft.clauses.size
+  parent = @outline.enter(clause, placement)
+  first = @draft.words.size
+  @draft.clauses.push(Clause {
+    label: "",
+    number: "",
+    line,
+    parent,
+    is_paragraph: placement.level is :paragraph,
+    first,
+    end: first,
+    subtree_end: clause + 1,
+  })
+
+  for outer in @draft.lineage(clause) { @draft.clauses[outer].subtree_end = clause + 1 }
+  clause
+}
+
+fn Reader.add_words(edit self, line: [Word]) {
+  clause = @draft.clauses.size - 1
+  @draft.words.extend(line)
+  @draft.owners.grow_by(line.size, clause)
+  @draft.clauses[clause].end = @draft.words.size
+}
+
+// Whether a line stops in the middle of a sentence.
+fn runs_on(line: [Word]) -> Bool {
+  last = line.last() else return false
+  if last.lower is "and" | "or" and lower_at(line, line.size - 2) is ";" | "," { return false }
+  last.text == "," or (last.text[0].is_letter() and not last.is_capitalized())
+}
+
+// Whether the next line is likely to go on with a figure or a reference.
+fn invites_number(line: [Word]) -> Bool {
+  last = lower_at(line, line.size - 1)
+  ends_in_reference(line)
+    or last is "£" | "$" | "€"
+    or (runs_on(line) and last is "to" | "of" | "at" | "by" | "in")
+}
+
+// Whether a line ends as "clause" and "clauses 4.1 and" do. A heading such as "Delivery Schedule"
+// doesn't.
+fn ends_in_reference(line: [Word]) -> Bool {
+  last = lower_at(line, line.size - 1)
+  if last is "and" | "or" | "," {
+    line.get(line.size - 2) is some(before)
+      and (before.starts_with_digit() or before.is_item_mark())
+  } else {
+    vocabulary.is_reference_noun(last) and (line.size > 6 or runs_on(line[..line.size - 1]))
+  }
+}
+
+fn without_markdown(line: Str) -> Text {
+  rest = line.trim_start_chars("#")
+  (if rest.starts_with(" ") { rest } else { line }).replace("**", "")
+}
+
+// Finds the lines of a table of contents, whose numbers belong to other clauses. They end in a page
+// number, or come between a "Contents" heading and the line that repeats the first entry.
+fn contents_lines(raw_lines: [Text], lines: [List<Word>]) -> List<Bool> {
+  var marked = raw_lines.map(line => {
+    title = line.trim_end().trim_end_chars(digits)
+    title.size < line.trim_end().size
+      and (title.ends_with("\t") or title.trim_end().ends_with(".."))
+  })
+
+  heading = lines.find_where(
+    line => words.join(line).lower_ascii() is "contents" | "table of contents"
+  ) else return marked
+  first =
+    heading + (lines[heading..].find_where(line => entry_key(line) is not none) else return marked)
+  size = lines[first + 1..].find_where(line => entry_key(line) == entry_key(lines[first]))
+    else return marked
+  marked[first..first + 1 + size].fill(true)
+  marked
+}
+
+const digits = ascii_set("0123456789")
+
+fn entry_key(line: [Word]) -> Text? {
+  label = try labels.read_label(line)
+  "{label.number} {lower_at(line, label.size)}"
+}

@@ -1,0 +1,93 @@
+// Shows each clause as its number, or ¶, with a > for each ancestor.
+fn shape(text: Str) -> Text {
+  draft = read(text)
+  List
+    .filled_by(draft.clauses.size, at => {
+      number = draft.clauses[at].number
+      ">".repeat(draft.lineage(at).size - 1) + if number == "" { "¶" } else { number }
+    })
+    .join(" ")
+}
+
+test "clauses nest by their numbers" {
+  expect shape(
+    "Title\n\n1. Scope\n1.1 It covers:\n(a) goods:\n(i) new; and\n(ii) used;\n(b) work.\n2. Fees"
+  ) == "¶ 1 >1.1 >>1.1(a) >>>1.1(a)(i) >>>1.1(a)(ii) >>1.1(b) 2"
+  expect shape("ARTICLE I\nSection 1.01 Terms.\nARTICLE II\nSection 2.01 Price.")
+    == "Article I >1.01 Article II >2.01"
+  expect shape("1 Scope\n2 Fees\nSchedule 1\nPart A\n1. Rates\nPart B\n1. Costs")
+    == "1 2 Schedule 1 >Part A >>1 >Part B >>1"
+}
+
+test "gaps and insertions in the numbering" {
+  expect shape("4. Fees\n4.1 One.\n4.3 Three.\n4.3A More.\n7. Law") == "4 >4.1 >4.3 >4.3A 7"
+}
+
+test "(i) after (h) is a letter unless (ii) follows" {
+  start = "1. List:\n" + "abcdefgh".char_list().map(letter => "({letter}) thing;\n").join("")
+  expect shape(start + "(i) thing;\n(j) thing.").ends_with(">1(h) >1(i) >1(j)")
+  expect shape(start + "(i) thing;\n(ii) thing.").ends_with(">1(h) >>1(h)(i) >>1(h)(ii)")
+}
+
+test "the end of a sentence after a list belongs to the lead-in" {
+  expect shape("1. If:\n\n(a) it rains; or\n\n(b) it snows,\n\nwork stops.") == "1 >1(a) >1(b) >¶"
+}
+
+test "a wrapped line that starts with a figure or a reference isn't a clause" {
+  rest = each(
+    "pay within\n2 Business Days.",
+    "comply with clause\n1.2. It must.",
+    "comply with clauses 3 and\n1.2. It must.",
+    "pay at a rate of\n1.2 Times the base.",
+    "write to:\n2 High Street",
+    "pay within one\n(1) day.",
+    "follow the terms in\nSchedule 1.",
+  )
+
+  expect shape("1. Fees\n1.1 The Buyer shall {rest}") == "1 >1.1"
+}
+
+test "a heading may end in a noun that references use" {
+  expect shape("1. Delivery Schedule\n1.1 It is fixed.") == "1 >1.1"
+}
+
+test "a number that's out of order is compared as a word" {
+  draft = read("4. Fees\n4.1 The ratio is:\n1.5 Widgets a box")
+  expect words.join(draft.body(2)) == "1.5 Widgets a box"
+}
+
+test "a table of contents holds no clauses" {
+  page = each("", " ..... 2", "\t2")
+  expect shape("Contents\n1. Fees{page}\nSchedule 1 Rates{page}\n\n1. Fees\nSchedule 1 Rates")
+    == "¶ ¶ ¶ 1 Schedule 1"
+}
+
+table Line | text: Str {
+  blank    | ""
+  one      | "1. Fees"
+  two      | "2 Term"
+  nested   | "1.1 The Buyer shall pay:"
+  deep     | "2.1.3 under clause"
+  letter   | "(a) goods; and"
+  next     | "(b) work."
+  numeral  | "(i) new"
+  bullet   | "- tax"
+  schedule | "Schedule 1"
+  contents | "Contents"
+  prose    | "within 30 days."
+}
+
+test "every word is in one label or one body, and the clauses form a tree" (lines: List<Line>) {
+  text = lines.map(line => line.text).join("\n")
+  draft = read(text)
+  var rebuilt = ""
+  for at, clause in draft.clauses {
+    rebuilt.add(clause.label + words.join(draft.body(at)))
+    expect every word in clause.first..clause.end { draft.owners[word] == at }
+    for other in 0..draft.clauses.size {
+      expect draft.contains(other, at) == draft.lineage(at).has(other)
+    }
+  }
+
+  expect rebuilt.replace(" ", "") == text.words().list().join("")
+}
