@@ -37,6 +37,13 @@ pub fn Draft.lineage(self, clause: Int) -> List<Int> {
   chain
 }
 
+// Returns the schedule, exhibit or annex that a clause is in, which may be the clause itself.
+pub fn Draft.attachment_of(self, clause: Int) -> Int? {
+  top = try @lineage(clause).last()
+  noun = @clauses[top].number.cut(' ').0.lower_ascii()
+  if vocabulary.attachment_nouns.has(noun) { top } else { none }
+}
+
 pub fn read(text: Str) -> Draft {
   raw_lines = text.replace("\r\n", "\n").replace("\r", "\n").lines().map(without_markdown)
   lines = raw_lines.map(line => words.split(line))

@@ -1,0 +1,157 @@
+// Finds phrases such as "clauses 4.1 to 4.3" and "paragraph 2 of Schedule 1" in a run of words.
+import ./labels
+import ./vocabulary
+import ./words { Word, lower_at, set_of }
+
+// One number in a citation. In "clauses 4(a) and (b)", the second one's `number` is "4(b)".
+pub data Cited { word: Int, number: Text, ends_range: Bool = false }
+
+// Which document a citation is about. "Section 5 of the Lease" may or may not be about this one.
+pub type Document = unstated | this | perhaps_other | other
+
+// It takes up the words `first..end`. `within` has the numbers that narrow it, from the nearest,
+// and `is_qualifier` says that it narrows another, as "Schedule 1" does above.
+pub data Citation {
+  first: Int,
+  end: Int,
+  noun: Text,
+  cited: List<Cited>,
+  within: List<Text> = [],
+  is_qualifier: Bool = false,
+  document: Document = :unstated,
+}
+
+pub fn find_all(text: [Word]) -> List<Citation> {
+  var found = List<Citation>(), at = 0
+  while at < text.size {
+    citation = citation_at(text, at) else {
+      at += 1
+      continue
+    }
+
+    at = citation.end
+    found.push(citation)
+  }
+
+  link_qualifiers(text, edit found)
+  found
+}
+
+fn citation_at(text: [Word], at: Int) -> Citation? {
+  noun = text[at].lower
+  if vocabulary.is_reference_noun(noun) {
+    start = if lower_at(text, at + 1) == "." and noun is "cl" | "para" | "sec" {
+      at + 2
+    } else {
+      at + 1
+    }
+
+    return numbers_from(text, at, start, noun)
+  }
+
+  // As in "subject to 4.2".
+  lead = lower_at(text, at - 1)
+  is_invited = lead is "under" | "see"
+    or "{lower_at(text, at - 2)} {lead}" is "subject to" | "pursuant to" | "accordance with"
+      | "out in"
+  if is_invited and noun.has('.') and is_number(text, at, "") {
+    numbers_from(text, at, at, "")
+  } else {
+    none
+  }
+}
+
+// Reads the list of numbers at `start`, for a citation that begins at `first`.
+pub fn numbers_from(text: [Word], first: Int, start: Int, noun: Str) -> Citation? {
+  if not is_number(text, start, noun) { return none }
+  prefix = if vocabulary.heading_noun(noun) is some(kind) { "{kind} " } else { "" }
+  var cited: List<Cited> = [Cited { word: start, number: prefix + text[start].text }]
+  var end = start + 1
+  loop {
+    last = cited[cited.size - 1].number
+    if text.get(end) is some(mark) and mark.is_item_mark() {
+      cited.push(Cited { word: end, number: last + mark.text })
+      end += 1
+      continue
+    }
+
+    end = after_title(text, end)
+    next = end
+      + if lower_at(text, end) == "," and lower_at(text, end + 1) is "and" | "or" { 2 } else { 1 }
+    link = lower_at(text, next - 1)
+    ends_range = link is "to" | "through" | "-"
+    if not (ends_range or link is "," | "and" | "or") or not is_number(text, next, noun) { break }
+
+    word = text[next]
+    if word.is_item_mark() {
+      (stem, some(_)) = last.cut_last('(') else break
+      cited.push(Cited { word: next, number: stem + word.text, ends_range })
+    } else {
+      // In "clause 5, 10 copies", the 10 is a quantity.
+      is_plural = noun.ends_with("s")
+      if not (is_plural or word.text.has('.') or link is "and" | "or") { break }
+      cited.push(Cited { word: next, number: prefix + word.text, ends_range })
+    }
+
+    end = next + 1
+  }
+
+  Citation { first, end, noun, cited, document: document_after(text, end) }
+}
+
+fn is_number(text: [Word], at: Int, noun: Str) -> Bool {
+  word = text.get(at) else return false
+  next = lower_at(text, at + 1)
+  follows_noun = lower_at(text, at - 1) == noun
+  is_quantity = vocabulary.time_units.has(next) or next is "%" | "percent" | "per" | "million"
+  if is_quantity and not follows_noun { return false }
+  if vocabulary.heading_noun(noun) is not none { return labels.is_heading_number(word) }
+  (word.starts_with_digit() and not word.text.has(',')) or word.is_item_mark()
+}
+
+// Skips the "(Payment)" of "clause 4 (Payment)".
+fn after_title(text: [Word], at: Int) -> Int {
+  if lower_at(text, at) != "(" or not (text.get(at + 1) is some(word) and word.is_capitalized()) {
+    return at
+  }
+
+  at + 1 + (text[at..].first_items(12).find_where(each => each.text == ")") else return at)
+}
+
+const own_names = set_of("agreement contract terms conditions")
+const law_names = set_of("act code regulation regulations directive gdpr rules statute convention")
+
+fn document_after(text: [Word], end: Int) -> Document {
+  if lower_at(text, end) != "of" { return :unstated }
+  if lower_at(text, end + 1) is "this" | "these" {
+    return if vocabulary.is_reference_noun(lower_at(text, end + 2)) { :unstated } else { :this }
+  }
+
+  rest = text[if lower_at(text, end + 1) == "the" { end + 2 } else { end + 1 }..]
+  name = rest[..rest.find_where(word => not word.is_capitalized()) else rest.size]
+  if name.is_empty() or vocabulary.is_reference_noun(name[0].lower) { return :unstated }
+  if name.any(word => law_names.has(word.lower)) { return :other }
+  if own_names.has(name[0].lower) { :this } else { :perhaps_other }
+}
+
+fn link_qualifiers(text: [Word], edit found: List<Citation>) {
+  for at in reverse 1..found.size {
+    left = copy found[at - 1]
+    right = copy found[at]
+    between = words.join(text[left.end..right.first].first_items(3)).lower_ascii()
+    if between is "of" | "of this" and right.cited.size == 1 {
+      found[at - 1].within = [right.cited[0].number] + right.within.first_items(max_qualifiers - 1)
+      found[at - 1].document = right.document
+      found[at].is_qualifier = true
+    } else if between is "" | ","
+        and left.cited.size == 1
+        and vocabulary.attachment_nouns.has(left.noun)
+        and right.noun.starts_with("par") {
+      found[at].within.push(left.cited[0].number)
+      found[at - 1].is_qualifier = true
+    }
+  }
+}
+
+// An item, in a paragraph, in an article, in a part, in a schedule.
+const max_qualifiers = 4

@@ -1,0 +1,31 @@
+fn numbers(text: Str) -> Text {
+  find_all(words.split(text))
+    .flat_map(citation => citation.cited.map(cited => ([cited.number] + citation.within).join("@")))
+    .join(" ")
+}
+
+test "lists, ranges and titles" {
+  expect numbers("clauses 4 (Fees), 5.1, and 6 to 8 survive") == "4 5.1 6 8"
+  expect numbers("Section 4.2(a) or (b), and sub-clause 5 (c)") == "4.2(a) 4.2(b) 5 5(c)"
+  expect numbers("Exhibits A and B, subject to 4.2") == "Exhibit A Exhibit B 4.2"
+}
+
+test "a quantity after a citation isn't cited" {
+  expect numbers("under clause 5, 10 copies") == "5"
+  expect numbers("under clause 5 and 30 days later") == "5"
+}
+
+test "one citation can narrow another" {
+  expect numbers("paragraph 2 of Part A of Schedule 1")
+    == "2@Part A@Schedule 1 Part A@Schedule 1 Schedule 1"
+  expect numbers("Schedule 1, paragraph 2") == "Schedule 1 2@Schedule 1"
+}
+
+fn document(text: Str) -> Document { find_all(words.split(text))[0].document }
+
+test "which document is meant" {
+  expect document("section 5 of the Companies Act 2006") == :other
+  expect document("section 5 of the Lease") == :perhaps_other
+  expect document(each("clause 5 of this Deed", "clause 5 of the Agreement")) == :this
+  expect document("notice under clause 5 of any breach") == :unstated
+}

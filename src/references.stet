@@ -1,0 +1,188 @@
+// Works out which clauses each cross-reference in a draft points to.
+import ./citations { Citation }
+import ./draft { Draft }
+import ./words { lower_at }
+
+// `targets` is empty if no clause has the number, and has several if several do. An item that's
+// lettered inside a paragraph isn't a clause, so `opening` has its first words, to know it by.
+// `relied_on` adds the middle of a range, and is empty for the "Schedule 1" of "Part A of Schedule
+// 1".
+pub data Reference {
+  phrase: Text,
+  targets: List<Int>,
+  opening: Text = "",
+  relied_on: List<Int>,
+  is_certain: Bool = true,
+}
+
+// The clauses that have each number, in order. "4(a)(i)" is also under "(a)(i)" and "(i)".
+pub type Index { by_number: Map<Text, List<Int>> }
+
+pub fn Index.new(draft: Draft) -> Index {
+  var by_number = Map<Text, List<Int>>()
+  for at, clause in draft.clauses {
+    for start, byte in clause.number.bytes {
+      if start == 0 or byte == '(' { by_number.get_or_insert(clause.number[start..], []).push(at) }
+    }
+  }
+
+  Index { by_number }
+}
+
+// `from` is the clause that has the citation, or none if it's outside the draft.
+pub fn Index.resolve(self, draft: Draft, citation: Citation, number: Str, from: Int?) -> List<Int> {
+  if citation.document == :other { return [] }
+  path: List<Text> = citation.within.reversed() + [number]
+  var found = @nearest(draft, citation, path[0], from)
+  for inner in path[1..] {
+    found = found.flat_map(outer => inside(draft, @numbered(inner), outer))
+  }
+
+  found
+}
+
+fn Index.numbered(self, number: Str) -> [Int] {
+  alias = if number.strip_prefix("Article ") is some(bare) { copy bare } else { "Article {number}" }
+  if @by_number.get(number) is some(found) { return found }
+  if @by_number.get(alias) is some(found) { found } else { [] }
+}
+
+// Numbers start again in each schedule, where "paragraph 2" means its own and "clause 2" the
+// main agreement's.
+fn Index.nearest(self, draft: Draft, citation: Citation, number: Str, from: Int?) -> List<Int> {
+  candidates = @numbered(number)
+  is_relative = number.starts_with("(")
+  means_main = citation.document == :this or citation.noun.starts_with("cl")
+  in_main: List<Int> = if is_relative {
+    []
+  } else {
+    candidates.filter(clause => not is_in_attachment(draft, clause))
+  }
+
+  if means_main and not in_main.is_empty() { return in_main }
+
+  for outer in draft.lineage(from else return in_main) {
+    if not is_relative and draft.clauses[outer].is_paragraph { continue }
+    found = inside(draft, candidates, outer)
+    if not found.is_empty() { return found }
+  }
+
+  in_main
+}
+
+// Returns the least deeply nested of the candidates that are inside a clause.
+fn inside(draft: Draft, candidates: [Int], outer: Int) -> List<Int> {
+  start = candidates.partition_point(clause => clause < outer)
+  end = candidates.partition_point(clause => clause < draft.clauses[outer].subtree_end)
+  depth = candidates[start..end].map(clause => draft.lineage(clause).size).min() else return []
+  candidates[start..end].filter(clause => draft.lineage(clause).size == depth)
+}
+
+fn is_in_attachment(draft: Draft, clause: Int) -> Bool {
+  draft.attachment_of(clause) is some(outer) and outer != clause
+}
+
+// Returns each reference by the position of its word.
+pub fn find_all(draft: Draft) -> Map<Int, Reference> {
+  index = Index.new(draft)
+  var found = Map<Int, Reference>()
+  for at, clause in draft.clauses {
+    body = draft.body(at)
+    for citation in citations.find_all(body) {
+      if citation.document == :other { continue }
+      for cited, reference in citation_references(draft, index, citation, at) {
+        found[clause.first + citation.cited[cited].word] = reference
+      }
+    }
+
+    for word in 0..body.size {
+      if neighbor_reference(draft, at, word) is some(reference) {
+        found[clause.first + word] = reference
+      }
+    }
+  }
+
+  found
+}
+
+fn citation_references(
+  draft: Draft,
+  index: Index,
+  citation: Citation,
+  from: Int,
+) -> List<Reference> {
+  var found = List<Reference>()
+  for cited in citation.cited {
+    var targets = index.resolve(draft, citation, cited.number, from), opening = ""
+    if targets.is_empty() and cited.number.cut_last('(') is (stem, some(mark)) {
+      for outer in index.resolve(draft, citation, stem, from) {
+        opening = inline_opening(draft, outer, "({mark}") else continue
+        targets = [outer]
+      }
+    }
+
+    var relied_on: List<Int> = if citation.is_qualifier { [] } else { copy targets }
+    if cited.ends_range and found.last()?.targets is some([start, ..]) and targets is [end, ..] {
+      for middle in draft.clauses[start].subtree_end..end {
+        if not draft.contains(middle, end) { relied_on.push(middle) }
+      }
+    }
+
+    noun = if citation.noun is "" | "§" or cited.number.has(' ') {
+      ""
+    } else {
+      citation.noun.trim_suffix("s") + " "
+    }
+
+    phrase = noun + cited.number + citation.within.map(outer => " of {outer}").join("")
+    found.push(Reference {
+      phrase,
+      targets,
+      opening,
+      relied_on,
+      is_certain: citation.document != :perhaps_other,
+    })
+  }
+
+  found
+}
+
+fn inline_opening(draft: Draft, clause: Int, mark: Str) -> Text? {
+  body = draft.body(clause)
+  start = try body.find_where(word => word.text == mark)
+  item = body[start + 1..].first_items(6)
+  item[..item.find_where(word => word.is_item_mark() or word.is_punctuation()) else item.size]
+    .map(word => if word.starts_with_digit() { "#" } else { word.lower })
+    .join(" ")
+}
+
+// "The preceding clause" has no number, but an insertion redirects it all the same.
+fn neighbor_reference(draft: Draft, from: Int, word: Int) -> Reference? {
+  body = draft.body(from)
+  direction = body[word].lower
+  noun = lower_at(body, word + 1)
+  if direction is not "preceding" | "previous" | "following" | "next" { return none }
+  if noun is not "clause" | "section" | "paragraph"
+      or body.get(word + 2) is some(after) and after.starts_with_digit() {
+    return none
+  }
+
+  // The first clause under a heading comes after the last one under the heading before.
+  var targets = List<Int>()
+  for outer in draft.lineage(from) {
+    beside = if direction is "following" | "next" {
+      draft.clauses[outer].subtree_end
+    } else {
+      outer - 1
+    }
+
+    if not (0 <= beside < draft.clauses.size) { continue }
+    parent = draft.clauses[outer].parent
+    targets = [
+      draft.lineage(beside).first_where(each => draft.clauses[each].parent == parent) else continue,
+    ]
+    break
+  }
+
+  Reference { phrase: "{direction} {noun}", relied_on: targets, targets }
+}
