@@ -37,6 +37,16 @@ pub fn Draft.lineage(self, clause: Int) -> List<Int> {
   chain
 }
 
+pub fn Draft.children(self, clause: Int) -> List<Int> {
+  var found = List<Int>(), child = clause + 1
+  while child < @clauses[clause].subtree_end {
+    found.push(child)
+    child = @clauses[child].subtree_end
+  }
+
+  found
+}
+
 // Returns the schedule, exhibit or annex that a clause is in, which may be the clause itself.
 pub fn Draft.attachment_of(self, clause: Int) -> Int? {
   top = try @lineage(clause).last()

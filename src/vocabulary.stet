@@ -33,3 +33,9 @@ pub fn heading_noun(lower: Str) -> Text? {
 pub fn is_reference_noun(lower: Str) -> Bool {
   clause_nouns.has(lower) or heading_noun(lower) is not none
 }
+
+// Words that hold a sentence together, and say little by themselves.
+pub const glue =
+  set_of("a an the of to in on at for by with and that which is are be been it its this such as")
+
+pub fn is_glue(word: words.Word) -> Bool { word.is_punctuation() or glue.has(word.lower) }

@@ -1,0 +1,56 @@
+// Shows each group as its old numbers, > and its new numbers.
+fn paired(sent_text: Str, returned_text: Str) -> Text {
+  sent = draft.read(sent_text)
+  returned = draft.read(returned_text)
+  pair(sent, returned).groups
+    .map(group => {
+      before = group.sent.map(clause => sent.clauses[clause].number).join("+")
+      after = group.returned.map(clause => returned.clauses[clause].number).join("+")
+      "{before}>{after}"
+    })
+    .join(" ")
+}
+
+const pay = "The Buyer shall pay each invoice within 30 days."
+const deliver = "The Seller shall deliver the goods to the warehouse."
+const insure = "The Seller shall maintain insurance against fire."
+
+test "through renumbering, an insertion and a deletion" {
+  expect paired("1. {pay}\n2. {deliver}", "1. {insure}\n2. {pay}") == ">1 1>2 2>"
+}
+
+test "through a move with an edit" {
+  expect paired(
+    "1. {pay}\n2. {deliver}\n3. {insure}",
+    "1. {deliver}\n2. {insure}\n3. {pay.replace("30", "90")}",
+  ) == "2>1 3>2 1>3"
+}
+
+test "another clause in the same place isn't the same clause" {
+  expect paired("1. {pay}\n2. {deliver}", "1. {pay}\n2. {insure}") == "1>1 2> >2"
+}
+
+test "clauses that swap their figures stay in place" {
+  form = "1. Buyer\n1.1 Notice takes A days.\n2. Seller\n2.1 Notice takes B days."
+  expect paired(
+    form.replace("A ", "30 ").replace("B ", "60 "),
+    form.replace("A ", "60 ").replace("B ", "30 "),
+  ) == "1>1 1.1>1.1 2>2 2.1>2.1"
+}
+
+test "a heading is known by what's under it" {
+  expect paired("1. Payment\n1.1 {pay}", "1. Charges\n1.1 {pay}") == "1>1 1.1>1.1"
+  expect paired("1. Buyer duties\n1.1 {pay}", "1. Seller duties\n1.1 {insure}") == "1> 1.1> >1 >1.1"
+  expect paired("Schedule 1\n1. {pay}", "Schedule 1\n1. {insure}\nSchedule 2\n1. {pay}")
+    == ">Schedule 1 >1 Schedule 1>Schedule 2 1>1"
+}
+
+test "a short item that's replaced in place" {
+  expect paired("1. Sites:\n(a) Leeds;\n(b) London.", "1. Sites:\n(a) Leeds;\n(b) Paris.")
+    == "1>1 1(a)>1(a) 1(b)>1(b)"
+}
+
+test "empty drafts" {
+  expect paired("", "") == ""
+  expect paired("", "1. {pay}") == ">1"
+}
