@@ -44,15 +44,7 @@ pub fn Profile.candidates(self, wanted: Set<Text>, is_eligible: fn(Int) -> Bool)
   found.keys()
 }
 
-// Both are percentages: of the two clauses together, and of the shorter one.
-pub data Likeness { overall: Int, of_shorter: Int }
-
-pub fn measure(
-  sent: Profile,
-  sent_clause: Int,
-  returned: Profile,
-  returned_clause: Int,
-) -> Likeness {
+pub fn percent(sent: Profile, sent_clause: Int, returned: Profile, returned_clause: Int) -> Int {
   var sent_total = 0, returned_total = 0, shared = 0
   for feature in sent.features[sent_clause] {
     value = weight(feature, sent, returned)
@@ -64,11 +56,7 @@ pub fn measure(
     returned_total += weight(feature, sent, returned)
   }
 
-  if shared == 0 { return Likeness { overall: 0, of_shorter: 0 } }
-  Likeness {
-    overall: 200 * shared / (sent_total + returned_total),
-    of_shorter: 100 * shared / min(sent_total, returned_total),
-  }
+  if shared == 0 { 0 } else { 200 * shared / (sent_total + returned_total) }
 }
 
 // "The Supplier shall" says little about which clause this is.
@@ -80,4 +68,45 @@ fn weight(feature: Str, sent: Profile, returned: Profile) -> Int {
     3..=5 => 2
     else => 1
   }
+}
+
+pub fn count_features(text: [Word]) -> Map<Text, Int> {
+  var counts = Map<Text, Int>()
+  for feature in features(text) { counts.increment(feature) }
+  counts
+}
+
+// What's left of a clause once the pieces that are known to come from it are taken away.
+pub type Remainder { counts: Map<Text, Int> }
+
+pub fn Remainder.new(whole: [Word]) -> Remainder { Remainder { counts: count_features(whole) } }
+
+pub fn Remainder.take_away(edit self, piece: [Word]) {
+  for feature in features(piece) {
+    if edit @counts.get(feature) is some(count) { count -= 1 }
+  }
+}
+
+// A piece may repeat the subject of the sentence that it was cut from, but a mere copy isn't one.
+pub fn Remainder.has_piece(self, piece: Set<Text>) -> Bool {
+  in_whole = piece.count(feature => @counts.has(feature))
+  unclaimed = piece.count(feature => @counts.get(feature) is some(count) and count > 0)
+  unclaimed > 0 and 100 * in_whole >= 60 * piece.size and 100 * unclaimed >= 30 * piece.size
+}
+
+// Sorts the pieces of a clause into the order that they have in it, if each has words of its own
+// to go by.
+pub fn in_order_of(whole: [Word], draft: Draft, pieces: [Int]) -> List<Int> {
+  if pieces.size == 1 { return copy pieces }
+  in_whole = count_features(whole)
+  in_pieces = count_features(pieces.flat_map(piece => copy draft.body(piece)))
+  var middles = Map<Int, Int>()
+  for piece in pieces {
+    positions = features(draft.body(piece))
+      .filter(feature => in_whole.get(feature) == 1 and in_pieces.get(feature) == 1)
+      .filter_map(feature => in_whole.position(feature))
+    middles[piece] = positions.sorted().get(positions.size / 2) else return copy pieces
+  }
+
+  pieces.sorted_by(piece => middles[piece])
 }

@@ -2,26 +2,33 @@
 // their words and not their numbers. A wrong guess makes the report longer, but hides no word.
 import diff
 import ./draft { Draft }
-import ./likeness { Profile }
+import ./likeness { Profile, Remainder }
 
 // Clauses that have the same words, give or take the edits. An added clause has nothing in `sent`,
-// and a deleted one nothing in `returned`.
+// and a deleted one nothing in `returned`. A split has several in `returned`, and a merger several
+// in `sent`, in the order of the whole's words.
 pub data Group { sent: List<Int>, returned: List<Int> }
 
 // The groups are in the returned draft's order, with each deleted clause where it used to be.
 pub data Pairing { groups: List<Group>, group_of_sent: List<Int>, group_of_returned: List<Int> }
 
+// Anything shorter turns up inside other clauses by chance.
+const min_distinctive_features = 5
+
 pub fn pair(sent: Draft, returned: Draft) -> Pairing {
   var matches = Matches { sent: Side.new(sent), returned: Side.new(returned) }
   matches.pair_unchanged()
   matches.pair_similar()
+  attach_pieces(edit matches.returned, matches.sent)
+  attach_pieces(edit matches.sent, matches.returned)
   matches.pair_by_children()
   matches.pair_by_number()
   matches.finish()
 }
 
-// `partners` has the clause in the other draft that each one is matched with. `gaps` counts the
-// unchanged clauses before each, so clauses with the same gap are in the same place.
+// `partners` has the clause in the other draft that each one is matched with, which all the pieces
+// of a split share. `gaps` counts the unchanged clauses before each, so clauses with the same gap
+// are in the same place.
 data Side { draft: read Draft, profile: Profile, partners: List<Int?>, gaps: List<Int> }
 
 fn Side.new(draft: Draft) -> Side {
@@ -52,6 +59,21 @@ fn Side.key(self, clause: Int) -> Text {
 fn Side.has_children(self, clause: Int) -> Bool { @draft.clauses[clause].subtree_end > clause + 1 }
 
 fn Side.is_short(self, clause: Int) -> Bool { @draft.body(clause).size <= 6 }
+
+// Whether nearly all of a clause is in another. A short one needs the next clauses to bear it out,
+// as the items of a list do.
+fn Side.starts_part_of(self, clause: Int, whole: Set<Text>) -> Bool {
+  var size = 0
+  for next in clause..min(clause + 3, @partners.size) {
+    features = @profile.features[next]
+    if not @is_free(next) or features.is_empty() { return false }
+    if 100 * features.count(feature => whole.has(feature)) < 75 * features.size { return false }
+    size += features.size
+    if size >= min_distinctive_features { return true }
+  }
+
+  false
+}
 
 fn Side.in_gap(self, gap: Int) -> (Int, Int) {
   (@gaps.partition_point(each => each < gap), @gaps.partition_point(each => each <= gap))
@@ -115,17 +137,63 @@ fn Matches.pair_similar(edit self) {
 // Returns none if the clauses are too different to be the same one. Staying in place counts for a
 // lot, so that two clauses which swapped their figures aren't taken to have swapped places.
 fn Matches.score(self, sent: Int, returned: Int) -> Int? {
-  alike = likeness.measure(@sent.profile, sent, @returned.profile, returned)
+  percent = likeness.percent(@sent.profile, sent, @returned.profile, returned)
   is_in_place = @sent.gaps[sent] == @returned.gaps[returned]
   are_headings = @sent.has_children(sent)
     and @returned.has_children(returned)
     and @sent.is_short(sent)
     and @returned.is_short(returned)
-  is_part = alike.of_shorter >= 80
-    and min(@sent.profile.features[sent].size, @returned.profile.features[returned].size) >= 5
+  is_part = @returned.starts_part_of(returned, @sent.profile.features[sent])
+    or @sent.starts_part_of(sent, @returned.profile.features[returned])
   needed = if are_headings { 100 } else if is_in_place { 45 } else { 55 }
-  if alike.overall < needed and (are_headings or not is_part) { return none }
-  alike.overall + if is_in_place { 25 } else { 0 }
+  if percent < needed and (are_headings or not is_part) { return none }
+  percent + if is_in_place { 25 } else { 0 }
+}
+
+// Finds the rest of each clause that was split, once one piece of it has been paired. With the
+// drafts the other way round, it finds mergers.
+fn attach_pieces(edit pieces: Side, wholes: Side) {
+  // A clause that's itself a piece can't be split again.
+  var is_piece = Set<Int>()
+  for clause, partner in wholes.partners {
+    if partner is some(other) and pieces.partners[other] is some(first) and first != clause {
+      is_piece.extend([clause, first])
+    }
+  }
+
+  var remainders = Map<Int, Remainder>()
+  forward = List.filled_by(pieces.partners.size, clause => clause)
+  for order in [forward, forward.reversed()] {
+    var neighbor: Int? = none
+    for piece in order {
+      if pieces.is_free(piece) {
+        features = pieces.profile.features[piece]
+        var options: List<Int> = if neighbor is some(whole) { [whole] } else { [] }
+        if features.size >= min_distinctive_features {
+          options.extend(wholes.profile.candidates(features, whole => not wholes.is_free(whole)))
+        }
+
+        for whole in options.filter(each => not is_piece.has(each)) {
+          edit remainder =
+            remainders.get_or_insert_by(whole, () => wholes.remainder(whole, pieces.draft))
+          if not remainder.has_piece(features) { continue }
+          remainder.take_away(pieces.draft.body(piece))
+          pieces.partners[piece] = whole
+          break
+        }
+      }
+
+      neighbor = pieces.partners[piece] else neighbor
+    }
+  }
+}
+
+fn Side.remainder(self, whole: Int, other_draft: Draft) -> Remainder {
+  var remainder = Remainder.new(@draft.body(whole))
+  remainder.take_away(
+    other_draft.body(@partners[whole] else panic("only a paired clause is split"))
+  )
+  remainder
 }
 
 // A reworded heading is the same clause if it has the same clauses under it.
@@ -162,12 +230,44 @@ fn Matches.pair_by_number(edit self) {
   }
 }
 
+// Lists the clauses that are matched with each clause of the other draft.
+fn Side.by_partner(self) -> Map<Int, List<Int>> {
+  var found = Map<Int, List<Int>>()
+  for clause, partner in @partners {
+    if partner is some(other) { found.get_or_insert(other, []).push(clause) }
+  }
+
+  found
+}
+
 fn Matches.finish(self) -> Pairing {
+  sent_pieces = @sent.by_partner()
+  returned_pieces = @returned.by_partner()
   var placed = List<(Int, Group)>(), position = -1
   for sent, partner in @sent.partners {
-    if partner is some(returned) { position = returned }
+    returned = partner else {
+      placed.push((position, Group { sent: [sent], returned: [] }))
+      continue
+    }
+
+    position = returned
+    if @returned.partners[returned] != sent { continue }
     placed.push(
-      (position, Group { sent: [sent], returned: if partner is some(one) { [one] } else { [] } })
+      (
+        position,
+        Group {
+          sent: likeness.in_order_of(
+            @returned.draft.body(returned),
+            @sent.draft,
+            sent_pieces[returned],
+          ),
+          returned: likeness.in_order_of(
+            @sent.draft.body(sent),
+            @returned.draft,
+            returned_pieces[sent],
+          ),
+        },
+      )
     )
   }
 

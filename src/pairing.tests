@@ -54,3 +54,26 @@ test "empty drafts" {
   expect paired("", "") == ""
   expect paired("", "1. {pay}") == ">1"
 }
+
+test "a clause that's split into a list, and the list merged again" {
+  whole = "1. The Seller shall deliver the goods, install them and train the staff.\n2. {pay}"
+  list = "1. The Seller shall:\n(a) deliver the goods;\n(b) install them; and\n(c) train the staff.\n2. {pay}"
+  expect paired(whole, list) == "1>1+1(a)+1(b)+1(c) 2>2"
+  expect paired(list, whole) == "1+1(a)+1(b)+1(c)>1 2>2"
+}
+
+test "a split that repeats the subject" {
+  expect paired(
+    "1. The Seller shall deliver the goods and install them.",
+    "1. The Seller shall deliver the goods.\n2. The Seller shall install them.",
+  ) == "1>1+2"
+}
+
+test "a piece that moves ahead of the rest" {
+  expect paired("1. {pay}\n2. {deliver} {insure}", "1. {insure}\n2. {pay}\n3. {deliver}")
+    == "1>2 2>3+1"
+}
+
+test "a copy of a clause isn't a piece of it" {
+  expect paired("1. {insure}", "1. {insure}\n2. {insure.replace("Seller", "Buyer")}") == "1>1 >2"
+}
