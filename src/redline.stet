@@ -1,0 +1,116 @@
+// Cuts two runs of words into what was kept and what was edited. The alignment that it starts from
+// is only a proposal, so a mistake there can't hide a word.
+
+// What a reference points to, in terms that both drafts share: each clause's group, and whether it
+// takes in the whole group. A reference to a number that no clause has, has no groups.
+pub data Target { groups: List<(Int, Bool)>, opening: Text = "" }
+
+// `may_renumber` is for a reference that surely points to a clause of this contract.
+pub data Token { text: Text, target: Target? = none, may_renumber: Bool = false }
+
+pub data Kept { before: Int, after: Int }
+pub data Span { start: Int, end: Int }
+pub data Hunk { removed: Span, added: Span }
+pub data Redline { kept: List<Kept>, hunks: List<Hunk> }
+
+pub fn is_alike(before: Token, after: Token) -> Bool {
+  claim result == alike(before, after)
+
+  if before.text == after.text { return true }
+  before.may_renumber and after.may_renumber and before.target == after.target
+}
+
+// Two words are alike if they read the same, or are references to the same clause.
+pub spec fn alike(before: Token, after: Token) -> Bool {
+  before.text == after.text
+    or (before.may_renumber and after.may_renumber and before.target == after.target)
+}
+
+pub spec fn is_sound(before: [Token], after: [Token], kept: [Kept]) -> Bool {
+  (every pair in kept {
+    0 <= pair.before < before.size
+      and 0 <= pair.after < after.size
+      and alike(before[pair.before], after[pair.after])
+  })
+    and (every at in 1..kept.size {
+      kept[at - 1].before < kept[at].before and kept[at - 1].after < kept[at].after
+    })
+}
+
+pub spec fn covers_before(redline: Redline, word: Int) -> Bool {
+  (any pair in redline.kept { pair.before == word })
+    or (any hunk in redline.hunks { hunk.removed.start <= word < hunk.removed.end })
+}
+
+pub spec fn covers_after(redline: Redline, word: Int) -> Bool {
+  (any pair in redline.kept { pair.after == word })
+    or (any hunk in redline.hunks { hunk.added.start <= word < hunk.added.end })
+}
+
+pub fn cut(before: [Token], after: [Token], proposed: [Kept]) -> Redline {
+  // Every word is either in a hunk, or was kept: in the same order, and alike in both drafts.
+  claim is_sound(before, after, result.kept)
+  claim every word in 0..before.size { covers_before(result, word) }
+  claim every word in 0..after.size { covers_after(result, word) }
+
+  var redline = Redline { kept: [], hunks: [] }, next_before = 0, next_after = 0
+  for pair in proposed {
+    invariant 0 <= next_before <= before.size and 0 <= next_after <= after.size
+    invariant is_sound(before, after, redline.kept)
+    invariant every earlier in redline.kept {
+      earlier.before < next_before and earlier.after < next_after
+    }
+
+    invariant every word in 0..next_before { covers_before(redline, word) }
+    invariant every word in 0..next_after { covers_after(redline, word) }
+
+    is_ahead = next_before <= pair.before < before.size and next_after <= pair.after < after.size
+    if not is_ahead or not is_alike(before[pair.before], after[pair.after]) { continue }
+    redline.add_hunk(
+      Span { start: next_before, end: pair.before },
+      Span { start: next_after, end: pair.after },
+    )
+    redline.kept.push(pair)
+    next_before = pair.before + 1
+    next_after = pair.after + 1
+  }
+
+  redline.add_hunk(
+    Span { start: next_before, end: before.size },
+    Span { start: next_after, end: after.size },
+  )
+  redline
+}
+
+fn Redline.add_hunk(edit self, removed: Span, added: Span) {
+  if removed.start < removed.end or added.start < added.end { @hunks.push(Hunk { removed, added }) }
+}
+
+// Returns the references that read the same in both drafts and point to different things.
+pub fn redirected(before: [Token], after: [Token], kept: [Kept]) -> List<Kept> {
+  require every pair in kept {
+    0 <= pair.before < before.size and 0 <= pair.after < after.size
+  }
+
+  claim every pair in kept {
+    spec was = before[pair.before]
+    spec now = after[pair.after]
+    if was.text == now.text and was.target is some(from) and now.target is some(to) and from != to {
+      result.has(pair)
+    }
+  }
+
+  // A reference that still points to the same clause raises no alarm.
+  claim every pair in result {
+    kept.has(pair) and before[pair.before].target != after[pair.after].target
+  }
+
+  kept.filter(pair => is_redirected(before[pair.before], after[pair.after]))
+}
+
+pub fn is_redirected(before: Token, after: Token) -> Bool {
+  before.text == after.text
+    and before.target is not none
+    and after.target is not none
+    and before.target != after.target
+}
