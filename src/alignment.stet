@@ -58,12 +58,9 @@ fn key(token: Token, keying: Keying) -> Text {
   }
 }
 
-fn worth(before: [Token], after: [Token], kept: [Kept]) -> Int {
-  kept.sum(pair => if redline.is_redirected(before[pair.before], after[pair.after]) {
-    1
-  } else {
-    2
-  })
+// Keeping more words comes first, so a list that reads the same is never shown as edited.
+fn worth(before: [Token], after: [Token], kept: [Kept]) -> (Int, Int) {
+  (kept.size, -kept.count(pair => redline.is_redirected(before[pair.before], after[pair.after])))
 }
 
 // When a new sentence starts as the next one does, the difference can be read as "may object. The

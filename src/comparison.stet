@@ -1,0 +1,169 @@
+// Finds every edit between two drafts, and every reference that was renumbered or redirected.
+import ./alignment
+import ./draft { Draft }
+import ./pairing { Group }
+import ./redline { Span, Target, Token }
+import ./references { Reference }
+import ./words { Word }
+
+// A draft with its references, by their words' positions, and the group of each clause.
+pub data Version { draft: Draft, references: Map<Int, Reference>, group_of: List<Int> }
+
+// One side of an edit, as positions of words in a draft, with a few on either side. `clauses` are
+// those that it touches, and is empty on the side where a whole clause doesn't exist.
+pub data Excerpt { clauses: List<Int>, leading: List<Int>, changed: List<Int>, trailing: List<Int> }
+
+pub type EditKind = reworded | added_clause | deleted_clause
+pub data Edit { kind: EditKind, was: Excerpt, now: Excerpt }
+
+// The same reference in each draft, by its word's position.
+pub data ReferencePair { sent: Int, returned: Int }
+
+pub data Comparison {
+  sent: Version,
+  returned: Version,
+  groups: List<Group>,
+  edits: List<Edit> = [],
+  redirected: List<ReferencePair> = [],
+  renumbered: List<ReferencePair> = [],
+}
+
+const context_words = 8
+
+pub fn Version.words_at(self, positions: [Int]) -> List<Word> {
+  positions.map(at => @draft.words[at])
+}
+
+pub fn compare(take sent: Draft, take returned: Draft) -> Comparison {
+  paired = pairing.pair(sent, returned)
+  var comparison = Comparison {
+    sent: Version {
+      references: references.find_all(sent),
+      draft: sent,
+      group_of: paired.group_of_sent,
+    },
+    returned: Version {
+      references: references.find_all(returned),
+      draft: returned,
+      group_of: paired.group_of_returned,
+    },
+    groups: paired.groups,
+  }
+
+  for group in 0..comparison.groups.size { comparison.compare_group(group) }
+  comparison.find_carried_references()
+  comparison.redirected.sort_by(pair => pair.returned)
+  comparison
+}
+
+fn Comparison.compare_group(edit self, index: Int) {
+  group = copy @groups[index]
+  was = positions(@sent.draft, group.sent)
+  now = positions(@returned.draft, group.returned)
+  if group.sent.is_empty() or group.returned.is_empty() {
+    @edits.push(Edit {
+      kind: if group.sent.is_empty() { :added_clause } else { :deleted_clause },
+      was: Excerpt { clauses: group.sent, leading: [], changed: was, trailing: [] },
+      now: Excerpt { clauses: group.returned, leading: [], changed: now, trailing: [] },
+    })
+
+    return
+  }
+
+  before = was.map(at => @sent_token(at))
+  after = now.map(at => @returned_token(at))
+  lined_up = alignment.align(before, after)
+  for hunk in lined_up.hunks {
+    @edits.push(Edit {
+      kind: :reworded,
+      was: excerpt(@sent.draft, group.sent, was, hunk.removed),
+      now: excerpt(@returned.draft, group.returned, now, hunk.added),
+    })
+  }
+
+  for pair in redline.redirected(before, after, lined_up.kept) {
+    @redirected.push(ReferencePair { sent: was[pair.before], returned: now[pair.after] })
+  }
+
+  for pair in lined_up.kept {
+    if before[pair.before].text != after[pair.after].text {
+      @renumbered.push(ReferencePair { sent: was[pair.before], returned: now[pair.after] })
+    }
+  }
+}
+
+fn positions(draft: Draft, clauses: [Int]) -> List<Int> {
+  clauses.flat_map(
+    clause => List.filled_by(draft.body(clause).size, at => draft.clauses[clause].first + at)
+  )
+}
+
+fn excerpt(draft: Draft, clauses: [Int], passage: [Int], span: Span) -> Excerpt {
+  changed = passage[span.start..span.end]
+  var touched = changed.map(at => draft.owners[at])
+  touched.dedup()
+  if touched.is_empty() {
+    beside = passage.get(span.start - 1) else passage.first()
+    touched.push(if beside is some(at) { draft.owners[at] } else { clauses[0] })
+  }
+
+  Excerpt {
+    clauses: touched,
+    leading: passage[..span.start].last_items(context_words),
+    changed,
+    trailing: passage[span.end..].first_items(context_words),
+  }
+}
+
+fn Comparison.sent_token(self, at: Int) -> Token { @sent.token(at, group => @groups[group].sent) }
+
+fn Comparison.returned_token(self, at: Int) -> Token {
+  @returned.token(at, group => @groups[group].returned)
+}
+
+fn Version.token(self, at: Int, members: fn(Int) -> List<Int>) -> Token {
+  text = @draft.words[at].text
+  reference = @references.get(at) else return Token { text }
+  groups = reference.targets.map(clause => {
+    group = @group_of[clause]
+    (group, members(group).all(member => @draft.contains(clause, member)))
+  })
+
+  Token {
+    text,
+    may_renumber: reference.is_certain and not groups.is_empty(),
+    target: Target { groups: groups.sorted(), opening: reference.opening },
+  }
+}
+
+// A reference can also stay the same inside an edit: in a clause that was rewritten around it, or
+// in a sentence that was carried to another clause.
+fn Comparison.find_carried_references(edit self) {
+  var removed = Map<Text, Int>()
+  for change in @edits {
+    for at in change.was.changed {
+      for key in @sent.carry_keys(at) { removed[key] = at }
+    }
+  }
+
+  for change in @edits {
+    for returned in change.now.changed {
+      sent =
+        @returned.carry_keys(returned).filter_map(key => removed.get(key)).first() else continue
+      if redline.is_redirected(@sent_token(sent), @returned_token(returned)) {
+        @redirected.push(ReferencePair { sent, returned })
+      }
+    }
+  }
+}
+
+// A reference is known by its group, by the words before it or by the words after it.
+fn Version.carry_keys(self, at: Int) -> List<Text> {
+  if not @references.has(at) { return [] }
+  owner = @draft.owners[at]
+  clause = @draft.clauses[owner]
+  [
+    "{@draft.words[at].text} in group {@group_of[owner]}",
+    words.join(@draft.words[clause.first..at + 1].last_items(5)),
+  ] + if at + 5 <= clause.end { [words.join(@draft.words[at..at + 5])] } else { [] }
+}

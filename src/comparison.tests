@@ -1,0 +1,88 @@
+// Shows the edits as "old>new", then each renumbered reference with ~ and each redirected with !.
+fn found(sent: Str, returned: Str) -> Text {
+  result = compare(draft.read(sent), draft.read(returned))
+  edits = result.edits.map(change => {
+    "{words.join(result.sent.words_at(change.was.changed))}>{words.join(result.returned.words_at(change.now.changed))}"
+  })
+
+  renumbered = result.renumbered.map(pair => "~{result.returned.draft.words[pair.returned].text}")
+  redirected = result.redirected.map(pair => "!{result.returned.draft.words[pair.returned].text}")
+  (edits + renumbered + redirected).join("|")
+}
+
+const cap = "Liability is capped at the price."
+const law = "English law governs."
+const audit = "Audits are yearly."
+
+test "wrapping and typography aren't edits" {
+  expect found("1. The “Buyer” pays\nthe price.", "1.   The \"Buyer\"\r\npays the price.\r\n") == ""
+}
+
+test "a figure at the start of a wrapped line is an edit" {
+  expect found(
+    "1. Pay the price within\n2 Business Days.",
+    "1. Pay the price within\n3 Business Days.",
+  ) == "2>3"
+}
+
+test "a reference that follows its clause is harmless" {
+  expect found("1. See clause 2.\n2. {cap}", "1. See clause 3.\n2. {audit}\n3. {cap}")
+    == ">{audit}|~3"
+}
+
+test "a reference that's left behind is flagged" {
+  sent = "1. See clause 2.\n2. {cap}\n3. {law}"
+  expect found(sent, "1. See clause 2.\n2. {law}\n3. {cap}") == "!2"
+  expect found(sent, "1. See clause 2.\n2. {law}") == "{cap}>|!2"
+  expect found(sent, "1. See clause 2.\n3. {law}") == "{cap}>|!2"
+  expect found(sent, sent + "\n2. {audit}") == ">2. {audit}|!2"
+}
+
+test "a reference that pointed nowhere is flagged only once it points somewhere" {
+  expect found("1. See clause 2.", "1. See clause 2.") == ""
+  expect found("1. See clause 2.", "1. See clause 2.\n2. {cap}") == ">{cap}|!2"
+}
+
+test "a reference that's changed to another clause is an edit" {
+  expect found("1. See clause 2.\n2. {cap}\n3. {law}", "1. See clause 3.\n2. {cap}\n3. {law}")
+    == "2>3"
+}
+
+test "a section of another document doesn't follow our numbering" {
+  name = each("Companies Act", "Lease")
+  expect found(
+    "1. See section 2 of the {name}.\n2. {cap}\n3. {law}",
+    "1. See section 3 of the {name}.\n2. {law}\n3. {cap}",
+  ) == "2>3"
+}
+
+test "a reference to a clause that was split is flagged if it loses a piece" {
+  sent = "1. See clause 2.\n2. {cap} Nothing limits claims for fraud."
+  expect found(sent, "1. See clause 2.\n2. {cap}\n3. Nothing limits claims for fraud.") == "!2"
+  expect found(sent, "1. See clause 2.\n2. {cap}\n2.1 Nothing limits claims for fraud.") == ""
+}
+
+test "items that are relettered inside a paragraph" {
+  expect found(
+    "1. See clause 2(b).\n2. The cap excludes claims for (a) fraud, (b) death.",
+    "1. See clause 2(b).\n2. The cap excludes claims for (a) fraud, (b) tax, (c) death.",
+  ).ends_with("|!2(b)")
+}
+
+test "a reference in a sentence that's carried elsewhere is still checked" {
+  carried = "This is subject to clause 3."
+  first = "The Buyer shall pay every invoice in pounds."
+  second = "The Seller shall deliver all goods by road."
+  expect found(
+    "1. {first} {carried}\n2. {second}\n3. {cap}\n4. {law}",
+    "1. {first}\n2. {second} {carried}\n3. {law}\n4. {cap}",
+  ) == "{carried}>|>{carried}|!3"
+}
+
+test "each reference in a long list that's left behind is flagged" {
+  list = "See clauses 2, 3, 4, 5 and 6"
+  expect found(
+    "1. {list} now.\n2. Aa.\n3. Bb.\n4. Cc.\n5. Dd.\n6. Ee.",
+    "1. {list} later.\n2. {audit}\n3. Aa.\n4. Bb.\n5. Cc.\n6. Dd.\n7. Ee.",
+  ) == "now>later|>{audit}|!2|!3|!4|!5|!6"
+}
