@@ -4,6 +4,7 @@ import ./draft { Draft }
 import ./pairing { Group }
 import ./redline { Span, Target, Token }
 import ./references { Reference }
+import ./structure { Shift }
 import ./words { Word }
 
 // A draft with its references, by their words' positions, and the group of each clause.
@@ -13,7 +14,7 @@ pub data Version { draft: Draft, references: Map<Int, Reference>, group_of: List
 // those that it touches, and is empty on the side where a whole clause doesn't exist.
 pub data Excerpt { clauses: List<Int>, leading: List<Int>, changed: List<Int>, trailing: List<Int> }
 
-pub type EditKind = reworded | added_clause | deleted_clause
+pub type EditKind = reworded | added_clause | deleted_clause | moved_clause
 pub data Edit { kind: EditKind, was: Excerpt, now: Excerpt }
 
 // The same reference in each draft, by its word's position.
@@ -23,6 +24,7 @@ pub data Comparison {
   sent: Version,
   returned: Version,
   groups: List<Group>,
+  shifts: List<Shift>,
   edits: List<Edit> = [],
   redirected: List<ReferencePair> = [],
   renumbered: List<ReferencePair> = [],
@@ -36,7 +38,9 @@ pub fn Version.words_at(self, positions: [Int]) -> List<Word> {
 
 pub fn compare(take sent: Draft, take returned: Draft) -> Comparison {
   paired = pairing.pair(sent, returned)
+  shifts = structure.shifts(sent, returned, paired)
   var comparison = Comparison {
+    shifts,
     sent: Version {
       references: references.find_all(sent),
       draft: sent,
@@ -51,6 +55,7 @@ pub fn compare(take sent: Draft, take returned: Draft) -> Comparison {
   }
 
   for group in 0..comparison.groups.size { comparison.compare_group(group) }
+  comparison.add_moves()
   comparison.find_carried_references()
   comparison.redirected.sort_by(pair => pair.returned)
   comparison
@@ -90,6 +95,21 @@ fn Comparison.compare_group(edit self, index: Int) {
       @renumbered.push(ReferencePair { sent: was[pair.before], returned: now[pair.after] })
     }
   }
+}
+
+// A move under another heading or lead-in is an edit, though it changes no word.
+fn Comparison.add_moves(edit self) {
+  for shift in @shifts.filter(each => each.how == :moved) {
+    @edits.push(Edit {
+      kind: :moved_clause,
+      was: opening(@sent.draft, shift.sent),
+      now: opening(@returned.draft, shift.returned),
+    })
+  }
+}
+
+fn opening(draft: Draft, clauses: [Int]) -> Excerpt {
+  excerpt(draft, clauses, positions(draft, clauses), Span { start: 0, end: 0 })
 }
 
 fn positions(draft: Draft, clauses: [Int]) -> List<Int> {

@@ -1,0 +1,84 @@
+// Tells how the paired clauses were rearranged, apart from any change to their words.
+import diff
+import ./draft { Draft }
+import ./pairing { Group, Pairing }
+
+// Only `moved` can change a meaning: the words are now under another heading or lead-in.
+pub type Rearrangement = renumbered | reordered | split | merged | moved
+
+pub data Shift { how: Rearrangement, sent: List<Int>, returned: List<Int> }
+
+// The words that a clause of one draft shares with a clause of the other.
+data Piece { group: Int, sent: Int, returned: Int }
+
+pub fn shifts(sent: Draft, returned: Draft, paired: Pairing) -> List<Shift> {
+  displaced = displaced_pieces(paired)
+  displaced_clauses = Set.of(displaced.keys().map(piece => piece.returned))
+  var found = List<Shift>()
+  for index, group in paired.groups {
+    if group.sent.size > 1 or group.returned.size > 1 {
+      how: Rearrangement = if group.sent.size > 1 { :merged } else { :split }
+      found.push(Shift { how, sent: group.sent, returned: group.returned })
+    }
+
+    for piece in pieces(index, group) {
+      was_under = outer_group(sent, paired.group_of_sent, piece.sent)
+      now_under = outer_group(returned, paired.group_of_returned, piece.returned)
+
+      // A paragraph falls under whatever clause is before it, as signatures do under the last.
+      is_loose =
+        sent.clauses[piece.sent].is_paragraph or returned.clauses[piece.returned].is_paragraph
+      rides_along =
+        returned.clauses[piece.returned].parent is some(parent) and displaced_clauses.has(parent)
+      how: Rearrangement = if was_under != now_under and (displaced.has(piece) or not is_loose) {
+        :moved
+      } else if displaced.has(piece) and not rides_along {
+        :reordered
+      } else if group.sent.size == group.returned.size and is_renumbered(sent, returned, piece) {
+        :renumbered
+      } else {
+        continue
+      }
+
+      found.push(Shift { how, sent: [piece.sent], returned: [piece.returned] })
+    }
+  }
+
+  found
+}
+
+fn pieces(index: Int, group: Group) -> List<Piece> {
+  group.sent.flat_map(sent => group.returned.map(returned => Piece {
+    group: index,
+    sent,
+    returned,
+  }))
+}
+
+// Returns the fewest pieces whose moving explains the new order.
+fn displaced_pieces(paired: Pairing) -> Set<Piece> {
+  all = List.filled_by(paired.groups.size, index => pieces(index, paired.groups[index])).flatten()
+  before = all.sorted_by(piece => piece.sent)
+  after = all.sorted_by(piece => piece.returned)
+  Set.of(diff.items(before, after)
+    .filter_map(change => if change is :added(at) { after[at] } else { none }))
+}
+
+fn outer_group(draft: Draft, group_of: [Int], clause: Int) -> Int? {
+  draft.lineage(clause)
+    .map(outer => group_of[outer])
+    .first_where(group => group != group_of[clause])
+}
+
+// 4.1 becoming 5.1 goes without saying, once 4 has become 5.
+fn is_renumbered(sent: Draft, returned: Draft, piece: Piece) -> Bool {
+  sent.clauses[piece.sent].number != returned.clauses[piece.returned].number
+    and own_part(sent, piece.sent) != own_part(returned, piece.returned)
+}
+
+fn own_part(draft: Draft, clause: Int) -> Str {
+  number = draft.clauses[clause].number[..]
+  parent = draft.lineage(clause)[1..].first_where(outer => draft.clauses[outer].number != "")
+    else return number
+  number.trim_prefix(draft.clauses[parent].number)
+}

@@ -1,0 +1,46 @@
+fn rearranged(sent_text: Str, returned_text: Str) -> Text {
+  sent = draft.read(sent_text)
+  returned = draft.read(returned_text)
+  shifts(sent, returned, pairing.pair(sent, returned))
+    .map(shift => {
+      before = shift.sent.map(clause => sent.clauses[clause].number).join("+")
+      after = shift.returned.map(clause => returned.clauses[clause].number).join("+")
+      "{shift.how.name} {before}>{after}"
+    })
+    .join(", ")
+}
+
+const pay = "The Buyer shall pay each invoice within 30 days."
+const deliver = "The Seller shall deliver the goods to the warehouse."
+const insure = "The Seller shall maintain insurance against fire."
+
+test "a heading's new number stands for the clauses under it" {
+  expect rearranged("1. Fees\n1.1 {pay}", "1. {insure}\n2. Fees\n2.1 {pay}") == "renumbered 1>2"
+}
+
+test "clauses that change places under one heading" {
+  expect rearranged("1. {pay}\n2. {deliver}\n3. {insure}", "1. {deliver}\n2. {insure}\n3. {pay}")
+    == "renumbered 2>1, renumbered 3>2, reordered 1>3"
+}
+
+test "an item that slips into the next list has moved" {
+  expect rearranged(
+    "1. We are liable for:\n(a) death;\n(b) lost data;\n2. We are not liable for:\n(a) delay;",
+    "1. We are liable for:\n(a) death;\n2. We are not liable for:\n(a) lost data;\n(b) delay;",
+  ) == "moved 1(b)>2(a), renumbered 2(a)>2(b)"
+}
+
+test "a split in place, and one that carries a piece away" {
+  sent = "1. Goods\n1.1 {deliver} {insure}\n2. Fees\n2.1 {pay}"
+  expect rearranged(sent, "1. Goods\n1.1 {deliver}\n1.2 {insure}\n2. Fees\n2.1 {pay}")
+    == "split 1.1>1.1+1.2"
+  expect rearranged(sent, "1. Goods\n1.1 {deliver}\n2. Fees\n2.1 {pay}\n2.2 {insure}")
+    == "split 1.1>1.1+2.2, moved 1.1>2.2"
+}
+
+test "the signatures don't move when a last clause is added" {
+  expect rearranged(
+    "1. {pay}\n\nSigned by the Buyer",
+    "1. {pay}\n2. {insure}\n\nSigned by the Buyer",
+  ) == ""
+}
