@@ -25,6 +25,15 @@ pub fn Draft.body(self, clause: Int) -> [Word] {
   @words[@clauses[clause].first..@clauses[clause].end]
 }
 
+// Whether a clause's sentence goes on in the clauses under it.
+pub fn Draft.is_lead_in(self, clause: Int) -> Bool {
+  body = @body(clause)
+  last = body.last() else return false
+  last.text is ":" | "-" | ","
+    or (last.text != "." and body.size > 8)
+    or last.lower is "shall" | "will" | "must" | "may" | "not" | "to" | "for" | "if"
+}
+
 // Whether `inner` is `outer` or one of its descendants.
 pub fn Draft.contains(self, outer: Int, inner: Int) -> Bool {
   outer <= inner < @clauses[outer].subtree_end

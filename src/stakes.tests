@@ -1,0 +1,51 @@
+import ./draft
+
+// The text has the old words and the new ones as <old|new>.
+fn stake(text: Str) -> List<Stake> {
+  [start, was, now, end] = text.split_in(marks) else panic("the text has one <old|new>")
+  compared = comparison.compare(draft.read(start + was + end), draft.read(start + now + end))
+  compared.edits.map(change => of(compared, change))
+}
+
+const marks = ascii_set("<|>")
+
+test "amounts" {
+  expect stake(
+    each(
+      "1. The Buyer shall pay £<2000|2500> monthly.",
+      "1. The Buyer shall pay <£|$>500 each month.",
+      "1. Interest runs at <two|four> per cent a year.",
+      "1. The price of £500 <excludes|includes> tax.",
+    )
+  ) == [:amount]
+}
+
+test "deadlines" {
+  expect stake(
+    each(
+      "1. The Buyer shall pay within <thirty (30)|forty-five (45)> days.",
+      "1. The Buyer shall pay within 30 <|Business >Days of the invoice.",
+      "1. The Buyer shall pay within 30 days of <invoice|acceptance>.",
+      "1. The lease ends on <1|31> May 2027.",
+      "1. The lease ends on 1 <May|June> 2027.",
+      "1. The lease ends on 1 May <2027|2028>.",
+      "1. The Seller shall <promptly |>repair the goods.",
+    )
+  ) == [:deadline]
+}
+
+test "obligations" {
+  expect stake(
+    each(
+      "1. The Seller <shall|may> repair the goods.",
+      "1. The Seller is <|not >liable for the goods.",
+      "1. The Seller shall deliver <and install |>the goods.",
+      "1. The Seller shall:\n(a) deliver the <new|used> goods by road.",
+    )
+  ) == [:obligation]
+}
+
+test "the rest" {
+  expect stake("1. The parties met in <Leeds|York> to discuss the work.") == [:wording]
+  expect stake("1. The Buyer shall pay £5<,|> and collect.") == [:punctuation]
+}
