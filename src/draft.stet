@@ -1,5 +1,6 @@
 // A contract as a tree of clauses. Each word of the text is in exactly one clause, as part of its
 // label or of its body.
+import ./definitions
 import ./labels { Label }
 import ./outline { Outline, Placement }
 import ./vocabulary
@@ -54,6 +55,10 @@ pub fn Draft.children(self, clause: Int) -> List<Int> {
   }
 
   found
+}
+
+pub fn Draft.is_in_glossary(self, clause: Int) -> Bool {
+  @lineage(clause).any(outer => definitions.introduces_glossary(@body(outer)))
 }
 
 // Returns the schedule, exhibit or annex that a clause is in, which may be the clause itself.
@@ -162,11 +167,17 @@ fn Reader.start_numbered(
 fn Reader.add_plain(edit self, line: [Word], above: [Word], line_number: Int) {
   if line[0].text is "•" | "◦" | "▪" or (line[0].text is "-" | "*" and not runs_on(above)) {
     _ = @start(@outline.place_bullet(), line_number)
+  } else if not runs_on(above) and definitions.opening_term(line, @is_in_glossary()) is not none {
+    _ = @start(@outline.place_definition(), line_number)
   } else if above.is_empty() {
     _ = @start(@outline.place_paragraph(not line[0].is_capitalized()), line_number)
   }
 
   @add_words(line)
+}
+
+fn Reader.is_in_glossary(self) -> Bool {
+  not @draft.clauses.is_empty() and @draft.is_in_glossary(@draft.clauses.size - 1)
 }
 
 fn Reader.start(edit self, placement: Placement, line: Int) -> Int {
@@ -178,7 +189,7 @@ fn Reader.start(edit self, placement: Placement, line: Int) -> Int {
     number: "",
     line,
     parent,
-    is_paragraph: placement.level is :paragraph,
+    is_paragraph: placement.level is :paragraph | :definition,
     first,
     end: first,
     subtree_end: clause + 1,

@@ -8,6 +8,7 @@ pub type Level =
   | heading(rank: Int)  // an attachment, a part or an article, from the outermost
   | decimal(List<Int>)
   | item(style: ItemStyle, position: Int)
+  | definition
   | paragraph
   | bullet
 
@@ -73,6 +74,12 @@ pub fn Outline.place_paragraph(self, continues_sentence: Bool) -> Placement {
   }
 
   Placement { level: :paragraph, depth, fit: :next }
+}
+
+// Definitions with no numbers are siblings, and each holds the items and paragraphs after it.
+pub fn Outline.place_definition(self) -> Placement {
+  depth = @depth_while(level => level is not :definition | :bullet)
+  Placement { level: :definition, depth, fit: :next }
 }
 
 pub fn Outline.place_bullet(self) -> Placement {

@@ -34,6 +34,33 @@ pub fn join(words: [Word]) -> Text {
   text
 }
 
+// Returns the position of the mark that closes a quotation, if one opens at `at`.
+pub fn closing_quote(words: [Word], at: Int) -> Int? {
+  mark = lower_at(words, at)
+  if mark is not "\"" | "'" { return none }
+  if not (words[at].follows_space or lower_at(words, at - 1) is "(" | "[" | ":") { return none }
+  if words.get(at + 1)?.follows_space != false { return none }
+
+  // A quotation may hold another, and the apostrophe of "30 days' notice" closes nothing.
+  var depth = 0
+  for end in at + 2..words.size {
+    if words[end].text != mark { continue }
+    if words[end].follows_space or words[end - 1].text == "(" {
+      depth += 1
+    } else if mark == "'"
+        and words[end - 1].lower is "days" | "weeks" | "months" | "years"
+        and lower_at(words, end + 1) is "notice" | "written" | "prior" {
+      continue
+    } else if depth == 0 {
+      return end
+    } else {
+      depth -= 1
+    }
+  }
+
+  none
+}
+
 pub fn split(line: Str) -> List<Word> {
   chars = unicode.nfc(line).char_list().filter_map(plain_form)
   var words = List<Word>(), start = 0

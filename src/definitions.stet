@@ -1,0 +1,91 @@
+// Recognizes the ways that a contract defines a term.
+import ./words { Word, lower_at }
+
+const max_term_words = 8
+
+// Whether a heading or a lead-in announces definitions, which can then be as bare as "Fees: …".
+pub fn introduces_glossary(text: [Word]) -> Bool {
+  text.first_items(25).any(
+    word => word.lower is "definitions" | "meanings" | "interpretation" | "defined" | "glossary"
+  )
+}
+
+// Returns the term that a paragraph starts by defining.
+pub fn opening_term(text: [Word], is_in_glossary: Bool) -> [Word]? {
+  if quoted_term(text, 0) is some((term, after)) {
+    is_defined = says_means(text, after) or is_in_glossary or lower_at(text, after) is ":" | "-"
+    return if is_defined { term } else { none }
+  }
+
+  term = try bare_term(text, 0)
+  has_colon = is_in_glossary and lower_at(text, term.size) == ":" and not introduces_glossary(term)
+  if has_colon
+      or (says_means(text, term.size) and lower_at(text, term.size) is not "includes" | "include") {
+    term
+  } else {
+    none
+  }
+}
+
+// Returns every term that a clause defines, at its start or in passing.
+pub fn terms(text: [Word], is_in_glossary: Bool) -> List<[Word]> {
+  var found = List<[Word]>(), open_brackets = 0
+  if opening_term(text, is_in_glossary) is some(term) { found.push(term) }
+  for at in 1..text.size {
+    before = text[at - 1].lower
+    if before == "(" { open_brackets += 1 }
+    if before == ")" and open_brackets > 0 { open_brackets -= 1 }
+    if quoted_term(text, at) is some((term, after)) {
+      is_naming = open_brackets > 0
+        or before is "called" | "hereinafter"
+        or (before is "the" | "a" | "an" | "as"
+          and text[..at].last_items(4)
+            .any(word => word.lower is "as" | "called" | "hereinafter" | "is" | "are"))
+      if says_means(text, after) or (is_naming and term[0].is_capitalized()) { found.push(term) }
+    } else if before is "." | ":" | ";" | "," and opening_term(text[at..], false) is some(term) {
+      found.push(term)
+    }
+  }
+
+  found
+}
+
+// Returns the term and the position after its closing quote.
+fn quoted_term(text: [Word], at: Int) -> ([Word], Int)? {
+  end = try words.closing_quote(text.first_items(at + max_term_words + 2), at)
+  term = text[at + 1..if text[end - 1].text is "," | "." { end - 1 } else { end }]
+  if term.is_empty() { none } else { (term, end + 1) }
+}
+
+// Reads capitalized words such as "Change of Control".
+fn bare_term(text: [Word], at: Int) -> [Word]? {
+  rest = text[at..].first_items(max_term_words)
+  size = rest.find_where(word => not word.is_capitalized() and word.lower is not "of" | "-")
+    else rest.size
+  if size == 0 or not rest[0].is_capitalized() or rest[0].lower is "this" | "that" | "it" {
+    return none
+  }
+
+  rest[..size]
+}
+
+fn says_means(text: [Word], start: Int) -> Bool {
+  var at = start
+
+  // As in `"Party" or "Parties" means` and `"Affiliate", in relation to a party, means`.
+  if lower_at(text, at) is "or" | "and" and quoted_term(text, at + 1) is some((_, after)) {
+    at = after
+  }
+
+  if lower_at(text, at) == "," {
+    at += 1 + (text[at + 1..].first_items(12).find_where(word => word.text == ",") else -1) + 1
+  }
+
+  if lower_at(text, at) is "shall" | "will" { at += 1 }
+  match lower_at(text, at) {
+    "means" | "mean" | "includes" | "include" | "refers" => true
+    "has" | "have" => text[at..].first_items(4).any(word => word.lower.starts_with("meaning"))
+    "is" => lower_at(text, at + 1) == "defined"
+    else => false
+  }
+}

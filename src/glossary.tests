@@ -1,0 +1,55 @@
+fn names(text: Str) -> Text {
+  terms(draft.read(text)).values().map(term => term.name).join("|")
+}
+
+test "the ways to define a term" {
+  expect names(
+    each(
+      "1. “Total Fees” means the price.",
+      "1. In this Deed, 'Total Fees' shall mean the price.",
+      "1. Total Fees has the meaning given below.",
+      "1. \"Total Fees\", for any year, means the price.",
+      "1. The Buyer pays the price (the \"Total Fees\").",
+      "1. The price is referred to as the \"Total Fees.\"",
+      "1. Definitions\nTotal Fees: the price.",
+    )
+  ) == "Total Fees"
+}
+
+test "other quotations and colons define nothing" {
+  expect names("1. Mark each page \"Private\".\nAttention: the director.") == ""
+}
+
+test "a definition holds its list, and not the next definition" {
+  contract =
+    draft.read("1. Definitions\n\"Goods\" means:\n(a) pens; and\n(b) ink.\n\"Site\" means Leeds.")
+  expect terms(contract).values().map(term => term.clauses) == [[1, 2, 3], [4]]
+}
+
+test "uses in the plural, the possessive and capitals, but not in a longer term or lower case" {
+  contract = draft.read("""
+    1. "Service" means cleaning.
+    2. "Service Credit" means a refund.
+    3. The Services start today.
+    4. The Service's price is fixed.
+    5. THE SERVICE IS PROVIDED AS IS.
+    6. Service Credits are paid yearly.
+    7. Notice takes effect on service.
+    """)
+  expect users(contract, terms(contract).values()) == [[0, 2, 3, 4], [1, 5]]
+}
+
+test "a term and its plural have one stem" {
+  pair = words.split(
+    each(
+      "Loss Losses",
+      "Party Parties",
+      "Fee Fees",
+      "Tax Taxes",
+      "Expense Expenses",
+      "Bonus Bonuses",
+      "SOW SOWs",
+    )
+  )
+  expect stem(pair[0]) == stem(pair[1])
+}
