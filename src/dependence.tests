@@ -1,0 +1,69 @@
+import ./draft
+
+// Shows each changed term with its dependents' numbers, and then the other clauses that shifted.
+fn effects(sent: Str, returned: Str) -> Text {
+  compared = comparison.compare(draft.read(sent), draft.read(returned))
+  clauses = compared.returned.draft.clauses
+  found = trace_effects(compared)
+  terms = found.terms.map(
+    term => "{term.name}: {term.dependents.map(each => clauses[each.clause].number).join(" ")}"
+  )
+  (terms + found.shifted.map(each => "~{clauses[each.clause].number}")).join("|")
+}
+
+const contract = """
+  1. "Business Day" means a day other than Sunday.
+  2. "Due Date" means the tenth Business Day of the month.
+  3. The Buyer shall pay by the Due Date.
+  4. Interest runs on sums that are late under clause 3.
+  5. On Business Days the Seller shall:
+  (a) answer the telephone; and
+  (b) open the warehouse.
+  6. English law governs.
+  """
+
+test "nothing shifts if nothing changes" { expect effects(contract, contract) == "" }
+
+test "a changed definition reaches through definitions, references and lead-ins" {
+  expect effects(contract, contract.replace("Sunday", "Monday"))
+    == "Business Day: 2 3 4 5 5(a) 5(b)"
+}
+
+test "a definition that's deleted or added while its term is in use" {
+  without = contract.replace("2. \"Due Date\" means the tenth Business Day of the month.\n", "")
+  expect effects(contract, without) == "Due Date: 3 4"
+  expect effects(without, contract) == "Due Date: 3 4"
+}
+
+test "an item that's dropped from a definition" {
+  sent = "1. \"Goods\" means:\n(a) pens;\n(b) ink;\n2. The Seller supplies the Goods."
+  expect effects(sent, sent.replace("(b) ink;\n", "")) == "Goods: 2"
+}
+
+test "a definition whose reference is redirected has changed" {
+  start = "1. \"Cap\" means the sum in clause 3.\n2. Claims stop at the Cap.\n"
+  expect effects("{start}3. One pound.\n4. No audits.", "{start}3. No audits.\n4. One pound.")
+    == "Cap: 2"
+}
+
+test "clauses that rely on an edited clause" {
+  expect effects(contract, contract.replace("shall pay", "may pay")) == "~4"
+  expect effects(contract, contract.replace("Seller shall:", "Seller shall not:")) == "~5(a)|~5(b)"
+}
+
+test "a term that's defined by a schedule which changed" {
+  sent = "1. \"Fees\" means the sums in Schedule 1.\n2. The Buyer pays the Fees.\nSchedule 1\n1. Each visit costs £5."
+  expect effects(sent, sent.replace("£5", "£6")) == "~1|~2"
+}
+
+test "a range that loses a clause from its middle" {
+  expect effects(
+    "1. Clauses 2 to 4 survive.\n2. Secrets are kept.\n3. Audits are yearly.\n4. English law governs.",
+    "1. Clauses 2 to 3 survive.\n2. Secrets are kept.\n3. English law governs.",
+  ) == "~1"
+}
+
+test "definitions that use each other" {
+  sent = "1. \"Goods\" means pens on an Order.\n2. \"Order\" means a request for Goods."
+  expect effects(sent, sent.replace("pens", "inks")) == "Goods: 1 2"
+}
