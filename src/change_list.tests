@@ -1,0 +1,73 @@
+fn numbers(cited: [Citation]) -> Text {
+  cited.flat_map(citation => citation.cited.map(each => each.number)).join("+")
+}
+
+// Shows each item's line, and the clauses that each of its statements cites.
+fn places(list: Str) -> Text {
+  read(list)
+    .map(item => "{item.line}:{item.statements.map(each => numbers(each.citations)).join(",")}")
+    .join(" ")
+}
+
+fn only(item: Str) -> Statement { read(item)[0].statements[0] }
+
+test "the list's own numbers aren't clauses" {
+  expect places("1. Clause 4.2 amended\n2. 5.1: amended\n7. Audit: deleted") == "1:4.2 2:5.1 3:7"
+}
+
+test "an item may be wrapped" {
+  expect places("- Clause 4.2 changed from\n  30 to 45 days.\n- Clause 5 deleted") == "1:4.2 3:5"
+  expect places("Clause 4.2: added \"and the\nSeller\"\nClause 5 deleted") == "1:4.2 3:5"
+}
+
+test "items under a heading are about its clause" {
+  expect places(
+    "Clause 4 (Payment)\n- 30 changed to 45\n- added \"net\"\n- Clause 5 deleted\n- typos corrected"
+  ) == "2:4 3:4 4:5 5:"
+}
+
+test "each change in an item keeps its own clause" {
+  expect places("Clause 4: 30 to 45 days; added \"net\"; clause 5: £1 to £2") == "1:4,4,5"
+  expect places("Clause 4 deleted and clause 5 amended for clarity") == "1:4,5"
+}
+
+test "a citation in a quotation is wording" {
+  expect places("Clause 4: added \"subject to clause 9\"") == "1:4"
+}
+
+test "a whole clause that's deleted" {
+  item = each(
+    "Clause 7 deleted.",
+    "Deleted old clause 7",
+    "Clause 7 (Audit): has been removed in full",
+    "7: deleted",
+  )
+  expect numbers(only(item).deleted()) == "7"
+  expect numbers(only("Clause 7 and clause 8 deleted").deleted()) == "7+8"
+}
+
+test "a deletion from a clause isn't one of the clause" {
+  item = each(
+    "Clause 7: deleted the audit fee",
+    "Deleted reference to clause 7 in clause 9",
+    "Fee removed from clause 7",
+  )
+  expect only(item).deleted().is_empty()
+}
+
+test "a new clause" {
+  expect numbers(
+    only(each("New clause 7 on audits", "Added clause 7: audits", "Clause 7 has been inserted"))
+      .added()
+  ) == "7"
+  expect only("Added a reference to clause 7").added().is_empty()
+}
+
+test "the definitions that an item names" {
+  item = each(
+    "Definition of \"Business Day\" amended",
+    "Amended the Business Day definition",
+    "New definition of Business Day",
+  )
+  expect only(item).terms == [["busine", "day"]]
+}

@@ -1,0 +1,202 @@
+// Reads one thing that the list says: where a change is, and what it is.
+import ./citations { Citation }
+import ./descriptions { Description, add_verbs, auxiliaries, delete_verbs, move_verbs }
+import ./figures
+import ./glossary
+import ./vocabulary
+import ./words { Word, lower_at, set_of }
+
+// `terms` has the stems of each term whose definition it names. `topic` has the keys of the words
+// that say what it's about, such as "payment period".
+pub data Statement {
+  text: List<Word>,
+  citations: List<Citation>,
+  terms: List<List<Text>>,
+  descriptions: List<Description>,
+  topic: List<Text>,
+}
+
+const editorial_words = set_of(
+  "we our has have was were now new old former existing word wording phrase text clause section paragraph provision definition defined term throughout all each every both everywhere globally reference from instead entirety full also agreement contract draft"
+)
+
+// `inherited` are the citations of the heading that it's listed under.
+pub fn read(take text: List<Word>, inherited: [Citation]) -> Statement {
+  openers = descriptions.quotations(text)
+  cited = find_citations(text).filter(citation => openers[citation.first] is none)
+  var is_locator = List.filled(text.size, false)
+  for index, citation in cited {
+    lead = lower_at(text, citation.first - 1)
+    if lead == "in" or (index == 0 and lead is not "to" | "from") {
+      is_locator[citation.first..citation.end].fill(true)
+    }
+  }
+
+  terms = named_terms(text, edit is_locator)
+  reason = text.find_where(word => word.lower is "as" | "because" | "since") else text.size
+  var topic = List<Text>()
+  for at, key in figures.keys(text).first_items(reason) {
+    is_editorial = descriptions.is_verb(text[at].lower)
+      or editorial_words.has(key)
+      or editorial_words.has(text[at].lower)
+    if not (is_locator[at]
+        or is_editorial
+        or vocabulary.is_glue(text[at])
+        or not key[0].is_letter()) {
+      topic.push(key)
+    }
+  }
+
+  // An inherited citation takes up none of this statement's words.
+  citations = if cited.is_empty() {
+    inherited.map(citation => Citation { ..citation, first: 0, end: 0 })
+  } else {
+    cited
+  }
+
+  Statement { citations, terms, descriptions: descriptions.read(text, is_locator), topic, text }
+}
+
+// A list also cites by a bare number, as in "4.2: …", "deleted 7.3" and "in 4.2".
+fn find_citations(text: [Word]) -> List<Citation> {
+  var found = citations.find_all(text), skip_to = 0
+  for at, word in text {
+    if at < skip_to
+        or not word.starts_with_digit()
+        or found.any(each => each.first <= at < each.end) {
+      continue
+    }
+
+    lead = lower_at(text, at - 1)
+    is_invited = at == 0
+      or lead is "in" | "new"
+      or add_verbs.has(lead)
+      or delete_verbs.has(lead)
+      or move_verbs.has(lead)
+    is_clause_like = word.text.has('.')
+      or word.text.has('(')
+      or (at == 0 and lower_at(text, 1) is ":" | "." | "-" | "(")
+    if not (is_invited and is_clause_like) { continue }
+    citation = citations.numbers_from(text, at, at, "") else continue
+    skip_to = citation.end
+    found.push(citation)
+  }
+
+  found.sorted_by(citation => citation.first)
+}
+
+// Reads `definitions of "Fees" and "Goods"` and `the Fees definition`.
+fn named_terms(text: [Word], edit is_locator: List<Bool>) -> List<List<Text>> {
+  noun = text.find_where(word => word.lower is "definition" | "definitions") else return []
+  var names = List<(Int, Int)>()
+  if lower_at(text, noun + 1) is "of" | "for" | ":" | "-" {
+    var start = noun + 2
+    while name_end(text, start) is some(end) {
+      names.push((start, end))
+      if lower_at(text, end) is not "and" | "," { break }
+      start = end + 1
+    }
+  } else {
+    for start in max(noun - 8, 0)..noun {
+      is_name = name_end(text[..noun], start) == noun
+        and not descriptions.is_verb(text[start].lower)
+        and text[start].lower is not "the" | "new"
+      if is_name and names.is_empty() { names.push((start, noun)) }
+    }
+  }
+
+  for (start, end) in names { is_locator[start..end].fill(true) }
+  names.map(
+    ((start, end)) => text[start..end]
+      .filter(word => word.text is not "\"" | "'")
+      .map(glossary.stem)
+  )
+}
+
+fn name_end(text: [Word], start: Int) -> Int? {
+  if words.closing_quote(text, start) is some(end) { return end + 1 }
+  if not (try text.get(start)).is_capitalized() { return none }
+  var end = start + 1
+  while text.get(end) is some(word)
+      and (word.is_capitalized()
+        or (word.lower == "of" and text.get(end + 1)?.is_capitalized() == true)) {
+    end += 1
+  }
+
+  end
+}
+
+// Whether it uses one of these words, outside any quotation.
+pub fn Statement.says(self, is_wanted: fn(Str) -> Bool) -> Bool {
+  openers = descriptions.quotations(@text)
+  any at in 0..@text.size { openers[at] is none and is_wanted(@text[at].lower) }
+}
+
+pub fn Statement.is_general(self) -> Bool {
+  @says(
+    word => word is "throughout" | "everywhere" | "globally" | "wherever" | "references"
+      | "instances" | "occurrences" | "places" | "twice"
+  )
+}
+
+// Whether it's about some words of a clause, and so not about the whole.
+pub fn Statement.is_about_words(self) -> Bool {
+  @says(
+    word => word is "word" | "words" | "phrase" | "sentence" | "reference" | "references"
+      | "proviso"
+  )
+    or @descriptions.any(
+      each => each.was?.is_quoted == true
+        or (each.now is some(now) and now.is_quoted and now.keys.size > 3)
+    )
+}
+
+// Returns the citations that it says were deleted whole: "deleted clause 7" or "Clause 7 is
+// deleted".
+pub fn Statement.deleted(self) -> List<Citation> {
+  @citations.filter(citation => {
+    (before, after) = @neighbors(citation)
+    next = lower_at(@text, after + 1)
+    is_final = next is "" | "." | ";" | "," | "(" | "-" | "as" | "because" | "since" | "entirely"
+        | "and"
+      or (next == "in" and lower_at(@text, after + 2) is "full" | "its" | "their")
+    delete_verbs.has(lower_at(@text, before)) and lower_at(@text, citation.end) != "'"
+      or (delete_verbs.has(lower_at(@text, after)) and is_final)
+  })
+}
+
+// Returns the citations that it says are new: "new clause 7" or "Clause 7 added".
+pub fn Statement.added(self) -> List<Citation> {
+  @citations.filter(citation => {
+    (before, after) = @neighbors(citation)
+    [before, after].any(at => lower_at(@text, at) == "new" or add_verbs.has(lower_at(@text, at)))
+  })
+}
+
+// Returns the positions of the words that say something about a citation, on each side of it.
+fn Statement.neighbors(self, citation: Citation) -> (Int, Int) {
+  var before = citation.first - 1, after = citation.end
+  for other in @citations.reversed() {
+    if other.end == before and lower_at(@text, before) is "and" | "," | "of" {
+      before = other.first - 1
+    }
+  }
+
+  for other in @citations {
+    if other.first == after + 1 and lower_at(@text, after) is "and" | "," | "of" {
+      after = other.end
+    }
+  }
+
+  while lower_at(@text, before) is "the" | "a" | "old" | "former" | "existing" | "of" | "sub" | "-"
+      | ":" | "as" {
+    before -= 1
+  }
+
+  while lower_at(@text, after) is ":" | "-" | "." | "this" | "clause"
+      or auxiliaries.has(lower_at(@text, after)) {
+    after += 1
+  }
+
+  (before, after)
+}
