@@ -1,0 +1,169 @@
+// Decides whether a description fits an edit. It fits if its words are really there, at the edit's
+// place in each draft, and take in all the words that changed.
+import ./comparison { Edit, Excerpt }
+import ./descriptions { Description, Phrase }
+import ./draft { Draft }
+import ./figures
+import ./vocabulary
+import ./words { set_of }
+
+const trifles = set_of("a an the . , ; : ! ? ( ) [ ] \" ' -")
+const negations = set_of("not no never nor neither non cannot unless except without")
+
+// A draft as keys, with one for each figure. `ends` says how many keys there are up to and
+// including each word. Unless it `is_exact`, it leaves out articles and punctuation.
+pub data Keyed { keys: List<Text>, ends: List<Int>, is_exact: Bool }
+
+fn Keyed.new(all: [Text], is_exact: Bool) -> Keyed {
+  var keys = List<Text>(), ends = List<Int>()
+  for at, key in all {
+    is_repeat = at > 0 and all[at - 1] == key and figures.is_figure(key)
+    if not is_repeat and (is_exact or not trifles.has(key)) { keys.push(key) }
+    ends.push(keys.size)
+  }
+
+  Keyed { keys, ends, is_exact }
+}
+
+// `all` has a key for every word.
+pub data Wording { all: List<Text>, loose: Keyed, exact: Keyed }
+
+pub fn Wording.new(draft: Draft) -> Wording {
+  all = List.filled_by(draft.clauses.size, clause => figures.keys(draft.body(clause))).flatten()
+  Wording { loose: Keyed.new(all, false), exact: Keyed.new(all, true), all }
+}
+
+// One side of an edit, whose keys are `start..end`.
+data Site { keyed: read Keyed, start: Int, end: Int }
+
+fn Site.changed(self) -> [Text] { @keyed.keys[@start..@end] }
+
+fn site(all: [Text], keyed: Keyed, excerpt: Excerpt) -> Site {
+  counted = excerpt.changed.filter(at => keyed.is_exact or not trifles.has(all[at]))
+  if counted.min() is some(first) and counted.max() is some(last) {
+    return Site { keyed, start: keyed.ends[first] - 1, end: keyed.ends[last] }
+  }
+
+  at = if excerpt.leading.last() is some(last) {
+    keyed.ends[last]
+  } else if excerpt.trailing.first() is some(first) {
+    keyed.ends.get(first - 1) else 0
+  } else {
+    0
+  }
+
+  Site { keyed, start: at, end: at }
+}
+
+pub data Sites { was: Site, now: Site }
+
+pub fn Sites.new(sent: Wording, returned: Wording, change: Edit) -> Sites {
+  var was = site(sent.all, sent.loose, change.was)
+  var now = site(returned.all, returned.loose, change.now)
+  if was.changed().is_empty() and now.changed().is_empty() {
+    return Sites {
+      was: site(sent.all, sent.exact, change.was),
+      now: site(returned.all, returned.exact, change.now),
+    }
+  }
+
+  // Adding words at the start of a sentence also takes the capital from its old first word.
+  starts_sentence = change.was.leading.last().map(at => sent.all[at] == ".") else true
+  if starts_sentence
+      and was.changed() != now.changed()
+      and was.changed().last() is some(last)
+      and now.changed().last() == last {
+    was.end -= 1
+    now.end -= 1
+  }
+
+  Sites { was, now }
+}
+
+// Where a phrase was found. It takes in `left` and `right` unchanged keys beside the changed ones,
+// and `skipped` of its first keys weren't there.
+data Found { position: Int, left: Int, right: Int, skipped: Int }
+
+// Returns the position of the words that the description fits, which all the edits that are part
+// of one described change share.
+pub fn Sites.fit(self, description: Description) -> Int? {
+  removed = @was.changed()
+  added = @now.changed()
+  if removed.is_empty() and added.is_empty() { return none }
+  was = description.was else {
+    now = try description.now
+    if description.replaces { return @fit_new_wording(now) }
+    return if removed.is_empty() { locate_joined(now, @now)?.position } else { none }
+  }
+
+  now = description.now
+    else return if added.is_empty() { locate_joined(was, @was)?.position } else { none }
+  before = try locate(was, @was)
+  after = try locate(now, @now)
+
+  // "Seller" to "Buyer" isn't "Seller" to "Seller Buyer", and doesn't cover a change of capitals.
+  if removed.is_empty() and after.left + after.right == 0 { return none }
+  if added.is_empty() and before.left + before.right == 0 { return none }
+  if removed == added and not @was.keyed.is_exact and after.left + after.right > 0 { return none }
+  after.position
+}
+
+// "Changed to 45 days" covers the figure that gave way, but not a "not" that went with it.
+fn Sites.fit_new_wording(self, phrase: Phrase) -> Int? {
+  removed = @was.changed()
+  added = @now.changed()
+  found = try locate(phrase, @now)
+  if removed == added { return none }
+  if phrase.is_quoted and found.left > 0 and found.right > 0 { return found.position }
+
+  is_like_for_like = removed.size <= added.size + 1
+    and not removed.any(key => negations.has(key))
+    and removed.count(figures.is_figure) <= added.count(figures.is_figure)
+  is_named = not added.is_empty() and (found.skipped == 0 or added.any(figures.is_figure))
+  if is_like_for_like and is_named { found.position } else { none }
+}
+
+// The list may leave out the "and" or "on" that joins an addition to its sentence.
+fn locate_joined(phrase: Phrase, whole: Site) -> Found? {
+  changed = whole.changed()
+  if changed.is_empty() { return none }
+  if locate(phrase, whole) is some(found) { return found }
+  if changed.size == 1 { return none }
+  if vocabulary.glue.has(changed[0]) {
+    return locate(phrase, Site { ..whole, start: whole.start + 1 })
+  }
+
+  if changed.last() == "and" { locate(phrase, Site { ..whole, end: whole.end - 1 }) } else { none }
+}
+
+fn locate(phrase: Phrase, place: Site) -> Found? {
+  if place.keyed.is_exact and not phrase.is_quoted { return none }
+  wanted = Keyed.new(phrase.keys, place.keyed.is_exact).keys
+  keys = place.keyed.keys
+  size = place.end - place.start
+  for offset in 0..=wanted.size - size {
+    if wanted[offset..offset + size] != place.changed() { continue }
+    left = wanted[..offset].common_suffix(keys[..place.start]).size
+    right = wanted[offset + size..].common_prefix(keys[place.end..]).size
+    matched = wanted[offset - left..offset + size + right]
+    unmatched = wanted[..offset - left] + wanted[offset + size + right..]
+    nearby = keys[max(place.start - 4, 0)..min(place.end + 4, keys.size)]
+
+    // Unquoted words may come with the list's own, but not with a figure or a "not" that's untrue.
+    is_close = not phrase.is_quoted
+      and (2 * matched.size >= wanted.size or matched.any(figures.is_figure))
+      and unmatched.all(key => not is_decisive(key) or nearby.has(key))
+    if not matched.is_empty() and (unmatched.is_empty() or is_close) {
+      return Found { position: place.start - left, left, right, skipped: offset - left }
+    }
+  }
+
+  none
+}
+
+fn is_decisive(key: Str) -> Bool {
+  figures.is_figure(key)
+    or negations.has(key)
+    or vocabulary.time_units.has(key)
+    or vocabulary.amount_units.has(key)
+}

@@ -1,0 +1,97 @@
+const marks = ascii_set("<|>")
+
+// The text has the old words and the new ones as <old|new>. Returns whether the item fits each
+// edit.
+fn fits(text: Str, item: Str) -> Bool {
+  [start, was, now, end] = text.split_in(marks) else panic("the text has one <old|new>")
+  compared =
+    comparison.compare(draft.read("1. {start}{was}{end}"), draft.read("1. {start}{now}{end}"))
+  expect not compared.edits.is_empty()
+  sent = Wording.new(compared.sent.draft)
+  returned = Wording.new(compared.returned.draft)
+  said = words.split(item)
+  described = descriptions.read(said, List.filled(said.size, false))
+  compared.edits.all(
+    change => described.any(each => Sites.new(sent, returned, change).fit(each) is not none)
+  )
+}
+
+const period = "The Buyer shall pay within <thirty (30)|forty-five (45)> days of the invoice."
+
+test "a change of figure that's rightly described" {
+  expect fits(
+    period,
+    each("from 30 to 45 days", "extended to 45 days", "now 45 days to suit the Buyer"),
+  )
+}
+
+test "the wrong figure, direction or unit" {
+  expect not fits(
+    period,
+    each(
+      "from 30 to 40 days",
+      "from 40 to 45 days",
+      "from 45 to 30 days",
+      "from 30 to 45 months",
+      "extended by 45 days",
+      "period extended",
+    ),
+  )
+}
+
+test "a word that's slipped in beside a described change" {
+  expect not fits(
+    "The Buyer shall pay each invoice within <30|45 working> days.",
+    "from 30 to 45 days",
+  )
+  expect not fits(
+    "The Seller <shall not|may> assign this contract to others.",
+    "changed to \"may\"",
+  )
+  expect not fits(
+    "The <Seller|Seller and Buyer> shall pay the whole duty.",
+    "\"Seller\" changed to \"Buyer\"",
+  )
+  expect not fits("The Seller shall store the goods<| safely at your cost>.", "added \"safely\"")
+}
+
+test "a quotation has to be true" {
+  text = "The Buyer shall pay all the duty<| and shall be liable to the Seller>."
+  expect fits(text, "added \"shall be liable to the Seller\"")
+  expect not fits(
+    text,
+    each(
+      "added \"shall not be liable to the Seller\"",
+      "added \"the Seller shall be liable\"",
+      "deleted \"shall be liable to the Seller\"",
+    ),
+  )
+}
+
+test "a word that's only mentioned isn't described" {
+  expect not fits(
+    "The <Seller|Buyer> shall pay the duty.",
+    each("Buyer's period changed to 45 days", "amended to reflect Buyer practice"),
+  )
+}
+
+test "a quotation can span several edits, or restate the sentence" {
+  expect fits(
+    "Pay the price in <30 days from receipt|45 days from dispatch>.",
+    "\"30 days from receipt\" is now \"45 days from dispatch\"",
+  )
+  expect fits(
+    "The Seller shall <promptly |>repair the goods.",
+    "amended to read \"The Seller shall repair the goods\"",
+  )
+}
+
+test "new words at the start of a sentence" {
+  expect fits("<Payment|If asked, payment> is due on the day of delivery.", "added \"If asked,\"")
+}
+
+test "a comma has to be quoted" {
+  text = "It covers packing<,|> or shipping of the goods."
+  expect fits(text, "\"packing, or\" changed to \"packing or\"")
+  expect not fits(text, "changed to packing or shipping")
+}
