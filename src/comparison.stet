@@ -36,6 +36,11 @@ pub fn Version.words_at(self, positions: [Int]) -> List<Word> {
   positions.map(at => @draft.words[at])
 }
 
+pub fn Comparison.is_punctuation(self, change: Edit) -> Bool {
+  changed = @sent.words_at(change.was.changed) + @returned.words_at(change.now.changed)
+  change.kind == :reworded and changed.all(word => word.is_punctuation())
+}
+
 pub fn compare(take sent: Draft, take returned: Draft) -> Comparison {
   paired = pairing.pair(sent, returned)
   shifts = structure.shifts(sent, returned, paired)

@@ -31,10 +31,8 @@ const duty_words = set_of(
 const sentence_reach = 80
 
 pub fn of(compared: Comparison, change: Edit) -> Stake {
+  if compared.is_punctuation(change) { return :punctuation }
   sides = [on_side(compared.sent, change.was), on_side(compared.returned, change.now)]
-  changed =
-    compared.sent.words_at(change.was.changed) + compared.returned.words_at(change.now.changed)
-  if change.kind == :reworded and changed.all(word => word.is_punctuation()) { return :punctuation }
   most_pressing(sides.flat_map(side => side.changed))
     else most_pressing(sides.flat_map(side => side.beside.filter(stake => stake != :obligation)))
     else (if sides.any(side => side.states_duty) { Stake.obligation } else { none })

@@ -200,3 +200,21 @@ fn Statement.neighbors(self, citation: Citation) -> (Int, Int) {
 
   (before, after)
 }
+
+// Returns the topic's words that aren't among those that it says changed.
+pub fn Statement.subject(self) -> List<Text> {
+  @topic.filter(
+    key => not @descriptions.any(
+      each => each.was?.keys.has(key) == true or each.now?.keys.has(key) == true
+    )
+  )
+}
+
+// Whether two words look like forms of one, as "pay" and "payment" do.
+pub fn is_related(a: Str, b: Str) -> Bool {
+  shared = a.common_prefix(b).size
+  shared >= 5
+    or (shared >= 3
+      and shared >= min(a.size, b.size) - 1
+      and (shared > 3 or shared == min(a.size, b.size)))
+}

@@ -39,3 +39,11 @@ pub const glue =
   set_of("a an the of to in on at for by with and that which is are be been it its this such as")
 
 pub fn is_glue(word: words.Word) -> Bool { word.is_punctuation() or glue.has(word.lower) }
+
+const placeholder_words = set_of("not used intentionally omitted deleted left blank reserved")
+
+// Whether a clause only holds a number's place, as "[Not used]" does.
+pub fn is_placeholder(text: [words.Word]) -> Bool {
+  text.any(word => not word.is_punctuation())
+    and text.all(word => word.is_punctuation() or placeholder_words.has(word.lower))
+}

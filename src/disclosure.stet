@@ -1,0 +1,151 @@
+// Checks each edit against the other side's list. An edit is undisclosed until an item is found
+// that describes it.
+import ./change_list { Item }
+import ./comparison { Comparison, Edit }
+import ./places { Finder, Place }
+import ./statement { Statement }
+import ./wording { Sites, Wording }
+
+// Items are given by their position in the list. `near` is one that names the edit's clause.
+pub type Verdict = disclosed(item: Int) | undisclosed(near: Int?)
+
+// There's a verdict for each edit. `unmatched` are the items that say something changed, and that
+// describe nothing which did.
+pub data Outcome { verdicts: List<Verdict>, unmatched: List<Int> }
+
+pub fn check(compared: Comparison, items: [Item]) -> Outcome {
+  claim result.verdicts.size == compared.edits.size
+
+  sent = Wording.new(compared.sent.draft)
+  returned = Wording.new(compared.returned.draft)
+  sites = compared.edits.map(change => Sites.new(sent, returned, change))
+  checker = Checker { compared, finder: Finder.new(compared), sent, returned, sites }
+  var disclosed_by = Map<Int, Int>(), named_by = Map<Int, Int>(), matched = Set<Int>()
+
+  // Statements that say where go first, so that the others aren't spent on the same edits.
+  for wants_places in [true, false] {
+    for index, item in items {
+      for said in item.statements {
+        named = checker.finder.named_by(said)
+        if named.is_empty() == wants_places { continue }
+        in_reach = checker.in_reach(named)
+        for (change, _) in in_reach {
+          if wants_places and not named_by.has(change) { named_by[change] = index }
+        }
+
+        open = in_reach.filter(((change, _)) => wants_places or not disclosed_by.has(change))
+        for change in checker.described_by(said, named, open) {
+          matched.add(index)
+          if not disclosed_by.has(change) { disclosed_by[change] = index }
+        }
+      }
+    }
+  }
+
+  Outcome {
+    verdicts: List.filled_by(
+      compared.edits.size,
+      change => if disclosed_by.get(change) is some(item) {
+        Verdict.disclosed(item)
+      } else {
+        Verdict.undisclosed(named_by.get(change))
+      },
+    ),
+    unmatched: List
+      .filled_by(items.size, index => index)
+      .filter(index => items[index].claims_change() and not matched.has(index)),
+  }
+}
+
+data Checker {
+  compared: read Comparison,
+  finder: Finder,
+  sent: read Wording,
+  returned: read Wording,
+  sites: [Sites],
+}
+
+// Lists each edit that's in one of the places, with the first such place. No places means anywhere.
+fn Checker.in_reach(self, named: [Place]) -> List<(Int, Int)> {
+  var found = List<(Int, Int)>()
+  for index, change in @compared.edits {
+    place = if named.is_empty() {
+      0
+    } else {
+      named.find_where(each => each.holds(@compared, change)) else continue
+    }
+
+    found.push((index, place))
+  }
+
+  found
+}
+
+fn Checker.described_by(
+  self,
+  said: Statement,
+  named: [Place],
+  in_reach: [(Int, Int)],
+) -> List<Int> {
+  var found = @by_wording(said, named, in_reach)
+  if not named.is_empty()
+      and said.says(
+        word => word is "punctuation" | "comma" | "commas" | "semicolon" | "semicolons"
+      ) {
+    for (index, _) in in_reach {
+      if @compared.is_punctuation(@compared.edits[index]) { found.push(index) }
+    }
+  }
+
+  found
+}
+
+data Fit { change: Int, place: Int, position: Int, relevance: Int }
+
+// A description is used once in each place, for the edit whose surroundings it suits best, unless
+// it says "throughout".
+fn Checker.by_wording(self, said: Statement, named: [Place], in_reach: [(Int, Int)]) -> List<Int> {
+  is_general = said.is_general() or named.any(place => place.is_range)
+  subject = said.subject()
+  var found = List<Int>()
+  for description in said.descriptions {
+    var fits = List<Fit>()
+    for (change, place) in in_reach {
+      if found.has(change) and not is_general { continue }
+      position = @sites[change].fit(description) else continue
+      relevance = @relevance(subject, @compared.edits[change])
+      if named.is_empty() and not is_general and not subject.is_empty() and relevance == 0 {
+        continue
+      }
+
+      fits.push(Fit { change, place, position, relevance })
+    }
+
+    var used_at = Map<Int, Int>()
+    for fit in fits.sorted_by(each => -each.relevance) {
+      if is_general or used_at.get_or_insert(fit.place, fit.position) == fit.position {
+        found.push(fit.change)
+      }
+    }
+  }
+
+  found
+}
+
+// Scores a subject's words by whether they're in the edit's clause and headings, and beside it.
+fn Checker.relevance(self, subject: [Text], change: Edit) -> Int {
+  is_in_returned = not change.now.clauses.is_empty()
+  excerpt = if is_in_returned { change.now } else { change.was }
+  draft = if is_in_returned { @compared.returned.draft } else { @compared.sent.draft }
+  keys = if is_in_returned { @returned.all } else { @sent.all }
+  subject.sum(word => {
+    is_beside = (excerpt.leading + excerpt.trailing).any(at => statement.is_related(word, keys[at]))
+    is_above = draft.lineage(excerpt.clauses[0]).any(clause => {
+      keys[draft.clauses[clause].first..draft.clauses[clause].end].any(
+        key => statement.is_related(word, key)
+      )
+    })
+
+    if is_beside { 2 } else if is_above { 1 } else { 0 }
+  })
+}

@@ -1,0 +1,98 @@
+import ./draft
+
+// Shows each edit as + if it's disclosed, ? if only its clause is named, and - otherwise.
+fn verdicts(sent: Str, returned: Str, list: Str) -> Text {
+  compared = comparison.compare(draft.read(sent), draft.read(returned))
+  check(compared, change_list.read(list)).verdicts
+    .map(verdict => match verdict {
+      :disclosed(_) => "+"
+      :undisclosed(some(_)) => "?"
+      :undisclosed(none) => "-"
+    })
+    .join("")
+}
+
+const contract = """
+  1. Definitions
+  "Goods" means pens and ink.
+  "Site" means the warehouse in Leeds.
+  2. Payment
+  2.1 The Buyer shall pay each invoice within 30 days.
+  2.2 The Seller may suspend deliveries after giving 30 days' notice.
+  3. Audit
+  3.1 The Buyer may inspect the records. It bears the cost of doing so.
+  3.2 The Seller shall keep the records safe.
+  4. English law governs this contract.
+  """
+
+fn after(was: Str, now: Str, list: Str) -> Text {
+  verdicts(contract, contract.replace(was, now), list)
+}
+
+test "an item has to name the right clause, or one above it" {
+  expect after(
+    "within 30",
+    "within 45",
+    each("Clause 2.1: 30 to 45 days", "Clause 2: 30 to 45 days"),
+  ) == "+"
+  expect after(
+    "within 30",
+    "within 45",
+    each("Clause 2.2: 30 to 45 days", "Clause 9: 30 to 45 days", ""),
+  ) == "-"
+}
+
+test "naming the clause isn't enough" {
+  expect after(
+    "within 30",
+    "within 45",
+    each("Clause 2.1: minor clarification", "Clause 2 amended"),
+  ) == "?"
+  expect after("within 30", "within 45", "Typos and figures corrected throughout") == "-"
+}
+
+test "an honest item doesn't cover another edit in its clause" {
+  expect after(
+    "shall pay each invoice within 30",
+    "may pay each invoice within 45",
+    "Clause 2.1: 30 to 45 days",
+  ) == "?+"
+}
+
+test "an item covers one of two like edits, unless it says more" {
+  expect after("30", "45", "Clause 2: notice period changed from 30 to 45 days") == "?+"
+  expect after("30", "45", "Notice period changed from 30 to 45 days") == "-+"
+  expect after(
+    "30",
+    "45",
+    each("Clauses 2.1 and 2.2: 30 to 45 days", "30 days changed to 45 days throughout"),
+  ) == "++"
+}
+
+test "an item with no clause has to be about the right thing" {
+  expect after("within 30", "within 45", "Payment period changed from 30 to 45 days") == "+"
+  expect after("within 30", "within 45", "Warranty period changed from 30 to 45 days") == "-"
+}
+
+test "either draft's numbers will do" {
+  returned = contract.replace("4. English", "4. Notices go by post.\n5. French")
+  expect verdicts(contract, returned, "Clause {each(4, 5)}: \"English\" changed to \"French\"")
+    .ends_with("+")
+}
+
+test "a definition is named by its term" {
+  expect after("Leeds", "York", "Definition of Site: \"Leeds\" changed to \"York\"") == "+"
+  expect after("Leeds", "York", "Clause 1, definition of Goods: \"Leeds\" changed to \"York\"")
+    == "-"
+}
+
+test "punctuation" {
+  expect after("invoice within", "invoice, within", "Clause 2.1: punctuation corrected") == "+"
+  expect after("each invoice", "no invoice", "Clause 2.1: punctuation corrected") == "?"
+}
+
+test "items that describe nothing real are returned" {
+  compared = comparison.compare(draft.read(contract), draft.read(contract.replace("Leeds", "York")))
+  list = change_list.read("Our list\nClause 1: \"Leeds\" to \"York\"\nClause 2.1: 30 to 45 days")
+  expect check(compared, list).unmatched == [2]
+}

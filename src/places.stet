@@ -1,0 +1,73 @@
+// Works out which clauses a statement in the list is about. Its numbers may be those of either
+// draft, since firms differ on that.
+import ./citations { Citation }
+import ./comparison { Comparison, Edit }
+import ./draft { Draft }
+import ./glossary { Term }
+import ./references { Index }
+import ./statement { Statement }
+
+// The clauses that one number or one term stands for in each draft.
+pub data Place { sent: List<Int>, returned: List<Int>, is_range: Bool = false }
+
+pub fn Place.holds(self, compared: Comparison, change: Edit) -> Bool {
+  covers(compared.sent.draft, @sent, change.was.clauses)
+    or covers(compared.returned.draft, @returned, change.now.clauses)
+}
+
+pub fn covers(draft: Draft, roots: [Int], clauses: [Int]) -> Bool {
+  not clauses.is_empty() and clauses.all(clause => roots.any(root => draft.contains(root, clause)))
+}
+
+type Lookup { draft: read Draft, index: Index, terms: Map<List<Text>, Term> }
+
+fn Lookup.new(draft: Draft) -> Lookup {
+  Lookup { draft, index: Index.new(draft), terms: glossary.terms(draft) }
+}
+
+fn Lookup.clauses(self, citation: Citation, at: Int) -> List<Int> {
+  cited = citation.cited[at]
+  var found = @index.resolve(@draft, citation, cited.number, none)
+
+  // The item may be lettered inside its paragraph.
+  if found.is_empty() and cited.number.cut_last('(') is (stem, some(mark)) {
+    found = @index.resolve(@draft, citation, stem, none)
+      .filter(clause => @draft.body(clause).any(word => word.text == "({mark}"))
+  }
+
+  if cited.ends_range
+      and found.first() is some(end)
+      and @index.resolve(@draft, citation, citation.cited[at - 1].number, none).first()
+        is some(start) {
+    for middle in start + 1..end {
+      if not @draft.contains(middle, end) { found.push(middle) }
+    }
+  }
+
+  found
+}
+
+pub type Finder { sent: Lookup, returned: Lookup }
+
+pub fn Finder.new(compared: Comparison) -> Finder {
+  Finder { sent: Lookup.new(compared.sent.draft), returned: Lookup.new(compared.returned.draft) }
+}
+
+pub fn Finder.cited(self, citations: [Citation]) -> List<Place> {
+  citations
+    .filter(citation => not citation.is_qualifier)
+    .flat_map(citation => List.filled_by(citation.cited.size, at => Place {
+      sent: @sent.clauses(citation, at),
+      returned: @returned.clauses(citation, at),
+      is_range: citation.cited[at].ends_range,
+    }))
+}
+
+// A named definition is narrower than the clause that it's in, so it wins.
+pub fn Finder.named_by(self, said: Statement) -> List<Place> {
+  if said.terms.is_empty() { return @cited(said.citations) }
+  said.terms.map(stems => Place {
+    sent: @sent.terms.get(stems)?.roots else [],
+    returned: @returned.terms.get(stems)?.roots else [],
+  })
+}
