@@ -80,10 +80,18 @@ fn Reader.step(edit self) {
   at = @at
   word = copy @word(at)
   @at += 1
+
+  // As in `New clause 5: "…"`.
+  if @word(at - 1) == ":"
+      and (add_verbs.has(@last_verb) or @last_verb == "new")
+      and @quoted(at) is some((now, _)) {
+    @found.push(Description { was: none, now, replaces: false })
+  }
+
   if @openers[at] is not none or @is_locator[at] { return }
 
   if word is "." | ";" { @last_verb = "" }
-  if is_verb(word) { @last_verb = word }
+  if is_verb(word) or (word == "new" and @is_locator.get(at + 1) == true) { @last_verb = word }
   if add_verbs.has(word) or delete_verbs.has(word) {
     @read_objects(at, add_verbs.has(word))
   } else if word is "instead" | "rather" | "previously" | "formerly"

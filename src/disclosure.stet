@@ -1,5 +1,6 @@
 // Checks each edit against the other side's list. An edit is undisclosed until an item is found
 // that describes it.
+import ./announcements
 import ./change_list { Item }
 import ./comparison { Comparison, Edit }
 import ./places { Finder, Place }
@@ -28,6 +29,7 @@ pub fn check(compared: Comparison, items: [Item]) -> Outcome {
       for said in item.statements {
         named = checker.finder.named_by(said)
         if named.is_empty() == wants_places { continue }
+        if checker.describes_layout(said, named) { matched.add(index) }
         in_reach = checker.in_reach(named)
         for (change, _) in in_reach {
           if wants_places and not named_by.has(change) { named_by[change] = index }
@@ -88,6 +90,7 @@ fn Checker.described_by(
   in_reach: [(Int, Int)],
 ) -> List<Int> {
   var found = @by_wording(said, named, in_reach)
+  found.extend(announcements.announced(@compared, @finder, said, in_reach.map(each => each.0)))
   if not named.is_empty()
       and said.says(
         word => word is "punctuation" | "comma" | "commas" | "semicolon" | "semicolons"
@@ -98,6 +101,23 @@ fn Checker.described_by(
   }
 
   found
+}
+
+// Renumbering and the like need no disclosure, but an item that reports them isn't false.
+fn Checker.describes_layout(self, said: Statement, named: [Place]) -> Bool {
+  is_about_layout = said.says(
+    word => word is "split" | "merged" | "combined" | "moved" | "reordered"
+      or word.starts_with("renumber")
+      or word.starts_with("reference")
+  )
+  is_about_layout
+    and (@compared.shifts.any(
+      shift => named.is_empty()
+        or named.any(
+          place => places.covers(@compared.sent.draft, place.sent, shift.sent[..1])
+            or places.covers(@compared.returned.draft, place.returned, shift.returned[..1])
+        )
+    ) or (said.says(word => word.starts_with("reference")) and not @compared.renumbered.is_empty()))
 }
 
 data Fit { change: Int, place: Int, position: Int, relevance: Int }

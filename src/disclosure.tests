@@ -96,3 +96,73 @@ test "items that describe nothing real are returned" {
   list = change_list.read("Our list\nClause 1: \"Leeds\" to \"York\"\nClause 2.1: 30 to 45 days")
   expect check(compared, list).unmatched == [2]
 }
+
+const without_audit = contract.cut_text("3. Audit").0 + "4. English law governs this contract."
+
+test "a whole clause that's deleted" {
+  expect verdicts(contract, without_audit, each("Clause 3 deleted", "Removed the audit clause"))
+    == "+++"
+  expect verdicts(contract, without_audit, "Clause 3.2 deleted") == "--+"
+  expect verdicts(
+    contract,
+    without_audit,
+    each("Clause 3: removed the audit cost", "Clause 3: deleted \"safe\""),
+  ) == "???"
+  expect verdicts(
+    contract,
+    without_audit.replace("4. E", "3. [Not used]\n4. E"),
+    "Clause 3 deleted",
+  ) == "++++"
+}
+
+test "a definition that's deleted" {
+  gone = "\"Goods\" means pens and ink.\n"
+  expect after(gone, "", "Deleted the definition of \"Goods\" as it is unused") == "+"
+  expect after(gone, "", "Definition of \"Goods\": removed ink") == "?"
+}
+
+test "a sentence that's deleted" {
+  expect after(" It bears the cost of doing so.", "", "Clause 3.1: last sentence deleted") == "+"
+  expect after(" It bears the cost of doing so.", "", "Clause 3.1: first sentence deleted") == "?"
+}
+
+test "a new clause is disclosed by its number or its topic" {
+  returned = contract + "\n5. The Buyer shall insure the stock against fire."
+  expect verdicts(
+    contract,
+    returned,
+    each("New clause 5", "Added clause 5 (Insurance)", "Added an insurance clause"),
+  ) == "+"
+  expect verdicts(
+    contract,
+    returned,
+    each("New clause 5 (Notices)", "New clause 5: \"The Buyer shall insure the stock\""),
+  ) == "?"
+}
+
+test "a new clause that's quoted in full" {
+  added = "The Buyer shall insure the stock against fire."
+  expect verdicts(contract, "{contract}\n5. {added}", "New clause 5: \"{added}\"") == "+"
+}
+
+test "a new clause's figures have to be given" {
+  returned = contract + "\n5. A late order costs £5 within 10 days."
+  expect verdicts(
+    contract,
+    returned,
+    each("New clause 5 on late orders", "New clause 5: late orders, 10 days"),
+  ) == "?"
+  expect verdicts(contract, returned, "New clause 5: late orders cost £5 within ten days") == "+"
+}
+
+test "a move is disclosed with the right destination" {
+  moved = "The Seller shall keep the records safe.\n"
+  returned = contract.replace("3.2 {moved}", "").replace("3. Audit", "2.3 {moved}3. Audit")
+  expect verdicts(
+    contract,
+    returned,
+    each("Clause 3.2 moved to 2.3", "Moved 3.2 to clause 2", "Clause 3.2 has been moved"),
+  ) == "+"
+  expect verdicts(contract, returned, each("Clause 3.2 moved to clause 4", "Clause 3.2 renumbered"))
+    == "?"
+}

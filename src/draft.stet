@@ -47,6 +47,11 @@ pub fn Draft.lineage(self, clause: Int) -> List<Int> {
   chain
 }
 
+// Lists the numbers of a clause and its ancestors, from the nearest that has one.
+pub fn Draft.numbers_above(self, clause: Int) -> List<Text> {
+  @lineage(clause).map(outer => @clauses[outer].number).filter(number => number != "")
+}
+
 pub fn Draft.children(self, clause: Int) -> List<Int> {
   var found = List<Int>(), child = clause + 1
   while child < @clauses[clause].subtree_end {
@@ -150,9 +155,7 @@ fn Reader.start_numbered(
   // A number that's out of order stays among the words too, so any change to it counts as an edit.
   label_size = if placement.fit == :stray { 0 } else { label.size }
   clause = @start(placement, line_number)
-  outer = @draft.lineage(clause)
-    .map(each => @draft.clauses[each].number)
-    .first_where(number => number != "")
+  outer = @draft.numbers_above(clause).first()
   prefix = if label.shape is :item(_) and outer is some(number) and not number.has(' ') {
     number
   } else {

@@ -3,6 +3,7 @@
 import diff
 import ./draft { Draft }
 import ./likeness { Profile, Remainder }
+import ./vocabulary
 
 // Clauses that have the same words, give or take the edits. An added clause has nothing in `sent`,
 // and a deleted one nothing in `returned`. A split has several in `returned`, and a merger several
@@ -59,6 +60,12 @@ fn Side.key(self, clause: Int) -> Text {
 fn Side.has_children(self, clause: Int) -> Bool { @draft.clauses[clause].subtree_end > clause + 1 }
 
 fn Side.is_short(self, clause: Int) -> Bool { @draft.body(clause).size <= 6 }
+
+fn Side.is_short_item(self, clause: Int) -> Bool {
+  @is_short(clause)
+    and not @has_children(clause)
+    and not vocabulary.is_placeholder(@draft.body(clause))
+}
 
 // Whether nearly all of a clause is in another. A short one needs the next clauses to bear it out,
 // as the items of a list do.
@@ -218,13 +225,13 @@ fn Matches.pair_by_children(edit self) {
 fn Matches.pair_by_number(edit self) {
   var waiting = Map<(Int, Text), Int>()
   for returned in @returned.free_clauses() {
-    if @returned.is_short(returned) and not @returned.has_children(returned) {
+    if @returned.is_short_item(returned) {
       waiting[(@returned.gaps[returned], @returned.draft.clauses[returned].number)] = returned
     }
   }
 
   for sent in @sent.free_clauses() {
-    if not @sent.is_short(sent) or @sent.has_children(sent) { continue }
+    if not @sent.is_short_item(sent) { continue }
     place = (@sent.gaps[sent], @sent.draft.clauses[sent].number)
     if waiting.swap_remove(place) is some(returned) { @link(sent, returned) }
   }

@@ -17,7 +17,7 @@ pub data Statement {
 }
 
 const editorial_words = set_of(
-  "we our has have was were now new old former existing word wording phrase text clause section paragraph provision definition defined term throughout all each every both everywhere globally reference from instead entirety full also agreement contract draft"
+  "we our has have was were now new old former existing word wording phrase text clause section paragraph provision definition defined term throughout all each every both everywhere globally reference from instead entirety full also agreement contract draft right obligation requirement requiring allowing regarding concerning covering about dealing schedule"
 )
 
 // `inherited` are the citations of the heading that it's listed under.
@@ -37,12 +37,10 @@ pub fn read(take text: List<Word>, inherited: [Citation]) -> Statement {
   var topic = List<Text>()
   for at, key in figures.keys(text).first_items(reason) {
     is_editorial = descriptions.is_verb(text[at].lower)
+      or vocabulary.is_reference_noun(text[at].lower)
       or editorial_words.has(key)
       or editorial_words.has(text[at].lower)
-    if not (is_locator[at]
-        or is_editorial
-        or vocabulary.is_glue(text[at])
-        or not key[0].is_letter()) {
+    if not (is_editorial or vocabulary.is_glue(text[at]) or not key[0].is_letter()) {
       topic.push(key)
     }
   }

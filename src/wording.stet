@@ -151,7 +151,7 @@ fn locate(phrase: Phrase, place: Site) -> Found? {
 
     // Unquoted words may come with the list's own, but not with a figure or a "not" that's untrue.
     is_close = not phrase.is_quoted
-      and (2 * matched.size >= wanted.size or matched.any(figures.is_figure))
+      and (2 * matched.size > wanted.size or matched.any(figures.is_figure))
       and unmatched.all(key => not is_decisive(key) or nearby.has(key))
     if not matched.is_empty() and (unmatched.is_empty() or is_close) {
       return Found { position: place.start - left, left, right, skipped: offset - left }

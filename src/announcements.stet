@@ -1,0 +1,187 @@
+// Decides whether a statement announces that a whole clause was added, deleted or moved, or that a
+// sentence was deleted. Those needn't be quoted.
+import ./comparison { Comparison, Edit, Version }
+import ./descriptions { add_verbs, delete_verbs, move_verbs }
+import ./draft { Draft }
+import ./figures
+import ./places { Finder }
+import ./statement { Statement }
+import ./vocabulary
+import ./words { lower_at }
+
+// `in_reach` are the edits in the places that the statement names. Returns those that it announces.
+pub fn announced(
+  compared: Comparison,
+  finder: Finder,
+  said: Statement,
+  in_reach: [Int],
+) -> List<Int> {
+  var found = in_reach.filter(index => moves(compared, said, compared.edits[index]))
+  found.extend(
+    in_reach.filter(index => deletes_sentence(compared, finder, said, compared.edits[index]))
+  )
+  if said.is_about_words() { return found }
+
+  deleted = whole_clauses(
+    compared,
+    compared.sent,
+    finder.cited(said.deleted()).flat_map(place => place.sent),
+    said,
+    in_reach,
+    :deleted_clause,
+  )
+  added = whole_clauses(
+    compared,
+    compared.returned,
+    finder.cited(said.added()).flat_map(place => place.returned),
+    said,
+    in_reach,
+    :added_clause,
+  )
+  found.extend(in_reach.filter(index => {
+    change = compared.edits[index]
+    match change.kind {
+      :deleted_clause => places.covers(compared.sent.draft, deleted, change.was.clauses)
+      :added_clause => places.covers(compared.returned.draft, added, change.now.clauses)
+          and gives_figures(compared.returned, said, change.now.clauses[0])
+        or is_placeholder_for(compared, deleted, change.now.clauses[0])
+      :reworded | :moved_clause => false
+    }
+  }))
+
+  found
+}
+
+// Returns the clauses that are announced with all that's under them: by number, or else by topic.
+fn whole_clauses(
+  compared: Comparison,
+  version: Version,
+  cited: [Int],
+  said: Statement,
+  in_reach: [Int],
+  kind: comparison.EditKind,
+) -> List<Int> {
+  is_deletion = kind == :deleted_clause
+  draft = version.draft
+  if not cited.is_empty() {
+    if is_deletion { return copy cited }
+    return cited.filter(
+      clause => compared.groups[version.group_of[clause]].sent.is_empty()
+        and (said.topic.is_empty() or topic_words_in(draft, clause, said) > 0)
+    )
+  }
+
+  has_verb = said.says(word => if is_deletion {
+    delete_verbs.has(word)
+  } else {
+    add_verbs.has(word) or word == "new"
+  })
+
+  if not has_verb or said.topic.is_empty() { return [] }
+
+  // "Clause 3: removed the audit fee" doesn't say that the audit clause went.
+  nouns = said.text.count(
+    word => word.lower is "clause" | "section" | "paragraph" | "provision" | "provisions"
+      | "definition" | "definitions"
+  )
+  names_whole = nouns > said.citations.count(citation => citation.end > 0 and citation.noun != "")
+  if not names_whole and (is_deletion or said.citations.is_empty()) { return [] }
+
+  unpaired = Set.of(
+    in_reach
+      .map(index => compared.edits[index])
+      .filter(change => change.kind == kind)
+      .flat_map(change => change.was.clauses + change.now.clauses)
+  )
+  tops = unpaired.keys()
+    .filter(clause => not (draft.clauses[clause].parent is some(parent) and unpaired.has(parent)))
+  if not said.terms.is_empty() {
+    return if is_deletion and said.topic.size > said.terms.sum(stems => stems.size) {
+      []
+    } else {
+      tops
+    }
+  }
+
+  best = tops.max_by(clause => topic_words_in(draft, clause, said)) else return []
+  if 2 * topic_words_in(draft, best, said) > said.topic.size { [best] } else { [] }
+}
+
+fn topic_words_in(draft: Draft, clause: Int, said: Statement) -> Int {
+  last = draft.clauses[clause].subtree_end - 1
+  text = draft.words[draft.clauses[clause].first..draft.clauses[last].end]
+  said.topic.count(key => text.any(word => statement.is_related(key, word.lower)))
+}
+
+// "New clause 7 on audits" doesn't disclose a fee or a time limit in it.
+fn gives_figures(version: Version, said: Statement, clause: Int) -> Bool {
+  body = version.draft.body(clause)
+  given = figures.keys(said.text)
+  for at, key in figures.keys(body) {
+    before = lower_at(body, at - 1)
+    is_name = version.references.has(version.draft.clauses[clause].first + at)
+      or vocabulary.is_reference_noun(before)
+      or before is "act" | "regulations"
+      or body[at].is_item_mark()
+    is_pronoun = body[at].lower == "one" and not vocabulary.time_units.has(lower_at(body, at + 1))
+    is_given = given.count(each => each == key) > said.citations.sum(
+      citation => citation.cited.count(cited => citation.end > 0 and given[cited.word] == key)
+    )
+    if figures.is_figure(key) and not (is_name or is_pronoun or is_given) { return false }
+  }
+
+  true
+}
+
+fn is_placeholder_for(compared: Comparison, deleted: [Int], clause: Int) -> Bool {
+  returned = compared.returned.draft
+  vocabulary.is_placeholder(returned.body(clause))
+    and deleted.any(
+      gone => compared.sent.draft.clauses[gone].number == returned.clauses[clause].number
+    )
+}
+
+// If it gives both ends of the move, both have to be right.
+fn moves(compared: Comparison, said: Statement, change: Edit) -> Bool {
+  if change.kind != :moved_clause or not said.says(word => move_verbs.has(word)) { return false }
+  if not said.terms.is_empty() { return true }
+  var numbers =
+    Set.of(said.citations.flat_map(citation => citation.cited.map(cited => cited.number)))
+  for word in said.text {
+    if word.starts_with_digit() and word.text.has('.') { numbers.add(word.text) }
+  }
+
+  from = compared.sent.draft.numbers_above(change.was.clauses[0])
+  to = compared.returned.draft.numbers_above(change.now.clauses[0])
+  is_exact = [from, to].any(chain => chain.first() is some(own) and numbers.has(own))
+  is_exact
+    and (numbers.size == 1 or [from, to].all(chain => chain.any(number => numbers.has(number))))
+}
+
+// "Clause 3.1: last sentence deleted".
+fn deletes_sentence(compared: Comparison, finder: Finder, said: Statement, change: Edit) -> Bool {
+  if change.kind != :reworded or not change.now.changed.is_empty() { return false }
+  noun = said.text.find_where(word => word.lower == "sentence") else return false
+  [clause] = change.was.clauses else return false
+  if not said.says(word => delete_verbs.has(word))
+      or not finder.named_by(said).any(place => place.sent.has(clause)) {
+    return false
+  }
+
+  draft = compared.sent.draft
+  var starts: List<Int> = [draft.clauses[clause].first]
+  for at in draft.clauses[clause].first..draft.clauses[clause].end {
+    if draft.words[at].text == "." { starts.push(at + 1) }
+  }
+
+  ordinal = match lower_at(said.text, noun - 1) {
+    "first" => 0
+    "second" => 1
+    "third" => 2
+    "last" | "final" => starts.size - 2
+    else => return false
+  }
+
+  removed = change.was.changed
+  starts.get(ordinal) == removed[0] and starts.get(ordinal + 1) == removed[0] + removed.size
+}
