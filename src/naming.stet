@@ -1,0 +1,61 @@
+// Says which clause is meant, as a lawyer would.
+import ./definitions
+import ./draft { Draft }
+import ./words
+
+// As in "clause 4.2(a)", "Schedule 1, paragraph 2" and `clause 1.1, "Fees" (a)`.
+pub fn name(draft: Draft, clause: Int) -> Text {
+  var items = ""
+  for outer in draft.lineage(clause) {
+    number = draft.clauses[outer].number
+    if number == "" {
+      term = definitions.opening_term(draft.body(outer), draft.is_in_glossary(outer)) else continue
+      above = draft.lineage(outer).first_where(each => draft.clauses[each].number != "")
+      place = if above is some(numbered) { "{numbered_name(draft, numbered)}, " } else { "" }
+      return "{place}\"{words.join(term)}\"{if items == "" { "" } else { " " }}{items}"
+    }
+
+    if not number.ends_with(")") { break }
+    items = number[number.find_last('(') else 0..] + items
+  }
+
+  numbered = draft.lineage(clause).first_where(each => draft.clauses[each].number != "")
+  line = draft.clauses[clause].line
+  match numbered {
+    none => "the text at line {line}"
+    some(outer) if outer == clause => numbered_name(draft, clause)
+    some(outer) => "{numbered_name(draft, outer)} at line {line}"
+  }
+}
+
+fn numbered_name(draft: Draft, clause: Int) -> Text {
+  number = draft.clauses[clause].number
+  headings = draft.numbers_above(clause)[1..].filter(outer => outer.has(' ')).reversed()
+  is_attached = draft.attachment_of(clause) is not none
+  own = if number.has(' ') {
+    copy number
+  } else if number.starts_with("(") {
+    "item {number}"
+  } else if is_attached {
+    "paragraph {number}"
+  } else {
+    "clause {number}"
+  }
+
+  if is_attached or number.starts_with("(") { (headings + [own]).join(", ") } else { own }
+}
+
+// Adds the nearest heading, as in "clause 4.2 (Payment)".
+pub fn titled(draft: Draft, clause: Int) -> Text {
+  heading = draft.lineage(clause).first_where(outer => is_heading(draft, outer))
+    else return name(draft, clause)
+  "{name(draft, clause)} ({words.join(draft.body(heading)).trim_suffix(".")})"
+}
+
+fn is_heading(draft: Draft, clause: Int) -> Bool {
+  1 <= draft.body(clause).size <= 6
+    and draft.body(clause)[0].is_capitalized()
+    and draft.clauses[clause].number != ""
+    and draft.clauses[clause].subtree_end > clause + 1
+    and not draft.is_lead_in(clause)
+}

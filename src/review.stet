@@ -1,0 +1,76 @@
+// Puts the whole comparison together, and sorts its edits by how urgently they need reading.
+import ./change_list { Item }
+import ./comparison { Comparison }
+import ./dependence { Effects }
+import ./disclosure { Verdict }
+import ./draft
+import ./stakes { Stake }
+
+// `change` is a position in the comparison's edits.
+pub data Finding { change: Int, stake: Stake, verdict: Verdict }
+
+// `major` and `minor` are the undisclosed ones.
+pub data Findings { major: List<Finding>, minor: List<Finding>, disclosed: List<Finding> }
+
+pub data Review {
+  compared: Comparison,
+  findings: Findings,
+  effects: Effects,
+  items: List<Item>,
+  unmatched: List<Int>,
+}
+
+pub fn review(sent: Str, returned: Str, list: Str) -> Review {
+  compared = comparison.compare(draft.read(sent), draft.read(returned))
+  items = change_list.read(list)
+  outcome = disclosure.check(compared, items)
+  findings = triage(compared.edits.map(change => stakes.of(compared, change)), outcome.verdicts)
+  Review {
+    findings,
+    effects: dependence.trace_effects(compared),
+    unmatched: outcome.unmatched,
+    compared,
+    items,
+  }
+}
+
+fn triage(at_stake: [Stake], verdicts: [Verdict]) -> Findings {
+  require at_stake.size == verdicts.size
+
+  // Every edit is reported, under its own verdict.
+  claim every change in 0..verdicts.size {
+    spec finding = Finding { change, stake: at_stake[change], verdict: verdicts[change] }
+    match (finding.verdict, finding.stake) {
+      (:disclosed(_), _) => result.disclosed.has(finding)
+      (_, :amount | :deadline | :obligation) => result.major.has(finding)
+      else => result.minor.has(finding)
+    }
+  }
+
+  // Nothing else is mixed in with the pressing ones, and nothing undisclosed with the disclosed.
+  claim every finding in result.major {
+    finding.verdict is :undisclosed(_) and finding.stake is :amount | :deadline | :obligation
+  }
+
+  claim every finding in result.disclosed { finding.verdict is :disclosed(_) }
+
+  all = List.filled_by(verdicts.size, change => Finding {
+    change,
+    stake: at_stake[change],
+    verdict: verdicts[change],
+  })
+
+  undisclosed = all
+    .filter(finding => finding.verdict is :undisclosed(_))
+    .sorted_by(finding => Int(finding.stake))
+  Findings {
+    major: undisclosed.filter(finding => finding.stake.is_major),
+    minor: undisclosed.filter(finding => not finding.stake.is_major),
+    disclosed: all.filter(finding => finding.verdict is :disclosed(_)),
+  }
+}
+
+// Whether the list tells the whole story.
+pub fn Review.is_clear(self) -> Bool {
+  @findings.major.is_empty() and @findings.minor.is_empty() and @compared.redirected.is_empty()
+}
