@@ -1,0 +1,275 @@
+// Writes a review as plain text, with what needs reading most at the top.
+import printf
+import unicode/wrapping
+import ./comparison { Comparison, Edit, Excerpt, ReferencePair, Version }
+import ./dependence { ChangedTerm, Link, Shifted }
+import ./draft { Draft }
+import ./naming { name, titled }
+import ./references { Reference }
+import ./review { Finding, Review }
+import ./structure { Shift }
+import ./words
+
+const width = 92
+
+type Page { text: Text = "" }
+
+// The other side wrote some of this text, so it mustn't be able to control the terminal.
+fn Page.line(edit self, lead: Str, text: Str) {
+  safe = printf.replace_control_chars(text)
+  for at, row in wrapping.at_spaces(safe, F64(width - lead.size), word => F64(word.char_count())) {
+    @text.add("{if at == 0 { copy lead } else { " ".repeat(lead.size) }}{row}\n")
+  }
+}
+
+fn Page.entry(edit self, title: Str) {
+  @text.add("\n")
+  @line("* ", title)
+}
+
+fn Page.detail(edit self, text: Str) { @line("  ", text) }
+
+fn Page.heading(edit self, title: Str, count: Int) {
+  if count > 0 { @text.add("\n== {title} ==\n") }
+}
+
+pub fn write(reviewed: Review) -> Text {
+  compared = reviewed.compared
+  findings = reviewed.findings
+  var page = Page {}
+  page.summary(reviewed)
+
+  page.heading("UNDISCLOSED: amounts, deadlines and obligations", findings.major.size)
+  for finding in findings.major { page.finding(reviewed, finding) }
+  page.heading("References that read the same but now point elsewhere", compared.redirected.size)
+  for pair in compared.redirected { page.redirect(compared, pair) }
+  page.heading("UNDISCLOSED: other changes", findings.minor.size)
+  for finding in findings.minor { page.finding(reviewed, finding) }
+
+  page.heading(
+    "Changed definitions, and the clauses that depend on them",
+    reviewed.effects.terms.size,
+  )
+  for term in reviewed.effects.terms { page.term(compared, term) }
+  page.heading("Same words, but the meaning may have shifted", reviewed.effects.shifted.size)
+  for shifted in reviewed.effects.shifted { page.entry(shift_in_meaning(compared, shifted)) }
+
+  page.heading("Disclosed changes", findings.disclosed.size)
+  for finding in findings.disclosed { page.finding(reviewed, finding) }
+  page.heading("Items in the list that describe no change that was found", reviewed.unmatched.size)
+  for item in reviewed.unmatched {
+    page.entry("line {reviewed.items[item].line}: {reviewed.items[item].text}")
+  }
+
+  harmless = compared.shifts.filter_map(shift => rearrangement(compared, shift))
+    + compared.renumbered.map(pair => renumbering(compared, pair))
+  page.heading("Harmless: numbering and layout", harmless.size)
+  if not harmless.is_empty() { page.text.add("\n") }
+  for text in harmless { page.line("* ", text) }
+  page.text
+}
+
+fn Page.summary(edit self, reviewed: Review) {
+  findings = reviewed.findings
+  undisclosed = findings.major.size + findings.minor.size
+  major = if undisclosed == 0 {
+    ""
+  } else {
+    " ({findings.major.size} to amounts, deadlines or obligations)"
+  }
+
+  @line("Undisclosed changes:   ", "{undisclosed}{major}")
+  @line("Redirected references: ", "{reviewed.compared.redirected.size}")
+  @line("Changed definitions:   ", "{reviewed.effects.terms.size}")
+  @line("Disclosed changes:     ", "{findings.disclosed.size}")
+  if not reviewed.compared.edits.is_empty() or not reviewed.is_clear() {
+    @text.add(
+      "\nNumbers are the returned draft's unless marked \"sent\". Changes read [-removed-] and [+added+].\n"
+    )
+  }
+}
+
+fn Page.finding(edit self, reviewed: Review, finding: Finding) {
+  compared = reviewed.compared
+  change = compared.edits[finding.change]
+  @entry("{finding.stake.name.upper_ascii()}: {place(compared, change)}")
+  if change.kind == :moved_clause {
+    @line("  words:     ", quote(compared.returned, change.now, "", ""))
+    @line("  was under: ", holder(compared.sent.draft, change.was.clauses[0]))
+    @line("  now under: ", holder(compared.returned.draft, change.now.clauses[0]))
+  } else {
+    if not change.was.clauses.is_empty() {
+      @line("  was: ", quote(compared.sent, change.was, "[-", "-]"))
+    }
+
+    if not change.now.clauses.is_empty() {
+      @line("  now: ", quote(compared.returned, change.now, "[+", "+]"))
+    }
+  }
+
+  // New numbers in a reference don't show what it was changed from and to.
+  if change.was.changed is [was]
+      and change.now.changed is [now]
+      and compared.sent.references.has(was)
+      and compared.returned.references.has(now) {
+    @targets(compared, ReferencePair { sent: was, returned: now })
+  }
+
+  match finding.verdict {
+    :disclosed(item) =>
+      @detail("Line {reviewed.items[item].line} of the list says: {reviewed.items[item].text}")
+    :undisclosed(some(item)) => @detail(
+      "Line {reviewed.items[item].line} of the list names the clause but says only: {reviewed.items[item].text}"
+    )
+    :undisclosed(none) => {}
+  }
+}
+
+fn place(compared: Comparison, change: Edit) -> Text {
+  was = change.was.clauses.first().map(clause => name(compared.sent.draft, clause))
+  clause = change.now.clauses.first()
+    else return "sent {titled(compared.sent.draft, change.was.clauses[0])} is deleted"
+  now = titled(compared.returned.draft, clause)
+  sent_as = was else return "{now} is new"
+  if change.kind == :moved_clause { return "{now} has moved from sent {sent_as}" }
+  if sent_as == name(compared.returned.draft, clause) { now } else { "{now}, sent as {sent_as}" }
+}
+
+// Shows one side of an edit in its surroundings.
+fn quote(version: Version, excerpt: Excerpt, open: Str, close: Str) -> Text {
+  draft = version.draft
+  all = excerpt.leading + excerpt.changed + excerpt.trailing
+  first = all.first() else return "{open}{draft.clauses[excerpt.clauses[0]].label}{close}"
+  var text = if first > draft.clauses[draft.owners[first]].first { "… " } else { "" }
+  for index, at in all {
+    if index > 0
+        and (draft.words[at].follows_space or draft.owners[at] != draft.owners[all[index - 1]]) {
+      text.push(' ')
+    }
+
+    if excerpt.changed.first() == at { text.add(open) }
+    text.add(draft.words[at].text)
+    if excerpt.changed.last() == at { text.add(close) }
+  }
+
+  last = all[all.size - 1]
+  if last + 1 < draft.clauses[draft.owners[last]].end { text.add(" …") }
+  text
+}
+
+fn holder(draft: Draft, clause: Int) -> Text {
+  if draft.clauses[clause].parent is some(parent) {
+    with_opening(draft, parent)
+  } else {
+    "no heading"
+  }
+}
+
+fn with_opening(draft: Draft, clause: Int) -> Text {
+  body = draft.body(clause)
+  if body.is_empty() { return name(draft, clause) }
+  "{name(draft, clause)}: {words.join(body.first_items(12))}{if body.size > 12 { " …" } else { "" }}"
+}
+
+fn Page.redirect(edit self, compared: Comparison, pair: ReferencePair) {
+  returned = compared.returned
+  @entry(
+    "{titled(returned.draft, returned.draft.owners[pair.returned])} still says \"{returned.references[pair.returned].phrase}\""
+  )
+  @targets(compared, pair)
+}
+
+fn Page.targets(edit self, compared: Comparison, pair: ReferencePair) {
+  before = compared.sent.references[pair.sent]
+  @line("  pointed to: ", pointee(compared.sent.draft, before, "sent "))
+  @line(
+    "  points to:  ",
+    pointee(compared.returned.draft, compared.returned.references[pair.returned], ""),
+  )
+  if not before.opening.is_empty() { return }
+  for target in before.targets {
+    heirs = compared.groups[compared.sent.group_of[target]].returned
+    fate = if heirs.is_empty() {
+      "was deleted"
+    } else {
+      "is now {names(compared.returned.draft, heirs)}"
+    }
+
+    @detail("Sent {name(compared.sent.draft, target)} {fate}.")
+  }
+}
+
+fn pointee(draft: Draft, reference: Reference, prefix: Str) -> Text {
+  if reference.targets.is_empty() { return "nothing, as no clause has that number" }
+  reference.targets
+    .map(target => {
+      if reference.opening.is_empty() {
+        prefix + with_opening(draft, target)
+      } else {
+        "the item in {prefix}{name(draft, target)} that starts \"{reference.opening}\""
+      }
+    })
+    .join("; and ")
+}
+
+fn names(draft: Draft, clauses: [Int]) -> Text {
+  clauses.map(clause => name(draft, clause)).join("; ")
+}
+
+fn Page.term(edit self, compared: Comparison, term: ChangedTerm) {
+  returned = compared.returned.draft
+  what = if term.returned.is_empty() {
+    "is no longer defined"
+  } else if term.sent.is_empty() {
+    "is newly defined"
+  } else {
+    "has changed"
+  }
+
+  @entry(
+    "\"{term.name}\" {what}. {if term.dependents.is_empty() { "No clause depends on it." } else { "These depend on it:" }}"
+  )
+  for dependent in term.dependents {
+    @line("  - ", "{name(returned, dependent.clause)} {reliance(returned, dependent.link, "")}")
+  }
+}
+
+fn reliance(draft: Draft, link: Link, prefix: Str) -> Text {
+  match link {
+    :uses_term(term) => "uses \"{term}\""
+    :refers_to(clause) => "refers to {prefix}{name(draft, clause)}"
+    :continues(lead_in) => "continues {prefix}{name(draft, lead_in)}"
+  }
+}
+
+fn shift_in_meaning(compared: Comparison, shifted: Shifted) -> Text {
+  draft = if shifted.is_in_sent { compared.sent.draft } else { compared.returned.draft }
+  prefix = if shifted.is_in_sent { "sent " } else { "" }
+  is_direct = shifted.link is :refers_to(cause) | :continues(cause) and cause == shifted.origin
+  ending = if is_direct {
+    "which changed"
+  } else {
+    "and so depends on {prefix}{name(draft, shifted.origin)}, which changed"
+  }
+
+  "{name(compared.returned.draft, shifted.clause)} {reliance(draft, shifted.link, prefix)}, {ending}"
+}
+
+fn rearrangement(compared: Comparison, shift: Shift) -> Text? {
+  verb = match shift.how {
+    :moved => return none  // It's among the edits.
+    :renumbered => "is now"
+    :reordered => "is in a new order, as"
+    :split => "is split into"
+    :merged => "are merged into"
+  }
+
+  "sent {names(compared.sent.draft, shift.sent)} {verb} {names(compared.returned.draft, shift.returned)}"
+}
+
+fn renumbering(compared: Comparison, pair: ReferencePair) -> Text {
+  returned = compared.returned
+  was = compared.sent.references[pair.sent].phrase
+  now = returned.references[pair.returned].phrase
+  "in {name(returned.draft, returned.draft.owners[pair.returned])}, \"{was}\" became \"{now}\", which is the same clause"
+}
