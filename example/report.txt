@@ -1,7 +1,7 @@
-Undisclosed changes:   6 (6 to amounts, deadlines or obligations)
+Undisclosed changes:   5 (5 to amounts, deadlines or obligations)
 Redirected references: 1
 Changed definitions:   1
-Disclosed changes:     5
+Disclosed changes:     6
 
 Numbers are the returned draft's unless marked "sent". Changes read [-removed-] and [+added+].
 
@@ -20,13 +20,6 @@ Numbers are the returned draft's unless marked "sent". Changes read [-removed-] 
   was: Either party may terminate this agreement on [-ninety (90)-] days' notice.
   now: Either party may terminate this agreement on [+sixty (60)+] days' notice.
   Line 7 of the list names the clause but says only: Clause 5: minor tidying.
-
-* OBLIGATION: clause 2.1 (Services)
-  was: … Supplier shall provide the Services with reasonable care [-and-] shall keep a daily
-       backup of all data …
-  now: … Supplier shall provide the Services with reasonable care[+. The Supplier+] shall
-       keep a daily backup of all data …
-  Line 3 of the list names the clause but says only: Clause 2.1 has been split in two.
 
 * OBLIGATION: clause 2.3 (Services), sent as clause 2.2
   was: The Supplier shall correct any fault within two (2) Business Days …
@@ -70,6 +63,13 @@ Numbers are the returned draft's unless marked "sent". Changes read [-removed-] 
 * clause 6.3 refers to clause 4, and so depends on clause 4.2, which changed
 
 == Disclosed changes ==
+
+* OBLIGATION: clause 2.1 (Services)
+  was: … Supplier shall provide the Services with reasonable care [-and-] shall keep a daily
+       backup of all data …
+  now: … Supplier shall provide the Services with reasonable care[+. The Supplier+] shall
+       keep a daily backup of all data …
+  Line 3 of the list says: Clause 2.1 has been split in two.
 
 * DEADLINE: clause 2.3 (Services), sent as clause 2.2
   was: The Supplier shall correct any fault within [-two (2)-] Business Days.

@@ -1,6 +1,6 @@
-// Decides whether a statement announces that a whole clause was added, deleted or moved, or that a
-// sentence was deleted. Those needn't be quoted.
-import ./comparison { Comparison, Edit, Version }
+// Decides whether a statement announces that a whole clause was added, deleted, moved or split,
+// or that a sentence was deleted. Those needn't be quoted.
+import ./comparison { Comparison, Edit, EditKind, Excerpt, Version }
 import ./descriptions { add_verbs, delete_verbs, move_verbs }
 import ./draft { Draft }
 import ./figures
@@ -20,6 +20,11 @@ pub fn announced(
   found.extend(
     in_reach.filter(index => deletes_sentence(compared, finder, said, compared.edits[index]))
   )
+  if said.says(word => word is "split" | "divided" | "merged" | "combined")
+      and not said.citations.is_empty() {
+    found.extend(in_reach.filter(index => is_seam(compared, compared.edits[index])))
+  }
+
   if said.is_about_words() { return found }
 
   deleted = whole_clauses(
@@ -59,7 +64,7 @@ fn whole_clauses(
   cited: [Int],
   said: Statement,
   in_reach: [Int],
-  kind: comparison.EditKind,
+  kind: EditKind,
 ) -> List<Int> {
   is_deletion = kind == :deleted_clause
   draft = version.draft
@@ -184,4 +189,37 @@ fn deletes_sentence(compared: Comparison, finder: Finder, said: Statement, chang
 
   removed = change.was.changed
   starts.get(ordinal) == removed[0] and starts.get(ordinal + 1) == removed[0] + removed.size
+}
+
+// Whether an edit is only what a split or a merger takes: where two pieces meet, punctuation, an
+// "and", or the clause's opening words again.
+fn is_seam(compared: Comparison, change: Edit) -> Bool {
+  if change.kind != :reworded { return false }
+  group = compared.groups[compared.sent.group_of[change.was.clauses[0]]]
+  if group.returned.size > 1 {
+    joins(compared.returned, change.now, group.returned)
+      and is_joiner(compared.sent, change.was.changed)
+  } else {
+    group.sent.size > 1
+      and joins(compared.sent, change.was, group.sent)
+      and is_joiner(compared.returned, change.now.changed)
+  }
+}
+
+fn is_joiner(version: Version, positions: [Int]) -> Bool {
+  version.words_at(positions)
+    .all(word => word.is_punctuation() or word.is_item_mark() or word.lower == "and")
+}
+
+fn joins(version: Version, excerpt: Excerpt, pieces: [Int]) -> Bool {
+  draft = version.draft
+  around = excerpt.leading.last_items(2) + excerpt.changed + excerpt.trailing.first_items(2)
+  if around.all(at => draft.owners[at] == draft.owners[around[0]]) { return false }
+  start = excerpt.changed.find_where(at => not is_joiner(version, [at])) else return true
+  repeated = excerpt.changed[start..]
+  draft.clauses[draft.owners[repeated[0]]].first == repeated[0]
+    and draft.body(pieces[0])
+      .map(word => word.text)
+      .starts_with(version.words_at(repeated).map(word => word.text))
+    and not version.words_at(repeated).any(word => word.lower is "not" | "no" | "never")
 }

@@ -166,3 +166,15 @@ test "a move is disclosed with the right destination" {
   expect verdicts(contract, returned, each("Clause 3.2 moved to clause 4", "Clause 3.2 renumbered"))
     == "?"
 }
+
+test "a split discloses the words that join its pieces, and no others" {
+  sent = "1. The Seller shall deliver the goods by road and shall install them on site."
+  halves =
+    "1. The Seller shall deliver the goods by road.\n2. The Seller shall install them on site."
+  expect verdicts(sent, halves, "Clause 1 split in two") == "+"
+  expect verdicts(halves, sent, "Clauses 1 and 2 merged") == "+"
+  expect verdicts(sent, halves, "") == "-"
+  expect verdicts(sent, halves.replace("2. The Seller", "2. The Buyer"), "Clause 1 split in two")
+    == "?"
+  expect verdicts(sent.replace(" and ", " or "), halves, "Clause 1 split in two") == "?"
+}
