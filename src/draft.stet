@@ -138,7 +138,11 @@ fn Reader.accepts(self, label: Label, placement: Placement, line: [Word], above:
     :item(_) => if runs_on(above) {
       placement.fit == :next or (placement.fit == :first and starts_sentence)
     } else {
-      is_in_order or label.is_marked
+      // In "(1) this, and" followed by "(2) that", both are inside one sentence.
+      is_inline =
+        not above.is_empty() and @draft.words.last_items(60).any(word => word.is_item_mark())
+      is_in_order
+        or (label.is_marked and not (is_inline and above[above.size - 1].lower is "and" | "or"))
     }
   }
 }

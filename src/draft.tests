@@ -47,6 +47,10 @@ test "a wrapped line that starts with a figure or a reference isn't a clause" {
   expect shape("1. Fees\n1.1 The Buyer shall {rest}") == "1 >1.1"
 }
 
+test "an item that's lettered inside a sentence may start a line" {
+  expect shape("1. It applies if (1) it rains, and\n(2) it is cold.") == "1"
+}
+
 test "a heading may end in a noun that references use" {
   expect shape("1. Delivery Schedule\n1.1 It is fixed.") == "1 >1.1"
 }

@@ -9,7 +9,7 @@ pub fn name(draft: Draft, clause: Int) -> Text {
   for outer in draft.lineage(clause) {
     number = draft.clauses[outer].number
     if number == "" {
-      term = definitions.opening_term(draft.body(outer), draft.is_in_glossary(outer)) else continue
+      term = definitions.opening_term(draft.body(outer), draft.is_in_glossary(outer)) else break
       above = draft.lineage(outer).first_where(each => draft.clauses[each].number != "")
       place = if above is some(numbered) { "{numbered_name(draft, numbered)}, " } else { "" }
       return "{place}\"{words.join(term)}\"{if items == "" { "" } else { " " }}{items}"

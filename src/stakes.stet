@@ -93,6 +93,7 @@ fn of_word(version: Version, at: Int) -> Stake? {
     return none
   }
 
+  if text[at].is_item_mark() and not (at > 0 and is_figure(text[at - 1])) { return none }
   if is_figure(text[at]) {
     return if is_time_figure(text, at) { :deadline } else { :amount }
   }

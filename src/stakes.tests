@@ -47,5 +47,6 @@ test "obligations" {
 
 test "the rest" {
   expect stake("1. The parties met in <Leeds|York> to discuss the work.") == [:wording]
+  expect stake("1. The parties met in Leeds<| and (2) in York> to discuss the work.") == [:wording]
   expect stake("1. The Buyer shall pay £5<,|> and collect.") == [:punctuation]
 }
