@@ -13,18 +13,19 @@ Numbers are the returned draft's unless marked "sent". Changes read [-removed-] 
   Line 7 of the list names the clause but says only: Clause 5: minor tidying.
 
 * DEADLINE: clause 1.1, "Business Day" (Definitions)
-  was: … Day" means a day other than a [-Saturday, a-] Sunday or a public holiday.
-  now: … Day" means a day other than a Sunday or a public holiday.
+  was: …Day" means a day other than a [-Saturday, a-] Sunday or a public holiday.
+  now: …Day" means a day other than a Sunday or a public holiday.
 
 * DEADLINE: clause 6.1 (Termination), sent as clause 5.1
   was: Either party may terminate this agreement on [-ninety (90)-] days' notice.
   now: Either party may terminate this agreement on [+sixty (60)+] days' notice.
-  Line 7 of the list names the clause but says only: Clause 5: minor tidying.
+  Line 8 of the list names the clause but says only: Clause 6.1: notice period reduced from
+  90 to 75 days.
 
 * OBLIGATION: clause 2.3 (Services), sent as clause 2.2
-  was: The Supplier shall correct any fault within two (2) Business Days …
+  was: The Supplier shall correct any fault within two (2) Business Days.
   now: The Supplier shall [+use reasonable endeavours to+] correct any fault within five (5)
-       Business Days …
+       Business Days.
   Line 4 of the list names the clause but says only: Clause 2.3: time to correct faults
   extended from two to five Business Days.
 
@@ -65,15 +66,15 @@ Numbers are the returned draft's unless marked "sent". Changes read [-removed-] 
 == Disclosed changes ==
 
 * OBLIGATION: clause 2.1 (Services)
-  was: … Supplier shall provide the Services with reasonable care [-and-] shall keep a daily
-       backup of all data …
-  now: … Supplier shall provide the Services with reasonable care[+. The Supplier+] shall
-       keep a daily backup of all data …
+  was: …Supplier shall provide the Services with reasonable care [-and-] shall keep a daily
+       backup of all data.
+  now: …Supplier shall provide the Services with reasonable care[+. The Supplier+] shall
+       keep a daily backup of all data.
   Line 3 of the list says: Clause 2.1 has been split in two.
 
 * DEADLINE: clause 2.3 (Services), sent as clause 2.2
   was: The Supplier shall correct any fault within [-two (2)-] Business Days.
-  now: … use reasonable endeavours to correct any fault within [+five (5)+] Business Days.
+  now: …use reasonable endeavours to correct any fault within [+five (5)+] Business Days.
   Line 4 of the list says: Clause 2.3: time to correct faults extended from two to five
   Business Days.
 
@@ -86,8 +87,8 @@ Numbers are the returned draft's unless marked "sent". Changes read [-removed-] 
   Line 5 of the list says: New clause 3 (Publicity). Later clauses have been renumbered.
 
 * AMOUNT: clause 4.2 (Payment), sent as clause 3.2
-  was: Interest accrues at [-2-]% a year on any sum that is …
-  now: Interest accrues at [+4+]% a year on any sum that is …
+  was: Interest accrues at [-2-]% a year on any sum that is…
+  now: Interest accrues at [+4+]% a year on any sum that is…
   Line 6 of the list says: Clause 4.2: interest increased from 2% to 4%.
 
 * AMOUNT: Schedule 1, paragraph 2 (Charges)
@@ -96,8 +97,6 @@ Numbers are the returned draft's unless marked "sent". Changes read [-removed-] 
   Line 9 of the list says: Schedule 1, paragraph 2: support rate is now £95.
 
 == Items in the list that describe no change that was found ==
-
-* line 1: Summary of changes
 
 * line 7: Clause 5: minor tidying.
 

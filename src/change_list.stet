@@ -47,7 +47,7 @@ pub fn Item.claims_change(self) -> Bool {
   @statements.any(
     each => not each.citations.is_empty()
       or not each.descriptions.is_empty()
-      or each.says(descriptions.is_verb)
+      or each.says(word => descriptions.is_verb(word) and word != "changes")
   )
 }
 

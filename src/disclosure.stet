@@ -7,7 +7,8 @@ import ./places { Finder, Place }
 import ./statement { Statement }
 import ./wording { Sites, Wording }
 
-// Items are given by their position in the list. `near` is one that names the edit's clause.
+// Items are given by their position in the list. `near` is the one that comes closest to naming the
+// edit's clause.
 pub type Verdict = disclosed(item: Int) | undisclosed(near: Int?)
 
 // There's a verdict for each edit. `unmatched` are the items that say something changed, and that
@@ -21,7 +22,7 @@ pub fn check(compared: Comparison, items: [Item]) -> Outcome {
   returned = Wording.new(compared.returned.draft)
   sites = compared.edits.map(change => Sites.new(sent, returned, change))
   checker = Checker { compared, finder: Finder.new(compared), sent, returned, sites }
-  var disclosed_by = Map<Int, Int>(), named_by = Map<Int, Int>(), matched = Set<Int>()
+  var disclosed_by = Map<Int, Int>(), named_by = Map<Int, (Int, Int)>(), matched = Set<Int>()
 
   // Statements that say where go first, so that the others aren't spent on the same edits.
   for wants_places in [true, false] {
@@ -31,8 +32,10 @@ pub fn check(compared: Comparison, items: [Item]) -> Outcome {
         if named.is_empty() == wants_places { continue }
         if checker.describes_layout(said, named) { matched.add(index) }
         in_reach = checker.in_reach(named)
-        for (change, _) in in_reach {
-          if wants_places and not named_by.has(change) { named_by[change] = index }
+        for (change, place) in in_reach.filter(_ => wants_places) {
+          breadth = named[place].breadth(compared)
+          if named_by.get(change) is some((narrowest, _)) and narrowest <= breadth { continue }
+          named_by[change] = (breadth, index)
         }
 
         open = in_reach.filter(((change, _)) => wants_places or not disclosed_by.has(change))
@@ -50,7 +53,7 @@ pub fn check(compared: Comparison, items: [Item]) -> Outcome {
       change => if disclosed_by.get(change) is some(item) {
         Verdict.disclosed(item)
       } else {
-        Verdict.undisclosed(named_by.get(change))
+        Verdict.undisclosed(named_by.get(change)?.1)
       },
     ),
     unmatched: List

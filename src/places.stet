@@ -15,6 +15,14 @@ pub fn Place.holds(self, compared: Comparison, change: Edit) -> Bool {
     or covers(compared.returned.draft, @returned, change.now.clauses)
 }
 
+// How many clauses it takes in.
+pub fn Place.breadth(self, compared: Comparison) -> Int {
+  max(
+    @sent.sum(root => compared.sent.draft.clauses[root].subtree_end - root),
+    @returned.sum(root => compared.returned.draft.clauses[root].subtree_end - root),
+  )
+}
+
 pub fn covers(draft: Draft, roots: [Int], clauses: [Int]) -> Bool {
   not clauses.is_empty() and clauses.all(clause => roots.any(root => draft.contains(root, clause)))
 }

@@ -132,7 +132,12 @@ fn place(compared: Comparison, change: Edit) -> Text {
   now = titled(compared.returned.draft, clause)
   sent_as = was else return "{now} is new"
   if change.kind == :moved_clause { return "{now} has moved from sent {sent_as}" }
-  if sent_as == name(compared.returned.draft, clause) { now } else { "{now}, sent as {sent_as}" }
+  was_numbered = compared.sent.draft.numbers_above(change.was.clauses[0])
+  if was_numbered == compared.returned.draft.numbers_above(clause) {
+    now
+  } else {
+    "{now}, sent as {sent_as}"
+  }
 }
 
 // Shows one side of an edit in its surroundings.
@@ -140,7 +145,7 @@ fn quote(version: Version, excerpt: Excerpt, open: Str, close: Str) -> Text {
   draft = version.draft
   all = excerpt.leading + excerpt.changed + excerpt.trailing
   first = all.first() else return "{open}{draft.clauses[excerpt.clauses[0]].label}{close}"
-  var text = if first > draft.clauses[draft.owners[first]].first { "… " } else { "" }
+  var text = if first > draft.clauses[draft.owners[first]].first { "…" } else { "" }
   for index, at in all {
     if index > 0
         and (draft.words[at].follows_space or draft.owners[at] != draft.owners[all[index - 1]]) {
@@ -153,7 +158,13 @@ fn quote(version: Version, excerpt: Excerpt, open: Str, close: Str) -> Text {
   }
 
   last = all[all.size - 1]
-  if last + 1 < draft.clauses[draft.owners[last]].end { text.add(" …") }
+  rest = draft.words[last + 1..draft.clauses[draft.owners[last]].end]
+  if rest is [stop] and stop.is_punctuation() {
+    text.add(stop.text)
+  } else if not rest.is_empty() {
+    text.add("…")
+  }
+
   text
 }
 
