@@ -22,8 +22,8 @@ pub fn pair(sent: Draft, returned: Draft) -> Pairing {
   matches.pair_similar()
   attach_pieces(edit matches.returned, matches.sent)
   attach_pieces(edit matches.sent, matches.returned)
-  matches.pair_by_children()
   matches.pair_by_number()
+  matches.pair_by_children()
   matches.finish()
 }
 
@@ -223,17 +223,20 @@ fn Matches.pair_by_children(edit self) {
 
 // "(b) London" and "(b) Paris" share no word, and are still one item.
 fn Matches.pair_by_number(edit self) {
-  var waiting = Map<(Int, Text), Int>()
-  for returned in @returned.free_clauses() {
+  var waiting = Map<(Int, Text), List<Int>>()
+  for returned in @returned.free_clauses().reversed() {
     if @returned.is_short_item(returned) {
-      waiting[(@returned.gaps[returned], @returned.draft.clauses[returned].number)] = returned
+      place = (@returned.gaps[returned], @returned.draft.clauses[returned].number)
+      waiting.get_or_insert(place, []).push(returned)
     }
   }
 
   for sent in @sent.free_clauses() {
     if not @sent.is_short_item(sent) { continue }
     place = (@sent.gaps[sent], @sent.draft.clauses[sent].number)
-    if waiting.swap_remove(place) is some(returned) { @link(sent, returned) }
+    if edit waiting.get(place) is some(rivals) and rivals.pop() is some(returned) {
+      @link(sent, returned)
+    }
   }
 }
 

@@ -50,6 +50,10 @@ test "a short item that's replaced in place" {
     == "1>1 1(a)>1(a) 1(b)>1(b)"
 }
 
+test "clauses that are only a number" {
+  expect paired("1.1\n(b)", "1.1\n(b)") == "1.1>1.1 1.1(b)>1.1(b)"
+}
+
 test "empty drafts" {
   expect paired("", "") == ""
   expect paired("", "1. {pay}") == ">1"

@@ -1,0 +1,210 @@
+// Plays the other side: makes known changes to a contract, and checks the report against them.
+
+type Slot = Int where 0 <= it <= 5
+type Honesty = listed | unlisted | misstated
+
+type Step =
+  | insert(at: Slot, is_listed: Bool)
+  | delete(at: Slot, is_listed: Bool)
+  | move_to_end(at: Slot)
+  | extend(at: Slot, Honesty)
+  | soften(at: Slot)
+
+const duties: List<Text> = [
+  "deliver crates of apples to the harbour",
+  "repaint every fence around the orchard",
+  "audit ledgers kept by its subcontractors",
+  "train new staff on forklift safety",
+  "remove packaging waste from loading bays",
+  "renew customs licences for northern ports",
+  "calibrate weighing scales under supervision",
+  "publish quarterly hygiene scores online",
+  "escort visiting inspectors through cold stores",
+  "replace broken pallets free of charge",
+]
+
+// `duty` says which clause it is, and `cites` which one it refers to. Clause 1 is a definition.
+data Model { duty: Int, cites: Int, days: Int = 30, verb: Text = "shall" }
+
+fn number_of(clauses: [Model], duty: Int) -> Int? {
+  clauses.find_where(clause => clause.duty == duty).map(at => at + 2)
+}
+
+// The references follow the numbers of `numbering` where it has the clause, and else the
+// original's.
+fn contract(clauses: [Model], numbering: [Model], site: Str) -> Text {
+  var text = "1. \"Site\" means the farm at {site}.\n"
+  for at, clause in clauses {
+    cited = number_of(numbering, clause.cites) else clause.cites + 2
+    place = if clause.duty == 0 { " at the Site" } else { "" }
+    text.add(
+      "{at + 2}. The Seller {clause.verb} {duties[clause.duty]}{place} within {clause.days} days, subject to clause {cited}.\n"
+    )
+  }
+
+  text
+}
+
+fn section(report: Str, title: Str) -> Text {
+  (_, some(rest)) = report.cut_text("== {title}") else return ""
+  rest.cut_text("\n== ").0.words().list().join(" ")
+}
+
+test "the report matches what was really done" (
+  steps: List<Step>,
+  cites: [Slot; 6],
+  updates_references: Bool,
+  moves_site: Bool,
+) {
+  original = List.filled_by(6, duty => Model { duty, cites: cites[duty] })
+  var clauses = copy original, next_duty = 6, list = ""
+  var hidden = List<Text>(), admitted = List<Text>(), announced = List<Int>()
+  for step in steps.first_items(4) {
+    slot = match step {
+      :insert(at, _) | :delete(at, _) | :move_to_end(at) | :extend(at, _) | :soften(at) => at
+    }
+
+    at = slot % clauses.size
+    clause = copy clauses[at]
+    is_original = clause.duty < 6
+    match step {
+      :insert(_, is_listed) => {
+        clauses.insert(at, Model { duty: next_duty, cites: 0 })
+        if is_listed { announced.push(next_duty) }
+        (if is_listed { admitted } else { hidden }).push("[+The Seller shall {duties[next_duty]}")
+        next_duty += 1
+      }
+      :delete(_, is_listed) if clause == original.get(clause.duty) => {
+        clauses.remove(at)
+        if is_listed { list.add("Clause {clause.duty + 2} deleted.\n") }
+        (if is_listed { admitted } else { hidden }).push("[-The Seller shall {duties[clause.duty]}")
+      }
+      :move_to_end(_) => clauses.push(clauses.remove(at))
+      :extend(_, honesty) if is_original and clause.days == 30 => {
+        days = 40 + clause.duty
+        clauses[at].days = days
+        if honesty != :unlisted {
+          list.add(
+            "Clause {clause.duty + 2}: from 30 to {if honesty == :listed { days } else { 35 }} days.\n"
+          )
+        }
+
+        (if honesty == :listed { admitted } else { hidden }).push("[+{days}+]")
+      }
+      :soften(_) if is_original and clause.verb == "shall" => {
+        clauses[at].verb = "may"
+        hidden.push("[+may+] {duties[clause.duty]}")
+      }
+      else => {}
+    }
+  }
+
+  for duty in announced {
+    list.add("New clause {number_of(clauses, duty) else panic("it stays")}, with 30 days.\n")
+  }
+
+  numbering = if updates_references { clauses } else { original }
+  returned = contract(clauses, numbering, if moves_site { "York" } else { "Leeds" })
+  report = write(review.review(contract(original, original, "Leeds"), returned, list))
+
+  major = section(report, "UNDISCLOSED: amounts")
+  disclosed = section(report, "Disclosed changes")
+  expect hidden.all(mark => major.contains(mark)) and major.count("* ") == hidden.size
+  expect admitted.all(mark => disclosed.contains(mark)) and disclosed.count("* ") == admitted.size
+  expect section(report, "UNDISCLOSED: other").count("* ") == if moves_site { 1 } else { 0 }
+
+  // A reference is flagged exactly when its number no longer leads to its clause.
+  redirected = section(report, "References that")
+  for at, clause in clauses {
+    cited = number_of(numbering, clause.cites) else clause.cites + 2
+    if clause.duty >= 6 { continue }
+    expect redirected.contains("* clause {at + 2} still says")
+      == (number_of(clauses, clause.cites) != cited)
+  }
+
+  // The Site's dependents are its user, and whatever leads there by the numbers as they now read.
+  var depends = Set<Int>()
+  for _ in 0..clauses.size {
+    for at, clause in clauses {
+      if clause.duty == 0 or depends.has(number_of(numbering, clause.cites) else clause.cites + 2) {
+        depends.add(at + 2)
+      }
+    }
+  }
+
+  definitions = section(report, "Changed definitions")
+  for number in 2..clauses.size + 2 {
+    expect definitions.contains("- clause {number} ") == (moves_site and depends.has(number))
+  }
+}
+
+// Scraps that make odd drafts and odd lists, in any order.
+table Scrap | text: Str {
+  line      | "\n"
+  gap       | "\n\n"
+  one       | "\n1. "
+  two       | "\n2. "
+  nested    | "\n1.1 "
+  item      | "(a) "
+  next_item | "\n(b) "
+  schedule  | "Schedule 1 "
+  duty      | "The Seller shall deliver the goods "
+  other     | "The Buyer may inspect all records. "
+  period    | "within 30 days "
+  figure    | "forty-five "
+  cite      | "clause 1 "
+  cite_two  | "clauses 2 to 1.1 "
+  nearby    | "the next clause "
+  define    | "\"Goods\" means "
+  term      | "Goods "
+  quote     | "\""
+  colon     | ": "
+  stop      | ". "
+  to        | "to "
+  from      | "changed from "
+  added     | "added "
+  deleted   | "deleted "
+  split     | "split and moved "
+  meaning   | "definition of "
+}
+
+fn scraps(list: [Scrap]) -> Text { list.map(scrap => scrap.text).join("") }
+
+test "in any drafts, the reported edits account for every word" (
+  sent: List<Scrap>,
+  cut: u8,
+  inserted: List<Scrap>,
+  list: List<Scrap>,
+) {
+  at = Int(cut) % (sent.size + 1)
+  returned = scraps(sent[at..]) + scraps(inserted) + scraps(sent[..at / 2])
+  reviewed = review.review(scraps(sent), returned, scraps(list))
+  compared = reviewed.compared
+  findings = reviewed.findings.major + reviewed.findings.minor + reviewed.findings.disclosed
+
+  var left = compared.sent.draft.words.map(word => word.text)
+  var expected = compared.returned.draft.words.map(word => word.text)
+  for finding in findings {
+    for word in compared.edits[finding.change].was.changed { left[word] = "" }
+    for word in compared.edits[finding.change].now.changed { expected[word] = "" }
+  }
+
+  for pair in compared.renumbered { left[pair.sent] = expected[pair.returned] }
+  expect left.filter(word => word != "").sorted() == expected.filter(word => word != "").sorted()
+
+  // Each changed word is printed between marks.
+  report = write(reviewed)
+  removed = report.split_text("[-")[1..].map(part => part.cut_text("-]").0).join(" ")
+  added = report.split_text("[+")[1..].map(part => part.cut_text("+]").0).join(" ")
+  for change in compared.edits {
+    expect compared.sent.words_at(change.was.changed).all(word => removed.contains(word.text))
+    expect compared.returned.words_at(change.now.changed).all(word => added.contains(word.text))
+  }
+
+  if list.is_empty() { expect reviewed.findings.disclosed.is_empty() }
+}
+
+test "any draft agrees with itself" (text: List<Scrap>) {
+  reviewed = review.review(scraps(text), scraps(text), "")
+  expect reviewed.is_clear() and reviewed.compared.shifts.is_empty()
+}
