@@ -1,0 +1,33 @@
+#!/bin/sh
+# Runs the built program on a contract of 5,000 clauses, or some 300 pages. A new first clause
+# renumbers all the others, every tenth has a new deadline, and the list gives half of those.
+set -eu
+
+awk 'BEGIN {
+  print "1. Notices\n1.1 Notices go by post." > "returned"
+  print "New clause 1." > "list"
+  for (section = 1; section <= 500; section++) {
+    print section ". Lot" section > "sent"
+    print section + 1 ". Lot" section > "returned"
+    for (clause = 1; clause <= 10; clause++) {
+      text = "The Supplier shall deliver batch" section "x" clause " to the Customer in good order" \
+        " and at its own cost, subject to clause %d.1, within %d days of a written request.\n"
+      cited = section % 500 + 1
+      days = clause == 10 ? 45 : 30
+      printf "%d.%d " text, section, clause, cited, 30 > "sent"
+      printf "%d.%d " text, section + 1, clause, cited + 1, days > "returned"
+    }
+    if (section % 2 == 0) print "Clause " section + 1 ".10: from 30 to 45 days." > "list"
+  }
+}'
+
+code=0
+"$PROGRAM" sent returned list > out || code=$?
+test "$code" = 1
+head -n 4 out > summary
+diff - summary <<END
+Undisclosed changes:   250 (250 to amounts, deadlines or obligations)
+Redirected references: 0
+Changed definitions:   0
+Disclosed changes:     252
+END
