@@ -92,6 +92,7 @@ fn Checker.described_by(
   named: [Place],
   in_reach: [(Int, Int)],
 ) -> List<Int> {
+  if said.denies_change() { return [] }
   var found = @by_wording(said, named, in_reach)
   found.extend(announcements.announced(@compared, @finder, said, in_reach.map(each => each.0)))
   if not named.is_empty()

@@ -178,3 +178,18 @@ test "a split discloses the words that join its pieces, and no others" {
     == "?"
   expect verdicts(sent.replace(" and ", " or "), halves, "Clause 1 split in two") == "?"
 }
+
+test "a denial discloses nothing" {
+  denial = each("we did not change 30 days to 45", "your request to extend to 45 days is rejected")
+  expect after("within 30", "within 45", "Clause 2.1: {denial}") == "?"
+  expect verdicts(contract, without_audit, "We haven't deleted clause 3") == "???"
+}
+
+test "a deletion that's larger or smaller than it's said to be" {
+  expect verdicts(contract, without_audit, "Deleted clause 3 heading") == "???"
+  expect verdicts(
+    "1. Claims shall not exceed the price.",
+    "1. Claims shall exceed the price.",
+    "Clause 1: deleted \"shall not exceed the price\"",
+  ) == "?"
+}

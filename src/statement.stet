@@ -130,6 +130,21 @@ pub fn Statement.says(self, is_wanted: fn(Str) -> Bool) -> Bool {
   any at in 0..@text.size { openers[at] is none and is_wanted(@text[at].lower) }
 }
 
+// As in "we have not deleted clause 7" and "your change to 60 days is rejected".
+pub fn Statement.denies_change(self) -> Bool {
+  if @says(word => word is "rejected" | "declined" | "refused" | "unchanged") { return true }
+  openers = descriptions.quotations(@text)
+  any at in 0..@text.size {
+    openers[at] is none
+      and (@text[at].lower is "not" | "no" | "never" | "cannot" or @text[at].lower.ends_with("n't"))
+      and @text[at + 1..].first_items(3).any(
+        word => descriptions.is_verb(word.lower)
+          or word.lower.starts_with("accept")
+          or word.lower.starts_with("agree")
+      )
+  }
+}
+
 pub fn Statement.is_general(self) -> Bool {
   @says(
     word => word is "throughout" | "everywhere" | "globally" | "wherever" | "references"
@@ -154,13 +169,20 @@ pub fn Statement.is_about_words(self) -> Bool {
 pub fn Statement.deleted(self) -> List<Citation> {
   @citations.filter(citation => {
     (before, after) = @neighbors(citation)
-    next = lower_at(@text, after + 1)
-    is_final = next is "" | "." | ";" | "," | "(" | "-" | "as" | "because" | "since" | "entirely"
-        | "and"
-      or (next == "in" and lower_at(@text, after + 2) is "full" | "its" | "their")
-    delete_verbs.has(lower_at(@text, before)) and lower_at(@text, citation.end) != "'"
-      or (delete_verbs.has(lower_at(@text, after)) and is_final)
+    follows_verb = delete_verbs.has(lower_at(@text, before))
+      and (@stops_at(citation.end)
+        or lower_at(@text, citation.end) is ":" | "on" | "of" | "regarding")
+    follows_verb or (delete_verbs.has(lower_at(@text, after)) and @stops_at(after + 1))
   })
+}
+
+// Whether the words from here on leave the deletion whole, unlike those of "deleted the fee".
+fn Statement.stops_at(self, at: Int) -> Bool {
+  match lower_at(@text, at) {
+    "" | "." | ";" | "," | "(" | "-" | "as" | "because" | "since" | "entirely" | "and" => true
+    "in" => lower_at(@text, at + 1) is "full" | "its" | "their"
+    else => false
+  }
 }
 
 // Returns the citations that it says are new: "new clause 7" or "Clause 7 added".

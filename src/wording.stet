@@ -96,8 +96,13 @@ pub fn Sites.fit(self, description: Description) -> Int? {
     return if removed.is_empty() { locate_joined(now, @now)?.position } else { none }
   }
 
-  now = description.now
-    else return if added.is_empty() { locate_joined(was, @was)?.position } else { none }
+  now = description.now else {
+    // A quotation that's said to be deleted has to be gone altogether.
+    found = try locate_joined(was, @was)
+    is_gone = not was.is_quoted or found.left + found.right == 0
+    return if added.is_empty() and is_gone { found.position } else { none }
+  }
+
   before = try locate(was, @was)
   after = try locate(now, @now)
 
