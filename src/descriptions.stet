@@ -1,6 +1,7 @@
 // Reads what an item of the list says was done to the words: "from 30 to 45 days", `deleted
 // "promptly"`, `"may" replaced with "shall"` and the like.
 import ./figures
+import ./vocabulary
 import ./words { Word, lower_at, set_of }
 
 // Words of the contract as the list gives them, as keys. Unless they're quoted, the list's own
@@ -59,6 +60,7 @@ pub fn quotations(text: [Word]) -> List<Int?> {
 pub fn read(text: [Word], is_locator: [Bool]) -> List<Description> {
   var reader = Reader { text, is_locator, keys: figures.keys(text), openers: quotations(text) }
   while reader.at < text.size { reader.step() }
+  if reader.found.is_empty() { reader.read_bare_figures() }
   reader.found
 }
 
@@ -97,7 +99,7 @@ fn Reader.step(edit self) {
   } else if word is "instead" | "rather" | "previously" | "formerly"
       or (word == "was" and @word(at - 1) is "(" | ",") {
     @read_old_wording(at)
-  } else if word == "from" and at == @floor {
+  } else if (word == "from" and at == @floor) or (word == "for" and @last_verb == "substituted") {
     @read_old_wording(at)
   } else if word is "to" | "with" | "by" | "→" | ">" | "now" | "becomes" {
     @read_replacement(at)
@@ -117,6 +119,12 @@ fn Reader.read_objects(edit self, verb: Int, is_addition: Bool) {
     if before is some((phrase, _)) { objects.push(phrase) }
   } else if after is some((phrase, end)) {
     objects.push(phrase)
+
+    // In "removed Affiliates from the indemnity", the rest says where.
+    if @phrase_after(verb + 1, stops_at_to: true) is some((shorter, _)) and shorter != phrase {
+      objects.push(shorter)
+    }
+
     @at = end
     while phrase.is_quoted
         and @word(@at) is "and" | ","
@@ -190,6 +198,34 @@ fn Reader.read_old_wording(edit self, cue: Int) {
   @floor = end
 }
 
+// "Clause 4: payment within 45 days" gives a new figure, and a table's row the old and the new. A
+// verb, as in "clarified the 45 days", makes it about something else.
+fn Reader.read_bare_figures(edit self) {
+  if not @is_locator.has(true)
+      or @text.any(word => is_verb(word.lower) or word.lower.ends_with("ed")) {
+    return
+  }
+
+  var phrases = List<Phrase>(), at = 0
+  while at < @text.size {
+    starts_figure = figures.is_figure(@keys[at]) or @keys[at] is "£" | "$" | "€"
+    if starts_figure
+        and @openers[at] is none
+        and @phrase_after(at, stops_at_to: true) is some((phrase, end)) {
+      phrases.push(phrase)
+      at = end
+    } else {
+      at += 1
+    }
+  }
+
+  match phrases {
+    [now] => @found.push(Description { was: none, now, replaces: true })
+    [was, now] => @found.push(Description { was, now, replaces: true })
+    else => {}
+  }
+}
+
 fn from_first_figure(phrase: Phrase) -> Phrase? {
   start = try phrase.keys.find_where(key => figures.is_figure(key) or key is "£" | "$" | "€")
   Phrase { keys: phrase.keys[start..], is_quoted: false }
@@ -207,11 +243,12 @@ fn Reader.quoted(self, start: Int) -> (Phrase, Int)? {
 
 fn Reader.ends_phrase(self, at: Int) -> Bool {
   word = @word(at)
+  if word == "," and vocabulary.months.has(@word(at - 2)) { return false }  // June 30, 2028
   @openers[at] is not none
     or @is_locator[at]
     or (@text[at].is_punctuation() and word is not "-" | "'")
     or (word == "-" and @text[at].follows_space)
-    or word is "→" | ">"
+    or word is "→" | ">" | "|"
     or is_verb(word)
     or phrase_enders.has(word)
 }
@@ -219,7 +256,10 @@ fn Reader.ends_phrase(self, at: Int) -> Bool {
 // Returns the phrase and the position after it.
 fn Reader.phrase_after(self, from: Int, stops_at_to: Bool) -> (Phrase, Int)? {
   var start = from
-  while start < @text.size and @openers[start] is none and fillers.has(@word(start)) { start += 1 }
+  while start < @text.size and @openers[start] is none and fillers.has(@text[start].text) {
+    start += 1
+  }
+
   if @word(start) is "reference" | "references" and @word(start + 1) == "to" { start += 2 }
   if @quoted(start) is some(found) { return found }
 

@@ -193,3 +193,23 @@ test "a deletion that's larger or smaller than it's said to be" {
     "Clause 1: deleted \"shall not exceed the price\"",
   ) == "?"
 }
+
+test "other ways that lists are written" {
+  item = each(
+    "Clause 2.1: payment within 45 days",
+    "2.1 | Payment | 30 days | 45 days",
+    "Clause 2.1: substituted \"45\" for \"30\"",
+  )
+  expect after("within 30", "within 45", item) == "+"
+  expect after("English", "New York", "Clause 4: changed from English to New York") == "+"
+  expect after(" and ink", "", "Clause 1: removed ink from the Goods") == "+"
+  expect verdicts(
+    "1. The lease of the shop ends on May 1, 2027.",
+    "1. The lease of the shop ends on June 30, 2028.",
+    "Clause 1: changed to June 30, 2028",
+  ) == "++"
+}
+
+test "a figure that's mentioned in passing isn't disclosed" {
+  expect after("within 30", "within 45", "Clause 2.1: clarified when the 45 days start") == "?"
+}

@@ -132,13 +132,19 @@ fn Sites.fit_new_wording(self, phrase: Phrase) -> Int? {
 fn locate_joined(phrase: Phrase, whole: Site) -> Found? {
   changed = whole.changed()
   if changed.is_empty() { return none }
-  if locate(phrase, whole) is some(found) { return found }
-  if changed.size == 1 { return none }
-  if vocabulary.glue.has(changed[0]) {
-    return locate(phrase, Site { ..whole, start: whole.start + 1 })
+  for joiners in 0..min(3, changed.size) {
+    if locate(phrase, Site { ..whole, start: whole.start + joiners }) is some(found) {
+      return found
+    }
+
+    if not vocabulary.glue.has(changed[joiners]) { break }
   }
 
-  if changed.last() == "and" { locate(phrase, Site { ..whole, end: whole.end - 1 }) } else { none }
+  if changed.size > 1 and changed.last() == "and" {
+    locate(phrase, Site { ..whole, end: whole.end - 1 })
+  } else {
+    none
+  }
 }
 
 fn locate(phrase: Phrase, place: Site) -> Found? {
