@@ -76,20 +76,21 @@ pub fn numbers_from(text: [Word], first: Int, start: Int, noun: Str) -> Citation
     }
 
     end = after_title(text, end)
-    next = end
-      + if lower_at(text, end) == "," and lower_at(text, end + 1) is "and" | "or" { 2 } else { 1 }
-    link = lower_at(text, next - 1)
-    ends_range = link is "to" | "through" | "-"
-    if not (ends_range or link is "," | "and" | "or") or not is_number(text, next, noun) { break }
+    (next, link) = link_after(text, end) else break
+    is_plural = noun.ends_with("s") or noun == "§"
+    is_dash = text[end].text == "-" and text[end].follows_space
+    if not is_number(text, next, noun) or (is_dash and not is_plural) { break }
 
+    ends_range = link == :range
     word = text[next]
     if word.is_item_mark() {
       (stem, some(_)) = last.cut_last('(') else break
       cited.push(Cited { word: next, number: stem + word.text, ends_range })
     } else {
       // In "clause 5, 10 copies", the 10 is a quantity.
-      is_plural = noun.ends_with("s")
-      if not (is_plural or word.text.has('.') or link is "and" | "or") { break }
+      is_in_list = link == :conjunction
+        or link_after(text, next + 1) is some((after, _)) and is_number(text, after, noun)
+      if not (is_plural or word.text.has('.') or is_in_list) { break }
       cited.push(Cited { word: next, number: prefix + word.text, ends_range })
     }
 
@@ -97,6 +98,25 @@ pub fn numbers_from(text: [Word], first: Int, start: Int, noun: Str) -> Citation
   }
 
   Citation { first, end, noun, cited, document: document_after(text, end) }
+}
+
+type Link = comma | conjunction | range
+
+// Reads what joins two numbers of a list, and returns the position after it.
+fn link_after(text: [Word], start: Int) -> (Int, Link)? {
+  at = if lower_at(text, start) == "," and lower_at(text, start + 1) is "and" | "or" {
+    start + 1
+  } else {
+    start
+  }
+
+  match lower_at(text, at) {
+    "," => (at + 1, :comma)
+    "and" if lower_at(text, at + 1) == "/" => (at + 3, :conjunction)
+    "and" | "or" | "&" => (at + 1, :conjunction)
+    "to" | "through" | "-" => (at + 1, :range)
+    else => none
+  }
 }
 
 fn is_number(text: [Word], at: Int, noun: Str) -> Bool {
@@ -109,13 +129,22 @@ fn is_number(text: [Word], at: Int, noun: Str) -> Bool {
   (word.starts_with_digit() and not word.text.has(',')) or word.is_item_mark()
 }
 
-// Skips the "(Payment)" of "clause 4 (Payment)".
-fn after_title(text: [Word], at: Int) -> Int {
-  if lower_at(text, at) != "(" or not (text.get(at + 1) is some(word) and word.is_capitalized()) {
-    return at
+// Skips the "(Payment)" of "clause 4 (Payment)", and words such as "above".
+fn after_title(text: [Word], start: Int) -> Int {
+  var at = start
+  if lower_at(text, at) == "("
+      and text[at..].first_items(12).find_where(word => word.text == ")") is some(size) {
+    title = text[at + 1..at + size]
+    is_title = title is [first, ..] and (first.is_capitalized() or first.text == "inclusive")
+    if is_title
+        and not title.any(
+          word => vocabulary.is_reference_noun(word.lower) or word.starts_with_digit()
+        ) {
+      at += size + 1
+    }
   }
 
-  at + 1 + (text[at..].first_items(12).find_where(each => each.text == ")") else return at)
+  if lower_at(text, at) is "above" | "below" | "inclusive" | "hereof" { at + 1 } else { at }
 }
 
 const own_names = set_of("agreement contract terms conditions")

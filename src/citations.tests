@@ -10,6 +10,17 @@ test "lists, ranges and titles" {
   expect numbers("Exhibits A and B, subject to 4.2") == "Exhibit A Exhibit B 4.2"
 }
 
+test "no number of a loosely written list is missed" {
+  expect numbers(
+    each(
+      "clause 4, 5 and/or 6",
+      "clause 4 above and 5 & 6",
+      "clauses 4 to 5 (inclusive) and 6",
+      "clause 4 (Subject to clause 5) and clause 6",
+    )
+  ) == "4 5 6"
+}
+
 test "a quantity after a citation isn't cited" {
   expect numbers("under clause 5, 10 copies") == "5"
   expect numbers("under clause 5 and 30 days later") == "5"
