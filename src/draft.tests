@@ -60,6 +60,11 @@ test "a number that's out of order is compared as a word" {
   expect words.join(draft.body(2)) == "1.5 Widgets a box"
 }
 
+test "the numbering picks up again after a jump" {
+  draft = read("1. Fees\n9. Law\n2. Term\n3. Audit")
+  expect draft.clauses.map(clause => clause.label) == ["1.", "9.", "", "3."]
+}
+
 test "a table of contents holds no clauses" {
   page = each("", " ..... 2", "\t2")
   expect shape("Contents\n1. Fees{page}\nSchedule 1 Rates{page}\n\n1. Fees\nSchedule 1 Rates")

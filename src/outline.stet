@@ -21,7 +21,13 @@ pub data Placement { level: Level, depth: Int, fit: Fit }
 
 data Open { clause: Int, level: Level }
 
-pub type Outline { open: List<Open> = [], last_decimal: List<Int> = [] }
+// `last_stray` lets the numbering pick up again after a jump, as when a clause is moved and keeps
+// its number.
+pub type Outline {
+  open: List<Open> = [],
+  last_decimal: List<Int> = [],
+  last_stray: List<Int>? = none,
+}
 
 pub fn Outline.new() -> Outline { Outline {} }
 
@@ -30,7 +36,11 @@ pub fn Outline.enter(edit self, clause: Int, placement: Placement) -> Int? {
   @open.truncate(placement.depth)
   parent = @open.last()?.clause
   @open.push(Open { clause, level: placement.level })
-  if placement.level is :decimal(parts) and placement.fit != :stray { @last_decimal = parts }
+  if placement.level is :decimal(parts) {
+    @last_stray = if placement.fit == :stray { parts } else { none }
+    if placement.fit != :stray { @last_decimal = parts }
+  }
+
   if placement.level is :heading(0) { @last_decimal = [] }
   parent
 }
@@ -49,7 +59,9 @@ pub fn Outline.place(self, label: Label, next_item: Str) -> Placement {
         else => false
       })
 
-      Placement { level: :decimal(parts), depth, fit: decimal_fit(@last_decimal, parts) }
+      resumes = @last_stray is some(stray) and decimal_fit(stray, parts) == :next
+      fit: Fit = if resumes { :next } else { decimal_fit(@last_decimal, parts) }
+      Placement { level: :decimal(parts), depth, fit }
     }
     :item(readings) => {
       is_upper = label.number != label.number.lower_ascii()
