@@ -1,4 +1,5 @@
 // Recognizes the ways that a contract defines a term.
+import ./labels
 import ./words { Word, lower_at }
 
 const max_term_words = 8
@@ -42,6 +43,8 @@ pub fn terms(text: [Word], is_in_glossary: Bool) -> List<[Word]> {
           and text[..at].last_items(4)
             .any(word => word.lower is "as" | "called" | "hereinafter" | "is" | "are"))
       if says_means(text, after) or (is_naming and term[0].is_capitalized()) { found.push(term) }
+    } else if bracketed_term(text, at) is some(term) {
+      found.push(term)
     } else if before is "." | ":" | ";" | "," and opening_term(text[at..], false) is some(term) {
       found.push(term)
     }
@@ -55,6 +58,18 @@ fn quoted_term(text: [Word], at: Int) -> ([Word], Int)? {
   end = try words.closing_quote(text.first_items(at + max_term_words + 2), at)
   term = text[at + 1..if text[end - 1].text is "," | "." { end - 1 } else { end }]
   if term.is_empty() { none } else { (term, end + 1) }
+}
+
+// Reads the term in "Acme Limited (Supplier)", which was in bold before it became plain text. After
+// a number, as in "clause 4 (Payment)", it's a title.
+fn bracketed_term(text: [Word], at: Int) -> [Word]? {
+  if text[at].text != "(" or labels.is_heading_number(text[at - 1]) or text[at - 1].is_item_mark() {
+    return none
+  }
+
+  start = if lower_at(text, at + 1) == "the" { at + 2 } else { at + 1 }
+  term = try bare_term(text, start)
+  if lower_at(text, start + term.size) == ")" { term } else { none }
 }
 
 // Reads capitalized words such as "Change of Control".

@@ -174,7 +174,7 @@ fn Reader.start_numbered(
 fn Reader.add_plain(edit self, line: [Word], above: [Word], line_number: Int) {
   if line[0].text is "•" | "◦" | "▪" or (line[0].text is "-" | "*" and not runs_on(above)) {
     _ = @start(@outline.place_bullet(), line_number)
-  } else if not runs_on(above) and definitions.opening_term(line, @is_in_glossary()) is not none {
+  } else if @starts_definition(line, above) {
     _ = @start(@outline.place_definition(), line_number)
   } else if above.is_empty() {
     _ = @start(@outline.place_paragraph(not line[0].is_capitalized()), line_number)
@@ -183,8 +183,11 @@ fn Reader.add_plain(edit self, line: [Word], above: [Word], line_number: Int) {
   @add_words(line)
 }
 
-fn Reader.is_in_glossary(self) -> Bool {
-  not @draft.clauses.is_empty() and @draft.is_in_glossary(@draft.clauses.size - 1)
+// The entries of a glossary needn't end in a full stop.
+fn Reader.starts_definition(self, line: [Word], above: [Word]) -> Bool {
+  is_in_glossary = not @draft.clauses.is_empty() and @draft.is_in_glossary(@draft.clauses.size - 1)
+  may_end = is_in_glossary and not vocabulary.glue.has(lower_at(above, above.size - 1))
+  (may_end or not runs_on(above)) and definitions.opening_term(line, is_in_glossary) is not none
 }
 
 fn Reader.start(edit self, placement: Placement, line: Int) -> Int {

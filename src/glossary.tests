@@ -11,9 +11,14 @@ test "the ways to define a term" {
       "1. \"Total Fees\", for any year, means the price.",
       "1. The Buyer pays the price (the \"Total Fees\").",
       "1. The price is referred to as the \"Total Fees.\"",
+      "1. The Buyer pays the price (Total Fees) under clause 1 (Payment).",
       "1. Definitions\nTotal Fees: the price.",
     )
   ) == "Total Fees"
+}
+
+test "a glossary whose entries have no full stops" {
+  expect names("1. Definitions\nTerm: three years\nSite: the farm") == "Term|Site"
 }
 
 test "other quotations and colons define nothing" {
