@@ -3,6 +3,7 @@
 ## Open questions
 - **Which file formats?** SPEC.md names none. The drafts and the list are read as UTF-8 plain text, in English. A Word or PDF file is refused, with advice on how to save it as text.
 - **How much must the list say?** Naming a clause doesn't disclose what was done to it. An item has to give the words or figures that changed, so a loose paraphrase comes out as undisclosed. A false alarm costs a minute, and a false all-clear may cost the deal.
+- **Does "New clause 8" disclose what's in it?** It's taken to, except for a part with a figure that the item doesn't give. If the item quotes the clause, the quotation has to be complete.
 - **Is a move an edit?** Renumbering, reordering and splitting in place aren't. Moving words under another heading or lead-in is, since "is liable for" and "is not liable for" can introduce the same words.
 
 ## Rules that must always hold
@@ -12,3 +13,21 @@
 4. A reference that reads the same, and now points elsewhere, is always flagged, whatever their list says.
 5. When a definition changes, I'm shown every clause that depends on it, even through other definitions and references.
 6. Undisclosed changes to amounts, deadlines and obligations come before everything else.
+
+## Other rules
+- Spacing, line breaks, Markdown's `#` and `**`, soft hyphens, and the style of quotes and dashes aren't changes. Capitals and punctuation are.
+- A clause's number isn't one of its words, so a new number is listed as harmless. A number that's out of order counts as a word.
+- Page numbers, running headers and a table of contents are compared like any other text.
+- A draft with no text in it is refused.
+- An item may use either draft's numbers, or those of a clause above. A deleted clause goes by its sent number, and a new one by its returned number.
+- An item that names no clause covers one edit, and if it has a subject, such as "payment period", only in a clause that mentions it.
+- An item that denies or rejects a change discloses nothing.
+- Articles and punctuation inside a described edit needn't be given. A change of punctuation alone has to be quoted, or called that by an item that names the clause.
+- "Forty-five (45)", "45" and "45th" are one figure in a list, as are "1.5m" and "1,500,000". Between the drafts, respelling a figure is an edit.
+- A reference is also redirected if its clause was deleted, lost a piece in a split or gained one in a merger, or now shares its number. "The preceding clause" and "the next clause" are references.
+- "Section 5 of the Companies Act" isn't a reference. "Section 5 of the Lease" may be, so it's flagged if our section 5 moves, and renumbering it is an edit.
+- In a schedule, "paragraph 2" means the schedule's own and "clause 2" the main agreement's, where they have one.
+- A definition has changed if it's new, gone or edited, or has a redirected reference. For a term that's defined in passing, any edit to that clause counts.
+- A clause depends on the terms that it uses, the clauses that it refers to, the lead-in that it continues, and whatever those depend on.
+- Any change of words in a sentence with "shall", "may" or the like is a change to an obligation, unless it touches an amount or a deadline.
+- A shift in meaning that follows from disclosed changes is reported, but doesn't change the exit code.
