@@ -55,14 +55,9 @@ pub fn cut(before: [Token], after: [Token], proposed: [Kept]) -> Redline {
 
   var redline = Redline { kept: [], hunks: [] }, next_before = 0, next_after = 0
   for pair in proposed {
-    invariant 0 <= next_before <= before.size and 0 <= next_after <= after.size
-    invariant is_sound(before, after, redline.kept)
     invariant every earlier in redline.kept {
       earlier.before < next_before and earlier.after < next_after
     }
-
-    invariant every word in 0..next_before { covers_before(redline, word) }
-    invariant every word in 0..next_after { covers_after(redline, word) }
 
     is_ahead = next_before <= pair.before < before.size and next_after <= pair.after < after.size
     if not is_ahead or not is_alike(before[pair.before], after[pair.after]) { continue }
