@@ -144,7 +144,7 @@ fn place(compared: Comparison, change: Edit) -> Text {
 fn quote(version: Version, excerpt: Excerpt, open: Str, close: Str) -> Text {
   draft = version.draft
   all = excerpt.leading + excerpt.changed + excerpt.trailing
-  first = all.first() else return "{open}{draft.clauses[excerpt.clauses[0]].label}{close}"
+  first = all.first() else return "{draft.clauses[excerpt.clauses[0]].label} (with no words)"
   var text = if first > draft.clauses[draft.owners[first]].first { "…" } else { "" }
   for index, at in all {
     if index > 0

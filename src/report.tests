@@ -208,3 +208,10 @@ test "any draft agrees with itself" (text: List<Scrap>) {
   reviewed = review.review(scraps(text), scraps(text), "")
   expect reviewed.is_clear() and reviewed.compared.shifts.is_empty()
 }
+
+test "a heading that gains a title isn't shown as removed" {
+  report = write(
+    review.review("Schedule 1\n1. Visits are free.", "Schedule 1 Fees\n1. Visits are free.", "")
+  )
+  expect report.contains("was: Schedule 1 (with no words)\n  now: [+Fees+]\n")
+}
