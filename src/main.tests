@@ -57,3 +57,132 @@ test "their text can't control the terminal" with scenarios {
     expect result.exit_code == 1 and not result.stdout.has(0x1b)
   })
 }
+
+fn expect_report(was: Str, now: Str, list: Str, exit_code: u8, text: Str) {
+  with_files(was, now, list, () => {
+    expect run_command("sent returned list") == CommandResult { exit_code, stdout: "{text}\n" }
+  })
+}
+
+test "a Condition that's left behind" with scenarios {
+  was = """
+    1. Supply
+    1.1 The Seller shall deliver the goods.
+    1.2 The Seller shall insure the goods.
+    2. Breach
+    2.1 A breach of Condition 1.2 lets the Buyer terminate.
+    """
+  now = """
+    1. Supply
+    1.1 The Seller shall deliver the goods.
+    1.2 The Buyer may visit any factory.
+    1.3 The Seller shall insure the goods.
+    2. Breach
+    2.1 A breach of Condition 1.2 lets the Buyer terminate.
+    """
+  expect_report(was, now, "New clause 1.2.", 1, """
+    Undisclosed changes:   0
+    Redirected references: 1
+    Changed definitions:   0
+    Disclosed changes:     1
+
+    Numbers are the returned draft's unless marked "sent". Changes read [-removed-] and [+added+].
+
+    == References that read the same but now point elsewhere ==
+
+    * clause 2.1 (Breach) still says "condition 1.2"
+      pointed to: sent clause 1.2: The Seller shall insure the goods.
+      points to:  clause 1.2: The Buyer may visit any factory.
+      Sent clause 1.2 is now clause 1.3.
+
+    == Disclosed changes ==
+
+    * OBLIGATION: clause 1.2 (Supply) is new
+      now: [+The Buyer may visit any factory.+]
+      Line 1 of the list says: New clause 1.2.
+
+    == Harmless: numbering and layout ==
+
+    * sent clause 1.2 is now clause 1.3
+    """)
+}
+
+test "a Condition that follows its clause" with scenarios {
+  was = """
+    1. Supply
+    1.1 The Seller shall deliver the goods.
+    1.2 The Seller shall insure the goods.
+    2. Breach
+    2.1 A breach of Condition 1.2 lets the Buyer terminate.
+    """
+  now = """
+    1. Supply
+    1.1 The Seller shall deliver the goods.
+    1.2 The Buyer may visit any factory.
+    1.3 The Seller shall insure the goods.
+    2. Breach
+    2.1 A breach of Condition 1.3 lets the Buyer terminate.
+    """
+  expect_report(was, now, "New clause 1.2.", 0, """
+    Undisclosed changes:   0
+    Redirected references: 0
+    Changed definitions:   0
+    Disclosed changes:     1
+
+    Numbers are the returned draft's unless marked "sent". Changes read [-removed-] and [+added+].
+
+    == Disclosed changes ==
+
+    * OBLIGATION: clause 1.2 (Supply) is new
+      now: [+The Buyer may visit any factory.+]
+      Line 1 of the list says: New clause 1.2.
+
+    == Harmless: numbering and layout ==
+
+    * sent clause 1.2 is now clause 1.3
+    * in clause 2.1, "condition 1.2" became "condition 1.3", which is the same clause
+    """)
+}
+
+test "a bare number before above that's left behind" with scenarios {
+  was = """
+    1. Supply
+    1.1 The Seller shall deliver the goods.
+    1.2 The Seller shall insure the goods.
+    2. Breach
+    2.1 A breach of 1.2 above lets the Buyer terminate.
+    """
+  now = """
+    1. Supply
+    1.1 The Seller shall deliver the goods.
+    1.2 The Buyer may visit any factory.
+    1.3 The Seller shall insure the goods.
+    2. Breach
+    2.1 A breach of 1.2 above lets the Buyer terminate.
+    """
+  expect_report(was, now, "New clause 1.2.", 1, """
+    Undisclosed changes:   0
+    Redirected references: 1
+    Changed definitions:   0
+    Disclosed changes:     1
+
+    Numbers are the returned draft's unless marked "sent". Changes read [-removed-] and [+added+].
+
+    == References that read the same but now point elsewhere ==
+
+    * clause 2.1 (Breach) still says "1.2"
+      pointed to: sent clause 1.2: The Seller shall insure the goods.
+      points to:  clause 1.2: The Buyer may visit any factory.
+      Sent clause 1.2 is now clause 1.3.
+
+    == Disclosed changes ==
+
+    * OBLIGATION: clause 1.2 (Supply) is new
+      now: [+The Buyer may visit any factory.+]
+      Line 1 of the list says: New clause 1.2.
+
+    == Harmless: numbering and layout ==
+
+    * sent clause 1.2 is now clause 1.3
+    """)
+}
