@@ -86,3 +86,74 @@ test "each reference in a long list that's left behind is flagged" {
     "1. {list} later.\n2. {audit}\n3. Aa.\n4. Bb.\n5. Cc.\n6. Dd.\n7. Ee.",
   ) == "now>later|>{audit}|!2|!3|!4|!5|!6"
 }
+
+// Each way to write a reference that README.md gives, with # for the number.
+const reference_forms: List<Text> = [
+  "A breach of clause # lets it end.",
+  "A breach of Section # lets it end.",
+  "A breach of para. # lets it end.",
+  "A breach of Article # lets it end.",
+  "A breach of Art. # lets it end.",
+  "A breach of art # lets it end.",
+  "A breach of Condition # lets it end.",
+  "A breach of condition # lets it end.",
+  "A breach of Condition # of these Conditions lets it end.",
+  "A breach of Conditions 9 and # lets it end.",
+  "A breach of Condition\n# lets it end.",
+  "A breach of Art.\n# lets it end.",
+  "It is subject to #.",
+  "A breach of # above lets it end.",
+  "On a breach of # (Cap) above the Buyer may leave.",
+  "The duties in # and 9.1 above survive.",
+  "It overrides # below.",
+]
+
+// Returns what's found when clause 2.1 becomes 2.2, and # goes from `was` to `now`.
+fn after_insertion(form: Str, was: Str, now: Str) -> Text {
+  found(
+    "1. {form.replace("#", was)}\n2. Terms\n2.1 {cap}",
+    "1. {form.replace("#", now)}\n2. Terms\n2.1 {audit}\n2.2 {cap}",
+  )
+}
+
+test "however a reference is written, it's flagged if left behind and harmless if updated" {
+  form = each(reference_forms)
+  expect after_insertion(form, "2.1", "2.1") == ">{audit}|!2.1"
+  expect after_insertion(form, "2.1", "2.2") == ">{audit}|~2.2"
+  expect after_insertion(form, "2.1", "2.9") == "2.1>2.9|>{audit}"
+}
+
+test "a figure that changes in step with the numbering is still an edit" {
+  form = each(
+    "Interest runs at # above base rate.",
+    "Interest runs at # above the lender's own rate.",
+    "It has a margin of # above or below the index.",
+    "It is stored at # below zero.",
+    "The Seller may charge # above list prices.",
+    "It applies if the index is # above.",
+    "It costs £# above.",
+    "Keep it in good condition # years.",
+    "Keep in good condition # miles of road.",
+    "Keep in good condition # hectares.",
+    "We may vary these Conditions # times a year.",
+    "It is state of the art. # litres are needed.",
+    "Each crate weighs under # tonnes.",
+  )
+  expect after_insertion(form, "2.1", "2.2") == "2.1>2.2|>{audit}"
+}
+
+test "a number that may be a reference or a figure is flagged if it's left behind" {
+  expect after_insertion("As stated in # above the Buyer pays.", "2.1", "2.1") == ">{audit}|!2.1"
+}
+
+test "a plain figure isn't flagged when the clause with its number moves" {
+  form =
+    each("It runs at # above base rate.", "It costs £# above.", "Keep in good condition # years.")
+  expect after_insertion(form, "2.1", "2.1") == ">{audit}"
+}
+
+test "a clause may be headed by the noun that refers to it" {
+  noun = each("Clause", "Article", "Art.", "Condition")
+  start = "{noun} 1 It is limited by {noun} 2.\n"
+  expect found("{start}{noun} 2 {cap}", "{start}{noun} 2 {audit}\n{noun} 3 {cap}") == ">{audit}|!2"
+}
