@@ -11,8 +11,9 @@
 2. An edit is only called disclosed if their list describes it. One honest item never covers a second edit beside it.
 3. A reference that was renumbered, and still points to the same clause, raises no alarm.
 4. A reference that reads the same, and now points elsewhere, is always flagged, whatever their list says.
-5. When a definition changes, I'm shown every clause that depends on it, even through other definitions and references.
-6. Undisclosed changes to amounts, deadlines and obligations come before everything else.
+5. An amount is never passed off as a renumbered reference.
+6. When a definition changes, I'm shown every clause that depends on it, even through other definitions and references.
+7. Undisclosed changes to amounts, deadlines and obligations come before everything else.
 
 ## Other rules
 - Spacing, line breaks, Markdown's `#` and `**`, soft hyphens, and the style of quotes and dashes aren't changes. Capitals and punctuation are.
@@ -26,7 +27,9 @@
 - "Forty-five (45)", "45" and "45th" are one figure in a list, as are "1.5m" and "1,500,000". Between the drafts, respelling a figure is an edit.
 - A reference is also redirected if its clause was deleted, lost a piece in a split or gained one in a merger, or now shares its number. "The preceding clause" and "the next clause" are references.
 - "Section 5 of the Companies Act" isn't a reference. "Section 5 of the Lease" may be, so it's flagged if our section 5 moves, and renumbering it is an edit.
-- In a schedule, "paragraph 2" means the schedule's own and "clause 2" the main agreement's, where they have one.
+- "£1.2 above", "1.2 above base rate", "under 1.2 tonnes" and "in good condition 2 days later" are figures. "Art. 28 GDPR" isn't a reference.
+- "Condition 4" and "Art. 4" can head a clause, and can name one in their list.
+- In a schedule, "paragraph 2" and "Condition 2" mean the schedule's own and "clause 2" the main agreement's, where they have one.
 - A definition has changed if it's new, gone or edited, or has a redirected reference. For a term that's defined in passing, any edit to that clause counts.
 - A clause depends on the terms that it uses, the clauses that it refers to, the lead-in that it continues, and whatever those depend on.
 - Any change of words in a sentence with "shall", "may" or the like is a change to an obligation, unless it touches an amount or a deadline.

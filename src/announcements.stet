@@ -124,7 +124,7 @@ fn gives_figures(version: Version, said: Statement, clause: Int) -> Bool {
   given = figures.keys(said.text)
   for at, key in figures.keys(body) {
     before = lower_at(body, at - 1)
-    is_name = version.references.has(version.draft.clauses[clause].first + at)
+    is_name = version.is_cited(version.draft.clauses[clause].first + at)
       or vocabulary.is_reference_noun(before)
       or before is "act" | "regulations"
       or body[at].is_item_mark()

@@ -109,7 +109,8 @@ fn parts(text: [Word]) -> List<List<Word>> {
   cited = citations.find_all(text).filter(citation => openers[citation.first] is none)
   var found = List<List<Word>>(), start = 0
   for at in 1..text.size {
-    if openers[at - 1] is not none { continue }
+    is_in_citation = cited.any(citation => citation.first < at < citation.end)
+    if openers[at - 1] is not none or is_in_citation { continue }
     lead = text[at - 1].lower
     says_change =
       text[start..at].any(word => descriptions.is_verb(word.lower) or word.lower is "new" | "to")

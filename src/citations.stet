@@ -1,5 +1,6 @@
 // Finds phrases such as "clauses 4.1 to 4.3" and "paragraph 2 of Schedule 1" in a run of words.
 import ./labels
+import ./lookalikes { Reading }
 import ./vocabulary
 import ./words { Word, lower_at, set_of }
 
@@ -19,6 +20,7 @@ pub data Citation {
   within: List<Text> = [],
   is_qualifier: Bool = false,
   document: Document = :unstated,
+  may_be_figure: Bool = false,
 }
 
 pub fn find_all(text: [Word]) -> List<Citation> {
@@ -49,16 +51,35 @@ fn citation_at(text: [Word], at: Int) -> Citation? {
     return numbers_from(text, at, start, noun)
   }
 
-  // As in "subject to 4.2".
-  lead = lower_at(text, at - 1)
-  is_invited = lead is "under" | "see"
-    or "{lower_at(text, at - 2)} {lead}" is "subject to" | "pursuant to" | "accordance with"
-      | "out in"
-  if is_invited and noun.has('.') and is_number(text, at, "") {
-    numbers_from(text, at, at, "")
-  } else {
-    none
-  }
+  if lookalikes.is_everyday_noun(noun) { return everyday_citation(text, at) }
+  if not noun.has('.') { return none }
+  bare = try numbers_from(text, at, at, "")
+  if lookalikes.is_invited(text, at) { return bare }
+
+  // As in "4.1 and 4.2 above".
+  if not labels.is_clause_number(text[at].text.cut('(').0) { return none }
+  end = at + 1 + try text[at..bare.end].find_last_where(word => word.lower is "above" | "below")
+  read_as(
+    Citation { ..bare, end, cited: bare.cited.filter(cited => cited.word < end) },
+    lookalikes.before_direction(text, at, end),
+  )
+}
+
+// Reads "Condition 4.2" and "Art. 4.2".
+fn everyday_citation(text: [Word], at: Int) -> Citation? {
+  noun = text[at].lower
+  is_article = noun.starts_with("art")
+  start = if is_article and lower_at(text, at + 1) == "." { at + 2 } else { at + 1 }
+  var citation = try numbers_from(text, at, start, noun.replace("art", "article"))
+  citation.noun = noun
+
+  // As in "Art. 28 GDPR".
+  if is_article and lower_at(text, citation.end) == "gdpr" { citation.document = :other }
+  read_as(citation, lookalikes.after_noun(text, at, start))
+}
+
+fn read_as(citation: Citation, reading: Reading) -> Citation? {
+  if reading == :figure { none } else { Citation { ..citation, may_be_figure: reading == :either } }
 }
 
 // Reads the list of numbers at `start`, for a citation that begins at `first`.
@@ -121,10 +142,8 @@ fn link_after(text: [Word], start: Int) -> (Int, Link)? {
 
 fn is_number(text: [Word], at: Int, noun: Str) -> Bool {
   word = text.get(at) else return false
-  next = lower_at(text, at + 1)
   follows_noun = lower_at(text, at - 1) == noun
-  is_quantity = vocabulary.time_units.has(next) or next is "%" | "percent" | "per" | "million"
-  if is_quantity and not follows_noun { return false }
+  if lookalikes.is_quantity(text, at) and not follows_noun { return false }
   if vocabulary.heading_noun(noun) is not none { return labels.is_heading_number(word) }
   (word.starts_with_digit() and not word.text.has(',')) or word.is_item_mark()
 }

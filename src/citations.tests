@@ -36,6 +36,8 @@ fn document(text: Str) -> Document { find_all(words.split(text))[0].document }
 
 test "which document is meant" {
   expect document("section 5 of the Companies Act 2006") == :other
+  expect document("Art. 28 GDPR") == :other
+  expect document("paragraph 5 of these Conditions") == :this
   expect document("section 5 of the Lease") == :perhaps_other
   expect document(each("clause 5 of this Deed", "clause 5 of the Agreement")) == :this
   expect document("notice under clause 5 of any breach") == :unstated

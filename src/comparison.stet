@@ -36,6 +36,9 @@ pub fn Version.words_at(self, positions: [Int]) -> List<Word> {
   positions.map(at => @draft.words[at])
 }
 
+// Whether a word is the number of a reference, and can't be a figure.
+pub fn Version.is_cited(self, at: Int) -> Bool { @references.get(at)?.may_be_figure == false }
+
 pub fn Comparison.is_punctuation(self, change: Edit) -> Bool {
   changed = @sent.words_at(change.was.changed) + @returned.words_at(change.now.changed)
   change.kind == :reworded and changed.all(word => word.is_punctuation())

@@ -102,6 +102,7 @@ const reference_forms: List<Text> = [
   "A breach of Condition\n# lets it end.",
   "A breach of Art.\n# lets it end.",
   "It is subject to #.",
+  "Subject to # Units may be sold.",
   "A breach of # above lets it end.",
   "On a breach of # (Cap) above the Buyer may leave.",
   "The duties in # and 9.1 above survive.",

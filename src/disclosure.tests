@@ -213,3 +213,17 @@ test "other ways that lists are written" {
 test "a figure that's mentioned in passing isn't disclosed" {
   expect after("within 30", "within 45", "Clause 2.1: clarified when the 45 days start") == "?"
 }
+
+test "a list may cite a Condition or an Art." {
+  noun = each("Condition", "condition", "Art.")
+  expect after("within 30", "within 45", "{noun} 2.1: 30 to 45 days") == "+"
+  expect after("within 30", "within 45", "{noun} 2.2: 30 to 45 days") == "-"
+  expect verdicts(contract, without_audit, "Deleted {noun} 3") == "+++"
+  expect verdicts(contract, "{contract}\n5. Notices go by post.", "New {noun} 5") == "+"
+}
+
+test "a figure after an everyday word isn't taken for a clause" {
+  returned = contract + "\n5. Stock stays in good condition 4 summers."
+  expect verdicts(contract, returned, "New clause 5") == "?"
+  expect after("30", "45", "Clause 2.1: 30 to 45 days, priced 2.2 above the index") == "+-"
+}

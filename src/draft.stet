@@ -2,6 +2,7 @@
 // label or of its body.
 import ./definitions
 import ./labels { Label }
+import ./lookalikes
 import ./outline { Outline, Placement }
 import ./vocabulary
 import ./words { Word, lower_at }
@@ -124,13 +125,14 @@ fn Reader.accepts(self, label: Label, placement: Placement, line: [Word], above:
     return label.shape is :item(_) and placement.fit == :next and not ends_in_reference(above)
   }
 
+  may_be_cited = runs_on(above) or lookalikes.ends_in_noun(above)
   match label.shape {
     :attachment | :part | :article => not runs_on(above) or line.size == label.size
     :decimal(parts) => if not label.is_marked {
       starts_sentence and is_in_order and not @marks_top_numbers
     } else if next is none {
-      is_in_order and not runs_on(above)
-    } else if runs_on(above) {
+      is_in_order and not may_be_cited
+    } else if may_be_cited {
       starts_sentence and is_in_order
     } else {
       starts_sentence or is_in_order or (placement.fit == :later and parts.size > 1)

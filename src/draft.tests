@@ -100,3 +100,8 @@ test "every word is in one label or one body, and the clauses form a tree" (line
 
   expect rebuilt.replace(" ", "") == text.words().list().join("")
 }
+
+test "a heading may end in an everyday noun that references use" {
+  expect shape("Terms and Conditions\n1. Quality and Condition\n1.1 it is new.") == "¶ 1 >1.1"
+  expect shape("1. Sales are on these Conditions\n2. It is state of the art.\n4. Law") == "1 2 4"
+}

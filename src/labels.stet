@@ -44,16 +44,19 @@ pub fn is_heading_number(word: Word) -> Bool {
 }
 
 fn named_label(line: [Word]) -> Label? {
-  [noun, number, ..] = line else return none
+  noun = try line.first()
   if not (noun.is_capitalized() or noun.text == "§") { return none }
+  start = if noun.lower == "art" and lower_at(line, 1) == "." { 2 } else { 1 }
+  number = try line.get(start)
+  end = start + 1
 
   // "Schedule 1 lists the fees" and "Clause 4 (Fees) survives" are sentences.
-  size = if lower_at(line, 2) is "." | ":" | "-" { 3 } else { 2 }
+  size = if lower_at(line, end) is "." | ":" | "-" { end + 1 } else { end }
   if line.get(size) is some(next) and not (next.is_capitalized() or next.text is "\"" | "[") {
     return none
   }
 
-  if vocabulary.clause_nouns.has(noun.lower) {
+  if vocabulary.clause_nouns.has(noun.lower) or noun.lower == "condition" {
     return Label {
       shape: :decimal(try steps(number.text)),
       number: number.text,
@@ -62,7 +65,8 @@ fn named_label(line: [Word]) -> Label? {
     }
   }
 
-  kind = try vocabulary.heading_noun(noun.lower)
+  is_our_article = noun.lower == "art" and lower_at(line, end) != "gdpr"
+  kind = try vocabulary.heading_noun(if is_our_article { "article" } else { noun.lower })
   if not is_heading_number(number) { return none }
   shape: Shape = match kind[..] {
     "Article" => :article
@@ -97,6 +101,8 @@ fn item_label(line: [Word]) -> Label? {
   if readings.is_empty() or closer.text is not "." | ")" or not next.follows_space { return none }
   Label { shape: :item(readings), number: "({first.text})", size: 2, is_marked: closer.text == ")" }
 }
+
+pub fn is_clause_number(number: Str) -> Bool { steps(number) is not none }
 
 // Reads "4.2A" as a list that sorts in the order of the clauses.
 fn steps(number: Str) -> List<Int>? {

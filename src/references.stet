@@ -13,6 +13,7 @@ pub data Reference {
   opening: Text = "",
   relied_on: List<Int>,
   is_certain: Bool = true,
+  may_be_figure: Bool = false,
 }
 
 // The clauses that have each number, in order. "4(a)(i)" is also under "(a)(i)" and "(i)".
@@ -128,23 +129,24 @@ fn citation_references(
       }
     }
 
-    noun = if citation.noun is "" | "§" or cited.number.has(' ') {
-      ""
-    } else {
-      citation.noun.trim_suffix("s") + " "
-    }
-
-    phrase = noun + cited.number + citation.within.map(outer => " of {outer}").join("")
     found.push(Reference {
-      phrase,
+      phrase: phrase(citation, cited.number),
       targets,
       opening,
       relied_on,
-      is_certain: citation.document != :perhaps_other,
+      is_certain: citation.document != :perhaps_other and not citation.may_be_figure,
+      may_be_figure: citation.may_be_figure,
     })
   }
 
   found
+}
+
+fn phrase(citation: Citation, number: Str) -> Text {
+  noun = citation.noun.trim_suffix("s")
+  own = if noun == "art" { number.trim_prefix("Article ") } else { number }
+  lead = if noun is "" | "§" or own.has(' ') { "" } else { "{noun} " }
+  lead + own + citation.within.map(outer => " of {outer}").join("")
 }
 
 fn inline_opening(draft: Draft, clause: Int, mark: Str) -> Text? {

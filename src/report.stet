@@ -110,8 +110,8 @@ fn Page.finding(edit self, reviewed: Review, finding: Finding) {
   // New numbers in a reference don't show what it was changed from and to.
   if change.was.changed is [was]
       and change.now.changed is [now]
-      and compared.sent.references.has(was)
-      and compared.returned.references.has(now) {
+      and compared.sent.is_cited(was)
+      and compared.returned.is_cited(now) {
     @targets(compared, ReferencePair { sent: was, returned: now })
   }
 

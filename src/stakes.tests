@@ -50,3 +50,8 @@ test "the rest" {
   expect stake("1. The parties met in Leeds<| and (2) in York> to discuss the work.") == [:wording]
   expect stake("1. The Buyer shall pay £5<,|> and collect.") == [:punctuation]
 }
+
+test "a figure that looks like a reference keeps its stake" {
+  expect stake("1. Interest runs at <1.2|1.3> above {each("base rate", "the index")}.") == [:amount]
+  expect stake("1. Return it in good condition <2|3> days later.") == [:deadline]
+}

@@ -38,6 +38,7 @@ pub fn read(take text: List<Word>, inherited: [Citation]) -> Statement {
   for at, key in figures.keys(text).first_items(reason) {
     is_editorial = descriptions.is_verb(text[at].lower)
       or vocabulary.is_reference_noun(text[at].lower)
+      or cited.any(citation => citation.first == at)
       or editorial_words.has(key)
       or editorial_words.has(text[at].lower)
     if not (is_editorial or vocabulary.is_glue(text[at]) or not key[0].is_letter()) {
@@ -57,7 +58,7 @@ pub fn read(take text: List<Word>, inherited: [Citation]) -> Statement {
 
 // A list also cites by a bare number, as in "4.2: …", "deleted 7.3" and "in 4.2".
 fn find_citations(text: [Word]) -> List<Citation> {
-  var found = citations.find_all(text), skip_to = 0
+  var found = citations.find_all(text).filter(citation => names_clause(text, citation)), skip_to = 0
   for at, word in text {
     if at < skip_to
         or not word.starts_with_digit()
@@ -81,6 +82,13 @@ fn find_citations(text: [Word]) -> List<Citation> {
   }
 
   found.sorted_by(citation => citation.first)
+}
+
+// "Deleted condition 2" does, but "raised to 1.3 above the index" doesn't.
+fn names_clause(text: [Word], citation: Citation) -> Bool {
+  lead = lower_at(text, citation.first - 1)
+  not citation.may_be_figure
+    or (citation.noun != "" and (descriptions.is_verb(lead) or lead is "new" | "old"))
 }
 
 // Reads `definitions of "Fees" and "Goods"` and `the Fees definition`.
