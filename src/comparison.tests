@@ -158,3 +158,10 @@ test "a clause may be headed by the noun that refers to it" {
   start = "{noun} 1 It is limited by {noun} 2.\n"
   expect found("{start}{noun} 2 {cap}", "{start}{noun} 2 {audit}\n{noun} 3 {cap}") == ">{audit}|!2"
 }
+
+test "a range that's renumbered to leave a clause out is an edit" {
+  expect found(
+    "1. See clauses 2 to 4.\n2. {cap}\n3. {law}\n4. {audit}",
+    "1. See clauses 2 to 3.\n2. {cap}\n3. {audit}\n4. {law}",
+  ) == "4>3"
+}

@@ -186,3 +186,44 @@ test "a bare number before above that's left behind" with scenarios {
     * sent clause 1.2 is now clause 1.3
     """)
 }
+
+test "a range whose middle is swapped out" with scenarios {
+  was = """
+    1. Supply
+    1.1 The Seller shall deliver the goods.
+    1.2 The Seller shall insure the goods.
+    1.3 The Seller shall pack each crate.
+    1.4 The Buyer may visit any factory.
+    2. Breach
+    2.1 A breach of clauses 1.1 to 1.3 lets the Buyer terminate.
+    """
+  now = """
+    1. Supply
+    1.1 The Seller shall deliver the goods.
+    1.2 The Buyer may visit any factory.
+    1.3 The Seller shall pack each crate.
+    1.4 The Seller shall insure the goods.
+    2. Breach
+    2.1 A breach of clauses 1.1 to 1.3 lets the Buyer terminate.
+    """
+  expect_report(was, now, "", 1, """
+    Undisclosed changes:   0
+    Redirected references: 1
+    Changed definitions:   0
+    Disclosed changes:     0
+
+    Numbers are the returned draft's unless marked "sent". Changes read [-removed-] and [+added+].
+
+    == References that read the same but now point elsewhere ==
+
+    * clause 2.1 (Breach) still says "clauses 1.1 to 1.3"
+      Sent clause 1.2 has left the range.
+      Clause 1.2 has entered the range.
+
+    == Harmless: numbering and layout ==
+
+    * sent clause 1.4 is now clause 1.2
+    * sent clause 1.3 is in a new order, as clause 1.3
+    * sent clause 1.2 is in a new order, as clause 1.4
+    """)
+}
