@@ -138,6 +138,66 @@ test "the report matches what was really done" (
   }
 }
 
+type Shuffle = insert(at: Slot) | delete(at: Slot) | swap(a: Slot, b: Slot)
+
+// Clause 1 cites a range of the others, which are given by their duties. Two have items under them.
+fn with_range(order: [Int], ends: (Int, Int)) -> Text {
+  var text = "1. Clauses {ends.0} to {ends.1} survive.\n"
+  for at, duty in order {
+    text.add("{at + 2}. The Seller shall {duties[duty]}.\n")
+    if duty == 1 { text.add("(a) Green gloss is preferred for gates.\n") }
+    if duty == 6 { text.add("(a) Brass weights come from our laboratory.\n") }
+  }
+
+  text
+}
+
+fn duties_in(order: [Int], ends: (Int, Int)) -> List<Int> {
+  List.filled_by(order.size, at => at).filter(at => ends.0 <= at + 2 <= ends.1).map(at => order[at])
+}
+
+fn ends_of(slots: (Slot, Slot)) -> (Int, Int) {
+  (min(slots.0, slots.1) + 2, max(slots.0, slots.1) + 3)
+}
+
+test "a range stands for every clause in it" (
+  steps: List<Shuffle>,
+  slots: (Slot, Slot),
+  new_slots: (Slot, Slot)?,
+) {
+  original: List<Int> = [0, 1, 2, 3, 4, 5]
+  var order = copy original
+  for index, step in steps.first_items(4) {
+    match step {
+      :insert(at) => order.insert(at % order.size, 6 + index)
+      :delete(at) => _ = order.remove(at % order.size)
+      :swap(a, b) => order.swap(a % order.size, b % order.size)
+    }
+  }
+
+  ends = ends_of(slots)
+  new_ends = ends_of(new_slots else slots)
+  was = duties_in(original, ends)
+  now = duties_in(order, new_ends)
+  left = was.filter(duty => not now.has(duty))
+  entered = now.filter(duty => not was.has(duty))
+  report = write(review.review(with_range(original, ends), with_range(order, new_ends), ""))
+  redirected = section(report, "References that").cut_text("== ").1 else ""
+  is_edited = report.contains("\n  now: Clauses ")
+  if ends == new_ends {
+    lines = left.map(duty => "Sent clause {duty + 2} has left the range.") + entered.map(
+      duty => "Clause {(order.find(duty) else panic("it's there")) + 2} has entered the range."
+    )
+    title = "* clause 1 still says \"clauses {ends.0} to {ends.1}\""
+    expect redirected == if lines.is_empty() { "" } else { "{title} {lines.join(" ")}" }
+    expect not is_edited
+  } else if left.any(duty => order.has(duty)) or entered.any(duty => original.has(duty)) {
+    expect is_edited
+  } else if ends.1 <= 7 and new_ends.1 <= order.size + 1 and left.size < was.size {
+    expect not is_edited and redirected == ""
+  }
+}
+
 // Scraps that make odd drafts and odd lists, in any order.
 table Scrap | text: Str {
   line      | "\n"
