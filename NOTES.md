@@ -1,6 +1,7 @@
 # Notes
 
 ## Open questions
+- **May a range be stretched over a new clause?** If they add 1.4 and change "clauses 1.1 to 1.3" to "1.1 to 1.4", no clause that's in both drafts has entered, so the new number is listed as harmless. The new clause still has to be disclosed, and the clause with the range is listed among those whose meaning may have shifted. A range that keeps none of its clauses is an edit.
 - **Which file formats?** SPEC.md names none. The drafts and the list are read as UTF-8 plain text, in English. A Word or PDF file is refused, with advice on how to save it as text.
 - **How much must the list say?** Naming a clause doesn't disclose what was done to it. An item has to give the words or figures that changed, so a loose paraphrase comes out as undisclosed. A false alarm costs a minute, and a false all-clear may cost the deal.
 - **Does "New clause 8" disclose what's in it?** It's taken to, except for a part with a figure that the item doesn't give. If the item quotes the clause, the quotation has to be complete.
@@ -10,7 +11,7 @@
 1. Every word that they added or removed is in my report, as disclosed or as undisclosed.
 2. An edit is only called disclosed if their list describes it. One honest item never covers a second edit beside it.
 3. A reference that was renumbered, and still points to the same clause, raises no alarm.
-4. A reference that reads the same, and now points elsewhere, is always flagged, whatever their list says.
+4. A reference that reads the same, and now points elsewhere, is always flagged, whatever their list says. A range is a reference, and points to every clause in it.
 5. An amount is never passed off as a renumbered reference.
 6. When a definition changes, I'm shown every clause that depends on it, even through other definitions and references.
 7. Undisclosed changes to amounts, deadlines and obligations come before everything else.
@@ -26,6 +27,8 @@
 - Articles and punctuation inside a described edit needn't be given. A change of punctuation alone has to be quoted, or called that by an item that names the clause.
 - "Forty-five (45)", "45" and "45th" are one figure in a list, as are "1.5m" and "1,500,000". Between the drafts, respelling a figure is an edit.
 - A reference is also redirected if its clause was deleted, lost a piece in a split or gained one in a merger, or now shares its number. "The preceding clause" and "the next clause" are references.
+- A range covers the numbered clauses under its clauses too, and a piece of one that's split off or merged in. If no clause has the number at one end, it covers those that there are, and a change to that number is an edit.
+- If a range's change of number is an edit, an end that reads the same and points elsewhere is flagged as well.
 - "Section 5 of the Companies Act" isn't a reference. "Section 5 of the Lease" may be, so it's flagged if our section 5 moves, and renumbering it is an edit.
 - "£1.2 above", "1.2 above base rate", "under 1.2 tonnes" and "in good condition 2 days later" are figures. "Art. 28 GDPR" isn't a reference.
 - "Condition 4" and "Art. 4" can head a clause, and can name one in their list.

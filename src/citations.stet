@@ -57,7 +57,7 @@ fn citation_at(text: [Word], at: Int) -> Citation? {
   if lookalikes.is_invited(text, at) { return bare }
 
   // As in "4.1 and 4.2 above".
-  if not labels.is_clause_number(text[at].text.cut('(').0) { return none }
+  if labels.steps(text[at].text.cut('(').0) is none { return none }
   end = at + 1 + try text[at..bare.end].find_last_where(word => word.lower is "above" | "below")
   read_as(
     Citation { ..bare, end, cited: bare.cited.filter(cited => cited.word < end) },

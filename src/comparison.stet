@@ -2,7 +2,8 @@
 import ./alignment
 import ./draft { Draft }
 import ./pairing { Group }
-import ./redline { Span, Target, Token }
+import ./ranges { Range }
+import ./redline { Coverage, Span, Target, Token }
 import ./references { Reference }
 import ./structure { Shift }
 import ./words { Word }
@@ -65,7 +66,10 @@ pub fn compare(take sent: Draft, take returned: Draft) -> Comparison {
   for group in 0..comparison.groups.size { comparison.compare_group(group) }
   comparison.add_moves()
   comparison.find_carried_references()
-  comparison.redirected.sort_by(pair => pair.returned)
+  comparison.redirected = comparison.redirected
+    .map(pair => comparison.whole_reference(pair))
+    .sorted_by(pair => pair.returned)
+  comparison.redirected.dedup_by(pair => pair.returned)
   comparison
 }
 
@@ -103,6 +107,24 @@ fn Comparison.compare_group(edit self, index: Int) {
       @renumbered.push(ReferencePair { sent: was[pair.before], returned: now[pair.after] })
     }
   }
+}
+
+// A range that reads the same is one reference, which goes by its first number.
+fn Comparison.whole_reference(self, pair: ReferencePair) -> ReferencePair {
+  if @ranges(pair) is some((was, now)) and was.numbers == now.numbers {
+    ReferencePair { sent: was.word, returned: now.word }
+  } else {
+    pair
+  }
+}
+
+// Returns the range that a reference is an end of, if it's one in both drafts.
+pub fn Comparison.ranges(self, pair: ReferencePair) -> (Range, Range)? {
+  (try @sent.references[pair.sent].range, try @returned.references[pair.returned].range)
+}
+
+pub fn Comparison.has_same_target(self, pair: ReferencePair) -> Bool {
+  @sent_token(pair.sent).target == @returned_token(pair.returned).target
 }
 
 // A move under another heading or lead-in is an edit, though it changes no word.
@@ -143,25 +165,91 @@ fn excerpt(draft: Draft, clauses: [Int], passage: [Int], span: Span) -> Excerpt 
   }
 }
 
-fn Comparison.sent_token(self, at: Int) -> Token { @sent.token(at, group => @groups[group].sent) }
+fn Comparison.sent_token(self, at: Int) -> Token { @token(@sent, at, group => group.sent) }
 
 fn Comparison.returned_token(self, at: Int) -> Token {
-  @returned.token(at, group => @groups[group].returned)
+  @token(@returned, at, group => group.returned)
 }
 
-fn Version.token(self, at: Int, members: fn(Int) -> List<Int>) -> Token {
-  text = @draft.words[at].text
-  reference = @references.get(at) else return Token { text }
+fn Comparison.token(self, version: Version, at: Int, members: fn(Group) -> List<Int>) -> Token {
+  draft = version.draft
+  text = draft.words[at].text
+  reference = version.references.get(at) else return Token { text }
   groups = reference.targets.map(clause => {
-    group = @group_of[clause]
-    (group, members(group).all(member => @draft.contains(clause, member)))
+    group = version.group_of[clause]
+    (group, members(@groups[group]).all(member => draft.contains(clause, member)))
   })
 
+  range = reference.range.map(each => @coverage(version, each, members))
   Token {
     text,
-    may_renumber: reference.is_certain and not groups.is_empty(),
+    may_renumber: reference.is_certain and not groups.is_empty() and range?.lasting != [],
     target: Target { groups: groups.sorted(), opening: reference.opening },
+    range,
   }
+}
+
+fn Comparison.coverage(
+  self,
+  version: Version,
+  range: Range,
+  members: fn(Group) -> List<Int>,
+) -> Coverage {
+  var groups = @counted(version, range).map(clause => version.group_of[clause]).sorted()
+  groups.dedup()
+  all = groups.map(
+    group => (group, members(@groups[group]).all(member => range.has(version.draft, member)))
+  )
+
+  lasting = all.filter(
+    ((group, _)) => not @groups[group].sent.is_empty() and not @groups[group].returned.is_empty()
+  )
+  Coverage { numbers: range.numbers, all, lasting }
+}
+
+// Returns a range's clauses, apart from text that has a number in neither draft. That falls under
+// whatever clause is before it, as signatures do under the last.
+fn Comparison.counted(self, version: Version, range: Range) -> List<Int> {
+  range.clauses(version.draft).filter(clause => {
+    group = @groups[version.group_of[clause]]
+    group.sent.any(member => @sent.draft.clauses[member].number != "")
+      or group.returned.any(member => @returned.draft.clauses[member].number != "")
+  })
+}
+
+// A clause that left or entered a range. After a split or a merger, only a part of it may have.
+pub data Crossing { clause: Int, is_whole: Bool }
+
+// Returns the sent clauses that left a range and the returned ones that entered it, without those
+// under them.
+pub fn Comparison.crossings(self, was: Range, now: Range) -> (List<Crossing>, List<Crossing>) {
+  (
+    @only_in(@sent, was, group => group.returned.map(clause => now.has(@returned.draft, clause))),
+    @only_in(@returned, now, group => group.sent.map(clause => was.has(@sent.draft, clause))),
+  )
+}
+
+// `in_other` says which of a group's clauses are in the other draft's range.
+fn Comparison.only_in(
+  self,
+  version: Version,
+  range: Range,
+  in_other: fn(Group) -> List<Bool>,
+) -> List<Crossing> {
+  var found = List<Crossing>()
+  for clause in @counted(version, range) {
+    if found.last() is some(last)
+        and last.is_whole
+        and version.draft.contains(last.clause, clause) {
+      continue
+    }
+
+    pieces = in_other(@groups[version.group_of[clause]])
+    is_whole = not pieces.has(true)
+    if is_whole or pieces.has(false) { found.push(Crossing { clause, is_whole }) }
+  }
+
+  found
 }
 
 // A reference can also stay the same inside an edit: in a clause that was rewritten around it, or

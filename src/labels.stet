@@ -102,10 +102,8 @@ fn item_label(line: [Word]) -> Label? {
   Label { shape: :item(readings), number: "({first.text})", size: 2, is_marked: closer.text == ")" }
 }
 
-pub fn is_clause_number(number: Str) -> Bool { steps(number) is not none }
-
 // Reads "4.2A" as a list that sorts in the order of the clauses.
-fn steps(number: Str) -> List<Int>? {
+pub fn steps(number: Str) -> List<Int>? {
   var parts = List<Int>()
   for part in number.split('.') {
     last = try part.bytes.last()

@@ -5,8 +5,17 @@
 // takes in the whole group. A reference to a number that no clause has, has no groups.
 pub data Target { groups: List<(Int, Bool)>, opening: Text = "" }
 
-// `may_renumber` is for a reference that surely points to a clause of this contract.
-pub data Token { text: Text, target: Target? = none, may_renumber: Bool = false }
+// What a range covers, in the same terms. `lasting` leaves out what's only in one of the drafts.
+pub data Coverage { numbers: (Text, Text), all: List<(Int, Bool)>, lasting: List<(Int, Bool)> }
+
+// `may_renumber` is for a reference that surely points to a clause of this contract. Both ends of a
+// range have its coverage.
+pub data Token {
+  text: Text,
+  target: Target? = none,
+  may_renumber: Bool = false,
+  range: Coverage? = none,
+}
 
 pub data Kept { before: Int, after: Int }
 pub data Span { start: Int, end: Int }
@@ -17,13 +26,19 @@ pub fn is_alike(before: Token, after: Token) -> Bool {
   claim result == alike(before, after)
 
   if before.text == after.text { return true }
-  before.may_renumber and after.may_renumber and before.target == after.target
+  if not (before.may_renumber and after.may_renumber) { return false }
+  if before.range is some(was) and after.range is some(now) { return was.lasting == now.lasting }
+  before.target == after.target
 }
 
-// Two words are alike if they read the same, or are references to the same clause.
+// Two words are alike if they read the same, are references to the same clause, or are ends of a
+// range that no clause of both drafts has left or entered.
 pub spec fn alike(before: Token, after: Token) -> Bool {
   before.text == after.text
-    or (before.may_renumber and after.may_renumber and before.target == after.target)
+    or (before.may_renumber and after.may_renumber and match (before.range, after.range) {
+      (some(was), some(now)) => was.lasting == now.lasting
+      else => before.target == after.target
+    })
 }
 
 pub spec fn is_sound(before: [Token], after: [Token], kept: [Kept]) -> Bool {
@@ -90,22 +105,41 @@ pub fn redirected(before: [Token], after: [Token], kept: [Kept]) -> List<Kept> {
   claim every pair in kept {
     spec was = before[pair.before]
     spec now = after[pair.after]
-    if was.text == now.text and was.target is some(from) and now.target is some(to) and from != to {
-      result.has(pair)
+    spec points_elsewhere = was.target is some(from) and now.target is some(to) and from != to
+    if was.text == now.text {
+      match (was.range, now.range) {
+        (some(from), some(to)) if from.numbers == to.numbers => if from.all != to.all {
+          result.has(pair)
+        }
+        (some(from), some(to)) => if points_elsewhere and from.lasting != to.lasting {
+          result.has(pair)
+        }
+        else => if points_elsewhere { result.has(pair) }
+      }
     }
   }
 
-  // A reference that still points to the same clause raises no alarm.
+  // A reference that still points to the same clause raises no alarm, nor does a range that's the
+  // same as it was.
   claim every pair in result {
-    kept.has(pair) and before[pair.before].target != after[pair.after].target
+    spec was = before[pair.before]
+    spec now = after[pair.after]
+    kept.has(pair) and match (was.range, now.range) {
+      (some(from), some(to)) if from.numbers == to.numbers => from.all != to.all
+      (some(from), some(to)) => from.lasting != to.lasting and was.target != now.target
+      else => was.target != now.target
+    }
   }
 
   kept.filter(pair => is_redirected(before[pair.before], after[pair.after]))
 }
 
 pub fn is_redirected(before: Token, after: Token) -> Bool {
-  before.text == after.text
-    and before.target is not none
-    and after.target is not none
-    and before.target != after.target
+  if before.text != after.text { return false }
+  if before.range is some(was) and after.range is some(now) {
+    if was.numbers == now.numbers { return was.all != now.all }
+    if was.lasting == now.lasting { return false }
+  }
+
+  before.target is not none and after.target is not none and before.target != after.target
 }

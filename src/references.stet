@@ -1,12 +1,14 @@
 // Works out which clauses each cross-reference in a draft points to.
 import ./citations { Citation }
 import ./draft { Draft }
+import ./ranges { Range }
+import ./vocabulary
 import ./words { lower_at }
 
 // `targets` is empty if no clause has the number, and has several if several do. An item that's
 // lettered inside a paragraph isn't a clause, so `opening` has its first words, to know it by.
 // `relied_on` adds the middle of a range, and is empty for the "Schedule 1" of "Part A of Schedule
-// 1".
+// 1". Both ends of a range have the `range`.
 pub data Reference {
   phrase: Text,
   targets: List<Int>,
@@ -14,6 +16,7 @@ pub data Reference {
   relied_on: List<Int>,
   is_certain: Bool = true,
   may_be_figure: Bool = false,
+  range: Range? = none,
 }
 
 // The clauses that have each number, in order. "4(a)(i)" is also under "(a)(i)" and "(i)".
@@ -122,13 +125,7 @@ fn citation_references(
       }
     }
 
-    var relied_on: List<Int> = if citation.is_qualifier { [] } else { copy targets }
-    if cited.ends_range and found.last()?.targets is some([start, ..]) and targets is [end, ..] {
-      for middle in draft.clauses[start].subtree_end..end {
-        if not draft.contains(middle, end) { relied_on.push(middle) }
-      }
-    }
-
+    relied_on: List<Int> = if citation.is_qualifier { [] } else { copy targets }
     found.push(Reference {
       phrase: phrase(citation, cited.number),
       targets,
@@ -139,15 +136,60 @@ fn citation_references(
     })
   }
 
+  for at, cited in citation.cited {
+    if not cited.ends_range { continue }
+    named = found[at - 1].targets + found[at].targets
+    range = index.range(draft, citation, at, from, found[at - 1..at + 1])
+    found[at].relied_on.extend(
+      range.clauses(draft).filter(clause => not named.any(end => draft.contains(end, clause)))
+    )
+
+    if found[at - 1].opening == "" and found[at].opening == "" {
+      found[at - 1].range = range
+      found[at].range = range
+    }
+  }
+
   found
+}
+
+// Reads the range that ends with the citation's number `at`. If no clause has the number of one of
+// its `ends`, it covers those that there are.
+fn Index.range(
+  self,
+  draft: Draft,
+  citation: Citation,
+  at: Int,
+  from: Int,
+  ends: [Reference],
+) -> Range {
+  (low, high) = (citation.cited[at - 1], citation.cited[at])
+  var clauses = ends.flat_map(end => end.targets)
+  if ends.any(end => end.targets.is_empty()) {
+    for number in ranges.between(@by_number.keys(), low.number, high.number) {
+      clauses.extend(@resolve(draft, citation, number, from))
+    }
+  }
+
+  is_heading = vocabulary.heading_noun(citation.noun) is not none
+  noun = if is_heading { words.capitalized(citation.noun) } else { citation.noun }
+  written = words.join(draft.body(from)[low.word..high.word + 1])
+  Range {
+    phrase: "{noun} {written}{qualifiers(citation)}".trim_start(),
+    word: draft.clauses[from].first + low.word,
+    numbers: (low.number, high.number),
+    ends: clauses.min().map(first => (first, clauses.max() else first)),
+  }
 }
 
 fn phrase(citation: Citation, number: Str) -> Text {
   noun = citation.noun.trim_suffix("s")
   own = if noun == "art" { number.trim_prefix("Article ") } else { number }
   lead = if noun is "" | "§" or own.has(' ') { "" } else { "{noun} " }
-  lead + own + citation.within.map(outer => " of {outer}").join("")
+  lead + own + qualifiers(citation)
 }
+
+fn qualifiers(citation: Citation) -> Text { citation.within.map(outer => " of {outer}").join("") }
 
 fn inline_opening(draft: Draft, clause: Int, mark: Str) -> Text? {
   body = draft.body(clause)

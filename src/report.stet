@@ -1,7 +1,7 @@
 // Writes a review as plain text, with what needs reading most at the top.
 import printf
 import unicode/wrapping
-import ./comparison { Comparison, Edit, Excerpt, ReferencePair, Version }
+import ./comparison { Comparison, Crossing, Edit, Excerpt, ReferencePair, Version }
 import ./dependence { ChangedTerm, Link, Shifted }
 import ./draft { Draft }
 import ./naming { name, titled }
@@ -61,8 +61,8 @@ pub fn write(reviewed: Review) -> Text {
     page.entry("line {reviewed.items[item].line}: {reviewed.items[item].text}")
   }
 
-  harmless = compared.shifts.filter_map(shift => rearrangement(compared, shift))
-    + compared.renumbered.map(pair => renumbering(compared, pair))
+  harmless =
+    compared.shifts.filter_map(shift => rearrangement(compared, shift)) + renumberings(compared)
   page.heading("Harmless: numbering and layout", harmless.size)
   if not harmless.is_empty() { page.text.add("\n") }
   for text in harmless { page.line("* ", text) }
@@ -184,10 +184,26 @@ fn with_opening(draft: Draft, clause: Int) -> Text {
 
 fn Page.redirect(edit self, compared: Comparison, pair: ReferencePair) {
   returned = compared.returned
-  @entry(
-    "{titled(returned.draft, returned.draft.owners[pair.returned])} still says \"{returned.references[pair.returned].phrase}\""
-  )
-  @targets(compared, pair)
+  holder_name = titled(returned.draft, returned.draft.owners[pair.returned])
+  if compared.ranges(pair) is some((was, now)) and was.numbers == now.numbers {
+    @entry("{holder_name} still says \"{now.phrase}\"")
+    (left, entered) = compared.crossings(was, now)
+    for each in left {
+      @crossing(each, "sent {name(compared.sent.draft, each.clause)}", "left")
+    }
+
+    for each in entered {
+      @crossing(each, name(returned.draft, each.clause), "entered")
+    }
+  } else {
+    @entry("{holder_name} still says \"{returned.references[pair.returned].phrase}\"")
+    @targets(compared, pair)
+  }
+}
+
+fn Page.crossing(edit self, crossing: Crossing, clause: Str, verb: Str) {
+  subject = if crossing.is_whole { words.capitalized(clause) } else { "Part of {clause}" }
+  @detail("{subject} has {verb} the range.")
 }
 
 fn Page.targets(edit self, compared: Comparison, pair: ReferencePair) {
@@ -278,9 +294,23 @@ fn rearrangement(compared: Comparison, shift: Shift) -> Text? {
   "sent {names(compared.sent.draft, shift.sent)} {verb} {names(compared.returned.draft, shift.returned)}"
 }
 
-fn renumbering(compared: Comparison, pair: ReferencePair) -> Text {
+fn renumberings(compared: Comparison) -> List<Text> {
   returned = compared.returned
-  was = compared.sent.references[pair.sent].phrase
-  now = returned.references[pair.returned].phrase
-  "in {name(returned.draft, returned.draft.owners[pair.returned])}, \"{was}\" became \"{now}\", which is the same clause"
+  var found = List<Text>(), shown_ranges = Set<Int>()
+  for pair in compared.renumbered {
+    holder_name = name(returned.draft, returned.draft.owners[pair.returned])
+    if compared.ranges(pair) is some((was, now)) and not compared.has_same_target(pair) {
+      if shown_ranges.has(now.word) { continue }
+      shown_ranges.add(now.word)
+      found.push(
+        "in {holder_name}, \"{was.phrase}\" became \"{now.phrase}\", which covers the same clauses, apart from any that are new or deleted"
+      )
+    } else {
+      was = compared.sent.references[pair.sent].phrase
+      now = returned.references[pair.returned].phrase
+      found.push("in {holder_name}, \"{was}\" became \"{now}\", which is the same clause")
+    }
+  }
+
+  found
 }

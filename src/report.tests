@@ -198,6 +198,44 @@ test "a range stands for every clause in it" (
   }
 }
 
+fn range_lines(sent: Str, returned: Str) -> Text {
+  section(write(review.review(sent, returned, "")), "References that").cut_text("== ").1 else ""
+}
+
+test "a range that loses a piece of a clause, or a clause from under one" {
+  sent =
+    "1. See clauses 2 to 3.\n2. Law\n2.1 English law governs.\n3. We {duties[0]}. We {duties[1]}."
+  title = "* clause 1 still says \"clauses 2 to 3\""
+  expect range_lines(sent, sent.replace(". We rep", ".\n4. We rep"))
+    == "{title} Part of sent clause 3 has left the range."
+  expect range_lines(sent, sent.replace("2.1 English law governs.\n", ""))
+    == "{title} Sent clause 2.1 has left the range."
+}
+
+test "the signatures don't leave a range when a last clause is added" {
+  sent = "1. See clauses 2 to 3.\n2. We {duties[0]}.\n3. We {duties[1]}.\n\nSigned by the Buyer"
+  expect range_lines(sent, sent.replace("\n\n", "\n4. We {duties[2]}.\n\n")) == ""
+}
+
+test "a range of items or schedules that outruns them" {
+  (phrase, first, second, third, gone) = each(
+    ("clauses 2(a) to (c)", "(a)", "(b)", "(c)", "clause 2(b)"),
+    ("paragraphs 2(i) to (iii)", "(i)", "(ii)", "(iii)", "clause 2(ii)"),
+    ("Schedules 1-3", "Schedule 1", "Schedule 2", "Schedule 3", "Schedule 2"),
+    ("Articles I through III", "Article I", "Article II", "Article III", "Article II"),
+  )
+  start = "1. See {phrase}.\n2. Duties:\n{first} We {duties[0]}.\n{second} We"
+  expect range_lines("{start} {duties[1]}.\n{third} We {duties[2]}.", "{start} {duties[2]}.")
+    == "* clause 1 still says \"{phrase}\" Sent {gone} has left the range."
+}
+
+test "a range that's shortened for a deleted clause is listed once, as harmless" {
+  report = write(review.review(with_range([0, 2, 3], (2, 4)), with_range([0, 2], (2, 3)), ""))
+  expect section(report, "Harmless").ends_with(
+    "== * in clause 1, \"clauses 2 to 4\" became \"clauses 2 to 3\", which covers the same clauses, apart from any that are new or deleted"
+  )
+}
+
 // Scraps that make odd drafts and odd lists, in any order.
 table Scrap | text: Str {
   line      | "\n"

@@ -27,7 +27,7 @@ pub fn heading_noun(lower: Str) -> Text? {
   }
 
   if not (attachment_nouns.has(singular) or singular is "article" | "part") { return none }
-  singular[..1].upper_ascii() + singular[1..]
+  words.capitalized(singular)
 }
 
 pub fn is_reference_noun(lower: Str) -> Bool {

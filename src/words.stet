@@ -34,6 +34,9 @@ pub fn join(words: [Word]) -> Text {
   text
 }
 
+// The text has to start with an ASCII letter.
+pub fn capitalized(text: Str) -> Text { text[..1].upper_ascii() + text[1..] }
+
 // Returns the position of the mark that closes a quotation, if one opens at `at`.
 pub fn closing_quote(words: [Word], at: Int) -> Int? {
   mark = lower_at(words, at)
