@@ -28,6 +28,7 @@
 - "Forty-five (45)", "45" and "45th" are one figure in a list, as are "1.5m" and "1,500,000". Between the drafts, respelling a figure is an edit.
 - A reference is also redirected if its clause was deleted, lost a piece in a split or gained one in a merger, or now shares its number. "The preceding clause" and "the next clause" are references.
 - A range covers the numbered clauses under its clauses too, and a piece of one that's split off or merged in. If no clause has the number at one end, it covers those that there are, and a change to that number is an edit.
+- "Clause 1 to clause 3" may be a range or two references, so it's flagged if either reading changes.
 - If a range's change of number is an edit, an end that reads the same and points elsewhere is flagged as well.
 - "Section 5 of the Companies Act" isn't a reference. "Section 5 of the Lease" may be, so it's flagged if our section 5 moves, and renumbering it is an edit.
 - "£1.2 above", "1.2 above base rate", "under 1.2 tonnes" and "in good condition 2 days later" are figures. "Art. 28 GDPR" isn't a reference.

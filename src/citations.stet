@@ -5,7 +5,7 @@ import ./vocabulary
 import ./words { Word, lower_at, set_of }
 
 // One number in a citation. In "clauses 4(a) and (b)", the second one's `number` is "4(b)".
-pub data Cited { word: Int, number: Text, ends_range: Bool = false }
+pub data Cited { word: Int, number: Text, ends_range: Bool = false, repeats_noun: Bool = false }
 
 // Which document a citation is about. "Section 5 of the Lease" may or may not be about this one.
 pub type Document = unstated | this | perhaps_other | other
@@ -37,6 +37,35 @@ pub fn find_all(text: [Word]) -> List<Citation> {
 
   link_qualifiers(text, edit found)
   found
+}
+
+// Makes one range of "clause 4.1 to clause 4.3". That's only for a contract, since in a list of
+// changes it gives the ends of a move.
+pub fn join_ranges(text: [Word], found: [Citation]) -> List<Citation> {
+  var joined = List<Citation>()
+  for right in found {
+    if edit joined.last() is some(left)
+        and left.noun == right.noun
+        and not (left.is_qualifier or right.is_qualifier)
+        and right.first == left.end + 1
+        and text[left.end].lower is "to" | "through"
+        and right.document is :unstated | :this {
+      var cited = copy right.cited
+      cited[0].ends_range = true
+      cited[0].repeats_noun = true
+      left = Citation {
+        ..right,
+        first: left.first,
+        cited: left.cited + cited,
+        within: if right.within.is_empty() { left.within } else { right.within },
+        may_be_figure: left.may_be_figure or right.may_be_figure,
+      }
+    } else {
+      joined.push(right)
+    }
+  }
+
+  joined
 }
 
 fn citation_at(text: [Word], at: Int) -> Citation? {

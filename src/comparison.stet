@@ -3,7 +3,7 @@ import ./alignment
 import ./draft { Draft }
 import ./pairing { Group }
 import ./ranges { Range }
-import ./redline { Coverage, Span, Target, Token }
+import ./redline { Coverage, Covered, Span, Target, Token }
 import ./references { Reference }
 import ./structure { Shift }
 import ./words { Word }
@@ -180,11 +180,12 @@ fn Comparison.token(self, version: Version, at: Int, members: fn(Group) -> List<
     (group, members(@groups[group]).all(member => draft.contains(clause, member)))
   })
 
-  range = reference.range.map(each => @coverage(version, each, members))
+  target = Target { groups: groups.sorted(), opening: reference.opening }
+  range = reference.range.map(each => @coverage(version, each, target, members))
   Token {
     text,
-    may_renumber: reference.is_certain and not groups.is_empty() and range?.lasting != [],
-    target: Target { groups: groups.sorted(), opening: reference.opening },
+    may_renumber: reference.is_certain and not groups.is_empty() and range?.lasting.groups != [],
+    target,
     range,
   }
 }
@@ -193,6 +194,7 @@ fn Comparison.coverage(
   self,
   version: Version,
   range: Range,
+  target: Target,
   members: fn(Group) -> List<Int>,
 ) -> Coverage {
   var groups = @counted(version, range).map(clause => version.group_of[clause]).sorted()
@@ -204,7 +206,24 @@ fn Comparison.coverage(
   lasting = all.filter(
     ((group, _)) => not @groups[group].sent.is_empty() and not @groups[group].returned.is_empty()
   )
-  Coverage { numbers: range.numbers, all, lasting }
+  items = range.items.sorted()
+  lasting_items =
+    items.filter(item => lasting.any(((group, _)) => @keeps_item(@groups[group], item)))
+  end: Target? = if range.may_be_pair { target } else { none }
+  Coverage {
+    numbers: range.numbers,
+    all: Covered { groups: all, items, end },
+    lasting: Covered { groups: lasting, items: lasting_items, end },
+  }
+}
+
+// Whether an item is lettered inside one of a group's paragraphs in both drafts.
+fn Comparison.keeps_item(self, group: Group, item: Str) -> Bool {
+  has_item(@sent.draft, group.sent, item) and has_item(@returned.draft, group.returned, item)
+}
+
+fn has_item(draft: Draft, clauses: [Int], item: Str) -> Bool {
+  clauses.any(clause => references.inline_items(draft, clause).any(each => each.opening == item))
 }
 
 // Returns a range's clauses, apart from text that has a number in neither draft. That falls under

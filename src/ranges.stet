@@ -4,8 +4,16 @@ import ./labels
 import ./words { Counting }
 
 // `word` is the position of its first number, and `numbers` has both. `ends` are its first and last
-// clauses, unless the draft has none of them.
-pub data Range { phrase: Text, word: Int, numbers: (Text, Text), ends: (Int, Int)? }
+// clauses, unless the draft has none of them. `items` has the openings of the items that it covers
+// inside a paragraph. "Apply clause 1 to clause 3" `may_be_pair`, and no range at all.
+pub data Range {
+  phrase: Text,
+  word: Int,
+  numbers: (Text, Text),
+  ends: (Int, Int)?,
+  items: List<Text>,
+  may_be_pair: Bool,
+}
 
 // "Clauses 1.2 to 2.3" takes in what's under 2.3, but not the whole of 2.
 pub fn Range.has(self, draft: Draft, clause: Int) -> Bool {

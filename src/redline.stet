@@ -5,8 +5,12 @@
 // takes in the whole group. A reference to a number that no clause has, has no groups.
 pub data Target { groups: List<(Int, Bool)>, opening: Text = "" }
 
-// What a range covers, in the same terms. `lasting` leaves out what's only in one of the drafts.
-pub data Coverage { numbers: (Text, Text), all: List<(Int, Bool)>, lasting: List<(Int, Bool)> }
+// What a range covers, in the same terms. `items` has the openings of those inside a paragraph. If
+// it may be just two references, `end` has what this one points to.
+pub data Covered { groups: List<(Int, Bool)>, items: List<Text>, end: Target? }
+
+// `lasting` leaves out what's only in one of the drafts.
+pub data Coverage { numbers: (Text, Text), all: Covered, lasting: Covered }
 
 // `may_renumber` is for a reference that surely points to a clause of this contract. Both ends of a
 // range have its coverage.

@@ -92,7 +92,7 @@ pub fn find_all(draft: Draft) -> Map<Int, Reference> {
   var found = Map<Int, Reference>()
   for at, clause in draft.clauses {
     body = draft.body(at)
-    for citation in citations.find_all(body) {
+    for citation in citations.join_ranges(body, citations.find_all(body)) {
       if citation.document == :other { continue }
       for cited, reference in citation_references(draft, index, citation, at) {
         found[clause.first + citation.cited[cited].word] = reference
@@ -120,7 +120,8 @@ fn citation_references(
     var targets = index.resolve(draft, citation, cited.number, from), opening = ""
     if targets.is_empty() and cited.number.cut_last('(') is (stem, some(mark)) {
       for outer in index.resolve(draft, citation, stem, from) {
-        opening = inline_opening(draft, outer, "({mark}") else continue
+        opening = inline_items(draft, outer).first_where(item => item.mark == "({mark}")?.opening
+          else continue
         targets = [outer]
       }
     }
@@ -144,10 +145,8 @@ fn citation_references(
       range.clauses(draft).filter(clause => not named.any(end => draft.contains(end, clause)))
     )
 
-    if found[at - 1].opening == "" and found[at].opening == "" {
-      found[at - 1].range = range
-      found[at].range = range
-    }
+    found[at - 1].range = range
+    found[at].range = range
   }
 
   found
@@ -179,7 +178,27 @@ fn Index.range(
     word: draft.clauses[from].first + low.word,
     numbers: (low.number, high.number),
     ends: clauses.min().map(first => (first, clauses.max() else first)),
+    items: items_between(draft, ends, low.number, high.number),
+    may_be_pair: high.repeats_noun,
   }
+}
+
+// Returns the openings of the items in a range that are lettered inside a paragraph.
+fn items_between(draft: Draft, ends: [Reference], low: Str, high: Str) -> List<Text> {
+  var found = List<Text>()
+  for (end, number) in [(ends[0], low), (ends[1], high)] {
+    if end.opening == "" { continue }
+    items = inline_items(draft, end.targets[0])
+    stem = number.cut_last('(').0
+    covered = ranges.between(items.map(item => stem + item.mark), low, high)
+    for item in items.filter(each => covered.has(stem + each.mark)) {
+      found.push_unique(item.opening)
+    }
+
+    found.push_unique(end.opening)  // It counts even if the range is written backward.
+  }
+
+  found
 }
 
 fn phrase(citation: Citation, number: Str) -> Text {
@@ -191,13 +210,23 @@ fn phrase(citation: Citation, number: Str) -> Text {
 
 fn qualifiers(citation: Citation) -> Text { citation.within.map(outer => " of {outer}").join("") }
 
-fn inline_opening(draft: Draft, clause: Int, mark: Str) -> Text? {
+pub data InlineItem { mark: Text, opening: Text }
+
+pub fn inline_items(draft: Draft, clause: Int) -> List<InlineItem> {
   body = draft.body(clause)
-  start = try body.find_where(word => word.text == mark)
-  item = body[start + 1..].first_items(6)
-  item[..item.find_where(word => word.is_item_mark() or word.is_punctuation()) else item.size]
-    .map(word => if word.starts_with_digit() { "#" } else { word.lower })
-    .join(" ")
+  var found = List<InlineItem>()
+  for start, mark in body {
+    if not mark.is_item_mark() { continue }
+    item = body[start + 1..].first_items(6)
+    opening = item[
+      ..item.find_where(word => word.is_item_mark() or word.is_punctuation()) else item.size
+    ]
+      .map(word => if word.starts_with_digit() { "#" } else { word.lower })
+      .join(" ")
+    found.push(InlineItem { mark: mark.text, opening })
+  }
+
+  found
 }
 
 // "The preceding clause" has no number, but an insertion redirects it all the same.

@@ -13,6 +13,13 @@ test "a range relies on its middle" {
   expect lines_relied_on("1. See clauses 2 to 4.\n2. A.\n3. B.\n4. C.") == [[2], [4, 3]]
 }
 
+test "a range that repeats its noun is all in one schedule" {
+  phrase =
+    each("paragraph 1 to paragraph 3 of Schedule 1", "Schedule 1, paragraph 1 to paragraph 3")
+  found = lines_relied_on("1. See {phrase}.\nSchedule 1\n1. Rates.\n2. Costs.\n3. Taxes.")
+  expect found.flatten() == [3, 5, 4]
+}
+
 test "a schedule has numbers of its own" {
   text = """
     1. Fees are in paragraph 1 of Schedule 1.

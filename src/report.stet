@@ -5,6 +5,7 @@ import ./comparison { Comparison, Crossing, Edit, Excerpt, ReferencePair, Versio
 import ./dependence { ChangedTerm, Link, Shifted }
 import ./draft { Draft }
 import ./naming { name, titled }
+import ./ranges { Range }
 import ./references { Reference }
 import ./review { Finding, Review }
 import ./structure { Shift }
@@ -187,13 +188,10 @@ fn Page.redirect(edit self, compared: Comparison, pair: ReferencePair) {
   holder_name = titled(returned.draft, returned.draft.owners[pair.returned])
   if compared.ranges(pair) is some((was, now)) and was.numbers == now.numbers {
     @entry("{holder_name} still says \"{now.phrase}\"")
-    (left, entered) = compared.crossings(was, now)
-    for each in left {
-      @crossing(each, "sent {name(compared.sent.draft, each.clause)}", "left")
-    }
-
-    for each in entered {
-      @crossing(each, name(returned.draft, each.clause), "entered")
+    lines = range_changes(compared, was, now)
+    for text in lines { @detail(words.capitalized(text)) }
+    if lines.is_empty() {
+      @detail("It covers the same clauses, but starts or ends at another one.")
     }
   } else {
     @entry("{holder_name} still says \"{returned.references[pair.returned].phrase}\"")
@@ -201,9 +199,21 @@ fn Page.redirect(edit self, compared: Comparison, pair: ReferencePair) {
   }
 }
 
-fn Page.crossing(edit self, crossing: Crossing, clause: Str, verb: Str) {
-  subject = if crossing.is_whole { words.capitalized(clause) } else { "Part of {clause}" }
-  @detail("{subject} has {verb} the range.")
+fn range_changes(compared: Comparison, was: Range, now: Range) -> List<Text> {
+  (left, entered) = compared.crossings(was, now)
+  gone = left.map(each => crossed(compared.sent.draft, each, "sent ")) + items_only_in(was, now)
+  come = entered.map(each => crossed(compared.returned.draft, each, "")) + items_only_in(now, was)
+  gone.map(each => "{each} has left the range.") + come.map(each => "{each} has entered the range.")
+}
+
+fn crossed(draft: Draft, crossing: Crossing, prefix: Str) -> Text {
+  "{if crossing.is_whole { "" } else { "part of " }}{prefix}{name(draft, crossing.clause)}"
+}
+
+fn items_only_in(range: Range, other: Range) -> List<Text> {
+  range.items
+    .filter(item => not other.items.has(item))
+    .map(item => "the item that starts \"{item}\"")
 }
 
 fn Page.targets(edit self, compared: Comparison, pair: ReferencePair) {

@@ -229,6 +229,30 @@ test "a range of items or schedules that outruns them" {
     == "* clause 1 still says \"{phrase}\" Sent {gone} has left the range."
 }
 
+test "a range that repeats its noun" {
+  phrase = "clause 2 {each("to", "through")} clause 4"
+  sent = with_range([0, 2, 3, 4], (2, 4)).replace("Clauses 2 to 4", phrase)
+  expect range_lines(sent, with_range([0, 4, 3, 2], (2, 4)).replace("Clauses 2 to 4", phrase))
+    == "* clause 1 still says \"{phrase}\" Sent clause 3 has left the range. Clause 3 has entered the range."
+
+  // It may be two references, as in "apply clause 2 to clause 4", so its ends can't swap unseen.
+  expect range_lines(sent, with_range([3, 2, 0, 4], (2, 4)).replace("Clauses 2 to 4", phrase))
+    == "* clause 1 still says \"{phrase}\" It covers the same clauses, but starts or ends at another one."
+}
+
+test "a range of items that are lettered inside a paragraph" {
+  sent = "1. See clause 2(a) to (c).\n2. The cap excludes claims for (a) fraud, (b) tax, (c) death, (d) theft."
+  expect range_lines(sent, sent.replace("tax, (c) death, (d) theft", "theft, (c) death, (d) tax"))
+    == "* clause 1 still says \"clause 2(a) to (c)\" The item that starts \"tax\" has left the range. The item that starts \"theft\" has entered the range."
+
+  grown = sent
+    .replace("(c) death, (d) theft", "(c) fines, (d) death, (e) theft")
+    .replace("to (c)", "to (d)")
+  expect review.review(sent, grown, "").compared.renumbered.size == 1
+  shrunk = sent.replace("tax, (c) death", "death, (c) tax").replace("to (c)", "to (b)")
+  expect write(review.review(sent, shrunk, "")).contains("now: See clause 2(a) to [+(b)+].")
+}
+
 test "a range that's shortened for a deleted clause is listed once, as harmless" {
   report = write(review.review(with_range([0, 2, 3], (2, 4)), with_range([0, 2], (2, 3)), ""))
   expect section(report, "Harmless").ends_with(
