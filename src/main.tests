@@ -227,3 +227,44 @@ test "a range whose middle is swapped out" with scenarios {
     * sent clause 1.2 is in a new order, as clause 1.4
     """)
 }
+
+test "a definition in a table" with scenarios {
+  was = """
+    1. Definitions
+    1.1 In these terms:
+    Business Day\ta day other than a Saturday or a Sunday.
+    Goods\tthe new pumps in the catalogue.
+    2. Supply
+    2.1 The Seller shall deliver the Goods.
+    2.2 The Buyer shall pay on a Business Day.
+    """
+  now = """
+    1. Definitions
+    1.1 In these terms:
+    Business Day\ta day other than a Saturday or a Sunday.
+    Goods\tthe used pumps in the catalogue.
+    2. Supply
+    2.1 The Seller shall deliver the Goods.
+    2.2 The Buyer shall pay on a Business Day.
+    """
+  expect_report(was, now, "Clause 1.1: \"new\" replaced with \"used\".", 0, """
+    Undisclosed changes:   0
+    Redirected references: 0
+    Changed definitions:   1
+    Disclosed changes:     1
+
+    Numbers are the returned draft's unless marked "sent". Changes read [-removed-] and [+added+].
+
+    == Changed definitions, and the clauses that depend on them ==
+
+    * "Goods" has changed. These depend on it:
+      - clause 2.1 uses "Goods"
+
+    == Disclosed changes ==
+
+    * WORDING: clause 1.1, "Goods" (Definitions)
+      was: Goods the [-new-] pumps in the catalogue.
+      now: Goods the [+used+] pumps in the catalogue.
+      Line 1 of the list says: Clause 1.1: "new" replaced with "used".
+    """)
+}
