@@ -67,3 +67,33 @@ test "definitions that use each other" {
   sent = "1. \"Goods\" means pens on an Order.\n2. \"Order\" means a request for Goods."
   expect effects(sent, sent.replace("pens", "inks")) == "Goods: 1 2"
 }
+
+test "a changed definition reaches the same clauses, however the definitions are laid out" {
+  row = each("\"T\" means M", "T means M", "T: M", "T\tM", "T \t M", "\"T\"\tM", "\tT\t\tM")
+  numbers = each(["", "", ""], ["1.1\t", "1.2\t", "1.3\t"], ["(a) ", "(b) ", "(c) "])
+  meaning = each(
+    "the new pumps",
+    "New Acme pumps",
+    "2 new pumps",
+    "\n(i) new pumps; and\n(ii) hoses",
+    "500",
+  )
+  stop = each(".", ";", "")
+  entries = [
+    ("Business Day", "Monday to Friday"),
+    ("Goods", meaning),
+    ("Price of Work", "£5 for Goods"),
+  ]
+  var sent = "1. Definitions\n"
+  for at, (term, text) in entries {
+    (start, some(rest)) = row.cut('T') else panic("a row has a term")
+    sent.add("{numbers[at]}{start}{term}{rest.replace("M", text)}{stop}\n")
+  }
+
+  sent.add(
+    "2. The Seller delivers the Goods.\n3. The Buyer pays the Price of Work.\n4. Ring on a Business Day."
+  )
+  price = if numbers[2] == "(c) " { "1(c)" } else { numbers[2].trim() }
+  expect effects(sent, sent.replace("pumps", "valves").replace("500", "600")).cut('|').0
+    == "Goods: {price} 2 3"
+}
