@@ -13,11 +13,11 @@
 3. A reference that was renumbered, and still points to the same clause, raises no alarm.
 4. A reference that reads the same, and now points elsewhere, is always flagged, whatever their list says. A range is a reference, and points to every clause in it.
 5. An amount is never passed off as a renumbered reference.
-6. When a definition changes, I'm shown every clause that depends on it, even through other definitions and references.
+6. When a definition changes, I'm shown every clause that depends on it, even through other definitions and references, in any layout that README.md gives.
 7. Undisclosed changes to amounts, deadlines and obligations come before everything else.
 
 ## Other rules
-- Spacing, line breaks, Markdown's `#` and `**`, soft hyphens, and the style of quotes and dashes aren't changes. Capitals and punctuation are.
+- Spacing, tabs, line breaks, Markdown's `#` and `**`, soft hyphens, and the style of quotes and dashes aren't changes. Capitals and punctuation are.
 - A clause's number isn't one of its words, so a new number is listed as harmless. A number that's out of order counts as a word.
 - Page numbers, running headers and a table of contents are compared like any other text.
 - A draft with no text in it is refused.

@@ -18,6 +18,13 @@ test "wrapping and typography aren't edits" {
   expect found("1. The “Buyer” pays\nthe price.", "1.   The \"Buyer\"\r\npays the price.\r\n") == ""
 }
 
+test "the tabs of a table are only spacing" {
+  table_text = "1. Definitions\n1.1 In these terms:\nBusiness Day\ta day other than a Sunday.\nGoods\tthe new pumps.\nSite\tLeeds.\n2. {law}"
+  spaced = table_text.replace("\t", " ")
+  expect found(table_text, spaced) == "" and found(spaced, table_text) == ""
+  expect found("1. The Buyer\tpays.", "1.\tThe Buyer pays.") == ""
+}
+
 test "a figure at the start of a wrapped line is an edit" {
   expect found(
     "1. Pay the price within\n2 Business Days.",

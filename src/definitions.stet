@@ -11,14 +11,25 @@ pub fn introduces_glossary(text: [Word]) -> Bool {
   )
 }
 
-// Returns the term that a paragraph starts by defining.
+// Returns the term that a paragraph starts by defining. A tab after it does what a colon does.
 pub fn opening_term(text: [Word], is_in_glossary: Bool) -> [Word]? {
   if quoted_term(text, 0) is some((term, after)) {
-    is_defined = says_means(text, after) or is_in_glossary or lower_at(text, after) is ":" | "-"
+    is_defined = says_means(text, after)
+      or is_in_glossary
+      or lower_at(text, after) is ":" | "-"
+      or text[after - 1].ends_cell
     return if is_defined { term } else { none }
   }
 
   term = try bare_term(text, 0)
+
+  // The meaning in the next cell may start with a capital too.
+  if is_in_glossary
+      and term.find_where(word => word.ends_cell) is some(last)
+      and not introduces_glossary(term[..last + 1]) {
+    return term[..last + 1]
+  }
+
   has_colon = is_in_glossary and lower_at(text, term.size) == ":" and not introduces_glossary(term)
   if has_colon
       or (says_means(text, term.size) and lower_at(text, term.size) is not "includes" | "include") {

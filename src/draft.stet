@@ -97,7 +97,9 @@ pub fn read(text: Str) -> Draft {
       lines[at - 1]
     }
 
-    if candidates[at] is some(label) {
+    // The row "1.2 Quantity 500" in a table of definitions doesn't end in a page number.
+    is_row = in_contents[at] and reader.is_in_numbered_glossary()
+    if (if is_row { labels.read_label(line) } else { candidates[at] }) is some(label) {
       next_item = candidates[at + 1..].first_where(later => later is not none)
       placement =
         reader.outline.place(label, if next_item is some(some(next)) { next.number } else { "" })
@@ -123,6 +125,15 @@ fn Reader.accepts(self, label: Label, placement: Placement, line: [Word], above:
   is_in_order = placement.fit is :next | :first
   if invites_number(above) {
     return label.shape is :item(_) and placement.fit == :next and not ends_in_reference(above)
+  }
+
+  // In a table of definitions, "Part" may be the term and "A Spare Part" its meaning.
+  if line[0].ends_cell
+      and lower_at(line, 1) == "a"
+      and line.size > 3
+      and not line[1].ends_cell
+      and @starts_definition(line, above) {
+    return false
   }
 
   may_be_cited = runs_on(above) or lookalikes.ends_in_noun(above)
@@ -183,6 +194,14 @@ fn Reader.add_plain(edit self, line: [Word], above: [Word], line_number: Int) {
   }
 
   @add_words(line)
+}
+
+fn Reader.is_in_numbered_glossary(self) -> Bool {
+  not @draft.clauses.is_empty()
+    and @draft.lineage(@draft.clauses.size - 1).any(
+      outer => @draft.clauses[outer].number != ""
+        and definitions.introduces_glossary(@draft.body(outer))
+    )
 }
 
 // The entries of a glossary needn't end in a full stop.

@@ -71,6 +71,15 @@ test "a table of contents holds no clauses" {
     == "¶ ¶ ¶ 1 Schedule 1"
 }
 
+test "a table of contents isn't a table of definitions" {
+  expect shape("(1) Acme\n(2) Bolt\n\n1.\tDefinitions\t1\n2.\tFees\t2\n\n1.\tDefinitions\n2.\tFees")
+    == "(1) (2) ¶ ¶ 1 2"
+}
+
+test "a row that defines a Part isn't a heading" {
+  expect shape("1. Definitions\nPart\tA Spare Part for the pump.\n2. Fees") == "1 >¶ 2"
+}
+
 table Line | text: Str {
   blank    | ""
   one      | "1. Fees"

@@ -25,6 +25,21 @@ test "other quotations and colons define nothing" {
   expect names("1. Mark each page \"Private\".\nAttention: the director.") == ""
 }
 
+test "a tab defines a term just where a colon would" {
+  text = each(
+    "1. Definitions\nFees#the price.",
+    "1. Delivery\nFees#the price.",
+    "1. Delivery\n\"Fees\"#the price.",
+    "1. Definitions#These apply.",
+    "1. Definitions\nThe fees#the price.",
+  )
+  expect names(text.replace("#", "\t")) == names(text.replace("#", ": "))
+}
+
+test "an indented line isn't the meaning of the heading above it" {
+  expect names("1. Interpretation\n1.1\tHeadings\n\tThey are for convenience.") == ""
+}
+
 test "a definition holds its list, and not the next definition" {
   contract =
     draft.read("1. Definitions\n\"Goods\" means:\n(a) pens; and\n(b) ink.\n\"Site\" means Leeds.")

@@ -3,7 +3,8 @@
 import unicode
 
 // A word, a number such as "10,000" or "4.2(a)", an item mark such as "(b)", or one symbol.
-pub data Word { text: Text, lower: Text, follows_space: Bool }
+// `ends_cell` says that a tab comes after it on its line, as in a table that was pasted as text.
+pub data Word { text: Text, lower: Text, follows_space: Bool, ends_cell: Bool = false }
 
 pub fn Word.is_capitalized(self) -> Bool {
   @text.bytes.decode_char(0) is some((first, _)) and unicode.is_upper(first)
@@ -69,6 +70,7 @@ pub fn split(line: Str) -> List<Word> {
   var words = List<Word>(), start = 0
   while start < chars.size {
     if is_gap(chars[start]) {
+      if chars[start] == '\t' and edit words.last() is some(last) { last.ends_cell = true }
       start += 1
       continue
     }
