@@ -268,3 +268,44 @@ test "a definition in a table" with scenarios {
       Line 1 of the list says: Clause 1.1: "new" replaced with "used".
     """)
 }
+
+test "exhibits A-1 and A-2 that swap their contents" with scenarios {
+  was = """
+    1. The Buyer shall pay the prices in Exhibit A-1.
+
+    Exhibit A-1
+    Standard prices apply to all orders.
+
+    Exhibit A-2
+    Premium rates are charged for rush work.
+    """
+  now = """
+    1. The Buyer shall pay the prices in Exhibit A-1.
+
+    Exhibit A-1
+    Premium rates are charged for rush work.
+
+    Exhibit A-2
+    Standard prices apply to all orders.
+    """
+  expect_report(was, now, "", 1, """
+    Undisclosed changes:   0
+    Redirected references: 1
+    Changed definitions:   0
+    Disclosed changes:     0
+
+    Numbers are the returned draft's unless marked "sent". Changes read [-removed-] and [+added+].
+
+    == References that read the same but now point elsewhere ==
+
+    * clause 1 still says "Exhibit A-1"
+      pointed to: sent Exhibit A-1: Standard prices apply to all orders.
+      points to:  Exhibit A-1: Premium rates are charged for rush work.
+      Sent Exhibit A-1 is now Exhibit A-2.
+
+    == Harmless: numbering and layout ==
+
+    * sent Exhibit A-2 is now Exhibit A-1
+    * sent Exhibit A-1 is in a new order, as Exhibit A-2
+    """)
+}
