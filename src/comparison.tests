@@ -172,3 +172,27 @@ test "a range that's renumbered to leave a clause out is an edit" {
     "1. See clauses 2 to 3.\n2. {cap}\n3. {audit}\n4. {law}",
   ) == "4>3"
 }
+
+test "an attachment is the same to a reference, however it's numbered" {
+  noun = each("Exhibit", "Schedule", "Annex", "Appendix", "Attachment")
+  (one, two) = each(
+    ("1", "2"),
+    ("A", "B"),
+    ("A-1", "A-2"),
+    ("A", "A-1"),
+    ("A-1", "A"),
+    ("A-1", "B-2"),
+    ("1-A", "1-B"),
+    ("1-1", "1-2"),
+    ("2.1-a", "2.1-b"),
+    ("II-1-1", "II-1-2"),
+    ("SOW-1", "SOW-2"),
+  )
+  heading = each("\n", " - Terms\n", "\tTerms\n")
+  text = "1. Prices are in {noun} ?.\n\n{noun} {one}{heading}<\n\n{noun} {two}\n>"
+  sent = text.replace("?", one).replace("<", cap).replace(">", law)
+  swapped = "1. Prices are in {noun} ?.\n\n{noun} {one}\n{law}\n\n{noun} {two}{heading}{cap}"
+  expect found(sent, swapped.replace("?", one)) == "!{one}"
+  expect found(sent, swapped.replace("?", two)) == "~{two}"
+  expect found(sent, sent.replace("in {noun} {one}", "in {noun} {two}")) == "{one}>{two}"
+}
