@@ -124,13 +124,15 @@ fn gives_figures(version: Version, said: Statement, clause: Int) -> Bool {
   given = figures.keys(said.text)
   for at, key in figures.keys(body) {
     before = lower_at(body, at - 1)
-    is_name = version.is_cited(version.draft.clauses[clause].first + at)
+    is_name = version.cited.has(version.draft.clauses[clause].first + at)
       or vocabulary.is_reference_noun(before)
       or before is "act" | "regulations"
       or body[at].is_item_mark()
     is_pronoun = body[at].lower == "one" and not vocabulary.time_units.has(lower_at(body, at + 1))
     is_given = given.count(each => each == key) > said.citations.sum(
-      citation => citation.cited.count(cited => citation.end > 0 and given[cited.word] == key)
+      citation => citation.cited.count(
+        cited => citation.end > 0 and given[cited.word..cited.word + cited.size].has(key)
+      )
     )
     if figures.is_figure(key) and not (is_name or is_pronoun or is_given) { return false }
   }

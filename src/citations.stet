@@ -4,8 +4,15 @@ import ./lookalikes { Reading }
 import ./vocabulary
 import ./words { Word, lower_at, set_of }
 
-// One number in a citation. In "clauses 4(a) and (b)", the second one's `number` is "4(b)".
-pub data Cited { word: Int, number: Text, ends_range: Bool = false, repeats_noun: Bool = false }
+// One number in a citation. In "clauses 4(a) and (b)", the second one's `number` is "4(b)". It
+// takes up `size` words from `word`, which is more than one for "A-1".
+pub data Cited {
+  word: Int,
+  size: Int = 1,
+  number: Text,
+  ends_range: Bool = false,
+  repeats_noun: Bool = false,
+}
 
 // Which document a citation is about. "Section 5 of the Lease" may or may not be about this one.
 pub type Document = unstated | this | perhaps_other | other
@@ -113,10 +120,28 @@ fn read_as(citation: Citation, reading: Reading) -> Citation? {
 
 // Reads the list of numbers at `start`, for a citation that begins at `first`.
 pub fn numbers_from(text: [Word], first: Int, start: Int, noun: Str) -> Citation? {
-  if not is_number(text, start, noun) { return none }
-  prefix = if vocabulary.heading_noun(noun) is some(kind) { "{kind} " } else { "" }
-  var cited: List<Cited> = [Cited { word: start, number: prefix + text[start].text }]
-  var end = start + 1
+  if not vocabulary.is_attachment_noun(noun) { return read_list(text, first, start, noun, false) }
+  hyphenated = try read_list(text, first, start, noun, true)
+  if noun.ends_with("s") and has_dashed_ranges(text, hyphenated.cited) {
+    read_list(text, first, start, noun, false)
+  } else {
+    hyphenated
+  }
+}
+
+// "Schedules 1-3" and "Exhibits A-C" are ranges. "Exhibits A-1 and B-2" mixes letters with digits,
+// and "Exhibits 1-2 and 1-3" repeats a part, so those aren't.
+fn has_dashed_ranges(text: [Word], cited: [Cited]) -> Bool {
+  parts = cited
+    .filter(each => each.size > 1)
+    .flat_map(each => text[each.word..each.word + each.size].filter(word => word.text != "-"))
+  Set.of(parts.map(part => part.text)).size == parts.size
+    and parts.all(part => part.starts_with_digit() == parts[0].starts_with_digit())
+}
+
+fn read_list(text: [Word], first: Int, start: Int, noun: Str, joins_hyphens: Bool) -> Citation? {
+  var cited: List<Cited> = [try number_at(text, start, noun, joins_hyphens)]
+  var end = start + cited[0].size
   loop {
     last = cited[cited.size - 1].number
     if text.get(end) is some(mark) and mark.is_item_mark() {
@@ -129,7 +154,8 @@ pub fn numbers_from(text: [Word], first: Int, start: Int, noun: Str) -> Citation
     (next, link) = link_after(text, end) else break
     is_plural = noun.ends_with("s") or noun == "§"
     is_dash = text[end].text == "-" and text[end].follows_space
-    if not is_number(text, next, noun) or (is_dash and not is_plural) { break }
+    if is_dash and not is_plural { break }
+    number = number_at(text, next, noun, joins_hyphens) else break
 
     ends_range = link == :range
     word = text[next]
@@ -139,12 +165,13 @@ pub fn numbers_from(text: [Word], first: Int, start: Int, noun: Str) -> Citation
     } else {
       // In "clause 5, 10 copies", the 10 is a quantity.
       is_in_list = link == :conjunction
-        or link_after(text, next + 1) is some((after, _)) and is_number(text, after, noun)
-      if not (is_plural or word.text.has('.') or is_in_list) { break }
-      cited.push(Cited { word: next, number: prefix + word.text, ends_range })
+        or link_after(text, next + number.size) is some((after, _))
+          and number_at(text, after, noun, joins_hyphens) is not none
+      if not (is_plural or word.text.has('.') or number.size > 1 or is_in_list) { break }
+      cited.push(Cited { ..number, ends_range })
     }
 
-    end = next + 1
+    end = next + number.size
   }
 
   Citation { first, end, noun, cited, document: document_after(text, end) }
@@ -169,12 +196,18 @@ fn link_after(text: [Word], start: Int) -> (Int, Link)? {
   }
 }
 
-fn is_number(text: [Word], at: Int, noun: Str) -> Bool {
-  word = text.get(at) else return false
+fn number_at(text: [Word], at: Int, noun: Str, joins_hyphens: Bool) -> Cited? {
+  word = try text.get(at)
   follows_noun = lower_at(text, at - 1) == noun
-  if lookalikes.is_quantity(text, at) and not follows_noun { return false }
-  if vocabulary.heading_noun(noun) is not none { return labels.is_heading_number(word) }
-  (word.starts_with_digit() and not word.text.has(',')) or word.is_item_mark()
+  if lookalikes.is_quantity(text, at) and not follows_noun { return none }
+  kind = vocabulary.heading_noun(noun) else {
+    is_number = (word.starts_with_digit() and not word.text.has(',')) or word.is_item_mark()
+    return if is_number { Cited { word: at, number: word.text } } else { none }
+  }
+
+  if not (joins_hyphens or labels.is_heading_number(word)) { return none }
+  size = if joins_hyphens { try labels.attachment_number_size(text, at) } else { 1 }
+  Cited { word: at, size, number: "{kind} {words.join(text[at..at + size])}" }
 }
 
 // Skips the "(Payment)" of "clause 4 (Payment)", and words such as "above".

@@ -26,6 +26,15 @@ test "a quantity after a citation isn't cited" {
   expect numbers("under clause 5 and 30 days later") == "5"
 }
 
+test "a hyphen in an attachment's number, and a dash that only looks like one" {
+  expect numbers("Exhibit A-1 {each("and", "to")} A-2") == "Exhibit A-1 Exhibit A-2"
+  expect numbers("Exhibits 1-2 and 1-3") == "Exhibit 1-2 Exhibit 1-3"
+  expect numbers("Schedules 1-3 and 5-7") == "Schedule 1 Schedule 3 Schedule 5 Schedule 7"
+  expect numbers(
+    each("Schedule 1 - 2 copies", "Schedule 1—a copy", "Schedule 1—30 days", "Schedule 1-Fees")
+  ) == "Schedule 1"
+}
+
 test "one citation can narrow another" {
   expect numbers("paragraph 2 of Part A of Schedule 1")
     == "2@Part A@Schedule 1 Part A@Schedule 1 Schedule 1"

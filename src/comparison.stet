@@ -8,8 +8,26 @@ import ./references { Reference }
 import ./structure { Shift }
 import ./words { Word }
 
-// A draft with its references, by their words' positions, and the group of each clause.
-pub data Version { draft: Draft, references: Map<Int, Reference>, group_of: List<Int> }
+// A draft with its references, by their words' positions, and the group of each clause. `cited`
+// has every word that's in the number of a reference, and can't be a figure.
+pub data Version {
+  draft: Draft,
+  references: Map<Int, Reference>,
+  cited: Set<Int>,
+  group_of: List<Int>,
+}
+
+fn Version.new(take draft: Draft, take group_of: List<Int>) -> Version {
+  found = references.find_all(draft)
+  var cited = Set<Int>()
+  for at, reference in found {
+    if not reference.may_be_figure {
+      cited.extend(List.filled_by(reference.size, word => at + word))
+    }
+  }
+
+  Version { draft, references: found, cited, group_of }
+}
 
 // One side of an edit, as positions of words in a draft, with a few on either side. `clauses` are
 // those that it touches, and is empty on the side where a whole clause doesn't exist.
@@ -37,8 +55,26 @@ pub fn Version.words_at(self, positions: [Int]) -> List<Word> {
   positions.map(at => @draft.words[at])
 }
 
-// Whether a word is the number of a reference, and can't be a figure.
-pub fn Version.is_cited(self, at: Int) -> Bool { @references.get(at)?.may_be_figure == false }
+// A token is a word, or the whole of a reference's number such as "A-1".
+fn Version.token_end(self, at: Int) -> Int { at + (@references.get(at)?.size else 1) }
+
+fn Version.token_text(self, at: Int) -> Text { words.join(@draft.words[at..@token_end(at)]) }
+
+// Returns the index in a passage at which each token starts, and then the passage's size.
+fn Version.token_bounds(self, passage: [Int]) -> List<Int> {
+  var bounds: List<Int> = [0], index = 0
+  while index < passage.size {
+    index += @token_end(passage[index]) - passage[index]
+    bounds.push(index)
+  }
+
+  bounds
+}
+
+// Whether some words are the number of one reference, and nothing more.
+pub fn Version.is_one_reference(self, positions: [Int]) -> Bool {
+  positions is [first, ..] and @cited.has(first) and @references.get(first)?.size == positions.size
+}
 
 pub fn Comparison.is_punctuation(self, change: Edit) -> Bool {
   changed = @sent.words_at(change.was.changed) + @returned.words_at(change.now.changed)
@@ -50,16 +86,8 @@ pub fn compare(take sent: Draft, take returned: Draft) -> Comparison {
   shifts = structure.shifts(sent, returned, paired)
   var comparison = Comparison {
     shifts,
-    sent: Version {
-      references: references.find_all(sent),
-      draft: sent,
-      group_of: paired.group_of_sent,
-    },
-    returned: Version {
-      references: references.find_all(returned),
-      draft: returned,
-      group_of: paired.group_of_returned,
-    },
+    sent: Version.new(sent, paired.group_of_sent),
+    returned: Version.new(returned, paired.group_of_returned),
     groups: paired.groups,
   }
 
@@ -87,26 +115,40 @@ fn Comparison.compare_group(edit self, index: Int) {
     return
   }
 
-  before = was.map(at => @sent_token(at))
-  after = now.map(at => @returned_token(at))
+  was_bounds = @sent.token_bounds(was)
+  now_bounds = @returned.token_bounds(now)
+  was_starts = was_bounds[..was_bounds.size - 1].map(bound => was[bound])
+  now_starts = now_bounds[..now_bounds.size - 1].map(bound => now[bound])
+  before = was_starts.map(at => @sent_token(at))
+  after = now_starts.map(at => @returned_token(at))
   lined_up = alignment.align(before, after)
   for hunk in lined_up.hunks {
     @edits.push(Edit {
       kind: :reworded,
-      was: excerpt(@sent.draft, group.sent, was, hunk.removed),
-      now: excerpt(@returned.draft, group.returned, now, hunk.added),
+      was: excerpt(@sent.draft, group.sent, was, in_words(hunk.removed, was_bounds)),
+      now: excerpt(@returned.draft, group.returned, now, in_words(hunk.added, now_bounds)),
     })
   }
 
   for pair in redline.redirected(before, after, lined_up.kept) {
-    @redirected.push(ReferencePair { sent: was[pair.before], returned: now[pair.after] })
+    @redirected.push(ReferencePair {
+      sent: was_starts[pair.before],
+      returned: now_starts[pair.after],
+    })
   }
 
   for pair in lined_up.kept {
     if before[pair.before].text != after[pair.after].text {
-      @renumbered.push(ReferencePair { sent: was[pair.before], returned: now[pair.after] })
+      @renumbered.push(ReferencePair {
+        sent: was_starts[pair.before],
+        returned: now_starts[pair.after],
+      })
     }
   }
+}
+
+fn in_words(tokens: Span, bounds: [Int]) -> Span {
+  Span { start: bounds[tokens.start], end: bounds[tokens.end] }
 }
 
 // A range that reads the same is one reference, which goes by its first number.
@@ -173,8 +215,7 @@ fn Comparison.returned_token(self, at: Int) -> Token {
 
 fn Comparison.token(self, version: Version, at: Int, members: fn(Group) -> List<Int>) -> Token {
   draft = version.draft
-  text = draft.words[at].text
-  reference = version.references.get(at) else return Token { text }
+  reference = version.references.get(at) else return Token { text: draft.words[at].text }
   groups = reference.targets.map(clause => {
     group = version.group_of[clause]
     (group, members(@groups[group]).all(member => draft.contains(clause, member)))
@@ -183,7 +224,7 @@ fn Comparison.token(self, version: Version, at: Int, members: fn(Group) -> List<
   target = Target { groups: groups.sorted(), opening: reference.opening }
   range = reference.range.map(each => @coverage(version, each, target, members))
   Token {
-    text,
+    text: version.token_text(at),
     may_renumber: reference.is_certain and not groups.is_empty() and range?.lasting.groups != [],
     target,
     range,
@@ -298,7 +339,7 @@ fn Version.carry_keys(self, at: Int) -> List<Text> {
   owner = @draft.owners[at]
   clause = @draft.clauses[owner]
   [
-    "{@draft.words[at].text} in group {@group_of[owner]}",
-    words.join(@draft.words[clause.first..at + 1].last_items(5)),
+    "{@token_text(at)} in group {@group_of[owner]}",
+    words.join(@draft.words[clause.first..@token_end(at)].last_items(5)),
   ] + if at + 5 <= clause.end { [words.join(@draft.words[at..at + 5])] } else { [] }
 }

@@ -5,8 +5,8 @@ fn found(sent: Str, returned: Str) -> Text {
     "{words.join(result.sent.words_at(change.was.changed))}>{words.join(result.returned.words_at(change.now.changed))}"
   })
 
-  renumbered = result.renumbered.map(pair => "~{result.returned.draft.words[pair.returned].text}")
-  redirected = result.redirected.map(pair => "!{result.returned.draft.words[pair.returned].text}")
+  renumbered = result.renumbered.map(pair => "~{result.returned.token_text(pair.returned)}")
+  redirected = result.redirected.map(pair => "!{result.returned.token_text(pair.returned)}")
   (edits + renumbered + redirected).join("|")
 }
 

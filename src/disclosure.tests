@@ -227,3 +227,13 @@ test "a figure after an everyday word isn't taken for a clause" {
   expect verdicts(contract, returned, "New clause 5") == "?"
   expect after("30", "45", "Clause 2.1: 30 to 45 days, priced 2.2 above the index") == "+-"
 }
+
+test "a list may cite an exhibit with a hyphen in its number" {
+  sent = "1. Prices are in Exhibit B-1.\nExhibit B\nVisits are free.\nExhibit B-1\nPumps cost £5."
+  dearer = sent.replace("£5", "£6")
+  expect verdicts(sent, dearer, "Exhibit B-1: £5 changed to £6") == "+"
+  expect verdicts(sent, dearer, "Exhibit B: £5 changed to £6") == "-"
+  expect verdicts(sent, sent.replace("B-1.", "B-2."), "Clause 1: \"B-1\" changed to \"B-2\"") == "+"
+  expect verdicts(sent, "{sent}\nExhibit B-2\nHoses are extra.", "New Exhibit B-2") == "+"
+  expect verdicts(sent, "{sent}\nExhibit B-2\nHoses are £2.", "New Exhibit B-2") == "?"
+}

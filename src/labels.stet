@@ -43,12 +43,37 @@ pub fn is_heading_number(word: Word) -> Bool {
       and (word.text.size == 1 or words.roman_value(word.lower) is not none))
 }
 
+// Returns how many words an attachment's number takes up, which is three for "A-1".
+pub fn attachment_number_size(text: [Word], start: Int) -> Int? {
+  first = try text.get(start)
+  var end = start + 1
+  while is_hyphenated_part(text, end + 1) { end += 2 }
+
+  is_code = end > start + 1 and first.is_capitalized() and first.text == first.text.upper_ascii()
+  if is_heading_number(first) or is_code { end - start } else { none }
+}
+
+// A dash with no spaces looks the same, as in "Schedule 1—a copy" and "Schedule 1—30 days".
+fn is_hyphenated_part(text: [Word], at: Int) -> Bool {
+  part = text.get(at) else return false
+  if text[at - 1].text != "-" or text[at - 1].follows_space or part.follows_space { return false }
+  if text.get(at + 1) is some(next)
+      and (vocabulary.time_units.has(next.text)
+        or (part.text == "a" and next.text[0] is 'a'..='z')) {
+    return false
+  }
+
+  is_heading_number(part) or not words.item_positions(part.text).is_empty()
+}
+
 fn named_label(line: [Word]) -> Label? {
   noun = try line.first()
   if not (noun.is_capitalized() or noun.text == "§") { return none }
   start = if noun.lower == "art" and lower_at(line, 1) == "." { 2 } else { 1 }
-  number = try line.get(start)
-  end = start + 1
+  is_attachment = vocabulary.is_attachment_noun(noun.lower)
+  end = start + if is_attachment { try attachment_number_size(line, start) } else { 1 }
+  if end > line.size { return none }
+  number = words.join(line[start..end])
 
   // "Schedule 1 lists the fees" and "Clause 4 (Fees) survives" are sentences.
   size = if lower_at(line, end) is "." | ":" | "-" { end + 1 } else { end }
@@ -57,24 +82,19 @@ fn named_label(line: [Word]) -> Label? {
   }
 
   if vocabulary.clause_nouns.has(noun.lower) or noun.lower == "condition" {
-    return Label {
-      shape: :decimal(try steps(number.text)),
-      number: number.text,
-      size,
-      is_marked: true,
-    }
+    return Label { shape: :decimal(try steps(number)), number, size, is_marked: true }
   }
 
   is_our_article = noun.lower == "art" and lower_at(line, end) != "gdpr"
   kind = try vocabulary.heading_noun(if is_our_article { "article" } else { noun.lower })
-  if not is_heading_number(number) { return none }
+  if not (is_attachment or is_heading_number(line[start])) { return none }
   shape: Shape = match kind[..] {
     "Article" => :article
     "Part" => :part
     else => :attachment
   }
 
-  Label { shape, number: "{kind} {number.text}", size, is_marked: true }
+  Label { shape, number: "{kind} {number}", size, is_marked: true }
 }
 
 fn decimal_label(line: [Word]) -> Label? {

@@ -6,6 +6,9 @@ test "the usual ways to number a clause" {
   expect number("Section 4.01. Payment") == "4.01"
   expect number("ARTICLE IV") == "Article IV"
   expect number("SCHEDULE 1 - FEES") == "Schedule 1"
+  expect number(each("EXHIBIT A-1", "Exhibit A-1 - Fees", "Exhibit A-1 Business Hours"))
+    == "Exhibit A-1"
+  expect number(each("Exhibit A - Fees", "Exhibit A-Fees")) == "Exhibit A"
   expect number(each("(a) goods", "a) goods", "a. goods")) == "(a)"
   expect number("4.2 Business Continuity") == "4.2"
 }

@@ -8,9 +8,10 @@ import ./words { lower_at }
 // `targets` is empty if no clause has the number, and has several if several do. An item that's
 // lettered inside a paragraph isn't a clause, so `opening` has its first words, to know it by.
 // `relied_on` adds the middle of a range, and is empty for the "Schedule 1" of "Part A of Schedule
-// 1". Both ends of a range have the `range`.
+// 1". Both ends of a range have the `range`. `size` is how many words its number takes up.
 pub data Reference {
   phrase: Text,
+  size: Int = 1,
   targets: List<Int>,
   opening: Text = "",
   relied_on: List<Int>,
@@ -86,7 +87,7 @@ fn is_in_attachment(draft: Draft, clause: Int) -> Bool {
   draft.attachment_of(clause) is some(outer) and outer != clause
 }
 
-// Returns each reference by the position of its word.
+// Returns each reference by the position of its number.
 pub fn find_all(draft: Draft) -> Map<Int, Reference> {
   index = Index.new(draft)
   var found = Map<Int, Reference>()
@@ -129,6 +130,7 @@ fn citation_references(
     relied_on: List<Int> = if citation.is_qualifier { [] } else { copy targets }
     found.push(Reference {
       phrase: phrase(citation, cited.number),
+      size: cited.size,
       targets,
       opening,
       relied_on,
@@ -172,7 +174,7 @@ fn Index.range(
 
   is_heading = vocabulary.heading_noun(citation.noun) is not none
   noun = if is_heading { words.capitalized(citation.noun) } else { citation.noun }
-  written = words.join(draft.body(from)[low.word..high.word + 1])
+  written = words.join(draft.body(from)[low.word..high.word + high.size])
   Range {
     phrase: "{noun} {written}{qualifiers(citation)}".trim_start(),
     word: draft.clauses[from].first + low.word,

@@ -109,11 +109,12 @@ fn Page.finding(edit self, reviewed: Review, finding: Finding) {
   }
 
   // New numbers in a reference don't show what it was changed from and to.
-  if change.was.changed is [was]
-      and change.now.changed is [now]
-      and compared.sent.is_cited(was)
-      and compared.returned.is_cited(now) {
-    @targets(compared, ReferencePair { sent: was, returned: now })
+  if compared.sent.is_one_reference(change.was.changed)
+      and compared.returned.is_one_reference(change.now.changed) {
+    @targets(compared, ReferencePair {
+      sent: change.was.changed[0],
+      returned: change.now.changed[0],
+    })
   }
 
   match finding.verdict {

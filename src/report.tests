@@ -270,6 +270,14 @@ table Scrap | text: Str {
   item      | "(a) "
   next_item | "\n(b) "
   schedule  | "Schedule 1 "
+  exhibit   | "Exhibit A-1 "
+  exhibits  | "Exhibits A to A-1"
+  hyphen    | "-2"
+  tab       | "\t"
+  glossary  | "Definitions\n"
+  condition | "Condition "
+  art       | "Art. "
+  above     | "1.1 above "
   duty      | "The Seller shall deliver the goods "
   other     | "The Buyer may inspect all records. "
   period    | "within 30 days "
@@ -311,7 +319,13 @@ test "in any drafts, the reported edits account for every word" (
     for word in compared.edits[finding.change].now.changed { expected[word] = "" }
   }
 
-  for pair in compared.renumbered { left[pair.sent] = expected[pair.returned] }
+  for pair in compared.renumbered {
+    left[pair.sent..pair.sent + compared.sent.references[pair.sent].size].fill("")
+    expected[pair.returned..pair.returned + compared.returned.references[pair.returned].size].fill(
+      ""
+    )
+  }
+
   expect left.filter(word => word != "").sorted() == expected.filter(word => word != "").sorted()
 
   // Each changed word is printed between marks.

@@ -88,7 +88,7 @@ fn sentence_around(version: Version, excerpt: Excerpt) -> List<Int> {
 fn of_word(version: Version, at: Int) -> Stake? {
   text = version.draft.words
   lower = text[at].lower
-  if version.is_cited(at)
+  if version.cited.has(at)
       or vocabulary.is_reference_noun(lower_at(text, at - 1)) and text[at].starts_with_digit() {
     return none
   }

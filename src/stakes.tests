@@ -55,3 +55,7 @@ test "a figure that looks like a reference keeps its stake" {
   expect stake("1. Interest runs at <1.2|1.3> above {each("base rate", "the index")}.") == [:amount]
   expect stake("1. Return it in good condition <2|3> days later.") == [:deadline]
 }
+
+test "the number of an exhibit isn't an amount" {
+  expect stake("1. The plans are in Exhibit A-<1|2>.") == [:wording]
+}

@@ -38,7 +38,9 @@ pub fn read(take text: List<Word>, inherited: [Citation]) -> Statement {
   for at, key in figures.keys(text).first_items(reason) {
     is_editorial = descriptions.is_verb(text[at].lower)
       or vocabulary.is_reference_noun(text[at].lower)
-      or cited.any(citation => citation.first == at)
+      or cited.any(
+        citation => citation.first <= at < citation.cited[0].word + citation.cited[0].size
+      )
       or editorial_words.has(key)
       or editorial_words.has(text[at].lower)
     if not (is_editorial or vocabulary.is_glue(text[at]) or not key[0].is_letter()) {

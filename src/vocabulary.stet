@@ -30,6 +30,10 @@ pub fn heading_noun(lower: Str) -> Text? {
   words.capitalized(singular)
 }
 
+pub fn is_attachment_noun(lower: Str) -> Bool {
+  heading_noun(lower) is some(kind) and attachment_nouns.has(kind.lower_ascii())
+}
+
 pub fn is_reference_noun(lower: Str) -> Bool {
   clause_nouns.has(lower) or heading_noun(lower) is not none
 }
