@@ -309,3 +309,40 @@ test "exhibits A-1 and A-2 that swap their contents" with scenarios {
     * sent Exhibit A-1 is in a new order, as Exhibit A-2
     """)
 }
+
+test "an item that's lifted in a ranked list" with scenarios {
+  was = """
+    1. If they conflict, the documents shall prevail in this order:
+    (a) the Order Form;
+    (b) the Main Terms;
+    (c) the Supplier's Policies;
+    (d) the Manual.
+    """
+  now = """
+    1. If they conflict, the documents shall prevail in this order:
+    (a) the Supplier's Policies;
+    (b) the Order Form;
+    (c) the Main Terms;
+    (d) the Manual.
+    """
+  expect_report(was, now, "", 1, """
+    Undisclosed changes:   1 (1 to amounts, deadlines or obligations)
+    Redirected references: 0
+    Changed definitions:   0
+    Disclosed changes:     0
+
+    Numbers are the returned draft's unless marked "sent". Changes read [-removed-] and [+added+].
+
+    == UNDISCLOSED: amounts, deadlines and obligations ==
+
+    * OBLIGATION: clause 1(a) has moved from sent clause 1(c)
+      words:     the Supplier's Policies;
+      was under: clause 1: If they conflict, the documents shall prevail in this order:
+      now under: clause 1: If they conflict, the documents shall prevail in this order:
+
+    == Harmless: numbering and layout ==
+
+    * sent clause 1(a) is now clause 1(b)
+    * sent clause 1(b) is now clause 1(c)
+    """)
+}
