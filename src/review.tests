@@ -21,3 +21,51 @@ test "a redirected reference isn't clear, whatever the list says" {
   expect review(sent, "1. See clause 3.\n2. Audits are yearly.\n3. Liability is capped.", list)
     .is_clear()
 }
+
+type Place = Int where 0 <= it <= 3
+
+const documents: List<Text> = [
+  "the Order Form",
+  "Schedule 1 to the Main Terms",
+  "the Supplier's Policies, being:\n(i) those on travel;\n(ii) those on security",
+  "Schedule 2 to the Main Terms",
+]
+
+// The list is clause 1.1 or 1.2, among clauses that stay in their order.
+fn with_list(lead_in: Str, order: [Int], comes_last: Bool) -> Text {
+  var list = "{lead_in}\n"
+  for at, document in order { list.add("({"abcd"[at..at + 1]}) {documents[document]};\n") }
+
+  others = [
+    "Headings are for convenience.\n",
+    "Notices go by post.\n",
+    "English law governs.\n",
+  ].map(text => copy text)
+  clauses = if comes_last { others + [list] } else { [list] + others }
+  "1. General\n" + List.filled_by(4, at => "1.{at + 1} {clauses[at]}").join("")
+}
+
+test "any new order of a ranked list is in the first group, and that of another list is harmless" (
+  swaps: List<(Place, Place)>,
+  moves_list: Bool,
+) {
+  (lead_in, is_ranked) = each(
+    ("The documents shall prevail in this order:", true),
+    ("The documents rank in the following order.", true),
+    ("Priority goes to:", true),
+    ("The precedence of the documents is:", true),
+    ("Each Order is made up of:", false),
+    ("The Seller keeps records of orders and of:", false),
+  )
+  original: List<Int> = [0, 1, 2, 3]
+  var order = copy original
+  for (a, b) in swaps { order.swap(a, b) }
+
+  reviewed = review(with_list(lead_in, original, false), with_list(lead_in, order, moves_list), "")
+  if is_ranked and order != original {
+    expect not reviewed.findings.major.is_empty() and reviewed.findings.minor.is_empty()
+    expect reviewed.compared.edits.all(change => change.kind == :moved_clause)
+  } else {
+    expect reviewed.compared.edits.all(change => change.kind != :moved_clause)
+  }
+}
