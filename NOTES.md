@@ -2,10 +2,6 @@
 
 ## Open questions
 - **May a range be stretched over a new clause?** If they add 1.4 and change "clauses 1.1 to 1.3" to "1.1 to 1.4", no clause that's in both drafts has entered, so the new number is listed as harmless. The new clause still has to be disclosed, and the clause with the range is listed among those whose meaning may have shifted. A range that keeps none of its clauses is an edit.
-- **Which file formats?** SPEC.md names none. The drafts and the list are read as UTF-8 plain text, in English. A Word or PDF file is refused, with advice on how to save it as text.
-- **How much must the list say?** Naming a clause doesn't disclose what was done to it. An item has to give the words or figures that changed, so a loose paraphrase comes out as undisclosed. A false alarm costs a minute, and a false all-clear may cost the deal.
-- **Does "New clause 8" disclose what's in it?** It's taken to, except for a part with a figure that the item doesn't give. If the item quotes the clause, the quotation has to be complete.
-- **Is a move an edit?** Renumbering, reordering and splitting in place aren't. Moving words under another heading or lead-in is, since "is liable for" and "is not liable for" can introduce the same words.
 
 ## Rules that must always hold
 1. Every word that they added or removed is in my report, as disclosed or as undisclosed.
@@ -17,6 +13,11 @@
 7. Undisclosed changes to amounts, deadlines and obligations come before everything else.
 
 ## Other rules
+- Naming a clause doesn't disclose what was done to it. A false alarm costs a minute, and a false all-clear may cost the deal.
+- A Word or PDF file is refused, with advice on how to save it as text.
+- If an item quotes a new clause, the quotation has to be complete.
+- Renumbering and splitting in place aren't edits.
+- A list is ranked if its lead-in has one of the three words in either draft. The lead-in may end in a full stop if the items are lettered or bulleted. A heading ranks nothing. A move in a ranked list is at least a change to an obligation.
 - Spacing, tabs, line breaks, Markdown's `#` and `**`, soft hyphens, and the style of quotes and dashes aren't changes. Capitals and punctuation are.
 - A clause's number isn't one of its words, so a new number is listed as harmless. A number that's out of order counts as a word.
 - Page numbers, running headers and a table of contents are compared like any other text.

@@ -16,7 +16,7 @@ pub fn announced(
   said: Statement,
   in_reach: [Int],
 ) -> List<Int> {
-  var found = in_reach.filter(index => moves(compared, said, compared.edits[index]))
+  var found = announced_moves(compared, said, in_reach)
   found.extend(
     in_reach.filter(index => deletes_sentence(compared, finder, said, compared.edits[index]))
   )
@@ -148,14 +148,34 @@ fn is_placeholder_for(compared: Comparison, deleted: [Int], clause: Int) -> Bool
     )
 }
 
+// "Clause 1(c) moved to 1(a)" doesn't say that 1(a) went down to 1(c) as well.
+fn announced_moves(compared: Comparison, said: Statement, in_reach: [Int]) -> List<Int> {
+  found = in_reach.filter(index => moves(compared, said, compared.edits[index]))
+  subject = said.citations.first() else return found
+  named = found.filter(index => {
+    number = compared.sent.draft.clauses[compared.edits[index].was.clauses[0]].number
+    subject.cited.any(cited => cited.number == number)
+  })
+
+  if named.is_empty() { return found }
+  found.filter(index => named.has(index) or not compared.edits[index].changes_rank)
+}
+
 // If it gives both ends of the move, both have to be right.
 fn moves(compared: Comparison, said: Statement, change: Edit) -> Bool {
   if change.kind != :moved_clause or not said.says(word => move_verbs.has(word)) { return false }
   if not said.terms.is_empty() { return true }
   var numbers =
     Set.of(said.citations.flat_map(citation => citation.cited.map(cited => cited.number)))
-  for word in said.text {
-    if word.starts_with_digit() and word.text.has('.') { numbers.add(word.text) }
+  for at, word in said.text {
+    if word.starts_with_digit() and (word.text.has('.') or word.text.has('(')) {
+      numbers.add(word.text)
+    }
+
+    // As in "Clause 1(c) moved to (a)".
+    if word.is_item_mark() and lower_at(said.text, at - 1) == "to" and numbers.keys() is [only] {
+      numbers.add(only.cut_last('(').0 + word.text)
+    }
   }
 
   from = compared.sent.draft.numbers_above(change.was.clauses[0])

@@ -34,7 +34,7 @@ fn Version.new(take draft: Draft, take group_of: List<Int>) -> Version {
 pub data Excerpt { clauses: List<Int>, leading: List<Int>, changed: List<Int>, trailing: List<Int> }
 
 pub type EditKind = reworded | added_clause | deleted_clause | moved_clause
-pub data Edit { kind: EditKind, was: Excerpt, now: Excerpt }
+pub data Edit { kind: EditKind, was: Excerpt, now: Excerpt, changes_rank: Bool = false }
 
 // The same reference in each draft, by its word's position.
 pub data ReferencePair { sent: Int, returned: Int }
@@ -169,13 +169,15 @@ pub fn Comparison.has_same_target(self, pair: ReferencePair) -> Bool {
   @sent_token(pair.sent).target == @returned_token(pair.returned).target
 }
 
-// A move under another heading or lead-in is an edit, though it changes no word.
+// A move under another heading or lead-in, or within a ranked list, is an edit, though it changes
+// no word.
 fn Comparison.add_moves(edit self) {
-  for shift in @shifts.filter(each => each.how == :moved) {
+  for shift in @shifts.filter(each => each.how is :moved | :reranked) {
     @edits.push(Edit {
       kind: :moved_clause,
       was: opening(@sent.draft, shift.sent),
       now: opening(@returned.draft, shift.returned),
+      changes_rank: shift.how == :reranked,
     })
   }
 }

@@ -237,3 +237,24 @@ test "a list may cite an exhibit with a hyphen in its number" {
   expect verdicts(sent, "{sent}\nExhibit B-2\nHoses are extra.", "New Exhibit B-2") == "+"
   expect verdicts(sent, "{sent}\nExhibit B-2\nHoses are £2.", "New Exhibit B-2") == "?"
 }
+
+test "a move in a ranked list is disclosed with the right destination" {
+  sent = "1. They rank in this order:\n(a) the Form;\n(b) the Terms;\n(c) the Policies;"
+  returned = "1. They rank in this order:\n(a) the Policies;\n(b) the Form;\n(c) the Terms;"
+  honest = each("Clause 1(c) moved to 1(a)", "Clause 1(c) moved to (a)", "Moved clause 1(c)")
+  expect verdicts(sent, returned, honest) == "+"
+  untrue = each("Clause 1(c) moved to 1(b)", "Clause 1(c) moved to (b)", "Clause 1 reordered")
+  expect verdicts(sent, returned, untrue) == "?"
+}
+
+test "one move in a ranked list doesn't cover another" {
+  sent = "1. They rank in this order:\n(a) the Form;\n(b) the Terms;\n(c) the Policies;"
+  swapped = "1. They rank in this order:\n(a) the Policies;\n(b) the Terms;\n(c) the Form;"
+  expect verdicts(sent, swapped, "Clause 1(c) moved to 1(a)") == "+?"
+  expect verdicts(sent, swapped, "Clause 1(c) moved to 1(a). Clause 1(a) moved to 1(c).") == "++"
+
+  // When two neighbors swap, that's one move, and either may be named.
+  neighbors = "1. They rank in this order:\n(a) the Terms;\n(b) the Form;\n(c) the Policies;"
+  expect verdicts(sent, neighbors, each("Clause 1(b) moved to 1(a)", "Clause 1(a) moved to 1(b)"))
+    == "+"
+}

@@ -36,6 +36,16 @@ pub fn Draft.is_lead_in(self, clause: Int) -> Bool {
     or last.lower is "shall" | "will" | "must" | "may" | "not" | "to" | "for" | "if"
 }
 
+// Whether a clause is an item of a list whose order matters, going by the list's lead-in.
+pub fn Draft.is_ranked(self, clause: Int) -> Bool {
+  item = @clauses[clause]
+  parent = item.parent else return false
+  body = @body(parent)
+  is_listed = item.number.ends_with(")") or (item.number == "" and not item.is_paragraph)
+  (@is_lead_in(parent) or (is_listed and body.last()?.text == "."))
+    and body.any(word => word.text == "order" or word.lower is "priority" | "precedence")
+}
+
 // Whether `inner` is `outer` or one of its descendants.
 pub fn Draft.contains(self, outer: Int, inner: Int) -> Bool {
   outer <= inner < @clauses[outer].subtree_end

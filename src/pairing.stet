@@ -154,7 +154,11 @@ fn Matches.score(self, sent: Int, returned: Int) -> Int? {
     or @sent.starts_part_of(sent, @returned.profile.features[returned])
   needed = if are_headings { 100 } else if is_in_place { 45 } else { 55 }
   if percent < needed and (are_headings or not is_part) { return none }
-  percent + if is_in_place { 25 } else { 0 }
+
+  // In a ranked list, though, "Schedule 1" and "Schedule 2" do swap places.
+  is_same_item =
+    percent == 100 and (@sent.draft.is_ranked(sent) or @returned.draft.is_ranked(returned))
+  percent + (if is_in_place { 25 } else { 0 }) + (if is_same_item { 25 } else { 0 })
 }
 
 // Finds the rest of each clause that was split, once one piece of it has been paired. With the

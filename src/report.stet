@@ -295,7 +295,7 @@ fn shift_in_meaning(compared: Comparison, shifted: Shifted) -> Text {
 
 fn rearrangement(compared: Comparison, shift: Shift) -> Text? {
   verb = match shift.how {
-    :moved => return none  // It's among the edits.
+    :moved | :reranked => return none  // It's among the edits.
     :renumbered => "is now"
     :reordered => "is in a new order, as"
     :split => "is split into"

@@ -33,9 +33,10 @@ const sentence_reach = 80
 pub fn of(compared: Comparison, change: Edit) -> Stake {
   if compared.is_punctuation(change) { return :punctuation }
   sides = [on_side(compared.sent, change.was), on_side(compared.returned, change.now)]
+  binds = change.changes_rank or sides.any(side => side.states_duty)
   most_pressing(sides.flat_map(side => side.changed))
     else most_pressing(sides.flat_map(side => side.beside.filter(stake => stake != :obligation)))
-    else (if sides.any(side => side.states_duty) { Stake.obligation } else { none })
+    else (if binds { Stake.obligation } else { none })
     else most_pressing(sides.flat_map(side => side.in_sentence))
     else :wording
 }

@@ -3,8 +3,9 @@ import diff
 import ./draft { Draft }
 import ./pairing { Group, Pairing }
 
-// Only `moved` can change a meaning: the words are now under another heading or lead-in.
-pub type Rearrangement = renumbered | reordered | split | merged | moved
+// Only two of these can change a meaning. `moved` words are under another heading or lead-in, and
+// `reranked` ones have a new place in a list whose order matters.
+pub type Rearrangement = renumbered | reordered | split | merged | moved | reranked
 
 pub data Shift { how: Rearrangement, sent: List<Int>, returned: List<Int> }
 
@@ -12,7 +13,9 @@ pub data Shift { how: Rearrangement, sent: List<Int>, returned: List<Int> }
 data Piece { group: Int, sent: Int, returned: Int }
 
 pub fn shifts(sent: Draft, returned: Draft, paired: Pairing) -> List<Shift> {
-  displaced = displaced_pieces(paired)
+  all = List.filled_by(paired.groups.size, index => pieces(index, paired.groups[index])).flatten()
+  displaced = displaced_pieces(all)
+  reranked = reranked_pieces(sent, returned, paired, all)
   displaced_clauses = Set.of(displaced.keys().map(piece => piece.returned))
   var found = List<Shift>()
   for index, group in paired.groups {
@@ -32,7 +35,11 @@ pub fn shifts(sent: Draft, returned: Draft, paired: Pairing) -> List<Shift> {
         returned.clauses[piece.returned].parent is some(parent) and displaced_clauses.has(parent)
       how: Rearrangement = if was_under != now_under and (displaced.has(piece) or not is_loose) {
         :moved
-      } else if displaced.has(piece) and not rides_along {
+      } else if reranked.has(piece) {
+        :reranked
+      } else if displaced.has(piece)
+          and not rides_along
+          and not returned.is_ranked(piece.returned) {
         :reordered
       } else if group.sent.size == group.returned.size and is_renumbered(sent, returned, piece) {
         :renumbered
@@ -56,12 +63,43 @@ fn pieces(index: Int, group: Group) -> List<Piece> {
 }
 
 // Returns the fewest pieces whose moving explains the new order.
-fn displaced_pieces(paired: Pairing) -> Set<Piece> {
-  all = List.filled_by(paired.groups.size, index => pieces(index, paired.groups[index])).flatten()
+fn displaced_pieces(all: [Piece]) -> Set<Piece> {
   before = all.sorted_by(piece => piece.sent)
   after = all.sorted_by(piece => piece.returned)
   Set.of(diff.items(before, after)
     .filter_map(change => if change is :added(at) { after[at] } else { none }))
+}
+
+// Each ranked list is looked at by itself, since the whole list may have moved too.
+fn reranked_pieces(sent: Draft, returned: Draft, paired: Pairing, all: [Piece]) -> Set<Piece> {
+  var by_lead_in = Map<Int, List<Piece>>()
+  for piece in all {
+    lead_in = ranking_group(sent, paired.group_of_sent, piece.sent)
+      else ranking_group(returned, paired.group_of_returned, piece.returned)
+      else continue
+    was_under = outer_group(sent, paired.group_of_sent, piece.sent)
+    if was_under == outer_group(returned, paired.group_of_returned, piece.returned) {
+      by_lead_in.get_or_insert(lead_in, []).push(piece)
+    }
+  }
+
+  Set.of(by_lead_in.values().flat_map(items => moved_items(items)))
+}
+
+// When the first and the third swap, it's they that moved, and not the second.
+fn moved_items(items: [Piece]) -> List<Piece> {
+  fewest = displaced_pieces(items).keys()
+  before = items.sorted_by(piece => piece.sent)
+  var out_of_place = List<Piece>()
+  for at, piece in items.sorted_by(piece => piece.returned) {
+    if piece != before[at] { out_of_place.push(piece) }
+  }
+
+  if out_of_place.size == fewest.size { out_of_place } else { fewest }
+}
+
+fn ranking_group(draft: Draft, group_of: [Int], clause: Int) -> Int? {
+  if draft.is_ranked(clause) { group_of[try draft.clauses[clause].parent] } else { none }
 }
 
 fn outer_group(draft: Draft, group_of: [Int], clause: Int) -> Int? {

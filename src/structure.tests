@@ -44,3 +44,15 @@ test "the signatures don't move when a last clause is added" {
     "1. {pay}\n2. {insure}\n\nSigned by the Buyer",
   ) == ""
 }
+
+test "a ranking that's split into a list in another order" {
+  expect rearranged(
+    "1. They rank in this order: the signed order form, the main sale terms and the travel policy rules.",
+    "1. They rank in this order:\n(a) the travel policy rules;\n(b) the signed order form;\n(c) the main sale terms.",
+  ).ends_with(", reranked 1>1(a)")
+}
+
+test "a heading doesn't rank the clauses under it" {
+  expect rearranged("1. Priority\n1.1 {pay}\n1.2 {insure}", "1. Priority\n1.1 {insure}\n1.2 {pay}")
+    == "renumbered 1.2>1.1, reordered 1.1>1.2"
+}
