@@ -2,6 +2,7 @@
 
 ## Open questions
 - **May a range be stretched over a new clause?** If they add 1.4 and change "clauses 1.1 to 1.3" to "1.1 to 1.4", no clause that's in both drafts has entered, so the new number is listed as harmless. The new clause still has to be disclosed, and the clause with the range is listed among those whose meaning may have shifted. A range that keeps none of its clauses is an edit.
+- **Is "1.2 above the Buyer may …" a reference or a figure?** It has the shape of "1.2 above the Bank rate", and rules 3 and 5 clash on it. Unless the words around it settle the matter, as "a breach of" does, rule 5 wins: an honest renumbering there comes out as an undisclosed amount.
 
 ## Rules that must always hold
 1. Every word that they added or removed is in my report, as disclosed or as undisclosed.
@@ -17,7 +18,7 @@
 - A Word or PDF file is refused, with advice on how to save it as text.
 - If an item quotes a new clause, the quotation has to be complete.
 - Renumbering and splitting in place aren't edits.
-- A list is ranked if its lead-in has one of the three words in either draft. The lead-in may end in a full stop if the items are lettered or bulleted. A heading ranks nothing. A move in a ranked list is at least a change to an obligation.
+- A list is ranked if its lead-in has "order", "priority" or "precedence" in either draft. The lead-in may end in a full stop if the items are lettered or bulleted. A heading ranks nothing. A move in a ranked list is at least a change to an obligation.
 - Spacing, tabs, line breaks, Markdown's `#` and `**`, soft hyphens, and the style of quotes and dashes aren't changes. Capitals and punctuation are.
 - A clause's number isn't one of its words, so a new number is listed as harmless. A number that's out of order counts as a word.
 - Page numbers, running headers and a table of contents are compared like any other text.
