@@ -52,7 +52,22 @@ fn triage(at_stake: [Stake], verdicts: [Verdict]) -> Findings {
     finding.verdict is :undisclosed(_) and finding.stake is :amount | :deadline | :obligation
   }
 
+  claim every finding in result.minor {
+    finding.verdict is :undisclosed(_) and finding.stake is :wording | :punctuation
+  }
+
   claim every finding in result.disclosed { finding.verdict is :disclosed(_) }
+
+  // No edit is in two groups, or twice in one, and no finding is made up.
+  claim every change in 0..verdicts.size { times_filed(result, change) == 1 }
+  claim every finding in result.major + result.minor + result.disclosed {
+    at_stake.get(finding.change) == finding.stake and verdicts.get(finding.change) == finding.verdict
+  }
+
+  // Amounts come first, then deadlines, then obligations.
+  claim every at in 1..result.major.size {
+    Int(result.major[at - 1].stake) <= Int(result.major[at].stake)
+  }
 
   all = List.filled_by(verdicts.size, change => Finding {
     change,
@@ -68,6 +83,12 @@ fn triage(at_stake: [Stake], verdicts: [Verdict]) -> Findings {
     minor: undisclosed.filter(finding => not finding.stake.is_major),
     disclosed: all.filter(finding => finding.verdict is :disclosed(_)),
   }
+}
+
+spec fn times_filed(findings: Findings, change: Int) -> Int {
+  findings.major.count(finding => finding.change == change)
+    + findings.minor.count(finding => finding.change == change)
+    + findings.disclosed.count(finding => finding.change == change)
 }
 
 // Whether the list tells the whole story.
