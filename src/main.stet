@@ -43,6 +43,30 @@ fn read_draft(file: cli.File) -> Text {
 }
 
 fn main() -> u8 {
+  // The three files are read in their roles.
+  claim before review.review(sent, returned, list) {
+    any cli.read<Options>(_, _, _, _, _) returned options {
+      read_draft(options.sent) returned sent
+        and read_draft(options.returned) returned returned
+        and read_text(options.list) returned list
+    }
+  }
+
+  // Given a valid command line, it ends with 2 unless the whole report was printed. Then it ends
+  // with 0 if the review is clear, and with 1 if it isn't.
+  claim cli.read<Options> failed _
+    or result == 2
+    or (last review.review returned reviewed
+      and io.printed() == report.write(reviewed)
+      and result == if reviewed.is_clear() { 0 } else { 1 })
+
+  // It only ends with 2 if something couldn't be read or written.
+  claim result != 2
+    or cli.read<Options> failed _
+    or read_draft failed _
+    or read_text failed _
+    or io.with_stdout failed _
+
   options = cli.read<Options>("unmentioned") catch e { return cli.report(e) }
   reviewed = review.review(
     read_draft(options.sent),

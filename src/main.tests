@@ -32,6 +32,12 @@ test "an honest list" with scenarios {
   })
 }
 
+test "the smallest undisclosed change isn't all clear" with scenarios {
+  with_files("1. We met in Leeds.", each("1. We met in York.", "1. We met, in Leeds."), "", () => {
+    expect run_command("sent returned list").exit_code == 1
+  })
+}
+
 test "a file that isn't plain text is refused" with scenarios {
   contents = concat([each("PK\u{3}\u{4}word", "%PDF-1.7", "\{\\rtf1", "1\u{0}.\u{0}")])
   with_files(sent, each(contents, [0xa3, '5']), "", () => {

@@ -21,6 +21,24 @@ pub data Review {
 }
 
 pub fn review(sent: Str, returned: Str, list: Str) -> Review {
+  // What's proved of the comparison and the verdicts holds of the review.
+  claim identical(result.compared, comparison.compare(draft.read(sent), draft.read(returned)))
+  claim identical(result.items, change_list.read(list))
+  claim identical(result.effects, dependence.trace_effects(result.compared))
+  spec verdicts = disclosure.check(result.compared, result.items).verdicts
+  spec filed = result.findings.major + result.findings.minor + result.findings.disclosed
+  claim every change in 0..result.compared.edits.size { times_filed(result.findings, change) == 1 }
+  claim every finding in filed {
+    verdicts.get(finding.change) == finding.verdict
+      and result.compared.edits.get(finding.change) is some(change)
+      and finding.stake == stakes.of(result.compared, change)
+  }
+
+  // It's clear exactly when every edit is disclosed and no reference is redirected.
+  claim result.is_clear()
+    == (result.compared.redirected.is_empty()
+      and every verdict in verdicts { verdict is :disclosed(_) })
+
   compared = comparison.compare(draft.read(sent), draft.read(returned))
   items = change_list.read(list)
   outcome = disclosure.check(compared, items)
@@ -61,7 +79,8 @@ fn triage(at_stake: [Stake], verdicts: [Verdict]) -> Findings {
   // No edit is in two groups, or twice in one, and no finding is made up.
   claim every change in 0..verdicts.size { times_filed(result, change) == 1 }
   claim every finding in result.major + result.minor + result.disclosed {
-    at_stake.get(finding.change) == finding.stake and verdicts.get(finding.change) == finding.verdict
+    at_stake.get(finding.change) == finding.stake
+      and verdicts.get(finding.change) == finding.verdict
   }
 
   // Amounts come first, then deadlines, then obligations.

@@ -33,5 +33,11 @@ expect_text out '[+45+]'
 expect_exit 2 "$PROGRAM" sent missing list
 expect_text err 'no such file or folder'
 
+# A report that nobody got isn't an all-clear.
+if [ -w /dev/full ]; then
+  expect_exit 2 sh -c '"$PROGRAM" sent returned list > /dev/full'
+  expect_text err 'the report is incomplete'
+fi
+
 expect_exit 0 "$PROGRAM" --help
 expect_text out usage
