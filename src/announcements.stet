@@ -7,7 +7,7 @@ import ./figures
 import ./places { Finder }
 import ./statement { Statement }
 import ./vocabulary
-import ./words { lower_at }
+import ./words { Word, lower_at }
 
 // `in_reach` are the edits in the places that the statement names. Returns those that it announces.
 pub fn announced(
@@ -16,7 +16,7 @@ pub fn announced(
   said: Statement,
   in_reach: [Int],
 ) -> List<Int> {
-  var found = announced_moves(compared, said, in_reach)
+  var found = announced_moves(compared, finder, said, in_reach)
   found.extend(
     in_reach.filter(index => deletes_sentence(compared, finder, said, compared.edits[index]))
   )
@@ -148,41 +148,103 @@ fn is_placeholder_for(compared: Comparison, deleted: [Int], clause: Int) -> Bool
     )
 }
 
-// "Clause 1(c) moved to 1(a)" doesn't say that 1(a) went down to 1(c) as well.
-fn announced_moves(compared: Comparison, said: Statement, in_reach: [Int]) -> List<Int> {
-  found = in_reach.filter(index => moves(compared, said, compared.edits[index]))
-  subject = said.citations.first() else return found
-  named = found.filter(index => {
-    number = compared.sent.draft.clauses[compared.edits[index].was.clauses[0]].number
-    subject.cited.any(cited => cited.number == number)
-  })
+// "Clause 1.2 moved to 2.2" doesn't say that 2.2 moved to 1.2 as well.
+fn announced_moves(
+  compared: Comparison,
+  finder: Finder,
+  said: Statement,
+  in_reach: [Int],
+) -> List<Int> {
+  verb = said.text.find_where(word => move_verbs.has(word.lower)) else return []
+  if not said.says(word => move_verbs.has(word)) { return [] }
+  moves = in_reach.filter(index => compared.edits[index].kind == :moved_clause)
 
-  if named.is_empty() { return found }
-  found.filter(index => named.has(index) or not compared.edits[index].changes_rank)
+  // A definition that's said to have moved hasn't just lost an item to another.
+  if not said.terms.is_empty() {
+    roots = finder.named_by(said).flat_map(place => place.sent)
+    return moves.filter(index => roots.has(compared.edits[index].was.clauses[0]))
+  }
+
+  route = Route.read(said, verb)
+  from = moves.map(index => compared.sent.draft.numbers_above(compared.edits[index].was.clauses[0]))
+  to = moves.map(
+    index => compared.returned.draft.numbers_above(compared.edits[index].now.clauses[0])
+  )
+  all = List.filled_by(moves.size, at => at)
+  var found = all.filter(at => route.fits(from[at], to[at]))
+  if found.is_empty() {
+    found = all.filter(
+      at => is_swap(compared, compared.edits[moves[at]]) and route.fits(to[at], from[at])
+    )
+  }
+
+  // A number means the clause that left it, before one that arrived there.
+  leaving = found.filter(at => from[at].first() is some(own) and route.numbers.has(own))
+  (if leaving.is_empty() { found } else { leaving }).map(at => moves[at])
 }
 
-// If it gives both ends of the move, both have to be right.
-fn moves(compared: Comparison, said: Statement, change: Edit) -> Bool {
-  if change.kind != :moved_clause or not said.says(word => move_verbs.has(word)) { return false }
-  if not said.terms.is_empty() { return true }
-  var numbers =
-    Set.of(said.citations.flat_map(citation => citation.cited.map(cited => cited.number)))
-  for at, word in said.text {
-    if word.starts_with_digit() and (word.text.has('.') or word.text.has('(')) {
-      numbers.add(word.text)
-    }
+// When two neighbors in a ranked list swap, that's one edit, and either may be said to have moved.
+fn is_swap(compared: Comparison, change: Edit) -> Bool {
+  (sent, returned) = (compared.sent.draft.clauses, compared.returned.draft.clauses)
+  (left, reached) = (sent[change.was.clauses[0]], returned[change.now.clauses[0]])
+  change.changes_rank
+    and compared.groups.any(
+      group => group.sent.any(
+        clause => sent[clause].parent == left.parent and sent[clause].number == reached.number
+      ) and group.returned.any(clause => returned[clause].number == left.number)
+    )
+}
 
-    // As in "Clause 1(c) moved to (a)".
-    if word.is_item_mark() and lower_at(said.text, at - 1) == "to" and numbers.keys() is [only] {
-      numbers.add(only.cut_last('(').0 + word.text)
+// The numbers that a statement gives for a move, and those of them that follow "from" and "to".
+data Route {
+  numbers: Set<Text> = Set(),
+  origins: Set<Text> = Set(),
+  destinations: Set<Text> = Set(),
+}
+
+fn Route.read(said: Statement, verb: Int) -> Route {
+  var route = Route {}
+  for citation in said.citations {
+    for cited in citation.cited {
+      // An inherited citation isn't among this statement's words.
+      route.add(
+        cited.number,
+        if citation.end > 0 { said.text[min(verb, cited.word)..cited.word] } else { [] },
+      )
     }
   }
 
-  from = compared.sent.draft.numbers_above(change.was.clauses[0])
-  to = compared.returned.draft.numbers_above(change.now.clauses[0])
-  is_exact = [from, to].any(chain => chain.first() is some(own) and numbers.has(own))
+  for at, word in said.text {
+    since_verb = said.text[min(verb, at)..at]
+    if word.starts_with_digit() and (word.text.has('.') or word.text.has('(')) {
+      route.add(word.text, since_verb)
+    }
+
+    // As in "Clause 1(c) moved to (a)".
+    if word.is_item_mark()
+        and lower_at(said.text, at - 1) == "to"
+        and route.numbers.keys() is [only] {
+      route.add(only.cut_last('(').0 + word.text, since_verb)
+    }
+  }
+
+  route
+}
+
+fn Route.add(edit self, number: Str, since_verb: [Word]) {
+  @numbers.add(number)
+  cue = since_verb.last_where(word => word.lower is "from" | "to" | "into") else return
+  if cue.lower == "from" { @origins.add(number) } else { @destinations.add(number) }
+}
+
+// `from` and `to` are a clause's numbers and those above it. If the route gives both ends of the
+// move, both have to be right, and the right way round.
+fn Route.fits(self, from: [Text], to: [Text]) -> Bool {
+  is_exact = [from, to].any(chain => chain.first() is some(own) and @numbers.has(own))
   is_exact
-    and (numbers.size == 1 or [from, to].all(chain => chain.any(number => numbers.has(number))))
+    and (@numbers.size == 1 or [from, to].all(chain => chain.any(number => @numbers.has(number))))
+    and (@origins.is_empty() or from.any(number => @origins.has(number)))
+    and (@destinations.is_empty() or to.any(number => @destinations.has(number)))
 }
 
 // "Clause 3.1: last sentence deleted".

@@ -258,3 +258,48 @@ test "one move in a ranked list doesn't cover another" {
   expect verdicts(sent, neighbors, each("Clause 1(b) moved to 1(a)", "Clause 1(a) moved to 1(b)"))
     == "+"
 }
+
+const two_parts = """
+  1. Goods
+  1.1 The Seller shall deliver the pumps by road.
+  1.2 <
+  2. Fees
+  2.1 The Buyer shall pay each invoice.
+  2.2 >
+  """
+
+const insures = "The Seller shall insure every crate."
+const audits = "The Buyer may audit all ledgers."
+
+test "a move doesn't cover one in the other direction" {
+  sent = two_parts.replace("<", insures).replace(">", audits)
+  swapped = two_parts.replace("<", audits).replace(">", insures)
+  item = each(
+    "Clause 1.2 moved to 2.2",
+    "Moved 1.2 to 2.2",
+    "Moved from clause 1.2 to clause 2.2",
+    "Clause 2.2 has been moved from 1.2",
+    "Clause 1.2 has been moved",
+    "Clause 1.2 moved into clause 2",
+    "Clause 1.2\n- has been moved",
+  )
+  expect verdicts(sent, swapped, item) == "?+"
+  expect verdicts(sent, swapped, "Clauses 1.2 and 2.2 have been moved") == "++"
+}
+
+test "a move isn't disclosed with its ends the wrong way round" {
+  sent = two_parts.replace("<", insures).replace("2.2 >", "")
+  returned = two_parts.replace("1.2 <\n", "").replace(">", insures)
+  expect verdicts(sent, returned, each("Clause 2.2 moved to 1.2", "Clause 1.2 moved from 2.2"))
+    == "?"
+}
+
+test "a definition's move doesn't cover that of an item out of it" {
+  goods = "\"Goods\" means:\n(a) pens and pencils;\n"
+  extras = "\"Extras\" means:\n(a) paper in reams;\n"
+  ink = "(b) ink in bottles;\n"
+  sent = "1. Definitions\n{goods}{ink}{extras}2. Other meanings\n"
+  item = "Definition of Goods moved"
+  expect verdicts(sent, "1. Definitions\n{goods}{extras}{ink}2. Other meanings\n", item) == "?"
+  expect verdicts(sent, "1. Definitions\n{extras}2. Other meanings\n{goods}{ink}", item) == "+"
+}
