@@ -253,7 +253,7 @@ fn deletes_sentence(compared: Comparison, finder: Finder, said: Statement, chang
   noun = said.text.find_where(word => word.lower == "sentence") else return false
   [clause] = change.was.clauses else return false
   if not said.says(word => delete_verbs.has(word))
-      or not finder.named_by(said).any(place => place.sent.has(clause)) {
+      or not finder.named_by(said).any(place => not place.is_aside and place.sent.has(clause)) {
     return false
   }
 

@@ -18,7 +18,8 @@ pub data Cited {
 pub type Document = unstated | this | perhaps_other | other
 
 // It takes up the words `first..end`. `within` has the numbers that narrow it, from the nearest,
-// and `is_qualifier` says that it narrows another, as "Schedule 1" does above.
+// and `is_qualifier` says that it narrows another, as "Schedule 1" does above. In a list of
+// changes, one that `is_aside` doesn't say where words changed, as in "to match clause 2".
 pub data Citation {
   first: Int,
   end: Int,
@@ -28,6 +29,7 @@ pub data Citation {
   is_qualifier: Bool = false,
   document: Document = :unstated,
   may_be_figure: Bool = false,
+  is_aside: Bool = false,
 }
 
 pub fn find_all(text: [Word]) -> List<Citation> {

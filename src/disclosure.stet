@@ -93,13 +93,14 @@ fn Checker.described_by(
   in_reach: [(Int, Int)],
 ) -> List<Int> {
   if said.denies_change() { return [] }
-  var found = @by_wording(said, named, in_reach)
+  at_sites = in_reach.filter(((_, place)) => named.is_empty() or not named[place].is_aside)
+  var found = @by_wording(said, named, at_sites)
   found.extend(announcements.announced(@compared, @finder, said, in_reach.map(each => each.0)))
   if not named.is_empty()
       and said.says(
         word => word is "punctuation" | "comma" | "commas" | "semicolon" | "semicolons"
       ) {
-    for (index, _) in in_reach {
+    for (index, _) in at_sites {
       if @compared.is_punctuation(@compared.edits[index]) { found.push(index) }
     }
   }
@@ -129,7 +130,7 @@ data Fit { change: Int, place: Int, position: Int, relevance: Int }
 // A description is used once in each place, for the edit whose surroundings it suits best, unless
 // it says "throughout".
 fn Checker.by_wording(self, said: Statement, named: [Place], in_reach: [(Int, Int)]) -> List<Int> {
-  is_general = said.is_general() or named.any(place => place.is_range)
+  is_general = said.is_general() or named.any(place => place.is_range and not place.is_aside)
   subject = said.subject()
   var found = List<Int>()
   for description in said.descriptions {

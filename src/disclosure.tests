@@ -303,3 +303,30 @@ test "a definition's move doesn't cover that of an item out of it" {
   expect verdicts(sent, "1. Definitions\n{goods}{extras}{ink}2. Other meanings\n", item) == "?"
   expect verdicts(sent, "1. Definitions\n{extras}2. Other meanings\n{goods}{ink}", item) == "+"
 }
+
+test "a clause that's cited for comparison isn't where the change is" {
+  aside = each(
+    " to match clause 2.2",
+    " (see clause 2.2)",
+    ", as in clause 2.2",
+    ", in line with clauses 2.2 to 4",
+    ", subject to clause 4 and clause 2.2",
+  )
+  expect after("30", "45", "Clause 2.1: changed from 30 to 45 days{aside}") == "+?"
+  expect after("giving 30", "giving 45", "Clause 2.1: changed from 30 to 45 days{aside}") == "?"
+  expect after("deliveries", "deliveries,", "Clause 2.1: punctuation corrected{aside}") == "?"
+  expect after(
+    " It bears the cost of doing so.",
+    "",
+    "Clause 4: last sentence deleted, see clause 3.1",
+  ) == "?"
+}
+
+test "an item may give several clauses for one change" {
+  item = each(
+    "Clause 2.1 and clause 2.2: 30 to 45 days",
+    "Changed from 30 to 45 days in clause 2.1 and in clause 2.2",
+    "Clause 2.1: 30 to 45 days, and likewise in clause 2.2",
+  )
+  expect after("30", "45", item) == "++"
+}

@@ -8,7 +8,12 @@ import ./references { Index }
 import ./statement { Statement }
 
 // The clauses that one number or one term stands for in each draft.
-pub data Place { sent: List<Int>, returned: List<Int>, is_range: Bool = false }
+pub data Place {
+  sent: List<Int>,
+  returned: List<Int>,
+  is_range: Bool = false,
+  is_aside: Bool = false,
+}
 
 pub fn Place.holds(self, compared: Comparison, change: Edit) -> Bool {
   covers(compared.sent.draft, @sent, change.was.clauses)
@@ -68,6 +73,7 @@ pub fn Finder.cited(self, citations: [Citation]) -> List<Place> {
       sent: @sent.clauses(citation, at),
       returned: @returned.clauses(citation, at),
       is_range: citation.cited[at].ends_range,
+      is_aside: citation.is_aside,
     }))
 }
 

@@ -52,11 +52,29 @@ pub fn read(take text: List<Word>, inherited: [Citation]) -> Statement {
   citations = if cited.is_empty() {
     inherited.map(citation => Citation { ..citation, first: 0, end: 0 })
   } else {
-    cited
+    with_asides(text, cited)
   }
 
   Statement { citations, terms, descriptions: descriptions.read(text, is_locator), topic, text }
 }
+
+// A change is in the first clause that's cited, in one that follows "in", and in any that's listed
+// with those.
+fn with_asides(text: [Word], take cited: List<Citation>) -> List<Citation> {
+  for index in 1..cited.size {
+    between = text[min(cited[index - 1].end, cited[index].first)..cited[index].first]
+    is_listed = between.all(word => word.lower is "and" | "," | "&" | "/" | "of" | "the")
+    follows_in = lower_at(between, between.size - 1) == "in"
+      and not comparing_words.has(lower_at(between, between.size - 2))
+    cited[index].is_aside = if is_listed { cited[index - 1].is_aside } else { not follows_in }
+  }
+
+  cited
+}
+
+// With "in", these point to a clause for comparison.
+const comparing_words =
+  set_of("as that those one out defined stated given used period figure wording")
 
 // A list also cites by a bare number, as in "4.2: …", "deleted 7.3" and "in 4.2".
 fn find_citations(text: [Word]) -> List<Citation> {
