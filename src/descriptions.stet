@@ -5,12 +5,16 @@ import ./vocabulary
 import ./words { Word, lower_at, set_of }
 
 // Words of the contract as the list gives them, as keys. Unless they're quoted, the list's own
-// words may be mixed in at either end.
-pub data Phrase { keys: List<Text>, is_quoted: Bool }
+// words may be mixed in at either end. `start` is where it was read from in the statement.
+pub data Phrase { start: Int, keys: List<Text>, is_quoted: Bool }
 
 // An addition has no `was`, and a deletion no `now`. `replaces` is for "changed to 45 days", which
 // says that some old words went without giving them.
 pub data Description { was: Phrase?, now: Phrase?, replaces: Bool }
+
+pub fn Description.phrase_starts(self) -> List<Int> {
+  [@was?.start, @now?.start].filter_map(start => start)
+}
 
 pub const add_verbs = set_of(
   "add adds added adding addition insert inserts inserted inserting insertion include included introduced"
@@ -228,7 +232,7 @@ fn Reader.read_bare_figures(edit self) {
 
 fn from_first_figure(phrase: Phrase) -> Phrase? {
   start = try phrase.keys.find_where(key => figures.is_figure(key) or key is "£" | "$" | "€")
-  Phrase { keys: phrase.keys[start..], is_quoted: false }
+  Phrase { start: phrase.start, keys: phrase.keys[start..], is_quoted: false }
 }
 
 // Returns the quotation that opens at `start`, and the position after it.
@@ -238,7 +242,7 @@ fn Reader.quoted(self, start: Int) -> (Phrase, Int)? {
   }
 
   end = start + (@openers[start..].find_where(each => each != start) else @openers.size - start)
-  (Phrase { keys: @keys[start + 1..end - 1], is_quoted: true }, end)
+  (Phrase { start, keys: @keys[start + 1..end - 1], is_quoted: true }, end)
 }
 
 fn Reader.ends_phrase(self, at: Int) -> Bool {
@@ -275,7 +279,11 @@ fn Reader.phrase_after(self, from: Int, stops_at_to: Bool) -> (Phrase, Int)? {
     end += 1
   }
 
-  if end == start { none } else { (Phrase { keys: @keys[start..end], is_quoted: false }, end) }
+  if end == start {
+    none
+  } else {
+    (Phrase { start, keys: @keys[start..end], is_quoted: false }, end)
+  }
 }
 
 // Returns the phrase and its first position.
@@ -294,6 +302,6 @@ fn Reader.phrase_before(self, cue: Int) -> (Phrase, Int)? {
   if start == end {
     none
   } else {
-    (Phrase { keys: @keys[start..end], is_quoted: false }, start)
+    (Phrase { start, keys: @keys[start..end], is_quoted: false }, start)
   }
 }

@@ -1,5 +1,6 @@
 // Checks each edit against the other side's list. An edit is undisclosed until an item is found
 // that describes it.
+import ./allowance { Fit }
 import ./announcements
 import ./change_list { Item }
 import ./comparison { Comparison, Edit }
@@ -125,32 +126,34 @@ fn Checker.describes_layout(self, said: Statement, named: [Place]) -> Bool {
     ) or (said.says(word => word.starts_with("reference")) and not @compared.renumbered.is_empty()))
 }
 
-data Fit { change: Int, place: Int, position: Int, relevance: Int }
-
 // A description is used once in each place, for the edit whose surroundings it suits best, unless
 // it says "throughout".
 fn Checker.by_wording(self, said: Statement, named: [Place], in_reach: [(Int, Int)]) -> List<Int> {
-  is_general = said.is_general() or named.any(place => place.is_range and not place.is_aside)
+  fits = @fits(said, in_reach)
+  if said.is_general() or named.any(place => place.is_range and not place.is_aside) {
+    return fits.map(fit => fit.change)
+  }
+
   subject = said.subject()
-  var found = List<Int>()
-  for description in said.descriptions {
-    var fits = List<Fit>()
+  ranked = fits
+    .map(fit => (fit, @relevance(subject, @compared.edits[fit.change])))
+    .filter(((_, relevance)) => relevance > 0 or subject.is_empty() or not named.is_empty())
+    .sorted_by(((fit, relevance)) => (-fit.phrases.size, fit.description, -relevance))
+  allowance.spend(ranked.map(each => each.0)).map(fit => fit.change)
+}
+
+fn Checker.fits(self, said: Statement, in_reach: [(Int, Int)]) -> List<Fit> {
+  var found = List<Fit>()
+  for index, description in said.descriptions {
     for (change, place) in in_reach {
-      if found.has(change) and not is_general { continue }
       position = @sites[change].fit(description) else continue
-      relevance = @relevance(subject, @compared.edits[change])
-      if named.is_empty() and not is_general and not subject.is_empty() and relevance == 0 {
-        continue
-      }
-
-      fits.push(Fit { change, place, position, relevance })
-    }
-
-    var used_at = Map<Int, Int>()
-    for fit in fits.sorted_by(each => -each.relevance) {
-      if is_general or used_at.get_or_insert(fit.place, fit.position) == fit.position {
-        found.push(fit.change)
-      }
+      found.push(Fit {
+        change,
+        place,
+        description: index,
+        phrases: description.phrase_starts(),
+        position,
+      })
     }
   }
 

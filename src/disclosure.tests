@@ -330,3 +330,21 @@ test "an item may give several clauses for one change" {
   )
   expect after("30", "45", item) == "++"
 }
+
+test "an item that can be read in two ways is only used in one" {
+  sent = "1. The Seller may deliver early and may charge for storage and the Buyer pay for crates."
+  replaced = sent.replace("may deliver", "shall deliver")
+  item = "Clause 1: deleted \"may\" and inserted \"shall\""
+  expect verdicts(sent, replaced, item) == "+"
+  expect verdicts(sent, sent.replace("may charge", "charge").replace("pay", "shall pay"), item)
+    == "++"
+  expect verdicts(sent, replaced.replace("may charge", "charge").replace("pay", "shall pay"), item)
+    == "+??"
+
+  listed = "1. Exclude all Affiliates from the indemnity and let the cap cover Affiliates agents."
+  expect verdicts(
+    listed,
+    listed.replace("Affiliates ", ""),
+    "Clause 1: removed Affiliates from the indemnity",
+  ) == "+?"
+}
