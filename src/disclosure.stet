@@ -5,7 +5,7 @@ import ./announcements
 import ./change_list { Item }
 import ./comparison { Comparison, Edit }
 import ./places { Finder, Place }
-import ./statement { Statement }
+import ./statement { Repetition, Statement }
 import ./wording { Sites, Wording }
 
 // Items are given by their position in the list. `near` is the one that comes closest to naming the
@@ -127,19 +127,32 @@ fn Checker.describes_layout(self, said: Statement, named: [Place]) -> Bool {
 }
 
 // A description is used once in each place, for the edit whose surroundings it suits best, unless
-// it says "throughout".
+// it says "twice", "throughout" or the like.
 fn Checker.by_wording(self, said: Statement, named: [Place], in_reach: [(Int, Int)]) -> List<Int> {
   fits = @fits(said, in_reach)
-  if said.is_general() or named.any(place => place.is_range and not place.is_aside) {
-    return fits.map(fit => fit.change)
+  :times(times) = repetition(said, named) else return fits.map(fit => fit.change)
+  subject = said.subject()
+  is_located = subject.is_empty() or not named.is_empty() or times > 1
+  var left = fits
+    .map(fit => (fit, @relevance(subject, @compared.edits[fit.change])))
+    .filter(((_, relevance)) => is_located or relevance > 0)
+    .sorted_by(((fit, relevance)) => (-fit.phrases.size, fit.description, -relevance))
+    .map(each => each.0)
+  var found = List<Int>()
+  for _ in 0..min(times, fits.size) {
+    found.extend(allowance.spend(left).map(fit => fit.change))
+    left.retain(fit => not found.has(fit.change))
   }
 
-  subject = said.subject()
-  ranked = fits
-    .map(fit => (fit, @relevance(subject, @compared.edits[fit.change])))
-    .filter(((_, relevance)) => relevance > 0 or subject.is_empty() or not named.is_empty())
-    .sorted_by(((fit, relevance)) => (-fit.phrases.size, fit.description, -relevance))
-  allowance.spend(ranked.map(each => each.0)).map(fit => fit.change)
+  found
+}
+
+fn repetition(said: Statement, named: [Place]) -> Repetition {
+  if named.any(place => place.is_range and not place.is_aside) {
+    :everywhere
+  } else {
+    said.repetition()
+  }
 }
 
 fn Checker.fits(self, said: Statement, in_reach: [(Int, Int)]) -> List<Fit> {

@@ -348,3 +348,25 @@ test "an item that can be read in two ways is only used in one" {
     "Clause 1: removed Affiliates from the indemnity",
   ) == "+?"
 }
+
+test "an item covers as many like edits as it says" {
+  sent = "1. Pay within 30 days.\n2. Leave on 30 days' notice.\n3. Claims lapse after 30 days of silence."
+  (item, covered) = each(
+    ("\"30\" changed to \"45\"", 1),
+    ("\"30\" changed to \"45\" and references updated", 1),
+    ("\"30\" changed to \"45\" twice", 2),
+    ("\"30\" changed to \"45\" in two places", 2),
+    ("Both instances of \"30\" changed to \"45\"", 2),
+    ("\"30\" changed to \"45\" in 3 places", 3),
+    ("\"30\" changed to \"45\" in several places", 3),
+    ("References to \"30\" changed to \"45\"", 3),
+    ("Clauses 1 to 3: \"30\" changed to \"45\"", 3),
+  )
+  expect verdicts(sent, sent.replace("30", "45"), item).count("+") == covered
+}
+
+test "a word for how often isn't one if it's the new wording" {
+  sent = "1. The Buyer may audit once a year and the Seller may raise prices once a year."
+  item = "Clause 1: audits changed from once to twice{each(" a year", "")}"
+  expect verdicts(sent, sent.replace("once", "twice"), item) == "+?"
+}

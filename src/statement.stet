@@ -173,11 +173,35 @@ pub fn Statement.denies_change(self) -> Bool {
   }
 }
 
-pub fn Statement.is_general(self) -> Bool {
-  @says(
-    word => word is "throughout" | "everywhere" | "globally" | "wherever" | "references"
-      | "instances" | "occurrences" | "places" | "twice"
-  )
+pub type Repetition = times(Int) | everywhere
+
+// How often it says that a change was made, as "twice" and "throughout" do.
+pub fn Statement.repetition(self) -> Repetition {
+  openers = descriptions.quotations(@text)
+  keys = figures.keys(@text)
+  for at, word in @text {
+    if openers[at] is not none { continue }
+    lead = lower_at(@text, at - 1)
+    count = if lead == "both" { 2 } else { keys.get(at - 1)?.strip_prefix("=")?.to_int() }
+    match word.lower[..] {
+      "throughout" | "everywhere" | "globally" | "wherever" => return :everywhere
+
+      // In "changed from once to twice a year", it's the new wording.
+      "twice" if lead is not "to" | "from" | "with" | "now" and @stops_at(at + 1) =>
+        return :times(2)
+      "references" | "instances" | "occurrences" | "places" => {
+        is_about_wording = lower_at(@text, at + 1) is "to" | "of" or lower_at(@text, at - 2) == "in"
+        if is_about_wording and count is some(times) { return :times(times) }
+        if lead is "all" | "several" | "various" | "multiple"
+            or (word.lower != "places" and is_about_wording) {
+          return :everywhere
+        }
+      }
+      else => {}
+    }
+  }
+
+  :times(1)
 }
 
 // Whether it's about some words of a clause, and so not about the whole.
