@@ -77,8 +77,13 @@ pub fn Version.is_one_reference(self, positions: [Int]) -> Bool {
 }
 
 pub fn Comparison.is_punctuation(self, change: Edit) -> Bool {
-  changed = @sent.words_at(change.was.changed) + @returned.words_at(change.now.changed)
-  change.kind == :reworded and changed.all(word => word.is_punctuation())
+  change.kind == :reworded
+    and change.was.changed.all(at => @sent.is_punctuation(at))
+    and change.now.changed.all(at => @returned.is_punctuation(at))
+}
+
+fn Version.is_punctuation(self, at: Int) -> Bool {
+  @draft.words[at].is_punctuation() and not words.is_sign(@draft.words, at)
 }
 
 pub fn compare(take sent: Draft, take returned: Draft) -> Comparison {

@@ -248,6 +248,7 @@ fn Reader.quoted(self, start: Int) -> (Phrase, Int)? {
 fn Reader.ends_phrase(self, at: Int) -> Bool {
   word = @word(at)
   if word == "," and vocabulary.months.has(@word(at - 2)) { return false }  // June 30, 2028
+  if @openers[at] is none and words.is_sign(@text, at) { return false }
   @openers[at] is not none
     or @is_locator[at]
     or (@text[at].is_punctuation() and word is not "-" | "'")

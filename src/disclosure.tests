@@ -370,3 +370,12 @@ test "a word for how often isn't one if it's the new wording" {
   item = "Clause 1: audits changed from once to twice{each(" a year", "")}"
   expect verdicts(sent, sent.replace("once", "twice"), item) == "+?"
 }
+
+test "a point or a minus before a figure has to be given" {
+  sent = "1. Interest runs at 5% a year."
+  sign = each(".", "-")
+  expect verdicts(sent, sent.replace("5", "{sign}5"), "Clause 1: punctuation corrected") == "?"
+  expect verdicts(sent, sent.replace("5", "{sign}6"), "Clause 1: changed from 5% to 6%") == "?"
+  expect verdicts(sent, sent.replace("5", "{sign}6"), "Clause 1: changed from 5% to {sign}6%")
+    == "+"
+}

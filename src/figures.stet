@@ -32,6 +32,7 @@ fn word_key(text: [Word], at: Int) -> Text {
   is_percent = (lower == "per" and lower_at(text, at + 1) == "cent")
     or (lower == "cent" and lower_at(text, at - 1) == "per")
   if is_percent { return "%" }
+  if words.is_sign(text, at) { return "sign {lower}" }
   match lower {
     "percent" => "%"
     "pound" | "pounds" | "gbp" => "£"

@@ -99,7 +99,10 @@ fn of_word(version: Version, at: Int) -> Stake? {
     return if is_time_figure(text, at) { :deadline } else { :amount }
   }
 
-  if vocabulary.amount_units.has(lower) or amount_words.has(lower) { return :amount }
+  if vocabulary.amount_units.has(lower) or amount_words.has(lower) or words.is_sign(text, at) {
+    return :amount
+  }
+
   if is_time_word(text, at) { return :deadline }
   if duty_verbs.has(lower) or duty_words.has(lower) { :obligation } else { none }
 }

@@ -59,3 +59,10 @@ test "a figure that looks like a reference keeps its stake" {
 test "the number of an exhibit isn't an amount" {
   expect stake("1. The plans are in Exhibit A-<1|2>.") == [:wording]
 }
+
+test "a point or a minus before a figure changes the amount" {
+  expect stake(
+    each("1. Interest runs at <|.>5% a year.", "1. Keep it at <-|>5 or so.", "1. It costs £<|.>50.")
+  ) == [:amount]
+  expect stake("1. It costs £5<|.> 6 are included.") == [:punctuation]
+}

@@ -24,6 +24,16 @@ pub fn lower_at(words: [Word], at: Int) -> Str {
   if words.get(at) is some(word) { word.lower } else { "" }
 }
 
+// Whether a word is the point of ".5" or the minus of "-5", which is part of a figure and no mere
+// punctuation.
+pub fn is_sign(words: [Word], at: Int) -> Bool {
+  words[at].text is "." | "-"
+    and words.get(at + 1) is some(next)
+    and next.starts_with_digit()
+    and not next.follows_space
+    and (words[at].follows_space or lower_at(words, at - 1) is "£" | "$" | "€" | "(" | "\"" | "-")
+}
+
 // Joins words as they were spaced.
 pub fn join(words: [Word]) -> Text {
   var text = ""
