@@ -124,8 +124,8 @@ fn gives_figures(version: Version, said: Statement, clause: Int) -> Bool {
   given = figures.keys(said.text)
   for at, key in figures.keys(body) {
     before = lower_at(body, at - 1)
-    is_name = version.cited.has(version.draft.clauses[clause].first + at)
-      or vocabulary.is_reference_noun(before)
+    is_name = version.is_clause_number(version.draft.clauses[clause].first + at)
+      or (vocabulary.is_reference_noun(before) and not body[at].starts_with_digit())
       or before is "act" | "regulations"
       or body[at].is_item_mark()
     is_pronoun = body[at].lower == "one" and not vocabulary.time_units.has(lower_at(body, at + 1))

@@ -6,6 +6,7 @@ import ./ranges { Range }
 import ./redline { Coverage, Covered, Span, Target, Token }
 import ./references { Reference }
 import ./structure { Shift }
+import ./vocabulary
 import ./words { Word }
 
 // A draft with its references, by their words' positions, and the group of each clause. `cited`
@@ -69,6 +70,14 @@ fn Version.token_bounds(self, passage: [Int]) -> List<Int> {
   }
 
   bounds
+}
+
+// Whether a word is the number of a clause, here or in another document, and can't be a figure.
+pub fn Version.is_clause_number(self, at: Int) -> Bool {
+  @cited.has(at)
+    or (@draft.words[at].starts_with_digit()
+      and vocabulary.is_reference_noun(words.lower_at(@draft.words, at - 1))
+      and not @references.has(at))
 }
 
 // Whether some words are the number of one reference, and nothing more.

@@ -114,6 +114,15 @@ const reference_forms: List<Text> = [
   "On a breach of # (Cap) above the Buyer may leave.",
   "The duties in # and 9.1 above survive.",
   "It overrides # below.",
+  "Clauses 9 and # bind the Buyer.",
+  "Clauses 8 (Terms and Fees), 9 and # bind the Buyer.",
+  "Clause 9 and # shall survive.",
+  "Clause 9 and # (Cap) bind the Buyer.",
+  "Clause 9 and # of this Agreement bind the Buyer.",
+  "It pays the rate in clause # per day.",
+  "They agree that clause # limits claims.",
+  "Sums due under # are paid yearly.",
+  "Under # the Buyer may leave.",
 ]
 
 // Returns what's found when clause 2.1 becomes 2.2, and # goes from `was` to `now`.
@@ -195,4 +204,39 @@ test "an attachment is the same to a reference, however it's numbered" {
   expect found(sent, swapped.replace("?", one)) == "!{one}"
   expect found(sent, swapped.replace("?", two)) == "~{two}"
   expect found(sent, sent.replace("in {noun} {one}", "in {noun} {two}")) == "{one}>{two}"
+}
+
+// Places where a figure follows words that could lead to a clause's number. The unit goes at the ?.
+const figure_forms: List<Text> = [
+  "Send the notice under clause 1 and # ? of it.",
+  "Send the notice under Schedule 1 or # ? of it.",
+  "Send it under clauses 1 and 9 and # ? of it.",
+  "Send it under clauses 8 to 9, # ? being kept.",
+  "Send it under clause 1 and # to 9 ? of it.",
+  "Send it under clause 1 and #-? of it.",
+  "Send it under clause 1 and # (two) ? of it.",
+  "Under clause 1, # ? are due.",
+  "Under this clause # ? are due.",
+  "For each paragraph # ? are due.",
+  "It covers any plot under # ?.",
+  "It is subject to # ? of tax.",
+  "The count of ? must stay under #.",
+]
+
+test "a figure is never a renumbered reference, whatever it counts" (
+  letters: [u8; 5],
+  is_capitalized: Bool,
+) {
+  // No word that the program knows starts with a z.
+  made_up = "z" + letters.map(byte => 'a' + byte % 26).utf8_lossy()
+  unit = if is_capitalized { words.capitalized(made_up) } else { made_up }
+  for form in figure_forms {
+    expect after_insertion(form.replace("?", unit), "2.1", "2.2") == "2.1>2.2|>{audit}"
+  }
+}
+
+test "a clause's own number is a reference after \"this clause\", unless a unit follows" {
+  (rest, outcome) = each(("limits claims", "~2"), ("days' notice is due", "1>2"))
+  expect found("1. In this clause 1 {rest}.", "1. {audit}\n2. In this clause 2 {rest}.")
+    == ">{audit}|{outcome}"
 }

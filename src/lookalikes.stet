@@ -69,7 +69,7 @@ pub fn ends_in_noun(line: [Word]) -> Bool {
 const benchmarks = set_of("base prime par cost zero freezing inflation libor sonia sofr euribor")
 
 // Words that can follow "1.2 above", and can't say what a figure is above.
-const sequels = set_of(
+pub const sequels = set_of(
   "shall will must may is are has have does do apply applies survive survives and or but if unless then in to for by on as within which"
 )
 

@@ -1,4 +1,5 @@
 // Works out which clauses each cross-reference in a draft points to.
+import ./amounts
 import ./citations { Citation }
 import ./draft { Draft }
 import ./ranges { Range }
@@ -117,7 +118,7 @@ fn citation_references(
   from: Int,
 ) -> List<Reference> {
   var found = List<Reference>()
-  for cited in citation.cited {
+  for at, cited in citation.cited {
     var targets = index.resolve(draft, citation, cited.number, from), opening = ""
     if targets.is_empty() and cited.number.cut_last('(') is (stem, some(mark)) {
       for outer in index.resolve(draft, citation, stem, from) {
@@ -128,14 +129,17 @@ fn citation_references(
     }
 
     relied_on: List<Int> = if citation.is_qualifier { [] } else { copy targets }
+    is_own = targets.any(target => draft.contains(target, from))
+    may_be_figure =
+      citation.may_be_figure or amounts.may_be_amount(draft.body(from), citation, at, is_own)
     found.push(Reference {
       phrase: phrase(citation, cited.number),
       size: cited.size,
       targets,
       opening,
       relied_on,
-      is_certain: citation.document != :perhaps_other and not citation.may_be_figure,
-      may_be_figure: citation.may_be_figure,
+      is_certain: citation.document != :perhaps_other and not may_be_figure,
+      may_be_figure,
     })
   }
 

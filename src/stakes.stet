@@ -89,11 +89,7 @@ fn sentence_around(version: Version, excerpt: Excerpt) -> List<Int> {
 fn of_word(version: Version, at: Int) -> Stake? {
   text = version.draft.words
   lower = text[at].lower
-  if version.cited.has(at)
-      or vocabulary.is_reference_noun(lower_at(text, at - 1)) and text[at].starts_with_digit() {
-    return none
-  }
-
+  if version.is_clause_number(at) { return none }
   if text[at].is_item_mark() and not (at > 0 and is_figure(text[at - 1])) { return none }
   if is_figure(text[at]) {
     return if is_time_figure(text, at) { :deadline } else { :amount }

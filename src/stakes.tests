@@ -66,3 +66,8 @@ test "a point or a minus before a figure changes the amount" {
   ) == [:amount]
   expect stake("1. It costs £5<|.> 6 are included.") == [:punctuation]
 }
+
+test "a figure after a complete reference keeps its stake" {
+  expect stake("1. It may end in whole or in part <30|60> clear days later.") == [:deadline]
+  expect stake("1. It comes with clause 4 and <5|6> copies of the plan.") == [:amount]
+}

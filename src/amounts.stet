@@ -1,0 +1,83 @@
+// Says when a number in a citation may really be an amount, as the 5 of "clause 4 and 5 copies" is.
+// No list of units is complete, so this goes by the words that can't be one.
+import ./citations { Citation }
+import ./figures
+import ./lookalikes
+import ./words { Word, lower_at, set_of }
+
+// Words that can follow a reference, and that no number counts.
+const uncountable = set_of(
+  "the a an this these that such any each either neither no not all its their it they we you there of at with from where when while until except save only also can cannot should would was were had being nor inclusive respectively hereof govern governs prevail prevails continue continues remain remains survived applied relating regarding concerning"
+)
+
+// After these, a noun such as "clause" is complete without a number.
+const pointers = set_of("this each every preceding previous following next")
+
+// After these, "under 1.2" is a comparison.
+const comparers = set_of("is are be stay stays remain remains kept fall falls of at just")
+
+// `is_own` says that the number is that of the clause which has it, or of one above.
+pub fn may_be_amount(text: [Word], citation: Citation, index: Int, is_own: Bool) -> Bool {
+  at = citation.cited[index].word
+  if not is_plain_number(text[at]) or citation.cited[index].size > 1 { return false }
+  if index == 0 or citation.cited[index].repeats_noun {
+    if citation.noun == "" { return is_compared(text, at) }
+    return follows_whole_phrase(text, at, is_own)
+  }
+
+  not is_in_open_list(text, citation, index) and may_count(text, at)
+}
+
+fn is_plain_number(word: Word) -> Bool { word.starts_with_digit() and not word.text.has('(') }
+
+// "Under 1.2 hectares" and "stays under 1.2", but not "Subject to 4.2 Units may be sold".
+fn is_compared(text: [Word], at: Int) -> Bool {
+  match lower_at(text, at - 1) {
+    "under" => comparers.has(lower_at(text, at - 2)) or may_count(text, at)
+    "see" => may_count(text, at)
+    "to" => lower_at(text, at - 2) == "subject"
+      and may_count(text, at)
+      and not (text[at - 2].is_capitalized() and text.get(at + 1)?.is_capitalized() == true)
+    else => false
+  }
+}
+
+// "Under this clause 2 copies are due" and "in part 2 days later", but not "this clause 2 limits
+// it" in clause 2.
+fn follows_whole_phrase(text: [Word], at: Int, is_own: Bool) -> Bool {
+  lead = lower_at(text, at - 2)
+  if text[at - 1].text == "part" { return may_count(text, at) }
+  if lead is "that" | "such" or (lead == "this" and is_own) {
+    return lookalikes.is_quantity(text, at)
+  }
+
+  pointers.has(lead) and may_count(text, at)
+}
+
+// "Clauses 3, 4" calls for another number, and "clauses 3 and 4" doesn't.
+fn is_in_open_list(text: [Word], citation: Citation, index: Int) -> Bool {
+  (citation.noun.ends_with("s") or citation.noun == "§")
+    and citation.cited[1..index].all(
+      earlier => text[earlier.word].is_item_mark() or lower_at(text, earlier.word - 1) == ","
+    )
+}
+
+// Whether the word after a number could be what it counts. In "5 or 6 copies", both count them.
+fn may_count(text: [Word], number: Int) -> Bool {
+  var at = number + 1
+  while lower_at(text, at) is "and" | "or" | "to" | "-"
+      and text.get(at + 1)?.starts_with_digit() == true {
+    at += 2
+  }
+
+  next = text.get(at) else return false
+  match next.lower[..] {
+    "above" | "below" => lookalikes.before_direction(text, number, at + 1) == :figure
+    "(" => figures.is_figure(figures.keys(text[at..].first_items(2)).last() else "")
+    "-" => not next.follows_space
+    else => lookalikes.is_quantity(text, at - 1)
+      or not (next.is_punctuation() or next.is_item_mark() or cannot_be_counted(next.lower))
+  }
+}
+
+fn cannot_be_counted(lower: Str) -> Bool { uncountable.has(lower) or lookalikes.sequels.has(lower) }
