@@ -3,9 +3,10 @@ import ./alignment
 import ./draft { Draft }
 import ./pairing { Group }
 import ./ranges { Range }
-import ./redline { Coverage, Covered, Span, Target, Token }
+import ./redline { Kept, Span }
 import ./references { Reference }
 import ./structure { Shift }
+import ./tokens { Paired }
 import ./vocabulary
 import ./words { Word }
 
@@ -52,6 +53,10 @@ pub data Comparison {
 
 const context_words = 8
 
+pub fn Comparison.paired(self) -> Paired {
+  Paired { sent: @sent, returned: @returned, groups: @groups }
+}
+
 pub fn Version.words_at(self, positions: [Int]) -> List<Word> {
   positions.map(at => @draft.words[at])
 }
@@ -59,17 +64,29 @@ pub fn Version.words_at(self, positions: [Int]) -> List<Word> {
 // A token is a word, or the whole of a reference's number such as "A-1".
 fn Version.token_end(self, at: Int) -> Int { at + (@references.get(at)?.size else 1) }
 
-fn Version.token_text(self, at: Int) -> Text { words.join(@draft.words[at..@token_end(at)]) }
+pub fn Version.token_text(self, at: Int) -> Text { words.join(@draft.words[at..@token_end(at)]) }
 
-// Returns the index in a passage at which each token starts, and then the passage's size.
-fn Version.token_bounds(self, passage: [Int]) -> List<Int> {
-  var bounds: List<Int> = [0], index = 0
-  while index < passage.size {
-    index += @token_end(passage[index]) - passage[index]
-    bounds.push(index)
+// Returns the position at which each token of some clauses starts.
+fn Version.token_starts(self, clauses: [Int]) -> List<Int> {
+  var starts = List<Int>()
+  for clause in clauses {
+    var at = @draft.clauses[clause].first
+    while at < @draft.clauses[clause].end {
+      starts.push(at)
+      at = @token_end(at)
+    }
   }
 
-  bounds
+  starts
+}
+
+fn Version.token_words(self, starts: [Int]) -> List<Int> {
+  var found = List<Int>()
+  for start in starts {
+    for at in start..@token_end(start) { found.push(at) }
+  }
+
+  found
 }
 
 // Whether a word is the number of a clause, here or in another document, and can't be a figure.
@@ -96,17 +113,19 @@ fn Version.is_punctuation(self, at: Int) -> Bool {
 }
 
 pub fn compare(take sent: Draft, take returned: Draft) -> Comparison {
-  paired = pairing.pair(sent, returned)
-  shifts = structure.shifts(sent, returned, paired)
+  pairs = pairing.pair(sent, returned)
+  shifts = structure.shifts(sent, returned, pairs)
   var comparison = Comparison {
     shifts,
-    sent: Version.new(sent, paired.group_of_sent),
-    returned: Version.new(returned, paired.group_of_returned),
-    groups: paired.groups,
+    sent: Version.new(sent, pairs.group_of_sent),
+    returned: Version.new(returned, pairs.group_of_returned),
+    groups: pairs.groups,
   }
 
-  for group in 0..comparison.groups.size { comparison.compare_group(group) }
-  comparison.add_moves()
+  found = compare_groups(comparison.paired())
+  comparison.edits = found.edits + moves(comparison.paired(), comparison.shifts)
+  comparison.renumbered = found.renumbered
+  comparison.redirected = found.redirected
   comparison.find_carried_references()
   comparison.redirected = comparison.redirected
     .map(pair => comparison.whole_reference(pair))
@@ -115,54 +134,67 @@ pub fn compare(take sent: Draft, take returned: Draft) -> Comparison {
   comparison
 }
 
-fn Comparison.compare_group(edit self, index: Int) {
-  group = copy @groups[index]
-  was = positions(@sent.draft, group.sent)
-  now = positions(@returned.draft, group.returned)
+data Differences {
+  edits: List<Edit> = [],
+  redirected: List<ReferencePair> = [],
+  renumbered: List<ReferencePair> = [],
+}
+
+fn compare_groups(paired: Paired) -> Differences {
+  var all = Differences {}
+  for group in paired.groups {
+    found = compare_group(paired, group)
+    all.edits.extend(found.edits)
+    all.redirected.extend(found.redirected)
+    all.renumbered.extend(found.renumbered)
+  }
+
+  all
+}
+
+fn compare_group(paired: Paired, group: Group) -> Differences {
+  was = paired.sent.token_starts(group.sent)
+  now = paired.returned.token_starts(group.returned)
   if group.sent.is_empty() or group.returned.is_empty() {
-    @edits.push(Edit {
+    whole = Edit {
       kind: if group.sent.is_empty() { :added_clause } else { :deleted_clause },
-      was: Excerpt { clauses: group.sent, leading: [], changed: was, trailing: [] },
-      now: Excerpt { clauses: group.returned, leading: [], changed: now, trailing: [] },
-    })
-
-    return
-  }
-
-  was_bounds = @sent.token_bounds(was)
-  now_bounds = @returned.token_bounds(now)
-  was_starts = was_bounds[..was_bounds.size - 1].map(bound => was[bound])
-  now_starts = now_bounds[..now_bounds.size - 1].map(bound => now[bound])
-  before = was_starts.map(at => @sent_token(at))
-  after = now_starts.map(at => @returned_token(at))
-  lined_up = alignment.align(before, after)
-  for hunk in lined_up.hunks {
-    @edits.push(Edit {
-      kind: :reworded,
-      was: excerpt(@sent.draft, group.sent, was, in_words(hunk.removed, was_bounds)),
-      now: excerpt(@returned.draft, group.returned, now, in_words(hunk.added, now_bounds)),
-    })
-  }
-
-  for pair in redline.redirected(before, after, lined_up.kept) {
-    @redirected.push(ReferencePair {
-      sent: was_starts[pair.before],
-      returned: now_starts[pair.after],
-    })
-  }
-
-  for pair in lined_up.kept {
-    if before[pair.before].text != after[pair.after].text {
-      @renumbered.push(ReferencePair {
-        sent: was_starts[pair.before],
-        returned: now_starts[pair.after],
-      })
+      was: Excerpt {
+        clauses: group.sent,
+        leading: [],
+        changed: paired.sent.token_words(was),
+        trailing: [],
+      },
+      now: Excerpt {
+        clauses: group.returned,
+        leading: [],
+        changed: paired.returned.token_words(now),
+        trailing: [],
+      },
     }
+
+    return Differences { edits: [whole] }
+  }
+
+  before = was.map(at => paired.sent_token(at))
+  after = now.map(at => paired.returned_token(at))
+  lined_up = alignment.align(before, after)
+  Differences {
+    edits: lined_up.hunks.map(hunk => Edit {
+      kind: :reworded,
+      was: paired.sent.excerpt(group.sent, was, hunk.removed),
+      now: paired.returned.excerpt(group.returned, now, hunk.added),
+    }),
+    redirected: placed(redline.redirected(before, after, lined_up.kept), was, now),
+    renumbered: placed(
+      lined_up.kept.filter(pair => before[pair.before].text != after[pair.after].text),
+      was,
+      now,
+    ),
   }
 }
 
-fn in_words(tokens: Span, bounds: [Int]) -> Span {
-  Span { start: bounds[tokens.start], end: bounds[tokens.end] }
+fn placed(kept: [Kept], was: [Int], now: [Int]) -> List<ReferencePair> {
+  kept.map(pair => ReferencePair { sent: was[pair.before], returned: now[pair.after] })
 }
 
 // A range that reads the same is one reference, which goes by its first number.
@@ -180,117 +212,42 @@ pub fn Comparison.ranges(self, pair: ReferencePair) -> (Range, Range)? {
 }
 
 pub fn Comparison.has_same_target(self, pair: ReferencePair) -> Bool {
-  @sent_token(pair.sent).target == @returned_token(pair.returned).target
+  @paired().sent_token(pair.sent).target == @paired().returned_token(pair.returned).target
 }
 
 // A move under another heading or lead-in, or within a ranked list, is an edit, though it changes
 // no word.
-fn Comparison.add_moves(edit self) {
-  for shift in @shifts.filter(each => each.how is :moved | :reranked) {
-    @edits.push(Edit {
-      kind: :moved_clause,
-      was: opening(@sent.draft, shift.sent),
-      now: opening(@returned.draft, shift.returned),
-      changes_rank: shift.how == :reranked,
-    })
-  }
+fn moves(paired: Paired, shifts: [Shift]) -> List<Edit> {
+  shifts.filter(shift => shift.how is :moved | :reranked).map(shift => Edit {
+    kind: :moved_clause,
+    was: paired.sent.opening(shift.sent),
+    now: paired.returned.opening(shift.returned),
+    changes_rank: shift.how == :reranked,
+  })
 }
 
-fn opening(draft: Draft, clauses: [Int]) -> Excerpt {
-  excerpt(draft, clauses, positions(draft, clauses), Span { start: 0, end: 0 })
+fn Version.opening(self, clauses: [Int]) -> Excerpt {
+  @excerpt(clauses, @token_starts(clauses), Span { start: 0, end: 0 })
 }
 
-fn positions(draft: Draft, clauses: [Int]) -> List<Int> {
-  clauses.flat_map(
-    clause => List.filled_by(draft.body(clause).size, at => draft.clauses[clause].first + at)
-  )
-}
-
-fn excerpt(draft: Draft, clauses: [Int], passage: [Int], span: Span) -> Excerpt {
-  changed = passage[span.start..span.end]
-  var touched = changed.map(at => draft.owners[at])
+// `span` picks from the tokens of the clauses, which start at `starts`.
+fn Version.excerpt(self, clauses: [Int], starts: [Int], span: Span) -> Excerpt {
+  changed = @token_words(starts[span.start..span.end])
+  var touched = changed.map(at => @draft.owners[at])
   touched.dedup()
   if touched.is_empty() {
-    beside = passage.get(span.start - 1) else passage.first()
-    touched.push(if beside is some(at) { draft.owners[at] } else { clauses[0] })
+    beside = starts.get(span.start - 1) else starts.first()
+    touched.push(if beside is some(at) { @draft.owners[at] } else { clauses[0] })
   }
 
+  leading = @token_words(starts[..span.start].last_items(context_words))
+  trailing = @token_words(starts[span.end..].first_items(context_words))
   Excerpt {
     clauses: touched,
-    leading: passage[..span.start].last_items(context_words),
+    leading: leading.last_items(context_words),
     changed,
-    trailing: passage[span.end..].first_items(context_words),
+    trailing: trailing.first_items(context_words),
   }
-}
-
-fn Comparison.sent_token(self, at: Int) -> Token { @token(@sent, at, group => group.sent) }
-
-fn Comparison.returned_token(self, at: Int) -> Token {
-  @token(@returned, at, group => group.returned)
-}
-
-fn Comparison.token(self, version: Version, at: Int, members: fn(Group) -> List<Int>) -> Token {
-  draft = version.draft
-  reference = version.references.get(at) else return Token { text: draft.words[at].text }
-  groups = reference.targets.map(clause => {
-    group = version.group_of[clause]
-    (group, members(@groups[group]).all(member => draft.contains(clause, member)))
-  })
-
-  target = Target { groups: groups.sorted(), opening: reference.opening }
-  range = reference.range.map(each => @coverage(version, each, target, members))
-  Token {
-    text: version.token_text(at),
-    may_renumber: reference.is_certain and not groups.is_empty() and range?.lasting.groups != [],
-    target,
-    range,
-  }
-}
-
-fn Comparison.coverage(
-  self,
-  version: Version,
-  range: Range,
-  target: Target,
-  members: fn(Group) -> List<Int>,
-) -> Coverage {
-  var groups = @counted(version, range).map(clause => version.group_of[clause]).sorted()
-  groups.dedup()
-  all = groups.map(
-    group => (group, members(@groups[group]).all(member => range.has(version.draft, member)))
-  )
-
-  lasting = all.filter(
-    ((group, _)) => not @groups[group].sent.is_empty() and not @groups[group].returned.is_empty()
-  )
-  items = range.items.sorted()
-  lasting_items =
-    items.filter(item => lasting.any(((group, _)) => @keeps_item(@groups[group], item)))
-  end: Target? = if range.may_be_pair { target } else { none }
-  Coverage {
-    numbers: range.numbers,
-    all: Covered { groups: all, items, end },
-    lasting: Covered { groups: lasting, items: lasting_items, end },
-  }
-}
-
-// Whether an item is lettered inside one of a group's paragraphs in both drafts.
-fn Comparison.keeps_item(self, group: Group, item: Str) -> Bool {
-  has_item(@sent.draft, group.sent, item) and has_item(@returned.draft, group.returned, item)
-}
-
-fn has_item(draft: Draft, clauses: [Int], item: Str) -> Bool {
-  clauses.any(clause => references.inline_items(draft, clause).any(each => each.opening == item))
-}
-
-// Returns a range's clauses, apart from text that has a number in neither draft. That falls under
-// whatever clause is before it, as signatures do under the last.
-fn Comparison.counted(self, version: Version, range: Range) -> List<Int> {
-  range.clauses(version.draft).filter(clause => {
-    group = @groups[version.group_of[clause]]
-    group.sent.any(member => @sent.draft.clauses[member].number != "")
-      or group.returned.any(member => @returned.draft.clauses[member].number != "")
-  })
 }
 
 // A clause that left or entered a range. After a split or a merger, only a part of it may have.
@@ -313,7 +270,7 @@ fn Comparison.only_in(
   in_other: fn(Group) -> List<Bool>,
 ) -> List<Crossing> {
   var found = List<Crossing>()
-  for clause in @counted(version, range) {
+  for clause in @paired().counted(version, range) {
     if found.last() is some(last)
         and last.is_whole
         and version.draft.contains(last.clause, clause) {
@@ -342,7 +299,7 @@ fn Comparison.find_carried_references(edit self) {
     for returned in change.now.changed {
       sent =
         @returned.carry_keys(returned).filter_map(key => removed.get(key)).first() else continue
-      if redline.is_redirected(@sent_token(sent), @returned_token(returned)) {
+      if redline.is_redirected(@paired().sent_token(sent), @paired().returned_token(returned)) {
         @redirected.push(ReferencePair { sent, returned })
       }
     }

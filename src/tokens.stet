@@ -1,0 +1,80 @@
+// Gives each word and reference a token, in terms that both drafts share.
+import ./comparison { Version }
+import ./draft { Draft }
+import ./pairing { Group }
+import ./ranges { Range }
+import ./redline { Coverage, Covered, Target, Token }
+import ./references
+
+// All that a token depends on.
+pub data Paired { sent: read Version, returned: read Version, groups: [Group] }
+
+pub fn Paired.sent_token(self, at: Int) -> Token { @token(@sent, at, group => group.sent) }
+
+pub fn Paired.returned_token(self, at: Int) -> Token {
+  @token(@returned, at, group => group.returned)
+}
+
+fn Paired.token(self, version: Version, at: Int, members: fn(Group) -> List<Int>) -> Token {
+  draft = version.draft
+  reference = version.references.get(at) else return Token { text: draft.words[at].text }
+  groups = reference.targets.map(clause => {
+    group = version.group_of[clause]
+    (group, members(@groups[group]).all(member => draft.contains(clause, member)))
+  })
+
+  target = Target { groups: groups.sorted(), opening: reference.opening }
+  range = reference.range.map(each => @coverage(version, each, target, members))
+  Token {
+    text: version.token_text(at),
+    may_renumber: reference.is_certain and not groups.is_empty() and range?.lasting.groups != [],
+    target,
+    range,
+  }
+}
+
+fn Paired.coverage(
+  self,
+  version: Version,
+  range: Range,
+  target: Target,
+  members: fn(Group) -> List<Int>,
+) -> Coverage {
+  var groups = @counted(version, range).map(clause => version.group_of[clause]).sorted()
+  groups.dedup()
+  all = groups.map(
+    group => (group, members(@groups[group]).all(member => range.has(version.draft, member)))
+  )
+
+  lasting = all.filter(
+    ((group, _)) => not @groups[group].sent.is_empty() and not @groups[group].returned.is_empty()
+  )
+  items = range.items.sorted()
+  lasting_items =
+    items.filter(item => lasting.any(((group, _)) => @keeps_item(@groups[group], item)))
+  end: Target? = if range.may_be_pair { target } else { none }
+  Coverage {
+    numbers: range.numbers,
+    all: Covered { groups: all, items, end },
+    lasting: Covered { groups: lasting, items: lasting_items, end },
+  }
+}
+
+// Whether an item is lettered inside one of a group's paragraphs in both drafts.
+fn Paired.keeps_item(self, group: Group, item: Str) -> Bool {
+  has_item(@sent.draft, group.sent, item) and has_item(@returned.draft, group.returned, item)
+}
+
+fn has_item(draft: Draft, clauses: [Int], item: Str) -> Bool {
+  clauses.any(clause => references.inline_items(draft, clause).any(each => each.opening == item))
+}
+
+// Returns a range's clauses, apart from text that has a number in neither draft. That falls under
+// whatever clause is before it, as signatures do under the last.
+pub fn Paired.counted(self, version: Version, range: Range) -> List<Int> {
+  range.clauses(version.draft).filter(clause => {
+    group = @groups[version.group_of[clause]]
+    group.sent.any(member => @sent.draft.clauses[member].number != "")
+      or group.returned.any(member => @returned.draft.clauses[member].number != "")
+  })
+}
