@@ -1,5 +1,6 @@
 // Finds every edit between two drafts, and every reference that was renumbered or redirected.
 import ./alignment
+import ./carried
 import ./draft { Draft }
 import ./pairing { Group }
 import ./ranges { Range }
@@ -125,9 +126,9 @@ pub fn compare(take sent: Draft, take returned: Draft) -> Comparison {
   found = compare_groups(comparison.paired())
   comparison.edits = found.edits + moves(comparison.paired(), comparison.shifts)
   comparison.renumbered = found.renumbered
-  comparison.redirected = found.redirected
-  comparison.find_carried_references()
-  comparison.redirected = comparison.redirected
+  comparison.redirected = (
+    found.redirected + carried.redirected(comparison.paired(), comparison.edits)
+  )
     .map(pair => comparison.whole_reference(pair))
     .sorted_by(pair => pair.returned)
   comparison.redirected.dedup_by(pair => pair.returned)
@@ -283,36 +284,4 @@ fn Comparison.only_in(
   }
 
   found
-}
-
-// A reference can also stay the same inside an edit: in a clause that was rewritten around it, or
-// in a sentence that was carried to another clause.
-fn Comparison.find_carried_references(edit self) {
-  var removed = Map<Text, Int>()
-  for change in @edits {
-    for at in change.was.changed {
-      for key in @sent.carry_keys(at) { removed[key] = at }
-    }
-  }
-
-  for change in @edits {
-    for returned in change.now.changed {
-      sent =
-        @returned.carry_keys(returned).filter_map(key => removed.get(key)).first() else continue
-      if redline.is_redirected(@paired().sent_token(sent), @paired().returned_token(returned)) {
-        @redirected.push(ReferencePair { sent, returned })
-      }
-    }
-  }
-}
-
-// A reference is known by its group, by the words before it or by the words after it.
-fn Version.carry_keys(self, at: Int) -> List<Text> {
-  if not @references.has(at) { return [] }
-  owner = @draft.owners[at]
-  clause = @draft.clauses[owner]
-  [
-    "{@token_text(at)} in group {@group_of[owner]}",
-    words.join(@draft.words[clause.first..@token_end(at)].last_items(5)),
-  ] + if at + 5 <= clause.end { [words.join(@draft.words[at..at + 5])] } else { [] }
 }

@@ -240,3 +240,42 @@ test "a clause's own number is a reference after \"this clause\", unless a unit 
   expect found("1. In this clause 1 {rest}.", "1. {audit}\n2. In this clause 2 {rest}.")
     == ">{audit}|{outcome}"
 }
+
+test "a reference is checked wherever its words are carried, however few they are" {
+  carried = each(
+    "See clause 3.",
+    "Clause 3 applies.",
+    "(see clause 3)",
+    "subject to clause 3",
+    "This is subject to clause 3 in every case.",
+  )
+  pay = ["The Buyer shall pay every invoice in pounds.", "Late sums bear interest at base rate."]
+  deliver = ["The Seller shall deliver all goods by road.", "Each crate needs a printed label."]
+  var from = pay.map(text => copy text), to = deliver.map(text => copy text)
+  from.insert(each(0..3), carried)
+  to.insert(each(0..3), carried)
+  sent = "1. {from.join(" ")}\n2. {deliver.join(" ")}\n3. {cap}\n4. {law}"
+  start = "1. {pay.join(" ")}\n2. {to.join(" ")}\n"
+  expect found(sent, "{start}3. {law}\n4. {cap}").ends_with("|!3")
+  expect not found(sent, "{start}3. {cap}\n4. {law}").contains("!")
+  expect not found(sent, "{start.replace("3", "4")}3. {law}\n4. {cap}").contains("!")
+}
+
+// Returns the references that are flagged when a short passage jumps over a longer one.
+fn after_jump(passage: Str, was: Str, now: Str) -> List<Text> {
+  long = "The Buyer shall pay every invoice in pounds to the Seller's bank by the end of each month, and shall keep a record of all such payments."
+  found("1. {passage} {long}\n{was}", "1. {long} {passage}\n{now}")
+    .split('|')
+    .filter(part => part.starts_with("!"))
+    .map(part => copy part)
+}
+
+test "references with one number in a moved passage are told apart" {
+  rest = "2. {cap}\nSchedule 2\n{law}"
+  expect after_jump("See clause 2 or else Schedule 2.", rest, rest).is_empty()
+  expect after_jump(
+    "See clauses 2 to 4, most of all clause 2 or else clause 4.",
+    "2. {cap}\n3. {law}\n4. {audit}\n5. Notices go by post.",
+    "2. {cap}\n3. Notices go by post.\n4. {audit}\n5. {law}",
+  ) == ["!2"]
+}
