@@ -111,7 +111,7 @@ fn Web.new(version: Version, take terms: List<Term>) -> Web {
   for index, users in glossary.users(draft, web.terms) {
     node = web.term(index)
     for clause in web.terms[index].clauses { web.affects[clause].push(node) }
-    web.affects[node] = users.filter(user => not web.terms[index].roots.has(user))
+    web.affects[node] = users.filter(user => not web.terms[index].is_only_named_by(user))
   }
 
   for at, reference in version.references {

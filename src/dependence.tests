@@ -97,3 +97,50 @@ test "a changed definition reaches the same clauses, however the definitions are
   expect effects(sent, sent.replace("pumps", "valves").replace("500", "600")).cut('|').0
     == "Goods: {price} 2 3"
 }
+
+test "a clause that adds to a definition depends on it too" {
+  sent = "1. \"Goods\" means pens.\n2. Risk in the Goods passes now. \"Goods\" includes packaging.\n3. Clause 2 survives."
+  expect effects(sent, sent.replace("pens", "inks")) == "Goods: 1 2 3"
+}
+
+type Number = Int where 1 <= it <= 6
+
+// Each clause defines a term or states a duty, and may lead into an item.
+data Plan { defines: Bool, term: Number?, is_plural: Bool, cites: Number?, has_item: Bool }
+
+const names: List<Text> = ["Cookie", "Party", "Business Day", "Loss", "Licence", "Box"]
+const plurals: List<Text> = ["Cookies", "Parties", "Business Days", "Losses", "Licences", "Boxes"]
+
+test "a changed definition lists just the clauses that lead to it" (plans: [Plan; 5]) {
+  var sent = "1. \"Cookie\" means a small file.\n"
+  for at, plan in plans {
+    sent.add(
+      if plan.defines {
+        "{at + 2}. \"{names[at + 1]}\" means work"
+      } else {
+        "{at + 2}. We shall do job{at}"
+      }
+    )
+    if plan.term is some(term) {
+      sent.add(" on the {(if plan.is_plural { plurals } else { names })[term - 1]}")
+    }
+
+    if plan.cites is some(number) { sent.add(" under clause {number}") }
+    sent.add(if plan.has_item { ":\n(a) with care.\n" } else { ".\n" })
+  }
+
+  var reached = Set<Int>()
+  for _ in 0..plans.size {
+    for at, plan in plans {
+      by_term =
+        plan.term is some(term) and (term == 1 or (plans[term - 2].defines and reached.has(term)))
+      by_number = plan.cites is some(number) and reached.has(number)
+      if by_term or by_number { reached.add(at + 2) }
+    }
+  }
+
+  expected = reached.keys()
+    .sorted()
+    .map(number => if plans[number - 2].has_item { "{number} {number}(a)" } else { "{number}" })
+  expect effects(sent, sent.replace("small", "large")).cut('|').0 == "Cookie: {expected.join(" ")}"
+}

@@ -12,6 +12,11 @@ pub data Term {
   clauses: List<Int>,
 }
 
+// A term's one definition doesn't depend on itself, but a second depends on the first.
+pub fn Term.is_only_named_by(self, clause: Int) -> Bool {
+  not @roots.is_empty() and @roots.all(root => root == clause)
+}
+
 // Returns the terms by their stems, which "Fee" and "Fees" share.
 pub fn terms(draft: Draft) -> Map<List<Text>, Term> {
   var found = Map<List<Text>, Term>()
@@ -69,7 +74,7 @@ pub fn opens_definition(draft: Draft, clause: Int) -> Bool {
 // Drops the endings of plurals and possessives, so that "Party" and "Parties'" agree.
 pub fn stem(word: Word) -> Text {
   lower = word.lower.trim_suffix("'s")
-  if lower.strip_suffix("ies") is some(start) { return start + "y" }
+  if (lower.strip_suffix("ies") else lower.strip_suffix("ie")) is some(start) { return start + "y" }
   if lower.size <= 2 {
     lower
   } else {

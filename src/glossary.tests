@@ -69,6 +69,7 @@ test "a term and its plural have one stem" {
       "Expense Expenses",
       "Bonus Bonuses",
       "SOW SOWs",
+      "Cookie Cookies",
     )
   )
   expect stem(pair[0]) == stem(pair[1])
