@@ -21,7 +21,21 @@ pub data Clause {
 }
 
 // `owners` gives the clause of each word.
-pub data Draft { clauses: List<Clause>, words: List<Word>, owners: List<Int> }
+pub type Draft {
+  pub readonly clauses: List<Clause>,
+  pub readonly words: List<Word>,
+  pub readonly owners: List<Int>,
+}
+  // Each word is in the body of its owner, and of no other clause.
+  claim @owners.size == @words.size
+  claim every word, owner in @owners {
+    @clauses.get(owner) is some(clause) and clause.first <= word < clause.end
+  }
+  claim every at, clause in @clauses {
+    0 <= clause.first <= clause.end <= @owners.size
+      and every word in clause.first..clause.end { @owners[word] == at }
+  }
+  claim if @clauses.last() is some(last) { last.end == @words.size }
 
 pub fn Draft.body(self, clause: Int) -> [Word] {
   @words[@clauses[clause].first..@clauses[clause].end]

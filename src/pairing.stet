@@ -17,6 +17,12 @@ pub data Pairing { groups: List<Group>, group_of_sent: List<Int>, group_of_retur
 const min_distinctive_features = 5
 
 pub fn pair(sent: Draft, returned: Draft) -> Pairing {
+  // This holds because `group_of` checks it on every run.
+  claim is_partition(result.groups.map(group => group.sent), result.group_of_sent)
+  claim is_partition(result.groups.map(group => group.returned), result.group_of_returned)
+  claim result.group_of_sent.size == sent.clauses.size
+  claim result.group_of_returned.size == returned.clauses.size
+
   var matches = Matches { sent: Side.new(sent), returned: Side.new(returned) }
   matches.pair_unchanged()
   matches.pair_similar()
@@ -291,17 +297,58 @@ fn Matches.finish(self) -> Pairing {
 
   groups = placed.sorted_by(each => each.0).map(each => each.1)
   Pairing {
-    group_of_sent: group_of(groups.map(group => group.sent), @sent.partners.size),
-    group_of_returned: group_of(groups.map(group => group.returned), @returned.partners.size),
+    group_of_sent: group_of(groups.map(group => group.sent), @sent.draft.clauses.size),
+    group_of_returned: group_of(groups.map(group => group.returned), @returned.draft.clauses.size),
     groups,
+  }
+}
+
+// Whether each clause is listed just once among the members, in the group that `groups` gives it.
+pub spec fn is_partition(members: [List<Int>], groups: [Int]) -> Bool {
+  (every clause, group in groups { 0 <= group < members.size and members[group].has(clause) })
+    and every group, clauses in members {
+      has_no_repeats(clauses) and every clause in clauses { groups.get(clause) == group }
+    }
+}
+
+pub spec fn has_no_repeats(clauses: [Int]) -> Bool {
+  every later in 0..clauses.size {
+    every earlier in 0..later { clauses[earlier] != clauses[later] }
   }
 }
 
 // A clause that was in no group would never be compared, so that's checked on every run.
 fn group_of(members: [List<Int>], clause_count: Int) -> List<Int> {
+  claim result.size == clause_count and is_partition(members, result)
+
   var found: List<Int?> = List.filled(clause_count, none)
   for group, clauses in members {
-    for clause in clauses {
+    invariant found.size == clause_count
+    invariant every clause, known in found {
+      if known is some(at) { 0 <= at < group and members[at].has(clause) }
+    }
+
+    invariant every at in 0..group {
+      has_no_repeats(members[at])
+        and every clause in members[at] { 0 <= clause < found.size and found[clause] == at }
+    }
+
+    for index, clause in clauses {
+      invariant found.size == clause_count
+      invariant every other, known in found {
+        if known is some(at) { 0 <= at <= group and members[at].has(other) }
+      }
+
+      invariant every at in 0..group {
+        has_no_repeats(members[at])
+          and every other in members[at] { 0 <= other < found.size and found[other] == at }
+      }
+
+      invariant has_no_repeats(clauses[..index])
+      invariant every other in clauses[..index] {
+        0 <= other < found.size and found[other] == group
+      }
+
       if found[clause] is not none { panic("a clause is in two groups") }
       found[clause] = group
     }
