@@ -1,6 +1,6 @@
 // A reference can also stay the same inside an edit: in a clause that was rewritten around it, or
 // in words that were carried to another clause. This finds those that now point elsewhere.
-import ./comparison { Edit, ReferencePair, Version }
+import ./comparison { Edit, TokenPair, Version }
 import ./lookalikes
 import ./redline
 import ./tokens { Paired }
@@ -10,7 +10,7 @@ import ./words { Word }
 // A reference among an edit's words, with the keys that it's known by, from the surest.
 pub data Mention { at: Int, keys: List<Text> }
 
-pub fn redirected(paired: Paired, edits: [Edit]) -> List<ReferencePair> {
+pub fn redirected(paired: Paired, edits: [Edit]) -> List<TokenPair> {
   compare_mentions(
     paired,
     edits.flat_map(change => mentions(paired.sent, change.was.changed)),
@@ -18,13 +18,13 @@ pub fn redirected(paired: Paired, edits: [Edit]) -> List<ReferencePair> {
   )
 }
 
-fn compare_mentions(paired: Paired, removed: [Mention], added: [Mention]) -> List<ReferencePair> {
+fn compare_mentions(paired: Paired, removed: [Mention], added: [Mention]) -> List<TokenPair> {
   by_key = index(paired, removed)
   added.filter_map(mention => {
     key = try mention.keys.first_where(each => by_key.has(each))
     now = paired.returned_token(mention.at)
     sent = try by_key[key].first_where(at => redline.is_redirected(paired.sent_token(at), now))
-    ReferencePair { sent, returned: mention.at }
+    TokenPair { sent, returned: mention.at }
   })
 }
 

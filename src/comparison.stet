@@ -1,8 +1,12 @@
 // Finds every edit between two drafts, and every reference that was renumbered or redirected.
+import ./accounting {
+  are_counterparts, are_in_order, clause_of, group_of, has_returned_word, has_sent_word,
+  is_in_token, keeps_order,
+}
 import ./alignment
 import ./carried
 import ./draft { Draft }
-import ./pairing { Group }
+import ./pairing { Group, has_no_repeats, is_partition }
 import ./ranges { Range }
 import ./redline { Kept, Span }
 import ./references { Reference }
@@ -39,8 +43,8 @@ pub data Excerpt { clauses: List<Int>, leading: List<Int>, changed: List<Int>, t
 pub type EditKind = reworded | added_clause | deleted_clause | moved_clause
 pub data Edit { kind: EditKind, was: Excerpt, now: Excerpt, changes_rank: Bool = false }
 
-// The same reference in each draft, by its word's position.
-pub data ReferencePair { sent: Int, returned: Int }
+// The same word or reference in each draft, by its position.
+pub data TokenPair { sent: Int, returned: Int }
 
 pub data Comparison {
   sent: Version,
@@ -48,8 +52,9 @@ pub data Comparison {
   groups: List<Group>,
   shifts: List<Shift>,
   edits: List<Edit> = [],
-  redirected: List<ReferencePair> = [],
-  renumbered: List<ReferencePair> = [],
+  redirected: List<TokenPair> = [],
+  renumbered: List<TokenPair> = [],
+  kept: ProofOnly<List<TokenPair>> = proof_only([]),
 }
 
 const context_words = 8
@@ -69,10 +74,49 @@ pub fn Version.token_text(self, at: Int) -> Text { words.join(@draft.words[at..@
 
 // Returns the position at which each token of some clauses starts.
 fn Version.token_starts(self, clauses: [Int]) -> List<Int> {
+  claim every word, owner in @draft.owners {
+    if clauses.has(owner) {
+      any start in result { is_in_token(self, start, word) }
+    }
+  }
+
+  claim every start in result {
+    0 <= start < @draft.owners.size and clauses.has(clause_of(self, start))
+  }
+
+  claim if has_no_repeats(clauses) { rises(self, result) }
+
   var starts = List<Int>()
-  for clause in clauses {
+  for index, clause in clauses {
+    invariant every word, owner in @draft.owners {
+      if clauses[..index].has(owner) {
+        any start in starts { is_in_token(self, start, word) }
+      }
+    }
+
+    invariant every start in starts {
+      0 <= start < @draft.owners.size and clauses[..index].has(clause_of(self, start))
+    }
+
+    invariant if has_no_repeats(clauses) { rises(self, starts) }
+
     var at = @draft.clauses[clause].first
     while at < @draft.clauses[clause].end {
+      invariant @draft.clauses[clause].first <= at
+      invariant every word, owner in @draft.owners {
+        if clauses[..index].has(owner) or (owner == clause and word < at) {
+          any start in starts { is_in_token(self, start, word) }
+        }
+      }
+
+      invariant every start in starts {
+        0 <= start < @draft.owners.size
+          and (clauses[..index].has(clause_of(self, start))
+            or (clause_of(self, start) == clause and start < at))
+      }
+
+      invariant if has_no_repeats(clauses) { rises(self, starts) }
+
       starts.push(at)
       at = @token_end(at)
     }
@@ -81,7 +125,19 @@ fn Version.token_starts(self, clauses: [Int]) -> List<Int> {
   starts
 }
 
+spec fn rises(version: Version, starts: [Int]) -> Bool {
+  every later in 0..starts.size {
+    every earlier in 0..later { are_in_order(version, starts[earlier], starts[later]) }
+  }
+}
+
 fn Version.token_words(self, starts: [Int]) -> List<Int> {
+  claim every start in starts {
+    every word: Int {
+      if is_in_token(self, start, word) { result.has(word) }
+    }
+  }
+
   var found = List<Int>()
   for start in starts {
     for at in start..@token_end(start) { found.push(at) }
@@ -114,6 +170,22 @@ fn Version.is_punctuation(self, at: Int) -> Bool {
 }
 
 pub fn compare(take sent: Draft, take returned: Draft) -> Comparison {
+  claim identical(result.sent.draft, old sent) and identical(result.returned.draft, old returned)
+
+  // Every word of each draft is in an edit, or was kept.
+  claim every word in 0..result.sent.draft.words.size {
+    has_sent_word(result.sent, result.edits, result.kept, word)
+  }
+
+  claim every word in 0..result.returned.draft.words.size {
+    has_returned_word(result.returned, result.edits, result.kept, word)
+  }
+
+  // A kept word has one counterpart, which is alike, and is in a clause that its own is paired
+  // with.
+  claim keeps_order(result.sent, result.returned, result.kept)
+  claim every pair in result.kept { are_counterparts(result.paired(), pair) }
+
   pairs = pairing.pair(sent, returned)
   shifts = structure.shifts(sent, returned, pairs)
   var comparison = Comparison {
@@ -125,6 +197,7 @@ pub fn compare(take sent: Draft, take returned: Draft) -> Comparison {
 
   found = compare_groups(comparison.paired())
   comparison.edits = found.edits + moves(comparison.paired(), comparison.shifts)
+  comparison.kept = found.kept
   comparison.renumbered = found.renumbered
   comparison.redirected = (
     found.redirected + carried.redirected(comparison.paired(), comparison.edits)
@@ -137,23 +210,77 @@ pub fn compare(take sent: Draft, take returned: Draft) -> Comparison {
 
 data Differences {
   edits: List<Edit> = [],
-  redirected: List<ReferencePair> = [],
-  renumbered: List<ReferencePair> = [],
+  redirected: List<TokenPair> = [],
+  renumbered: List<TokenPair> = [],
+  kept: ProofOnly<List<TokenPair>> = proof_only([]),
 }
 
 fn compare_groups(paired: Paired) -> Differences {
+  proved require is_partition(paired.groups.map(group => group.sent), paired.sent.group_of)
+  proved require is_partition(paired.groups.map(group => group.returned), paired.returned.group_of)
+  proved require paired.sent.group_of.size == paired.sent.draft.clauses.size
+  proved require paired.returned.group_of.size == paired.returned.draft.clauses.size
+  claim every word in 0..paired.sent.draft.words.size {
+    has_sent_word(paired.sent, result.edits, result.kept, word)
+  }
+
+  claim every word in 0..paired.returned.draft.words.size {
+    has_returned_word(paired.returned, result.edits, result.kept, word)
+  }
+
+  claim keeps_order(paired.sent, paired.returned, result.kept)
+  claim every pair in result.kept { are_counterparts(paired, pair) }
+
   var all = Differences {}
-  for group in paired.groups {
+  for index, group in paired.groups {
+    invariant every word in 0..paired.sent.draft.words.size {
+      if group_of(paired.sent, word) < index {
+        has_sent_word(paired.sent, all.edits, all.kept, word)
+      }
+    }
+
+    invariant every word in 0..paired.returned.draft.words.size {
+      if group_of(paired.returned, word) < index {
+        has_returned_word(paired.returned, all.edits, all.kept, word)
+      }
+    }
+
+    invariant keeps_order(paired.sent, paired.returned, all.kept)
+    invariant every pair in all.kept {
+      are_counterparts(paired, pair) and group_of(paired.sent, pair.sent) < index
+    }
+
     found = compare_group(paired, group)
     all.edits.extend(found.edits)
     all.redirected.extend(found.redirected)
     all.renumbered.extend(found.renumbered)
+    all.kept = proof_only(all.kept + found.kept)
   }
 
   all
 }
 
 fn compare_group(paired: Paired, group: Group) -> Differences {
+  claim every word, owner in paired.sent.draft.owners {
+    if group.sent.has(owner) { has_sent_word(paired.sent, result.edits, result.kept, word) }
+  }
+
+  claim every word, owner in paired.returned.draft.owners {
+    if group.returned.has(owner) {
+      has_returned_word(paired.returned, result.edits, result.kept, word)
+    }
+  }
+
+  claim every pair in result.kept {
+    group.sent.has(clause_of(paired.sent, pair.sent))
+      and group.returned.has(clause_of(paired.returned, pair.returned))
+      and redline.alike(paired.sent_token(pair.sent), paired.returned_token(pair.returned))
+  }
+
+  claim if has_no_repeats(group.sent) and has_no_repeats(group.returned) {
+    keeps_order(paired.sent, paired.returned, result.kept)
+  }
+
   was = paired.sent.token_starts(group.sent)
   now = paired.returned.token_starts(group.returned)
   if group.sent.is_empty() or group.returned.is_empty() {
@@ -191,28 +318,31 @@ fn compare_group(paired: Paired, group: Group) -> Differences {
       was,
       now,
     ),
+    kept: proof_only(
+      lined_up.kept.map(pair => TokenPair { sent: was[pair.before], returned: now[pair.after] })
+    ),
   }
 }
 
-fn placed(kept: [Kept], was: [Int], now: [Int]) -> List<ReferencePair> {
-  kept.map(pair => ReferencePair { sent: was[pair.before], returned: now[pair.after] })
+fn placed(kept: [Kept], was: [Int], now: [Int]) -> List<TokenPair> {
+  kept.map(pair => TokenPair { sent: was[pair.before], returned: now[pair.after] })
 }
 
 // A range that reads the same is one reference, which goes by its first number.
-fn Comparison.whole_reference(self, pair: ReferencePair) -> ReferencePair {
+fn Comparison.whole_reference(self, pair: TokenPair) -> TokenPair {
   if @ranges(pair) is some((was, now)) and was.numbers == now.numbers {
-    ReferencePair { sent: was.word, returned: now.word }
+    TokenPair { sent: was.word, returned: now.word }
   } else {
     pair
   }
 }
 
 // Returns the range that a reference is an end of, if it's one in both drafts.
-pub fn Comparison.ranges(self, pair: ReferencePair) -> (Range, Range)? {
+pub fn Comparison.ranges(self, pair: TokenPair) -> (Range, Range)? {
   (try @sent.references[pair.sent].range, try @returned.references[pair.returned].range)
 }
 
-pub fn Comparison.has_same_target(self, pair: ReferencePair) -> Bool {
+pub fn Comparison.has_same_target(self, pair: TokenPair) -> Bool {
   @paired().sent_token(pair.sent).target == @paired().returned_token(pair.returned).target
 }
 
@@ -233,6 +363,12 @@ fn Version.opening(self, clauses: [Int]) -> Excerpt {
 
 // `span` picks from the tokens of the clauses, which start at `starts`.
 fn Version.excerpt(self, clauses: [Int], starts: [Int], span: Span) -> Excerpt {
+  claim every at, start in starts {
+    every word: Int {
+      if span.start <= at < span.end and is_in_token(self, start, word) { result.changed.has(word) }
+    }
+  }
+
   changed = @token_words(starts[span.start..span.end])
   var touched = changed.map(at => @draft.owners[at])
   touched.dedup()

@@ -12,7 +12,7 @@ import ./words { lower_at }
 // 1". Both ends of a range have the `range`. `size` is how many words its number takes up.
 pub data Reference {
   phrase: Text,
-  size: Int = 1,
+  size: WordCount = 1,
   targets: List<Int>,
   opening: Text = "",
   relied_on: List<Int>,
@@ -20,6 +20,8 @@ pub data Reference {
   may_be_figure: Bool = false,
   range: Range? = none,
 }
+
+pub type WordCount = Int where it >= 1
 
 // The clauses that have each number, in order. "4(a)(i)" is also under "(a)(i)" and "(i)".
 pub type Index { by_number: Map<Text, List<Int>> }

@@ -1,7 +1,7 @@
 // Writes a review as plain text, with what needs reading most at the top.
 import printf
 import unicode/wrapping
-import ./comparison { Comparison, Crossing, Edit, Excerpt, ReferencePair, Version }
+import ./comparison { Comparison, Crossing, Edit, Excerpt, TokenPair, Version }
 import ./dependence { ChangedTerm, Link, Shifted }
 import ./draft { Draft }
 import ./naming { name, titled }
@@ -111,10 +111,7 @@ fn Page.finding(edit self, reviewed: Review, finding: Finding) {
   // New numbers in a reference don't show what it was changed from and to.
   if compared.sent.is_one_reference(change.was.changed)
       and compared.returned.is_one_reference(change.now.changed) {
-    @targets(compared, ReferencePair {
-      sent: change.was.changed[0],
-      returned: change.now.changed[0],
-    })
+    @targets(compared, TokenPair { sent: change.was.changed[0], returned: change.now.changed[0] })
   }
 
   match finding.verdict {
@@ -184,7 +181,7 @@ fn with_opening(draft: Draft, clause: Int) -> Text {
   "{name(draft, clause)}: {words.join(body.first_items(12))}{if body.size > 12 { " …" } else { "" }}"
 }
 
-fn Page.redirect(edit self, compared: Comparison, pair: ReferencePair) {
+fn Page.redirect(edit self, compared: Comparison, pair: TokenPair) {
   returned = compared.returned
   holder_name = titled(returned.draft, returned.draft.owners[pair.returned])
   if compared.ranges(pair) is some((was, now)) and was.numbers == now.numbers {
@@ -217,7 +214,7 @@ fn items_only_in(range: Range, other: Range) -> List<Text> {
     .map(item => "the item that starts \"{item}\"")
 }
 
-fn Page.targets(edit self, compared: Comparison, pair: ReferencePair) {
+fn Page.targets(edit self, compared: Comparison, pair: TokenPair) {
   before = compared.sent.references[pair.sent]
   @line("  pointed to: ", pointee(compared.sent.draft, before, "sent "))
   @line(
