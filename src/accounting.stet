@@ -1,6 +1,7 @@
 // The terms in which the claims say that a comparison loses no word.
 import ./comparison { Edit, TokenPair, Version }
 import ./redline
+import ./structure { Shift }
 import ./tokens { Paired }
 
 // Whether a word of the sent draft is shown as removed, or was kept.
@@ -49,5 +50,15 @@ pub spec fn keeps_order(sent: Version, returned: Version, kept: [TokenPair]) -> 
       are_in_order(sent, kept[earlier].sent, kept[later].sent)
         and are_in_order(returned, kept[earlier].returned, kept[later].returned)
     }
+  }
+}
+
+pub spec fn shows_move(edits: [Edit], shift: Shift) -> Bool {
+  shift.how is not :moved | :reranked or any change in edits {
+    change.kind == :moved_clause
+      and change.was.clauses is [was]
+      and change.now.clauses is [now]
+      and shift.sent.has(was)
+      and shift.returned.has(now)
   }
 }

@@ -1,7 +1,7 @@
 // Finds every edit between two drafts, and every reference that was renumbered or redirected.
 import ./accounting {
   are_counterparts, are_in_order, clause_of, group_of, has_returned_word, has_sent_word,
-  is_in_token, keeps_order,
+  is_in_token, keeps_order, shows_move,
 }
 import ./alignment
 import ./carried
@@ -186,6 +186,13 @@ pub fn compare(take sent: Draft, take returned: Draft) -> Comparison {
   claim keeps_order(result.sent, result.returned, result.kept)
   claim every pair in result.kept { are_counterparts(result.paired(), pair) }
 
+  // Each move is an edit too, though it changes no word.
+  claim identical(
+    result.shifts,
+    structure.shifts(old sent, old returned, pairing.pair(old sent, old returned)),
+  )
+  claim every shift in result.shifts { shows_move(result.edits, shift) }
+
   pairs = pairing.pair(sent, returned)
   shifts = structure.shifts(sent, returned, pairs)
   var comparison = Comparison {
@@ -349,6 +356,8 @@ pub fn Comparison.has_same_target(self, pair: TokenPair) -> Bool {
 // A move under another heading or lead-in, or within a ranked list, is an edit, though it changes
 // no word.
 fn moves(paired: Paired, shifts: [Shift]) -> List<Edit> {
+  claim every shift in shifts { shows_move(result, shift) }
+
   shifts.filter(shift => shift.how is :moved | :reranked).map(shift => Edit {
     kind: :moved_clause,
     was: paired.sent.opening(shift.sent),
@@ -358,6 +367,8 @@ fn moves(paired: Paired, shifts: [Shift]) -> List<Edit> {
 }
 
 fn Version.opening(self, clauses: [Int]) -> Excerpt {
+  claim result.changed.is_empty() and result.clauses is [clause] and clauses.has(clause)
+
   @excerpt(clauses, @token_starts(clauses), Span { start: 0, end: 0 })
 }
 

@@ -13,18 +13,51 @@ pub data Shift { how: Rearrangement, sent: List<Int>, returned: List<Int> }
 data Piece { group: Int, sent: Int, returned: Int }
 
 pub fn shifts(sent: Draft, returned: Draft, paired: Pairing) -> List<Shift> {
+  // A clause that's now under another heading or lead-in has moved. This leaves out paragraphs with
+  // no number.
+  claim every group in paired.groups {
+    every was in group.sent {
+      every now in group.returned {
+        if has_moved(sent, returned, paired, was, now) { lists_move(result, was, now) }
+      }
+    }
+  }
+
   all = List.filled_by(paired.groups.size, index => pieces(index, paired.groups[index])).flatten()
   displaced = displaced_pieces(all)
   reranked = reranked_pieces(sent, returned, paired, all)
   displaced_clauses = Set.of(displaced.keys().map(piece => piece.returned))
   var found = List<Shift>()
   for index, group in paired.groups {
+    invariant every done in paired.groups[..index] {
+      every was in done.sent {
+        every now in done.returned {
+          if has_moved(sent, returned, paired, was, now) { lists_move(found, was, now) }
+        }
+      }
+    }
+
     if group.sent.size > 1 or group.returned.size > 1 {
       how: Rearrangement = if group.sent.size > 1 { :merged } else { :split }
       found.push(Shift { how, sent: group.sent, returned: group.returned })
     }
 
-    for piece in pieces(index, group) {
+    own = pieces(index, group)
+    for at, piece in own {
+      invariant every done in paired.groups[..index] {
+        every was in done.sent {
+          every now in done.returned {
+            if has_moved(sent, returned, paired, was, now) { lists_move(found, was, now) }
+          }
+        }
+      }
+
+      invariant every done in own[..at] {
+        if has_moved(sent, returned, paired, done.sent, done.returned) {
+          lists_move(found, done.sent, done.returned)
+        }
+      }
+
       was_under = outer_group(sent, paired.group_of_sent, piece.sent)
       now_under = outer_group(returned, paired.group_of_returned, piece.returned)
 
@@ -54,7 +87,24 @@ pub fn shifts(sent: Draft, returned: Draft, paired: Pairing) -> List<Shift> {
   found
 }
 
+spec fn has_moved(sent: Draft, returned: Draft, paired: Pairing, was: Int, now: Int) -> Bool {
+  sent.clauses.get(was)?.is_paragraph == false
+    and returned.clauses.get(now)?.is_paragraph == false
+    and outer_group(sent, paired.group_of_sent, was)
+      != outer_group(returned, paired.group_of_returned, now)
+}
+
+spec fn lists_move(found: [Shift], was: Int, now: Int) -> Bool {
+  any shift in found {
+    shift.how == :moved and shift.sent == [was] and shift.returned == [now]
+  }
+}
+
 fn pieces(index: Int, group: Group) -> List<Piece> {
+  claim every sent in group.sent {
+    every returned in group.returned { result.has(Piece { group: index, sent, returned }) }
+  }
+
   group.sent.flat_map(sent => group.returned.map(returned => Piece {
     group: index,
     sent,
