@@ -1,4 +1,4 @@
-// The terms in which the claims say that a comparison loses no word.
+// The terms in which the claims say that a comparison loses no word, and judges each reference.
 import ./comparison { Edit, TokenPair, Version }
 import ./redline
 import ./structure { Shift }
@@ -60,5 +60,85 @@ pub spec fn shows_move(edits: [Edit], shift: Shift) -> Bool {
       and change.now.clauses is [now]
       and shift.sent.has(was)
       and shift.returned.has(now)
+  }
+}
+
+// Whether a pair is a reference in both drafts that reads the same, and that leads to a clause in
+// one of them whose counterpart it doesn't lead to in the other. This leaves out ranges.
+pub spec fn is_left_behind(paired: Paired, pair: TokenPair) -> Bool {
+  paired.sent.references.get(pair.sent) is some(was)
+    and paired.returned.references.get(pair.returned) is some(now)
+    and (was.range is none or now.range is none)
+    and paired.sent.token_text(pair.sent) == paired.returned.token_text(pair.returned)
+    and not are_same_clauses(paired, was.targets, now.targets)
+}
+
+// Whether a pair surely points into this contract in both drafts, and unless it's an end of a
+// range, to the same clauses.
+pub spec fn is_true_renumbering(paired: Paired, pair: TokenPair) -> Bool {
+  paired.sent.references.get(pair.sent) is some(was)
+    and paired.returned.references.get(pair.returned) is some(now)
+    and was.is_certain
+    and now.is_certain
+    and not was.targets.is_empty()
+    and not now.targets.is_empty()
+    and ((was.range is not none and now.range is not none)
+      or are_same_clauses(paired, was.targets, now.targets))
+}
+
+spec fn are_same_clauses(paired: Paired, was: [Int], now: [Int]) -> Bool {
+  (every sent in was {
+    any returned in now { are_paired(paired, sent, returned) }
+  })
+    and (every returned in now {
+      any sent in was { are_paired(paired, sent, returned) }
+    })
+}
+
+spec fn are_paired(paired: Paired, sent: Int, returned: Int) -> Bool {
+  paired.sent.group_of.get(sent) == paired.returned.group_of.get(returned)
+}
+
+// Whether each kept pair is listed as redirected if it is, and as renumbered if it reads otherwise.
+pub spec fn judges_kept(
+  paired: Paired,
+  kept: [TokenPair],
+  redirected: [TokenPair],
+  renumbered: [TokenPair],
+) -> Bool {
+  (every pair in kept {
+    if paired.is_redirected(pair) { redirected.has(pair) }
+  })
+    and (every pair in redirected { paired.is_redirected(pair) })
+    and (every pair in renumbered { is_true_renumbering(paired, pair) })
+    and lists_renumbered(paired, kept, renumbered)
+}
+
+pub spec fn lists_renumbered(paired: Paired, kept: [TokenPair], renumbered: [TokenPair]) -> Bool {
+  (every pair in kept { reads_the_same(paired, pair) or renumbered.has(pair) })
+    and (every pair in renumbered { kept.has(pair) and not reads_the_same(paired, pair) })
+}
+
+spec fn reads_the_same(paired: Paired, pair: TokenPair) -> Bool {
+  paired.sent_token(pair.sent).text == paired.returned_token(pair.returned).text
+}
+
+pub spec fn is_flagged(paired: Paired, redirected: [TokenPair], pair: TokenPair) -> Bool {
+  any flagged in redirected { flagged.returned == paired.whole_reference(pair).returned }
+}
+
+// A reference that's left behind is one that `Paired.is_redirected` finds.
+pub proof fn left_behind_is_redirected(paired: Paired, pair: TokenPair) {
+  claim if paired.sent_token(pair.sent) returns was
+      and paired.returned_token(pair.returned) returns now {
+    if is_left_behind(paired, pair) { redline.is_redirected(was, now) }
+  }
+}
+
+// Words that are alike and read otherwise are a true renumbering.
+pub proof fn alike_is_renumbering(paired: Paired, pair: TokenPair) {
+  claim if paired.sent_token(pair.sent) returns was
+      and paired.returned_token(pair.returned) returns now {
+    if redline.alike(was, now) and was.text != now.text { is_true_renumbering(paired, pair) }
   }
 }

@@ -2,15 +2,29 @@
 // in words that were carried to another clause. This finds those that now point elsewhere.
 import ./comparison { Edit, TokenPair, Version }
 import ./lookalikes
-import ./redline
 import ./tokens { Paired }
 import ./vocabulary
 import ./words { Word }
 
-// A reference among an edit's words, with the keys that it's known by, from the surest.
-pub data Mention { at: Int, keys: List<Text> }
+// A reference among an edit's words, with one of the keys that it's known by.
+data Mention { at: Int, key: Text }
 
 pub fn redirected(paired: Paired, edits: [Edit]) -> List<TokenPair> {
+  claim every from in edits {
+    every to in edits {
+      every was, sent in from.was.changed {
+        every now, returned in to.now.changed {
+          if are_one_reference(paired, from.was.changed, was, to.now.changed, now)
+              and paired.is_redirected(TokenPair { sent, returned }) {
+            any pair in result { pair.returned == returned }
+          }
+        }
+      }
+    }
+  }
+
+  claim every pair in result { paired.is_redirected(pair) }
+
   compare_mentions(
     paired,
     edits.flat_map(change => mentions(paired.sent, change.was.changed)),
@@ -18,26 +32,60 @@ pub fn redirected(paired: Paired, edits: [Edit]) -> List<TokenPair> {
   )
 }
 
+// Whether a removed word and an added one are references that have a key in common.
+pub spec fn are_one_reference(
+  paired: Paired,
+  removed: [Int],
+  was: Int,
+  added: [Int],
+  now: Int,
+) -> Bool {
+  removed.get(was) is some(sent)
+    and paired.sent.references.has(sent)
+    and added.get(now) is some(returned)
+    and paired.returned.references.has(returned)
+    and any key in keys(paired.sent, removed, was) { keys(paired.returned, added, now).has(key) }
+}
+
 fn compare_mentions(paired: Paired, removed: [Mention], added: [Mention]) -> List<TokenPair> {
+  claim every was in removed {
+    every now in added {
+      if was.key == now.key and paired.is_redirected(TokenPair { sent: was.at, returned: now.at }) {
+        any pair in result { pair.returned == now.at }
+      }
+    }
+  }
+
+  claim every pair in result { paired.is_redirected(pair) }
+
   by_key = index(paired, removed)
-  added.filter_map(mention => {
-    key = try mention.keys.first_where(each => by_key.has(each))
-    now = paired.returned_token(mention.at)
-    sent = try by_key[key].first_where(at => redline.is_redirected(paired.sent_token(at), now))
-    TokenPair { sent, returned: mention.at }
-  })
+  var found = List<TokenPair>()
+  for mention in added {
+    for sent in by_key.get(mention.key) else continue {
+      pair = TokenPair { sent, returned: mention.at }
+      if paired.is_redirected(pair) {
+        found.push(pair)
+        break
+      }
+    }
+  }
+
+  found
 }
 
 // Leaves out a repeat of the same reference, since boilerplate can have thousands.
 fn index(paired: Paired, removed: [Mention]) -> Map<Text, List<Int>> {
+  claim every mention in removed {
+    result.get(mention.key) is some(known)
+      and any at in known { paired.sent_token(at) == paired.sent_token(mention.at) }
+  }
+
   var by_key = Map<Text, List<Int>>()
   for mention in removed {
     token = paired.sent_token(mention.at)
-    for key in mention.keys {
-      edit known = by_key.get_or_insert(key, [])
-      if not (known.last() is some(last) and paired.sent_token(last) == token) {
-        known.push(mention.at)
-      }
+    edit known = by_key.get_or_insert(mention.key, [])
+    if not (known.last() is some(last) and paired.sent_token(last) == token) {
+      known.push(mention.at)
     }
   }
 
@@ -45,10 +93,19 @@ fn index(paired: Paired, removed: [Mention]) -> Map<Text, List<Int>> {
 }
 
 fn mentions(version: Version, changed: [Int]) -> List<Mention> {
-  List
-    .filled_by(changed.size, index => index)
-    .filter(index => version.references.has(changed[index]))
-    .map(index => Mention { at: changed[index], keys: keys(version, changed, index) })
+  claim every index, at in changed {
+    if version.references.has(at) {
+      every key in keys(version, changed, index) { result.has(Mention { at, key }) }
+    }
+  }
+
+  var found = List<Mention>()
+  for index, at in changed {
+    if not version.references.has(at) { continue }
+    for key in keys(version, changed, index) { found.push(Mention { at, key }) }
+  }
+
+  found
 }
 
 // A reference is known by its group, by the words before it, by the words after it, or by the

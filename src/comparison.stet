@@ -1,14 +1,15 @@
 // Finds every edit between two drafts, and every reference that was renumbered or redirected.
 import ./accounting {
   are_counterparts, are_in_order, clause_of, group_of, has_returned_word, has_sent_word,
-  is_in_token, keeps_order, shows_move,
+  is_in_token, is_flagged, is_true_renumbering, judges_kept, keeps_order, lists_renumbered,
+  shows_move,
 }
 import ./alignment
 import ./carried
 import ./draft { Draft }
 import ./pairing { Group, has_no_repeats, is_partition }
 import ./ranges { Range }
-import ./redline { Kept, Span }
+import ./redline { Hunk, Kept, Span, Token }
 import ./references { Reference }
 import ./structure { Shift }
 import ./tokens { Paired }
@@ -193,6 +194,23 @@ pub fn compare(take sent: Draft, take returned: Draft) -> Comparison {
   )
   claim every shift in result.shifts { shows_move(result.edits, shift) }
 
+  // A kept word that reads otherwise is listed as renumbered, and only a sure reference can be.
+  claim lists_renumbered(result.paired(), result.kept, result.renumbered)
+  claim every pair in result.renumbered { is_true_renumbering(result.paired(), pair) }
+
+  // A redirected reference is flagged if it was kept, and if it was carried from one edit to
+  // another.
+  claim every pair in result.kept + carried.redirected(result.paired(), result.edits) {
+    if result.paired().is_redirected(pair) { is_flagged(result.paired(), result.redirected, pair) }
+  }
+
+  // Nothing else is flagged.
+  claim every flagged in result.redirected {
+    any pair: TokenPair {
+      result.paired().is_redirected(pair) and result.paired().whole_reference(pair) == flagged
+    }
+  }
+
   pairs = pairing.pair(sent, returned)
   shifts = structure.shifts(sent, returned, pairs)
   var comparison = Comparison {
@@ -206,13 +224,23 @@ pub fn compare(take sent: Draft, take returned: Draft) -> Comparison {
   comparison.edits = found.edits + moves(comparison.paired(), comparison.shifts)
   comparison.kept = found.kept
   comparison.renumbered = found.renumbered
-  comparison.redirected = (
-    found.redirected + carried.redirected(comparison.paired(), comparison.edits)
+  comparison.redirected = each_once(
+    comparison.paired(),
+    found.redirected + carried.redirected(comparison.paired(), comparison.edits),
   )
-    .map(pair => comparison.whole_reference(pair))
-    .sorted_by(pair => pair.returned)
-  comparison.redirected.dedup_by(pair => pair.returned)
   comparison
+}
+
+// Lists the references in the returned draft's order.
+fn each_once(paired: Paired, pairs: [TokenPair]) -> List<TokenPair> {
+  claim every pair in pairs { is_flagged(paired, result, pair) }
+  claim every flagged in result {
+    any pair in pairs { paired.whole_reference(pair) == flagged }
+  }
+
+  var whole = pairs.map(pair => paired.whole_reference(pair)).sorted_by(pair => pair.returned)
+  whole.dedup_by(pair => pair.returned)
+  whole
 }
 
 data Differences {
@@ -237,6 +265,7 @@ fn compare_groups(paired: Paired) -> Differences {
 
   claim keeps_order(paired.sent, paired.returned, result.kept)
   claim every pair in result.kept { are_counterparts(paired, pair) }
+  claim judges_kept(paired, result.kept, result.redirected, result.renumbered)
 
   var all = Differences {}
   for index, group in paired.groups {
@@ -253,6 +282,7 @@ fn compare_groups(paired: Paired) -> Differences {
     }
 
     invariant keeps_order(paired.sent, paired.returned, all.kept)
+    invariant judges_kept(paired, all.kept, all.redirected, all.renumbered)
     invariant every pair in all.kept {
       are_counterparts(paired, pair) and group_of(paired.sent, pair.sent) < index
     }
@@ -288,6 +318,8 @@ fn compare_group(paired: Paired, group: Group) -> Differences {
     keeps_order(paired.sent, paired.returned, result.kept)
   }
 
+  claim judges_kept(paired, result.kept, result.redirected, result.renumbered)
+
   was = paired.sent.token_starts(group.sent)
   now = paired.returned.token_starts(group.returned)
   if group.sent.is_empty() or group.returned.is_empty() {
@@ -313,40 +345,83 @@ fn compare_group(paired: Paired, group: Group) -> Differences {
   before = was.map(at => paired.sent_token(at))
   after = now.map(at => paired.returned_token(at))
   lined_up = alignment.align(before, after)
+  proof redline.kept_in_order(before, after, lined_up.kept)
   Differences {
-    edits: lined_up.hunks.map(hunk => Edit {
-      kind: :reworded,
-      was: paired.sent.excerpt(group.sent, was, hunk.removed),
-      now: paired.returned.excerpt(group.returned, now, hunk.added),
-    }),
-    redirected: placed(redline.redirected(before, after, lined_up.kept), was, now),
-    renumbered: placed(
-      lined_up.kept.filter(pair => before[pair.before].text != after[pair.after].text),
-      was,
-      now,
-    ),
-    kept: proof_only(
-      lined_up.kept.map(pair => TokenPair { sent: was[pair.before], returned: now[pair.after] })
-    ),
+    ..judge_kept(paired, was, now, before, after, lined_up.kept),
+    edits: rewordings(paired, group, was, now, lined_up.hunks),
   }
+}
+
+fn rewordings(paired: Paired, group: Group, was: [Int], now: [Int], hunks: [Hunk]) -> List<Edit> {
+  claim every hunk in hunks {
+    every at, start in was {
+      every word: Int {
+        if hunk.removed.start <= at < hunk.removed.end and is_in_token(paired.sent, start, word) {
+          any change in result { change.was.changed.has(word) }
+        }
+      }
+    }
+  }
+
+  claim every hunk in hunks {
+    every at, start in now {
+      every word: Int {
+        if hunk.added.start <= at < hunk.added.end and is_in_token(paired.returned, start, word) {
+          any change in result { change.now.changed.has(word) }
+        }
+      }
+    }
+  }
+
+  hunks.map(hunk => Edit {
+    kind: :reworded,
+    was: paired.sent.excerpt(group.sent, was, hunk.removed),
+    now: paired.returned.excerpt(group.returned, now, hunk.added),
+  })
+}
+
+// `before` and `after` are the tokens that start at `was` and `now`.
+fn judge_kept(
+  paired: Paired,
+  was: [Int],
+  now: [Int],
+  before: [Token],
+  after: [Token],
+  kept: [Kept],
+) -> Differences {
+  proved require before.size == was.size and after.size == now.size
+  proved require every at, start in was {
+    paired.sent_token(start) returns _ and paired.sent_token(start) == before[at]
+  }
+
+  proved require every at, start in now {
+    paired.returned_token(start) returns _ and paired.returned_token(start) == after[at]
+  }
+
+  proved require redline.is_sound(before, after, kept)
+  claim result.kept
+    == kept.map(pair => TokenPair { sent: was[pair.before], returned: now[pair.after] })
+  claim judges_kept(paired, result.kept, result.redirected, result.renumbered)
+
+  redirected = placed(redline.redirected(before, after, kept), was, now)
+  renumbered =
+    placed(kept.filter(pair => before[pair.before].text != after[pair.after].text), was, now)
+  spec all = kept.map(pair => TokenPair { sent: was[pair.before], returned: now[pair.after] })
+  prove every pair in all {
+    if paired.is_redirected(pair) { redirected.has(pair) }
+  }
+
+  prove every pair in redirected { paired.is_redirected(pair) }
+  prove lists_renumbered(paired, all, renumbered)
+  prove every pair in renumbered { is_true_renumbering(paired, pair) } by {
+    accounting.alike_is_renumbering(paired, pair)
+  }
+
+  Differences { redirected, renumbered, kept: proof_only(all) }
 }
 
 fn placed(kept: [Kept], was: [Int], now: [Int]) -> List<TokenPair> {
   kept.map(pair => TokenPair { sent: was[pair.before], returned: now[pair.after] })
-}
-
-// A range that reads the same is one reference, which goes by its first number.
-fn Comparison.whole_reference(self, pair: TokenPair) -> TokenPair {
-  if @ranges(pair) is some((was, now)) and was.numbers == now.numbers {
-    TokenPair { sent: was.word, returned: now.word }
-  } else {
-    pair
-  }
-}
-
-// Returns the range that a reference is an end of, if it's one in both drafts.
-pub fn Comparison.ranges(self, pair: TokenPair) -> (Range, Range)? {
-  (try @sent.references[pair.sent].range, try @returned.references[pair.returned].range)
 }
 
 pub fn Comparison.has_same_target(self, pair: TokenPair) -> Bool {

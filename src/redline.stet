@@ -56,6 +56,15 @@ pub spec fn is_sound(before: [Token], after: [Token], kept: [Kept]) -> Bool {
     })
 }
 
+pub proof fn kept_in_order(before: [Token], after: [Token], kept: [Kept]) {
+  require is_sound(before, after, kept)
+  claim every later in 0..kept.size {
+    every earlier in 0..later {
+      kept[earlier].before < kept[later].before and kept[earlier].after < kept[later].after
+    }
+  }
+}
+
 pub spec fn covers_before(redline: Redline, word: Int) -> Bool {
   (any pair in redline.kept { pair.before == word })
     or (any hunk in redline.hunks { hunk.removed.start <= word < hunk.removed.end })
@@ -133,6 +142,10 @@ pub fn redirected(before: [Token], after: [Token], kept: [Kept]) -> List<Kept> {
       (some(from), some(to)) => from.lasting != to.lasting and was.target != now.target
       else => was.target != now.target
     }
+  }
+
+  claim every pair in kept {
+    result.has(pair) == is_redirected(before[pair.before], after[pair.after])
   }
 
   kept.filter(pair => is_redirected(before[pair.before], after[pair.after]))

@@ -184,7 +184,7 @@ fn with_opening(draft: Draft, clause: Int) -> Text {
 fn Page.redirect(edit self, compared: Comparison, pair: TokenPair) {
   returned = compared.returned
   holder_name = titled(returned.draft, returned.draft.owners[pair.returned])
-  if compared.ranges(pair) is some((was, now)) and was.numbers == now.numbers {
+  if compared.paired().ranges(pair) is some((was, now)) and was.numbers == now.numbers {
     @entry("{holder_name} still says \"{now.phrase}\"")
     lines = range_changes(compared, was, now)
     for text in lines { @detail(words.capitalized(text)) }
@@ -307,7 +307,7 @@ fn renumberings(compared: Comparison) -> List<Text> {
   var found = List<Text>(), shown_ranges = Set<Int>()
   for pair in compared.renumbered {
     holder_name = name(returned.draft, returned.draft.owners[pair.returned])
-    if compared.ranges(pair) is some((was, now)) and not compared.has_same_target(pair) {
+    if compared.paired().ranges(pair) is some((was, now)) and not compared.has_same_target(pair) {
       if shown_ranges.has(now.word) { continue }
       shown_ranges.add(now.word)
       found.push(

@@ -1,5 +1,5 @@
 // Gives each word and reference a token, in terms that both drafts share.
-import ./comparison { Version }
+import ./comparison { TokenPair, Version }
 import ./draft { Draft }
 import ./pairing { Group }
 import ./ranges { Range }
@@ -15,7 +15,36 @@ pub fn Paired.returned_token(self, at: Int) -> Token {
   @token(@returned, at, group => group.returned)
 }
 
+pub fn Paired.is_redirected(self, pair: TokenPair) -> Bool {
+  redline.is_redirected(@sent_token(pair.sent), @returned_token(pair.returned))
+}
+
+// A range that reads the same is one reference, which goes by its first number.
+pub fn Paired.whole_reference(self, pair: TokenPair) -> TokenPair {
+  if @ranges(pair) is some((was, now)) and was.numbers == now.numbers {
+    TokenPair { sent: was.word, returned: now.word }
+  } else {
+    pair
+  }
+}
+
+// Returns the range that a reference is an end of, if it's one in both drafts.
+pub fn Paired.ranges(self, pair: TokenPair) -> (Range, Range)? {
+  (try @sent.references[pair.sent].range, try @returned.references[pair.returned].range)
+}
+
 fn Paired.token(self, version: Version, at: Int, members: fn(Group) -> List<Int>) -> Token {
+  claim match version.references.get(at) {
+    none => result.target is none
+      and not result.may_renumber
+      and version.draft.words.get(at)?.text == result.text
+    some(reference) => result.text == version.token_text(at)
+      and (result.range is none) == (reference.range is none)
+      and (not result.may_renumber or (reference.is_certain and not reference.targets.is_empty()))
+      and result.target is some(target)
+      and has_groups_of(version, reference.targets, target)
+  }
+
   draft = version.draft
   reference = version.references.get(at) else return Token { text: draft.words[at].text }
   groups = reference.targets.map(clause => {
@@ -31,6 +60,15 @@ fn Paired.token(self, version: Version, at: Int, members: fn(Group) -> List<Int>
     target,
     range,
   }
+}
+
+spec fn has_groups_of(version: Version, clauses: [Int], target: Target) -> Bool {
+  (every clause in clauses {
+    any found in target.groups { version.group_of.get(clause) == found.0 }
+  })
+    and (every found in target.groups {
+      any clause in clauses { version.group_of.get(clause) == found.0 }
+    })
 }
 
 fn Paired.coverage(
