@@ -82,31 +82,145 @@ pub fn stem(word: Word) -> Text {
   }
 }
 
+// Whether a term's words are at a position, and start with a capital if the term does.
+spec fn appears(body: [Word], at: Int, term: Term) -> Bool {
+  0 <= at < body.size
+    and not term.stems.is_empty()
+    and body.map(stem)[at..].starts_with(term.stems)
+    and (body[at].is_capitalized() or not term.is_capitalized)
+}
+
+// Whether another term that this draft defines takes in all of a term's words at a position.
+spec fn is_inside_another(body: [Word], at: Int, vocabulary: [Term], index: Int) -> Bool {
+  any other, term in vocabulary {
+    other != index and not term.roots.is_empty() and any start in 0..=at {
+      appears(body, start, term)
+        and start + term.stems.size >= at + (vocabulary.get(index)?.stems.size else 0)
+    }
+  }
+}
+
+pub spec fn uses_term(body: [Word], vocabulary: [Term], index: Int) -> Bool {
+  opaque
+  vocabulary.get(index) is some(term) and any at in 0..body.size {
+    appears(body, at, term) and not is_inside_another(body, at, vocabulary, index)
+  }
+}
+
 // Returns the clauses that use each term. "Service Credits" isn't a use of "Service", unless this
 // draft doesn't define the longer term, and so gives it no roots.
 pub fn users(draft: Draft, vocabulary: [Term]) -> List<List<Int>> {
+  claim has_users(draft, vocabulary, result, draft.clauses.size)
+
+  by_first_stem = index_terms(vocabulary)
+  var found = List.filled(vocabulary.size, List<Int>())
+  for clause in 0..draft.clauses.size {
+    invariant has_users(draft, vocabulary, found, clause)
+
+    used = terms_used(draft.body(clause), vocabulary, by_first_stem)
+    for done, index in used {
+      invariant has_users(draft, vocabulary, found, clause)
+      invariant every other in used[..done] { 0 <= other < found.size and found[other].has(clause) }
+
+      if found[index].last() != clause { found[index].push(clause) }
+    }
+  }
+
+  found
+}
+
+// Whether each term's users are listed, among the clauses before `end`.
+pub spec fn has_users(draft: Draft, vocabulary: [Term], found: [List<Int>], end: Int) -> Bool {
+  found.size == vocabulary.size and every index, listed in found {
+    every clause in 0..min(end, draft.clauses.size) {
+      if uses_term(draft.body(clause), vocabulary, index) { listed.has(clause) }
+    }
+  }
+}
+
+spec fn is_indexed(vocabulary: [Term], by_first_stem: Map<Text, List<Int>>) -> Bool {
+  every index in 0..vocabulary.size { is_listed(vocabulary, by_first_stem, index) }
+}
+
+spec fn is_listed(vocabulary: [Term], by_first_stem: Map<Text, List<Int>>, index: Int) -> Bool {
+  vocabulary.get(index)?.stems.first() is some(first)
+    and by_first_stem.get(first)?.has(index) == true
+}
+
+// Lists the terms that start with each stem, from the longest.
+fn index_terms(vocabulary: [Term]) -> Map<Text, List<Int>> {
+  claim is_indexed(vocabulary, result)
+
   var by_first_stem = Map<Text, List<Int>>()
-  for index in vocabulary.sorted_indexes((a, b) => a.stems.size > b.stems.size) {
+  order = List.filled_by(vocabulary.size, at => at).sorted_by(at => -vocabulary[at].stems.size)
+  prove every index in 0..vocabulary.size { order.has(index) }
+  for done, index in order {
+    invariant every other in order[..done] { is_listed(vocabulary, by_first_stem, other) }
+
     by_first_stem.get_or_insert(vocabulary[index].stems[0], []).push(index)
   }
 
-  var found = List.filled(vocabulary.size, List<Int>())
-  for clause in 0..draft.clauses.size {
-    body = draft.body(clause)
-    stems = body.map(stem)
-    var covered_to = 0
-    for at, word in body {
-      for index in by_first_stem.get(stems[at]) else continue {
-        term = vocabulary[index]
-        end = at + term.stems.size
-        if end <= covered_to or not stems[at..].starts_with(term.stems) { continue }
-        if term.is_capitalized and not word.is_capitalized() { continue }
-        if found[index].last() != clause { found[index].push(clause) }
-        is_exact = not term.is_capitalized or body[end - 1].is_capitalized()
-        if is_exact and not term.roots.is_empty() { covered_to = end }
+  by_first_stem
+}
+
+fn terms_used(body: [Word], vocabulary: [Term], by_first_stem: Map<Text, List<Int>>) -> List<Int> {
+  proved require is_indexed(vocabulary, by_first_stem)
+  claim every index in 0..vocabulary.size {
+    if uses_term(body, vocabulary, index) { result.has(index) }
+  }
+
+  stems = body.map(stem)
+  var found = List<Int>(), covered_to = 0
+  spec var cover = (0, 0)
+  for at, word in body {
+    invariant covered_to == 0
+      or (cover.0 <= at and covers(body, vocabulary, found, cover, covered_to))
+    invariant every index in 0..vocabulary.size {
+      every done in 0..at { is_settled(body, done, vocabulary, index, found) }
+    }
+
+    listed = by_first_stem.get(stems[at]) else continue
+    for rank, index in listed {
+      invariant covered_to == 0
+        or (cover.0 <= at and covers(body, vocabulary, found, cover, covered_to))
+      invariant every other in 0..vocabulary.size {
+        every done in 0..at { is_settled(body, done, vocabulary, other, found) }
+      }
+
+      invariant every other in listed[..rank] { is_settled(body, at, vocabulary, other, found) }
+
+      term = vocabulary[index]
+      end = at + term.stems.size
+      if end <= covered_to or not stems[at..].starts_with(term.stems) { continue }
+      if term.is_capitalized and not word.is_capitalized() { continue }
+      found.push(index)
+      is_exact = not term.is_capitalized or body[end - 1].is_capitalized()
+      if is_exact and not term.roots.is_empty() {
+        covered_to = end
+        spec cover = (at, index)
       }
     }
   }
 
   found
+}
+
+// Whether a defined term that was found, given by its position and its index, reaches to `end`.
+spec fn covers(
+  body: [Word],
+  vocabulary: [Term],
+  found: [Int],
+  cover: (Int, Int),
+  end: Int,
+) -> Bool {
+  vocabulary.get(cover.1) is some(term)
+    and appears(body, cover.0, term)
+    and not term.roots.is_empty()
+    and cover.0 + term.stems.size == end
+    and found.has(cover.1)
+}
+
+spec fn is_settled(body: [Word], at: Int, vocabulary: [Term], index: Int, found: [Int]) -> Bool {
+  term = vocabulary.get(index) else return true
+  found.has(index) or not appears(body, at, term) or is_inside_another(body, at, vocabulary, index)
 }
