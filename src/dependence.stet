@@ -1,7 +1,11 @@
 // Finds the clauses whose meaning may have shifted, because something that they rely on changed.
+part links, proofs/dependence
+
 import ./comparison { Comparison, Edit, Excerpt, Version }
+import ./draft { Draft }
 import ./glossary { Term }
 import ./reach
+import ./reliance
 
 // How a clause relies on what changed. The clauses are in the same draft as the one that relies.
 pub type Link = uses_term(Text) | refers_to(clause: Int) | continues(lead_in: Int)
@@ -24,6 +28,15 @@ pub data Shifted { clause: Int, link: Link, origin: Int, is_in_sent: Bool }
 pub data Effects { terms: List<ChangedTerm>, shifted: List<Shifted> }
 
 pub fn trace_effects(compared: Comparison) -> Effects {
+  // Each term whose definition changed is listed, with every clause that depends on it.
+  spec was_defined = glossary.terms(compared.sent.draft)
+  spec known = all_terms(glossary.terms(compared.returned.draft), was_defined)
+  claim every index, term in known {
+    if reliance.is_redefined(compared, was_defined.get(term.stems), term) {
+      is_listed(result.terms, compared.returned, known, index)
+    }
+  }
+
   sent_terms = glossary.terms(compared.sent.draft)
   returned_terms = glossary.terms(compared.returned.draft)
   sent = Web.new(compared.sent, all_terms(sent_terms, returned_terms))
@@ -39,22 +52,8 @@ pub fn trace_effects(compared: Comparison) -> Effects {
     compared.redirected.map(pair => compared.returned.draft.owners[pair.returned]),
   )
 
-  var terms = List<ChangedTerm>(), changed_stems = Set<List<Text>>()
-  for index, term in returned.terms {
-    before = sent_terms.get(term.stems)
-    is_changed = term.roots.is_empty()
-      or returned_changes.touch(term)
-      or before is none
-      or (before is some(was) and sent_changes.touch(was))
-    if not is_changed { continue }
-    changed_stems.add(term.stems)
-    terms.push(ChangedTerm {
-      name: term.name,
-      sent: before?.roots else [],
-      returned: term.roots,
-      dependents: returned.dependents_of_term(index),
-    })
-  }
+  (terms, changed_stems) =
+    returned.changed_terms(compared.returned, sent_terms, sent_changes, returned_changes)
 
   var shifted = Map<Int, Shifted>()
   for found in returned.affected_by(returned_changes, changed_stems, false) {
@@ -71,8 +70,72 @@ pub fn trace_effects(compared: Comparison) -> Effects {
   Effects { terms, shifted: shifted.values().sorted_by(found => found.clause) }
 }
 
+spec fn is_listed(changed: [ChangedTerm], version: Version, terms: [Term], index: Int) -> Bool {
+  any each in changed {
+    terms.get(index)?.name == each.name
+      and reliance.lists_dependents(version, terms, index, each.dependents)
+  }
+}
+
+// Returns the changed terms, and their stems.
+fn Web.changed_terms(
+  self,
+  version: Version,
+  sent_terms: Map<List<Text>, Term>,
+  sent_changes: Changes,
+  returned_changes: Changes,
+) -> (List<ChangedTerm>, Set<List<Text>>) {
+  proved require has_every_link(self, version)
+  claim every index, term in @terms {
+    if has_changed(sent_terms.get(term.stems), term, sent_changes, returned_changes) {
+      is_listed(result.0, version, @terms, index)
+    }
+  }
+
+  var terms = List<ChangedTerm>(), changed_stems = Set<List<Text>>()
+  for index, term in @terms {
+    invariant every done in 0..index {
+      if has_changed(
+        sent_terms.get(@terms[done].stems),
+        @terms[done],
+        sent_changes,
+        returned_changes,
+      ) {
+        is_listed(terms, version, @terms, done)
+      }
+    }
+
+    before = sent_terms.get(term.stems)
+    if not has_changed(before, term, sent_changes, returned_changes) { continue }
+    changed_stems.add(term.stems)
+    terms.push(ChangedTerm {
+      name: term.name,
+      sent: before?.roots else [],
+      returned: term.roots,
+      dependents: @dependents_of_term(version, index),
+    })
+  }
+
+  (terms, changed_stems)
+}
+
+fn has_changed(
+  before: Term?,
+  term: Term,
+  sent_changes: Changes,
+  returned_changes: Changes,
+) -> Bool {
+  was = before else return true
+  term.roots.is_empty() or returned_changes.touch(term) or sent_changes.touch(was)
+}
+
 // A term that only the other draft defines may still be used in this one.
 fn all_terms(own: Map<List<Text>, Term>, other: Map<List<Text>, Term>) -> List<Term> {
+  claim every _, term in own { result.has(term) }
+  claim every _, term in other {
+    own.has(term.stems) or any each in result { each.stems == term.stems }
+  }
+
   undefined = other.values().filter(term => not own.has(term.stems))
   own.values() + undefined.map(term => Term { ..term, roots: [], clauses: [] })
 }
@@ -81,6 +144,12 @@ fn all_terms(own: Map<List<Text>, Term>, other: Map<List<Text>, Term>) -> List<T
 data Changes { edited: Set<Int>, moved: Set<Int> }
 
 fn changes(edits: [Edit], side: fn(Edit) -> Excerpt, redirecting: [Int]) -> Changes {
+  claim every clause in redirecting { result.edited.has(clause) }
+  claim every change in edits {
+    change.kind == :moved_clause
+      or every clause in side(change).clauses { result.edited.has(clause) }
+  }
+
   var found = Changes { edited: Set.of(redirecting), moved: Set() }
   for change in edits {
     edit clauses = if change.kind == :moved_clause { found.moved } else { found.edited }
@@ -97,41 +166,6 @@ fn Changes.touch(self, term: Term) -> Bool {
   )
 }
 
-// What affects what, in one draft. There's a node for each clause's own words, then one for each
-// clause with all that's under it, and then one for each term.
-data Web { clause_count: Int, terms: List<Term>, affects: List<List<Int>> }
-
-fn Web.whole(self, clause: Int) -> Int { @clause_count + clause }
-fn Web.term(self, index: Int) -> Int { 2 * @clause_count + index }
-
-fn Web.new(version: Version, take terms: List<Term>) -> Web {
-  draft = version.draft
-  count = draft.clauses.size
-  var web = Web { clause_count: count, affects: List.filled(2 * count + terms.size, []), terms }
-  for index, users in glossary.users(draft, web.terms) {
-    node = web.term(index)
-    for clause in web.terms[index].clauses { web.affects[clause].push(node) }
-    web.affects[node] = users.filter(user => not web.terms[index].is_only_named_by(user))
-  }
-
-  for at, reference in version.references {
-    for target in reference.relied_on { web.affects[web.whole(target)].push(draft.owners[at]) }
-  }
-
-  for at, clause in draft.clauses {
-    web.affects[at].push(web.whole(at))
-    parent = clause.parent else continue
-    web.affects[web.whole(at)].push(web.whole(parent))
-
-    // "In this Agreement:" doesn't shape the definitions under it.
-    if draft.is_lead_in(parent) and not glossary.opens_definition(draft, at) {
-      web.affects[parent].push(at)
-    }
-  }
-
-  web
-}
-
 fn Web.link(self, cause: Int) -> Link {
   if cause < @clause_count { return :continues(cause) }
   if cause < 2 * @clause_count {
@@ -141,8 +175,34 @@ fn Web.link(self, cause: Int) -> Link {
   }
 }
 
-fn Web.dependents_of_term(self, index: Int) -> List<Dependent> {
+fn Web.dependents_of_term(self, version: Version, index: Int) -> List<Dependent> {
+  proved require has_every_link(self, version) and 0 <= index < @terms.size
+  claim reliance.lists_dependents(version, @terms, index, result)
+
   causes = reach.spread(@affects, [@term(index)])
+  found = @reached_clauses(causes)
+  prove every cause in found {
+    every user in 0..@clause_count {
+      if reliance.relies_on(version, @terms, user, cause.clause) { causes[user] is not none }
+    }
+  } by {
+    reaches_users(self, version, causes, cause.clause)
+  }
+
+  found
+}
+
+fn Web.reached_clauses(self, causes: [Int?]) -> List<Dependent> {
+  claim every clause in 0..@clause_count {
+    if causes.get(clause) is some(some(_)) {
+      any dependent in result { dependent.clause == clause }
+    }
+  }
+
+  claim every dependent in result {
+    0 <= dependent.clause < @clause_count and causes.get(dependent.clause) is some(some(_))
+  }
+
   var found = List<Dependent>()
   for clause in 0..@clause_count {
     if causes[clause] is some(cause) { found.push(Dependent { clause, link: @link(cause) }) }
