@@ -15,8 +15,15 @@ const negations = set_of("not no never nor neither non cannot unless except with
 pub data Keyed { keys: List<Text>, ends: List<Int>, is_exact: Bool }
 
 fn Keyed.new(all: [Text], is_exact: Bool) -> Keyed {
+  claim result.is_exact == is_exact and is_keyed(all, result)
+  claim every key in result.keys { all.has(key) }
+
   var keys = List<Text>(), ends = List<Int>()
   for at, key in all {
+    invariant ends.size == at and keys.size == (ends.last() else 0)
+    invariant has_keys(all[..at], keys, ends, is_exact)
+    invariant every known in keys { all.has(known) }
+
     is_repeat = at > 0 and all[at - 1] == key and figures.is_figure(key)
     if not is_repeat and (is_exact or not trifles.has(key)) { keys.push(key) }
     ends.push(keys.size)
@@ -25,12 +32,33 @@ fn Keyed.new(all: [Text], is_exact: Bool) -> Keyed {
   Keyed { keys, ends, is_exact }
 }
 
+pub spec fn is_keyed(all: [Text], keyed: Keyed) -> Bool {
+  has_keys(all, keyed.keys, keyed.ends, keyed.is_exact)
+}
+
+spec fn has_keys(all: [Text], keys: [Text], ends: [Int], is_exact: Bool) -> Bool {
+  ends.size == all.size
+    and (every at, key in all {
+      (not is_exact and trifles.has(key)) or keys.get(ends[at] - 1) == key
+    })
+    and (every later in 0..ends.size {
+      every earlier in 0..=later { ends[earlier] <= ends[later] }
+    })
+    and (every end in ends { end <= keys.size })
+}
+
 // `all` has a key for every word.
 pub data Wording { all: List<Text>, loose: Keyed, exact: Keyed }
 
 pub fn Wording.new(draft: Draft) -> Wording {
+  claim is_worded(result)
+
   all = List.filled_by(draft.clauses.size, clause => figures.keys(draft.body(clause))).flatten()
   Wording { loose: Keyed.new(all, false), exact: Keyed.new(all, true), all }
+}
+
+pub spec fn is_worded(wording: Wording) -> Bool {
+  is_keyed(wording.all, wording.loose) and is_keyed(wording.all, wording.exact)
 }
 
 // One side of an edit, whose keys are `start..end`.
@@ -39,6 +67,12 @@ data Site { keyed: read Keyed, start: Int, end: Int }
 fn Site.changed(self) -> [Text] { @keyed.keys[@start..@end] }
 
 fn site(all: [Text], keyed: Keyed, excerpt: Excerpt) -> Site {
+  claim if is_keyed(all, keyed) {
+    every at, key in all {
+      if excerpt.changed.has(at) and not trifles.has(key) { has_key(result, key) }
+    }
+  }
+
   counted = excerpt.changed.filter(at => keyed.is_exact or not trifles.has(all[at]))
   if counted.min() is some(first) and counted.max() is some(last) {
     return Site { keyed, start: keyed.ends[first] - 1, end: keyed.ends[last] }
@@ -55,9 +89,15 @@ fn site(all: [Text], keyed: Keyed, excerpt: Excerpt) -> Site {
   Site { keyed, start: at, end: at }
 }
 
+spec fn has_key(place: Site, key: Text) -> Bool {
+  any at in place.start..place.end { place.keyed.keys.get(at) == key }
+}
+
 pub data Sites { was: Site, now: Site }
 
 pub fn Sites.new(sent: Wording, returned: Wording, change: Edit) -> Sites {
+  claim if is_worded(sent) and is_worded(returned) { takes_in(result, sent, returned, change) }
+
   var was = site(sent.all, sent.loose, change.was)
   var now = site(returned.all, returned.loose, change.now)
   if was.changed().is_empty() and now.changed().is_empty() {
@@ -80,6 +120,43 @@ pub fn Sites.new(sent: Wording, returned: Wording, change: Edit) -> Sites {
   Sites { was, now }
 }
 
+// Whether the sites take in each word of an edit, apart from articles, punctuation and a last word
+// that's on both sides.
+pub spec fn takes_in(sites: Sites, sent: Wording, returned: Wording, change: Edit) -> Bool {
+  (every at, key in sent.all {
+    if change.was.changed.has(at) { is_excused(sites, key) or has_key(sites.was, key) }
+  })
+    and (every at, key in returned.all {
+      if change.now.changed.has(at) { is_excused(sites, key) or has_key(sites.now, key) }
+    })
+}
+
+spec fn is_excused(sites: Sites, key: Text) -> Bool {
+  trifles.has(key)
+    or (sites.was.keyed.keys.get(sites.was.end) == key
+      and sites.now.keyed.keys.get(sites.now.end) == key)
+}
+
+// Whether a phrase has each of a site's keys, apart from joining words such as "and".
+spec fn gives(phrase: Phrase?, place: Site) -> Bool {
+  every at in place.start..place.end {
+    if place.keyed.keys.get(at) is some(key) {
+      phrase?.keys.has(key) == true or (phrase is not none and vocabulary.glue.has(key))
+    }
+  }
+}
+
+// Whether a description gives all that was added, and all that was removed unless it only gives new
+// wording. Even then, only a quotation can cover the loss of a "not".
+pub spec fn gives_changes(description: Description, sites: Sites) -> Bool {
+  gives(description.now, sites.now)
+    and if description.was is none and description.replaces {
+      description.now?.is_quoted == true or every key in negations { not has_key(sites.was, key) }
+    } else {
+      gives(description.was, sites.was)
+    }
+}
+
 // Where a phrase was found. It takes in `left` and `right` unchanged keys beside the changed ones,
 // and `skipped` of its first keys weren't there.
 data Found { position: Int, left: Int, right: Int, skipped: Int }
@@ -87,6 +164,8 @@ data Found { position: Int, left: Int, right: Int, skipped: Int }
 // Returns the position of the words that the description fits, which all the edits that are part
 // of one described change share.
 pub fn Sites.fit(self, description: Description) -> Int? {
+  claim if result is not none { gives_changes(description, self) }
+
   removed = @was.changed()
   added = @now.changed()
   if removed.is_empty() and added.is_empty() { return none }
@@ -130,9 +209,13 @@ fn Sites.fit_new_wording(self, phrase: Phrase) -> Int? {
 
 // The list may leave out the "and" or "on" that joins an addition to its sentence.
 fn locate_joined(phrase: Phrase, whole: Site) -> Found? {
+  claim if result is not none { gives(phrase, whole) }
+
   changed = whole.changed()
   if changed.is_empty() { return none }
   for joiners in 0..min(3, changed.size) {
+    invariant every key in changed[..joiners] { vocabulary.glue.has(key) }
+
     if locate(phrase, Site { ..whole, start: whole.start + joiners }) is some(found) {
       return found
     }
@@ -148,6 +231,16 @@ fn locate_joined(phrase: Phrase, whole: Site) -> Found? {
 }
 
 fn locate(phrase: Phrase, place: Site) -> Found? {
+  claim if result is not none { gives(phrase, place) }
+
+  // A quotation is really there, whole, and takes in all the keys that changed.
+  spec quoted = Keyed.new(phrase.keys, place.keyed.is_exact).keys
+  claim if phrase.is_quoted and result is some(found) {
+    0 <= found.position <= place.start
+      and place.end <= found.position + quoted.size <= place.keyed.keys.size
+      and place.keyed.keys[found.position..found.position + quoted.size] == quoted
+  }
+
   if place.keyed.is_exact and not phrase.is_quoted { return none }
   wanted = Keyed.new(phrase.keys, place.keyed.is_exact).keys
   keys = place.keyed.keys
