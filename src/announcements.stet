@@ -1,7 +1,7 @@
 // Decides whether a statement announces that a whole clause was added, deleted, moved or split,
 // or that a sentence was deleted. Those needn't be quoted.
 import ./comparison { Comparison, Edit, EditKind, Excerpt, Version }
-import ./descriptions { add_verbs, delete_verbs, move_verbs }
+import ./descriptions { add_verbs, delete_verbs, move_verbs, split_verbs }
 import ./draft { Draft }
 import ./figures
 import ./places { Finder }
@@ -20,8 +20,7 @@ pub fn announced(
   found.extend(
     in_reach.filter(index => deletes_sentence(compared, finder, said, compared.edits[index]))
   )
-  if said.says(word => word is "split" | "divided" | "merged" | "combined")
-      and not said.citations.is_empty() {
+  if said.says(word => split_verbs.has(word)) and not said.citations.is_empty() {
     found.extend(in_reach.filter(index => is_seam(compared, compared.edits[index])))
   }
 

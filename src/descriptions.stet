@@ -25,6 +25,7 @@ pub const delete_verbs = set_of(
 )
 
 pub const move_verbs = set_of("move moves moved relocated")
+pub const split_verbs = set_of("split divided merged combined")
 const replace_verbs = set_of("replace replaces replaced replacing substituted renamed")
 
 const change_verbs = set_of(

@@ -174,6 +174,7 @@ test "a split discloses the words that join its pieces, and no others" {
   expect verdicts(sent, halves, "Clause 1 split in two") == "+"
   expect verdicts(halves, sent, "Clauses 1 and 2 merged") == "+"
   expect verdicts(sent, halves, "") == "-"
+  expect verdicts(sent, halves, "Clause 1 has not been split") == "?"
   expect verdicts(sent, halves.replace("2. The Seller", "2. The Buyer"), "Clause 1 split in two")
     == "?"
   expect verdicts(sent.replace(" and ", " or "), halves, "Clause 1 split in two") == "?"

@@ -1,6 +1,6 @@
 // Reads one thing that the list says: where a change is, and what it is.
 import ./citations { Citation }
-import ./descriptions { Description, add_verbs, auxiliaries, delete_verbs, move_verbs }
+import ./descriptions { Description, add_verbs, auxiliaries, delete_verbs, move_verbs, split_verbs }
 import ./figures
 import ./glossary
 import ./vocabulary
@@ -167,6 +167,7 @@ pub fn Statement.denies_change(self) -> Bool {
       and (@text[at].lower is "not" | "no" | "never" | "cannot" or @text[at].lower.ends_with("n't"))
       and @text[at + 1..].first_items(3).any(
         word => descriptions.is_verb(word.lower)
+          or split_verbs.has(word.lower)
           or word.lower.starts_with("accept")
           or word.lower.starts_with("agree")
       )
