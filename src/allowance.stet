@@ -15,8 +15,33 @@ pub spec fn are_rivals(a: Fit, b: Fit) -> Bool {
     }
 }
 
+// Spends a statement's words as many times as it says that its change was made.
+pub fn spend_times(fits: [Fit], times: Int) -> List<Fit> {
+  claim every fit in result { fits.has(fit) }
+  claim if times == 1 {
+    every a in result {
+      every b in result { not are_rivals(a, b) }
+    }
+  }
+
+  claim if times >= 1 {
+    every fit in fits {
+      any other in result { other.change == fit.change or are_rivals(fit, other) }
+    }
+  }
+
+  if times < 1 { return [] }
+  var accepted = spend(fits)
+  for _ in 1..min(times, fits.size) {
+    covered = Set.of(accepted.map(fit => fit.change))
+    accepted.extend(spend(fits.filter(fit => not covered.has(fit.change))))
+  }
+
+  accepted
+}
+
 // Accepts what it can of the fits, which come in order of preference.
-pub fn spend(fits: [Fit]) -> List<Fit> {
+fn spend(fits: [Fit]) -> List<Fit> {
   claim every fit in result { fits.has(fit) }
   claim every a in result {
     every b in result { not are_rivals(a, b) }

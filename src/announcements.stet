@@ -16,6 +16,8 @@ pub fn announced(
   said: Statement,
   in_reach: [Int],
 ) -> List<Int> {
+  claim every index in result { in_reach.has(index) and is_announced(compared, said, index) }
+
   var found = announced_moves(compared, finder, said, in_reach)
   found.extend(
     in_reach.filter(index => deletes_sentence(compared, finder, said, compared.edits[index]))
@@ -24,7 +26,20 @@ pub fn announced(
     found.extend(in_reach.filter(index => is_seam(compared, compared.edits[index])))
   }
 
-  if said.is_about_words() { return found }
+  if not said.is_about_words() {
+    found.extend(announced_clauses(compared, finder, said, in_reach))
+  }
+
+  found
+}
+
+fn announced_clauses(
+  compared: Comparison,
+  finder: Finder,
+  said: Statement,
+  in_reach: [Int],
+) -> List<Int> {
+  claim every index in result { in_reach.has(index) and is_announced(compared, said, index) }
 
   deleted = whole_clauses(
     compared,
@@ -42,7 +57,9 @@ pub fn announced(
     in_reach,
     :added_clause,
   )
-  found.extend(in_reach.filter(index => {
+  prove deleted.is_empty() or has_verb(said, delete_verbs)
+  prove added.is_empty() or says_new(said)
+  in_reach.filter(index => {
     change = compared.edits[index]
     match change.kind {
       :deleted_clause => places.covers(compared.sent.draft, deleted, change.was.clauses)
@@ -51,9 +68,42 @@ pub fn announced(
         or is_placeholder_for(compared, deleted, change.now.clauses[0])
       :reworded | :moved_clause => false
     }
-  }))
+  })
+}
 
-  found
+// Whether a statement has the verb for what an edit did. Inside a clause, that can only be to
+// delete a sentence or to join the pieces of a split.
+pub spec fn is_announced(compared: Comparison, said: Statement, index: Int) -> Bool {
+  change = compared.edits.get(index) else return false
+  match change.kind {
+    :moved_clause => has_verb(said, move_verbs)
+    :deleted_clause => has_verb(said, delete_verbs)
+    :added_clause => change.now.clauses.first() is some(clause)
+      and ((says_new(said)
+          and gives_figures(compared.returned, said, clause) returns _
+          and gives_figures(compared.returned, said, clause))
+        or (has_verb(said, delete_verbs)
+          and holds_place(compared, clause) returns _
+          and holds_place(compared, clause)))
+    :reworded => says_sentence_went(said, change)
+      or (has_verb(said, split_verbs)
+        and is_seam(compared, change) returns _
+        and is_seam(compared, change))
+  }
+}
+
+spec fn says_sentence_went(said: Statement, change: Edit) -> Bool {
+  has_verb(said, delete_verbs)
+    and change.now.changed.is_empty()
+    and any word in said.text { word.lower == "sentence" }
+}
+
+spec fn has_verb(said: Statement, verbs: Set<Text>) -> Bool {
+  any word in said.text { verbs.has(word.lower) }
+}
+
+spec fn says_new(said: Statement) -> Bool {
+  any word in said.text { word.lower == "new" or add_verbs.has(word.lower) }
 }
 
 // Returns the clauses that are announced with all that's under them: by number, or else by topic.
@@ -65,6 +115,10 @@ fn whole_clauses(
   in_reach: [Int],
   kind: EditKind,
 ) -> List<Int> {
+  claim result.is_empty()
+    or not cited.is_empty()
+    or if kind == :deleted_clause { has_verb(said, delete_verbs) } else { says_new(said) }
+
   is_deletion = kind == :deleted_clause
   draft = version.draft
   if not cited.is_empty() {
@@ -75,13 +129,13 @@ fn whole_clauses(
     )
   }
 
-  has_verb = said.says(word => if is_deletion {
+  says_verb = said.says(word => if is_deletion {
     delete_verbs.has(word)
   } else {
     add_verbs.has(word) or word == "new"
   })
 
-  if not has_verb or said.topic.is_empty() { return [] }
+  if not says_verb or said.topic.is_empty() { return [] }
 
   // "Clause 3: removed the audit fee" doesn't say that the audit clause went.
   nouns = said.text.count(
@@ -139,9 +193,13 @@ fn gives_figures(version: Version, said: Statement, clause: Int) -> Bool {
   true
 }
 
+fn holds_place(compared: Comparison, clause: Int) -> Bool {
+  vocabulary.is_placeholder(compared.returned.draft.body(clause))
+}
+
 fn is_placeholder_for(compared: Comparison, deleted: [Int], clause: Int) -> Bool {
   returned = compared.returned.draft
-  vocabulary.is_placeholder(returned.body(clause))
+  holds_place(compared, clause)
     and deleted.any(
       gone => compared.sent.draft.clauses[gone].number == returned.clauses[clause].number
     )
@@ -154,6 +212,12 @@ fn announced_moves(
   said: Statement,
   in_reach: [Int],
 ) -> List<Int> {
+  claim every index in result {
+    in_reach.has(index)
+      and compared.edits.get(index)?.kind == :moved_clause
+      and has_verb(said, move_verbs)
+  }
+
   verb = said.text.find_where(word => move_verbs.has(word.lower)) else return []
   if not said.says(word => move_verbs.has(word)) { return [] }
   moves = in_reach.filter(index => compared.edits[index].kind == :moved_clause)
@@ -248,6 +312,10 @@ fn Route.fits(self, from: [Text], to: [Text]) -> Bool {
 
 // "Clause 3.1: last sentence deleted".
 fn deletes_sentence(compared: Comparison, finder: Finder, said: Statement, change: Edit) -> Bool {
+  claim if result {
+    change.kind == :reworded and says_sentence_went(said, change)
+  }
+
   if change.kind != :reworded or not change.now.changed.is_empty() { return false }
   noun = said.text.find_where(word => word.lower == "sentence") else return false
   [clause] = change.was.clauses else return false

@@ -19,28 +19,115 @@ pub data Outcome { verdicts: List<Verdict>, unmatched: List<Int> }
 pub fn check(compared: Comparison, items: [Item]) -> Outcome {
   claim result.verdicts.size == compared.edits.size
 
+  // An edit is only disclosed by an item with a statement that describes it.
+  claim every change, verdict in result.verdicts {
+    if verdict is :disclosed(item) {
+      is_described(
+        Checker.new(
+          compared,
+          Wording.new(compared.sent.draft),
+          Wording.new(compared.returned.draft),
+        ),
+        items,
+        item,
+        change,
+      )
+    }
+  }
+
   sent = Wording.new(compared.sent.draft)
   returned = Wording.new(compared.returned.draft)
+  Checker.new(compared, sent, returned).check(items)
+}
+
+spec fn is_described(checker: Checker, items: [Item], item: Int, change: Int) -> Bool {
+  items.get(item) is some(found) and any said in found.statements {
+    describes(checker, said, checker.finder.named_by(said), change)
+  }
+}
+
+// The statement isn't a denial, and the edit is in a place that it names, if it names any. It
+// either gives the edit's words, or announces it, or says that punctuation was changed and that's
+// all.
+spec fn describes(checker: Checker, said: Statement, named: [Place], index: Int) -> Bool {
+  opaque
+  change = checker.compared.edits.get(index) else return false
+  is_near = named.is_empty() or any place in named { lies_in(checker.compared, change, place) }
+  is_there = named.is_empty() or any place in named {
+    not place.is_aside and lies_in(checker.compared, change, place)
+  }
+
+  is_punctuation =
+    checker.compared.is_punctuation(change) returns _ and checker.compared.is_punctuation(change)
+  said.denies_change() returns _
+    and not said.denies_change()
+    and ((is_there and gives_words(checker, said, index))
+      or (is_near and announcements.is_announced(checker.compared, said, index))
+      or (is_there
+        and not named.is_empty()
+        and is_punctuation
+        and says_punctuation(said) returns _
+        and says_punctuation(said)))
+}
+
+spec fn lies_in(compared: Comparison, change: Edit, place: Place) -> Bool {
+  place.holds(compared, change) returns _ and place.holds(compared, change)
+}
+
+spec fn gives_words(checker: Checker, said: Statement, index: Int) -> Bool {
+  checker.sites.get(index) is some(sites) and any description in said.descriptions {
+    sites.fit(description) returns _
+      and sites.fit(description) is not none
+      and wording.gives_changes(description, sites)
+  }
+}
+
+fn Checker.new(compared: Comparison, sent: Wording, returned: Wording) -> Checker {
+  claim identical(result.compared, compared) and result.sites.size == compared.edits.size
+  claim if wording.is_worded(sent) and wording.is_worded(returned) {
+    every index, change in compared.edits {
+      wording.takes_in(result.sites[index], sent, returned, change)
+    }
+  }
+
   sites = compared.edits.map(change => Sites.new(sent, returned, change))
-  checker = Checker { compared, finder: Finder.new(compared), sent, returned, sites }
+  Checker { compared, finder: Finder.new(compared), sent, returned, sites }
+}
+
+fn Checker.check(self, items: [Item]) -> Outcome {
+  claim result.verdicts.size == @compared.edits.size
+  claim every change, verdict in result.verdicts {
+    if verdict is :disclosed(item) { is_described(self, items, item, change) }
+  }
+
   var disclosed_by = Map<Int, Int>(), named_by = Map<Int, (Int, Int)>(), matched = Set<Int>()
 
   // Statements that say where go first, so that the others aren't spent on the same edits.
   for wants_places in [true, false] {
+    invariant every known, by_item in disclosed_by { is_described(self, items, by_item, known) }
+
     for index, item in items {
+      invariant every known, by_item in disclosed_by { is_described(self, items, by_item, known) }
+
       for said in item.statements {
-        named = checker.finder.named_by(said)
+        invariant every known, by_item in disclosed_by { is_described(self, items, by_item, known) }
+
+        named = @finder.named_by(said)
         if named.is_empty() == wants_places { continue }
-        if checker.describes_layout(said, named) { matched.add(index) }
-        in_reach = checker.in_reach(named)
+        if @describes_layout(said, named) { matched.add(index) }
+        in_reach = @in_reach(named)
         for (change, place) in in_reach.filter(_ => wants_places) {
-          breadth = named[place].breadth(compared)
+          breadth = named[place].breadth(@compared)
           if named_by.get(change) is some((narrowest, _)) and narrowest <= breadth { continue }
           named_by[change] = (breadth, index)
         }
 
         open = in_reach.filter(((change, _)) => wants_places or not disclosed_by.has(change))
-        for change in checker.described_by(said, named, open) {
+        for change in @described_by(said, named, open) {
+          invariant every known, by_item in disclosed_by {
+            is_described(self, items, by_item, known)
+          }
+
           matched.add(index)
           if not disclosed_by.has(change) { disclosed_by[change] = index }
         }
@@ -50,7 +137,7 @@ pub fn check(compared: Comparison, items: [Item]) -> Outcome {
 
   Outcome {
     verdicts: List.filled_by(
-      compared.edits.size,
+      @compared.edits.size,
       change => if disclosed_by.get(change) is some(item) {
         Verdict.disclosed(item)
       } else {
@@ -68,11 +155,13 @@ data Checker {
   finder: Finder,
   sent: read Wording,
   returned: read Wording,
-  sites: [Sites],
+  sites: List<Sites>,
 }
 
 // Lists each edit that's in one of the places, with the first such place. No places means anywhere.
 fn Checker.in_reach(self, named: [Place]) -> List<(Int, Int)> {
+  claim every found in result { is_in_place(self, named, found.0, found.1) }
+
   var found = List<(Int, Int)>()
   for index, change in @compared.edits {
     place = if named.is_empty() {
@@ -87,26 +176,36 @@ fn Checker.in_reach(self, named: [Place]) -> List<(Int, Int)> {
   found
 }
 
+spec fn is_in_place(checker: Checker, named: [Place], index: Int, place: Int) -> Bool {
+  checker.compared.edits.get(index) is some(change)
+    and (named.is_empty()
+      or (named.get(place) is some(found) and lies_in(checker.compared, change, found)))
+}
+
 fn Checker.described_by(
   self,
   said: Statement,
   named: [Place],
   in_reach: [(Int, Int)],
 ) -> List<Int> {
+  proved require every found in in_reach { is_in_place(self, named, found.0, found.1) }
+  claim every change in result { describes(self, said, named, change) }
+
   if said.denies_change() { return [] }
   at_sites = in_reach.filter(((_, place)) => named.is_empty() or not named[place].is_aside)
-  var found = @by_wording(said, named, at_sites)
+  var found = @by_wording(said, named, at_sites).map(fit => fit.change)
   found.extend(announcements.announced(@compared, @finder, said, in_reach.map(each => each.0)))
-  if not named.is_empty()
-      and said.says(
-        word => word is "punctuation" | "comma" | "commas" | "semicolon" | "semicolons"
-      ) {
-    for (index, _) in at_sites {
-      if @compared.is_punctuation(@compared.edits[index]) { found.push(index) }
-    }
+  if not named.is_empty() and says_punctuation(said) {
+    found.extend(
+      at_sites.map(each => each.0).filter(index => @compared.is_punctuation(@compared.edits[index]))
+    )
   }
 
   found
+}
+
+fn says_punctuation(said: Statement) -> Bool {
+  said.says(word => word is "punctuation" | "comma" | "commas" | "semicolon" | "semicolons")
 }
 
 // Renumbering and the like need no disclosure, but an item that reports them isn't false.
@@ -128,23 +227,35 @@ fn Checker.describes_layout(self, said: Statement, named: [Place]) -> Bool {
 
 // A description is used once in each place, for the edit whose surroundings it suits best, unless
 // it says "twice", "throughout" or the like.
-fn Checker.by_wording(self, said: Statement, named: [Place], in_reach: [(Int, Int)]) -> List<Int> {
+fn Checker.by_wording(self, said: Statement, named: [Place], in_reach: [(Int, Int)]) -> List<Fit> {
+  claim every fit in result { is_true_fit(self, said, in_reach, fit) }
+
+  // One honest item never covers a second edit with the same words, in the same place.
+  claim if repetition(said, named) == :times(1) {
+    every a in result {
+      every b in result { not allowance.are_rivals(a, b) }
+    }
+  }
+
   fits = @fits(said, in_reach)
-  :times(times) = repetition(said, named) else return fits.map(fit => fit.change)
+  :times(times) = repetition(said, named) else return fits
   subject = said.subject()
   is_located = subject.is_empty() or not named.is_empty() or times > 1
-  var left = fits
+  ranked = fits
     .map(fit => (fit, @relevance(subject, @compared.edits[fit.change])))
     .filter(((_, relevance)) => is_located or relevance > 0)
     .sorted_by(((fit, relevance)) => (-fit.phrases.size, fit.description, -relevance))
-    .map(each => each.0)
-  var found = List<Int>()
-  for _ in 0..min(times, fits.size) {
-    found.extend(allowance.spend(left).map(fit => fit.change))
-    left.retain(fit => not found.has(fit.change))
-  }
+  allowance.spend_times(ranked.map(each => each.0), times)
+}
 
-  found
+spec fn is_true_fit(checker: Checker, said: Statement, in_reach: [(Int, Int)], fit: Fit) -> Bool {
+  in_reach.has((fit.change, fit.place))
+    and checker.sites.get(fit.change) is some(sites)
+    and said.descriptions.get(fit.description) is some(description)
+    and sites.fit(description) returns _
+    and sites.fit(description) == fit.position
+    and wording.gives_changes(description, sites)
+    and fit.phrases == description.phrase_starts()
 }
 
 fn repetition(said: Statement, named: [Place]) -> Repetition {
@@ -156,6 +267,8 @@ fn repetition(said: Statement, named: [Place]) -> Repetition {
 }
 
 fn Checker.fits(self, said: Statement, in_reach: [(Int, Int)]) -> List<Fit> {
+  claim every fit in result { is_true_fit(self, said, in_reach, fit) }
+
   var found = List<Fit>()
   for index, description in said.descriptions {
     for (change, place) in in_reach {

@@ -67,6 +67,8 @@ pub fn Finder.new(compared: Comparison) -> Finder {
 }
 
 pub fn Finder.cited(self, citations: [Citation]) -> List<Place> {
+  claim if citations.is_empty() { result.is_empty() }
+
   citations
     .filter(citation => not citation.is_qualifier)
     .flat_map(citation => List.filled_by(citation.cited.size, at => Place {

@@ -220,6 +220,8 @@ pub fn Statement.is_about_words(self) -> Bool {
 // Returns the citations that it says were deleted whole: "deleted clause 7" or "Clause 7 is
 // deleted".
 pub fn Statement.deleted(self) -> List<Citation> {
+  claim result.is_empty() or any word in @text { delete_verbs.has(word.lower) }
+
   @citations.filter(citation => {
     (before, after) = @neighbors(citation)
     follows_verb = delete_verbs.has(lower_at(@text, before))
@@ -240,6 +242,8 @@ fn Statement.stops_at(self, at: Int) -> Bool {
 
 // Returns the citations that it says are new: "new clause 7" or "Clause 7 added".
 pub fn Statement.added(self) -> List<Citation> {
+  claim result.is_empty() or any word in @text { word.lower == "new" or add_verbs.has(word.lower) }
+
   @citations.filter(citation => {
     (before, after) = @neighbors(citation)
     [before, after].any(at => lower_at(@text, at) == "new" or add_verbs.has(lower_at(@text, at)))
