@@ -35,6 +35,29 @@ fn Page.heading(edit self, title: Str, count: Int) {
 }
 
 pub fn write(reviewed: Review) -> Text {
+  // Each finding, redirected reference and changed definition is put on the page.
+  claim every finding in reviewed.findings.major
+      + reviewed.findings.minor
+      + reviewed.findings.disclosed {
+    is_shown(finding)
+  }
+
+  claim every pair in reviewed.compared.redirected {
+    any Page.redirect(_, _, shown) returned _ { shown == pair }
+  }
+
+  claim every term in reviewed.effects.terms {
+    any Page.term(_, _, shown) returned _ { shown == term }
+  }
+
+  // None of them comes before an undisclosed amount, deadline or obligation.
+  claim before Page.finding(_, _, finding) {
+    reviewed.findings.major.has(finding) or are_shown(reviewed.findings.major)
+  }
+
+  claim before Page.redirect(_, _, _) { are_shown(reviewed.findings.major) }
+  claim before Page.term(_, _, _) { are_shown(reviewed.findings.major) }
+
   compared = reviewed.compared
   findings = reviewed.findings
   var page = Page {}
@@ -68,6 +91,14 @@ pub fn write(reviewed: Review) -> Text {
   if not harmless.is_empty() { page.text.add("\n") }
   for text in harmless { page.line("* ", text) }
   page.text
+}
+
+spec fn is_shown(finding: Finding) -> Bool {
+  any Page.finding(_, _, shown) returned _ { shown == finding }
+}
+
+spec fn are_shown(findings: [Finding]) -> Bool {
+  every finding in findings { is_shown(finding) }
 }
 
 fn Page.summary(edit self, reviewed: Review) {
@@ -141,11 +172,16 @@ fn place(compared: Comparison, change: Edit) -> Text {
 
 // Shows one side of an edit in its surroundings.
 fn quote(version: Version, excerpt: Excerpt, open: Str, close: Str) -> Text {
+  // However long an edit is, none of its words is left out.
+  claim every at in excerpt.changed { has_word(result, version, at) }
+
   draft = version.draft
   all = excerpt.leading + excerpt.changed + excerpt.trailing
   first = all.first() else return "{draft.clauses[excerpt.clauses[0]].label} (with no words)"
   var text = if first > draft.clauses[draft.owners[first]].first { "…" } else { "" }
   for index, at in all {
+    invariant every done in all[..index] { has_word(text, version, done) }
+
     if index > 0
         and (draft.words[at].follows_space or draft.owners[at] != draft.owners[all[index - 1]]) {
       text.push(' ')
@@ -165,6 +201,10 @@ fn quote(version: Version, excerpt: Excerpt, open: Str, close: Str) -> Text {
   }
 
   text
+}
+
+spec fn has_word(text: [u8], version: Version, at: Int) -> Bool {
+  version.draft.words.get(at) is some(word) and text.contains(word.text)
 }
 
 fn holder(draft: Draft, clause: Int) -> Text {

@@ -31,6 +31,19 @@ const duty_words = set_of(
 const sentence_reach = 80
 
 pub fn of(compared: Comparison, change: Edit) -> Stake {
+  // An edit is in the first group if it adds or removes a figure, a sum's unit or a word of duty,
+  // or changes a ranking.
+  claim every at in change.was.changed {
+    if is_weighty(compared.sent, at) { result.is_major }
+  }
+
+  claim every at in change.now.changed {
+    if is_weighty(compared.returned, at) { result.is_major }
+  }
+
+  claim if change.kind == :moved_clause and change.changes_rank { result.is_major }
+  claim (result == :punctuation) == compared.is_punctuation(change)
+
   if compared.is_punctuation(change) { return :punctuation }
   sides = [on_side(compared.sent, change.was), on_side(compared.returned, change.now)]
   binds = change.changes_rank or sides.any(side => side.states_duty)
@@ -39,6 +52,15 @@ pub fn of(compared: Comparison, change: Edit) -> Stake {
     else (if binds { Stake.obligation } else { none })
     else most_pressing(sides.flat_map(side => side.in_sentence))
     else :wording
+}
+
+spec fn is_weighty(version: Version, at: Int) -> Bool {
+  word = version.draft.words.get(at) else return false
+  not (version.is_clause_number(at) or word.is_punctuation() or word.is_item_mark())
+    and (word.starts_with_digit()
+      or vocabulary.amount_units.has(word.lower)
+      or duty_verbs.has(word.lower)
+      or duty_words.has(word.lower))
 }
 
 fn most_pressing(stakes: [Stake]) -> Stake? { stakes.min_by(stake => Int(stake)) }
@@ -87,6 +109,8 @@ fn sentence_around(version: Version, excerpt: Excerpt) -> List<Int> {
 }
 
 fn of_word(version: Version, at: Int) -> Stake? {
+  claim if result is some(stake) { stake.is_major } else { not is_weighty(version, at) }
+
   text = version.draft.words
   lower = text[at].lower
   if version.is_clause_number(at) { return none }
