@@ -18,6 +18,17 @@ const comparers = set_of("is are be stay stays remain remains kept fall falls of
 
 // `is_own` says that the number is that of the clause which has it, or of one above.
 pub fn may_be_amount(text: [Word], citation: Citation, index: Int, is_own: Bool) -> Bool {
+  claim if counts_something(text, citation, index) { result }
+
+  // "Under clause 4" is a reference, whatever follows it.
+  claim if index == 0
+      and citation.noun != ""
+      and citation.cited.first() is some(cited)
+      and text.get(cited.word - 1)?.text == "clause"
+      and text.get(cited.word - 2)?.lower == "under" {
+    not result
+  }
+
   at = citation.cited[index].word
   if not is_plain_number(text[at]) or citation.cited[index].size > 1 { return false }
   if index == 0 or citation.cited[index].repeats_noun {
@@ -26,6 +37,26 @@ pub fn may_be_amount(text: [Word], citation: Citation, index: Int, is_own: Bool)
   }
 
   not is_in_open_list(text, citation, index) and may_count(text, at)
+}
+
+// Whether a plain number has no noun of its own, and has a word straight after it that could be any
+// unit. It's further on in a citation whose noun is singular, or is a bare one after "under".
+pub spec fn counts_something(text: [Word], citation: Citation, index: Int) -> Bool {
+  cited = citation.cited.get(index) else return false
+  number = text.get(cited.word) else return false
+  next = text.get(cited.word + 1) else return false
+  has_no_noun = if index == 0 {
+    citation.noun == "" and text.get(cited.word - 1)?.lower == "under"
+  } else {
+    not (cited.repeats_noun or citation.noun.ends_with("s") or citation.noun == "§")
+  }
+
+  has_no_noun
+    and cited.size == 1
+    and is_plain_number(number)
+    and not (next.is_punctuation() or next.is_item_mark())
+    and next.lower is not "above" | "below" | "and" | "or" | "to" | "(" | "-"
+    and not (uncountable.has(next.lower) or lookalikes.sequels.has(next.lower))
 }
 
 fn is_plain_number(word: Word) -> Bool { word.starts_with_digit() and not word.text.has('(') }

@@ -320,6 +320,18 @@ fn compare_group(paired: Paired, group: Group) -> Differences {
 
   claim judges_kept(paired, result.kept, result.redirected, result.renumbered)
 
+  // Paired clauses in which only references were renumbered have no edits.
+  spec sent_starts = paired.sent.token_starts(group.sent)
+  spec returned_starts = paired.returned.token_starts(group.returned)
+  claim if not group.sent.is_empty()
+      and not group.returned.is_empty()
+      and sent_starts.size == returned_starts.size
+      and every at, start in sent_starts {
+        redline.alike(paired.sent_token(start), paired.returned_token(returned_starts[at]))
+      } {
+    result.edits.is_empty()
+  }
+
   was = paired.sent.token_starts(group.sent)
   now = paired.returned.token_starts(group.returned)
   if group.sent.is_empty() or group.returned.is_empty() {

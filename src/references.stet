@@ -119,8 +119,19 @@ fn citation_references(
   citation: Citation,
   from: Int,
 ) -> List<Reference> {
+  require 0 <= from < draft.clauses.size
+
+  // A number that could count something is never a sure reference, whatever its unit.
+  claim result.size == citation.cited.size
+  claim every at, reference in result { is_wary(draft, citation, from, at, reference.is_certain) }
+
   var found = List<Reference>()
   for at, cited in citation.cited {
+    invariant found.size == at
+    invariant every done, reference in found {
+      is_wary(draft, citation, from, done, reference.is_certain)
+    }
+
     var targets = index.resolve(draft, citation, cited.number, from), opening = ""
     if targets.is_empty() and cited.number.cut_last('(') is (stem, some(mark)) {
       for outer in index.resolve(draft, citation, stem, from) {
@@ -146,6 +157,11 @@ fn citation_references(
   }
 
   for at, cited in citation.cited {
+    invariant found.size == citation.cited.size
+    invariant every done, reference in found {
+      is_wary(draft, citation, from, done, reference.is_certain)
+    }
+
     if not cited.ends_range { continue }
     named = found[at - 1].targets + found[at].targets
     range = index.range(draft, citation, at, from, found[at - 1..at + 1])
@@ -158,6 +174,13 @@ fn citation_references(
   }
 
   found
+}
+
+spec fn is_wary(draft: Draft, citation: Citation, from: Int, at: Int, is_certain: Bool) -> Bool {
+  0 <= from < draft.clauses.size
+    and if citation.may_be_figure or amounts.counts_something(draft.body(from), citation, at) {
+      not is_certain
+    }
 }
 
 // Reads the range that ends with the citation's number `at`. If no clause has the number of one of
