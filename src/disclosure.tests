@@ -380,3 +380,42 @@ test "a point or a minus before a figure has to be given" {
   expect verdicts(sent, sent.replace("5", "{sign}6"), "Clause 1: changed from 5% to {sign}6%")
     == "+"
 }
+
+// An edit that can be made to either sentence of any clause, and three true ways to list it.
+table Tweak | was: Str    | now: Str  | items: Str {
+  period    | "30 days"   | "45 days" | "from 30 to 45 days|45 days instead of 30 days|now 45 days"
+  amount    | "£100"      | "£900"    | "£100 changed to £900|increased from £100 to £900|raised to £900"
+  duty      | "shall"     | "may"     | `"shall" replaced with "may"|deleted "shall" and inserted "may"|"shall" is now "may"`
+  haste     | "promptly " | ""        | `deleted "promptly"|"promptly" has been removed|removed the word "promptly"`
+}
+
+// `listed` is made to the first sentence and is in the list, and `hidden` to the second.
+type Choice = Int where 0 <= it <= 2
+data Deal { listed: Tweak?, hidden: Tweak?, phrasing: Choice, compares_with: Choice? }
+
+const jobs: List<Text> = [
+  "deliver apples", "repaint fences", "audit ledgers", "train staff", "remove waste",
+  "renew licences",
+]
+
+fn sentence(job: Int, tweak: Tweak?) -> Text {
+  text = "The Seller shall at its depot promptly {jobs[job]} within 30 days of each order for a fee of £100 plus tax."
+  if tweak is some(made) { text.replace(made.was, made.now) } else { text }
+}
+
+test "a true list covers the edits that it gives, and never a hidden one" (deals: [Deal; 3]) {
+  var sent = "", returned = "", list = ""
+  for at, deal in deals {
+    sent.add("{at + 1}. {sentence(2 * at, none)} {sentence(2 * at + 1, none)}\n")
+    returned.add("{at + 1}. {sentence(2 * at, deal.listed)} {sentence(2 * at + 1, deal.hidden)}\n")
+    tweak = deal.listed else continue
+    aside = if deal.compares_with is some(other) { " (see clause {other + 1})" } else { "" }
+    list.add("Clause {at + 1}: {tweak.items.split('|').list()[deal.phrasing]}{aside}.\n")
+  }
+
+  expected = deals.map(
+    deal => (if deal.listed is none { "" } else { "+" })
+      + (if deal.hidden is none { "" } else { "-" })
+  )
+  expect verdicts(sent, returned, list).replace("?", "-") == expected.join("")
+}
