@@ -7,7 +7,7 @@ import ./words { Word, lower_at, set_of }
 
 // Words that can follow a reference, and that no number counts.
 const uncountable = set_of(
-  "the a an this these that such any each either neither no not all its their it they we you there of at with from where when while until except save only also can cannot should would was were had being nor inclusive respectively hereof govern governs prevail prevails continue continues remain remains survived applied relating regarding concerning"
+  "the a an this these that such any each either neither no not all its their it they we you there of at with from where when while until except save only also can cannot should would was were had being nor inclusive respectively hereof govern governs prevail prevails continue continues remain remains arise arises arising expire expires cease ceases survived applied relating regarding concerning"
 )
 
 // After these, a noun such as "clause" is complete without a number.

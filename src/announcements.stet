@@ -296,7 +296,7 @@ fn Route.read(said: Statement, verb: Int) -> Route {
 
 fn Route.add(edit self, number: Str, since_verb: [Word]) {
   @numbers.add(number)
-  cue = since_verb.last_where(word => word.lower is "from" | "to" | "into") else return
+  cue = since_verb.last_where(word => word.lower is "from" | "to" | "into" | "now") else return
   if cue.lower == "from" { @origins.add(number) } else { @destinations.add(number) }
 }
 

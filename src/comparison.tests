@@ -123,6 +123,7 @@ const reference_forms: List<Text> = [
   "They agree that clause # limits claims.",
   "Sums due under # are paid yearly.",
   "Under # the Buyer may leave.",
+  "Rights under # arise now.",
 ]
 
 // Returns what's found when clause 2.1 becomes 2.2, and # goes from `was` to `now`.

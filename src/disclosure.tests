@@ -278,6 +278,7 @@ test "a move doesn't cover one in the other direction" {
   item = each(
     "Clause 1.2 moved to 2.2",
     "Moved 1.2 to 2.2",
+    "Clause 1.2 moved from Goods and is now clause 2.2",
     "Moved from clause 1.2 to clause 2.2",
     "Clause 2.2 has been moved from 1.2",
     "Clause 1.2 has been moved",
@@ -309,6 +310,7 @@ test "a clause that's cited for comparison isn't where the change is" {
   aside = each(
     " to match clause 2.2",
     " (see clause 2.2)",
+    " (see also clause 2.2)",
     ", as in clause 2.2",
     ", in line with clauses 2.2 to 4",
     ", subject to clause 4 and clause 2.2",
@@ -328,6 +330,9 @@ test "an item may give several clauses for one change" {
     "Clause 2.1 and clause 2.2: 30 to 45 days",
     "Changed from 30 to 45 days in clause 2.1 and in clause 2.2",
     "Clause 2.1: 30 to 45 days, and likewise in clause 2.2",
+    "Clause 2.1 as well as clause 2.2: 30 to 45 days",
+    "Clause 2.1: 30 to 45 days (also clause 2.2)",
+    "Clause 2.1: 30 to 45 days, with a matching change to clause 2.2",
   )
   expect after("30", "45", item) == "++"
 }
@@ -357,6 +362,8 @@ test "an item covers as many like edits as it says" {
     ("\"30\" changed to \"45\" and references updated", 1),
     ("\"30\" changed to \"45\" twice", 2),
     ("\"30\" changed to \"45\" in two places", 2),
+    ("\"30\" changed to \"45\" (two instances)", 2),
+    ("\"30\" changed to \"45\" twice in the draft", 2),
     ("Both instances of \"30\" changed to \"45\"", 2),
     ("\"30\" changed to \"45\" in 3 places", 3),
     ("\"30\" changed to \"45\" in several places", 3),

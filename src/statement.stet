@@ -58,19 +58,26 @@ pub fn read(take text: List<Word>, inherited: [Citation]) -> Statement {
   Statement { citations, terms, descriptions: descriptions.read(text, is_locator), topic, text }
 }
 
-// A change is in the first clause that's cited, in one that follows "in", and in any that's listed
-// with those.
+// A change is in the first clause that's cited, in one that follows "in", "also" or "change to",
+// and in any that's listed with those.
 fn with_asides(text: [Word], take cited: List<Citation>) -> List<Citation> {
   for index in 1..cited.size {
     between = text[min(cited[index - 1].end, cited[index].first)..cited[index].first]
-    is_listed = between.all(word => word.lower is "and" | "," | "&" | "/" | "of" | "the")
-    follows_in = lower_at(between, between.size - 1) == "in"
-      and not comparing_words.has(lower_at(between, between.size - 2))
-    cited[index].is_aside = if is_listed { cited[index - 1].is_aside } else { not follows_in }
+    is_listed = between.all(word => listing_words.has(word.lower))
+    is_site = match (lower_at(between, between.size - 2), lower_at(between, between.size - 1)) {
+      (lead, "in") => not comparing_words.has(lead)
+      ("change" | "amendment", "to") => true
+      (lead, "also") => lead != "see"
+      else => false
+    }
+
+    cited[index].is_aside = if is_listed { cited[index - 1].is_aside } else { not is_site }
   }
 
   cited
 }
+
+const listing_words = set_of("and also as well , ; & / of the")
 
 // With "in", these point to a clause for comparison.
 const comparing_words =
@@ -188,12 +195,16 @@ pub fn Statement.repetition(self) -> Repetition {
       "throughout" | "everywhere" | "globally" | "wherever" => return :everywhere
 
       // In "changed from once to twice a year", it's the new wording.
-      "twice" if lead is not "to" | "from" | "with" | "now" and @stops_at(at + 1) =>
-        return :times(2)
+      "twice"
+        if lead is not "to" | "from" | "with" | "now"
+          and (@stops_at(at + 1) or lower_at(@text, at + 1) == "in") => return :times(2)
       "references" | "instances" | "occurrences" | "places" => {
         is_about_wording = lower_at(@text, at + 1) is "to" | "of" or lower_at(@text, at - 2) == "in"
-        if is_about_wording and count is some(times) { return :times(times) }
-        if lead is "all" | "several" | "various" | "multiple"
+        if (is_about_wording or lower_at(@text, at - 2) == "(") and count is some(times) {
+          return :times(times)
+        }
+
+        if lead is "all" | "few" | "several" | "various" | "multiple"
             or (word.lower != "places" and is_about_wording) {
           return :everywhere
         }
