@@ -89,21 +89,8 @@ fn Version.token_starts(self, clauses: [Int]) -> List<Int> {
 
   var starts = List<Int>()
   for index, clause in clauses {
-    invariant every word, owner in @draft.owners {
-      if clauses[..index].has(owner) {
-        any start in starts { is_in_token(self, start, word) }
-      }
-    }
-
-    invariant every start in starts {
-      0 <= start < @draft.owners.size and clauses[..index].has(clause_of(self, start))
-    }
-
-    invariant if has_no_repeats(clauses) { rises(self, starts) }
-
     var at = @draft.clauses[clause].first
     while at < @draft.clauses[clause].end {
-      invariant @draft.clauses[clause].first <= at
       invariant every word, owner in @draft.owners {
         if clauses[..index].has(owner) or (owner == clause and word < at) {
           any start in starts { is_in_token(self, start, word) }
@@ -281,7 +268,6 @@ fn compare_groups(paired: Paired) -> Differences {
       }
     }
 
-    invariant keeps_order(paired.sent, paired.returned, all.kept)
     invariant judges_kept(paired, all.kept, all.redirected, all.renumbered)
     invariant every pair in all.kept {
       are_counterparts(paired, pair) and group_of(paired.sent, pair.sent) < index

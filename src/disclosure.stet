@@ -107,11 +107,7 @@ fn Checker.check(self, items: [Item]) -> Outcome {
     invariant every known, by_item in disclosed_by { is_described(self, items, by_item, known) }
 
     for index, item in items {
-      invariant every known, by_item in disclosed_by { is_described(self, items, by_item, known) }
-
       for said in item.statements {
-        invariant every known, by_item in disclosed_by { is_described(self, items, by_item, known) }
-
         named = @finder.named_by(said)
         if named.is_empty() == wants_places { continue }
         if @describes_layout(said, named) { matched.add(index) }
@@ -124,10 +120,6 @@ fn Checker.check(self, items: [Item]) -> Outcome {
 
         open = in_reach.filter(((change, _)) => wants_places or not disclosed_by.has(change))
         for change in @described_by(said, named, open) {
-          invariant every known, by_item in disclosed_by {
-            is_described(self, items, by_item, known)
-          }
-
           matched.add(index)
           if not disclosed_by.has(change) { disclosed_by[change] = index }
         }

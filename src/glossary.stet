@@ -115,11 +115,8 @@ pub fn users(draft: Draft, vocabulary: [Term]) -> List<List<Int>> {
   by_first_stem = index_terms(vocabulary)
   var found = List.filled(vocabulary.size, List<Int>())
   for clause in 0..draft.clauses.size {
-    invariant has_users(draft, vocabulary, found, clause)
-
     used = terms_used(draft.body(clause), vocabulary, by_first_stem)
     for done, index in used {
-      invariant has_users(draft, vocabulary, found, clause)
       invariant every other in used[..done] { 0 <= other < found.size and found[other].has(clause) }
 
       if found[index].last() != clause { found[index].push(clause) }
@@ -153,7 +150,6 @@ fn index_terms(vocabulary: [Term]) -> Map<Text, List<Int>> {
 
   var by_first_stem = Map<Text, List<Int>>()
   order = List.filled_by(vocabulary.size, at => at).sorted_by(at => -vocabulary[at].stems.size)
-  prove every index in 0..vocabulary.size { order.has(index) }
   for done, index in order {
     invariant every other in order[..done] { is_listed(vocabulary, by_first_stem, other) }
 

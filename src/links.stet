@@ -63,7 +63,6 @@ fn link_terms(edit affects: List<List<Int>>, draft: Draft, terms: [Term]) {
   claim every index in 0..terms.size { links_term(affects, draft, terms, index) }
 
   for index, users in glossary.users(draft, terms) {
-    invariant keeps_links(old affects, affects)
     invariant every done in 0..index { links_term(affects, draft, terms, done) }
 
     spec before = affects
@@ -79,12 +78,7 @@ fn add_causes(edit affects: List<List<Int>>, clauses: [Int], first: Int, to: Int
   claim keeps_links(old affects, affects)
   claim every clause in clauses { has_link(affects, first + clause, to) }
 
-  for index, clause in clauses {
-    invariant keeps_links(old affects, affects)
-    invariant every done in clauses[..index] { has_link(affects, first + done, to) }
-
-    affects[first + clause].push(to)
-  }
+  for clause in clauses { affects[first + clause].push(to) }
 }
 
 spec fn links_reference(affects: [List<Int>], draft: Draft, at: Int, targets: [Int]) -> Bool {
@@ -99,11 +93,6 @@ fn link_references(edit affects: List<List<Int>>, version: Version) {
   }
 
   for at, reference in version.references {
-    invariant keeps_links(old affects, affects)
-    invariant every done, other in version.references {
-      _rest.has(done) or links_reference(affects, version.draft, done, other.relied_on)
-    }
-
     add_causes(
       edit affects,
       reference.relied_on,

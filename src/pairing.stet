@@ -323,7 +323,6 @@ fn group_of(members: [List<Int>], clause_count: Int) -> List<Int> {
 
   var found: List<Int?> = List.filled(clause_count, none)
   for group, clauses in members {
-    invariant found.size == clause_count
     invariant every clause, known in found {
       if known is some(at) { 0 <= at < group and members[at].has(clause) }
     }
@@ -333,22 +332,7 @@ fn group_of(members: [List<Int>], clause_count: Int) -> List<Int> {
         and every clause in members[at] { 0 <= clause < found.size and found[clause] == at }
     }
 
-    for index, clause in clauses {
-      invariant found.size == clause_count
-      invariant every other, known in found {
-        if known is some(at) { 0 <= at <= group and members[at].has(other) }
-      }
-
-      invariant every at in 0..group {
-        has_no_repeats(members[at])
-          and every other in members[at] { 0 <= other < found.size and found[other] == at }
-      }
-
-      invariant has_no_repeats(clauses[..index])
-      invariant every other in clauses[..index] {
-        0 <= other < found.size and found[other] == group
-      }
-
+    for clause in clauses {
       if found[clause] is not none { panic("a clause is in two groups") }
       found[clause] = group
     }

@@ -127,11 +127,6 @@ fn citation_references(
 
   var found = List<Reference>()
   for at, cited in citation.cited {
-    invariant found.size == at
-    invariant every done, reference in found {
-      is_wary(draft, citation, from, done, reference.is_certain)
-    }
-
     var targets = index.resolve(draft, citation, cited.number, from), opening = ""
     if targets.is_empty() and cited.number.cut_last('(') is (stem, some(mark)) {
       for outer in index.resolve(draft, citation, stem, from) {
@@ -157,11 +152,6 @@ fn citation_references(
   }
 
   for at, cited in citation.cited {
-    invariant found.size == citation.cited.size
-    invariant every done, reference in found {
-      is_wary(draft, citation, from, done, reference.is_certain)
-    }
-
     if not cited.ends_range { continue }
     named = found[at - 1].targets + found[at].targets
     range = index.range(draft, citation, at, from, found[at - 1..at + 1])

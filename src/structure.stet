@@ -44,14 +44,6 @@ pub fn shifts(sent: Draft, returned: Draft, paired: Pairing) -> List<Shift> {
 
     own = pieces(index, group)
     for at, piece in own {
-      invariant every done in paired.groups[..index] {
-        every was in done.sent {
-          every now in done.returned {
-            if has_moved(sent, returned, paired, was, now) { lists_move(found, was, now) }
-          }
-        }
-      }
-
       invariant every done in own[..at] {
         if has_moved(sent, returned, paired, done.sent, done.returned) {
           lists_move(found, done.sent, done.returned)

@@ -21,8 +21,6 @@ fn Keyed.new(all: [Text], is_exact: Bool) -> Keyed {
   var keys = List<Text>(), ends = List<Int>()
   for at, key in all {
     invariant ends.size == at and keys.size == (ends.last() else 0)
-    invariant has_keys(all[..at], keys, ends, is_exact)
-    invariant every known in keys { all.has(known) }
 
     is_repeat = at > 0 and all[at - 1] == key and figures.is_figure(key)
     if not is_repeat and (is_exact or not trifles.has(key)) { keys.push(key) }
@@ -214,8 +212,6 @@ fn locate_joined(phrase: Phrase, whole: Site) -> Found? {
   changed = whole.changed()
   if changed.is_empty() { return none }
   for joiners in 0..min(3, changed.size) {
-    invariant every key in changed[..joiners] { vocabulary.glue.has(key) }
-
     if locate(phrase, Site { ..whole, start: whole.start + joiners }) is some(found) {
       return found
     }
