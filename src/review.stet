@@ -34,6 +34,13 @@ pub fn review(sent: Str, returned: Str, list: Str) -> Review {
       and finding.stake == stakes.of(result.compared, change)
   }
 
+  claim every finding in filed {
+    result.findings.disclosed.has(finding) == (finding.verdict is :disclosed(_))
+      and result.findings.major.has(finding)
+        == (finding.verdict is :undisclosed(_)
+          and finding.stake is :amount | :deadline | :obligation)
+  }
+
   // It's clear exactly when every edit is disclosed and no reference is redirected.
   claim result.is_clear()
     == (result.compared.redirected.is_empty()
