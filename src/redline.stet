@@ -152,6 +152,8 @@ pub fn redirected(before: [Token], after: [Token], kept: [Kept]) -> List<Kept> {
 }
 
 pub fn is_redirected(before: Token, after: Token) -> Bool {
+  claim if result { before.text == after.text }
+
   if before.text != after.text { return false }
   if before.range is some(was) and after.range is some(now) {
     if was.numbers == now.numbers { return was.all != now.all }
