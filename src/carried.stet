@@ -25,11 +25,16 @@ pub fn redirected(paired: Paired, edits: [Edit]) -> List<TokenPair> {
 
   claim every pair in result { paired.is_redirected(pair) }
 
-  compare_mentions(
-    paired,
-    edits.flat_map(change => mentions(paired.sent, change.was.changed)),
-    edits.flat_map(change => mentions(paired.returned, change.now.changed)),
-  )
+  removed = edits.flat_map(change => mentions(paired.sent, change.was.changed))
+  added = edits.flat_map(change => mentions(paired.returned, change.now.changed))
+
+  // Without this step, the proof needs the longer search.
+  prove every change in edits {
+    has_mentions(removed, paired.sent, change.was.changed)
+      and has_mentions(added, paired.returned, change.now.changed)
+  }
+
+  compare_mentions(paired, removed, added)
 }
 
 // Whether a removed word and an added one are references that have a key in common.
@@ -59,18 +64,17 @@ fn compare_mentions(paired: Paired, removed: [Mention], added: [Mention]) -> Lis
   claim every pair in result { paired.is_redirected(pair) }
 
   by_key = index(paired, removed)
-  var found = List<TokenPair>()
-  for mention in added {
-    for sent in by_key.get(mention.key) else continue {
-      pair = TokenPair { sent, returned: mention.at }
-      if paired.is_redirected(pair) {
-        found.push(pair)
-        break
-      }
-    }
+  added.filter_map(mention => first_redirected(paired, try by_key.get(mention.key), mention.at))
+}
+
+fn first_redirected(paired: Paired, removed: [Int], returned: Int) -> TokenPair? {
+  claim match result {
+    some(pair) => pair.returned == returned and paired.is_redirected(pair)
+    none => every sent in removed { not paired.is_redirected(TokenPair { sent, returned }) }
   }
 
-  found
+  sent = try removed.first_where(at => paired.is_redirected(TokenPair { sent: at, returned }))
+  TokenPair { sent, returned }
 }
 
 // Leaves out a repeat of the same reference, since boilerplate can have thousands.
@@ -92,17 +96,28 @@ fn index(paired: Paired, removed: [Mention]) -> Map<Text, List<Int>> {
   by_key
 }
 
-fn mentions(version: Version, changed: [Int]) -> List<Mention> {
-  claim every index, at in changed {
+spec fn has_mentions(found: [Mention], version: Version, changed: [Int]) -> Bool {
+  every index, at in changed {
     if version.references.has(at) {
-      every key in keys(version, changed, index) { result.has(Mention { at, key }) }
+      every key in keys(version, changed, index) { found.has(Mention { at, key }) }
     }
   }
+}
+
+fn mentions(version: Version, changed: [Int]) -> List<Mention> {
+  claim has_mentions(result, version, changed)
 
   var found = List<Mention>()
   for index, at in changed {
+    // Without this, the proof needs the longer search.
+    invariant every done in 0..index {
+      if version.references.has(changed[done]) {
+        every key in keys(version, changed, done) { found.has(Mention { at: changed[done], key }) }
+      }
+    }
+
     if not version.references.has(at) { continue }
-    for key in keys(version, changed, index) { found.push(Mention { at, key }) }
+    found.extend(keys(version, changed, index).map(key => Mention { at, key }))
   }
 
   found
