@@ -69,3 +69,13 @@ test "any new order of a ranked list is in the first group, and that of another 
     expect reviewed.compared.edits.all(change => change.kind != :moved_clause)
   }
 }
+
+test "a figure that starts a line isn't renumbered" {
+  (sent, was, now) = each(
+    ("4. Fees\n4.1 The fee per unit is USD\n4.50 plus tax.\n5. Law", "4.50", "4.95"),
+    ("1. Term\n1.1 It ends on June\n15. Renewal is by consent.\n2. Law", "15", "30"),
+    ("1. Fees\n1.1 The multipliers are:\n1.5\tWeekends\n1.75\tHolidays\n2. Law", "1.75", "1.95"),
+    ("1. Fees are below.\nSchedule 1\n10.50 Standard rate\n20.75 Premium rate", "10.50", "19.50"),
+  )
+  expect review(sent, sent.replace(was, now), "").findings.major.size == 1
+}
