@@ -79,3 +79,46 @@ test "a figure that starts a line isn't renumbered" {
   )
   expect review(sent, sent.replace(was, now), "").findings.major.size == 1
 }
+
+// Layouts that put a figure at the start of a line, in clause 4.1 or in a schedule after it.
+const figure_lines: List<Text> = [
+  "The fee per unit is USD\n# plus tax.",
+  "The fee per unit is GBP\n#. Tax is extra.",
+  "The fee per unit is:\n# plus tax.",
+  "The multiplier is:\n\n# Times the base fee.",
+  "The rates are:\nWeekdays\n#\tPer visit",
+  "The rates follow.\nSchedule 1 Rates\n# Standard rate",
+]
+
+// Neither could be the next clause's number, which nothing would tell from a figure.
+type Whole = Int where 7 <= it <= 120
+type Fraction = Int where 3 <= it <= 99
+type Figure = whole(Whole) | decimal(Whole, Fraction) | in_section(Fraction)
+
+fn written(figure: Figure) -> Text {
+  match figure {
+    :whole(whole) => "{whole}"
+    :decimal(whole, fraction) => "{whole}.{fraction}"
+    :in_section(fraction) => "4.{fraction}"
+  }
+}
+
+test "a changed figure is an edit, wherever the line breaks" (was: Figure, now: Figure) {
+  for form in figure_lines {
+    text = "4. Fees\n4.1 {form}\n"
+    reviewed = review(text.replace("#", written(was)), text.replace("#", written(now)), "")
+    expect reviewed.is_clear() == (was == now)
+  }
+}
+
+test "a clause that's deleted without renumbering is the only edit" (gone: Place, size: Place) {
+  jobs = [
+    "pack crates", "paint fences", "audit ledgers", "train staff", "clear waste", "mend roofs",
+  ]
+  stop = each(".", ";")
+  all = List.filled_by(6, at => "4.{at + 1} We {jobs[at]}{stop}\n")
+  kept = all[..gone] + all[min(gone + size, 6)..]
+  compared = review("4. Work\n{all.join("")}5. Law", "4. Work\n{kept.join("")}5. Law", "").compared
+  expect compared.edits.size == 6 - kept.size
+  expect compared.edits.all(change => change.kind == :deleted_clause)
+}
