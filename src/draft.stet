@@ -125,9 +125,10 @@ pub fn read(text: Str) -> Draft {
     is_row = in_contents[at] and reader.is_in_numbered_glossary()
     if (if is_row { labels.read_label(line) } else { candidates[at] }) is some(label) {
       next_item = candidates[at + 1..].first_where(later => later is not none)
-      placement =
+      var placement =
         reader.outline.place(label, if next_item is some(some(next)) { next.number } else { "" })
       if reader.accepts(label, placement, line, above) {
+        if reader.may_be_figure(label, placement, candidates[at + 1..]) { placement.fit = :stray }
         reader.start_numbered(label, placement, line, at + 1)
         continue
       }
@@ -182,6 +183,30 @@ fn Reader.accepts(self, label: Label, placement: Placement, line: [Word], above:
         or (label.is_marked and not (is_inline and above[above.size - 1].lower is "and" | "or"))
     }
   }
+}
+
+// Any figure fits after a gap in the numbering. So such a number has to be borne out by the next
+// one, or else come soon after the last, and not in the middle of a sentence or a table.
+fn Reader.may_be_figure(self, label: Label, placement: Placement, later: [Label?]) -> Bool {
+  :decimal(parts) = label.shape else return false
+  if placement.fit != :later { return false }
+  if later.first_where(each => each?.shape is some(:decimal(_))) is some(some(next))
+      and next.shape is :decimal(next_parts)
+      and @outline.bears_out(parts, next_parts) {
+    return false
+  }
+
+  @outline.is_leap(parts) or not @is_at_break(parts)
+}
+
+// Whether the text so far ends with a whole sentence or item, or with a heading.
+fn Reader.is_at_break(self, parts: [Int]) -> Bool {
+  last = @draft.clauses.last() else return true
+  body = @draft.body(@draft.clauses.size - 1)
+  is_heading = labels.steps(last.number) == copy parts[..parts.size - 1]
+    or body.all(word => word.is_capitalized() or vocabulary.is_glue(word))
+  body.last_items(2).any(word => word.text is "." | ";" | "]")
+    or (is_heading and not @draft.is_lead_in(@draft.clauses.size - 1))
 }
 
 fn Reader.start_numbered(

@@ -75,6 +75,18 @@ pub fn Outline.place(self, label: Label, next_item: Str) -> Placement {
   }
 }
 
+// Whether the number `next` only fits because of one that came after a gap.
+pub fn Outline.bears_out(self, parts: [Int], next: [Int]) -> Bool {
+  decimal_fit(parts, next) == :next and decimal_fit(@last_decimal, next) is :later | :stray
+}
+
+// Whether a number leaves out ten or more, as 4.50 does after 4.1.
+pub fn Outline.is_leap(self, parts: [Int]) -> Bool {
+  shared = @last_decimal.common_prefix(parts).size
+  if @last_decimal.is_empty() { return parts[1..].any(part => part != step) }
+  parts[shared] - (@last_decimal.get(shared) else 0) > 10 * step
+}
+
 // A paragraph that starts in lower case after a list finishes the sentence that led into the list.
 pub fn Outline.place_paragraph(self, continues_sentence: Bool) -> Placement {
   var depth = @depth_while(level => level is not :bullet)
