@@ -56,3 +56,18 @@ test "a heading doesn't rank the clauses under it" {
   expect rearranged("1. Priority\n1.1 {pay}\n1.2 {insure}", "1. Priority\n1.1 {insure}\n1.2 {pay}")
     == "renumbered 1.2>1.1, reordered 1.1>1.2"
 }
+
+test "a paragraph with no number that's put under another heading has moved" {
+  (seller, buyer) = each(
+    ("1. Seller's duties", "2. Buyer's duties"),
+    ("Seller's duties", "Buyer's duties"),
+    ("The Seller is to:", "The Buyer is to:"),
+  )
+  sent = [seller, deliver, buyer, insure, pay].join("\n\n")
+  expect rearranged(sent, [seller, deliver, insure, buyer, pay].join("\n\n")).contains("moved")
+}
+
+test "the cells of a table that swap have moved" {
+  sent = "1. Prices\n\nGold\n\n£500\n\nSilver\n\n£50\n\n2. Law"
+  expect rearranged(sent, "1. Prices\n\nGold\n\n£50\n\nSilver\n\n£500\n\n2. Law").contains("moved")
+}
