@@ -122,3 +122,59 @@ test "a clause that's deleted without renumbering is the only edit" (gone: Place
   expect compared.edits.size == 6 - kept.size
   expect compared.edits.all(change => change.kind == :deleted_clause)
 }
+
+type Section = Int where 0 <= it <= 2
+
+table Headings | form: Str {
+  numbered     | "#. ?"
+  bare         | "?"
+  markdown     | "## ?"
+  lead_in      | "These are part of the ?:"
+}
+
+const titles: List<Text> = ["Seller's duties", "Buyer's duties", "Optional extras"]
+
+const paragraphs: List<Text> = [
+  "Deliver the goods by road.",
+  "Insure every crate against fire.",
+  "Pay all import duty.",
+  "Collect empty pallets.",
+]
+
+// `under` gives the section of each paragraph, and the sections come in `order`.
+fn with_paragraphs(style: Headings, order: [Int], under: [Section]) -> Text {
+  var blocks: List<Text> = ["SUPPLY AGREEMENT"]
+  for at, section in order {
+    blocks.push(style.form.replace("#.", "{at + 1}.").replace("?", titles[section]))
+    blocks.push("These apply in {["Leeds", "York", "Bath"][section]}.")
+    for index, text in paragraphs {
+      if under[index] == section { blocks.push(text) }
+    }
+  }
+
+  blocks.join("\n\n")
+}
+
+test "it's clear just when every paragraph is still under its heading" (
+  style: Headings,
+  was: [Section; 4],
+  changes: List<(Place, Section)>,
+  swap_sections: (Section, Section),
+) {
+  var now = was, order: List<Int> = [0, 1, 2]
+  for (paragraph, section) in changes.first_items(3) { now[paragraph] = section }
+
+  order.swap(swap_sections.0, swap_sections.1)
+  reviewed = review(with_paragraphs(style, [0, 1, 2], was), with_paragraphs(style, order, now), "")
+  expect reviewed.is_clear() == (was == now)
+}
+
+test "two cells of a table can't swap unseen" (a: Place, b: Place) {
+  sent: List<Text> = ["Gold", "£500", "Silver", "£50"]
+  var returned = copy sent
+  returned.swap(a, b)
+  text = "1. Prices\n\n#\n\n{each("", "Tax is extra.\n\n")}2. Law"
+  reviewed =
+    review(text.replace("#", sent.join("\n\n")), text.replace("#", returned.join("\n\n")), "")
+  expect reviewed.is_clear() == (a == b)
+}
