@@ -60,6 +60,35 @@ pub fn Draft.is_ranked(self, clause: Int) -> Bool {
     and body.any(word => word.text == "order" or word.lower is "priority" | "precedence")
 }
 
+// Whether a clause is a heading, a lead-in or a table's cell that has no number.
+pub fn Draft.is_caption(self, clause: Int) -> Bool {
+  body = @body(clause)
+  (body.size <= 8 or body.last()?.text == ":")
+    and not body.last_items(2).any(word => word.text is "." | ";" | ",")
+    and not body.any(word => word.ends_cell)
+    and @is_plain_paragraph(clause)
+}
+
+fn Draft.is_plain_paragraph(self, clause: Int) -> Bool {
+  @clauses[clause].is_paragraph
+    and definitions.opening_term(@body(clause), @is_in_glossary(clause)) is none
+}
+
+// Returns what a clause comes under. For a paragraph, that may be a caption beside it in the tree.
+// A caption only comes under one that's straight before it, as a cell of a table does.
+pub fn Draft.holder(self, clause: Int) -> Int? {
+  parent = @clauses[clause].parent
+  if not @is_plain_paragraph(clause) { return parent }
+  is_caption = @is_caption(clause)
+  for earlier in reverse (parent else -1) + 1..clause {
+    if @clauses[earlier].parent != parent { continue }
+    if @is_caption(earlier) { return earlier }
+    if is_caption { break }
+  }
+
+  parent
+}
+
 // Whether `inner` is `outer` or one of its descendants.
 pub fn Draft.contains(self, outer: Int, inner: Int) -> Bool {
   outer <= inner < @clauses[outer].subtree_end

@@ -53,12 +53,17 @@ pub fn shifts(sent: Draft, returned: Draft, paired: Pairing) -> List<Shift> {
       was_under = outer_group(sent, paired.group_of_sent, piece.sent)
       now_under = outer_group(returned, paired.group_of_returned, piece.returned)
 
-      // A paragraph falls under whatever clause is before it, as signatures do under the last.
       is_loose =
         sent.clauses[piece.sent].is_paragraph or returned.clauses[piece.returned].is_paragraph
+      is_moved = if is_loose {
+        paragraph_moved(sent, returned, paired, piece, displaced.has(piece))
+      } else {
+        was_under != now_under
+      }
+
       rides_along =
         returned.clauses[piece.returned].parent is some(parent) and displaced_clauses.has(parent)
-      how: Rearrangement = if was_under != now_under and (displaced.has(piece) or not is_loose) {
+      how: Rearrangement = if is_moved {
         :moved
       } else if reranked.has(piece) {
         :reranked
@@ -77,6 +82,66 @@ pub fn shifts(sent: Draft, returned: Draft, paired: Pairing) -> List<Shift> {
   }
 
   found
+}
+
+// A paragraph falls under whatever is before it, as signatures do under the last clause. So it
+// hasn't moved just because a clause before it was added or deleted, unless that's its own heading.
+fn paragraph_moved(
+  sent: Draft,
+  returned: Draft,
+  paired: Pairing,
+  piece: Piece,
+  is_displaced: Bool,
+) -> Bool {
+  was = outer_holder(sent, paired.group_of_sent, piece.sent)
+  now = outer_holder(returned, paired.group_of_returned, piece.returned)
+  was_under = was.map(clause => paired.group_of_sent[clause])
+  now_under = now.map(clause => paired.group_of_returned[clause])
+  if was_under == now_under { return false }
+
+  // A caption that still has its text under it is a heading, and not a cell.
+  if heads_text(sent, piece.sent)
+      and heads_text(returned, piece.returned)
+      and paired.group_of_sent[piece.sent + 1] == paired.group_of_returned[piece.returned + 1]
+      and (not is_displaced
+        or outer_group(sent, paired.group_of_sent, piece.sent)
+          == outer_group(returned, paired.group_of_returned, piece.returned)) {
+    return false
+  }
+
+  old_holder = if was_under is some(group) { paired.groups[group].returned } else { [] }
+  new_holder = if now_under is some(group) { paired.groups[group].sent } else { [] }
+  is_under_heading = was is some(outer) and is_heading(sent, outer)
+    or now is some(outer) and is_heading(returned, outer)
+  is_displaced
+    or old_holder.any(at => at > piece.returned)
+    or new_holder.any(at => at > piece.sent)
+    or (is_under_heading and not old_holder.is_empty() and not new_holder.is_empty())
+    or follows_heading(sent, piece.sent)
+    or follows_heading(returned, piece.returned)
+}
+
+fn outer_holder(draft: Draft, group_of: [Int], clause: Int) -> Int? {
+  var outer = try draft.holder(clause)
+  while group_of[outer] == group_of[clause] { outer = try draft.holder(outer) }
+  outer
+}
+
+fn heads_text(draft: Draft, clause: Int) -> Bool {
+  draft.is_caption(clause) and clause + 1 < draft.clauses.size and not draft.is_caption(clause + 1)
+}
+
+// A lead-in counts as one, and an item of a list doesn't.
+fn is_heading(draft: Draft, clause: Int) -> Bool {
+  not draft.clauses[clause].number.ends_with(")")
+    and not draft.body(clause).last_items(2).any(word => word.text is "." | ";" | "]")
+}
+
+// Whether a clause is the first under a numbered heading.
+fn follows_heading(draft: Draft, clause: Int) -> Bool {
+  draft.clauses[clause].parent == clause - 1
+    and draft.clauses[clause - 1].number != ""
+    and is_heading(draft, clause - 1)
 }
 
 spec fn has_moved(sent: Draft, returned: Draft, paired: Pairing, was: Int, now: Int) -> Bool {
