@@ -426,3 +426,43 @@ test "a true list covers the edits that it gives, and never a hidden one" (deals
   )
   expect verdicts(sent, returned, list).replace("?", "-") == expected.join("")
 }
+
+test "deleting something in a clause doesn't disclose that the whole clause went" {
+  item = each(
+    "The fee in clause 3 has been deleted",
+    "Part of clause 3 deleted",
+    "Clause 3: deleted (cost only)",
+    "Clause 3: removed, in part",
+    "Removed the cost from the audit clause",
+    "Audit clause: cost removed",
+    "Deleted clause 3 (Confidentiality)",
+  )
+  expect not verdicts(contract, without_audit, item).contains("+")
+}
+
+test "an item that's lettered inside a paragraph doesn't stand for the paragraph" {
+  clause = "\n5. The Seller may (a) charge for copies, and (b) leave at will."
+  expect verdicts(contract + clause, contract, "Clause 5(a) deleted") == "?"
+  expect verdicts(contract, contract + clause, "New clause 5(a)") == "?"
+}
+
+test "the last sentence is the last, whatever it ends with" {
+  sent = "1. Keep it dry. Pay for any damage. Return it clean;"
+  expect verdicts(sent, sent.replace(" Pay for any damage.", ""), "Clause 1: last sentence deleted")
+    == "?"
+}
+
+test "a split doesn't disclose that its second piece lost a negation" {
+  expect verdicts(
+    "1. The Seller shall not assign this contract to others and subcontract its duties abroad.",
+    "1. The Seller shall not assign this contract to others.\n2. The Seller shall subcontract its duties abroad.",
+    "Clause 1 split",
+  ) == "?"
+}
+
+test "a move isn't disclosed with another destination in words" {
+  sent = two_parts.replace("<", insures).replace("2.2 >", "")
+  returned = two_parts.replace("1.2 <\n", "").replace(">", insures)
+  expect verdicts(sent, returned, "Clause 1.2 moved to the Schedule") == "?"
+  expect verdicts(sent, returned, "Clause 1.2 moved to the Fees section") == "+"
+}
