@@ -466,3 +466,39 @@ test "a move isn't disclosed with another destination in words" {
   expect verdicts(sent, returned, "Clause 1.2 moved to the Schedule") == "?"
   expect verdicts(sent, returned, "Clause 1.2 moved to the Fees section") == "+"
 }
+
+// What can be announced without quoting it. The `target` is what the verb has to be said of.
+table Act  | verb: Str | target: Str                       | was: Str                                        | now: Str {
+  delete   | "deleted" | "clause 3.2"                      | "3.2 The Seller shall keep the records safe.\n" | ""
+  add      | "added"   | "clause 3.3"                      | "4. Eng"                                        | "3.3 The Buyer may copy the records.\n4. Eng"
+  move     | "moved"   | "clause 3.2"                      | "3.2 The Seller shall keep the records safe.\n4. English law governs this contract." | "4. English law governs this contract.\n4.1 The Seller shall keep the records safe."
+  split    | "split"   | "clause 2.2"                      | "deliveries after"                              | "deliveries.\n2.3 The Seller may after"
+  sentence | "deleted" | "the last sentence of clause 3.1" | " It bears the cost of doing so."               | ""
+}
+
+test "a verb announces what it's said of, and nothing that holds it" (letters: [u8; 5]) {
+  thing = each("z" + letters.map(byte => 'a' + byte % 26).utf8_lossy(), "records", "\"records\"")
+  for act in Act.all {
+    (verb, target) = (act.verb, act.target)
+    for item in [
+      "{verb} {target}",
+      "{target} {verb}",
+      "We have {verb} {target}.",
+      "{target} has been {verb}.",
+    ] {
+      expect not after(act.was, act.now, item).bytes.any(verdict => verdict != '+')
+    }
+
+    for item in [
+      "The {thing} in {target} has been {verb}",
+      "The {thing} of {target} {verb}",
+      "{verb} the {thing} in {target}",
+      "{verb} {thing} from {target}",
+      "{target}: {thing} {verb}",
+    ] {
+      // A new clause may be announced by its topic, in place of its number.
+      if act == :add and thing == "records" { continue }
+      expect not after(act.was, act.now, item).contains("+")
+    }
+  }
+}
