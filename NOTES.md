@@ -31,6 +31,7 @@
 - An item's words apply to the first clause that it cites, to those listed with it, and to those after "in", "also" or "change to". They don't apply to one that's cited for comparison, as in "to match clause 2", "as in clause 2" or "see clause 2".
 - An item covers one edit in each clause that it names. It covers as many as it says with "twice", "in three places" or "both instances", and any number with "throughout", "references to" or a range of clauses.
 - `Deleted "x" and inserted "y"` covers one replacement, or a deletion and an insertion, but not all three.
+- "Deleted", "added", "moved" and "split" have to be said of the clause or sentence itself, so "the fee in clause 7 is deleted" doesn't cover the loss of clause 7. A deleted clause's title or a move's destination, if it's given in words, has to share a word with the draft.
 - A move's ends have to be the right way round, and it doesn't cover a move the other way. When two neighbors in a ranked list swap, either may be named. A definition's move doesn't cover that of one item out of it.
 - An item that denies or rejects a change discloses nothing.
 - Articles and punctuation inside a described edit needn't be given. A change of punctuation alone has to be quoted, or called that by an item that names the clause.

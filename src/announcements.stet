@@ -22,7 +22,7 @@ pub fn announced(
   found.extend(
     in_reach.filter(index => deletes_sentence(compared, finder, said, compared.edits[index]))
   )
-  if said.says(word => split_verbs.has(word)) and not said.citations.is_empty() {
+  if said.says(word => split_verbs.has(word)) and said.says_of_clause(split_verbs) {
     found.extend(in_reach.filter(index => is_seam(compared, compared.edits[index])))
   }
 
@@ -44,7 +44,9 @@ fn announced_clauses(
   deleted = whole_clauses(
     compared,
     compared.sent,
-    finder.cited(said.deleted()).flat_map(place => place.sent),
+    finder.cited_whole(said.deleted())
+      .flat_map(place => place.sent)
+      .filter(clause => bears_title(compared.sent.draft, clause, said)),
     said,
     in_reach,
     :deleted_clause,
@@ -52,7 +54,7 @@ fn announced_clauses(
   added = whole_clauses(
     compared,
     compared.returned,
-    finder.cited(said.added()).flat_map(place => place.returned),
+    finder.cited_whole(said.added()).flat_map(place => place.returned),
     said,
     in_reach,
     :added_clause,
@@ -138,12 +140,13 @@ fn whole_clauses(
   if not says_verb or said.topic.is_empty() { return [] }
 
   // "Clause 3: removed the audit fee" doesn't say that the audit clause went.
-  nouns = said.text.count(
-    word => word.lower is "clause" | "section" | "paragraph" | "provision" | "provisions"
-      | "definition" | "definitions"
-  )
-  names_whole = nouns > said.citations.count(citation => citation.end > 0 and citation.noun != "")
-  if not names_whole and (is_deletion or said.citations.is_empty()) { return [] }
+  names_whole = if is_deletion {
+    said.deletes_described_clause()
+  } else {
+    said.described_clause() is not none or not (said.citations.is_empty() or said.has_quotation())
+  }
+
+  if not names_whole { return [] }
 
   unpaired = Set.of(
     in_reach
@@ -154,11 +157,7 @@ fn whole_clauses(
   tops = unpaired.keys()
     .filter(clause => not (draft.clauses[clause].parent is some(parent) and unpaired.has(parent)))
   if not said.terms.is_empty() {
-    return if is_deletion and said.topic.size > said.terms.sum(stems => stems.size) {
-      []
-    } else {
-      tops
-    }
+    return if is_deletion and said.says_more_than_terms() { [] } else { tops }
   }
 
   best = tops.max_by(clause => topic_words_in(draft, clause, said)) else return []
@@ -166,9 +165,25 @@ fn whole_clauses(
 }
 
 fn topic_words_in(draft: Draft, clause: Int, said: Statement) -> Int {
+  said.topic.count(key => is_within(draft, clause, key))
+}
+
+fn is_within(draft: Draft, clause: Int, key: Str) -> Bool {
   last = draft.clauses[clause].subtree_end - 1
   text = draft.words[draft.clauses[clause].first..draft.clauses[last].end]
-  said.topic.count(key => text.any(word => statement.is_related(key, word.lower)))
+  text.any(word => statement.is_related(key, word.lower))
+}
+
+fn is_above(draft: Draft, clause: Int, key: Str) -> Bool {
+  draft.lineage(clause)[1..]
+    .any(outer => draft.body(outer).any(word => statement.is_related(key, word.lower)))
+}
+
+// "Clause 3 (Publicity) deleted" doesn't say that a clause on audits went.
+fn bears_title(draft: Draft, clause: Int, said: Statement) -> Bool {
+  title = said.title_of(draft.clauses[clause].number)
+  title.is_empty()
+    or title.any(key => is_within(draft, clause, key) or is_above(draft, clause, key))
 }
 
 // "New clause 7 on audits" doesn't disclose a fee or a time limit in it.
@@ -220,15 +235,25 @@ fn announced_moves(
 
   verb = said.text.find_where(word => move_verbs.has(word.lower)) else return []
   if not said.says(word => move_verbs.has(word)) { return [] }
-  moves = in_reach.filter(index => compared.edits[index].kind == :moved_clause)
+  var moves = in_reach.filter(index => compared.edits[index].kind == :moved_clause)
 
   // A definition that's said to have moved hasn't just lost an item to another.
   if not said.terms.is_empty() {
+    if said.says_more_than_terms() { return [] }
     roots = finder.named_by(said).flat_map(place => place.sent)
     return moves.filter(index => roots.has(compared.edits[index].was.clauses[0]))
   }
 
   route = Route.read(said, verb)
+  if not (route.has_both_ends() or said.says_of_clause(move_verbs)) { return [] }
+  if route.destinations.is_empty() and gives_place_in_words(said.text[verb..]) {
+    moves = moves.filter(
+      index => said.topic.any(
+        key => is_above(compared.returned.draft, compared.edits[index].now.clauses[0], key)
+      )
+    )
+  }
+
   from = moves.map(index => compared.sent.draft.numbers_above(compared.edits[index].was.clauses[0]))
   to = moves.map(
     index => compared.returned.draft.numbers_above(compared.edits[index].now.clauses[0])
@@ -244,6 +269,13 @@ fn announced_moves(
   // A number means the clause that left it, before one that arrived there.
   leaving = found.filter(at => from[at].first() is some(own) and route.numbers.has(own))
   (if leaving.is_empty() { found } else { leaving }).map(at => moves[at])
+}
+
+// As in "moved to the Fees section".
+fn gives_place_in_words(text: [Word]) -> Bool {
+  any at in 1..text.size {
+    text[at - 1].lower is "to" | "into" and (text[at].lower == "the" or text[at].is_capitalized())
+  }
 }
 
 // When two neighbors in a ranked list swap, that's one edit, and either may be said to have moved.
@@ -300,6 +332,10 @@ fn Route.add(edit self, number: Str, since_verb: [Word]) {
   if cue.lower == "from" { @origins.add(number) } else { @destinations.add(number) }
 }
 
+fn Route.has_both_ends(self) -> Bool {
+  @numbers.size > 1 and not (@origins.is_empty() and @destinations.is_empty())
+}
+
 // `from` and `to` are a clause's numbers and those above it. If the route gives both ends of the
 // move, both have to be right, and the right way round.
 fn Route.fits(self, from: [Text], to: [Text]) -> Bool {
@@ -320,6 +356,8 @@ fn deletes_sentence(compared: Comparison, finder: Finder, said: Statement, chang
   noun = said.text.find_where(word => word.lower == "sentence") else return false
   [clause] = change.was.clauses else return false
   if not said.says(word => delete_verbs.has(word))
+      or not said.deletes(noun - 1, noun + 1)
+      or lower_at(said.text, noun - 2) is "second" | "third" | "to"
       or not finder.named_by(said).any(place => not place.is_aside and place.sent.has(clause)) {
     return false
   }
@@ -327,7 +365,7 @@ fn deletes_sentence(compared: Comparison, finder: Finder, said: Statement, chang
   draft = compared.sent.draft
   var starts: List<Int> = [draft.clauses[clause].first]
   for at in draft.clauses[clause].first..draft.clauses[clause].end {
-    if draft.words[at].text == "." { starts.push(at + 1) }
+    if draft.words[at].text == "." or at + 1 == draft.clauses[clause].end { starts.push(at + 1) }
   }
 
   ordinal = match lower_at(said.text, noun - 1) {
@@ -368,9 +406,12 @@ fn joins(version: Version, excerpt: Excerpt, pieces: [Int]) -> Bool {
   if around.all(at => draft.owners[at] == draft.owners[around[0]]) { return false }
   start = excerpt.changed.find_where(at => not is_joiner(version, [at])) else return true
   repeated = excerpt.changed[start..]
+
+  // The opening words can't bring a "not" with them, or leave one behind.
+  opening = draft.body(pieces[0]).first_items(repeated.size + 1)
   draft.clauses[draft.owners[repeated[0]]].first == repeated[0]
-    and draft.body(pieces[0])
+    and opening
       .map(word => word.text)
       .starts_with(version.words_at(repeated).map(word => word.text))
-    and not version.words_at(repeated).any(word => word.lower is "not" | "no" | "never")
+    and not opening.any(word => word.lower is "not" | "no" | "never")
 }

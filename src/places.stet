@@ -38,12 +38,13 @@ fn Lookup.new(draft: Draft) -> Lookup {
   Lookup { draft, index: Index.new(draft), terms: glossary.terms(draft) }
 }
 
-fn Lookup.clauses(self, citation: Citation, at: Int) -> List<Int> {
+// Unless the clause `is_whole`, an item that's lettered inside a paragraph stands for the
+// paragraph.
+fn Lookup.clauses(self, citation: Citation, at: Int, is_whole: Bool) -> List<Int> {
   cited = citation.cited[at]
   var found = @index.resolve(@draft, citation, cited.number, none)
 
-  // The item may be lettered inside its paragraph.
-  if found.is_empty() and cited.number.cut_last('(') is (stem, some(mark)) {
+  if found.is_empty() and not is_whole and cited.number.cut_last('(') is (stem, some(mark)) {
     found = @index.resolve(@draft, citation, stem, none)
       .filter(clause => @draft.body(clause).any(word => word.text == "({mark}"))
   }
@@ -66,14 +67,21 @@ pub fn Finder.new(compared: Comparison) -> Finder {
   Finder { sent: Lookup.new(compared.sent.draft), returned: Lookup.new(compared.returned.draft) }
 }
 
-pub fn Finder.cited(self, citations: [Citation]) -> List<Place> {
+// Returns the clauses that are cited as a whole.
+pub fn Finder.cited_whole(self, citations: [Citation]) -> List<Place> {
+  claim if citations.is_empty() { result.is_empty() }
+
+  @cited(citations, true)
+}
+
+fn Finder.cited(self, citations: [Citation], is_whole: Bool) -> List<Place> {
   claim if citations.is_empty() { result.is_empty() }
 
   citations
     .filter(citation => not citation.is_qualifier)
     .flat_map(citation => List.filled_by(citation.cited.size, at => Place {
-      sent: @sent.clauses(citation, at),
-      returned: @returned.clauses(citation, at),
+      sent: @sent.clauses(citation, at, is_whole),
+      returned: @returned.clauses(citation, at, is_whole),
       is_range: citation.cited[at].ends_range,
       is_aside: citation.is_aside,
     }))
@@ -81,7 +89,7 @@ pub fn Finder.cited(self, citations: [Citation]) -> List<Place> {
 
 // A named definition is narrower than the clause that it's in, so it wins.
 pub fn Finder.named_by(self, said: Statement) -> List<Place> {
-  if said.terms.is_empty() { return @cited(said.citations) }
+  if said.terms.is_empty() { return @cited(said.citations, false) }
   said.terms.map(stems => Place {
     sent: @sent.terms.get(stems)?.roots else [],
     returned: @returned.terms.get(stems)?.roots else [],

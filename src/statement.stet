@@ -33,9 +33,8 @@ pub fn read(take text: List<Word>, inherited: [Citation]) -> Statement {
   }
 
   terms = named_terms(text, edit is_locator)
-  reason = text.find_where(word => word.lower is "as" | "because" | "since") else text.size
   var topic = List<Text>()
-  for at, key in figures.keys(text).first_items(reason) {
+  for at, key in figures.keys(text).first_items(reason_start(text)) {
     is_editorial = descriptions.is_verb(text[at].lower)
       or vocabulary.is_reference_noun(text[at].lower)
       or cited.any(
@@ -165,6 +164,10 @@ pub fn Statement.says(self, is_wanted: fn(Str) -> Bool) -> Bool {
   any at in 0..@text.size { openers[at] is none and is_wanted(@text[at].lower) }
 }
 
+pub fn Statement.has_quotation(self) -> Bool {
+  descriptions.quotations(@text).any(opener => opener is not none)
+}
+
 // As in "we have not deleted clause 7" and "your change to 60 days is rejected".
 pub fn Statement.denies_change(self) -> Bool {
   if @says(word => word is "rejected" | "declined" | "refused" | "unchanged") { return true }
@@ -233,13 +236,100 @@ pub fn Statement.is_about_words(self) -> Bool {
 pub fn Statement.deleted(self) -> List<Citation> {
   claim result.is_empty() or any word in @text { delete_verbs.has(word.lower) }
 
-  @citations.filter(citation => {
-    (before, after) = @neighbors(citation)
-    follows_verb = delete_verbs.has(lower_at(@text, before))
-      and (@stops_at(citation.end)
-        or lower_at(@text, citation.end) is ":" | "on" | "of" | "regarding")
-    follows_verb or (delete_verbs.has(lower_at(@text, after)) and @stops_at(after + 1))
+  @citations.filter(citation => @deletes(citation.first, citation.end))
+}
+
+// Whether it says that what the words `first..end` name was deleted, and not something in that.
+pub fn Statement.deletes(self, first: Int, end: Int) -> Bool {
+  claim not result or any word in @text { delete_verbs.has(word.lower) }
+
+  (before, after) = @neighbors(first, end)
+  follows_verb = delete_verbs.has(lower_at(@text, before))
+    and (@stops_at(end) or lower_at(@text, end) is ":" | "on" | "of" | "regarding" | "from")
+  leads_verb =
+    delete_verbs.has(lower_at(@text, after)) and @is_subject(before) and @stops_at(after + 1)
+  (follows_verb or leads_verb) and not @is_partial()
+}
+
+// As in "deleted (fee only)" and "removed in part".
+fn Statement.is_partial(self) -> Bool {
+  any at in 0..reason_start(@text) {
+    @text[at].lower is "only" | "partly" | "partially" | "except"
+      or (@text[at].text == "part" and lower_at(@text, at - 1) == "in")
+  }
+}
+
+fn reason_start(text: [Word]) -> Int {
+  text.find_where(word => word.lower is "as" | "because" | "since") else text.size
+}
+
+// Whether it says that a cited clause was itself moved or split, unlike "Clause 7: comma moved".
+pub fn Statement.says_of_clause(self, verbs: Set<Text>) -> Bool {
+  @citations.any(citation => {
+    (before, after) = @neighbors(citation.first, citation.end)
+    verbs.has(lower_at(@text, before))
+      or (verbs.has(lower_at(@text, after)) and @is_subject(before) and @has_no_object(after))
   })
+}
+
+// Whether it says that a clause with no number was deleted, as in "removed the audit clause", and
+// not something in it, as in "removed the fee from the audit clause" or "Audit clause: fee
+// removed".
+pub fn Statement.deletes_described_clause(self) -> Bool {
+  verb = @text.find_where(word => delete_verbs.has(word.lower)) else return false
+  noun = @described_clause() else return false
+  start = @text[..noun].find_last_where(
+    word => delete_verbs.has(word.lower) or word.text is ":" | ","
+  ) else -1
+  is_inside = any at in start + 1..noun {
+    holders.has(@text[at].lower)
+      or (at > start + 1 and @text[at].lower == "of" and @text[at + 1].lower == "the")
+  }
+
+  if is_inside or @is_partial() { return false }
+  if verb < noun { return true }
+  colon = @text[noun..verb].find_where(word => word.text is ":" | "-") else verb - noun
+  @has_no_object(verb)
+    and @text[noun + colon..verb].all(word => word.is_punctuation() or auxiliaries.has(word.lower))
+}
+
+// Returns the position of a noun such as "clause" that has no number.
+pub fn Statement.described_clause(self) -> Int? {
+  for at, word in @text {
+    if word.lower is "clause" | "section" | "paragraph" | "provision" | "provisions" | "definition"
+          | "definitions"
+        and not @citations.any(citation => citation.first <= at < citation.end) {
+      return at
+    }
+  }
+
+  none
+}
+
+// After these, a clause is only where something is.
+const holders = set_of("in within from under at to into")
+const directions = set_of("up down above below after before for with between elsewhere")
+
+// Whether what follows the word at `before` is the subject of its verb. In "the fee in clause 7"
+// and "part of clause 7", the clause isn't.
+fn Statement.is_subject(self, before: Int) -> Bool {
+  lead = lower_at(@text, before)
+  not holders.has(lead)
+    and (lower_at(@text, before + 1) != "of" or lead is "whole" | "all" | "entirety")
+}
+
+fn Statement.has_no_object(self, verb: Int) -> Bool {
+  next = lower_at(@text, verb + 1)
+  @stops_at(verb + 1) or next == ":" or holders.has(next) or directions.has(next)
+}
+
+// Returns the words of the title in "clause 7 (Audit)".
+pub fn Statement.title_of(self, number: Str) -> List<Text> {
+  @citations
+    .filter(citation => citation.end > 0 and citation.cited is [only] and only.number == number)
+    .flat_map(citation => copy @text[citation.cited[0].word + citation.cited[0].size..citation.end])
+    .filter(word => word.is_capitalized())
+    .map(word => word.lower)
 }
 
 // Whether the words from here on leave the deletion whole, unlike those of "deleted the fee".
@@ -256,14 +346,19 @@ pub fn Statement.added(self) -> List<Citation> {
   claim result.is_empty() or any word in @text { word.lower == "new" or add_verbs.has(word.lower) }
 
   @citations.filter(citation => {
-    (before, after) = @neighbors(citation)
-    [before, after].any(at => lower_at(@text, at) == "new" or add_verbs.has(lower_at(@text, at)))
+    (before, after) = @neighbors(citation.first, citation.end)
+    says_added(lower_at(@text, before))
+      or (says_added(lower_at(@text, after))
+        and @is_subject(before)
+        and lower_at(@text, after + 1) is not "\"" | "'")
   })
 }
 
-// Returns the positions of the words that say something about a citation, on each side of it.
-fn Statement.neighbors(self, citation: Citation) -> (Int, Int) {
-  var before = citation.first - 1, after = citation.end
+fn says_added(lower: Str) -> Bool { lower == "new" or add_verbs.has(lower) }
+
+// Returns the positions of the words that say something about `first..end`, on each side of it.
+fn Statement.neighbors(self, first: Int, end: Int) -> (Int, Int) {
+  var before = first - 1, after = end
   for other in @citations.reversed() {
     if other.end == before and lower_at(@text, before) is "and" | "," | "of" {
       before = other.first - 1
@@ -271,7 +366,7 @@ fn Statement.neighbors(self, citation: Citation) -> (Int, Int) {
   }
 
   for other in @citations {
-    if other.first == after + 1 and lower_at(@text, after) is "and" | "," | "of" {
+    if other.first == after + 1 and lower_at(@text, after) is "and" | "," | "of" | "in" {
       after = other.end
     }
   }
@@ -281,12 +376,17 @@ fn Statement.neighbors(self, citation: Citation) -> (Int, Int) {
     before -= 1
   }
 
-  while lower_at(@text, after) is ":" | "-" | "." | "this" | "clause"
+  while lower_at(@text, after) is ":" | "-" | "." | "this" | "clause" | "also"
       or auxiliaries.has(lower_at(@text, after)) {
     after += 1
   }
 
   (before, after)
+}
+
+// As in "Definition of Goods: comma moved".
+pub fn Statement.says_more_than_terms(self) -> Bool {
+  @topic.size > @terms.sum(stems => stems.size)
 }
 
 // Returns the topic's words that aren't among those that it says changed.
