@@ -502,3 +502,14 @@ test "a verb announces what it's said of, and nothing that holds it" (letters: [
     }
   }
 }
+
+test "an item that says that nothing changed discloses nothing" {
+  item = each(
+    "payment remains at 45 days",
+    "45 days, as before",
+    "we reject the change from 30 to 45 days",
+    "30 to 45 days. Not accepted.",
+    "we have not at this stage changed 30 days to 45 days",
+  )
+  expect after("within 30", "within 45", "Clause 2.1: {item}") == "?"
+}
