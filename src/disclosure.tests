@@ -513,3 +513,52 @@ test "an item that says that nothing changed discloses nothing" {
   )
   expect after("within 30", "within 45", "Clause 2.1: {item}") == "?"
 }
+
+// Ways to say no to the change at #, and words that only look like one.
+const refusals: List<Text> = [
+  "We reject this: #",
+  "We decline your request, #",
+  "We refuse: #",
+  "# (withdrawn)",
+  "#; rejected",
+  "#. Not accepted.",
+  "#. We cannot agree to this change.",
+  "#\nRejected.",
+  "#\n- Not agreed",
+]
+
+const asides: List<Text> = [
+  "#. No other changes.",
+  "#. Your new cap is rejected.",
+  "#. Interest remains as it was.",
+  "#, as the old text was not clear and had to be changed",
+]
+
+test "a refusal takes back any item, and other remarks take back none" (
+  tweak: Tweak,
+  phrasing: Choice,
+) {
+  item = "Clause 1: {tweak.items.split('|').list()[phrasing]}"
+  (sent, returned) = ("1. {sentence(0, none)}", "1. {sentence(0, tweak)}")
+  for form in refusals {
+    expect verdicts(sent, returned, form.replace("#", item)) == "?"
+  }
+
+  for form in asides {
+    expect verdicts(sent, returned, form.replace("#", item)) == "+"
+  }
+}
+
+test "a figure that's said to stay is never disclosed" (figure: u8) {
+  form = each(
+    "remains #",
+    "stays at #",
+    "is still #",
+    "we kept #",
+    "we retain #",
+    "#, as before",
+    "not #",
+  )
+  days = "{Int(figure) + 31} days"
+  expect after("within 30 days", "within {days}", "Clause 2.1: {form.replace("#", days)}") == "?"
+}
