@@ -33,7 +33,7 @@
 - `Deleted "x" and inserted "y"` covers one replacement, or a deletion and an insertion, but not all three.
 - "Deleted", "added", "moved" and "split" have to be said of the clause or sentence itself, so "the fee in clause 7 is deleted" doesn't cover the loss of clause 7. A deleted clause's title or a move's destination, if it's given in words, has to share a word with the draft.
 - A move's ends have to be the right way round, and it doesn't cover a move the other way. When two neighbors in a ranked list swap, either may be named. A definition's move doesn't cover that of one item out of it.
-- An item that denies or rejects a change discloses nothing.
+- An item that denies, rejects or withdraws a change discloses nothing, even if "Not accepted" is a sentence or a line of its own. Nor does one that says a figure "remains" or is "as before".
 - Articles and punctuation inside a described edit needn't be given. A change of punctuation alone has to be quoted, or called that by an item that names the clause.
 - The point of ".5" and the minus of "-5" are part of the amount, and not punctuation.
 - "Forty-five (45)", "45" and "45th" are one figure in a list, as are "1.5m" and "1,500,000". Between the drafts, respelling a figure is an edit.

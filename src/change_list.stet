@@ -72,10 +72,10 @@ fn entries(text: Str) -> List<Entry> {
     }
 
     indent = raw.size - raw.trim_start().size
-    if marker_size == 0
-        and is_open
+    if is_open
         and edit found.last() is some(last)
-        and continues(last, line, indent) {
+        and (statement.is_bare_refusal(line[marker_size..])
+          or (marker_size == 0 and continues(last, line, indent))) {
       last.text.extend(line)
     } else {
       found.push(Entry {
@@ -112,8 +112,9 @@ fn parts(text: [Word]) -> List<List<Word>> {
     is_in_citation = cited.any(citation => citation.first < at < citation.end)
     if openers[at - 1] is not none or is_in_citation { continue }
     lead = text[at - 1].lower
-    says_change =
-      text[start..at].any(word => descriptions.is_verb(word.lower) or word.lower is "new" | "to")
+    says_change = text[start..at].any(
+      word => descriptions.is_verb(word.lower) or word.lower is "new" | "to" | "now" | "instead"
+    )
     starts_clause = cited.any(citation => citation.first == at and citation.end + 1 < text.size)
       and cited.any(citation => start <= citation.first < at)
     if says_change
@@ -125,5 +126,19 @@ fn parts(text: [Word]) -> List<List<Word>> {
   }
 
   found.push(text[start..])
+  with_refusals(found)
+}
+
+// Puts a "Not accepted" back with the part that it refuses.
+fn with_refusals(all: [List<Word>]) -> List<List<Word>> {
+  var found = List<List<Word>>()
+  for part in all {
+    if statement.is_bare_refusal(part) and edit found.last() is some(last) {
+      last.extend(part)
+    } else {
+      found.push(part)
+    }
+  }
+
   found
 }

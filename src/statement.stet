@@ -168,20 +168,62 @@ pub fn Statement.has_quotation(self) -> Bool {
   descriptions.quotations(@text).any(opener => opener is not none)
 }
 
-// As in "we have not deleted clause 7" and "your change to 60 days is rejected".
+const refusals = set_of(
+  "reject rejects rejected decline declines declined refuse refuses refused withdraw withdraws withdrawn withdrew unchanged"
+)
+
+const staying_words =
+  set_of("remain remains stay stays still keep keeps kept retain retains continues existing")
+
+// As in "we have not deleted clause 7", "your change to 60 days is rejected" and "it remains 60
+// days".
 pub fn Statement.denies_change(self) -> Bool {
-  if @says(word => word is "rejected" | "declined" | "refused" | "unchanged") { return true }
+  if @says(word => refusals.has(word)) { return true }
   openers = descriptions.quotations(@text)
-  any at in 0..@text.size {
-    openers[at] is none
-      and (@text[at].lower is "not" | "no" | "never" | "cannot" or @text[at].lower.ends_with("n't"))
-      and @text[at + 1..].first_items(3).any(
-        word => descriptions.is_verb(word.lower)
-          or split_verbs.has(word.lower)
-          or word.lower.starts_with("accept")
-          or word.lower.starts_with("agree")
-      )
+  if any at in 0..@text.size { openers[at] is none and negates_verb(@text, at) } { return true }
+
+  // These words are harmless beside a verb of change, or beside both the old wording and the new.
+  if @says(word => descriptions.is_verb(word) or split_verbs.has(word) or word == "new")
+      or @descriptions.any(each => each.was is not none) {
+    return false
   }
+
+  keys = figures.keys(@text)
+  @says(word => staying_words.has(word)) or any at in 1..@text.size {
+    (@text[at - 1].lower == "as" and @text[at].lower == "before")
+      or (@text[at - 1].lower == "not"
+        and (figures.is_figure(keys[at]) or keys[at] is "£" | "$" | "€"))
+  }
+}
+
+// Whether a word is a "not" that goes with a verb of change or of consent.
+fn negates_verb(text: [Word], at: Int) -> Bool {
+  if text[at].lower is not "not" | "no" | "never" | "cannot"
+      and not text[at].lower.ends_with("n't") {
+    return false
+  }
+
+  rest = text[at + 1..]
+  phrase_size = rest.find_where(
+    word => word.is_punctuation() or word.lower is "and" | "so" | "but" | "because"
+  ) else rest.size
+  rest.first_items(max(phrase_size, 3)).any(
+    word => descriptions.is_verb(word.lower)
+      or split_verbs.has(word.lower)
+      or word.lower.starts_with("accept")
+      or word.lower.starts_with("agree")
+  )
+}
+
+const refusal_fillers = set_of(
+  "not no cannot can't don't do we your change proposal request has have was accept accepted agree agreed"
+)
+
+// Whether some words only say no, as "Not accepted" does, and so are about what came before them.
+pub fn is_bare_refusal(text: [Word]) -> Bool {
+  text.all(
+    word => vocabulary.is_glue(word) or refusals.has(word.lower) or refusal_fillers.has(word.lower)
+  ) and any at in 0..text.size { refusals.has(text[at].lower) or negates_verb(text, at) }
 }
 
 pub type Repetition = times(Int) | everywhere
