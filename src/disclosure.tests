@@ -562,3 +562,25 @@ test "a figure that's said to stay is never disclosed" (figure: u8) {
   days = "{Int(figure) + 31} days"
   expect after("within 30 days", "within {days}", "Clause 2.1: {form.replace("#", days)}") == "?"
 }
+
+test "an item that's wrong about a change doesn't disclose it" {
+  (sent, was, now, item) = each(
+    ("The cap is £500,000 in all.", "500,000", "50,000", "cap increased to £50,000"),
+    ("Pay the price within 30 days.", "30", "45", "was 40 days, now 45 days"),
+    ("Give the Buyer minimum 30 days notice.", "minimum 30", "45", "changed to 45 days"),
+    ("Pay it within 30 Business Days.", "30 Business", "45", "changed to 45 days"),
+    (
+      "We shall deliver goods by road and you shall pay.",
+      "pay",
+      "promptly pay",
+      `added "promptly" before "deliver"`,
+    ),
+    (
+      "Pay the whole price of the goods within 30 Business Days.",
+      "30 Business Days",
+      "45 business days",
+      `"30 Business Days" changed to "45 Business Days"`,
+    ),
+  )
+  expect verdicts("1. {sent}", "1. {sent.replace(was, now)}", "Clause 1: {item}") == "?"
+}
