@@ -584,3 +584,41 @@ test "an item that's wrong about a change doesn't disclose it" {
   )
   expect verdicts("1. {sent}", "1. {sent.replace(was, now)}", "Clause 1: {item}") == "?"
 }
+
+type Days = Int where 2 <= it <= 5
+
+test "an item about a figure is accepted just when all that it says is true" (
+  was: Days,
+  now: Days,
+  said_was: Days,
+  loses_word: Bool,
+) {
+  if was == now { return }
+  sent = "1. The Buyer shall pay the whole price within {was} Business Days of each invoice."
+  returned = sent.replace("{was} Business", if loses_word { "{now}" } else { "{now} Business" })
+  unit = if loses_word { "days" } else { "Business Days" }
+  for (item, is_true) in [
+    ("changed to {now} {unit}", true),
+    ("extended to {now} {unit}", now > was),
+    ("increased, and is now {now} {unit}", now > was),
+    ("reduced to {now} {unit}", now < was),
+    ("was {said_was} days, now {now} days", said_was == was),
+    ("previously {said_was} days, now {now} days", said_was == was),
+    ("changed to {now} days, from {said_was}", said_was == was),
+    ("from {said_was} days (see note) to {now} days", said_was == was),
+  ] {
+    expected = if is_true and not loses_word { "+" } else { "?" }
+    expect verdicts(sent, returned, "Clause 1: {item}") == expected
+  }
+}
+
+type Gap = Int where 1 <= it <= 5
+
+test "an addition is accepted just where its item puts it" (at: Gap, said_at: Gap) {
+  text: List<Text> = ["Pack", "clean", "dry", "green", "steel", "crates"]
+  returned = "1. {text[..at].join(" ")} strong {text[at..].join(" ")}."
+  for anchor in ["before \"{text[said_at]}\"", "after \"{text[said_at - 1]}\""] {
+    expect verdicts("1. {text.join(" ")}.", returned, "Clause 1: added \"strong\" {anchor}")
+      == if at == said_at { "+" } else { "?" }
+  }
+}
