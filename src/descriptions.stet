@@ -10,7 +10,19 @@ pub data Phrase { start: Int, keys: List<Text>, is_quoted: Bool }
 
 // An addition has no `was`, and a deletion no `now`. `replaces` is for "changed to 45 days", which
 // says that some old words went without giving them.
-pub data Description { was: Phrase?, now: Phrase?, replaces: Bool }
+pub data Description {
+  was: Phrase?,
+  now: Phrase?,
+  replaces: Bool,
+  trend: Trend? = none,
+  anchor: Anchor? = none,
+}
+
+// Which way a figure is said to have gone.
+pub type Trend = up | down
+
+// The words that a change is said to be next to, as in `added "x" before "y"`.
+pub data Anchor { keys: List<Text>, is_before: Bool }
 
 pub fn Description.phrase_starts(self) -> List<Int> {
   [@was?.start, @now?.start].filter_map(start => start)
@@ -28,9 +40,17 @@ pub const move_verbs = set_of("move moves moved relocated")
 pub const split_verbs = set_of("split divided merged combined")
 const replace_verbs = set_of("replace replaces replaced replacing substituted renamed")
 
-const change_verbs = set_of(
-  "change changes changed amend amends amended revised updated corrected increase increases increased raised extend extends extended reduce reduces reduced lowered decreased shortened"
-)
+const change_verbs = set_of("change changes changed amend amends amended revised updated corrected")
+
+fn trend_of(verb: Str) -> Trend? {
+  match verb {
+    "increase" | "increases" | "increased" | "raised" | "extend" | "extends" | "extended" => :up
+    "reduce" | "reduces" | "reduced" | "lowered" | "decreased" | "shortened" => :down
+    else => none
+  }
+}
+
+fn is_change_verb(lower: Str) -> Bool { change_verbs.has(lower) or trend_of(lower) is not none }
 
 pub const auxiliaries = set_of("has have been is are was were")
 const fillers = set_of("a an the word words phrase text wording sentence new read reads of :")
@@ -43,7 +63,7 @@ pub fn is_verb(lower: Str) -> Bool {
     or delete_verbs.has(lower)
     or move_verbs.has(lower)
     or replace_verbs.has(lower)
-    or change_verbs.has(lower)
+    or is_change_verb(lower)
 }
 
 // Gives each word the position of the quote mark that opened its quotation, if it's in one.
@@ -66,6 +86,7 @@ pub fn read(text: [Word], is_locator: [Bool]) -> List<Description> {
   var reader = Reader { text, is_locator, keys: figures.keys(text), openers: quotations(text) }
   while reader.at < text.size { reader.step() }
   if reader.found.is_empty() { reader.read_bare_figures() }
+  reader.read_stray_old_figure()
   reader.found
 }
 
@@ -139,6 +160,7 @@ fn Reader.read_objects(edit self, verb: Int, is_addition: Bool) {
     }
   }
 
+  anchor = @anchor_at(@at)
   for phrase in objects {
     // `deleted "x" and inserted "y"` may be one edit or two.
     if is_addition and @found.last() is some(Description { was: some(was), now: none, .. }) {
@@ -147,14 +169,24 @@ fn Reader.read_objects(edit self, verb: Int, is_addition: Bool) {
 
     @found.push(
       if is_addition {
-        Description { was: none, now: phrase, replaces: false }
+        Description { was: none, now: phrase, replaces: false, anchor }
       } else {
-        Description { was: phrase, now: none, replaces: false }
+        Description { was: phrase, now: none, replaces: false, anchor }
       }
     )
   }
 
   @floor = @at
+}
+
+fn Reader.anchor_at(self, cue: Int) -> Anchor? {
+  if @word(cue) is not "before" | "after" { return none }
+  (phrase, _) = try @phrase_after(cue + 1, stops_at_to: true)
+  if phrase.is_quoted {
+    Anchor { keys: phrase.keys, is_before: @word(cue) == "before" }
+  } else {
+    none
+  }
 }
 
 fn Reader.read_replacement(edit self, pivot: Int) {
@@ -171,14 +203,14 @@ fn Reader.read_replacement(edit self, pivot: Int) {
 
   is_pivot = match @word(pivot) {
     "with" | "by" => is_replaced
-    "to" => was is not none or is_replaced or change_verbs.has(@last_verb)
+    "to" => was is not none or is_replaced or is_change_verb(@last_verb)
     ">" => @word(pivot - 1) is "-" | "="
     else => true
   }
 
   if not is_pivot { return }
   (now, end) = @phrase_after(pivot + 1, stops_at_to: true) else return
-  @found.push(Description { was, now, replaces: true })
+  @found.push(Description { was, now, replaces: true, trend: trend_of(@last_verb) })
   @at = end
   @floor = end
 }
@@ -228,6 +260,23 @@ fn Reader.read_bare_figures(edit self) {
     [now] => @found.push(Description { was: none, now, replaces: true })
     [was, now] => @found.push(Description { was, now, replaces: true })
     else => {}
+  }
+}
+
+// "Was 40 days, now 45 days" gives the old figure too, and so has to be right about it.
+fn Reader.read_stray_old_figure(edit self) {
+  for cue, word in @text {
+    if @openers[cue] is not none or word.lower is not "from" | "was" | "previously" | "formerly" {
+      continue
+    }
+
+    (was, _) = @phrase_after(cue + 1, stops_at_to: true) else continue
+    is_used = @found.any(each => each.phrase_starts().has(was.start))
+    is_date = was.keys.any(key => vocabulary.months.has(key))  // "from 1 May" says when it starts.
+    if is_used or is_date or from_first_figure(was) is none { continue }
+    if edit @found.first_where(each => each.replaces and each.was is none) is some(open) {
+      open.was = was
+    }
   }
 }
 

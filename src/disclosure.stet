@@ -3,10 +3,11 @@
 import ./allowance { Fit }
 import ./announcements
 import ./change_list { Item }
-import ./comparison { Comparison, Edit }
+import ./comparison { Comparison, Edit, Version }
 import ./places { Finder, Place }
 import ./statement { Repetition, Statement }
 import ./wording { Sites, Wording }
+import ./words { Word }
 
 // Items are given by their position in the list. `near` is the one that comes closest to naming the
 // edit's clause.
@@ -265,6 +266,7 @@ fn Checker.fits(self, said: Statement, in_reach: [(Int, Int)]) -> List<Fit> {
   for index, description in said.descriptions {
     for (change, place) in in_reach {
       position = @sites[change].fit(description) else continue
+      if @hides_capitals(said, @compared.edits[change]) { continue }
       found.push(Fit {
         change,
         place,
@@ -276,6 +278,26 @@ fn Checker.fits(self, said: Statement, in_reach: [(Int, Int)]) -> List<Fit> {
   }
 
   found
+}
+
+// Keys have no capitals, and "Business Days" is a defined term where "business days" isn't. So a
+// word that gains or loses its capital in mid-sentence has to be given as it's now written.
+fn Checker.hides_capitals(self, said: Statement, change: Edit) -> Bool {
+  removed = mid_sentence(@compared.sent, change.was.changed)
+  mid_sentence(@compared.returned, change.now.changed).any(
+    now => removed.any(was => was.lower == now.lower and was.text != now.text)
+      and not removed.any(was => was.text == now.text)
+      and not said.text.any(word => word.text == now.text)
+  )
+}
+
+fn mid_sentence(version: Version, positions: [Int]) -> List<Word> {
+  draft = version.draft
+  version.words_at(
+    positions.filter(
+      at => at > draft.clauses[draft.owners[at]].first and draft.words[at - 1].text != "."
+    )
+  )
 }
 
 // Scores a subject's words by whether they're in the edit's clause and headings, and beside it.

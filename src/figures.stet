@@ -27,6 +27,8 @@ pub fn keys(text: [Word]) -> List<Text> {
 
 pub fn is_figure(key: Str) -> Bool { key.size > 1 and key.starts_with("=") }
 
+pub fn value_of(key: Str) -> F64? { (try key.strip_prefix("=")).to_float() }
+
 fn word_key(text: [Word], at: Int) -> Text {
   lower = text[at].lower[..]
   is_percent = (lower == "per" and lower_at(text, at + 1) == "cent")

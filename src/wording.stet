@@ -1,7 +1,7 @@
 // Decides whether a description fits an edit. It fits if its words are really there, at the edit's
 // place in each draft, and take in all the words that changed.
 import ./comparison { Edit, Excerpt }
-import ./descriptions { Description, Phrase }
+import ./descriptions { Anchor, Description, Phrase, Trend }
 import ./draft { Draft }
 import ./figures
 import ./vocabulary
@@ -167,8 +167,13 @@ pub fn Sites.fit(self, description: Description) -> Int? {
   removed = @was.changed()
   added = @now.changed()
   if removed.is_empty() and added.is_empty() { return none }
+  if description.anchor is some(anchor) and not (@was.is_at(anchor) or @now.is_at(anchor)) {
+    return none
+  }
+
   was = description.was else {
     now = try description.now
+    if description.trend is some(trend) and @goes_against(trend, now) { return none }
     if description.replaces { return @fit_new_wording(now) }
     return if removed.is_empty() { locate_joined(now, @now)?.position } else { none }
   }
@@ -190,7 +195,28 @@ pub fn Sites.fit(self, description: Description) -> Int? {
   after.position
 }
 
-// "Changed to 45 days" covers the figure that gave way, but not a "not" that went with it.
+// Whether a site is just before or after some words, as an anchor says.
+fn Site.is_at(self, anchor: Anchor) -> Bool {
+  wanted = Keyed.new(anchor.keys, @keyed.is_exact).keys
+  if anchor.is_before {
+    @keyed.keys[@end..].starts_with(wanted)
+  } else {
+    @keyed.keys[..@start].ends_with(wanted)
+  }
+}
+
+// Whether a figure went down where it's said to have gone up, or the reverse. A date has several
+// figures, and one of them may well fall when it's put off.
+fn Sites.goes_against(self, trend: Trend, phrase: Phrase) -> Bool {
+  [removed] = @was.changed() else return false
+  [added] = @now.changed() else return false
+  if phrase.keys.any(key => figures.is_figure(key) and key != added) { return false }
+  was = figures.value_of(removed) else return false
+  now = figures.value_of(added) else return false
+  if trend == :up { now < was } else { now > was }
+}
+
+// "Changed to 45 days" covers the figure that gave way, but not a word that went with it.
 fn Sites.fit_new_wording(self, phrase: Phrase) -> Int? {
   removed = @was.changed()
   added = @now.changed()
@@ -198,7 +224,7 @@ fn Sites.fit_new_wording(self, phrase: Phrase) -> Int? {
   if removed == added { return none }
   if phrase.is_quoted and found.left > 0 and found.right > 0 { return found.position }
 
-  is_like_for_like = removed.size <= added.size + 1
+  is_like_for_like = removed.size <= added.size
     and not removed.any(key => negations.has(key))
     and removed.count(figures.is_figure) <= added.count(figures.is_figure)
   is_named = not added.is_empty() and (found.skipped == 0 or added.any(figures.is_figure))
