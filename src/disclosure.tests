@@ -622,3 +622,22 @@ test "an addition is accepted just where its item puts it" (at: Gap, said_at: Ga
       == if at == said_at { "+" } else { "?" }
   }
 }
+
+test "one item doesn't stretch over a second edit" {
+  expect after(
+    "30",
+    "45",
+    each(
+      "Clause 2: payment changed from 30 to 45 days throughout the Term",
+      "Clause 2: payment changed from 30 to 45 days and references to invoices tidied",
+      "Clause 2.1: changed from 30 to 45 days in clause 2",
+    ),
+  ) == "+?"
+  expect after("giving 30", "giving 45", "Payment changed from 30 to 45 days to match clause 2.2")
+    == "?"
+  expect verdicts(
+    "1. It covers packing, or shipping by sea if the Buyer asks.",
+    "1. It covers packing or shipping by sea, if the Buyer asks.",
+    "Clause 1: comma added",
+  ) == "?+"
+}
