@@ -641,3 +641,44 @@ test "one item doesn't stretch over a second edit" {
     "Clause 1: comma added",
   ) == "?+"
 }
+
+// Things that can be said around an item, none of which says that it was done twice. It goes at the
+// # with its clause, or at the @ without.
+const sequels: List<Text> = [
+  "# throughout the ?",
+  "# wherever the ? is",
+  "# and references to ? tidied",
+  "# and all references to ? tidied",
+  "#, in clause 1",
+  "Clause 1, #",
+  "Clause 1.1: \"?\" replaced with \"other\" throughout, and @",
+]
+
+test "whatever else an item says, a like edit beside its own stays undisclosed" (
+  tweak: Tweak,
+  phrasing: Choice,
+  letters: [u8; 5],
+  is_in_same_clause: Bool,
+) {
+  made_up = "z" + letters.map(byte => 'a' + byte % 26).utf8_lossy()
+  text = "1. Work\n1.1 <{if is_in_same_clause { " " } else { "\n1.2 " }}>"
+  sent = text.replace("<", sentence(0, none)).replace(">", sentence(1, none))
+  returned = text.replace("<", sentence(0, tweak)).replace(">", sentence(1, tweak))
+  item = tweak.items.split('|').list()[phrasing]
+  for form in sequels {
+    list = form.replace("?", made_up).replace("#", "clause 1.1: {item}").replace("@", item)
+    expect verdicts(sent, returned, list).replace("?", "-") == "+-"
+  }
+}
+
+type Mark = nothing | comma | semicolon
+
+test "an added comma discloses one added comma" (was: [Mark; 3], now: [Mark; 3]) {
+  signs = ["", ",", ";"]
+  [sent, returned] = [was, now].map(
+    marks => "1. Pack the crates{signs[Int(marks[0])]} load the van{signs[Int(marks[1])]} lock the yard{signs[Int(marks[2])]} go home."
+  ) else panic("there are two")
+  added = [0, 1, 2].count(at => now[at] == :comma and was[at] == :nothing)
+  expect verdicts(sent, returned, "Clause 1: comma added").count("+") == min(added, 1)
+  expect verdicts(sent, returned, "Clause 1: commas added").count("+") == added
+}
