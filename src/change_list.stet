@@ -119,7 +119,8 @@ fn parts(text: [Word]) -> List<List<Word>> {
       and cited.any(citation => start <= citation.first < at)
     if says_change
         and (lead is ";" | "." and text[at].follows_space
-          or (lead is "and" | "," and starts_clause)) {
+          or (lead is "and" | ","
+            and (starts_clause or has_own_count(text[start..], at - start)))) {
       found.push(text[start..at])
       start = at
     }
@@ -127,6 +128,21 @@ fn parts(text: [Word]) -> List<List<Word>> {
 
   found.push(text[start..])
   with_refusals(found)
+}
+
+// Whether one change ends and another starts, and just one of them says how often it was made:
+// after "throughout and", or before "and references to".
+fn has_own_count(text: [Word], at: Int) -> Bool {
+  noun = if lower_at(text, at) == "all" { at + 1 } else { at }
+  if lower_at(text, noun) == "references" and lower_at(text, noun + 1) == "to" {
+    return lower_at(text, noun + 2) is not "it" | "them"
+  }
+
+  lower_at(text, at) is not "and" | "except" | "in"
+    and text[..at].any(word => word.lower is "throughout" | "everywhere" | "globally" | "twice")
+    and text[at..].any(
+      word => descriptions.is_verb(word.lower) or word.lower is "to" | "now" | "instead"
+    )
 }
 
 // Puts a "Not accepted" back with the part that it refuses.

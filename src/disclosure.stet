@@ -4,6 +4,7 @@ import ./allowance { Fit }
 import ./announcements
 import ./change_list { Item }
 import ./comparison { Comparison, Edit, Version }
+import ./descriptions { add_verbs, delete_verbs, move_verbs }
 import ./places { Finder, Place }
 import ./statement { Repetition, Statement }
 import ./wording { Sites, Wording }
@@ -189,9 +190,8 @@ fn Checker.described_by(
   var found = @by_wording(said, named, at_sites).map(fit => fit.change)
   found.extend(announcements.announced(@compared, @finder, said, in_reach.map(each => each.0)))
   if not named.is_empty() and says_punctuation(said) {
-    found.extend(
-      at_sites.map(each => each.0).filter(index => @compared.is_punctuation(@compared.edits[index]))
-    )
+    marks = at_sites.filter(((index, _)) => @compared.is_punctuation(@compared.edits[index]))
+    found.extend(@by_punctuation(said, marks))
   }
 
   found
@@ -199,6 +199,45 @@ fn Checker.described_by(
 
 fn says_punctuation(said: Statement) -> Bool {
   said.says(word => word is "punctuation" | "comma" | "commas" | "semicolon" | "semicolons")
+}
+
+// "Punctuation" covers all the edits that are only that. "Comma added" covers one in each place.
+fn Checker.by_punctuation(self, said: Statement, in_reach: [(Int, Int)]) -> List<Int> {
+  claim every change in result {
+    any found in in_reach { found.0 == change }
+  }
+
+  if said.says(word => word == "punctuation") { return in_reach.map(each => each.0) }
+  is_single = said.repetition() == :times(1)
+    and not said.says(word => word is "commas" | "semicolons" or move_verbs.has(word))
+  var found = List<Int>(), spent = Set<Int>()
+  for (change, place) in in_reach {
+    if (is_single and spent.has(place)) or not @gives_marks(said, @compared.edits[change]) {
+      continue
+    }
+
+    spent.add(place)
+    found.push(change)
+  }
+
+  found
+}
+
+// Whether a statement names each mark of an edit, and isn't wrong about whether it came or went.
+fn Checker.gives_marks(self, said: Statement, change: Edit) -> Bool {
+  (adds, deletes) =
+    (said.says(word => add_verbs.has(word)), said.says(word => delete_verbs.has(word)))
+  if adds != deletes and not (if adds { change.was } else { change.now }).changed.is_empty() {
+    return false
+  }
+
+  (
+    @compared.sent.words_at(change.was.changed) + @compared.returned.words_at(change.now.changed)
+  ).all(mark => match mark.text[..] {
+    "," => said.says(word => word is "comma" | "commas")
+    ";" => said.says(word => word is "semicolon" | "semicolons")
+    else => false
+  })
 }
 
 // Renumbering and the like need no disclosure, but an item that reports them isn't false.

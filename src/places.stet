@@ -89,9 +89,28 @@ fn Finder.cited(self, citations: [Citation], is_whole: Bool) -> List<Place> {
 
 // A named definition is narrower than the clause that it's in, so it wins.
 pub fn Finder.named_by(self, said: Statement) -> List<Place> {
-  if said.terms.is_empty() { return @cited(said.citations, false) }
+  if said.terms.is_empty() { return @narrowed(@cited(said.citations, false)) }
   said.terms.map(stems => Place {
     sent: @sent.terms.get(stems)?.roots else [],
     returned: @returned.terms.get(stems)?.roots else [],
   })
+}
+
+// In "clause 2.1: changed in clause 2", the change is in 2.1 alone. Asides go last, since an edit
+// belongs to the first place that holds it.
+fn Finder.narrowed(self, named: [Place]) -> List<Place> {
+  named
+    .map(place => Place {
+      ..place,
+      is_aside: place.is_aside
+        or (not place.is_range and named.any(inner => @is_inside(inner, place))),
+    })
+    .sorted_by(place => place.is_aside)
+}
+
+fn Finder.is_inside(self, inner: Place, outer: Place) -> Bool {
+  not inner.is_aside
+    and ((inner.sent != outer.sent and covers(@sent.draft, outer.sent, inner.sent))
+      or (inner.returned != outer.returned
+        and covers(@returned.draft, outer.returned, inner.returned)))
 }

@@ -57,9 +57,19 @@ pub fn read(take text: List<Word>, inherited: [Citation]) -> Statement {
   Statement { citations, terms, descriptions: descriptions.read(text, is_locator), topic, text }
 }
 
-// A change is in the first clause that's cited, in one that follows "in", "also" or "change to",
-// and in any that's listed with those.
+// A change is in the first clause that's cited, unless that's for comparison. It's also in one that
+// follows "in", "also" or "change to", and in any that's listed with those.
 fn with_asides(text: [Word], take cited: List<Citation>) -> List<Citation> {
+  cited[0].is_aside = match (
+    lower_at(text, cited[0].first - 2),
+    lower_at(text, cited[0].first - 1),
+  ) {
+    (_, "match" | "mirror" | "reflect" | "follow" | "except") => true
+    ("(", "see") | ("line" | "consistent" | "consistency" | "align", "with") => true
+    ("as" | "except" | "than", "in") => true
+    else => false
+  }
+
   for index in 1..cited.size {
     between = text[min(cited[index - 1].end, cited[index].first)..cited[index].first]
     is_listed = between.all(word => listing_words.has(word.lower))
@@ -237,7 +247,8 @@ pub fn Statement.repetition(self) -> Repetition {
     lead = lower_at(@text, at - 1)
     count = if lead == "both" { 2 } else { keys.get(at - 1)?.strip_prefix("=")?.to_int() }
     match word.lower[..] {
-      "throughout" | "everywhere" | "globally" | "wherever" => return :everywhere
+      "everywhere" | "globally" => return :everywhere
+      "throughout" | "wherever" if @is_about_draft(at + 1) => return :everywhere
 
       // In "changed from once to twice a year", it's the new wording.
       "twice"
@@ -259,6 +270,22 @@ pub fn Statement.repetition(self) -> Repetition {
   }
 
   :times(1)
+}
+
+const draft_words = set_of(
+  "agreement contract draft document deed lease terms conditions text word it they used found appearing applicable relevant to from with by except"
+)
+
+// Whether the words after "throughout" leave it about the draft, unlike "throughout the Term".
+fn Statement.is_about_draft(self, start: Int) -> Bool {
+  noun = lower_at(
+    @text,
+    if lower_at(@text, start) is "the" | "this" | "these" { start + 1 } else { start },
+  )
+  @stops_at(start)
+    or @text[start].is_punctuation()
+    or draft_words.has(noun)
+    or vocabulary.is_reference_noun(noun)
 }
 
 // Whether it's about some words of a clause, and so not about the whole.
