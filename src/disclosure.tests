@@ -682,3 +682,9 @@ test "an added comma discloses one added comma" (was: [Mark; 3], now: [Mark; 3])
   expect verdicts(sent, returned, "Clause 1: comma added").count("+") == min(added, 1)
   expect verdicts(sent, returned, "Clause 1: commas added").count("+") == added
 }
+
+test "a new clause's figure has to be given, however it's written" {
+  cap = each("one pound", "one per cent of the fees", "£5mn", "thirty (90) days", "30 years")
+  returned = contract + "\n5. Liability is limited to {cap}."
+  expect verdicts(contract, returned, "New clause 5 (Liability), 30 days") == "?"
+}
