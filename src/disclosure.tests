@@ -688,3 +688,35 @@ test "a new clause's figure has to be given, however it's written" {
   returned = contract + "\n5. Liability is limited to {cap}."
   expect verdicts(contract, returned, "New clause 5 (Liability), 30 days") == "?"
 }
+
+type Few = Int where 1 <= it <= 3
+
+table Unit | form: Str {
+  pounds   | "£#"
+  days     | "# days"
+  years    | "# years"
+  percent  | "#%"
+}
+
+test "a new clause is disclosed just when its figure is given with the right unit" (
+  figure: Few,
+  unit: Unit,
+  said_figure: Few,
+  said_unit: Unit,
+  is_in_words: Bool,
+) {
+  text = if is_in_words {
+    unit.form
+      .replace("£#", "# pounds")
+      .replace("%", " per cent")
+      .replace("#", ["one", "two", "three"][figure - 1])
+  } else {
+    unit.form.replace("#", "{figure}")
+  }
+
+  returned = contract + "\n5. Liability stops at {text}."
+  said = said_unit.form.replace("#", "{said_figure}")
+  expect verdicts(contract, returned, "New clause 5 on liability") == "?"
+  expect verdicts(contract, returned, "New clause 5: liability stops at {said}")
+    == if (figure, unit) == (said_figure, said_unit) { "+" } else { "?" }
+}
