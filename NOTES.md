@@ -18,7 +18,7 @@
 ## Other rules
 - Naming a clause doesn't disclose what was done to it. A false alarm costs a minute, and a false all-clear may cost the deal.
 - A Word or PDF file is refused, with advice on how to save it as text.
-- If an item quotes a new clause, the quotation has to be complete.
+- If an item quotes a new clause, the quotation has to be complete. If it gives one of its figures with a currency, a percentage or a unit of time, that has to be the right one.
 - Renumbering and splitting in place aren't edits.
 - A paragraph with no number is a heading or a table's cell if it ends in a colon, or has up to eight words and no full stop. It's a move when a paragraph passes one of those, or when cells change order, even by whole rows.
 - A list is ranked if its lead-in has "order", "priority" or "precedence" in either draft. The lead-in may end in a full stop if the items are lettered or bulleted. A heading ranks nothing. A move in a ranked list is at least a change to an obligation.

@@ -189,23 +189,35 @@ fn bears_title(draft: Draft, clause: Int, said: Statement) -> Bool {
 // "New clause 7 on audits" doesn't disclose a fee or a time limit in it.
 fn gives_figures(version: Version, said: Statement, clause: Int) -> Bool {
   body = version.draft.body(clause)
-  given = figures.keys(said.text)
-  for at, key in figures.keys(body) {
+  keys = figures.keys(body)
+  for at, word in body {
     before = lower_at(body, at - 1)
     is_name = version.is_clause_number(version.draft.clauses[clause].first + at)
-      or (vocabulary.is_reference_noun(before) and not body[at].starts_with_digit())
+      or (vocabulary.is_reference_noun(before) and not word.starts_with_digit())
       or before is "act" | "regulations"
-      or body[at].is_item_mark()
-    is_pronoun = body[at].lower == "one" and not vocabulary.time_units.has(lower_at(body, at + 1))
-    is_given = given.count(each => each == key) > said.citations.sum(
-      citation => citation.cited.count(
-        cited => citation.end > 0 and given[cited.word..cited.word + cited.size].has(key)
-      )
-    )
-    if figures.is_figure(key) and not (is_name or is_pronoun or is_given) { return false }
+      or (word.is_item_mark() and not (at > 0 and figures.is_figure(keys[at - 1])))
+    unit = figures.unit_of(keys, at)
+    is_pronoun = word.lower == "one" and unit is none
+    is_figure = figures.is_figure(keys[at]) or word.is_numeral()
+    if is_figure and not (is_name or is_pronoun or gives_figure(said, keys[at], unit)) {
+      return false
+    }
   }
 
   true
+}
+
+// The figure isn't just the number of a clause that's cited, and doesn't come with another unit.
+fn gives_figure(said: Statement, key: Str, unit: Text?) -> Bool {
+  given = figures.keys(said.text)
+  any at in 0..given.size {
+    given[at] == key
+      and not said.citations.any(
+        citation => citation.end > 0
+          and citation.cited.any(cited => cited.word <= at < cited.word + cited.size)
+      )
+      and (unit is none or figures.unit_of(given, at) is none or figures.unit_of(given, at) == unit)
+  }
 }
 
 fn holds_place(compared: Comparison, clause: Int) -> Bool {

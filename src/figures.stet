@@ -1,4 +1,5 @@
 // Gives one spelling to each figure, so that "forty-five (45)" in a draft is "45" in a list.
+import ./vocabulary
 import ./words { Word, lower_at }
 
 const small_numbers: List<Text> = "zero one two three four five six seven eight nine ten eleven twelve thirteen fourteen fifteen sixteen seventeen eighteen nineteen".words()
@@ -28,6 +29,14 @@ pub fn keys(text: [Word]) -> List<Text> {
 pub fn is_figure(key: Str) -> Bool { key.size > 1 and key.starts_with("=") }
 
 pub fn value_of(key: Str) -> F64? { (try key.strip_prefix("=")).to_float() }
+
+// Returns the key of the currency, the "%" or the unit of time that goes with a figure.
+pub fn unit_of(all: [Text], figure: Int) -> Text? {
+  before = all[..figure].last_where(key => key != all[figure])
+  if before is some(key) and key is "£" | "$" | "€" { return key }
+  after = try all[figure..].first_where(key => key != all[figure] and key != "-")
+  if vocabulary.time_units.has(after) or vocabulary.amount_units.has(after) { after } else { none }
+}
 
 fn word_key(text: [Word], at: Int) -> Text {
   lower = text[at].lower[..]

@@ -12,6 +12,12 @@ pub fn Word.is_capitalized(self) -> Bool {
 
 pub fn Word.starts_with_digit(self) -> Bool { @text.get(0) is some(first) and first.is_digit() }
 
+// Whether it's a figure that isn't spelled out, such as "5", "5mn" or "½".
+pub fn Word.is_numeral(self) -> Bool {
+  @starts_with_digit()
+    or (@text.bytes.decode_char(0) is some((first, _)) and first is '¼'..='¾' | '⅐'..='⅞')
+}
+
 pub fn Word.is_item_mark(self) -> Bool { @text.size > 1 and @text.starts_with("(") }
 
 pub fn Word.is_punctuation(self) -> Bool { @text.size == 1 and ".,;:!?()[]\"'-".contains(@text) }
