@@ -280,3 +280,27 @@ test "references with one number in a moved passage are told apart" {
     "2. {cap}\n3. Notices go by post.\n4. {audit}\n5. {law}",
   ) == ["!2"]
 }
+
+test "a reference is flagged in a nested item, after any title, and after a short plural" {
+  form = each("clause #(b)(i)", "clauses 1 (Fees for 2027) and #", "paras. 1 and #")
+  items = "The cap excludes (a) fraud, (b) loss by (i) fire or (ii) flood."
+  start = "1. See {form.replace("#", "2")}.\n"
+  expect found("{start}2. {items}\n3. {law}", "{start}2. {law}\n3. {items}").starts_with("!2")
+}
+
+test "a heading may have its title in brackets" {
+  text = "1. See Schedule 1.\n\nSchedule 1 <\n\nSchedule 2 >"
+  (first, second) = ("(Cap)\n{cap}", "(Law)\n{law}")
+  expect found(
+    text.replace("<", first).replace(">", second),
+    text.replace("<", second).replace(">", first),
+  ) == "!1"
+}
+
+test "items inside a paragraph that start alike are told apart" {
+  loss = "any loss that arises out of a"
+  expect found(
+    "1. See clause 2(a).\n2. It covers (a) {loss} fire, (b) {loss} flood.",
+    "1. See clause 2(a).\n2. It covers (a) {loss} flood, (b) {loss} fire.",
+  ).ends_with("|!2(a)")
+}
