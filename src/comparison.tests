@@ -304,3 +304,57 @@ test "items inside a paragraph that start alike are told apart" {
     "1. See clause 2(a).\n2. It covers (a) {loss} flood, (b) {loss} fire.",
   ).ends_with("|!2(a)")
 }
+
+table Noun | text: Str {
+  clauses  | "clauses"
+  sections | "Sections"
+  paras    | "paras."
+  secs     | "secs."
+  cls      | "cls."
+}
+
+table Title | text: Str {
+  untitled  | ""
+  plain     | " (Scope)"
+  lower     | " (scope of work)"
+  dated     | " (Fees for 2027)"
+  quoted    | " (\"Scope\")"
+  square    | " [Scope]"
+}
+
+table Item | marks: Str {
+  whole    | ""
+  letter   | "(b)"
+  nested   | "(b)(ii)"
+  deep     | "(b)(ii)(A)"
+}
+
+test "however a list of references is put together, its last one is followed" (
+  noun: Noun,
+  title: Title,
+  item: Item,
+) {
+  items =
+    "The cap excludes (a) fraud, (b) loss by (i) fire or (ii) flood from (A) rain or (B) tides."
+  start = "1. See {noun.text} 1{title.text} and #{item.marks}.\n"
+  sent = "{start.replace("#", "2")}2. {items}\n3. {law}"
+  expect found(sent, "{start.replace("#", "2")}2. {law}\n3. {items}") == "!2{item.marks}"
+  expect found(sent, "{start.replace("#", "3")}2. {law}\n3. {items}") == "~3{item.marks}"
+}
+
+type Position = Int where 0 <= it <= 2
+
+test "an item inside a paragraph is flagged just when another has its letter" (
+  shared_words: u8,
+  cited: Position,
+  a: Position,
+  b: Position,
+) {
+  var perils: List<Text> = ["fire", "flood", "war"]
+  lead = "very ".repeat(Int(shared_words) % 12)
+  text = "1. See clause 2({"abc"[cited..cited + 1]}).\n2. It covers (a) {lead}<, (b) {lead}=, (c) {lead}>."
+  sent = text.replace("<", perils[0]).replace("=", perils[1]).replace(">", perils[2])
+  perils.swap(a, b)
+  returned = text.replace("<", perils[0]).replace("=", perils[1]).replace(">", perils[2])
+  expect found(sent, returned).contains("!") == (a != b and (cited == a or cited == b))
+}
