@@ -46,6 +46,8 @@
 - "Section 5 of the Companies Act" isn't a reference. "Section 5 of the Lease" may be, so it's flagged if our section 5 moves, and renumbering it is an edit.
 - "£1.2 above", "1.2 above base rate", "under 1.2 tonnes" and "in good condition 2 days later" are figures. "Art. 28 GDPR" isn't a reference.
 - "Schedules 1-3" and "Exhibits A-C" are ranges, but "Schedule 1-3" and "Exhibits 1-2 and 1-3" have hyphens in their numbers.
+- A line such as "Schedule 1 (Fees)" is a heading, unless it goes on from the line above or is in a list.
+- An item that's lettered inside a paragraph is known by its first words, or by as many as tell it from its neighbors. A reference to it is flagged if those change.
 - "Condition 4" and "Art. 4" can head a clause, and can name one in their list.
 - In a schedule, "paragraph 2" and "Condition 2" mean the schedule's own and "clause 2" the main agreement's, where they have one.
 - A definition has changed if it's new, gone or edited, or has a redirected reference. For a term that's defined in passing, any edit to that clause counts.

@@ -80,7 +80,7 @@ pub fn join_ranges(text: [Word], found: [Citation]) -> List<Citation> {
 fn citation_at(text: [Word], at: Int) -> Citation? {
   noun = text[at].lower
   if vocabulary.is_reference_noun(noun) {
-    start = if lower_at(text, at + 1) == "." and noun is "cl" | "para" | "sec" {
+    start = if lower_at(text, at + 1) == "." and noun.trim_suffix("s") is "cl" | "para" | "sec" {
       at + 2
     } else {
       at + 1
@@ -153,9 +153,10 @@ fn read_list(text: [Word], first: Int, start: Int, noun: Str, joins_hyphens: Boo
     }
 
     end = after_title(text, end)
-    (next, link) = link_after(text, end) else break
     is_plural = noun.ends_with("s") or noun == "§"
-    is_dash = text[end].text == "-" and text[end].follows_space
+    link_start = if is_plural { after_brackets(text, end) } else { end }
+    (next, link) = link_after(text, link_start) else break
+    is_dash = text[link_start].text == "-" and text[link_start].follows_space
     if is_dash and not is_plural { break }
     number = number_at(text, next, noun, joins_hyphens) else break
 
@@ -228,6 +229,18 @@ fn after_title(text: [Word], start: Int) -> Int {
   }
 
   if lower_at(text, at) is "above" | "below" | "inclusive" | "hereof" { at + 1 } else { at }
+}
+
+// A list goes on after any title, as in "clauses 4 (fees for 2027) and 5", unless that has a
+// reference of its own.
+fn after_brackets(text: [Word], start: Int) -> Int {
+  if lower_at(text, start) is not "(" | "[" { return start }
+  size = text[start..].first_items(16).find_where(word => word.text is ")" | "]") else return start
+  has_reference = text[start..start + size].any(
+    word => vocabulary.is_reference_noun(word.lower)
+      or (word.starts_with_digit() and word.text.has('.'))
+  )
+  if has_reference { start } else { start + size + 1 }
 }
 
 const own_names = set_of("agreement contract terms conditions")

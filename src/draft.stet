@@ -190,6 +190,13 @@ fn Reader.accepts(self, label: Label, placement: Placement, line: [Word], above:
     return false
   }
 
+  // After a lead-in or another of its kind, "Schedule 1 (Fees)" is one of a list of references.
+  if vocabulary.is_reference_noun(line[0].lower)
+      and lower_at(line, label.size) == "("
+      and lower_at(@draft.words, @draft.words.size - 1) is ":" | ";" | "," | ")" | "and" | "or" {
+    return false
+  }
+
   may_be_cited = runs_on(above) or lookalikes.ends_in_noun(above)
   match label.shape {
     :attachment | :part | :article => not runs_on(above) or line.size == label.size

@@ -114,3 +114,8 @@ test "a heading may end in an everyday noun that references use" {
   expect shape("Terms and Conditions\n1. Quality and Condition\n1.1 it is new.") == "¶ 1 >1.1"
   expect shape("1. Sales are on these Conditions\n2. It is state of the art.\n4. Law") == "1 2 4"
 }
+
+test "a list of schedules with titles in brackets holds no headings" {
+  list = "1. These apply:\nSchedule 1 (Fees)\nSchedule 2 (Rates)\n2. Law governs."
+  expect shape("{list}\nSchedule 1 (Fees)\n1. Visits are free.") == "1 2 Schedule 1 >1"
+}

@@ -77,7 +77,10 @@ fn named_label(line: [Word]) -> Label? {
 
   // "Schedule 1 lists the fees" and "Clause 4 (Fees) survives" are sentences.
   size = if lower_at(line, end) is "." | ":" | "-" { end + 1 } else { end }
-  if line.get(size) is some(next) and not (next.is_capitalized() or next.text is "\"" | "[") {
+  has_title = lower_at(line, size) == "("
+    and line[size..].find_where(word => word.text == ")") == line.size - size - 1
+  if line.get(size) is some(next)
+      and not (has_title or next.is_capitalized() or next.text is "\"" | "[") {
     return none
   }
 

@@ -49,6 +49,42 @@ pub fn Index.resolve(self, draft: Draft, citation: Citation, number: Str, from: 
   found
 }
 
+// Also returns the item's opening, if the last marks of a number such as "2(b)(i)" are inside a
+// paragraph.
+fn Index.resolve_item(
+  self,
+  draft: Draft,
+  citation: Citation,
+  number: Str,
+  from: Int,
+) -> (List<Int>, Text) {
+  var stem = number[..], marks = List<Text>(), found = @resolve(draft, citation, number, from)
+  while found.is_empty() and stem.cut_last('(') is (outer, some(mark)) {
+    marks.insert(0, "({mark}")
+    stem = outer
+    found = @resolve(draft, citation, stem, from)
+  }
+
+  if marks.is_empty() { return (found, "") }
+  for clause in found.reversed() {
+    if nested_opening(inline_items(draft, clause), marks) is some(opening) {
+      return ([clause], opening)
+    }
+  }
+
+  ([], "")
+}
+
+// Finds each mark after the one before, and returns the opening of the last.
+fn nested_opening(items: [InlineItem], marks: [Text]) -> Text? {
+  var at = -1
+  for mark in marks {
+    at += 1 + try items[at + 1..].find_where(item => item.mark == mark)
+  }
+
+  items[at].opening
+}
+
 fn Index.numbered(self, number: Str) -> [Int] {
   alias = if number.strip_prefix("Article ") is some(bare) { copy bare } else { "Article {number}" }
   if @by_number.get(number) is some(found) { return found }
@@ -127,15 +163,7 @@ fn citation_references(
 
   var found = List<Reference>()
   for at, cited in citation.cited {
-    var targets = index.resolve(draft, citation, cited.number, from), opening = ""
-    if targets.is_empty() and cited.number.cut_last('(') is (stem, some(mark)) {
-      for outer in index.resolve(draft, citation, stem, from) {
-        opening = inline_items(draft, outer).first_where(item => item.mark == "({mark}")?.opening
-          else continue
-        targets = [outer]
-      }
-    }
-
+    (targets, opening) = index.resolve_item(draft, citation, cited.number, from)
     relied_on: List<Int> = if citation.is_qualifier { [] } else { copy targets }
     is_own = targets.any(target => draft.contains(target, from))
     may_be_figure =
@@ -233,21 +261,42 @@ fn qualifiers(citation: Citation) -> Text { citation.within.map(outer => " of {o
 
 pub data InlineItem { mark: Text, opening: Text }
 
+const opening_words = 6
+
 pub fn inline_items(draft: Draft, clause: Int) -> List<InlineItem> {
   body = draft.body(clause)
-  var found = List<InlineItem>()
-  for start, mark in body {
-    if not mark.is_item_mark() { continue }
-    item = body[start + 1..].first_items(6)
-    opening = item[
-      ..item.find_where(word => word.is_item_mark() or word.is_punctuation()) else item.size
-    ]
-      .map(word => if word.starts_with_digit() { "#" } else { word.lower })
-      .join(" ")
-    found.push(InlineItem { mark: mark.text, opening })
+  starts = List.filled_by(body.size, at => at).filter(at => body[at].is_item_mark())
+  items = List.filled_by(
+    starts.size,
+    index => body[starts[index] + 1..starts.get(index + 1) else body.size].map(
+      word => if word.starts_with_digit() { "#" } else { word.lower }
+    ),
+  )
+
+  var openings = List<Text>(), sharers = Map<Text, List<Int>>()
+  for index, item in items {
+    text = body[starts[index] + 1..].first_items(min(item.size, opening_words))
+    size = text.find_where(word => word.is_punctuation()) else text.size
+    openings.push(item[..size].join(" "))
+    sharers.get_or_insert(openings[index], []).push(index)
   }
 
-  found
+  // Items that start alike are known by as many words as it takes to tell them apart.
+  for _, alike in sharers {
+    if alike.size == 1 { continue }
+    sorted = alike.sorted_by(index => items[index])
+    for at, index in sorted {
+      shared = [at - 1, at + 1]
+        .filter_map(near => sorted.get(near))
+        .map(other => items[index].common_prefix(items[other]).size)
+      openings[index] = items[index].first_items((shared.max() else 0) + 1).join(" ")
+    }
+  }
+
+  List.filled_by(starts.size, index => InlineItem {
+    mark: body[starts[index]].text,
+    opening: openings[index],
+  })
 }
 
 // "The preceding clause" has no number, but an insertion redirects it all the same.

@@ -2,7 +2,7 @@
 import ./words { set_of }
 
 pub const clause_nouns = set_of(
-  "clause clauses section sections paragraph paragraphs subclause subclauses subsection subsections subparagraph subparagraphs para paras cl sec §"
+  "clause clauses section sections paragraph paragraphs subclause subclauses subsection subsections subparagraph subparagraphs para paras cl cls sec secs §"
 )
 
 pub const attachment_nouns = set_of("schedule exhibit annex appendix attachment")
