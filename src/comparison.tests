@@ -358,3 +358,13 @@ test "an item inside a paragraph is flagged just when another has its letter" (
   returned = text.replace("<", perils[0]).replace("=", perils[1]).replace(">", perils[2])
   expect found(sent, returned).contains("!") == (a != b and (cited == a or cited == b))
 }
+
+test "a figure at the end of its phrase isn't a renumbered reference" {
+  form = each(
+    "The Buyer shall keep a ratio under #.",
+    "Keep leverage under # at all times.",
+    "The margin is set at # above.",
+    "Pay what is due under clause 1 and # of the price.",
+  )
+  expect after_insertion(form, "2.1", "2.2") == "2.1>2.2|>{audit}"
+}
