@@ -368,3 +368,28 @@ test "a figure at the end of its phrase isn't a renumbered reference" {
   )
   expect after_insertion(form, "2.1", "2.2") == "2.1>2.2|>{audit}"
 }
+
+test "a bare number is only a sure reference after words that call for a clause" (
+  letters: [u8; 5],
+) {
+  made_up = "z" + letters.map(byte => 'a' + byte % 26).utf8_lossy()
+  ending = each(".", ", or pay.", " in every case.", " and the rest.")
+  for form in [
+    "Keep the ? under #",
+    "It is ? at # above",
+    "It has a ? of # below",
+    "It may ? by # above",
+  ] {
+    expect after_insertion(form.replace("?", made_up) + ending, "2.1", "2.2") == "2.1>2.2|>{audit}"
+  }
+
+  for form in [
+    "Pay any ? due under #",
+    "It keeps its rights under #",
+    "Do the ? described at # above",
+  ] {
+    text = form.replace("?", made_up) + ending
+    expect after_insertion(text, "2.1", "2.1") == ">{audit}|!2.1"
+    expect after_insertion(text, "2.1", "2.2") == ">{audit}|~2.2"
+  }
+}
