@@ -3,7 +3,7 @@
 ## Open questions
 - **May a range be stretched over a new clause?** If they add 1.4 and change "clauses 1.1 to 1.3" to "1.1 to 1.4", no clause that's in both drafts has entered, so the new number is listed as harmless. The new clause still has to be disclosed, and the clause with the range is listed among those whose meaning may have shifted. A range that keeps none of its clauses is an edit.
 - **Is "1.2 above the Buyer may …" a reference or a figure?** It has the shape of "1.2 above the Bank rate", and rules 3 and 5 clash on it. Unless the words around it settle the matter, as "a breach of" does, rule 5 wins: an honest renumbering there comes out as an undisclosed amount.
-- **How far should rule 5 win over rule 3?** "Clause 4 and 5 copies" has the shape of "clause 4 and 5 bind", and "under 1.2 hectares" that of "under 1.2 notice is due". Such a number is only a sure reference if punctuation or a common word such as "shall", "the" or "applies" comes next, so some honest renumbering raises a false alarm. An amount can still pass where nothing sets it apart: "a ratio under 1.2." at the end of a sentence, or "under this clause 2 copies are due" in clause 2 itself.
+- **How far should rule 5 win over rule 3?** "Clause 4 and 5 copies" has the shape of "clause 4 and 5 bind", and "under 1.2 hectares" that of "under 1.2 notice is due". Such a number is only a sure reference if punctuation or a common word such as "shall", "the" or "applies" comes next, so some honest renumbering raises a false alarm. A bare "under 1.2" or "at 1.2 above" also needs a word such as "due", "rights" or "described" before it. An amount can still pass where its wording is just that of a common reference: "under this clause 2 copies are due" in clause 2 itself, like "nothing in this clause 2 limits", and "clause 1 or 2.1, whichever is more". Calling those edits would raise an alarm at most honest renumbering.
 - **When is a reference in rewritten text the same one?** If "clauses 2 and 3" is moved within its clause and honestly becomes "clauses 3 and 4", the 3 reads the same and points elsewhere. Rule 4 wins over rule 3, and it's flagged. If a clause is deleted and a new one cites the same number in other words, that's a new reference, and isn't flagged.
 
 ## Rules that must always hold

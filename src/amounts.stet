@@ -3,6 +3,7 @@
 import ./citations { Citation }
 import ./figures
 import ./lookalikes
+import ./vocabulary
 import ./words { Word, lower_at, set_of }
 
 // Words that can follow a reference, and that no number counts.
@@ -13,8 +14,11 @@ const uncountable = set_of(
 // After these, a noun such as "clause" is complete without a number.
 const pointers = set_of("this each every preceding previous following next")
 
-// After these, "under 1.2" is a comparison.
-const comparers = set_of("is are be stay stays remain remains kept fall falls of at just")
+// After these, "under 1.2" is where something comes from. After any other word, it may be a
+// comparison, as in "a ratio under 1.2".
+const sourced = set_of(
+  "due payable owed owing late paid arising arise arises right rights obligation obligations duty duties liability liabilities liable claim claims notice notices remedy remedies indemnity warranty warranties licence license consent given served granted made required permitted provided supplied delivered terminate terminates terminated termination breach default entitled"
+)
 
 // `is_own` says that the number is that of the clause which has it, or of one above.
 pub fn may_be_amount(text: [Word], citation: Citation, index: Int, is_own: Bool) -> Bool {
@@ -64,7 +68,11 @@ fn is_plain_number(word: Word) -> Bool { word.starts_with_digit() and not word.t
 // "Under 1.2 hectares" and "stays under 1.2", but not "Subject to 4.2 Units may be sold".
 fn is_compared(text: [Word], at: Int) -> Bool {
   match lower_at(text, at - 1) {
-    "under" => comparers.has(lower_at(text, at - 2)) or may_count(text, at)
+    "under" => may_count(text, at)
+      or not (at == 1
+        or text[at - 2].is_punctuation()
+        or text[at - 2].is_item_mark()
+        or sourced.has(text[at - 2].lower))
     "see" => may_count(text, at)
     "to" => lower_at(text, at - 2) == "subject"
       and may_count(text, at)
@@ -106,9 +114,18 @@ fn may_count(text: [Word], number: Int) -> Bool {
     "above" | "below" => lookalikes.before_direction(text, number, at + 1) == :figure
     "(" => figures.is_figure(figures.keys(text[at..].first_items(2)).last() else "")
     "-" => not next.follows_space
+
+    // "0.5 of the price", but not "5 of the Agreement".
+    "of" => lower_at(text, at + 1) is not "this" | "these"
+      and not text[at + 1..].first_items(2)
+        .any(word => word.is_capitalized() and names_document(word.lower))
     else => lookalikes.is_quantity(text, at - 1)
       or not (next.is_punctuation() or next.is_item_mark() or cannot_be_counted(next.lower))
   }
+}
+
+fn names_document(lower: Str) -> Bool {
+  citations.own_names.has(lower) or vocabulary.is_reference_noun(lower)
 }
 
 fn cannot_be_counted(lower: Str) -> Bool { uncountable.has(lower) or lookalikes.sequels.has(lower) }

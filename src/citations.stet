@@ -243,7 +243,7 @@ fn after_brackets(text: [Word], start: Int) -> Int {
   if has_reference { start } else { start + size + 1 }
 }
 
-const own_names = set_of("agreement contract terms conditions")
+pub const own_names = set_of("agreement contract terms conditions")
 const law_names = set_of("act code regulation regulations directive gdpr rules statute convention")
 
 fn document_after(text: [Word], end: Int) -> Document {

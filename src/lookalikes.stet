@@ -75,6 +75,11 @@ pub const sequels = set_of(
 
 const owners_of_clauses = set_of("breach breaches provisions purposes terms meaning requirements")
 
+// "Described at 1.2 above" is a reference, and "set at 1.2 above" may be a figure.
+const pointing_words = set_of(
+  "out to described mentioned listed specified defined stated required permitted covered provided contemplated governed respect case generality operation"
+)
+
 // Reads the numbers in `first..end`, which ends with "above" or "below".
 pub fn before_direction(text: [Word], first: Int, end: Int) -> Reading {
   lead = lower_at(text, first - 1)
@@ -87,6 +92,9 @@ pub fn before_direction(text: [Word], first: Int, end: Int) -> Reading {
   object = lower_at(text, if lower_at(text, after) == "the" { after + 1 } else { after })
   if vocabulary.amount_units.has(lead) or benchmarks.has(object) { return :figure }
   if lead is "is" | "are" | "be" | "than" { return :either }
+  if lead is "at" | "by" | "of" and not pointing_words.has(lower_at(text, first - 2)) {
+    return :either
+  }
 
   next = text.get(after) else return :reference
   if next.text is "." | "," | ";" | ":" | ")" | "(" | "-" or sequels.has(next.text) {
