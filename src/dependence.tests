@@ -144,3 +144,16 @@ test "a changed definition lists just the clauses that lead to it" (plans: [Plan
     .map(number => if plans[number - 2].has_item { "{number} {number}(a)" } else { "{number}" })
   expect effects(sent, sent.replace("small", "large")).cut('|').0 == "Cookie: {expected.join(" ")}"
 }
+
+test "a definition is followed whatever its term and its wording" {
+  (definition, term) = each(
+    ("Phase 1 means", "Phase 1"),
+    ("Goods and Services means", "Goods and Services"),
+    ("The Goods means", "Goods"),
+    ("Definitions\n1.1 Business Day means", "Business Day"),
+    ("\"Affiliate\" of a party means", "Affiliate"),
+    ("Definitions\nTier 1 Support\t", "Tier 1 Support"),
+  )
+  sent = "1. {definition} the new thing.\n2. It covers any {term} today."
+  expect effects(sent, sent.replace("new", "old")).ends_with("{term}: 2")
+}
