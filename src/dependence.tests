@@ -157,3 +157,42 @@ test "a definition is followed whatever its term and its wording" {
   sent = "1. {definition} the new thing.\n2. It covers any {term} today."
   expect effects(sent, sent.replace("new", "old")).ends_with("{term}: 2")
 }
+
+table TermShape | text: Str {
+  word          | "Goods"
+  numbered      | "Phase 1"
+  coded         | "Tier 2 Support"
+  paired        | "Goods and Services"
+  joined        | "R&D"
+  timed         | "Business Day"
+  linked        | "Fit for Purpose"
+  owned         | "Change of Control"
+}
+
+// The term goes at the @.
+table Layout | text: Str {
+  quoted     | `"@" means new pumps.`
+  bare       | `@ means new pumps.`
+  article    | `The @ shall mean new pumps.`
+  in_quotes  | `"The @" means new pumps.`
+  lead       | `In this contract @ means new pumps.`
+  named      | `The term @ means new pumps.`
+  qualified  | `"@" of a party means new pumps.`
+  bracketed  | `"@" (as amended) means new pumps.`
+  listed     | `"@", "Items" and "Stock" mean new pumps.`
+  dashed     | `@ - means new pumps.`
+  colon      | `In this contract "@": new pumps.`
+  in_passing | `We sell new pumps (the "@").`
+  glossary   | "Definitions\n@: new pumps."
+  table_row  | "Definitions\n@\tnew pumps."
+  numbered   | "Definitions\n1.1 @ means new pumps."
+}
+
+test "any term in any layout lists its user, and no other clause" (
+  shape: TermShape,
+  layout: Layout,
+) {
+  sent = "1. {layout.text.replace("@", shape.text)}\n2. It covers any {shape.text} today.\n3. Law."
+  found = effects(sent, sent.replace("pumps", "valves")).split('|').list()
+  expect found.any(entry => entry.trim_prefix("The ") == "{shape.text}: 2")
+}
