@@ -1,5 +1,6 @@
 // Recognizes the ways that a contract defines a term.
 import ./labels
+import ./vocabulary
 import ./words { Word, lower_at }
 
 const max_term_words = 8
@@ -14,7 +15,7 @@ pub fn introduces_glossary(text: [Word]) -> Bool {
 // Returns the term that a paragraph starts by defining. A tab after it does what a colon does.
 pub fn opening_term(text: [Word], is_in_glossary: Bool) -> [Word]? {
   if quoted_term(text, 0) is some((term, after)) {
-    is_defined = says_means(text, after)
+    is_defined = goes_on_to_means(text, after)
       or is_in_glossary
       or lower_at(text, after) is ":" | "-"
       or text[after - 1].ends_cell
@@ -53,15 +54,24 @@ pub fn terms(text: [Word], is_in_glossary: Bool) -> List<[Word]> {
         or (before is "the" | "a" | "an" | "as"
           and text[..at].last_items(4)
             .any(word => word.lower is "as" | "called" | "hereinafter" | "is" | "are"))
-      if says_means(text, after) or (is_naming and term[0].is_capitalized()) { found.push(term) }
+      if goes_on_to_means(text, after)
+          or ((is_naming or lower_at(text, after) == ":") and term[0].is_capitalized()) {
+        found.push(term)
+      }
     } else if bracketed_term(text, at) is some(term) {
       found.push(term)
-    } else if before is "." | ":" | ";" | "," and opening_term(text[at..], false) is some(term) {
+    } else if may_start_definition(text, at) and opening_term(text[at..], false) is some(term) {
       found.push(term)
     }
   }
 
   found
+}
+
+// As after a comma, "the term" or "in this contract".
+fn may_start_definition(text: [Word], at: Int) -> Bool {
+  lower_at(text, at - 1) is "." | ":" | ";" | "," | "term" | "expression"
+    or lower_at(text, at - 2) is "this" | "these"
 }
 
 // Returns the term and the position after its closing quote.
@@ -83,11 +93,12 @@ fn bracketed_term(text: [Word], at: Int) -> [Word]? {
   if lower_at(text, start + term.size) == ")" { term } else { none }
 }
 
-// Reads capitalized words such as "Change of Control".
+// Reads capitalized words such as "Change of Control", "Goods and Services" or "Phase 1".
 fn bare_term(text: [Word], at: Int) -> [Word]? {
   rest = text[at..].first_items(max_term_words)
-  size = rest.find_where(word => not word.is_capitalized() and word.lower is not "of" | "-")
-    else rest.size
+  var size = 0
+  while size < rest.size and is_in_term(rest, size) { size += 1 }
+  while size > 0 and rest[size - 1].text == "-" { size -= 1 }
   if size == 0 or not rest[0].is_capitalized() or rest[0].lower is "this" | "that" | "it" {
     return none
   }
@@ -95,8 +106,38 @@ fn bare_term(text: [Word], at: Int) -> [Word]? {
   rest[..size]
 }
 
+fn is_in_term(text: [Word], at: Int) -> Bool {
+  match text[at].text[..] {
+    "of" | "-" => true
+    "and" | "for" | "&" => text.get(at + 1)?.is_capitalized() == true
+    else => text[at].is_capitalized()
+      or (text[at].starts_with_digit() and not vocabulary.is_reference_noun(lower_at(text, at - 1)))
+  }
+}
+
+// A quoted term may be qualified first, as in `"Affiliate" of a party means`, or be one of several.
+fn goes_on_to_means(text: [Word], start: Int) -> Bool {
+  if says_means(text, start) { return true }
+  if lower_at(text, start) is not "of" | "in" | "for" | "with" | "as" | "when" | "(" | "," {
+    return false
+  }
+
+  for at in start + 1..min(start + 14, text.size) {
+    if text[at].text is "." | ";" { break }
+    if text[at].lower is "means" | "mean" {
+      return text[at - 1].lower is not "any" | "other" | "such" | "by" | "which" | "that"
+    }
+  }
+
+  false
+}
+
 fn says_means(text: [Word], start: Int) -> Bool {
-  var at = start
+  var at = if lower_at(text, start) is ":" | "-" and lower_at(text, start + 1) == "means" {
+    start + 1
+  } else {
+    start
+  }
 
   // As in `"Party" or "Parties" means` and `"Affiliate", in relation to a party, means`.
   if lower_at(text, at) is "or" | "and" and quoted_term(text, at + 1) is some((_, after)) {

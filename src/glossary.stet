@@ -22,7 +22,7 @@ pub fn terms(draft: Draft) -> Map<List<Text>, Term> {
   var found = Map<List<Text>, Term>()
   for clause in 0..draft.clauses.size {
     for name in definitions.terms(draft.body(clause), draft.is_in_glossary(clause)) {
-      stems = name.map(stem)
+      stems = term_stems(name)
       edit term = found.get_or_insert_by(stems, () => Term {
         name: words.join(name),
         stems,
@@ -69,6 +69,11 @@ fn meaning(draft: Draft, clause: Int) -> List<Int> {
 
 pub fn opens_definition(draft: Draft, clause: Int) -> Bool {
   definitions.opening_term(draft.body(clause), draft.is_in_glossary(clause)) is not none
+}
+
+// "The Goods" is used as "the Goods" and "any Goods".
+pub fn term_stems(name: [Word]) -> List<Text> {
+  name[if name.size > 1 and name[0].lower == "the" { 1 } else { 0 }..].map(stem)
 }
 
 // Drops the endings of plurals and possessives, so that "Party" and "Parties'" agree.

@@ -1,5 +1,6 @@
 // Reads what may be a clause's number from the start of a line. Whether it really is one depends
 // on the lines around it, which outline.stet knows.
+import ./definitions
 import ./vocabulary
 import ./words { Counting, Word, lower_at }
 
@@ -25,10 +26,12 @@ pub fn read_label(line: [Word]) -> Label? {
     or vocabulary.months.has(next)
     or next == "per"
 
-  // "30 Business Days" and "1.5 million" are figures, but "4.2 Business Continuity" is a heading.
+  // "30 Business Days" and "1.5 million" are figures, but "4.2 Business Continuity" is a heading,
+  // and "1.1 Business Day means …" a definition.
   after = lower_at(line, label.size + 1)
   is_heading = next is "business" | "working" | "calendar" and not vocabulary.time_units.has(after)
-  ends_in_figure = label.size == 1 and not line[0].is_item_mark()
+  is_definition = label.is_marked and definitions.opening_term(line[label.size..], true) is not none
+  ends_in_figure = label.size == 1 and not line[0].is_item_mark() and not is_definition
   if ends_in_figure and is_quantity and not is_heading and next is not "£" | "$" | "€" {
     return none
   }

@@ -149,9 +149,9 @@ fn named_terms(text: [Word], edit is_locator: List<Bool>) -> List<List<Text>> {
 
   for (start, end) in names { is_locator[start..end].fill(true) }
   names.map(
-    ((start, end)) => text[start..end]
-      .filter(word => word.text is not "\"" | "'")
-      .map(glossary.stem)
+    ((start, end)) => glossary.term_stems(
+      text[start..end].filter(word => word.text is not "\"" | "'")
+    )
   )
 }
 
