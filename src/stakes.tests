@@ -71,3 +71,15 @@ test "a figure after a complete reference keeps its stake" {
   expect stake("1. It may end in whole or in part <30|60> clear days later.") == [:deadline]
   expect stake("1. It comes with clause 4 and <5|6> copies of the plan.") == [:amount]
 }
+
+test "a duty or a deadline isn't filed as mere wording" {
+  (text, expected) = each(
+    ("1. The Seller shall give Acme Ltd. the <new|used> pumps.", Stake.obligation),
+    ("1. The Seller <can|can't> end it.", Stake.obligation),
+    ("1. The <Buyer|Seller> pays the freight.", Stake.obligation),
+    ("1. Payment is due on <delivery|acceptance>.", Stake.deadline),
+    ("1. Delivery is on <Monday|Friday>.", Stake.deadline),
+    ("1. The share is <½|¼>.", Stake.amount),
+  )
+  expect stake(text) == [expected]
+}
