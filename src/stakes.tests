@@ -83,3 +83,19 @@ test "a duty or a deadline isn't filed as mere wording" {
   )
   expect stake(text) == [expected]
 }
+
+table Filler | text: Str {
+  plain      | "and the spare parts"
+  company    | "for Acme Ltd. and its agents"
+  example    | "e.g. hoses"
+  person     | "to Mr. Smith"
+  place      | "in the U.S. Virgin Islands"
+  long       | "with all of the valves, seals, hoses, clamps, gauges, filters and manuals that go with them and with the tools, oils, crates and labels that its own engineers use on its own sites"
+}
+
+test "a change anywhere in a sentence with a duty is to an obligation" (fillers: List<Filler>) {
+  between = fillers.first_items(12).map(filler => filler.text).join(" ")
+  expect stake("1. The Seller shall send {between} the <new|used> pumps.") == [:obligation]
+  expect stake("1. Both <new|used> pumps {between} shall be sent.") == [:obligation]
+  expect stake("1. The Seller shall send it {between}. The <new|used> pumps are red.") == [:wording]
+}
