@@ -53,5 +53,5 @@
 - A definition has changed if it's new, gone or edited, or has a redirected reference. For a term that's defined in passing, any edit to that clause counts.
 - If several clauses define one term, each that has the term is listed as depending on it.
 - A clause depends on the terms that it uses, the clauses that it refers to, the lead-in that it continues, and whatever those depend on.
-- Any change of words in a sentence with "shall", "may" or the like is a change to an obligation, unless it touches an amount or a deadline.
+- Any change of words in a sentence with "shall", "may", "pays" or the like is a change to an obligation, unless it touches an amount or a deadline. A sentence is followed for 1,000 words each way, and doesn't end at "Ltd." or "e.g."
 - A shift in meaning that follows from disclosed changes is reported, but doesn't change the exit code.

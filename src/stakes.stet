@@ -16,19 +16,20 @@ pub table Stake | is_major: Bool {
 const amount_words = set_of("vat half double twice unlimited uncapped")
 
 const time_words = set_of(
-  "within promptly immediately forthwith deadline daily weekly monthly quarterly annually annum anniversary noon midnight arrears"
+  "within promptly immediately forthwith deadline daily weekly monthly quarterly annually annum anniversary noon midnight arrears due monday tuesday wednesday thursday friday saturday sunday"
 )
 
 const duty_verbs = set_of(
-  "shall must will may cannot agrees agree undertakes warrants represents grants liable responsible entitled obliged obligated required indemnify indemnifies"
+  "shall must will may cannot agrees agree undertakes warrants represents grants liable responsible entitled obliged obligated required indemnify indemnifies can can't won't shan't pay pays payable"
 )
 
 const duty_words = set_of(
   "not no never nor neither unless except without only sole solely reasonable reasonably best liability indemnity warranty consent terminate exclusive"
 )
 
-// How far a sentence is followed on each side of an edit.
-const sentence_reach = 80
+// How far a sentence is followed on each side of an edit. It's only there for text with no full
+// stops, where each edit would otherwise cost as much as the whole draft.
+const sentence_reach = 1000
 
 pub fn of(compared: Comparison, change: Edit) -> Stake {
   // An edit is in the first group if it adds or removes a figure, a sum's unit or a word of duty,
@@ -93,11 +94,15 @@ fn sentence_around(version: Version, excerpt: Excerpt) -> List<Int> {
     excerpt.changed.first() else excerpt.leading.last() else excerpt.trailing.first() else return []
   bounds = draft.clauses[draft.owners[center]]
   var start = center, end = center
-  while start > max(bounds.first, center - sentence_reach) and draft.words[start - 1].text != "." {
+  while start > max(bounds.first, center - sentence_reach)
+      and not words.ends_sentence(draft.words, start - 1) {
     start -= 1
   }
 
-  while end < min(bounds.end, center + sentence_reach) and draft.words[end].text != "." { end += 1 }
+  while end < min(bounds.end, center + sentence_reach)
+      and not words.ends_sentence(draft.words, end) {
+    end += 1
+  }
 
   var sentence = List.filled_by(end - start, at => start + at)
   for outer in draft.lineage(clause)[1..].filter(each => draft.is_lead_in(each)) {
@@ -128,7 +133,7 @@ fn of_word(version: Version, at: Int) -> Stake? {
 }
 
 fn is_figure(word: Word) -> Bool {
-  word.starts_with_digit() or figures.is_figure(figures.keys([word])[0])
+  word.is_numeral() or figures.is_figure(figures.keys([word])[0])
 }
 
 fn is_time_word(text: [Word], at: Int) -> Bool {

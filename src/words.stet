@@ -40,6 +40,16 @@ pub fn is_sign(words: [Word], at: Int) -> Bool {
     and (words[at].follows_space or lower_at(words, at - 1) is "£" | "$" | "€" | "(" | "\"" | "-")
 }
 
+// Whether a word is a full stop, and not the point of "Ltd. and", "e.g." or "Mr. Smith".
+pub fn ends_sentence(words: [Word], at: Int) -> Bool {
+  if words[at].text != "." { return false }
+  next = words.get(at + 1) else return true
+  is_short_form = lower_at(words, at - 1) is "mr" | "mrs" | "ms" | "dr" | "st"
+    or (lower_at(words, at - 1).size == 1 and lower_at(words, at - 2) == ".")
+  if not next.follows_space { return next.text is "\"" | "'" | ")" | "]" }
+  not is_short_form and (next.is_capitalized() or next.is_item_mark() or next.text is "\"" | "[")
+}
+
 // Joins words as they were spaced.
 pub fn join(words: [Word]) -> Text {
   var text = ""
