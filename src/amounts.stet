@@ -48,18 +48,19 @@ pub fn may_be_amount(text: [Word], citation: Citation, index: Int, is_own: Bool)
 pub spec fn counts_something(text: [Word], citation: Citation, index: Int) -> Bool {
   cited = citation.cited.get(index) else return false
   number = text.get(cited.word) else return false
-  next = text.get(cited.word + 1) else return false
   has_no_noun = if index == 0 {
     citation.noun == "" and text.get(cited.word - 1)?.lower == "under"
   } else {
     not (cited.repeats_noun or citation.noun.ends_with("s") or citation.noun == "§")
   }
 
-  has_no_noun
-    and cited.size == 1
-    and is_plain_number(number)
-    and not (next.is_punctuation() or next.is_item_mark())
-    and next.lower is not "above" | "below" | "and" | "or" | "to" | "(" | "-"
+  has_no_noun and cited.size == 1 and is_plain_number(number) and precedes_unit(text, cited.word)
+}
+
+spec fn precedes_unit(text: [Word], number: Int) -> Bool {
+  next = text.get(number + 1) else return false
+  not (next.is_punctuation() or next.is_item_mark())
+    and next.lower is not "above" | "below" | "and" | "or" | "to" | "of" | "(" | "-"
     and not (uncountable.has(next.lower) or lookalikes.sequels.has(next.lower))
 }
 
@@ -67,6 +68,8 @@ fn is_plain_number(word: Word) -> Bool { word.starts_with_digit() and not word.t
 
 // "Under 1.2 hectares" and "stays under 1.2", but not "Subject to 4.2 Units may be sold".
 fn is_compared(text: [Word], at: Int) -> Bool {
+  claim if text.get(at - 1)?.lower == "under" and precedes_unit(text, at) { result }
+
   match lower_at(text, at - 1) {
     "under" => may_count(text, at)
       or not (at == 1
@@ -103,6 +106,8 @@ fn is_in_open_list(text: [Word], citation: Citation, index: Int) -> Bool {
 
 // Whether the word after a number could be what it counts. In "5 or 6 copies", both count them.
 fn may_count(text: [Word], number: Int) -> Bool {
+  claim if precedes_unit(text, number) { result }
+
   var at = number + 1
   while lower_at(text, at) is "and" | "or" | "to" | "-"
       and text.get(at + 1)?.starts_with_digit() == true {
