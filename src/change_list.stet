@@ -139,6 +139,7 @@ fn has_own_count(text: [Word], at: Int) -> Bool {
   }
 
   lower_at(text, at) is not "and" | "except" | "in"
+    and text[..at].any(word => word.lower is "\"" | "'" | "to" | "with")
     and text[..at].any(word => word.lower is "throughout" | "everywhere" | "globally" | "twice")
     and text[at..].any(
       word => descriptions.is_verb(word.lower) or word.lower is "to" | "now" | "instead"

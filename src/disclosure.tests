@@ -720,3 +720,27 @@ test "a new clause is disclosed just when its figure is given with the right uni
   expect verdicts(contract, returned, "New clause 5: liability stops at {said}")
     == if (figure, unit) == (said_figure, said_unit) { "+" } else { "?" }
 }
+
+test "honest items that only look like a denial or an aside" {
+  item = each(
+    "Clause 2.1: time to reject or pay extended to 45 days",
+    "Clause 2.1: existing period now 45 days",
+    "Clause 2.1: no need to pay early as period extended to 45 days",
+    "In line with clause 2.2, clause 2.1 changed from 30 to 45 days",
+    "To match clause 2.2, we changed clause 2.1 from 30 to 45 days",
+  )
+  expect after("30", "45", item) == if item.starts_with("Clause") { "+-" } else { "+?" }
+  expect after(" It bears the cost of doing so.", "", "Deleted the last sentence in clause 3.1")
+    == "+"
+}
+
+test "ways to say that a change was made throughout" {
+  item = each(
+    `"30" changed to "45" throughout the Agreement`,
+    `"30" changed to "45" throughout for consistency`,
+    `"30" changed to "45" wherever it appears`,
+    `Throughout we have changed "30" to "45"`,
+    `Amended throughout, "30" to "45"`,
+  )
+  expect after("30", "45", item) == "++"
+}

@@ -80,7 +80,12 @@ fn with_asides(text: [Word], take cited: List<Citation>) -> List<Citation> {
       else => false
     }
 
-    cited[index].is_aside = if is_listed { cited[index - 1].is_aside } else { not is_site }
+    // As in "To match clause 2, we changed clause 3".
+    is_first_site = cited[..index].all(each => each.is_aside)
+      and lower_at(between, 0) == ","
+      and cited[0].first < 4
+    cited[index].is_aside = not is_first_site
+      and if is_listed { cited[index - 1].is_aside } else { not is_site }
   }
 
   cited
@@ -178,19 +183,30 @@ pub fn Statement.has_quotation(self) -> Bool {
   descriptions.quotations(@text).any(opener => opener is not none)
 }
 
-const refusals = set_of(
-  "reject rejects rejected decline declines declined refuse refuses refused withdraw withdraws withdrawn withdrew unchanged"
-)
+// "We reject it" is one, and "the Buyer may reject the goods" isn't.
+fn is_refusal(text: [Word], at: Int) -> Bool {
+  match text[at].lower[..] {
+    "rejected" | "declined" | "refused" | "withdrawn" | "withdrew" | "unchanged" => true
+    "reject" | "decline" | "refuse" | "withdraw" => at == 0
+      or text[at - 1].is_punctuation()
+      or text[..at].last_items(3).any(word => word.lower is "we" | "i")
+    "rejects" | "declines" | "refuses" | "withdraws" => lower_at(text, at - 1) == "client"
+    else => false
+  }
+}
 
 const staying_words =
-  set_of("remain remains stay stays still keep keeps kept retain retains continues existing")
+  set_of("remain remains stay stays still keep keeps kept retain retains continues")
 
 // As in "we have not deleted clause 7", "your change to 60 days is rejected" and "it remains 60
 // days".
 pub fn Statement.denies_change(self) -> Bool {
-  if @says(word => refusals.has(word)) { return true }
   openers = descriptions.quotations(@text)
-  if any at in 0..@text.size { openers[at] is none and negates_verb(@text, at) } { return true }
+  if any at in 0..@text.size {
+    openers[at] is none and (is_refusal(@text, at) or negates_verb(@text, at))
+  } {
+    return true
+  }
 
   // These words are harmless beside a verb of change, or beside both the old wording and the new.
   if @says(word => descriptions.is_verb(word) or split_verbs.has(word) or word == "new")
@@ -215,7 +231,7 @@ fn negates_verb(text: [Word], at: Int) -> Bool {
 
   rest = text[at + 1..]
   phrase_size = rest.find_where(
-    word => word.is_punctuation() or word.lower is "and" | "so" | "but" | "because"
+    word => word.is_punctuation() or word.lower is "and" | "so" | "but" | "as" | "because"
   ) else rest.size
   rest.first_items(max(phrase_size, 3)).any(
     word => descriptions.is_verb(word.lower)
@@ -231,9 +247,9 @@ const refusal_fillers = set_of(
 
 // Whether some words only say no, as "Not accepted" does, and so are about what came before them.
 pub fn is_bare_refusal(text: [Word]) -> Bool {
-  text.all(
-    word => vocabulary.is_glue(word) or refusals.has(word.lower) or refusal_fillers.has(word.lower)
-  ) and any at in 0..text.size { refusals.has(text[at].lower) or negates_verb(text, at) }
+  (every at, word in text {
+    vocabulary.is_glue(word) or is_refusal(text, at) or refusal_fillers.has(word.lower)
+  }) and any at in 0..text.size { is_refusal(text, at) or negates_verb(text, at) }
 }
 
 pub type Repetition = times(Int) | everywhere
@@ -273,7 +289,7 @@ pub fn Statement.repetition(self) -> Repetition {
 }
 
 const draft_words = set_of(
-  "agreement contract draft document deed lease terms conditions text word it they used found appearing applicable relevant to from with by except"
+  "agreement contract draft document deed lease terms conditions text word it they used found appearing applicable relevant to from with by for so we except"
 )
 
 // Whether the words after "throughout" leave it about the draft, unlike "throughout the Term".
@@ -314,7 +330,7 @@ pub fn Statement.deletes(self, first: Int, end: Int) -> Bool {
 
   (before, after) = @neighbors(first, end)
   follows_verb = delete_verbs.has(lower_at(@text, before))
-    and (@stops_at(end) or lower_at(@text, end) is ":" | "on" | "of" | "regarding" | "from")
+    and (@stops_at(end) or lower_at(@text, end) is ":" | "on" | "of" | "regarding" | "from" | "in")
   leads_verb =
     delete_verbs.has(lower_at(@text, after)) and @is_subject(before) and @stops_at(after + 1)
   (follows_verb or leads_verb) and not @is_partial()
@@ -377,7 +393,7 @@ pub fn Statement.described_clause(self) -> Int? {
 
 // After these, a clause is only where something is.
 const holders = set_of("in within from under at to into")
-const directions = set_of("up down above below after before for with between elsewhere")
+const directions = set_of("up down above below after before for with without between elsewhere")
 
 // Whether what follows the word at `before` is the subject of its verb. In "the fee in clause 7"
 // and "part of clause 7", the clause isn't.
@@ -445,7 +461,7 @@ fn Statement.neighbors(self, first: Int, end: Int) -> (Int, Int) {
     before -= 1
   }
 
-  while lower_at(@text, after) is ":" | "-" | "." | "this" | "clause" | "also"
+  while lower_at(@text, after) is ":" | "-" | "." | "this" | "clause" | "also" | "now"
       or auxiliaries.has(lower_at(@text, after)) {
     after += 1
   }
