@@ -45,6 +45,14 @@ fn Paired.token(self, version: Version, at: Int, members: fn(Group) -> List<Int>
       and has_groups_of(version, reference.targets, target)
   }
 
+  // Without this, code that never let a reference be renumbered would meet every other claim.
+  claim if version.references.get(at) is some(reference)
+      and reference.is_certain
+      and not reference.targets.is_empty()
+      and reference.range is none {
+    result.may_renumber
+  }
+
   draft = version.draft
   reference = version.references.get(at) else return Token { text: draft.words[at].text }
   groups = reference.targets.map(clause => {
