@@ -5,6 +5,8 @@
 - **Is "1.2 above the Buyer may …" a reference or a figure?** It has the shape of "1.2 above the Bank rate", and rules 3 and 5 clash on it. Unless the words around it settle the matter, as "a breach of" does, rule 5 wins: an honest renumbering there comes out as an undisclosed amount.
 - **How far should rule 5 win over rule 3?** "Clause 4 and 5 copies" has the shape of "clause 4 and 5 bind", and "under 1.2 hectares" that of "under 1.2 notice is due". Such a number is only a sure reference if punctuation or a common word such as "shall", "the" or "applies" comes next, so some honest renumbering raises a false alarm. A bare "under 1.2" or "at 1.2 above" also needs a word such as "due", "rights" or "described" before it. An amount can still pass where its wording is just that of a common reference: "under this clause 2 copies are due" in clause 2 itself, like "nothing in this clause 2 limits", and "clause 1 or 2.1, whichever is more". Calling those edits would raise an alarm at most honest renumbering.
 - **When is a reference in rewritten text the same one?** If "clauses 2 and 3" is moved within its clause and honestly becomes "clauses 3 and 4", the 3 reads the same and points elsewhere. Rule 4 wins over rule 3, and it's flagged. If a clause is deleted and a new one cites the same number in other words, that's a new reference, and isn't flagged.
+- **Should a bare announcement disclose so much?** "New clause 5 (Notices)" covers any new clause 5 that mentions a notice, apart from its figures, and "half" and "a tenth" aren't figures. "Clause 1(b) moved", or "moved up", covers a move to any heading. "Clause 3: deleted - the fee" covers all of clause 3, since it has the shape of "deleted - not needed". The alternative is to ask for every new clause to be quoted, and every move to have a number at both ends.
+- **Is a change of layout ever an edit?** Joining the closing words of a list to its last item narrows what they govern, and swapping the items after "respectively" changes who gets which. Both are listed as harmless, since no word changes and the list isn't ranked. They could be moves.
 
 ## Rules that must always hold
 1. Every word that they added or removed is in my report, as disclosed or as undisclosed.
