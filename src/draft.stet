@@ -20,11 +20,12 @@ pub data Clause {
   subtree_end: Int,
 }
 
-// `owners` gives the clause of each word.
+// `owners` gives the clause of each word, and `holders` what each clause comes under.
 pub type Draft {
   pub readonly clauses: List<Clause>,
   pub readonly words: List<Word>,
   pub readonly owners: List<Int>,
+  pub readonly holders: List<Int?> = [],
 }
   // Each word is in the body of its owner, and of no other clause.
   claim @owners.size == @words.size
@@ -74,19 +75,24 @@ fn Draft.is_plain_paragraph(self, clause: Int) -> Bool {
     and definitions.opening_term(@body(clause), @is_in_glossary(clause)) is none
 }
 
-// Returns what a clause comes under. For a paragraph, that may be a caption beside it in the tree.
-// A caption only comes under one that's straight before it, as a cell of a table does.
-pub fn Draft.holder(self, clause: Int) -> Int? {
-  parent = @clauses[clause].parent
-  if not @is_plain_paragraph(clause) { return parent }
-  is_caption = @is_caption(clause)
-  for earlier in reverse (parent else -1) + 1..clause {
-    if @clauses[earlier].parent != parent { continue }
-    if @is_caption(earlier) { return earlier }
-    if is_caption { break }
+// A paragraph comes under the last caption beside it in the tree, if there is one. A caption only
+// comes under one that's straight before it, as a cell of a table does.
+fn Draft.find_holders(self) -> List<Int?> {
+  var found = List<Int?>(), last_captions = Map<Int?, Int>()
+  for at, clause in @clauses {
+    is_caption = @is_caption(at)
+    if last_captions.get(clause.parent) is some(caption)
+        and @is_plain_paragraph(at)
+        and (not is_caption or @clauses[caption].subtree_end == at) {
+      found.push(caption)
+    } else {
+      found.push(clause.parent)
+    }
+
+    if is_caption { last_captions[clause.parent] = at }
   }
 
-  parent
+  found
 }
 
 // Whether `inner` is `outer` or one of its descendants.
@@ -166,6 +172,7 @@ pub fn read(text: Str) -> Draft {
     reader.add_plain(line, above, at + 1)
   }
 
+  reader.draft.holders = reader.draft.find_holders()
   reader.draft
 }
 

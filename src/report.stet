@@ -208,7 +208,7 @@ spec fn has_word(text: [u8], version: Version, at: Int) -> Bool {
 }
 
 fn holder(draft: Draft, clause: Int) -> Text {
-  if draft.holder(clause) is some(outer) { with_opening(draft, outer) } else { "no heading" }
+  if draft.holders[clause] is some(outer) { with_opening(draft, outer) } else { "no heading" }
 }
 
 fn with_opening(draft: Draft, clause: Int) -> Text {

@@ -122,8 +122,8 @@ fn paragraph_moved(
 }
 
 fn outer_holder(draft: Draft, group_of: [Int], clause: Int) -> Int? {
-  var outer = try draft.holder(clause)
-  while group_of[outer] == group_of[clause] { outer = try draft.holder(outer) }
+  var outer = try draft.holders[clause]
+  while group_of[outer] == group_of[clause] { outer = try draft.holders[outer] }
   outer
 }
 

@@ -31,3 +31,8 @@ Redirected references: 0
 Changed definitions:   0
 Disclosed changes:     252
 END
+
+# A draft with no numbers, of 40,000 paragraphs. The time mustn't grow with its square.
+awk 'BEGIN { for (at = 1; at <= 40000; at++) print "The Supplier shall deliver batch" at ".\n" }' > plain
+: > empty
+timeout 20 "$PROGRAM" plain plain empty > out
