@@ -744,3 +744,12 @@ test "ways to say that a change was made throughout" {
   )
   expect after("30", "45", item) == "++"
 }
+
+test "taking a clause out of a list isn't deleting it" {
+  item = "Removed clause 3 {each("from", "in")} the list of those that survive"
+  expect verdicts(contract, without_audit, item) == "???"
+}
+
+test "a refusal may say whose it is" {
+  expect after("within 30", "within 45", "Clause 2.1: now 45 days; not agreed by our client") == "?"
+}

@@ -71,3 +71,11 @@ test "the cells of a table that swap have moved" {
   sent = "1. Prices\n\nGold\n\n£500\n\nSilver\n\n£50\n\n2. Law"
   expect rearranged(sent, "1. Prices\n\nGold\n\n£50\n\nSilver\n\n£500\n\n2. Law").contains("moved")
 }
+
+test "a heading with no number that passes a numbered one, with its text, has moved" {
+  section = "Insurance\n\n{insure}\n\n{deliver}"
+  expect rearranged(
+    "1. Seller\n\nWe sell.\n\n{section}\n\n2. Buyer\n\n{pay}",
+    "1. Seller\n\nWe sell.\n\n2. Buyer\n\n{pay}\n\n{section}",
+  ).contains("moved")
+}
