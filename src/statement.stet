@@ -242,7 +242,7 @@ fn negates_verb(text: [Word], at: Int) -> Bool {
 }
 
 const refusal_fillers = set_of(
-  "not no cannot can't don't do we your change proposal request has have was accept accepted agree agreed"
+  "not no cannot can't don't do we us our client your change proposal request has have was accept accepted agree agreed"
 )
 
 // Whether some words only say no, as "Not accepted" does, and so are about what came before them.
@@ -330,7 +330,9 @@ pub fn Statement.deletes(self, first: Int, end: Int) -> Bool {
 
   (before, after) = @neighbors(first, end)
   follows_verb = delete_verbs.has(lower_at(@text, before))
-    and (@stops_at(end) or lower_at(@text, end) is ":" | "on" | "of" | "regarding" | "from" | "in")
+    and (@stops_at(end)
+      or lower_at(@text, end) is ":" | "on" | "of" | "regarding"
+      or (lower_at(@text, end - 1) == "sentence" and lower_at(@text, end) is "from" | "in"))
   leads_verb =
     delete_verbs.has(lower_at(@text, after)) and @is_subject(before) and @stops_at(after + 1)
   (follows_verb or leads_verb) and not @is_partial()

@@ -103,9 +103,8 @@ fn paragraph_moved(
   if heads_text(sent, piece.sent)
       and heads_text(returned, piece.returned)
       and paired.group_of_sent[piece.sent + 1] == paired.group_of_returned[piece.returned + 1]
-      and (not is_displaced
-        or outer_group(sent, paired.group_of_sent, piece.sent)
-          == outer_group(returned, paired.group_of_returned, piece.returned)) {
+      and outer_group(sent, paired.group_of_sent, piece.sent)
+        == outer_group(returned, paired.group_of_returned, piece.returned) {
     return false
   }
 
