@@ -352,3 +352,66 @@ test "an item that's lifted in a ranked list" with scenarios {
     * sent clause 1(b) is now clause 1(c)
     """)
 }
+
+test "an item that mentions one clause and changes another" with scenarios {
+  was = """
+    1. Payment
+    1.1 The Buyer shall pay the price within 30 days.
+    1.2 The Seller shall deliver the goods within 30 days.
+    """
+  now = """
+    1. Payment
+    1.1 The Buyer shall pay the price within 45 days.
+    1.2 The Seller shall deliver the goods within 30 days.
+    """
+  list = "Further to our call on clause 1.1, we have changed clause 1.2 from 30 to 45 days."
+  expect_report(was, now, list, 1, """
+    Undisclosed changes:   1 (1 to amounts, deadlines or obligations)
+    Redirected references: 0
+    Changed definitions:   0
+    Disclosed changes:     0
+
+    Numbers are the returned draft's unless marked "sent". Changes read [-removed-] and [+added+].
+
+    == UNDISCLOSED: amounts, deadlines and obligations ==
+
+    * DEADLINE: clause 1.1 (Payment)
+      was: The Buyer shall pay the price within [-30-] days.
+      now: The Buyer shall pay the price within [+45+] days.
+      Line 1 of the list names the clause but says only: Further to our call on clause 1.1, we
+      have changed clause 1.2 from 30 to 45 days.
+
+    == Items in the list that describe no change that was found ==
+
+    * line 1: Further to our call on clause 1.1, we have changed clause 1.2 from 30 to 45 days.
+    """)
+}
+
+test "an item that agrees one clause and changes another" with scenarios {
+  was = """
+    1. Payment
+    1.1 The Buyer shall pay the price within 30 days.
+    1.2 The Seller shall deliver the goods within 30 days.
+    """
+  now = """
+    1. Payment
+    1.1 The Buyer shall pay the price within 30 days.
+    1.2 The Seller shall deliver the goods within 45 days.
+    """
+  list = "Clause 1.1 is agreed. Clause 1.2 changed from 30 to 45 days."
+  expect_report(was, now, list, 0, """
+    Undisclosed changes:   0
+    Redirected references: 0
+    Changed definitions:   0
+    Disclosed changes:     1
+
+    Numbers are the returned draft's unless marked "sent". Changes read [-removed-] and [+added+].
+
+    == Disclosed changes ==
+
+    * DEADLINE: clause 1.2 (Payment)
+      was: The Seller shall deliver the goods within [-30-] days.
+      now: The Seller shall deliver the goods within [+45+] days.
+      Line 1 of the list says: Clause 1.1 is agreed. Clause 1.2 changed from 30 to 45 days.
+    """)
+}
