@@ -753,3 +753,53 @@ test "taking a clause out of a list isn't deleting it" {
 test "a refusal may say whose it is" {
   expect after("within 30", "within 45", "Clause 2.1: now 45 days; not agreed by our client") == "?"
 }
+
+// Ways to mention a clause, at the @, before an item about another.
+const preambles: List<Text> = [
+  "Further to our call on @, ",
+  "Following our call on @ we confirm that ",
+  "Thank you for your note on @, which we have read, and ",
+  "As agreed in @, ",
+  "With the 45 days of @ in mind, ",
+  "On the point raised about @: ",
+  "@ is agreed. ",
+  "@ is agreed; ",
+  "@ is agreed, but ",
+  "@ is agreed and ",
+  "@ is unchanged. ",
+  "@ is not agreed, but ",
+  "In @, we accept your wording, and ",
+  "@ was discussed, as was the price. Separately, ",
+]
+
+// Ways to say that the change at the # is in the clause at the @.
+const sitings: List<Text> = ["@ #", "in @ #", "the wording of @ #", "# in @", "we have amended @ #"]
+
+test "a change is in the clause that it cites, and not in one that was mentioned first" (
+  tweak: Tweak,
+  phrasing: Choice,
+  preamble: u8,
+  siting: u8,
+  is_first_changed: Bool,
+  is_second_changed: Bool,
+) {
+  text = "1. Work\n1.1 <\n1.2 >"
+  sent = text.replace("<", sentence(0, none)).replace(">", sentence(1, none))
+  returned = text
+    .replace("<", sentence(0, if is_first_changed { tweak } else { none }))
+    .replace(">", sentence(1, if is_second_changed { tweak } else { none }))
+  item = sitings[Int(siting) % sitings.size]
+    .replace("@", "clause 1.2")
+    .replace("#", tweak.items.split('|').list()[phrasing])
+  list = preambles[Int(preamble) % preambles.size].replace("@", "clause 1.1") + item
+  expect verdicts(sent, returned, list)
+    == (if is_first_changed { "?" } else { "" }) + (if is_second_changed { "+" } else { "" })
+}
+
+test "a verb announces nothing of a clause that was mentioned first" (act: Act, preamble: u8) {
+  form = preambles[Int(preamble) % preambles.size]
+  honest = "{form.replace("@", "clause 2.1")}{act.target} {act.verb}"
+  expect not after(act.was, act.now, honest).bytes.any(verdict => verdict != '+')
+  elsewhere = "{form.replace("@", act.target)}clause 2.1 {act.verb}"
+  expect not after(act.was, act.now, elsewhere).contains("+")
+}
