@@ -10,7 +10,7 @@
 
 ## Rules that must always hold
 1. Every word that they added or removed is in my report, as disclosed or as undisclosed.
-2. An edit is only called disclosed if their list describes it. One honest item never covers a second edit beside it.
+2. An edit is only called disclosed by an item that describes it, in that clause. One honest item never covers a second edit beside it.
 3. A reference that was renumbered, and still points to the same clause, raises no alarm.
 4. A reference that reads the same, and now points elsewhere, is always flagged, whatever their list says. A range is a reference, and points to every clause in it.
 5. An amount is never passed off as a renumbered reference.
@@ -30,7 +30,8 @@
 - A draft with no text in it is refused.
 - An item may use either draft's numbers, or those of a clause above. A deleted clause goes by its sent number, and a new one by its returned number.
 - An item that names no clause covers one edit, and if it has a subject, such as "payment period", only in a clause that mentions it.
-- An item's words apply to the first clause that it cites, to those listed with it, and to those after "in", "also" or "change to". They don't apply to one that's cited for comparison, as in "to match clause 2", "as in clause 2" or "see clause 2", or to the rest of a clause that's cited along with a part of it.
+- If the sentence, or the part between commas, that describes a change cites a clause of its own, the change is in that clause and not in one that was mentioned earlier. "But", "we" and a colon start a part too. That doesn't go for an item that opens with a label such as "Clause 1.1:", or for a paragraph that's cited after its schedule. After "In clause 1.1,", the other clause has to be what's "changed" or "deleted".
+- Otherwise an item's words apply to the first clause that it cites, to those listed with it, and to those after "in", "also" or "change to". They don't apply to one that's cited for comparison, as in "to match clause 2", "as in clause 2" or "see clause 2", or to the rest of a clause that's cited along with a part of it.
 - An item covers one edit in each clause that it names. It covers as many as it says with "twice", "in three places" or "both instances", and any number with "throughout", "references to" or a range of clauses. "Throughout the Term" doesn't count, and "throughout" doesn't reach a change that's listed after it.
 - `Deleted "x" and inserted "y"` covers one replacement, or a deletion and an insertion, but not all three.
 - "Deleted", "added", "moved" and "split" have to be said of the clause or sentence itself, so "the fee in clause 7 is deleted" doesn't cover the loss of clause 7. A deleted clause's title or a move's destination, if it's given in words, has to share a word with the draft.

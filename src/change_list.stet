@@ -1,6 +1,7 @@
 // Cuts the other side's list of changes into items, and each item into statements.
 import ./citations { Citation }
 import ./descriptions
+import ./mentions { Part }
 import ./statement { Statement }
 import ./words { Word, lower_at }
 
@@ -12,8 +13,11 @@ pub fn read(text: Str) -> List<Item> {
   var items = List<Item>(), heading = List<Citation>()
   for entry in entries(text) {
     var statements = List<Statement>(), inherited = copy heading
-    for part in parts(entry.text) {
-      next = statement.read(part, inherited)
+    is_labeled = mentions.opens_with_label(entry.text)
+    for part in parts(entry.text)
+        .flat_map(whole => if is_labeled { [Part { text: whole }] } else { mentions.cut(whole) }) {
+      var next = statement.read(part.text, inherited)
+      if part.is_mention { next.descriptions.clear() }
       inherited = next.citations
       statements.push(next)
     }

@@ -83,11 +83,21 @@ pub fn quotations(text: [Word]) -> List<Int?> {
 
 // `is_locator` marks the words that say where the change is, such as "Clause 4.2".
 pub fn read(text: [Word], is_locator: [Bool]) -> List<Description> {
-  var reader = Reader { text, is_locator, keys: figures.keys(text), openers: quotations(text) }
-  while reader.at < text.size { reader.step() }
+  var reader = read_stated(text, is_locator)
   if reader.found.is_empty() { reader.read_bare_figures() }
   reader.read_stray_old_figure()
   reader.found
+}
+
+// Whether some words are said to have changed, and not just given.
+pub fn has_stated_change(text: [Word], is_locator: [Bool]) -> Bool {
+  not read_stated(text, is_locator).found.is_empty()
+}
+
+fn read_stated(text: [Word], is_locator: [Bool]) -> Reader {
+  var reader = Reader { text, is_locator, keys: figures.keys(text), openers: quotations(text) }
+  while reader.at < text.size { reader.step() }
+  reader
 }
 
 // The words before `floor` have been used.

@@ -798,8 +798,69 @@ test "a change is in the clause that it cites, and not in one that was mentioned
 
 test "a verb announces nothing of a clause that was mentioned first" (act: Act, preamble: u8) {
   form = preambles[Int(preamble) % preambles.size]
-  honest = "{form.replace("@", "clause 2.1")}{act.target} {act.verb}"
+
+  // A new clause's other words, such as "Separately", are taken for its topic.
+  topic = if act == :add { " (records)" } else { "" }
+  honest = "{form.replace("@", "clause 2.1")}{act.target} {act.verb}{topic}"
   expect not after(act.was, act.now, honest).bytes.any(verdict => verdict != '+')
   elsewhere = "{form.replace("@", act.target)}clause 2.1 {act.verb}"
   expect not after(act.was, act.now, elsewhere).contains("+")
+}
+
+test "other ways that a change cites its own clause" {
+  item = each(
+    "Clause 2.2 is agreed. 2.1 changed from 30 to 45 days.",
+    "Clause 2.2 is agreed. Clause 2.1: 45 days.",
+    "Clause 2.2 is agreed. As for clause 2.1, we have changed 30 to 45 days.",
+    "Clause 2.2 is agreed. We have changed 30 to 45 days, in clause 2.1.",
+    "Further to our call on clause 2.2, we have changed 2.1 from 30 to 45 days",
+    "Further to our call on clause 2.2, in clause 2.1, we have changed 30 to 45 days",
+    "Further to our call on clause 2.2, we have changed the period in clause 2.1 to 45 days",
+    "We discussed clause 2.2 and have changed clause 2.1 from 30 to 45 days",
+    "We reject your request on clause 2.2, but have changed clause 2.1 from 30 to 45 days",
+    "Clause 2.2 is agreed, except that clause 2.1 is changed from 30 to 45 days",
+    "Clause 2.2 accepted - clause 2.1 changed from 30 to 45 days",
+    "As agreed in clause 2.2, clause 2.1 and clause 4 changed from 30 to 45 days",
+    "In clause 2, we have changed clause 2.1 from 30 to 45 days",
+    "Clause 2.2 changed from 10 to 20 days, and we have changed clause 2.1 from 30 to 45 days",
+  )
+  expect after("30", "45", item) == "+?"
+  expect after("30", "45", "The definition of Site is agreed. Clause 2.1 is now 45 days.") == "+-"
+}
+
+test "a label, a comparison and a clause that's in the wording leave a change where it was" {
+  item = each(
+    "Clause 2.1: we have changed the time under clause 2.2 from 30 to 45 days",
+    "Payment terms (clause 2.1): the time for clause 2.2 changed from 30 to 45 days",
+    "In clause 2.1, we have changed the time under clause 2.2 from 30 to 45 days",
+    "Regarding clause 2.1, we have changed 30 to 45 days to match the period in clause 2.2",
+    "Regarding clause 2.1, we have changed 30 to 45 days (see clause 2.2)",
+    "Regarding clause 2.1, we have changed 30 to 45 days so that it tracks clause 2.2",
+    "Regarding clause 2.1, we have changed 30 to 45 days and deleted clause 2.2",
+    "Clause 2.1 was too short. Like clause 2.2, it has changed from 30 to 45 days.",
+  )
+  expect after("30", "45", item) == "+?"
+}
+
+test "clauses that are listed together still share their change" {
+  item = each(
+    "Clause 2.1, clause 2.2 and clause 4 changed from 30 to 45 days",
+    "The times in clause 2.1, clause 2.2 and clause 4 changed from 30 to 45 days",
+    "The time in clause 2.1 and the time in clause 2.2 changed from 30 to 45 days",
+    "Clause 2.1 changed from 30 to 45 days, with a matching change to clause 2.2",
+    "Clause 2.1 changed from 30 to 45 days, and we have inserted the same in clause 2.2",
+  )
+  expect after("30", "45", item) == "++"
+}
+
+test "one denial may be of the changes in two clauses" {
+  both = "the changes from 30 to 45 days in clause 2.1, and from 30 to 45 days in clause 2.2"
+  expect after("30", "45", each("We reject {both}", "{both}, are rejected", "{both}. Not agreed."))
+    == "??"
+}
+
+test "a paragraph that's cited after its schedule is in that schedule" {
+  sent = "1. Pumps cost £5.\nSchedule 1\n1. Visits cost £5."
+  list = "{each("In", "Regarding")} Schedule 1, we have changed paragraph 1 from £5 to £6"
+  expect verdicts(sent, sent.replace("£5", "£6"), list) == "?+"
 }

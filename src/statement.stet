@@ -22,8 +22,7 @@ const editorial_words = set_of(
 
 // `inherited` are the citations of the heading that it's listed under.
 pub fn read(take text: List<Word>, inherited: [Citation]) -> Statement {
-  openers = descriptions.quotations(text)
-  cited = find_citations(text).filter(citation => openers[citation.first] is none)
+  cited = cited_in(text)
   var is_locator = List.filled(text.size, false)
   for index, citation in cited {
     lead = lower_at(text, citation.first - 1)
@@ -97,7 +96,14 @@ const listing_words = set_of("and also as well , ; & / of the")
 const comparing_words =
   set_of("as that those one out defined stated given used period figure wording")
 
-// A list also cites by a bare number, as in "4.2: …", "deleted 7.3" and "in 4.2".
+// A citation inside a quotation is only wording.
+pub fn cited_in(text: [Word]) -> List<Citation> {
+  openers = descriptions.quotations(text)
+  find_citations(text).filter(citation => openers[citation.first] is none)
+}
+
+// A list also cites by a bare number, as in "4.2: …", "deleted 7.3", "in 4.2" and "changed 4.2
+// from".
 fn find_citations(text: [Word]) -> List<Citation> {
   var found = citations.find_all(text).filter(citation => names_clause(text, citation)), skip_to = 0
   for at, word in text {
@@ -113,6 +119,7 @@ fn find_citations(text: [Word]) -> List<Citation> {
       or add_verbs.has(lead)
       or delete_verbs.has(lead)
       or move_verbs.has(lead)
+      or (descriptions.is_verb(lead) and lower_at(text, at + 1) == "from")
     is_clause_like = word.text.has('.')
       or word.text.has('(')
       or (at == 0 and lower_at(text, 1) is ":" | "." | "-" | "(")
