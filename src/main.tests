@@ -415,3 +415,38 @@ test "an item that agrees one clause and changes another" with scenarios {
       Line 1 of the list says: Clause 1.1 is agreed. Clause 1.2 changed from 30 to 45 days.
     """)
 }
+
+test "items that swap under \"respectively\"" with scenarios {
+  was = """
+    1. The Buyer, the Seller and the Agent shall respectively pay:
+    (a) the freight;
+    (b) the import duty;
+    (c) the tax.
+    """
+  now = """
+    1. The Buyer, the Seller and the Agent shall respectively pay:
+    (a) the import duty;
+    (b) the freight;
+    (c) the tax.
+    """
+  list = ""
+  expect_report(was, now, list, 1, """
+    Undisclosed changes:   1 (1 to amounts, deadlines or obligations)
+    Redirected references: 0
+    Changed definitions:   0
+    Disclosed changes:     0
+
+    Numbers are the returned draft's unless marked "sent". Changes read [-removed-] and [+added+].
+
+    == UNDISCLOSED: amounts, deadlines and obligations ==
+
+    * OBLIGATION: clause 1(b) has moved from sent clause 1(a)
+      words:     the freight;
+      was under: clause 1: The Buyer, the Seller and the Agent shall respectively pay:
+      now under: clause 1: The Buyer, the Seller and the Agent shall respectively pay:
+
+    == Harmless: numbering and layout ==
+
+    * sent clause 1(b) is now clause 1(a)
+    """)
+}
