@@ -178,3 +178,20 @@ test "two cells of a table can't swap unseen" (a: Place, b: Place) {
     review(text.replace("#", sent.join("\n\n")), text.replace("#", returned.join("\n\n")), "")
   expect reviewed.is_clear() == (a == b)
 }
+
+test "under \"respectively\", it's clear just when each party keeps its item" (
+  swaps: List<(Place, Place)>,
+) {
+  lead_in = each(
+    "The four parties shall respectively keep:",
+    "The four parties shall keep, respectively:",
+    "Respectively, the four parties keep the following.",
+    "THE FOUR PARTIES RESPECTIVELY KEEP:",
+  )
+  original: List<Int> = [0, 1, 2, 3]
+  var order = copy original
+  for (a, b) in swaps { order.swap(a, b) }
+
+  reviewed = review(with_list(lead_in, original, false), with_list(lead_in, order, false), "")
+  expect reviewed.is_clear() == (order == original) and reviewed.findings.minor.is_empty()
+}
