@@ -23,7 +23,7 @@
 - If an item quotes a new clause, the quotation has to be complete. If it gives one of its figures with a currency, a percentage or a unit of time, that has to be the right one.
 - Renumbering and splitting in place aren't edits.
 - A paragraph with no number is a heading or a table's cell if it ends in a colon, or has up to eight words and no full stop. It's a move when a paragraph passes one of those, or when cells change order, even by whole rows.
-- A list is ranked if its lead-in has "order", "priority" or "precedence" in either draft. The lead-in may end in a full stop if the items are lettered or bulleted. A heading ranks nothing. A move in a ranked list is at least a change to an obligation.
+- A list is ranked if its lead-in has "order", "priority", "precedence" or "respectively" in either draft. The lead-in may end in a full stop if the items are lettered or bulleted. A heading ranks nothing. A move in a ranked list is at least a change to an obligation.
 - Spacing, tabs, line breaks, Markdown's `#` and `**`, soft hyphens, and the style of quotes and dashes aren't changes. Capitals and punctuation are.
 - A clause's number isn't one of its words, so a new number is listed as harmless. A number that's out of order counts as a word. So does one after a gap, unless the next number follows on from it, or it skips fewer than ten and comes after a whole sentence or a heading.
 - Page numbers, running headers and a table of contents are compared like any other text.

@@ -58,7 +58,9 @@ pub fn Draft.is_ranked(self, clause: Int) -> Bool {
   body = @body(parent)
   is_listed = item.number.ends_with(")") or (item.number == "" and not item.is_paragraph)
   (@is_lead_in(parent) or (is_listed and body.last()?.text == "."))
-    and body.any(word => word.text == "order" or word.lower is "priority" | "precedence")
+    and body.any(
+      word => word.text == "order" or word.lower is "priority" | "precedence" | "respectively"
+    )
 }
 
 // Whether a clause is a heading, a lead-in or a table's cell that has no number.
