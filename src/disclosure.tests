@@ -864,3 +864,9 @@ test "a paragraph that's cited after its schedule is in that schedule" {
   list = "{each("In", "Regarding")} Schedule 1, we have changed paragraph 1 from £5 to £6"
   expect verdicts(sent, sent.replace("£5", "£6"), list) == "?+"
 }
+
+test "a deleted sentence may have a title" {
+  sent = "1. The Seller shall keep records. The Buyer has the right to audit them."
+  list = "Clause 1: last sentence (audit right) deleted"
+  expect verdicts(sent, "1. The Seller shall keep records.", list) == "+"
+}

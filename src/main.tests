@@ -450,3 +450,30 @@ test "items that swap under \"respectively\"" with scenarios {
     * sent clause 1(b) is now clause 1(a)
     """)
 }
+
+test "a deleted clause whose title is in lower case" with scenarios {
+  was = """
+    1. Liability
+    1.1 The Seller shall insure the goods.
+    1.2 Neither party is liable for loss of profit.
+    """
+  now = """
+    1. Liability
+    1.1 The Seller shall insure the goods.
+    """
+  list = "Clause 1.2 (loss of profit) deleted."
+  expect_report(was, now, list, 0, """
+    Undisclosed changes:   0
+    Redirected references: 0
+    Changed definitions:   0
+    Disclosed changes:     1
+
+    Numbers are the returned draft's unless marked "sent". Changes read [-removed-] and [+added+].
+
+    == Disclosed changes ==
+
+    * OBLIGATION: sent clause 1.2 (Liability) is deleted
+      was: [-Neither party is liable for loss of profit.-]
+      Line 1 of the list says: Clause 1.2 (loss of profit) deleted.
+    """)
+}
