@@ -870,3 +870,48 @@ test "a deleted sentence may have a title" {
   list = "Clause 1: last sentence (audit right) deleted"
   expect verdicts(sent, "1. The Seller shall keep records.", list) == "+"
 }
+
+// Only the true ones share a word with clause 3.1 or its heading, apart from joining words.
+table Bracket | text: Str            | is_true: Bool {
+  plain       | "cost"               | true
+  phrase      | "the cost of audits" | true
+  dated       | "costs for 2027"     | true
+  scheduled   | "cost schedule"      | true
+  untrue      | "publicity"          | false
+  joined      | "use of the name"    | false
+}
+
+type Case = lower | first_upper | upper
+
+test "a deletion is disclosed just when its title is true, in any case" (
+  title: Bracket,
+  case: Case,
+) {
+  written = match case {
+    :lower => copy title.text
+    :first_upper => words.capitalized(title.text)
+    :upper => title.text.upper_ascii()
+  }
+
+  expected = if title.is_true { "+" } else { "?" }
+  sentence_two = " It bears the cost of doing so."
+  for form in [
+    "Clause 3.1 (#) deleted",
+    "Deleted clause 3.1 (#)",
+    "3.1 (#): has been removed",
+    "Clauses 2.2 (notice) and 3.1 (#) deleted",
+    "Clause 3.1 (#) and clause 2.2 (notice) deleted",
+  ] {
+    gone = "3.1 The Buyer may inspect the records.{sentence_two}\n"
+    expect after(gone, "", form.replace("#", written)) == expected
+  }
+
+  for form in [
+    "Clause 3.1: last sentence (#) deleted",
+    "Clause 3.1: deleted the last sentence (#)",
+    "Deleted the last sentence (#) in clause 3.1",
+    "The last sentence (#) of clause 3.1 is deleted",
+  ] {
+    expect after(sentence_two, "", form.replace("#", written)) == expected
+  }
+}
