@@ -34,7 +34,8 @@
 - Otherwise an item's words apply to the first clause that it cites, to those listed with it, and to those after "in", "also" or "change to". They don't apply to one that's cited for comparison, as in "to match clause 2", "as in clause 2" or "see clause 2", or to the rest of a clause that's cited along with a part of it.
 - An item covers one edit in each clause that it names. It covers as many as it says with "twice", "in three places" or "both instances", and any number with "throughout", "references to" or a range of clauses. "Throughout the Term" doesn't count, and "throughout" doesn't reach a change that's listed after it.
 - `Deleted "x" and inserted "y"` covers one replacement, or a deletion and an insertion, but not all three.
-- "Deleted", "added", "moved" and "split" have to be said of the clause or sentence itself, so "the fee in clause 7 is deleted" doesn't cover the loss of clause 7. A deleted clause's title or a move's destination, if it's given in words, has to share a word with the draft.
+- "Deleted", "added", "moved" and "split" have to be said of the clause or sentence itself, so "the fee in clause 7 is deleted" doesn't cover the loss of clause 7. A move's destination, if it's given in words, has to share a word with the draft.
+- In their list, brackets straight after a clause or a sentence hold its title, whatever their case, unless they cite a clause. The title of what's deleted has to share a word with it or with a heading above it, so "Deleted clause 7 (not needed)" raises an alarm.
 - A move's ends have to be the right way round, and it doesn't cover a move the other way. When two neighbors in a ranked list swap, either may be named. A definition's move doesn't cover that of one item out of it.
 - An item that denies, rejects or withdraws a change discloses nothing, even if "Not accepted" is a sentence or a line of its own. Nor does one that says a figure "remains" or is "as before".
 - An item that gives only the new wording covers no more old words than it replaces, unless it quotes the words on both sides. If it says "increased" or "reduced", or gives an old figure in passing, that has to be true. So does `before "x"` or `after "x"`.

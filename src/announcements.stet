@@ -1,5 +1,6 @@
 // Decides whether a statement announces that a whole clause was added, deleted, moved or split,
 // or that a sentence was deleted. Those needn't be quoted.
+import ./citations
 import ./comparison { Comparison, Edit, EditKind, Excerpt, Version }
 import ./descriptions { add_verbs, delete_verbs, move_verbs, split_verbs }
 import ./draft { Draft }
@@ -181,9 +182,14 @@ fn is_above(draft: Draft, clause: Int, key: Str) -> Bool {
 
 // "Clause 3 (Publicity) deleted" doesn't say that a clause on audits went.
 fn bears_title(draft: Draft, clause: Int, said: Statement) -> Bool {
-  title = said.title_of(draft.clauses[clause].number)
-  title.is_empty()
-    or title.any(key => is_within(draft, clause, key) or is_above(draft, clause, key))
+  is_true_title(
+    said.title_of(draft.clauses[clause].number),
+    key => is_within(draft, clause, key) or is_above(draft, clause, key),
+  )
+}
+
+fn is_true_title(title: [Word], is_in_draft: fn(Str) -> Bool) -> Bool {
+  title.is_empty() or title.any(word => not vocabulary.is_glue(word) and is_in_draft(word.lower))
 }
 
 // "New clause 7 on audits" doesn't disclose a fee or a time limit in it.
@@ -358,7 +364,7 @@ fn Route.fits(self, from: [Text], to: [Text]) -> Bool {
     and (@destinations.is_empty() or to.any(number => @destinations.has(number)))
 }
 
-// "Clause 3.1: last sentence deleted".
+// "Clause 3.1: last sentence deleted", or "last sentence (audit right) deleted".
 fn deletes_sentence(compared: Comparison, finder: Finder, said: Statement, change: Edit) -> Bool {
   claim if result {
     change.kind == :reworded and says_sentence_went(said, change)
@@ -368,7 +374,7 @@ fn deletes_sentence(compared: Comparison, finder: Finder, said: Statement, chang
   noun = said.text.find_where(word => word.lower == "sentence") else return false
   [clause] = change.was.clauses else return false
   if not said.says(word => delete_verbs.has(word))
-      or not said.deletes(noun - 1, noun + 1)
+      or not said.deletes(noun - 1, citations.title_end(said.text, noun + 1) else noun + 1)
       or lower_at(said.text, noun - 2) is "second" | "third" | "to"
       or not finder.named_by(said).any(place => not place.is_aside and place.sent.has(clause)) {
     return false
@@ -389,7 +395,13 @@ fn deletes_sentence(compared: Comparison, finder: Finder, said: Statement, chang
   }
 
   removed = change.was.changed
-  starts.get(ordinal) == removed[0] and starts.get(ordinal + 1) == removed[0] + removed.size
+  starts.get(ordinal) == removed[0]
+    and starts.get(ordinal + 1) == removed[0] + removed.size
+    and is_true_title(
+      said.title_at(noun + 1),
+      key => is_above(draft, clause, key)
+        or removed.any(at => statement.is_related(key, draft.words[at].lower)),
+    )
 }
 
 // Whether an edit is only what a split or a merger takes: where two pieces meet, punctuation, an

@@ -1,4 +1,5 @@
 // Finds phrases such as "clauses 4.1 to 4.3" and "paragraph 2 of Schedule 1" in a run of words.
+import ./descriptions
 import ./labels
 import ./lookalikes { Reading }
 import ./vocabulary
@@ -32,10 +33,13 @@ pub data Citation {
   is_aside: Bool = false,
 }
 
-pub fn find_all(text: [Word]) -> List<Citation> {
+// Which brackets after a number hold its title. In a contract, "(if any)" doesn't.
+pub type Titles = capitalized | any_case
+
+pub fn find_all(text: [Word], titles: Titles = :capitalized) -> List<Citation> {
   var found = List<Citation>(), at = 0
   while at < text.size {
-    citation = citation_at(text, at) else {
+    citation = citation_at(text, at, titles) else {
       at += 1
       continue
     }
@@ -77,7 +81,7 @@ pub fn join_ranges(text: [Word], found: [Citation]) -> List<Citation> {
   joined
 }
 
-fn citation_at(text: [Word], at: Int) -> Citation? {
+fn citation_at(text: [Word], at: Int, titles: Titles) -> Citation? {
   noun = text[at].lower
   if vocabulary.is_reference_noun(noun) {
     start = if lower_at(text, at + 1) == "." and noun.trim_suffix("s") is "cl" | "para" | "sec" {
@@ -86,12 +90,12 @@ fn citation_at(text: [Word], at: Int) -> Citation? {
       at + 1
     }
 
-    return numbers_from(text, at, start, noun)
+    return numbers_from(text, at, start, noun, titles)
   }
 
-  if lookalikes.is_everyday_noun(noun) { return everyday_citation(text, at) }
+  if lookalikes.is_everyday_noun(noun) { return everyday_citation(text, at, titles) }
   if not noun.has('.') { return none }
-  bare = try numbers_from(text, at, at, "")
+  bare = try numbers_from(text, at, at, "", titles)
   if lookalikes.is_invited(text, at) { return bare }
 
   // As in "4.1 and 4.2 above".
@@ -104,11 +108,11 @@ fn citation_at(text: [Word], at: Int) -> Citation? {
 }
 
 // Reads "Condition 4.2" and "Art. 4.2".
-fn everyday_citation(text: [Word], at: Int) -> Citation? {
+fn everyday_citation(text: [Word], at: Int, titles: Titles) -> Citation? {
   noun = text[at].lower
   is_article = noun.starts_with("art")
   start = if is_article and lower_at(text, at + 1) == "." { at + 2 } else { at + 1 }
-  var citation = try numbers_from(text, at, start, noun.replace("art", "article"))
+  var citation = try numbers_from(text, at, start, noun.replace("art", "article"), titles)
   citation.noun = noun
 
   // As in "Art. 28 GDPR".
@@ -121,11 +125,14 @@ fn read_as(citation: Citation, reading: Reading) -> Citation? {
 }
 
 // Reads the list of numbers at `start`, for a citation that begins at `first`.
-pub fn numbers_from(text: [Word], first: Int, start: Int, noun: Str) -> Citation? {
-  if not vocabulary.is_attachment_noun(noun) { return read_list(text, first, start, noun, false) }
-  hyphenated = try read_list(text, first, start, noun, true)
+pub fn numbers_from(text: [Word], first: Int, start: Int, noun: Str, titles: Titles) -> Citation? {
+  if not vocabulary.is_attachment_noun(noun) {
+    return read_list(text, first, start, noun, titles, false)
+  }
+
+  hyphenated = try read_list(text, first, start, noun, titles, true)
   if noun.ends_with("s") and has_dashed_ranges(text, hyphenated.cited) {
-    read_list(text, first, start, noun, false)
+    read_list(text, first, start, noun, titles, false)
   } else {
     hyphenated
   }
@@ -141,7 +148,14 @@ fn has_dashed_ranges(text: [Word], cited: [Cited]) -> Bool {
     and parts.all(part => part.starts_with_digit() == parts[0].starts_with_digit())
 }
 
-fn read_list(text: [Word], first: Int, start: Int, noun: Str, joins_hyphens: Bool) -> Citation? {
+fn read_list(
+  text: [Word],
+  first: Int,
+  start: Int,
+  noun: Str,
+  titles: Titles,
+  joins_hyphens: Bool,
+) -> Citation? {
   var cited: List<Cited> = [try number_at(text, start, noun, joins_hyphens)]
   var end = start + cited[0].size
   loop {
@@ -152,8 +166,16 @@ fn read_list(text: [Word], first: Int, start: Int, noun: Str, joins_hyphens: Boo
       continue
     }
 
-    end = after_title(text, end)
     is_plural = noun.ends_with("s") or noun == "§"
+    title = end
+    end = after_title(text, title)
+    if end == title and titles == :any_case and title_end(text, title) is some(after) {
+      end = after
+
+      // In "clause 4 (30 to 45 days) and 5 (£1 to £2)", the first change isn't in clause 5.
+      if not is_plural and text[title..end].any(may_tell_change) { break }
+    }
+
     link_start = if is_plural { after_brackets(text, end) } else { end }
     (next, link) = link_after(text, link_start) else break
     is_dash = text[link_start].text == "-" and text[link_start].follows_space
@@ -214,7 +236,7 @@ fn number_at(text: [Word], at: Int, noun: Str, joins_hyphens: Bool) -> Cited? {
 }
 
 // Skips the "(Payment)" of "clause 4 (Payment)", and words such as "above".
-fn after_title(text: [Word], start: Int) -> Int {
+pub fn after_title(text: [Word], start: Int) -> Int {
   var at = start
   if lower_at(text, at) == "("
       and text[at..].first_items(12).find_where(word => word.text == ")") is some(size) {
@@ -229,6 +251,31 @@ fn after_title(text: [Word], start: Int) -> Int {
   }
 
   if lower_at(text, at) is "above" | "below" | "inclusive" | "hereof" { at + 1 } else { at }
+}
+
+// Returns the position after a title in any case, if one opens at `start`. Brackets that cite a
+// clause aren't one.
+pub fn title_end(text: [Word], start: Int) -> Int? {
+  if lower_at(text, start) != "(" { return none }
+  var depth = 0
+  for at in start..text.size {
+    word = text[at]
+    if word.starts_with_digit() and word.text.has('.') { return none }
+    if vocabulary.is_reference_noun(lower_at(text, at - 1))
+        and (labels.is_heading_number(word) or word.is_item_mark()) {
+      return none
+    }
+
+    if word.text == "(" { depth += 1 }
+    if word.text == ")" { depth -= 1 }
+    if depth == 0 { return at + 1 }
+  }
+
+  none
+}
+
+fn may_tell_change(word: Word) -> Bool {
+  word.starts_with_digit() or word.text == "\"" or descriptions.is_verb(word.lower)
 }
 
 // A list goes on after any title, as in "clauses 4 (fees for 2027) and 5", unless that has a

@@ -915,3 +915,18 @@ test "a deletion is disclosed just when its title is true, in any case" (
     expect after(sentence_two, "", form.replace("#", written)) == expected
   }
 }
+
+test "brackets after a clause may still give its change, or limit a deletion" {
+  expect after("30", "45", "Clause 2.1 ({each("30 to 45 days", "45 days")})") == "+-"
+  expect after("30", "45", "Clause 2.1 (30 to 45 days) and 2.2 (10 to 20 days)") == "+-"
+  expect after("30", "45", "Clause 2.1 (payment) and 2.2 (notice): 30 to 45 days") == "++"
+  expect verdicts(contract, without_audit, "Clauses 3 to 3.2 (inclusive) deleted") == "+++"
+  limit = each("part of the audit", "audit only", "last sentence on audits")
+  expect verdicts(contract, without_audit, "Clause 3 ({limit}) deleted") == "???"
+}
+
+test "a title may come between a paragraph and its schedule" {
+  sent = "1. Visits are free.\n2. Visits end at noon.\nSchedule 1\n1. Pens cost £5.\n2. Visits need a pass."
+  returned = "1. Visits are free.\nSchedule 1\n1. Pens cost £5."
+  expect verdicts(sent, returned, "Paragraph 2 (visits) of Schedule 1 deleted") == "-+"
+}

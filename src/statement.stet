@@ -27,7 +27,7 @@ pub fn read(take text: List<Word>, inherited: [Citation]) -> Statement {
   for index, citation in cited {
     lead = lower_at(text, citation.first - 1)
     if lead == "in" or (index == 0 and lead is not "to" | "from") {
-      is_locator[citation.first..citation.end].fill(true)
+      is_locator[citation.first..locator_end(text, citation)].fill(true)
     }
   }
 
@@ -54,6 +54,13 @@ pub fn read(take text: List<Word>, inherited: [Citation]) -> Statement {
   }
 
   Statement { citations, terms, descriptions: descriptions.read(text, is_locator), topic, text }
+}
+
+// Brackets with no capital may also give the change, as in "clause 4 (30 to 45 days)".
+fn locator_end(text: [Word], citation: Citation) -> Int {
+  last = citation.cited[citation.cited.size - 1]
+  title = last.word + last.size
+  if citations.after_title(text, title) == title { title } else { citation.end }
 }
 
 // A change is in the first clause that's cited, unless that's for comparison. It's also in one that
@@ -105,7 +112,8 @@ pub fn cited_in(text: [Word]) -> List<Citation> {
 // A list also cites by a bare number, as in "4.2: …", "deleted 7.3", "in 4.2" and "changed 4.2
 // from".
 fn find_citations(text: [Word]) -> List<Citation> {
-  var found = citations.find_all(text).filter(citation => names_clause(text, citation)), skip_to = 0
+  var found = citations.find_all(text, :any_case).filter(citation => names_clause(text, citation))
+  var skip_to = 0
   for at, word in text {
     if at < skip_to
         or not word.starts_with_digit()
@@ -124,7 +132,7 @@ fn find_citations(text: [Word]) -> List<Citation> {
       or word.text.has('(')
       or (at == 0 and lower_at(text, 1) is ":" | "." | "-" | "(")
     if not (is_invited and is_clause_like) { continue }
-    citation = citations.numbers_from(text, at, at, "") else continue
+    citation = citations.numbers_from(text, at, at, "", :any_case) else continue
     skip_to = citation.end
     found.push(citation)
   }
@@ -339,17 +347,18 @@ pub fn Statement.deletes(self, first: Int, end: Int) -> Bool {
   follows_verb = delete_verbs.has(lower_at(@text, before))
     and (@stops_at(end)
       or lower_at(@text, end) is ":" | "on" | "of" | "regarding"
-      or (lower_at(@text, end - 1) == "sentence" and lower_at(@text, end) is "from" | "in"))
+      or (lower_at(@text, first + 1) == "sentence" and lower_at(@text, end) is "from" | "in"))
   leads_verb =
     delete_verbs.has(lower_at(@text, after)) and @is_subject(before) and @stops_at(after + 1)
   (follows_verb or leads_verb) and not @is_partial()
 }
 
-// As in "deleted (fee only)" and "removed in part".
+// As in "deleted (fee only)", "removed in part" and "clause 7 (part) deleted".
 fn Statement.is_partial(self) -> Bool {
   any at in 0..reason_start(@text) {
     @text[at].lower is "only" | "partly" | "partially" | "except"
       or (@text[at].text == "part" and lower_at(@text, at - 1) == "in")
+      or (@text[at].lower is "part" | "parts" and lower_at(@text, at - 1) == "(")
   }
 }
 
@@ -418,12 +427,18 @@ fn Statement.has_no_object(self, verb: Int) -> Bool {
 }
 
 // Returns the words of the title in "clause 7 (Audit)".
-pub fn Statement.title_of(self, number: Str) -> List<Text> {
+pub fn Statement.title_of(self, number: Str) -> List<Word> {
   @citations
-    .filter(citation => citation.end > 0 and citation.cited is [only] and only.number == number)
-    .flat_map(citation => copy @text[citation.cited[0].word + citation.cited[0].size..citation.end])
-    .filter(word => word.is_capitalized())
-    .map(word => word.lower)
+    .filter(citation => citation.end > 0)
+    .flat_map(citation => citation.cited.filter(cited => cited.number == number))
+    .flat_map(cited => @title_at(cited.word + cited.size))
+    .filter(word => word.lower != "inclusive")
+}
+
+// Returns the words of the title that opens at a position, if one does.
+pub fn Statement.title_at(self, start: Int) -> List<Word> {
+  end = citations.title_end(@text, start) else return []
+  @text[start..end].filter(word => not word.is_punctuation())
 }
 
 // Whether the words from here on leave the deletion whole, unlike those of "deleted the fee".
