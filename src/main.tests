@@ -477,3 +477,50 @@ test "a deleted clause whose title is in lower case" with scenarios {
       Line 1 of the list says: Clause 1.2 (loss of profit) deleted.
     """)
 }
+
+test "a bare \"moved\" for a duty that went to the other party" with scenarios {
+  was = """
+    1. The Seller shall:
+    (a) deliver the goods;
+    (b) pay the import duty;
+    (c) pack the crates.
+    2. The Buyer shall:
+    (a) pay the price;
+    (b) open the gate.
+    """
+  now = """
+    1. The Seller shall:
+    (a) deliver the goods;
+    (b) pack the crates.
+    2. The Buyer shall:
+    (a) pay the price;
+    (b) pay the import duty;
+    (c) open the gate.
+    """
+  list = "Clause 1(b) moved."
+  expect_report(was, now, list, 1, """
+    Undisclosed changes:   1 (1 to amounts, deadlines or obligations)
+    Redirected references: 0
+    Changed definitions:   0
+    Disclosed changes:     0
+
+    Numbers are the returned draft's unless marked "sent". Changes read [-removed-] and [+added+].
+
+    == UNDISCLOSED: amounts, deadlines and obligations ==
+
+    * OBLIGATION: clause 2(b) has moved from sent clause 1(b)
+      words:     pay the import duty;
+      was under: clause 1: The Seller shall:
+      now under: clause 2: The Buyer shall:
+      Line 1 of the list names the clause but says only: Clause 1(b) moved.
+
+    == Items in the list that describe no change that was found ==
+
+    * line 1: Clause 1(b) moved.
+
+    == Harmless: numbering and layout ==
+
+    * sent clause 1(c) is now clause 1(b)
+    * sent clause 2(b) is now clause 2(c)
+    """)
+}
