@@ -930,3 +930,48 @@ test "a title may come between a paragraph and its schedule" {
   returned = "1. Visits are free.\nSchedule 1\n1. Pens cost £5."
   expect verdicts(sent, returned, "Paragraph 2 (visits) of Schedule 1 deleted") == "-+"
 }
+
+// What an item may say of each end, when the import duty goes from 1.1(b) to 1.2(b).
+table Origin | text: Str                                 | is_given: Bool {
+  number     | "Clause 1.1(b) moved"                     | true
+  verb_first | "We have now moved 1.1(b)"                | true
+  titled     | "Clause 1.1(b) (import duty) moved"       | true
+  lead_in    | "Import duty moved from clause 1.1"       | true
+  in_words   | "The import duty has moved from the Seller's list" | true
+  unstated   | "Import duty moved"                       | false
+  heading    | "Import duty moved from clause 1"         | false
+  reversed   | "Import duty moved from the Buyer's list" | false
+  other_duty | "The tax moved from the Seller's list"    | false
+}
+
+table Goal  | text: Str                            | is_given: Bool {
+  number    | " to 1.2(b)"                         | true
+  lead_in   | " down into clause 1.2"              | true
+  end       | " to the end of clause 1.2"          | true
+  in_words  | " to the Buyer's list"               | true
+  now       | " and is now clause 1.2(b)"          | true
+  afterward | ". It is now clause 1.2(b)."         | true
+  unstated  | ""                                   | false
+  up        | " up"                                | false
+  down      | " down"                              | false
+  bottom    | " to the bottom"                     | false
+  heading   | " to clause 1"                       | false
+  titled    | " to the Duties section"             | false
+  reversed  | " to the Seller's list"              | false
+  asked     | " to the end at the Buyer's request" | false
+  purpose   | " to simplify clause 1.2"            | false
+  compared  | " (see clause 1.2)"                  | false
+}
+
+test "a move to another lead-in is disclosed just when both of its ends are given" {
+  (origin, goal) = (each(Origin.all), each(Goal.all))
+  text = "1. Duties\n1.1 The Seller shall:\n(a) deliver the goods;\n<1.2 The Buyer shall:\n(a) open the gate;\n>"
+  duty = "(b) pay the import duty;\n"
+  sent = text.replace("<", duty).replace(">", "")
+  returned = text.replace("<", "").replace(">", duty)
+
+  // The clause's own new number tells which one moved, whatever the item calls it.
+  if origin == :other_duty and goal is :number | :now | :afterward { return }
+  expect (verdicts(sent, returned, origin.text + goal.text) == "+")
+    == (origin.is_given and goal.is_given)
+}
