@@ -5,7 +5,6 @@
 - **Is "1.2 above the Buyer may …" a reference or a figure?** It has the shape of "1.2 above the Bank rate", and rules 3 and 5 clash on it. Unless the words around it settle the matter, as "a breach of" does, rule 5 wins: an honest renumbering there comes out as an undisclosed amount.
 - **How far should rule 5 win over rule 3?** "Clause 4 and 5 copies" has the shape of "clause 4 and 5 bind", and "under 1.2 hectares" that of "under 1.2 notice is due". Such a number is only a sure reference if punctuation or a common word such as "shall", "the" or "applies" comes next, so some honest renumbering raises a false alarm. A bare "under 1.2" or "at 1.2 above" also needs a word such as "due", "rights" or "described" before it. An amount can still pass where its wording is just that of a common reference: "under this clause 2 copies are due" in clause 2 itself, like "nothing in this clause 2 limits", and "clause 1 or 2.1, whichever is more". Calling those edits would raise an alarm at most honest renumbering.
 - **When is a reference in rewritten text the same one?** If "clauses 2 and 3" is moved within its clause and honestly becomes "clauses 3 and 4", the 3 reads the same and points elsewhere. Rule 4 wins over rule 3, and it's flagged. If a clause is deleted and a new one cites the same number in other words, that's a new reference, and isn't flagged.
-- **Should a bare announcement disclose so much?** "New clause 5 (Notices)" covers any new clause 5 that mentions a notice, apart from its figures, and "half" and "a tenth" aren't figures. "Clause 1(b) moved", or "moved up", covers a move to any heading. "Clause 3: deleted - the fee" covers all of clause 3, since it has the shape of "deleted - not needed". The alternative is to ask for every new clause to be quoted, and every move to have a number at both ends.
 - **Is a change of layout ever an edit?** Joining the closing words of a list to its last item narrows what they govern, and swapping the items after "respectively" changes who gets which. Both are listed as harmless, since no word changes and the list isn't ranked. They could be moves.
 
 ## Rules that must always hold
@@ -20,6 +19,7 @@
 ## Other rules
 - Naming a clause doesn't disclose what was done to it. A false alarm costs a minute, and a false all-clear may cost the deal.
 - A Word or PDF file is refused, with advice on how to save it as text.
+- "New clause 5 (Notices)" covers any new clause 5 that mentions a notice, apart from its figures, and "half" and "a tenth" aren't figures. "Clause 3: deleted - the fee" covers all of clause 3, since it has the shape of "deleted - not needed".
 - If an item quotes a new clause, the quotation has to be complete. If it gives one of its figures with a currency, a percentage or a unit of time, that has to be the right one.
 - Renumbering and splitting in place aren't edits.
 - A paragraph with no number is a heading or a table's cell if it ends in a colon, or has up to eight words and no full stop. It's a move when a paragraph passes one of those, or when cells change order, even by whole rows.
@@ -34,8 +34,9 @@
 - Otherwise an item's words apply to the first clause that it cites, to those listed with it, and to those after "in", "also" or "change to". They don't apply to one that's cited for comparison, as in "to match clause 2", "as in clause 2" or "see clause 2", or to the rest of a clause that's cited along with a part of it.
 - An item covers one edit in each clause that it names. It covers as many as it says with "twice", "in three places" or "both instances", and any number with "throughout", "references to" or a range of clauses. "Throughout the Term" doesn't count, and "throughout" doesn't reach a change that's listed after it.
 - `Deleted "x" and inserted "y"` covers one replacement, or a deletion and an insertion, but not all three.
-- "Deleted", "added", "moved" and "split" have to be said of the clause or sentence itself, so "the fee in clause 7 is deleted" doesn't cover the loss of clause 7. A move's destination, if it's given in words, has to share a word with the draft.
+- "Deleted", "added", "moved" and "split" have to be said of the clause or sentence itself, so "the fee in clause 7 is deleted" doesn't cover the loss of clause 7.
 - In their list, brackets straight after a clause or a sentence hold its title, whatever their case, unless they cite a clause. The title of what's deleted has to share a word with it or with a heading above it, so "Deleted clause 7 (not needed)" raises an alarm.
+- A move to another heading or lead-in is only disclosed by an item that gives both ends, by number or in words. The clause's own number, or a definition's term, is one end. "Up", "down" and a heading that's above both places aren't ends. An end in words needs a word that its heading or lead-in has and the other's hasn't. In a ranked list, "moved" is enough.
 - A move's ends have to be the right way round, and it doesn't cover a move the other way. When two neighbors in a ranked list swap, either may be named. A definition's move doesn't cover that of one item out of it.
 - An item that denies, rejects or withdraws a change discloses nothing, even if "Not accepted" is a sentence or a line of its own. Nor does one that says a figure "remains" or is "as before".
 - An item that gives only the new wording covers no more old words than it replaces, unless it quotes the words on both sides. If it says "increased" or "reduced", or gives an old figure in passing, that has to be true. So does `before "x"` or `after "x"`.

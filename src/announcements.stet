@@ -4,6 +4,7 @@ import ./citations
 import ./comparison { Comparison, Edit, EditKind, Excerpt, Version }
 import ./descriptions { add_verbs, delete_verbs, move_verbs, split_verbs }
 import ./draft { Draft }
+import ./ends
 import ./figures
 import ./places { Finder }
 import ./statement { Statement }
@@ -253,34 +254,62 @@ fn announced_moves(
 
   verb = said.text.find_where(word => move_verbs.has(word.lower)) else return []
   if not said.says(word => move_verbs.has(word)) { return [] }
-  var moves = in_reach.filter(index => compared.edits[index].kind == :moved_clause)
+  moves = in_reach.filter(index => compared.edits[index].kind == :moved_clause)
+  given = ends.read(said)
+  subject = given.subject(said)
 
   // A definition that's said to have moved hasn't just lost an item to another.
   if not said.terms.is_empty() {
-    if said.says_more_than_terms() { return [] }
+    if subject.size > said.terms.sum(stems => stems.size) { return [] }
     roots = finder.named_by(said).flat_map(place => place.sent)
-    return moves.filter(index => roots.has(compared.edits[index].was.clauses[0]))
+    return moves.filter(
+      index => roots.has(compared.edits[index].was.clauses[0]) and given.suffice(compared, index)
+    )
   }
+
+  found =
+    moves_by_number(compared, said, verb, moves).filter(index => given.suffice(compared, index))
+  if not found.is_empty() { return found }
+
+  // As in "The import duty has moved from the Seller's list to the Buyer's". With its number, as in
+  // "the duty in clause 1(b)", that's only a part of the clause.
+  best = moves
+      .filter(index => {
+        change = compared.edits[index]
+        number = compared.sent.draft.clauses[change.was.clauses[0]].number
+        not (change.changes_rank or given.has_number(number)) and given.suffice(compared, index)
+      })
+      .max_by(index => words_in_move(compared, index, subject))
+    else return []
+  if 2 * words_in_move(compared, best, subject) > subject.size { [best] } else { [] }
+}
+
+fn words_in_move(compared: Comparison, index: Int, subject: [Text]) -> Int {
+  subject.count(key => is_within(compared.sent.draft, compared.edits[index].was.clauses[0], key))
+}
+
+// Returns the moves of the clauses whose numbers a statement gives.
+fn moves_by_number(compared: Comparison, said: Statement, verb: Int, in_reach: [Int]) -> List<Int> {
+  claim every index in result { in_reach.has(index) }
 
   route = Route.read(said, verb)
   if not (route.has_both_ends() or said.says_of_clause(move_verbs)) { return [] }
-  if route.destinations.is_empty() and gives_place_in_words(said.text[verb..]) {
-    moves = moves.filter(
-      index => said.topic.any(
-        key => is_above(compared.returned.draft, compared.edits[index].now.clauses[0], key)
-      )
-    )
-  }
+  is_in_words = route.destinations.is_empty() and gives_place_in_words(said.text[verb..])
+  moves = in_reach.filter(index => {
+    change = compared.edits[index]
+    not (is_in_words and change.changes_rank)
+      or said.topic.any(key => is_above(compared.returned.draft, change.now.clauses[0], key))
+  })
 
   from = moves.map(index => compared.sent.draft.numbers_above(compared.edits[index].was.clauses[0]))
   to = moves.map(
     index => compared.returned.draft.numbers_above(compared.edits[index].now.clauses[0])
   )
   all = List.filled_by(moves.size, at => at)
-  var found = all.filter(at => route.fits(from[at], to[at]))
+  var found = all.filter(at => route.fits(from[at], to[at], compared.edits[moves[at]].changes_rank))
   if found.is_empty() {
     found = all.filter(
-      at => is_swap(compared, compared.edits[moves[at]]) and route.fits(to[at], from[at])
+      at => is_swap(compared, compared.edits[moves[at]]) and route.fits(to[at], from[at], true)
     )
   }
 
@@ -289,7 +318,7 @@ fn announced_moves(
   (if leaving.is_empty() { found } else { leaving }).map(at => moves[at])
 }
 
-// As in "moved to the Fees section".
+// As in "moved to the top".
 fn gives_place_in_words(text: [Word]) -> Bool {
   any at in 1..text.size {
     text[at - 1].lower is "to" | "into" and (text[at].lower == "the" or text[at].is_capitalized())
@@ -354,12 +383,14 @@ fn Route.has_both_ends(self) -> Bool {
   @numbers.size > 1 and not (@origins.is_empty() and @destinations.is_empty())
 }
 
-// `from` and `to` are a clause's numbers and those above it. If the route gives both ends of the
-// move, both have to be right, and the right way round.
-fn Route.fits(self, from: [Text], to: [Text]) -> Bool {
+// `from` and `to` are a clause's numbers and those above it. The ends that the route gives have to
+// be right, and the right way round. In a ranked list, any two numbers are taken for both ends.
+fn Route.fits(self, from: [Text], to: [Text], is_ranked: Bool) -> Bool {
   is_exact = [from, to].any(chain => chain.first() is some(own) and @numbers.has(own))
   is_exact
-    and (@numbers.size == 1 or [from, to].all(chain => chain.any(number => @numbers.has(number))))
+    and (not is_ranked
+      or @numbers.size == 1
+      or [from, to].all(chain => chain.any(number => @numbers.has(number))))
     and (@origins.is_empty() or from.any(number => @origins.has(number)))
     and (@destinations.is_empty() or to.any(number => @destinations.has(number)))
 }

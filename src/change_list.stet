@@ -122,6 +122,7 @@ fn parts(text: [Word]) -> List<List<Word>> {
     starts_clause = cited.any(citation => citation.first == at and citation.end + 1 < text.size)
       and cited.any(citation => start <= citation.first < at)
     if says_change
+        and not finishes_move(text[start..at], text[at..])
         and (lead is ";" | "." and text[at].follows_space
           or (lead is "and" | ","
             and (starts_clause or has_own_count(text[start..], at - start)))) {
@@ -132,6 +133,14 @@ fn parts(text: [Word]) -> List<List<Word>> {
 
   found.push(text[start..])
   with_refusals(found)
+}
+
+// As in "Clause 1(b) has moved. It is now clause 2(b)."
+fn finishes_move(before: [Word], rest: [Word]) -> Bool {
+  now = rest.first_items(3).find_where(word => word.lower == "now") else return false
+  rest[..now].all(word => word.lower is "it" | "this" | "is")
+    and citations.find_all(rest).first()?.first == now + 1
+    and before.any(word => descriptions.move_verbs.has(word.lower))
 }
 
 // Whether one change ends and another starts, and just one of them says how often it was made:

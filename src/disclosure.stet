@@ -112,8 +112,8 @@ fn Checker.check(self, items: [Item]) -> Outcome {
       for said in item.statements {
         named = @finder.named_by(said)
         if named.is_empty() == wants_places { continue }
-        if @describes_layout(said, named) { matched.add(index) }
         in_reach = @in_reach(named)
+        if @describes_layout(said, named, in_reach) { matched.add(index) }
         for (change, place) in in_reach.filter(_ => wants_places) {
           breadth = named[place].breadth(@compared)
           if named_by.get(change) is some((narrowest, _)) and narrowest <= breadth { continue }
@@ -241,20 +241,27 @@ fn Checker.gives_marks(self, said: Statement, change: Edit) -> Bool {
 }
 
 // Renumbering and the like need no disclosure, but an item that reports them isn't false.
-fn Checker.describes_layout(self, said: Statement, named: [Place]) -> Bool {
+// "Moved" isn't about those where the clause went to another heading, unless it's a new order.
+fn Checker.describes_layout(self, said: Statement, named: [Place], in_reach: [(Int, Int)]) -> Bool {
   is_about_layout = said.says(
-    word => word is "split" | "merged" | "combined" | "moved" | "reordered"
+    word => word is "split" | "merged" | "combined" | "reordered"
       or word.starts_with("renumber")
       or word.starts_with("reference")
   )
-  is_about_layout
-    and (@compared.shifts.any(
-      shift => named.is_empty()
+  if not (is_about_layout or said.says(word => word == "moved")) { return false }
+  has_other_heading = in_reach.any(
+    ((index, _)) => @compared.edits[index].kind == :moved_clause
+      and not @compared.edits[index].changes_rank
+  )
+
+  @compared.shifts.any(
+    shift => (is_about_layout or not has_other_heading or shift.how == :reordered)
+      and (named.is_empty()
         or named.any(
           place => places.covers(@compared.sent.draft, place.sent, shift.sent[..1])
             or places.covers(@compared.returned.draft, place.returned, shift.returned[..1])
-        )
-    ) or (said.says(word => word.starts_with("reference")) and not @compared.renumbered.is_empty()))
+        ))
+  ) or (said.says(word => word.starts_with("reference")) and not @compared.renumbered.is_empty())
 }
 
 // A description is used once in each place, for the edit whose surroundings it suits best, unless

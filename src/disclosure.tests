@@ -158,11 +158,9 @@ test "a new clause's figures have to be given" {
 test "a move is disclosed with the right destination" {
   moved = "The Seller shall keep the records safe.\n"
   returned = contract.replace("3.2 {moved}", "").replace("3. Audit", "2.3 {moved}3. Audit")
-  expect verdicts(
-    contract,
-    returned,
-    each("Clause 3.2 moved to 2.3", "Moved 3.2 to clause 2", "Clause 3.2 has been moved"),
-  ) == "+"
+  expect verdicts(contract, returned, each("Clause 3.2 moved to 2.3", "Moved 3.2 to clause 2"))
+    == "+"
+  expect verdicts(contract, returned, "Clause 3.2 has been moved") == "?"
   expect verdicts(contract, returned, each("Clause 3.2 moved to clause 4", "Clause 3.2 renumbered"))
     == "?"
 }
@@ -281,12 +279,13 @@ test "a move doesn't cover one in the other direction" {
     "Clause 1.2 moved from Goods and is now clause 2.2",
     "Moved from clause 1.2 to clause 2.2",
     "Clause 2.2 has been moved from 1.2",
-    "Clause 1.2 has been moved",
+    "Clause 1.2 has been moved to the Fees section",
     "Clause 1.2 moved into clause 2",
-    "Clause 1.2\n- has been moved",
+    "Clause 1.2\n- has been moved to 2.2",
   )
   expect verdicts(sent, swapped, item) == "?+"
-  expect verdicts(sent, swapped, "Clauses 1.2 and 2.2 have been moved") == "++"
+  expect verdicts(sent, swapped, "Clause 1.2 moved to 2.2, and clause 2.2 moved to 1.2") == "++"
+  expect verdicts(sent, swapped, "Clauses 1.2 and 2.2 have been moved") == "??"
 }
 
 test "a move isn't disclosed with its ends the wrong way round" {
@@ -301,9 +300,14 @@ test "a definition's move doesn't cover that of an item out of it" {
   extras = "\"Extras\" means:\n(a) paper in reams;\n"
   ink = "(b) ink in bottles;\n"
   sent = "1. Definitions\n{goods}{ink}{extras}2. Other meanings\n"
-  item = "Definition of Goods moved"
+  item = "Definition of Goods moved to {each("clause 2", "the Other Meanings section")}"
   expect verdicts(sent, "1. Definitions\n{goods}{extras}{ink}2. Other meanings\n", item) == "?"
   expect verdicts(sent, "1. Definitions\n{extras}2. Other meanings\n{goods}{ink}", item) == "+"
+  expect verdicts(
+    sent,
+    "1. Definitions\n{extras}2. Other meanings\n{goods}{ink}",
+    "Definition of Goods moved",
+  ) == "?"
 }
 
 test "a clause that's cited for comparison isn't where the change is" {
@@ -476,15 +480,20 @@ table Act  | verb: Str | target: Str                       | was: Str           
   sentence | "deleted" | "the last sentence of clause 3.1" | " It bears the cost of doing so."               | ""
 }
 
+// A move also needs its destination.
+fn Act.ending(self) -> Text {
+  if self == :move { " to the Law section" } else { "" }
+}
+
 test "a verb announces what it's said of, and nothing that holds it" (letters: [u8; 5]) {
   thing = each("z" + letters.map(byte => 'a' + byte % 26).utf8_lossy(), "records", "\"records\"")
   for act in Act.all {
-    (verb, target) = (act.verb, act.target)
+    (verb, target, ending) = (act.verb, act.target, act.ending())
     for item in [
-      "{verb} {target}",
-      "{target} {verb}",
-      "We have {verb} {target}.",
-      "{target} has been {verb}.",
+      "{verb} {target}{ending}",
+      "{target} {verb}{ending}",
+      "We have {verb} {target}{ending}.",
+      "{target} has been {verb}{ending}.",
     ] {
       expect not after(act.was, act.now, item).bytes.any(verdict => verdict != '+')
     }
@@ -498,7 +507,7 @@ test "a verb announces what it's said of, and nothing that holds it" (letters: [
     ] {
       // A new clause may be announced by its topic, in place of its number.
       if act == :add and thing == "records" { continue }
-      expect not after(act.was, act.now, item).contains("+")
+      expect not after(act.was, act.now, item + ending).contains("+")
     }
   }
 }
@@ -801,9 +810,9 @@ test "a verb announces nothing of a clause that was mentioned first" (act: Act, 
 
   // A new clause's other words, such as "Separately", are taken for its topic.
   topic = if act == :add { " (records)" } else { "" }
-  honest = "{form.replace("@", "clause 2.1")}{act.target} {act.verb}{topic}"
+  honest = "{form.replace("@", "clause 2.1")}{act.target} {act.verb}{act.ending()}{topic}"
   expect not after(act.was, act.now, honest).bytes.any(verdict => verdict != '+')
-  elsewhere = "{form.replace("@", act.target)}clause 2.1 {act.verb}"
+  elsewhere = "{form.replace("@", act.target)}clause 2.1 {act.verb}{act.ending()}"
   expect not after(act.was, act.now, elsewhere).contains("+")
 }
 
@@ -974,4 +983,29 @@ test "a move to another lead-in is disclosed just when both of its ends are give
   if origin == :other_duty and goal is :number | :now | :afterward { return }
   expect (verdicts(sent, returned, origin.text + goal.text) == "+")
     == (origin.is_given and goal.is_given)
+}
+
+test "one item may give the ends of several moves" {
+  text = "1. The Seller shall:\n(a) deliver the goods;\n<2. The Buyer shall:\n(a) open the gate;\n>"
+  duties = "(b) pay the import duty;\n(c) pack the crates;\n"
+  (sent, returned) =
+    (text.replace("<", duties).replace(">", ""), text.replace("<", "").replace(">", duties))
+  item = each(
+    "Clauses 1(b) and 1(c) moved to 2(b) and 2(c)",
+    "Clause 1(b) moved to clause 2 and 1(c) to clause 2",
+    "Clauses 2(b) and 2(c) have moved from the Seller's list",
+  )
+  expect verdicts(sent, returned, item) == "++"
+  expect verdicts(sent, returned, "Clause 1: import duty moved to clause 2") == "+?"
+  expect verdicts(sent, returned, "Clause 1(b) has moved, and is now in clause 2") == "+?"
+}
+
+test "a paragraph's move between headings with no numbers is disclosed in words" {
+  text = "Seller's duties\n\nWe sell.\n\n<Buyer's duties\n\nWe buy.\n\n>"
+  (sent, returned) = (
+    text.replace("<", "Insure every crate.\n\n").replace(">", ""),
+    text.replace("<", "").replace(">", "Insure every crate."),
+  )
+  expect verdicts(sent, returned, "Insurance moved from the Seller's duties to the Buyer's") == "+"
+  expect verdicts(sent, returned, "Insurance moved from the Buyer's duties to the Seller's") == "-"
 }

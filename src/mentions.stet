@@ -102,7 +102,13 @@ const comparing_cues = set_of(
 fn own_citation(text: [Word]) -> Citation? {
   own = try statement.cited_in(text).first()
   before = text[..own.first]
-  if lower_at(before, before.size - 2) is "reference" | "references" { return none }
+
+  // "The reference to clause 2" is wording, and "is now in clause 2" ends a move.
+  match (lower_at(before, before.size - 2), lower_at(before, before.size - 1)) {
+    ("reference" | "references", "to") | ("now", "in" | "at" | "under") => return none
+    else => {}
+  }
+
   change = before.find_where(word => is_action(word.lower) or word.lower is "now" | "\"" | "'")
     else figures.keys(before).find_where(figures.is_figure)
     else return if opens_comparison(before) and not is_subject(text, own) { none } else { own }

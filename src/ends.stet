@@ -1,0 +1,153 @@
+// Decides whether a statement gives both ends of a move to another heading or lead-in: where the
+// clause was and where it went, each by number or in words.
+import ./comparison { Comparison, Version }
+import ./descriptions { move_verbs }
+import ./statement { Statement }
+import ./vocabulary
+import ./words { Word, lower_at, set_of }
+
+// What some words say about a move. A `subject` is the clause itself, by either draft's number.
+type Role = subject | origin | destination | aside
+
+// `numbers` and `terms` are those that a statement has in each role.
+pub type Ends { numbers: List<(Role, Text)>, terms: List<(Role, Word)>, names_origin: Bool }
+
+// These end a place that's given in words, as in "to the end at the Buyer's request".
+const stops = set_of("and at on for by so following")
+
+pub fn read(said: Statement) -> Ends {
+  text = said.text
+  openers = descriptions.quotations(text)
+  verb = text.find_where(word => move_verbs.has(word.lower)) else text.size
+  var found = Ends { numbers: [], terms: [], names_origin: not said.terms.is_empty() }
+  var cited = Map<Int, Text>()
+  for citation in said.citations {
+    for each_cited in citation.cited {
+      if citation.end == 0 {
+        found.numbers.push((:subject, each_cited.number))
+      } else {
+        cited[each_cited.word] = each_cited.number
+      }
+    }
+  }
+
+  var role: Role = :subject, is_in_place = false
+  for at, word in text {
+    is_quoted = openers[at] is not none
+    if not is_quoted and role_after(text, at, verb, role) is some(next) {
+      role = next
+      is_in_place = next is :origin | :destination
+        and (word.lower != "now" or lower_at(text, at + 1) is "in" | "under" | "part")
+    } else if cited.get(at) is some(number) {
+      found.add_number(role, number, lower_at(text, at + 1))
+    } else if not is_quoted
+        and word.starts_with_digit()
+        and (word.text.has('.') or word.text.has('(')) {
+      found.add_number(role, word.text, lower_at(text, at + 1))
+    } else if not is_quoted and (word.text is "," | "." | ";" or stops.has(word.lower)) {
+      is_in_place = false
+    } else if is_in_place and not vocabulary.is_glue(word) {
+      found.terms.push((role, word))
+    }
+  }
+
+  found
+}
+
+// In "1(a) moved to 2(a), and 1(b) to 2(b)", the 1(b) is a subject again.
+fn Ends.add_number(edit self, role: Role, number: Str, next: Str) {
+  @numbers.push((role, number))
+  if role == :destination and next == "to" { @numbers.push((:subject, number)) }
+}
+
+// Returns the role of what follows a word, if that changes it. "Up" and "down" don't.
+fn role_after(text: [Word], at: Int, verb: Int, role: Role) -> Role? {
+  lead = lower_at(text, at - 1)
+  if at == verb or (at < verb and text[at].text is "," | ":" | ")") { return :subject }
+  match text[at].lower[..] {
+    "from" | "formerly" | "previously" => :origin
+    "was" if lead is "(" | "," => :origin
+    "now" | "becomes" | "→" | ">" => :destination
+    _ if at < verb => none
+    "to" | "into" => if starts_place(text, at + 1) { :destination } else { :aside }
+    "under" if role == :subject => :destination
+    "as" if lead == "renumbered" or lower_at(text, at + 1) == "new" => :destination
+    "as" | "because" | "since" | "see" | "with" | "like" => :aside
+    else => none
+  }
+}
+
+// As after "moved to", where "the Fees section" is a place and "match clause 2" isn't.
+fn starts_place(text: [Word], at: Int) -> Bool {
+  word = text.get(at) else return false
+  word.is_capitalized()
+    or word.starts_with_digit()
+    or word.lower.ends_with("'s")
+    or vocabulary.is_reference_noun(word.lower)
+    or word.lower is "the" | "a" | "new" | "end" | "sub" | "be" | "become" | "form" | "under" | "\""
+}
+
+pub fn Ends.has_number(self, number: Str) -> Bool { @numbers.any(given => given.1 == number) }
+
+// Returns the topic's words that say what moved, and not where.
+pub fn Ends.subject(self, said: Statement) -> List<Text> {
+  said.topic.filter(key => not @terms.any(((_, word)) => word.lower.starts_with(key)))
+}
+
+// Whether they're enough to disclose a move. One within a ranked list needn't have both.
+pub fn Ends.suffice(self, compared: Comparison, index: Int) -> Bool {
+  change = compared.edits[index]
+  if change.changes_rank { return true }
+  was = Side.new(compared.sent, change.was.clauses[0])
+  now = Side.new(compared.returned, change.now.clauses[0])
+  (has_origin, has_destination) = (@gives(:origin, was, now), @gives(:destination, now, was))
+  (has_destination and (has_origin or @names_origin or @gives(:subject, was, now)))
+    or (has_origin and @gives(:subject, now, was))
+}
+
+// A clause in one draft, and all that it's under, from the nearest.
+data Side { version: read Version, clause: Int, holders: List<Int> }
+
+fn Side.new(version: Version, clause: Int) -> Side {
+  var holders = List<Int>()
+  while version.draft.holders[holders.last() else clause] is some(outer) { holders.push(outer) }
+  Side { version, clause, holders }
+}
+
+// Returns the holders that aren't also among some of the other side's.
+fn Side.apart_from(self, other: Side, others: [Int]) -> List<Int> {
+  @holders.filter(
+    own => not others.any(outer => other.version.group_of[outer] == @version.group_of[own])
+  )
+}
+
+fn Side.has_word(self, clauses: [Int], word: Word) -> Bool {
+  clauses.any(clause => {
+    noun = @version.draft.clauses[clause].number.cut(' ').0
+    noun.lower_ascii() == word.lower
+      or @version.draft.body(clause)
+        .any(own => statement.is_related(word.lower.trim_suffix("'s"), own.lower))
+  })
+}
+
+// Whether the numbers or the words in one role tell a side from the other. A heading that's above
+// both doesn't, unless the clause is straight under it.
+fn Ends.gives(self, role: Role, side: Side, other: Side) -> Bool {
+  own = side.holders.first_items(1) + side.apart_from(other, other.holders)
+  if ([side.clause] + own).any(
+    clause => @numbers.has((role, side.version.draft.clauses[clause].number))
+  ) {
+    return true
+  }
+
+  foreign = other.apart_from(side, own)
+  given = @terms.filter(term => term.0 == role).map(term => term.1)
+  names_another = given.any(
+    word => word.is_capitalized()
+      and (word.lower.ends_with("'s") or other.has_word(foreign, word))
+      and not side.has_word(side.holders, word)
+  )
+
+  not names_another
+    and given.any(word => side.has_word(own, word) and not other.has_word(foreign, word))
+}
