@@ -524,3 +524,36 @@ test "a bare \"moved\" for a duty that went to the other party" with scenarios {
     * sent clause 2(b) is now clause 2(c)
     """)
 }
+
+test "closing words that are joined to the last item" with scenarios {
+  was = """
+    1. The Seller is liable for:
+    (a) late delivery;
+    (b) defects; and
+    (c) damage to property,
+
+    in each case up to £1,000.
+    """
+  now = """
+    1. The Seller is liable for:
+    (a) late delivery;
+    (b) defects; and
+    (c) damage to property, in each case up to £1,000.
+    """
+  list = ""
+  expect_report(was, now, list, 1, """
+    Undisclosed changes:   1 (1 to amounts, deadlines or obligations)
+    Redirected references: 0
+    Changed definitions:   0
+    Disclosed changes:     0
+
+    Numbers are the returned draft's unless marked "sent". Changes read [-removed-] and [+added+].
+
+    == UNDISCLOSED: amounts, deadlines and obligations ==
+
+    * OBLIGATION: clause 1(c) has moved from sent clause 1 at line 6
+      words:     in each case up to £1,000.
+      was under: clause 1: The Seller is liable for:
+      now under: clause 1(c): damage to property, in each case up to £1,000.
+    """)
+}
