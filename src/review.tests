@@ -195,3 +195,55 @@ test "under \"respectively\", it's clear just when each party keeps its item" (
   reviewed = review(with_list(lead_in, original, false), with_list(lead_in, order, false), "")
   expect reviewed.is_clear() == (order == original) and reviewed.findings.minor.is_empty()
 }
+
+// The # is an item's position, and the @ its letter.
+table Marks | form: Str {
+  letters   | "(@)"
+  digits    | "(#)"
+  decimals  | "1.1.#"
+  bullets   | "-"
+}
+
+// Where the closing words are: after the list, on an item's line, or on the line below that.
+type Closing = apart | joined(Section) | wrapped(Section)
+
+const losses: List<Text> = ["late delivery of pumps", "hidden defects", "damage to any property"]
+
+fn with_closing(marks: Marks, text: Str, closing: Closing) -> Text {
+  var contract = "1. Liability\n1.1 The Seller is liable for:\n"
+  for at, loss in losses {
+    mark = marks.form.replace("@", "abc"[at..at + 1]).replace("#", "{at + 1}")
+    rest = match closing {
+      :joined(item) if item == at => " {text}"
+      :wrapped(item) if item == at => "\n{text}"
+      else => ""
+    }
+
+    contract.add("{mark} {loss};{rest}\n")
+  }
+
+  contract + (if closing == :apart { "\n{text}\n" } else { "" }) + "2. English law governs."
+}
+
+test "closing words join or leave an item only as a move in the first group" (
+  marks: Marks,
+  other: Closing,
+  is_joined: Bool,
+) {
+  text = each("in each case up to £1,000.", "In each case the limit is one week of fees.")
+  (apart, changed) = (with_closing(marks, text, :apart), with_closing(marks, text, other))
+  reviewed = if is_joined { review(apart, changed, "") } else { review(changed, apart, "") }
+  moves = if other == :apart { 0 } else { 1 }
+  expect reviewed.findings.major.size == moves and reviewed.compared.edits.size == moves
+  expect reviewed.compared.edits.all(change => change.kind == :moved_clause)
+  expect reviewed.compared.shifts.size == moves
+}
+
+test "a line break inside an item is no change" (marks: Marks, item: Section) {
+  text = "in each case up to £1,000."
+  expect review(
+    with_closing(marks, text, :joined(item)),
+    with_closing(marks, text, :wrapped(item)),
+    "",
+  ).is_clear()
+}
