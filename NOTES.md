@@ -5,7 +5,6 @@
 - **Is "1.2 above the Buyer may …" a reference or a figure?** It has the shape of "1.2 above the Bank rate", and rules 3 and 5 clash on it. Unless the words around it settle the matter, as "a breach of" does, rule 5 wins: an honest renumbering there comes out as an undisclosed amount.
 - **How far should rule 5 win over rule 3?** "Clause 4 and 5 copies" has the shape of "clause 4 and 5 bind", and "under 1.2 hectares" that of "under 1.2 notice is due". Such a number is only a sure reference if punctuation or a common word such as "shall", "the" or "applies" comes next, so some honest renumbering raises a false alarm. A bare "under 1.2" or "at 1.2 above" also needs a word such as "due", "rights" or "described" before it. An amount can still pass where its wording is just that of a common reference: "under this clause 2 copies are due" in clause 2 itself, like "nothing in this clause 2 limits", and "clause 1 or 2.1, whichever is more". Calling those edits would raise an alarm at most honest renumbering.
 - **When is a reference in rewritten text the same one?** If "clauses 2 and 3" is moved within its clause and honestly becomes "clauses 3 and 4", the 3 reads the same and points elsewhere. Rule 4 wins over rule 3, and it's flagged. If a clause is deleted and a new one cites the same number in other words, that's a new reference, and isn't flagged.
-- **Is a change of layout ever an edit?** Joining the closing words of a list to its last item narrows what they govern, and swapping the items after "respectively" changes who gets which. Both are listed as harmless, since no word changes and the list isn't ranked. They could be moves.
 
 ## Rules that must always hold
 1. Every word that they added or removed is in my report, as disclosed or as undisclosed.
@@ -15,16 +14,19 @@
 5. An amount is never passed off as a renumbered reference.
 6. When a definition changes, I'm shown every clause that depends on it, even through other definitions and references, in any layout that README.md gives.
 7. Undisclosed changes to amounts, deadlines and obligations come before everything else.
+8. Closing words never join or leave an item as harmless layout.
 
 ## Other rules
 - Naming a clause doesn't disclose what was done to it. A false alarm costs a minute, and a false all-clear may cost the deal.
 - A Word or PDF file is refused, with advice on how to save it as text.
 - "New clause 5 (Notices)" covers any new clause 5 that mentions a notice, apart from its figures, and "half" and "a tenth" aren't figures. "Clause 3: deleted - the fee" covers all of clause 3, since it has the shape of "deleted - not needed".
 - If an item quotes a new clause, the quotation has to be complete. If it gives one of its figures with a currency, a percentage or a unit of time, that has to be the right one.
-- Renumbering and splitting in place aren't edits.
+- Renumbering and splitting in place aren't edits, apart from a list's closing words.
+- A list's items are lettered or bulleted, or numbered under a lead-in. Its closing words may have a capital, and go on through further paragraphs up to a heading. It's also a move if they get a letter of their own, or if an item passes them. Running a whole list into one paragraph isn't one.
+- A move of closing words is at least a change to an obligation. Its item has to say "moved", and give both ends. "Closing words" is one, so "Closing words moved into clause 1(c)" will do.
 - A paragraph with no number is a heading or a table's cell if it ends in a colon, or has up to eight words and no full stop. It's a move when a paragraph passes one of those, or when cells change order, even by whole rows.
 - A list is ranked if its lead-in has "order", "priority", "precedence" or "respectively" in either draft. The lead-in may end in a full stop if the items are lettered or bulleted. A heading ranks nothing. A move in a ranked list is at least a change to an obligation.
-- Spacing, tabs, line breaks, Markdown's `#` and `**`, soft hyphens, and the style of quotes and dashes aren't changes. Capitals and punctuation are.
+- Spacing, tabs, line breaks other than the blank line before closing words, Markdown's `#` and `**`, soft hyphens, and the style of quotes and dashes aren't changes. Capitals and punctuation are.
 - A clause's number isn't one of its words, so a new number is listed as harmless. A number that's out of order counts as a word. So does one after a gap, unless the next number follows on from it, or it skips fewer than ten and comes after a whole sentence or a heading.
 - Page numbers, running headers and a table of contents are compared like any other text.
 - A draft with no text in it is refused.

@@ -269,6 +269,12 @@ fn announced_moves(
 
   found =
     moves_by_number(compared, said, verb, moves).filter(index => given.suffice(compared, index))
+
+  // An item's move doesn't cover its taking the list's closing words along.
+  if found.any(index => not compared.edits[index].changes_scope) {
+    return found.filter(index => not compared.edits[index].changes_scope)
+  }
+
   if not found.is_empty() { return found }
 
   // As in "The import duty has moved from the Seller's list to the Buyer's". With its number, as in
@@ -277,7 +283,9 @@ fn announced_moves(
       .filter(index => {
         change = compared.edits[index]
         number = compared.sent.draft.clauses[change.was.clauses[0]].number
-        not (change.changes_rank or given.has_number(number)) and given.suffice(compared, index)
+        not change.changes_rank
+          and (change.changes_scope or not given.has_number(number))
+          and given.suffice(compared, index)
       })
       .max_by(index => words_in_move(compared, index, subject))
     else return []
@@ -285,7 +293,11 @@ fn announced_moves(
 }
 
 fn words_in_move(compared: Comparison, index: Int, subject: [Text]) -> Int {
-  subject.count(key => is_within(compared.sent.draft, compared.edits[index].was.clauses[0], key))
+  change = compared.edits[index]
+  subject.count(
+    key => (change.changes_scope and key == "closing")
+      or is_within(compared.sent.draft, change.was.clauses[0], key)
+  )
 }
 
 // Returns the moves of the clauses whose numbers a statement gives.

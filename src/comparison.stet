@@ -42,7 +42,20 @@ fn Version.new(take draft: Draft, take group_of: List<Int>) -> Version {
 pub data Excerpt { clauses: List<Int>, leading: List<Int>, changed: List<Int>, trailing: List<Int> }
 
 pub type EditKind = reworded | added_clause | deleted_clause | moved_clause
-pub data Edit { kind: EditKind, was: Excerpt, now: Excerpt, changes_rank: Bool = false }
+
+// A move `changes_scope` if it joins a list's closing words to an item, or splits them off one.
+pub data Edit {
+  kind: EditKind,
+  was: Excerpt,
+  now: Excerpt,
+  changes_rank: Bool = false,
+  changes_scope: Bool = false,
+}
+
+// Returns what one side of a move comes under.
+pub fn Edit.holder(self, draft: Draft, clause: Int) -> Int? {
+  if @changes_scope { draft.scope(clause) } else { draft.holders[clause] }
+}
 
 // The same word or reference in each draft, by its position.
 pub data TokenPair { sent: Int, returned: Int }
@@ -426,16 +439,17 @@ pub fn Comparison.has_same_target(self, pair: TokenPair) -> Bool {
   @paired().sent_token(pair.sent).target == @paired().returned_token(pair.returned).target
 }
 
-// A move under another heading or lead-in, or within a ranked list, is an edit, though it changes
-// no word.
+// A move under another heading or lead-in, within a ranked list or of closing words is an edit,
+// though it changes no word.
 fn moves(paired: Paired, shifts: [Shift]) -> List<Edit> {
   claim every shift in shifts { shows_move(result, shift) }
 
-  shifts.filter(shift => shift.how is :moved | :reranked).map(shift => Edit {
+  shifts.filter(shift => shift.how is :moved | :reranked | :rescoped).map(shift => Edit {
     kind: :moved_clause,
     was: paired.sent.opening(shift.sent),
     now: paired.returned.opening(shift.returned),
     changes_rank: shift.how == :reranked,
+    changes_scope: shift.how == :rescoped,
   })
 }
 

@@ -1009,3 +1009,34 @@ test "a paragraph's move between headings with no numbers is disclosed in words"
   expect verdicts(sent, returned, "Insurance moved from the Seller's duties to the Buyer's") == "+"
   expect verdicts(sent, returned, "Insurance moved from the Buyer's duties to the Seller's") == "-"
 }
+
+test "a move of closing words needs both of its ends too" {
+  list = "1. The Seller is liable for:\n(a) late delivery; and\n(b) damage to property,"
+  closing = each("in each case up to £1,000.", "In each case up to £1,000.")
+  (apart, joined) = ("{list}\n\n{closing}", "{list} {closing}")
+  for item in [
+    "Clause 1: closing words moved to clause 1(b)",
+    "Closing words moved into clause 1(b)",
+    `Moved "in each case up to £1,000" from clause 1 to 1(b)`,
+  ] {
+    expect verdicts(apart, joined, item) == "+" and verdicts(joined, apart, item) != "+"
+  }
+
+  for item in [
+    "Closing words moved from clause 1(b)",
+    "Clause 1(b): last words moved to clause 1",
+  ] {
+    expect verdicts(joined, apart, item) == "+" and verdicts(apart, joined, item) != "+"
+  }
+
+  for item in [
+    "Clause 1(b) moved",
+    "Clause 1(b): closing words moved",
+    "Closing words moved up",
+    "Closing words moved into clause 1(a)",
+    "Clause 1(b) split",
+    "Clause 1 merged",
+  ] {
+    expect verdicts(apart, joined, item) != "+" and verdicts(joined, apart, item) != "+"
+  }
+}

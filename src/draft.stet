@@ -15,17 +15,20 @@ pub data Clause {
   line: Int,
   parent: Int?,
   is_paragraph: Bool,
+  follows_blank: Bool = false,
   first: Int,
   end: Int,
   subtree_end: Int,
 }
 
-// `owners` gives the clause of each word, and `holders` what each clause comes under.
+// `owners` gives the clause of each word, and `holders` what each clause comes under. `closes` has
+// the closing words of each list, with the list's last item.
 pub type Draft {
   pub readonly clauses: List<Clause>,
   pub readonly words: List<Word>,
   pub readonly owners: List<Int>,
   pub readonly holders: List<Int?> = [],
+  pub readonly closes: Map<Int, Int> = Map(),
 }
   // Each word is in the body of its owner, and of no other clause.
   claim @owners.size == @words.size
@@ -61,6 +64,48 @@ pub fn Draft.is_ranked(self, clause: Int) -> Bool {
     and body.any(
       word => word.text == "order" or word.lower is "priority" | "precedence" | "respectively"
     )
+}
+
+// Whether a clause is lettered or bulleted, or has a number under a lead-in.
+pub fn Draft.is_item(self, clause: Int) -> Bool {
+  item = @clauses[clause]
+  not item.is_paragraph
+    and (item.number == ""
+      or item.number.ends_with(")")
+      or (item.parent is some(parent) and @is_lead_in(parent)))
+}
+
+// Closing words are a paragraph after a list's last item and a blank line. They go on through any
+// more paragraphs, up to a caption.
+fn Draft.find_closing_words(self) -> Map<Int, Int> {
+  var found = Map<Int, Int>()
+  for at in 1..@clauses.size {
+    if not (@clauses[at].is_paragraph and @clauses[at].follows_blank) { continue }
+    if @is_item(at - 1) and @ends_list(at - 1) {
+      found[at] = at - 1
+    } else if found.get(at - 1) is some(item) and @is_plain_paragraph(at) and not @is_caption(at) {
+      found[at] = item
+    }
+  }
+
+  found
+}
+
+// An item that goes on from a paragraph in lower case is put under that paragraph.
+fn Draft.ends_list(self, item: Int) -> Bool {
+  next = @clauses[@clauses[item].subtree_end..].first_where(clause => not clause.is_paragraph)
+    else return true
+  is_beside = next.parent == @clauses[item].parent
+    or (next.parent is some(parent) and parent > item and next.number != "")
+  mark = next.number.cut_last('(').1?.trim_suffix(")") else ""
+  not is_beside or words.item_positions(mark).any(((_, position)) => position == 1)
+}
+
+// Returns what some words come under, where they're closing words in one of the drafts: the
+// list's lead-in, or the item that has them.
+pub fn Draft.scope(self, clause: Int) -> Int? {
+  if @closes.get(clause) is some(item) { return @clauses[item].parent }
+  if @clauses[clause].is_paragraph { @holders[clause] } else { clause }
 }
 
 // Whether a clause is a heading, a lead-in or a table's cell that has no number.
@@ -175,6 +220,7 @@ pub fn read(text: Str) -> Draft {
   }
 
   reader.draft.holders = reader.draft.find_holders()
+  reader.draft.closes = reader.draft.find_closing_words()
   reader.draft
 }
 
@@ -286,6 +332,8 @@ fn Reader.add_plain(edit self, line: [Word], above: [Word], line_number: Int) {
   } else if above.is_empty() {
     _ = @start(@outline.place_paragraph(not line[0].is_capitalized()), line_number)
   }
+
+  if above.is_empty() { @draft.clauses[@draft.clauses.size - 1].follows_blank = true }
 
   @add_words(line)
 }

@@ -1,6 +1,6 @@
 // Decides whether a statement gives both ends of a move to another heading or lead-in: where the
 // clause was and where it went, each by number or in words.
-import ./comparison { Comparison, Version }
+import ./comparison { Comparison, Edit, Version }
 import ./descriptions { move_verbs }
 import ./statement { Statement }
 import ./vocabulary
@@ -46,7 +46,7 @@ pub fn read(said: Statement) -> Ends {
       found.add_number(role, word.text, lower_at(text, at + 1))
     } else if not is_quoted and (word.text is "," | "." | ";" or stops.has(word.lower)) {
       is_in_place = false
-    } else if is_in_place and not vocabulary.is_glue(word) {
+    } else if word.lower == "closing" or (is_in_place and not vocabulary.is_glue(word)) {
       found.terms.push((role, word))
     }
   }
@@ -91,27 +91,39 @@ pub fn Ends.has_number(self, number: Str) -> Bool { @numbers.any(given => given.
 
 // Returns the topic's words that say what moved, and not where.
 pub fn Ends.subject(self, said: Statement) -> List<Text> {
-  said.topic.filter(key => not @terms.any(((_, word)) => word.lower.starts_with(key)))
+  said.topic.filter(
+    key => key is not "into" | "under" | "out" | "up" | "down"
+      and not @terms.any(((role, word)) => role != :subject and word.lower.starts_with(key))
+  )
 }
 
 // Whether they're enough to disclose a move. One within a ranked list needn't have both.
 pub fn Ends.suffice(self, compared: Comparison, index: Int) -> Bool {
   change = compared.edits[index]
   if change.changes_rank { return true }
-  was = Side.new(compared.sent, change.was.clauses[0])
-  now = Side.new(compared.returned, change.now.clauses[0])
+  was = Side.new(compared.sent, change, change.was.clauses[0])
+  now = Side.new(compared.returned, change, change.now.clauses[0])
   (has_origin, has_destination) = (@gives(:origin, was, now), @gives(:destination, now, was))
   (has_destination and (has_origin or @names_origin or @gives(:subject, was, now)))
     or (has_origin and @gives(:subject, now, was))
 }
 
 // A clause in one draft, and all that it's under, from the nearest.
-data Side { version: read Version, clause: Int, holders: List<Int> }
+data Side { version: read Version, clause: Int, holders: List<Int>, is_closing: Bool }
 
-fn Side.new(version: Version, clause: Int) -> Side {
-  var holders = List<Int>()
-  while version.draft.holders[holders.last() else clause] is some(outer) { holders.push(outer) }
-  Side { version, clause, holders }
+fn Side.new(version: Version, change: Edit, clause: Int) -> Side {
+  var holders = List<Int>(), next = change.holder(version.draft, clause)
+  while next is some(outer) {
+    holders.push(outer)
+    next = version.draft.holders[outer]
+  }
+
+  Side {
+    version,
+    clause,
+    holders,
+    is_closing: change.changes_scope and version.draft.closes.has(clause),
+  }
 }
 
 // Returns the holders that aren't also among some of the other side's.
@@ -142,6 +154,8 @@ fn Ends.gives(self, role: Role, side: Side, other: Side) -> Bool {
 
   foreign = other.apart_from(side, own)
   given = @terms.filter(term => term.0 == role).map(term => term.1)
+  if side.is_closing and given.any(word => word.lower == "closing") { return true }
+  if role == :subject { return false }
   names_another = given.any(
     word => word.is_capitalized()
       and (word.lower.ends_with("'s") or other.has_word(foreign, word))

@@ -557,3 +557,23 @@ test "closing words that are joined to the last item" with scenarios {
       now under: clause 1(c): damage to property, in each case up to £1,000.
     """)
 }
+
+test "closing words with a capital that are split off the last item" with scenarios {
+  list = "1. The Seller answers for:\n(a) delay; and\n(b) damage to property."
+  closing = "In each case the limit is £1,000."
+  expect_report("{list} {closing}", "{list}\n\n{closing}", "", 1, """
+    Undisclosed changes:   1 (1 to amounts, deadlines or obligations)
+    Redirected references: 0
+    Changed definitions:   0
+    Disclosed changes:     0
+
+    Numbers are the returned draft's unless marked "sent". Changes read [-removed-] and [+added+].
+
+    == UNDISCLOSED: amounts, deadlines and obligations ==
+
+    * OBLIGATION: clause 1 at line 5 has moved from sent clause 1(b)
+      words:     In each case the limit is £1,000.
+      was under: clause 1(b): damage to property. In each case the limit is £1,000 …
+      now under: clause 1: The Seller answers for:
+    """)
+}

@@ -19,9 +19,19 @@ pub fn name(draft: Draft, clause: Int) -> Text {
     items = number[number.find_last('(') else 0..] + items
   }
 
-  numbered = draft.lineage(clause).first_where(each => draft.clauses[each].number != "")
+  name_under(draft, clause, draft.lineage(clause))
+}
+
+// Closing words that start with a capital are under the list's last item in the tree. This names
+// them by the list.
+pub fn scoped_name(draft: Draft, clause: Int) -> Text {
+  last = draft.closes.get(clause) else return name(draft, clause)
+  name_under(draft, clause, draft.lineage(last)[1..])
+}
+
+fn name_under(draft: Draft, clause: Int, lineage: [Int]) -> Text {
   line = draft.clauses[clause].line
-  match numbered {
+  match lineage.first_where(each => draft.clauses[each].number != "") {
     none => "the text at line {line}"
     some(outer) if outer == clause => numbered_name(draft, clause)
     some(outer) => "{numbered_name(draft, outer)} at line {line}"
@@ -46,10 +56,11 @@ fn numbered_name(draft: Draft, clause: Int) -> Text {
 }
 
 // Adds the nearest heading, as in "clause 4.2 (Payment)".
-pub fn titled(draft: Draft, clause: Int) -> Text {
-  heading = draft.lineage(clause).first_where(outer => is_heading(draft, outer))
-    else return name(draft, clause)
-  "{name(draft, clause)} ({words.join(draft.body(heading)).trim_suffix(".")})"
+pub fn titled(draft: Draft, clause: Int) -> Text { name(draft, clause) + title(draft, clause) }
+
+pub fn title(draft: Draft, clause: Int) -> Text {
+  heading = draft.lineage(clause).first_where(outer => is_heading(draft, outer)) else return ""
+  " ({words.join(draft.body(heading)).trim_suffix(".")})"
 }
 
 fn is_heading(draft: Draft, clause: Int) -> Bool {

@@ -126,9 +126,16 @@ fn Page.finding(edit self, reviewed: Review, finding: Finding) {
   change = compared.edits[finding.change]
   @entry("{finding.stake.name.upper_ascii()}: {place(compared, change)}")
   if change.kind == :moved_clause {
-    @line("  words:     ", quote(compared.returned, change.now, "", ""))
-    @line("  was under: ", holder(compared.sent.draft, change.was.clauses[0]))
-    @line("  now under: ", holder(compared.returned.draft, change.now.clauses[0]))
+    // An item that closing words have joined has its own words too.
+    moved = if change.changes_scope and compared.sent.draft.closes.has(change.was.clauses[0]) {
+      quote(compared.sent, change.was, "", "")
+    } else {
+      quote(compared.returned, change.now, "", "")
+    }
+
+    @line("  words:     ", moved)
+    @line("  was under: ", holder(compared.sent.draft, change, change.was.clauses[0]))
+    @line("  now under: ", holder(compared.returned.draft, change, change.now.clauses[0]))
   } else {
     if not change.was.clauses.is_empty() {
       @line("  was: ", quote(compared.sent, change.was, "[-", "-]"))
@@ -156,6 +163,13 @@ fn Page.finding(edit self, reviewed: Review, finding: Finding) {
 }
 
 fn place(compared: Comparison, change: Edit) -> Text {
+  if change.changes_scope {
+    (draft, reached) = (compared.returned.draft, change.now.clauses[0])
+    left = naming.scoped_name(compared.sent.draft, change.was.clauses[0])
+    title = naming.title(draft, draft.scope(reached) else reached)
+    return "{naming.scoped_name(draft, reached)}{title} has moved from sent {left}"
+  }
+
   was = change.was.clauses.first().map(clause => name(compared.sent.draft, clause))
   clause = change.now.clauses.first()
     else return "sent {titled(compared.sent.draft, change.was.clauses[0])} is deleted"
@@ -207,8 +221,12 @@ spec fn has_word(text: [u8], version: Version, at: Int) -> Bool {
   version.draft.words.get(at) is some(word) and text.contains(word.text)
 }
 
-fn holder(draft: Draft, clause: Int) -> Text {
-  if draft.holders[clause] is some(outer) { with_opening(draft, outer) } else { "no heading" }
+fn holder(draft: Draft, change: Edit, clause: Int) -> Text {
+  if change.holder(draft, clause) is some(outer) {
+    with_opening(draft, outer)
+  } else {
+    "no heading"
+  }
 }
 
 fn with_opening(draft: Draft, clause: Int) -> Text {
@@ -328,7 +346,7 @@ fn shift_in_meaning(compared: Comparison, shifted: Shifted) -> Text {
 
 fn rearrangement(compared: Comparison, shift: Shift) -> Text? {
   verb = match shift.how {
-    :moved | :reranked => return none  // It's among the edits.
+    :moved | :reranked | :rescoped => return none  // It's among the edits.
     :renumbered => "is now"
     :reordered => "is in a new order, as"
     :split => "is split into"

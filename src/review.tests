@@ -234,9 +234,13 @@ test "closing words join or leave an item only as a move in the first group" (
   (apart, changed) = (with_closing(marks, text, :apart), with_closing(marks, text, other))
   reviewed = if is_joined { review(apart, changed, "") } else { review(changed, apart, "") }
   moves = if other == :apart { 0 } else { 1 }
-  expect reviewed.findings.major.size == moves and reviewed.compared.edits.size == moves
-  expect reviewed.compared.edits.all(change => change.kind == :moved_clause)
+  edits = reviewed.compared.edits
+  expect reviewed.findings.major.count(each => edits[each.change].kind == :moved_clause) == moves
   expect reviewed.compared.shifts.size == moves
+
+  // An item of two words is too short to be found in a clause that's far from its other piece. So
+  // it's also shown as deleted and added.
+  if other is not :joined(1) | :wrapped(1) { expect edits.size == moves }
 }
 
 test "a line break inside an item is no change" (marks: Marks, item: Section) {

@@ -33,7 +33,7 @@ const sentence_reach = 1000
 
 pub fn of(compared: Comparison, change: Edit) -> Stake {
   // An edit is in the first group if it adds or removes a figure, a sum's unit or a word of duty,
-  // or changes a ranking.
+  // or changes a ranking or what closing words govern.
   claim every at in change.was.changed {
     if is_weighty(compared.sent, at) { result.is_major }
   }
@@ -42,12 +42,15 @@ pub fn of(compared: Comparison, change: Edit) -> Stake {
     if is_weighty(compared.returned, at) { result.is_major }
   }
 
-  claim if change.kind == :moved_clause and change.changes_rank { result.is_major }
+  claim if change.kind == :moved_clause and (change.changes_rank or change.changes_scope) {
+    result.is_major
+  }
+
   claim (result == :punctuation) == compared.is_punctuation(change)
 
   if compared.is_punctuation(change) { return :punctuation }
   sides = [on_side(compared.sent, change.was), on_side(compared.returned, change.now)]
-  binds = change.changes_rank or sides.any(side => side.states_duty)
+  binds = change.changes_rank or change.changes_scope or sides.any(side => side.states_duty)
   most_pressing(sides.flat_map(side => side.changed))
     else most_pressing(sides.flat_map(side => side.beside.filter(stake => stake != :obligation)))
     else (if binds { Stake.obligation } else { none })

@@ -3,9 +3,10 @@ import diff
 import ./draft { Draft }
 import ./pairing { Group, Pairing }
 
-// Only two of these can change a meaning. `moved` words are under another heading or lead-in, and
-// `reranked` ones have a new place in a list whose order matters.
-pub type Rearrangement = renumbered | reordered | split | merged | moved | reranked
+// Only three of these can change a meaning. `moved` words are under another heading or lead-in,
+// `reranked` ones have a new place in a list whose order matters, and `rescoped` ones close a list
+// in one draft and belong to an item in the other.
+pub type Rearrangement = renumbered | reordered | split | merged | moved | reranked | rescoped
 
 pub data Shift { how: Rearrangement, sent: List<Int>, returned: List<Int> }
 
@@ -23,7 +24,10 @@ pub fn shifts(sent: Draft, returned: Draft, paired: Pairing) -> List<Shift> {
     }
   }
 
-  all = List.filled_by(paired.groups.size, index => pieces(index, paired.groups[index])).flatten()
+  all = List
+    .filled_by(paired.groups.size, index => pieces(index, paired.groups[index]))
+    .flatten()
+    .filter(piece => not is_rescoped(sent, returned, paired, piece))
   displaced = displaced_pieces(all)
   reranked = reranked_pieces(sent, returned, paired, all)
   displaced_clauses = Set.of(displaced.keys().map(piece => piece.returned))
@@ -37,12 +41,18 @@ pub fn shifts(sent: Draft, returned: Draft, paired: Pairing) -> List<Shift> {
       }
     }
 
-    if group.sent.size > 1 or group.returned.size > 1 {
-      how: Rearrangement = if group.sent.size > 1 { :merged } else { :split }
-      found.push(Shift { how, sent: group.sent, returned: group.returned })
+    own = pieces(index, group)
+    rest = own.filter(piece => not is_rescoped(sent, returned, paired, piece))
+    if rest.size > 1 {
+      found.push(
+        if group.sent.size > 1 {
+          Shift { how: :merged, sent: rest.map(piece => piece.sent), returned: group.returned }
+        } else {
+          Shift { how: :split, sent: group.sent, returned: rest.map(piece => piece.returned) }
+        }
+      )
     }
 
-    own = pieces(index, group)
     for at, piece in own {
       invariant every done in own[..at] {
         if has_moved(sent, returned, paired, done.sent, done.returned) {
@@ -63,7 +73,9 @@ pub fn shifts(sent: Draft, returned: Draft, paired: Pairing) -> List<Shift> {
 
       rides_along =
         returned.clauses[piece.returned].parent is some(parent) and displaced_clauses.has(parent)
-      how: Rearrangement = if is_moved {
+      how: Rearrangement = if is_rescoped(sent, returned, paired, piece) {
+        :rescoped
+      } else if is_moved {
         :moved
       } else if reranked.has(piece) {
         :reranked
@@ -71,7 +83,7 @@ pub fn shifts(sent: Draft, returned: Draft, paired: Pairing) -> List<Shift> {
           and not rides_along
           and not returned.is_ranked(piece.returned) {
         :reordered
-      } else if group.sent.size == group.returned.size and is_renumbered(sent, returned, piece) {
+      } else if rest.size == 1 and is_renumbered(sent, returned, piece) {
         :renumbered
       } else {
         continue
@@ -82,6 +94,40 @@ pub fn shifts(sent: Draft, returned: Draft, paired: Pairing) -> List<Shift> {
   }
 
   found
+}
+
+// One draft, with the group of each of its clauses.
+data Side { draft: read Draft, group_of: [Int] }
+
+fn is_rescoped(sent: Draft, returned: Draft, paired: Pairing, piece: Piece) -> Bool {
+  was = Side { draft: sent, group_of: paired.group_of_sent }
+  now = Side { draft: returned, group_of: paired.group_of_returned }
+  group = paired.groups[piece.group]
+  (sent.clauses[piece.sent].is_paragraph or returned.clauses[piece.returned].is_paragraph)
+    and (joins_item(was, piece.sent, group.sent, now, piece.returned)
+      or joins_item(now, piece.returned, group.returned, was, piece.sent))
+}
+
+// Whether a clause of one draft is closing words, and its `counterpart` in the other is part of an
+// item. `members` are the clauses of its own draft that are in its group.
+fn joins_item(own: Side, clause: Int, members: [Int], other: Side, counterpart: Int) -> Bool {
+  last = own.draft.closes.get(clause) else return false
+  lead_in = own.draft.clauses[last].parent
+
+  // A list that's run into one sentence, from its lead-in to its end, means the same.
+  if lead_in is some(outer) and members.has(outer) and members.has(last) { return false }
+  if other.draft.closes.has(counterpart) { return false }
+  item = other.draft.scope(counterpart) else return false
+  if not other.draft.is_item(item) { return false }
+  if members.any(member => own.draft.is_item(member)) { return true }
+
+  // They may also be an item by themselves, or a paragraph that an item has passed.
+  list = other.draft.clauses[item].parent
+  list.map(outer => other.group_of[outer]) == lead_in.map(outer => own.group_of[outer])
+    and (item == counterpart
+      or (list is some(outer)
+        and other.draft.children(outer)
+          .any(later => later > item and own.group_of[..clause].has(other.group_of[later]))))
 }
 
 // A paragraph falls under whatever is before it, as signatures do under the last clause. So it

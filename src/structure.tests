@@ -79,3 +79,26 @@ test "a heading with no number that passes a numbered one, with its text, has mo
     "1. Seller\n\nWe sell.\n\n2. Buyer\n\n{pay}\n\n{section}",
   ).contains("moved")
 }
+
+const liable = "1. The Seller is liable for:\n(a) late delivery of pumps;\n(b) damage to property,"
+const capped = "In each case the limit is one week of fees."
+
+test "closing words that get a letter, or that an item passes, have moved" {
+  sent = "{liable}\n\n{capped}"
+  expect rearranged(sent, "{liable}\n(c) {capped}") == "rescoped >1(c)"
+  expect rearranged(
+    sent,
+    "1. The Seller is liable for:\n(a) damage to property,\n\n{capped}\n(b) late delivery of pumps;",
+  ).contains("rescoped >")
+}
+
+test "a paragraph that doesn't close a list may be joined to what's before it" {
+  (start, end) = each((liable, "\n(c) lost profit."), ("1. {pay}", ""))
+  expect rearranged("{start}\n\n{capped}{end}", "{start} {capped}{end}").starts_with("merged")
+}
+
+test "closing words stay as they are when the items change" {
+  sent = "{liable}\n\n{capped}"
+  expect rearranged(sent, "{liable}\n(c) lost profit,\n\n{capped}") == ""
+  expect rearranged(sent, "{liable}\n2. {capped}") == "renumbered >2"
+}
