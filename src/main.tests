@@ -577,3 +577,41 @@ test "closing words with a capital that are split off the last item" with scenar
       now under: clause 1: The Seller answers for:
     """)
 }
+
+test "the second of two dotted references follows its clause" with scenarios {
+  was = """
+    1. Supply
+    1.1 The Seller shall deliver the goods.
+    1.2 The Seller shall insure the goods.
+    2. Breach
+    2.1 Nothing in clause 1.1 or 1.2 limits liability.
+    """
+  now = """
+    1. Supply
+    1.1 The Seller shall deliver the goods.
+    1.2 The Buyer may visit any factory.
+    1.3 The Seller shall insure the goods.
+    2. Breach
+    2.1 Nothing in clause 1.1 or 1.3 limits liability.
+    """
+  list = "New clause 1.2."
+  expect_report(was, now, list, 0, """
+    Undisclosed changes:   0
+    Redirected references: 0
+    Changed definitions:   0
+    Disclosed changes:     1
+
+    Numbers are the returned draft's unless marked "sent". Changes read [-removed-] and [+added+].
+
+    == Disclosed changes ==
+
+    * OBLIGATION: clause 1.2 (Supply) is new
+      now: [+The Buyer may visit any factory.+]
+      Line 1 of the list says: New clause 1.2.
+
+    == Harmless: numbering and layout ==
+
+    * sent clause 1.2 is now clause 1.3
+    * in clause 2.1, "clause 1.2" became "clause 1.3", which is the same clause
+    """)
+}
