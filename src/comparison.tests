@@ -393,3 +393,49 @@ test "a bare number is only a sure reference after words that call for a clause"
     expect after_insertion(text, "2.1", "2.2") == ">{audit}|~2.2"
   }
 }
+
+// Lists in which a number with a dot follows a reference with a dot. The next word goes at the ?.
+const dotted_lists: List<Text> = [
+  "Nothing in clause 9.1 or # ? it.",
+  "Nothing in Section 9.1(a) and # ? it.",
+  "Nothing in clause 9.1, 9.2 or # ? it.",
+  "Nothing in clause 9.1 (supply of goods) or # ? it.",
+  "Nothing in clauses 9.1 and 9.2 and # ? it.",
+  "Pursuant to 9.1 and # ? it.",
+]
+
+test "after a reference with a dot, a number with a dot is one too, whatever word follows" (
+  letters: [u8; 5],
+  is_capitalized: Bool,
+) {
+  made_up = "z" + letters.map(byte => 'a' + byte % 26).utf8_lossy()
+  word = if is_capitalized { words.capitalized(made_up) } else { made_up }
+  for form in dotted_lists {
+    expect after_insertion(form.replace("?", word), "2.1", "2.2") == ">{audit}|~2.2"
+    expect after_insertion(form.replace("?", word), "2.1", "2.1") == ">{audit}|!2.1"
+    expect after_insertion(form.replace("?", word), "2.1", "2.9") == "2.1>2.9|>{audit}"
+  }
+}
+
+test "a known unit makes an amount of it, however that's written" {
+  unit = each(
+    " days",
+    " Business Days",
+    " clear days",
+    "-day",
+    "-tonne",
+    "%",
+    " per cent",
+    " USD",
+    " Tonnes",
+    " or 3.5 days",
+    " (two) days",
+    " above base rate",
+  )
+  expect after_insertion(each(dotted_lists).replace(" ?", unit), "2.1", "2.2") == "2.1>2.2|>{audit}"
+}
+
+test "a number with a dot isn't a sure reference after one that may be a figure" {
+  form = each("Keep it under 9.1 or # hectares.", "See clause 9 and 9.1 or # hectares.")
+  expect after_insertion(form, "2.1", "2.2") == "2.1>2.2|>{audit}"
+}
