@@ -3,7 +3,6 @@
 ## Open questions
 - **May a range be stretched over a new clause?** If they add 1.4 and change "clauses 1.1 to 1.3" to "1.1 to 1.4", no clause that's in both drafts has entered, so the new number is listed as harmless. The new clause still has to be disclosed, and the clause with the range is listed among those whose meaning may have shifted. A range that keeps none of its clauses is an edit.
 - **Is "1.2 above the Buyer may …" a reference or a figure?** It has the shape of "1.2 above the Bank rate", and rules 3 and 5 clash on it. Unless the words around it settle the matter, as "a breach of" does, rule 5 wins: an honest renumbering there comes out as an undisclosed amount.
-- **How far should rule 5 win over rule 3?** "Clause 4 and 5 copies" has the shape of "clause 4 and 5 bind", and "under 1.2 hectares" that of "under 1.2 notice is due". Such a number is only a sure reference if punctuation or a common word such as "shall", "the" or "applies" comes next, so some honest renumbering raises a false alarm. A bare "under 1.2" or "at 1.2 above" also needs a word such as "due", "rights" or "described" before it. An amount can still pass where its wording is just that of a common reference: "under this clause 2 copies are due" in clause 2 itself, like "nothing in this clause 2 limits", and "clause 1 or 2.1, whichever is more". Calling those edits would raise an alarm at most honest renumbering.
 - **When is a reference in rewritten text the same one?** If "clauses 2 and 3" is moved within its clause and honestly becomes "clauses 3 and 4", the 3 reads the same and points elsewhere. Rule 4 wins over rule 3, and it's flagged. If a clause is deleted and a new one cites the same number in other words, that's a new reference, and isn't flagged.
 
 ## Rules that must always hold
@@ -11,7 +10,7 @@
 2. An edit is only called disclosed by an item that describes it, in that clause. One honest item never covers a second edit beside it.
 3. A reference that was renumbered, and still points to the same clause, raises no alarm.
 4. A reference that reads the same, and now points elsewhere, is always flagged, whatever their list says. A range is a reference, and points to every clause in it.
-5. An amount is never passed off as a renumbered reference.
+5. An amount is never passed off as a renumbered reference. But a number with a dot that's listed after a reference with a dot is a reference, unless a known unit follows it.
 6. When a definition changes, I'm shown every clause that depends on it, even through other definitions and references, in any layout that README.md gives.
 7. Undisclosed changes to amounts, deadlines and obligations come before everything else.
 8. Closing words never join or leave an item as harmless layout.
@@ -52,6 +51,9 @@
 - If a range's change of number is an edit, an end that reads the same and points elsewhere is flagged as well.
 - "Section 5 of the Companies Act" isn't a reference. "Section 5 of the Lease" may be, so it's flagged if our section 5 moves, and renumbering it is an edit.
 - "£1.2 above", "1.2 above base rate", "under 1.2 tonnes" and "in good condition 2 days later" are figures. "Art. 28 GDPR" isn't a reference.
+- The known units are those of time and money, "per", and common measures such as tonnes and miles. So the 1.2 of "clause 1.1 and 1.2 days" is a figure, and that of "clause 1.1 and 1.2 hectares" is a reference.
+- "Clause 4 and 5 copies" has the shape of "clause 4 and 5 bind", and "under 1.2 hectares" that of "under 1.2 notice is due". Such a number is only a sure reference if punctuation or a common word such as "shall", "the" or "applies" comes next, so some honest renumbering raises a false alarm. A bare "under 1.2" or "at 1.2 above" also needs a word such as "due", "rights" or "described" before it.
+- An amount can pass where its wording is just that of a common reference: "under this clause 2 copies are due" in clause 2 itself, and "clause 1 or 2.1, whichever is more".
 - "Schedules 1-3" and "Exhibits A-C" are ranges, but "Schedule 1-3" and "Exhibits 1-2 and 1-3" have hyphens in their numbers.
 - A line such as "Schedule 1 (Fees)" is a heading, unless it goes on from the line above or is in a list.
 - An item that's lettered inside a paragraph is known by its first words, or by as many as tell it from its neighbors. A reference to it is flagged if those change.

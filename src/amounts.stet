@@ -20,9 +20,21 @@ const sourced = set_of(
   "due payable owed owing late paid arising arise arises right rights obligation obligations duty duties liability liabilities liable claim claims notice notices remedy remedies indemnity warranty warranties licence license consent given served granted made required permitted provided supplied delivered terminate terminates terminated termination breach default entitled"
 )
 
-// `is_own` says that the number is that of the clause which has it, or of one above.
-pub fn may_be_amount(text: [Word], citation: Citation, index: Int, is_own: Bool) -> Bool {
-  claim if counts_something(text, citation, index) { result }
+// `is_own` says that the number is that of the clause which has it, or of one above. One that
+// `follows_dotted` has a dot, and is listed after a reference that has one.
+pub fn may_be_amount(
+  text: [Word],
+  citation: Citation,
+  index: Int,
+  is_own: Bool,
+  follows_dotted: Bool,
+) -> Bool {
+  claim if counts_something(text, citation, index) and not follows_dotted { result }
+  claim if follows_dotted and is_listed_plainly(text, citation, index) {
+    spec at = citation.cited[index].word
+    (if counts_something(text, citation, index) and precedes_known_unit(text, at) { result })
+      and (if precedes_other_word(text, at) { not result })
+  }
 
   // "Under clause 4" is a reference, whatever follows it.
   claim if index == 0
@@ -40,7 +52,28 @@ pub fn may_be_amount(text: [Word], citation: Citation, index: Int, is_own: Bool)
     return follows_whole_phrase(text, at, is_own)
   }
 
-  not is_in_open_list(text, citation, index) and may_count(text, at)
+  not is_in_open_list(text, citation, index)
+    and may_count(text, at)
+    and (not follows_dotted or has_known_unit(text, at))
+}
+
+spec fn is_listed_plainly(text: [Word], citation: Citation, index: Int) -> Bool {
+  index > 0
+    and citation.cited.get(index) is some(cited)
+    and not cited.repeats_noun
+    and 0 <= cited.word < text.size
+}
+
+spec fn precedes_known_unit(text: [Word], number: Int) -> Bool {
+  text.get(number + 1) is some(next) and lookalikes.is_known_unit(next.lower)
+}
+
+// A word that's no known unit, and that doesn't lead on to one.
+spec fn precedes_other_word(text: [Word], number: Int) -> Bool {
+  text.get(number + 1) is some(next)
+    and not lookalikes.is_known_unit(next.lower)
+    and next.lower is not "and" | "or" | "to" | "-" | "(" | "above" | "below" | "clear"
+      | "consecutive" | "full"
 }
 
 // Whether a plain number has no noun of its own, and has a word straight after it that could be any
@@ -108,12 +141,7 @@ fn is_in_open_list(text: [Word], citation: Citation, index: Int) -> Bool {
 fn may_count(text: [Word], number: Int) -> Bool {
   claim if precedes_unit(text, number) { result }
 
-  var at = number + 1
-  while lower_at(text, at) is "and" | "or" | "to" | "-"
-      and text.get(at + 1)?.starts_with_digit() == true {
-    at += 2
-  }
-
+  at = after_figures(text, number)
   next = text.get(at) else return false
   match next.lower[..] {
     "above" | "below" => lookalikes.before_direction(text, number, at + 1) == :figure
@@ -127,6 +155,34 @@ fn may_count(text: [Word], number: Int) -> Bool {
     else => lookalikes.is_quantity(text, at - 1)
       or not (next.is_punctuation() or next.is_item_mark() or cannot_be_counted(next.lower))
   }
+}
+
+// As in "1.2 days", "1.2 or 1.5 clear days", "1.2-tonne" and "1.2 above base rate".
+fn has_known_unit(text: [Word], number: Int) -> Bool {
+  at = after_figures(text, number)
+  unit = lower_at(text, at + 1)
+  match lower_at(text, at) {
+    "above" | "below" => lookalikes.before_direction(text, number, at + 1) == :figure
+    "(" => figures.is_figure(figures.keys(text[at..].first_items(2)).last() else "")
+    "-" | "clear" | "consecutive" | "full" =>
+      lookalikes.is_known_unit(unit) or lookalikes.is_known_unit("{unit}s")
+    next => lookalikes.is_known_unit(next)
+  }
+}
+
+// Returns the position after a number, and after any that are joined to it.
+fn after_figures(text: [Word], number: Int) -> Int {
+  claim if text.get(number + 1)?.lower is not some("and" | "or" | "to" | "-") {
+    result == number + 1
+  }
+
+  var at = number + 1
+  while lower_at(text, at) is "and" | "or" | "to" | "-"
+      and text.get(at + 1)?.starts_with_digit() == true {
+    at += 2
+  }
+
+  at
 }
 
 fn names_document(lower: Str) -> Bool {

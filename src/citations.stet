@@ -176,7 +176,7 @@ fn read_list(
       if not is_plural and text[title..end].any(may_tell_change) { break }
     }
 
-    link_start = if is_plural { after_brackets(text, end) } else { end }
+    link_start = if is_plural or last.has('.') { after_brackets(text, end) } else { end }
     (next, link) = link_after(text, link_start) else break
     is_dash = text[link_start].text == "-" and text[link_start].follows_space
     if is_dash and not is_plural { break }
@@ -184,6 +184,7 @@ fn read_list(
 
     ends_range = link == :range
     word = text[next]
+    if link_start > end and not (is_plural or word.text.has('.')) { break }
     if word.is_item_mark() {
       (stem, some(_)) = last.cut_last('(') else break
       cited.push(Cited { word: next, number: stem + word.text, ends_range })

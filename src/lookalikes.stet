@@ -20,6 +20,13 @@ pub fn is_quantity(text: [Word], number: Int) -> Bool {
     or (vocabulary.amount_units.has(next.text) and next.text[0].is_letter())
 }
 
+pub fn is_known_unit(lower: Str) -> Bool {
+  vocabulary.time_units.has(lower)
+    or vocabulary.amount_units.has(lower)
+    or measures.has(lower)
+    or lower == "per"
+}
+
 // Whether the words before `at` call for a reference, as in "subject to 4.2".
 pub fn is_invited(text: [Word], at: Int) -> Bool {
   lower_at(text, at - 1) is "under" | "see"

@@ -157,17 +157,20 @@ fn citation_references(
 ) -> List<Reference> {
   require 0 <= from < draft.clauses.size
 
-  // A number that could count something is never a sure reference, whatever its unit.
+  // A number that could count something is never a sure reference, whatever its unit, unless it has
+  // a dot and is listed after a reference that has one.
   claim result.size == citation.cited.size
-  claim every at, reference in result { is_wary(draft, citation, from, at, reference.is_certain) }
+  claim every at in 0..result.size { is_wary(draft, citation, from, at, result) }
 
-  var found = List<Reference>()
+  var found = List<Reference>(), has_dotted = false
   for at, cited in citation.cited {
     (targets, opening) = index.resolve_item(draft, citation, cited.number, from)
     relied_on: List<Int> = if citation.is_qualifier { [] } else { copy targets }
     is_own = targets.any(target => draft.contains(target, from))
-    may_be_figure =
-      citation.may_be_figure or amounts.may_be_amount(draft.body(from), citation, at, is_own)
+    is_dotted = cited.number.has('.')
+    may_be_figure = citation.may_be_figure
+      or amounts.may_be_amount(draft.body(from), citation, at, is_own, is_dotted and has_dotted)
+    has_dotted = has_dotted or (is_dotted and not may_be_figure)
     found.push(Reference {
       phrase: phrase(citation, cited.number),
       size: cited.size,
@@ -194,11 +197,21 @@ fn citation_references(
   found
 }
 
-spec fn is_wary(draft: Draft, citation: Citation, from: Int, at: Int, is_certain: Bool) -> Bool {
+spec fn is_wary(draft: Draft, citation: Citation, from: Int, at: Int, found: [Reference]) -> Bool {
   0 <= from < draft.clauses.size
-    and if citation.may_be_figure or amounts.counts_something(draft.body(from), citation, at) {
-      not is_certain
-    }
+    and found.get(at) is some(reference)
+    and if citation.may_be_figure
+        or (amounts.counts_something(draft.body(from), citation, at)
+          and not follows_dotted(citation, at, found)) {
+            not reference.is_certain
+          }
+}
+
+spec fn follows_dotted(citation: Citation, at: Int, found: [Reference]) -> Bool {
+  citation.cited.get(at)?.number.has('.') == true and any earlier in 0..at {
+    citation.cited.get(earlier)?.number.has('.') == true
+      and found.get(earlier)?.may_be_figure == false
+  }
 }
 
 // Reads the range that ends with the citation's number `at`. If no clause has the number of one of
