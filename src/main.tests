@@ -615,3 +615,32 @@ test "the second of two dotted references follows its clause" with scenarios {
     * in clause 2.1, "clause 1.2" became "clause 1.3", which is the same clause
     """)
 }
+
+test "a class of shares that's lost beside a disclosed figure" with scenarios {
+  was = """
+    1. The Buyer shall receive 100 A Shares.
+    """
+  now = """
+    1. The Buyer shall receive 200 Shares.
+    """
+  list = "Clause 1: from 100 to 200."
+  expect_report(was, now, list, 1, """
+    Undisclosed changes:   1 (1 to amounts, deadlines or obligations)
+    Redirected references: 0
+    Changed definitions:   0
+    Disclosed changes:     0
+
+    Numbers are the returned draft's unless marked "sent". Changes read [-removed-] and [+added+].
+
+    == UNDISCLOSED: amounts, deadlines and obligations ==
+
+    * AMOUNT: clause 1
+      was: The Buyer shall receive [-100 A-] Shares.
+      now: The Buyer shall receive [+200+] Shares.
+      Line 1 of the list names the clause but says only: Clause 1: from 100 to 200.
+
+    == Items in the list that describe no change that was found ==
+
+    * line 1: Clause 1: from 100 to 200.
+    """)
+}

@@ -95,3 +95,7 @@ test "a comma has to be quoted" {
   expect fits(text, "\"packing, or\" changed to \"packing or\"")
   expect not fits(text, "changed to packing or shipping")
 }
+
+test "Class A isn't Class with an article" {
+  expect not fits("The Buyer shall receive the Class <A|B> Shares.", "added \"B\"")
+}
