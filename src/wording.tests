@@ -99,3 +99,32 @@ test "a comma has to be quoted" {
 test "Class A isn't Class with an article" {
   expect not fits("The Buyer shall receive the Class <A|B> Shares.", "added \"B\"")
 }
+
+type Letter = Int where 0 <= it <= 3
+
+test "a letter in mid-sentence has to be given, whichever it is" (was: Letter, now: Letter) {
+  if was == now { return }
+  (old_letter, new_letter) = ("ABCD"[was..was + 1], "ABCD"[now..now + 1])
+  (form, ending) = each(
+    ("The Buyer shall receive the Class # Shares in full.", ""),
+    ("The Buyer shall receive 100 # Shares in full.", ""),
+    ("The whole cost is at Party # own risk in each case.", "'s"),
+    ("The Buyer shall receive:\n(a) # Shares in the Company.", ""),
+  )
+  (before, after) = (old_letter + ending, new_letter + ending)
+  changed = form.replace("#", "<{before}|{after}>")
+  expect fits(changed, "\"{before}\" changed to \"{after}\"")
+  expect not fits(changed, "added \"{after}\"") and not fits(changed, "deleted \"{before}\"")
+
+  lost = form.replace("#", "<new {before}|old>")
+  expect fits(lost, "\"new {before}\" changed to \"old\"")
+  expect not fits(lost, "\"new\" changed to \"old\"")
+}
+
+test "an A that starts a sentence or a quotation may still be an article" {
+  text = "The Buyer shall pay the price in full.<| A receipt is then due.>"
+  expect fits(text, "added \"{each("A ", "a ", "")}receipt is then due\"")
+  expect fits("<A|Any written> notice may go by post to the Buyer.", "added \"Any written\"")
+  expect fits("A Party <may|shall> end it by notice.", `"A Party may" changed to "A Party shall"`)
+  expect fits("It gets 100 <A|B> Shares in all.", `"A Shares" changed to "B Shares"`)
+}
