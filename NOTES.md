@@ -43,6 +43,7 @@
 - An item that gives only the new wording covers no more old words than it replaces, unless it quotes the words on both sides. If it says "increased" or "reduced", or gives an old figure in passing, that has to be true. So does `before "x"` or `after "x"`.
 - A word that gains or loses its capital inside a described edit has to be given as it's now written, unless it starts a sentence.
 - Articles and punctuation inside a described edit needn't be given. A change of punctuation alone has to be quoted, or called that by an item that names the clause. "Comma added" covers one added comma.
+- A capital A in mid-sentence isn't an article, as in "Class A" and "100 A Shares". An item that goes on from a lead-in starts in mid-sentence.
 - The point of ".5" and the minus of "-5" are part of the amount, and not punctuation.
 - "Forty-five (45)", "45" and "45th" are one figure in a list, as are "1.5m" and "1,500,000". Between the drafts, respelling a figure is an edit.
 - A reference is also redirected if its clause was deleted, lost a piece in a split or gained one in a merger, or now shares its number. "The preceding clause" and "the next clause" are references.

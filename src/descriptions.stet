@@ -86,7 +86,21 @@ pub fn read(text: [Word], is_locator: [Bool]) -> List<Description> {
   var reader = read_stated(text, is_locator)
   if reader.found.is_empty() { reader.read_bare_figures() }
   reader.read_stray_old_figure()
-  reader.found
+  reader.found.flat_map(
+    description => readings(description.was)
+      .flat_map(was => readings(description.now)
+        .map(now => Description { ..description, was, now }))
+  )
+}
+
+// The list doesn't show whether a phrase starts a sentence of the draft, so its first A may be a
+// letter, as in "A Shares", or an article, as in "A notice".
+fn readings(phrase: Phrase?) -> List<Phrase?> {
+  given = phrase else return [none]
+  if given.keys.first() != figures.letter_a { return [given] }
+  var article = copy given
+  article.keys[0] = "a"
+  [given, article]
 }
 
 // Whether some words are said to have changed, and not just given.

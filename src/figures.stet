@@ -10,8 +10,11 @@ const tens: List<Text> =
 
 const digit_chars = ascii_set("0123456789,.")
 
+// The key of a capital A in mid-sentence, as in "Class A", which isn't the article "a".
+pub const letter_a = "A"
+
 // Returns a key for each word. All the words of a figure have "=" and its value. Other words are
-// in lower case, without a plural or possessive ending.
+// in lower case, without a plural or possessive ending. The one exception is the `letter_a`.
 pub fn keys(text: [Word]) -> List<Text> {
   var found = List<Text>()
   while found.size < text.size {
@@ -44,6 +47,11 @@ fn word_key(text: [Word], at: Int) -> Text {
     or (lower == "cent" and lower_at(text, at - 1) == "per")
   if is_percent { return "%" }
   if words.is_sign(text, at) { return "sign {lower}" }
+  is_mid_sentence = at > 0 and not words.ends_sentence(text, at - 1)
+  if text[at].text is "A's" | "A'S" or (text[at].text == "A" and is_mid_sentence) {
+    return letter_a
+  }
+
   match lower {
     "percent" => "%"
     "pound" | "pounds" | "gbp" => "£"

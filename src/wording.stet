@@ -51,8 +51,20 @@ pub data Wording { all: List<Text>, loose: Keyed, exact: Keyed }
 pub fn Wording.new(draft: Draft) -> Wording {
   claim is_worded(result)
 
-  all = List.filled_by(draft.clauses.size, clause => figures.keys(draft.body(clause))).flatten()
+  all = List.filled_by(draft.clauses.size, clause => clause_keys(draft, clause)).flatten()
   Wording { loose: Keyed.new(all, false), exact: Keyed.new(all, true), all }
+}
+
+// The first word of "(a) A Shares" is in mid-sentence if it goes on from a lead-in.
+fn clause_keys(draft: Draft, clause: Int) -> List<Text> {
+  var keys = figures.keys(draft.body(clause))
+  if draft.body(clause).first()?.text == "A"
+      and draft.clauses[clause].parent is some(parent)
+      and draft.is_lead_in(parent) {
+    keys[0] = figures.letter_a
+  }
+
+  keys
 }
 
 pub spec fn is_worded(wording: Wording) -> Bool {
