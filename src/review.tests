@@ -251,3 +251,9 @@ test "a line break inside an item is no change" (marks: Marks, item: Section) {
     "",
   ).is_clear()
 }
+
+test "a figure in brackets that starts a line isn't relettered" {
+  sent = "1. The Buyer shall pay within One\n(1) Business Day of delivery."
+  reviewed = review(sent, sent.replace("(1)", "(3)"), "")
+  expect reviewed.findings.major.map(finding => finding.stake) == [:deadline]
+}
