@@ -119,3 +119,12 @@ test "a list of schedules with titles in brackets holds no headings" {
   list = "1. These apply:\nSchedule 1 (Fees)\nSchedule 2 (Rates)\n2. Law governs."
   expect shape("{list}\nSchedule 1 (Fees)\n1. Visits are free.") == "1 2 Schedule 1 >1"
 }
+
+test "a list in digits may follow a number, or start with a unit" {
+  text = each(
+    "1. Phase One\n(1) The Seller digs.\n(2) The Buyer pays.",
+    "1. It covers:\n(1) work in Phase One\n(2) work in Phase Two",
+    "1. Periods\n(1) Business Days are counted.\n(2) Months are not.",
+  )
+  expect shape(text) == "1 >1(1) >1(2)"
+}

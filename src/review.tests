@@ -257,3 +257,29 @@ test "a figure in brackets that starts a line isn't relettered" {
   reviewed = review(sent, sent.replace("(1)", "(3)"), "")
   expect reviewed.findings.major.map(finding => finding.stake) == [:deadline]
 }
+
+// Places for a figure in brackets, at the #, after a break at the |. It's spelled out at the @.
+const bracketed_figures: List<Text> = [
+  "1. The Buyer shall pay within @|# Business Days of delivery.",
+  "1. THE BUYER SHALL PAY WITHIN @|# DAYS.",
+  "1. The Seller shall deliver @|# Pumps each week.",
+  "1. The Buyer shall pay within the Grace Period|# days after delivery.",
+  "1. The Buyer shall:\n(1) pay within @|# Business Days; and\n(2) collect the goods.",
+  "1. The Seller shall:\n(1) deliver @|# Pumps; and\n(2) insure them.",
+]
+
+type Count = Int where 1 <= it <= 5
+
+test "a changed figure in brackets is one edit, wherever the line breaks" (was: Count, now: Count) {
+  spelled = ["One", "Two", "Three", "Four", "Five"][was - 1]
+  word = each(copy spelled, spelled.lower_ascii(), spelled.upper_ascii())
+  gap = each(" ", "\n")
+  for form in bracketed_figures {
+    text = form.replace("@", word)
+    sent = text.replace("|", gap).replace("#", "({was})")
+    reviewed = review(sent, text.replace("|", "\n").replace("#", "({now})"), "")
+    edits = if was == now { 0 } else { 1 }
+    expect reviewed.compared.edits.size == edits and reviewed.findings.major.size == edits
+    expect reviewed.compared.shifts.is_empty()
+  }
+}
