@@ -27,6 +27,7 @@
 - A list is ranked if its lead-in has "order", "priority", "precedence" or "respectively" in either draft. The lead-in may end in a full stop if the items are lettered or bulleted. A heading ranks nothing. A move in a ranked list is at least a change to an obligation.
 - Spacing, tabs, line breaks other than the blank line before closing words, Markdown's `#` and `**`, soft hyphens, and the style of quotes and dashes aren't changes. Capitals and punctuation are.
 - A clause's number isn't one of its words, so a new number is listed as harmless. A number that's out of order counts as a word. So does one after a gap, unless the next number follows on from it, or it skips fewer than ten and comes after a whole sentence or a heading.
+- A number in brackets that starts a line is a figure, and no item's mark, if it follows a number in words or has a known unit after it. With only one of those, it's a mark if it's in sequence with the items beside it, unless it repeats the number before it in mid-sentence.
 - Page numbers, running headers and a table of contents are compared like any other text.
 - A draft with no text in it is refused.
 - An item may use either draft's numbers, or those of a clause above. A deleted clause goes by its sent number, and a new one by its returned number.

@@ -1,6 +1,7 @@
 // A contract as a tree of clauses. Each word of the text is in exactly one clause, as part of its
 // label or of its body.
 import ./definitions
+import ./figures
 import ./labels { Label }
 import ./lookalikes
 import ./outline { Outline, Placement }
@@ -207,9 +208,10 @@ pub fn read(text: Str) -> Draft {
     is_row = in_contents[at] and reader.is_in_numbered_glossary()
     if (if is_row { labels.read_label(line) } else { candidates[at] }) is some(label) {
       next_item = candidates[at + 1..].first_where(later => later is not none)
-      var placement =
-        reader.outline.place(label, if next_item is some(some(next)) { next.number } else { "" })
-      if reader.accepts(label, placement, line, above) {
+      next_number = if next_item is some(some(next)) { next.number[..] } else { "" }
+      var placement = reader.outline.place(label, next_number)
+      if reader.accepts(label, placement, line, above)
+          and not reader.is_bracketed_figure(placement, line, next_number) {
         if reader.may_be_figure(label, placement, candidates[at + 1..]) { placement.fit = :stray }
         reader.start_numbered(label, placement, line, at + 1)
         continue
@@ -274,6 +276,22 @@ fn Reader.accepts(self, label: Label, placement: Placement, line: [Word], above:
         or (label.is_marked and not (is_inline and above[above.size - 1].lower is "and" | "or"))
     }
   }
+}
+
+// Whether a line starts with the "(1)" of "within One (1) Business Day". With just the number
+// before it or just the unit after, it's an item if the list bears that out.
+fn Reader.is_bracketed_figure(self, placement: Placement, line: [Word], next_number: Str) -> Bool {
+  if not line[0].is_item_mark() or @draft.clauses.is_empty() { return false }
+  value = line[0].text[1..line[0].text.size - 1].to_int() else return false
+  before = @draft.body(@draft.clauses.size - 1).last_items(8)
+  key = figures.keys(before).last() else ""
+  is_spelled = figures.is_figure(key) and before[before.size - 1].text[0].is_letter()
+  has_unit = lookalikes.is_known_unit(lower_at(line, 1))
+  if is_spelled and has_unit { return true }
+
+  is_next = placement.fit == :next and next_number != line[0].text
+  if is_spelled and lookalikes.is_prose(before) { return key == "={value}" or not is_next }
+  (is_spelled or has_unit) and not is_next and next_number != "({value + 1})"
 }
 
 // Any figure fits after a gap in the numbering. So such a number has to be borne out by the next
