@@ -196,3 +196,9 @@ test "any term in any layout lists its user, and no other clause" (
   found = effects(sent, sent.replace("pumps", "valves")).split('|').list()
   expect found.any(entry => entry.trim_prefix("The ") == "{shape.text}: 2")
 }
+
+test "a changed term lists the clauses that use its Latin plural" {
+  (term, plural) = each(("Analysis", "Analyses"), ("Index", "Indices"))
+  sent = "1. \"{term}\" means the new report.\n2. The Seller keeps the {plural}."
+  expect effects(sent, sent.replace("new", "old")) == "{term}: 2"
+}
