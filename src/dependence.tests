@@ -202,3 +202,27 @@ test "a changed term lists the clauses that use its Latin plural" {
   sent = "1. \"{term}\" means the new report.\n2. The Seller keeps the {plural}."
   expect effects(sent, sent.replace("new", "old")) == "{term}: 2"
 }
+
+table Ending | singular: Str | plural: Str {
+  greek      | "is"          | "es"
+  sis        | "sis"         | "ses"
+  ex         | "ex"          | "ices"
+  ix         | "ix"          | "ices"
+  plain_ex   | "ex"          | "exes"
+  plain_ix   | "ix"          | "ixes"
+  plain_ice  | "ice"         | "ices"
+  plain_i    | "i"           | "is"
+}
+
+test "a term is followed between its singular and its plural, whatever it starts with" (
+  letters: [u8; 3],
+  ending: Ending,
+  is_defined_in_plural: Bool,
+) {
+  start = "Za" + letters.map(byte => 'a' + byte % 26).utf8_lossy()
+  (singular, plural) = (start + ending.singular, start + ending.plural)
+  (term, used) = if is_defined_in_plural { (plural, singular) } else { (singular, plural) }
+  sent =
+    "1. \"{term}\" means new work.\n2. Keep the {used}.\n3. Keep the {used.upper_ascii()}.\n4. Law."
+  expect effects(sent, sent.replace("new work", "old work")) == "{term}: 2 3"
+}

@@ -74,3 +74,10 @@ test "a term and its plural have one stem" {
   )
   expect stem(pair[0]) == stem(pair[1])
 }
+
+test "short words keep their plurals, and don't become other words" {
+  same = words.split(each("API APIs", "KPI KPIS", "Axis Axes", "Taxi Taxis", "Thesis Theses"))
+  expect stem(same[0]) == stem(same[1])
+  apart = words.split(each("Taxis Tax", "API AP", "Prix Price", "Thesis These", "This The"))
+  expect stem(apart[0]) != stem(apart[1])
+}
