@@ -62,6 +62,7 @@
 - "Condition 4" and "Art. 4" can head a clause, and can name one in their list.
 - In a schedule, "paragraph 2" and "Condition 2" mean the schedule's own and "clause 2" the main agreement's, where they have one.
 - A definition has changed if it's new, gone or edited, or has a redirected reference. For a term that's defined in passing, any edit to that clause counts.
+- Two words with the same plural, such as "Base" and "Basis", count as one term.
 - If several clauses define one term, each that has the term is listed as depending on it.
 - A clause depends on the terms that it uses, the clauses that it refers to, the lead-in that it continues, and whatever those depend on.
 - Any change of words in a sentence with "shall", "may", "pays" or the like is a change to an obligation, unless it touches an amount or a deadline. A sentence is followed for 1,000 words each way, and doesn't end at "Ltd." or "e.g."

@@ -79,12 +79,29 @@ pub fn term_stems(name: [Word]) -> List<Text> {
 // Drops the endings of plurals and possessives, so that "Party" and "Parties'" agree.
 pub fn stem(word: Word) -> Text {
   lower = word.lower.trim_suffix("'s")
+  singular = lower.trim_suffix("s")
+  regular_stem(if has_latin_is(singular) { singular.trim_suffix("i") + "es" } else { copy lower })
+}
+
+fn regular_stem(lower: Str) -> Text {
   if (lower.strip_suffix("ies") else lower.strip_suffix("ie")) is some(start) { return start + "y" }
-  if lower.size <= 2 {
-    lower
-  } else {
-    lower.trim_suffix("s").trim_suffix("e").trim_suffix("s").trim_suffix("s")
-  }
+  if lower.size <= 2 { return lower }
+  if lower == "theses" { return lower }  // It would otherwise share the stem of "these".
+  with_latin_ic(lower.trim_suffix("s").trim_suffix("e").trim_suffix("s").trim_suffix("s"))
+}
+
+// "Analysis" takes the stem of "Analyses". "APIs", "Taxis" and "VIII" have no such plural.
+fn has_latin_is(singular: Str) -> Bool {
+  singular.ends_with("i")
+    and (singular.size > 3 or singular == "axi")
+    and singular != "taxi"
+    and words.roman_value(singular) is none
+}
+
+// "Index" and "Indexes" take the stem of "Indices". "Prix" has one syllable, and isn't "Price".
+fn with_latin_ic(start: Str) -> Text {
+  root = start.strip_suffix("ex") else start.strip_suffix("ix") else return start
+  if root.bytes.any(byte => "aeiouy".has(byte)) { root + "ic" } else { start }
 }
 
 // Whether a term's words are at a position, and start with a capital if the term does.

@@ -78,6 +78,7 @@ test "a term and its plural have one stem" {
 test "short words keep their plurals, and don't become other words" {
   same = words.split(each("API APIs", "KPI KPIS", "Axis Axes", "Taxi Taxis", "Thesis Theses"))
   expect stem(same[0]) == stem(same[1])
-  apart = words.split(each("Taxis Tax", "API AP", "Prix Price", "Thesis These", "This The"))
+  apart =
+    words.split(each("Taxis Tax", "API AP", "Prix Price", "Thesis These", "This The", "VIII VII"))
   expect stem(apart[0]) != stem(apart[1])
 }
