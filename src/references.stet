@@ -164,6 +164,10 @@ fn citation_references(
 
   var found = List<Reference>(), has_dotted = false
   for at, cited in citation.cited {
+    invariant found.size == at
+      and every done in 0..at { is_wary(draft, citation, from, done, found) }
+    invariant not has_dotted or has_dotted_before(citation, at, found)
+
     (targets, opening) = index.resolve_item(draft, citation, cited.number, from)
     relied_on: List<Int> = if citation.is_qualifier { [] } else { copy targets }
     is_own = targets.any(target => draft.contains(target, from))
@@ -182,7 +186,13 @@ fn citation_references(
     })
   }
 
+  spec judged = found
   for at, cited in citation.cited {
+    invariant found.size == judged.size and every one in 0..found.size {
+      found[one].is_certain == judged[one].is_certain
+        and found[one].may_be_figure == judged[one].may_be_figure
+    }
+
     if not cited.ends_range { continue }
     named = found[at - 1].targets + found[at].targets
     range = index.range(draft, citation, at, from, found[at - 1..at + 1])
@@ -198,17 +208,18 @@ fn citation_references(
 }
 
 spec fn is_wary(draft: Draft, citation: Citation, from: Int, at: Int, found: [Reference]) -> Bool {
+  follows_dotted =
+    citation.cited.get(at)?.number.has('.') == true and has_dotted_before(citation, at, found)
   0 <= from < draft.clauses.size
     and found.get(at) is some(reference)
     and if citation.may_be_figure
-        or (amounts.counts_something(draft.body(from), citation, at)
-          and not follows_dotted(citation, at, found)) {
-            not reference.is_certain
-          }
+        or (amounts.counts_something(draft.body(from), citation, at) and not follows_dotted) {
+          not reference.is_certain
+        }
 }
 
-spec fn follows_dotted(citation: Citation, at: Int, found: [Reference]) -> Bool {
-  citation.cited.get(at)?.number.has('.') == true and any earlier in 0..at {
+spec fn has_dotted_before(citation: Citation, at: Int, found: [Reference]) -> Bool {
+  any earlier in 0..at {
     citation.cited.get(earlier)?.number.has('.') == true
       and found.get(earlier)?.may_be_figure == false
   }
