@@ -24,6 +24,15 @@ pub fn shifts(sent: Draft, returned: Draft, paired: Pairing) -> List<Shift> {
     }
   }
 
+  // So have closing words that are merged with an item, or split off one.
+  claim every group in paired.groups {
+    every was in group.sent {
+      every now in group.returned {
+        if changes_scope(sent, returned, group, was, now) { lists_rescoping(result, was, now) }
+      }
+    }
+  }
+
   all = List
     .filled_by(paired.groups.size, index => pieces(index, paired.groups[index]))
     .flatten()
@@ -37,6 +46,14 @@ pub fn shifts(sent: Draft, returned: Draft, paired: Pairing) -> List<Shift> {
       every was in done.sent {
         every now in done.returned {
           if has_moved(sent, returned, paired, was, now) { lists_move(found, was, now) }
+        }
+      }
+    }
+
+    invariant every done in paired.groups[..index] {
+      every was in done.sent {
+        every now in done.returned {
+          if changes_scope(sent, returned, done, was, now) { lists_rescoping(found, was, now) }
         }
       }
     }
@@ -57,6 +74,12 @@ pub fn shifts(sent: Draft, returned: Draft, paired: Pairing) -> List<Shift> {
       invariant every done in own[..at] {
         if has_moved(sent, returned, paired, done.sent, done.returned) {
           lists_move(found, done.sent, done.returned)
+        }
+      }
+
+      invariant every done in own[..at] {
+        if changes_scope(sent, returned, group, done.sent, done.returned) {
+          lists_rescoping(found, done.sent, done.returned)
         }
       }
 
@@ -100,6 +123,15 @@ pub fn shifts(sent: Draft, returned: Draft, paired: Pairing) -> List<Shift> {
 data Side { draft: read Draft, group_of: [Int] }
 
 fn is_rescoped(sent: Draft, returned: Draft, paired: Pairing, piece: Piece) -> Bool {
+  claim if paired.groups.get(piece.group) is some(own)
+      and changes_scope(sent, returned, own, piece.sent, piece.returned) {
+    result
+  }
+
+  claim not result
+    or sent.clauses.get(piece.sent)?.is_paragraph == true
+    or returned.clauses.get(piece.returned)?.is_paragraph == true
+
   was = Side { draft: sent, group_of: paired.group_of_sent }
   now = Side { draft: returned, group_of: paired.group_of_returned }
   group = paired.groups[piece.group]
@@ -202,7 +234,40 @@ spec fn lists_move(found: [Shift], was: Int, now: Int) -> Bool {
   }
 }
 
+spec fn changes_scope(sent: Draft, returned: Draft, group: Group, was: Int, now: Int) -> Bool {
+  is_with_item(sent, group.sent, was, returned, now)
+    or is_with_item(returned, group.returned, now, sent, was)
+}
+
+// Whether closing words and an item, without the list's lead-in, are one item in the other draft.
+spec fn is_with_item(
+  own: Draft,
+  members: [Int],
+  clause: Int,
+  other: Draft,
+  counterpart: Int,
+) -> Bool {
+  own.clauses.get(clause)?.is_paragraph == true
+    and own.closes.get(clause) is some(last)
+    and own.clauses.get(last) is some(item)
+    and not (item.parent is some(lead_in) and members.has(lead_in))
+    and (any member in members { is_an_item(own, member) })
+    and is_an_item(other, counterpart)
+    and not other.closes.has(counterpart)
+}
+
+spec fn is_an_item(draft: Draft, clause: Int) -> Bool {
+  draft.is_item(clause) returns _ and draft.is_item(clause)
+}
+
+spec fn lists_rescoping(found: [Shift], was: Int, now: Int) -> Bool {
+  any shift in found {
+    shift.how == :rescoped and shift.sent == [was] and shift.returned == [now]
+  }
+}
+
 fn pieces(index: Int, group: Group) -> List<Piece> {
+  claim every piece in result { piece.group == index }
   claim every sent in group.sent {
     every returned in group.returned { result.has(Piece { group: index, sent, returned }) }
   }
