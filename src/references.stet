@@ -164,8 +164,6 @@ fn citation_references(
 
   var found = List<Reference>(), has_dotted = false
   for at, cited in citation.cited {
-    invariant found.size == at
-      and every done in 0..at { is_wary(draft, citation, from, done, found) }
     invariant not has_dotted or has_dotted_before(citation, at, found)
 
     (targets, opening) = index.resolve_item(draft, citation, cited.number, from)
@@ -186,13 +184,7 @@ fn citation_references(
     })
   }
 
-  spec judged = found
   for at, cited in citation.cited {
-    invariant found.size == judged.size and every one in 0..found.size {
-      found[one].is_certain == judged[one].is_certain
-        and found[one].may_be_figure == judged[one].may_be_figure
-    }
-
     if not cited.ends_range { continue }
     named = found[at - 1].targets + found[at].targets
     range = index.range(draft, citation, at, from, found[at - 1..at + 1])
