@@ -1040,3 +1040,18 @@ test "a move of closing words needs both of its ends too" {
     expect verdicts(apart, joined, item) != "+" and verdicts(joined, apart, item) != "+"
   }
 }
+
+test "a move's ends may be whole numbers, or names that look alike" {
+  text = "1. The Licensor shall:\n(a) send the keys;\n<2. The Licensee shall:\n(a) keep a log;\n>"
+  duty = "(b) pay the import duty;\n"
+  (sent, returned) =
+    (text.replace("<", duty).replace(">", ""), text.replace("<", "").replace(">", duty))
+  (goal, expected) = each(
+    ("2", "+"),
+    ("1", "?"),
+    ("the Licensee's list", "+"),
+    ("the Licensor's list", "?"),
+    ("the Licensing Agent's list", "?"),
+  )
+  expect verdicts(sent, returned, "Clause 1(b) moved to {goal}") == expected
+}

@@ -2,6 +2,7 @@
 // clause was and where it went, each by number or in words.
 import ./comparison { Comparison, Edit, Version }
 import ./descriptions { move_verbs }
+import ./glossary
 import ./statement { Statement }
 import ./vocabulary
 import ./words { Word, lower_at, set_of }
@@ -40,9 +41,7 @@ pub fn read(said: Statement) -> Ends {
         and (word.lower != "now" or lower_at(text, at + 1) is "in" | "under" | "part")
     } else if cited.get(at) is some(number) {
       found.add_number(role, number, lower_at(text, at + 1))
-    } else if not is_quoted
-        and word.starts_with_digit()
-        and (word.text.has('.') or word.text.has('(')) {
+    } else if not is_quoted and is_bare_number(text, at) {
       found.add_number(role, word.text, lower_at(text, at + 1))
     } else if not is_quoted and (word.text is "," | "." | ";" or stops.has(word.lower)) {
       is_in_place = false
@@ -52,6 +51,14 @@ pub fn read(said: Statement) -> Ends {
   }
 
   found
+}
+
+// As in "1.2", "1(b)" and "moved to 2".
+fn is_bare_number(text: [Word], at: Int) -> Bool {
+  text[at].starts_with_digit()
+    and (text[at].text.has('.')
+      or text[at].text.has('(')
+      or lower_at(text, at - 1) is "from" | "to")
 }
 
 // In "1(a) moved to 2(a), and 1(b) to 2(b)", the 1(b) is a subject again.
@@ -133,13 +140,16 @@ fn Side.apart_from(self, other: Side, others: [Int]) -> List<Int> {
   )
 }
 
-fn Side.has_word(self, clauses: [Int], word: Word) -> Bool {
-  clauses.any(clause => {
-    noun = @version.draft.clauses[clause].number.cut(' ').0
-    noun.lower_ascii() == word.lower
-      or @version.draft.body(clause)
-        .any(own => statement.is_related(word.lower.trim_suffix("'s"), own.lower))
-  })
+// How nearly some clauses have a word, from the least. "Licensee" only resembles "Licensor".
+type Nearness = lacks | resembles | has
+
+fn Side.nearness(self, clauses: [Int], word: Word) -> Nearness {
+  draft = @version.draft
+  text = clauses.flat_map(clause => words.split(draft.clauses[clause].number) + draft.body(clause))
+  stem = glossary.stem(word)
+  if text.any(own => glossary.stem(own) == stem) { return :has }
+  lower = word.lower.trim_suffix("'s")
+  if text.any(own => statement.is_related(lower, own.lower)) { :resembles } else { :lacks }
 }
 
 // Whether the numbers or the words in one role tell a side from the other. A heading that's above
@@ -156,12 +166,19 @@ fn Ends.gives(self, role: Role, side: Side, other: Side) -> Bool {
   given = @terms.filter(term => term.0 == role).map(term => term.1)
   if side.is_closing and given.any(word => word.lower == "closing") { return true }
   if role == :subject { return false }
-  names_another = given.any(
-    word => word.is_capitalized()
-      and (word.lower.ends_with("'s") or other.has_word(foreign, word))
-      and not side.has_word(side.holders, word)
-  )
 
-  not names_another
-    and given.any(word => side.has_word(own, word) and not other.has_word(foreign, word))
+  // A name that belongs to the other side, or to neither, makes the whole place untrue.
+  var tells_apart = false
+  for word in given.filter(each => not each.starts_with_digit()) {
+    there = Int(other.nearness(foreign, word))
+    above = side.nearness(side.holders, word)
+    if word.is_capitalized()
+        and (there > Int(above) or (word.lower.ends_with("'s") and above != :has)) {
+      return false
+    }
+
+    tells_apart = tells_apart or Int(side.nearness(own, word)) > there
+  }
+
+  tells_apart
 }
