@@ -84,10 +84,11 @@ fn phrase_end(text: [Word], is_free: [Bool], start: Int) -> Int {
     word = text[at].lower
     next = lower_at(text, at + 1)
     if word is "." | ";" and text.get(at + 1)?.follows_space != false { return at }
-    ends_part =
-      word is "," | "but" | "we" or (word == "and" and (is_verb(next) or auxiliaries.has(next)))
+    ends_part = word is "," | "but"
+      or (word == "we" and text[at - 1].text != ",")
+      or (word == "and" and (is_verb(next) or auxiliaries.has(next)))
     if ends_part and not (is_sentence or is_bare) { return at }
-    if word is not "in" | "," { is_bare = false }
+    if word != "in" { is_bare = false }
   }
 
   text.size
