@@ -285,11 +285,12 @@ fn announced_moves(
         number = compared.sent.draft.clauses[change.was.clauses[0]].number
         not change.changes_rank
           and (change.changes_scope or not given.has_number(number))
+          and 2 * words_in_move(compared, index, subject) > subject.size
           and given.suffice(compared, index)
       })
       .max_by(index => words_in_move(compared, index, subject))
     else return []
-  if 2 * words_in_move(compared, best, subject) > subject.size { [best] } else { [] }
+  [best]
 }
 
 fn words_in_move(compared: Comparison, index: Int, subject: [Text]) -> Int {
