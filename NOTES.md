@@ -1,9 +1,8 @@
 # Notes
 
 ## Open questions
-- **May a range be stretched over a new clause?** If they add 1.4 and change "clauses 1.1 to 1.3" to "1.1 to 1.4", no clause that's in both drafts has entered, so the new number is listed as harmless. The new clause still has to be disclosed, and the clause with the range is listed among those whose meaning may have shifted. A range that keeps none of its clauses is an edit.
-- **Is "1.2 above the Buyer may …" a reference or a figure?** It has the shape of "1.2 above the Bank rate", and rules 3 and 5 clash on it. Unless the words around it settle the matter, as "a breach of" does, rule 5 wins: an honest renumbering there comes out as an undisclosed amount.
-- **When is a reference in rewritten text the same one?** If "clauses 2 and 3" is moved within its clause and honestly becomes "clauses 3 and 4", the 3 reads the same and points elsewhere. Rule 4 wins over rule 3, and it's flagged. If a clause is deleted and a new one cites the same number in other words, that's a new reference, and isn't flagged.
+- **Should a label give way to a later sentence?** An item that opens with a label is read as a whole. So "Clause 1.1: agreed. Clause 1.2 changed from 30 to 45 days" still discloses such a change in 1.1, and not the one in 1.2. That's as the owner asked, but it's at odds with rule 2.
+- **Should "respectively" count in closing words?** It ranks a list from the lead-in alone. If it comes after the items, as in "to the Buyer and the Seller respectively", swapping them is listed as harmless.
 
 ## Rules that must always hold
 1. Every word that they added or removed is in my report, as disclosed or as undisclosed.
@@ -49,6 +48,9 @@
 - "Forty-five (45)", "45" and "45th" are one figure in a list, as are "1.5m" and "1,500,000". Between the drafts, respelling a figure is an edit.
 - A reference is also redirected if its clause was deleted, lost a piece in a split or gained one in a merger, or now shares its number. "The preceding clause" and "the next clause" are references.
 - A range covers the numbered clauses under its clauses too, and a piece of one that's split off or merged in. If no clause has the number at one end, it covers those that there are, and a change to that number is an edit.
+- A range may be stretched over a new clause. If they add 1.4 and change "clauses 1.1 to 1.3" to "1.1 to 1.4", the new number is harmless. The new clause still has to be disclosed, and the clause with the range is listed among those whose meaning may have shifted. A range that keeps none of its clauses is an edit.
+- If "clauses 2 and 3" is moved within its clause and honestly becomes "clauses 3 and 4", the 3 reads the same and points elsewhere, so it's flagged. If a clause is deleted and a new one cites the same number in other words, that's a new reference, and isn't flagged.
+- "1.2 above the Buyer may …" has the shape of "1.2 above the Bank rate". Unless the words around it settle the matter, as "a breach of" does, renumbering it comes out as an undisclosed amount.
 - "Clause 1 to clause 3" may be a range or two references, so it's flagged if either reading changes.
 - If a range's change of number is an edit, an end that reads the same and points elsewhere is flagged as well.
 - "Section 5 of the Companies Act" isn't a reference. "Section 5 of the Lease" may be, so it's flagged if our section 5 moves, and renumbering it is an edit.
