@@ -830,6 +830,7 @@ test "other ways that a change cites its own clause" {
     "Clause 2.2 is agreed, except that clause 2.1 is changed from 30 to 45 days",
     "Clause 2.2 accepted - clause 2.1 changed from 30 to 45 days",
     "As agreed in clause 2.2, clause 2.1 and clause 4 changed from 30 to 45 days",
+    `Further to our call on clause 2.2, we deleted "30" and inserted "45" in clause 2.1`,
     "In clause 2, we have changed clause 2.1 from 30 to 45 days",
     "Clause 2.2 changed from 10 to 20 days, and we have changed clause 2.1 from 30 to 45 days",
   )

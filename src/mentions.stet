@@ -82,16 +82,23 @@ fn phrase_end(text: [Word], is_free: [Bool], start: Int) -> Int {
   for at in start..text.size {
     if not is_free[at] { continue }
     word = text[at].lower
-    next = lower_at(text, at + 1)
     if word is "." | ";" and text.get(at + 1)?.follows_space != false { return at }
     ends_part = word is "," | "but"
       or (word == "we" and text[at - 1].text != ",")
-      or (word == "and" and (is_verb(next) or auxiliaries.has(next)))
+      or (word == "and" and acts_on_clause(text[at + 1..]))
     if ends_part and not (is_sentence or is_bare) { return at }
     if word != "in" { is_bare = false }
   }
 
   text.size
+}
+
+// As after the "and" of "and have deleted clause 1.2", but not that of `deleted "x" and inserted
+// "y" in clause 1.2`.
+fn acts_on_clause(text: [Word]) -> Bool {
+  verb = text.find_where(word => not auxiliaries.has(word.lower)) else return false
+  object = lower_at(text, verb + 1)
+  is_action(text[verb].lower) and (object == "new" or vocabulary.is_reference_noun(object))
 }
 
 // After one of these, a clause is cited for comparison, or as a reason.
