@@ -1,8 +1,7 @@
 # Notes
 
 ## Open questions
-- **Should a label give way to a later sentence?** An item that opens with a label is read as a whole. So "Clause 1.1: agreed. Clause 1.2 changed from 30 to 45 days" still discloses such a change in 1.1, and not the one in 1.2. That's as the owner asked, but it's at odds with rule 2.
-- **Should "respectively" count in closing words?** It ranks a list from the lead-in alone. If it comes after the items, as in "to the Buyer and the Seller respectively", swapping them is listed as harmless.
+- **Should a decision follow a paragraph to another line?** A paragraph with no number is named by its line in the returned draft, so its entry reads differently if they add a line above it, and has to be decided again. So does a new clause, a move or a redirected reference that gets a new number, since only an edited clause may have one.
 
 ## Rules that must always hold
 1. Every word that they added or removed is in my report, as disclosed or as undisclosed.
@@ -11,8 +10,11 @@
 4. A reference that reads the same, and now points elsewhere, is always flagged, whatever their list says. A range is a reference, and points to every clause in it.
 5. An amount is never passed off as a renumbered reference. But a number with a dot that's listed after a reference with a dot is a reference, unless a known unit follows it.
 6. When a definition changes, I'm shown every clause that depends on it, even through other definitions and references, in any layout that README.md gives.
-7. Undisclosed changes to amounts, deadlines and obligations come before everything else.
+7. Undisclosed changes to amounts, deadlines and obligations come before everything else, unless I've accepted them.
 8. Closing words never join or leave an item as harmless layout.
+9. A decision never covers a change other than the one I marked, and nothing that the other side writes can count as a mark.
+10. Deciding hides nothing: every change, redirected reference and dependent clause is still in the report.
+11. The reply has every objection that fits, and never a note on something I accepted. There's no reply while anything is undecided.
 
 ## Other rules
 - Naming a clause doesn't disclose what was done to it. A false alarm costs a minute, and a false all-clear may cost the deal.
@@ -23,7 +25,7 @@
 - A list's items are lettered or bulleted, or numbered under a lead-in. Its closing words may have a capital, and go on through further paragraphs up to a heading. It's also a move if they get a letter of their own, or if an item passes them. Running a whole list into one paragraph isn't one.
 - A move of closing words is at least a change to an obligation. Its item has to say "moved", and give both ends. "Closing words" is one, so "Closing words moved into clause 1(c)" will do.
 - A paragraph with no number is a heading or a table's cell if it ends in a colon, or has up to eight words and no full stop. It's a move when a paragraph passes one of those, or when cells change order, even by whole rows.
-- A list is ranked if its lead-in has "order", "priority", "precedence" or "respectively" in either draft. The lead-in may end in a full stop if the items are lettered or bulleted. A heading ranks nothing. A move in a ranked list is at least a change to an obligation.
+- A list is ranked if its lead-in has "order", "priority", "precedence" or "respectively" in either draft, or its closing words have "respectively". Closing words after a list that ends an outer list rank both. The lead-in may end in a full stop if the items are lettered or bulleted. A heading ranks nothing. A move in a ranked list is at least a change to an obligation.
 - Spacing, tabs, line breaks other than the blank line before closing words, Markdown's `#` and `**`, soft hyphens, and the style of quotes and dashes aren't changes. Capitals and punctuation are.
 - A clause's number isn't one of its words, so a new number is listed as harmless. A number that's out of order counts as a word. So does one after a gap, unless the next number follows on from it, or it skips fewer than ten and comes after a whole sentence or a heading.
 - A number in brackets that starts a line is a figure, and no item's mark, if it follows a number in words or has a known unit after it. With only one of those, it's a mark if it's in sequence with the items beside it, unless it repeats the number before it in mid-sentence.
@@ -32,6 +34,7 @@
 - An item may use either draft's numbers, or those of a clause above. A deleted clause goes by its sent number, and a new one by its returned number.
 - An item that names no clause covers one edit, and if it has a subject, such as "payment period", only in a clause that mentions it.
 - If the sentence, or the part between commas, that describes a change cites a clause of its own, the change is in that clause and not in one that was mentioned earlier. "But", "we" and a colon start a part too. That doesn't go for an item that opens with a label such as "Clause 1.1:", or for a paragraph that's cited after its schedule. After "In clause 1.1,", the other clause has to be what's "changed" or "deleted".
+- A label gives way to a later sentence that opens with a clause of its own, as in "Clause 1.1: agreed. Clause 1.2: from 30 to 45 days". A semicolon ends a sentence too, and the clause may come after a word such as "In" or "New", or be in a label. It doesn't give way to "We have changed clause 1.2", or to a paragraph that's cited after its schedule.
 - Otherwise an item's words apply to the first clause that it cites, to those listed with it, and to those after "in", "also" or "change to". They don't apply to one that's cited for comparison, as in "to match clause 2", "as in clause 2" or "see clause 2", or to the rest of a clause that's cited along with a part of it.
 - An item covers one edit in each clause that it names. It covers as many as it says with "twice", "in three places" or "both instances", and any number with "throughout", "references to" or a range of clauses. "Throughout the Term" doesn't count, and "throughout" doesn't reach a change that's listed after it.
 - `Deleted "x" and inserted "y"` covers one replacement, or a deletion and an insertion, but not all three.
@@ -69,3 +72,7 @@
 - A clause depends on the terms that it uses, the clauses that it refers to, the lead-in that it continues, and whatever those depend on.
 - Any change of words in a sentence with "shall", "may", "pays" or the like is a change to an obligation, unless it touches an amount or a deadline. A sentence is followed for 1,000 words each way, and doesn't end at "Ltd." or "e.g."
 - A shift in meaning that follows from disclosed changes is reported, but doesn't change the exit code.
+- A decision fits the change or reference whose entry reads the same, apart from spacing, line breaks and the remark about their list. An edited clause may have a new number, if it's the same sent clause. Entries that read alike are matched in order, but only if there are as many as before.
+- There may be blank lines between an entry and its mark, but not between a heading and its mark. A mark inside an entry is refused, and so is one whose note runs on to another line.
+- A heading's mark also goes to an entry that's marked `undecided`, and its note goes with it.
+- Decisions that fit nothing aren't read back, but a wrong mark among them is still refused, as is one below their heading.
