@@ -1,7 +1,7 @@
 // Cuts the other side's list of changes into items, and each item into statements.
 import ./citations { Citation }
 import ./descriptions
-import ./mentions { Part }
+import ./mentions
 import ./statement { Statement }
 import ./words { Word, lower_at }
 
@@ -13,9 +13,7 @@ pub fn read(text: Str) -> List<Item> {
   var items = List<Item>(), heading = List<Citation>()
   for entry in entries(text) {
     var statements = List<Statement>(), inherited = copy heading
-    is_labeled = mentions.opens_with_label(entry.text)
-    for part in parts(entry.text)
-        .flat_map(whole => if is_labeled { [Part { text: whole }] } else { mentions.cut(whole) }) {
+    for part in mentions.cut_item(entry.text, parts(entry.text)) {
       var next = statement.read(part.text, inherited)
       if part.is_mention { next.descriptions.clear() }
       inherited = next.citations

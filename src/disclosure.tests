@@ -852,6 +852,70 @@ test "a label, a comparison and a clause that's in the wording leave a change wh
   expect after("30", "45", item) == "+?"
 }
 
+test "a label gives way to a sentence that opens with a clause of its own" {
+  label = each(
+    "Clause 2.2: agreed.",
+    "Clause 2.2: agreed;",
+    "Clause 2.2: agreed!",
+    "2.2 Notice - agreed. Thank you.",
+    "Clause 2.2 (Notice).",
+    "Clause 2.2: not accepted.",
+    `Clause 2.2: added "in writing."`,
+    "Clause 4: noted. Clause 2.2: from 10 to 20 days.",
+  )
+  sentence = each(
+    "Clause 2.1: from 30 to 45 days",
+    "Clause 2.1 changed from 30 to 45 days.",
+    "Clause 2.1: 45 days. Clause 3: unchanged.",
+    "In clause 2.1, we have changed 30 to 45 days",
+  )
+  expect after("30", "45", "{label} {sentence}") == "+?"
+}
+
+test "other sentences that open with a clause of their own" {
+  sentence = each(
+    "2.1: from 30 to 45 days",
+    "2.1 period changed to 45 days",
+    "Re clause 2.1: from 30 to 45 days",
+    "Payment terms (clause 2.1): from 30 to 45 days",
+    "Clause 2.1: we have changed the time under clause 2.2 from 30 to 45 days",
+    "Clause 2.1: from 30 to 45 days. We have not changed anything else.",
+  )
+  expect after("30", "45", "Clause 2.2: agreed. {sentence}") == "+?"
+  list = "Clause 4: from 10 to 20 days. Clause 2.2 is agreed, but clause 2.1 is now 45 days."
+  expect after("30", "45", list) == "+?"
+  expect after("30", "45", "Definition of Site: agreed. Clause 2.1: 30 to 45 days") == "+-"
+  expect after("30", "45", "Clause 2.1: 45 days. Clause 2.2: 45 days.") == "++"
+}
+
+test "a label holds through a sentence that doesn't open with a clause of its own" {
+  item = each(
+    "Clause 2.1: too short. We have changed the time under clause 2.2 from 30 to 45 days",
+    "Clause 2.1: too short. Like clause 2.2, it has changed from 30 to 45 days.",
+    "Clause 2.1: too short. To match clause 2.2: from 30 to 45 days.",
+    "Clause 2.1: too short, cf. clause 2.2, so changed from 30 to 45 days.",
+    "Clause 2.1: as others, e.g. clause 2.2, changed from 30 to 45 days.",
+  )
+  expect after("30", "45", item) == "+?"
+  quoting = `Clause 2.1: you wrote "No. Clause 2.2 suffices" but we changed 30 to 45 days.`
+  expect after("30", "45", quoting) == "+-"
+  expect after("30", "45", "Clause 2.1; clause 2.2: from 30 to 45 days") == "++"
+
+  sent = "1. Pumps cost £5.\nSchedule 1\n1. Visits cost £5."
+  list = "Schedule 1: agreed. Paragraph 1: from £5 to £6"
+  expect verdicts(sent, sent.replace("£5", "£6"), list) == "?+"
+}
+
+test "a figure that opens a sentence isn't a clause" {
+  figure = each("1.5% is now 2.5%", "1.5 times is now 2.5 times")
+  sent = "1. Interest is 1.5{if figure.has('%') { "%" } else { " times" }} a year."
+  expect verdicts(sent, sent.replace("1.5", "2.5"), "Clause 1: too low. {figure}") == "+"
+}
+
+test "a refusal after two labels is of both" {
+  expect after("30", "45", "Clause 2.1: 45 days. Clause 2.2: 45 days. Not accepted.") == "??"
+}
+
 test "clauses that are listed together still share their change" {
   item = each(
     "Clause 2.1, clause 2.2 and clause 4 changed from 30 to 45 days",

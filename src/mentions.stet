@@ -3,6 +3,8 @@
 import ./citations { Citation }
 import ./descriptions { add_verbs, auxiliaries, delete_verbs, is_verb, move_verbs, split_verbs }
 import ./figures
+import ./lookalikes
+import ./redline { Span }
 import ./statement { Statement }
 import ./vocabulary
 import ./words { Word, lower_at, set_of }
@@ -13,38 +15,113 @@ pub data Part { text: List<Word>, is_mention: Bool = false }
 // With one of these, "Clause 1.1 agreed." is a remark and no label.
 const remarks = set_of("agreed accepted noted ok unchanged see")
 
-// As "Clause 1.1:", "1.1 Payment -", "Re clause 1.1:" and "Clause 1.1 (Payment)." are.
-pub fn opens_with_label(text: [Word]) -> Bool {
+// Returns where a label ends, if the text opens with one such as "Clause 1.1:", "1.1 Payment -",
+// "Re clause 1.1:" or "Clause 1.1 (Payment).".
+fn label_end(text: [Word]) -> Int? {
   cited = statement.cited_in(text)
   var others = List<Word>()
   for at, word in text {
     if cited.any(citation => citation.first <= at < citation.end) { continue }
     is_mark = word.text is ":" | "|" or (word.text == "-" and word.follows_space)
     if is_mark or word.text == "." or (at > 0 and text[at - 1].ends_cell) {
-      return names_place(statement.read(text[..at], []))
+      is_label = names_place(statement.read(text[..at], []))
         and (others.all(other => other.is_capitalized() or vocabulary.is_glue(other))
           or (is_mark and (others.size <= 3 or cited.first()?.first == 0)))
+      return if is_label { at } else { none }
     }
 
-    if word.text == "," or auxiliaries.has(word.lower) or remarks.has(word.lower) { return false }
+    if word.text == "," or auxiliaries.has(word.lower) or remarks.has(word.lower) { return none }
     if not word.is_punctuation() { others.push(word) }
   }
 
-  false
+  none
 }
 
 fn names_place(said: Statement) -> Bool {
   not (said.citations.is_empty() and said.terms.is_empty())
 }
 
-pub fn cut(text: [Word]) -> List<Part> {
+// Cuts each of the `pieces` that make up an item's `text`. A label holds until a sentence opens
+// with a clause of its own, and the rest is then read as if it were an item by itself.
+pub fn cut_item(text: [Word], pieces: [List<Word>]) -> List<Part> {
+  var label = label_end(text).map(end => Span { start: 0, end })
+  starts = if label is none { [] } else { sentence_starts(text) }
+  var found = List<Part>(), start = 0
+  for piece in pieces {
+    end = start + piece.size
+    refusal = closing_refusal(piece)
+    for at in starts.filter(each => start <= each < end) {
+      held = label else break
+      if at < held.end { continue }
+      sentence = text[at..starts.first_where(next => next > at) else text.size]
+      if not gives_way(text[held.start..held.end], sentence) { continue }
+      if at > start { found.push(Part { text: text[start..at] + refusal }) }
+      start = at
+      label = label_end(text[at..]).map(size => Span { start: at, end: at + size })
+    }
+
+    found.extend(
+      if label is none { cut(text[start..end]) } else { [Part { text: copy text[start..end] }] }
+    )
+    start = end
+  }
+
+  found
+}
+
+const short_forms = set_of("cf eg ie viz vs incl excl approx min max")
+
+// Lists where each sentence but the first starts. A semicolon ends one too.
+fn sentence_starts(text: [Word]) -> List<Int> {
+  openers = descriptions.quotations(text)
+  is_free = free_words(text)
+  List.filled_by(text.size, at => at).filter(at => {
+    if at == 0 or not text[at].follows_space { return false }
+
+    // A full stop may be inside the mark that closes a quotation or brackets.
+    if text[at - 1].text is "\"" | "'" | ")" {
+      return openers[at] is none and lower_at(text, at - 2) == "."
+    }
+
+    is_short_form = short_forms.has(lower_at(text, at - 2))
+      or (lower_at(text, at - 2) is "g" | "e" and lower_at(text, at - 3) == ".")
+    is_free[at - 1]
+      and (text[at - 1].text is ";" | "?" | "!" or (text[at - 1].text == "." and not is_short_form))
+  })
+}
+
+// A closing "Not accepted" may be said of every clause before it.
+fn closing_refusal(text: [Word]) -> List<Word> {
+  last = sentence_starts(text).last() else return []
+  if statement.is_bare_refusal(text[last..]) { text[last..] } else { [] }
+}
+
+const opening_words = set_of("in re regarding new old also and but sub -")
+
+// Whether a sentence opens with a clause of its own, which ends what a label covers.
+fn gives_way(label: [Word], sentence: [Word]) -> Bool {
+  is_labeled = label_end(sentence) is some(end) and sentence[end].text != "."
+  own = statement.cited_in(sentence).first() else return is_labeled
+  if statement.cited_in(label).last() is some(outer) and is_relative(own, outer) { return false }
+
+  // As in "1.5% is now 2.5%".
+  if own.noun == "" and lookalikes.is_known_unit(lower_at(sentence, own.end)) { return false }
+  lead = sentence[..own.first]
+  lead.all(word => opening_words.has(word.lower)) or (is_labeled and not opens_comparison(lead))
+}
+
+// A word is free if it's outside any quotation or citation.
+fn free_words(text: [Word]) -> List<Bool> {
   openers = descriptions.quotations(text)
   cited = statement.cited_in(text)
-  is_free = List.filled_by(
+  List.filled_by(
     text.size,
     at => openers[at] is none and not cited.any(citation => citation.first <= at < citation.end),
   )
+}
 
+fn cut(text: [Word]) -> List<Part> {
+  is_free = free_words(text)
   has_denial = statement.read(text, []).denies_change()
   var found = List<Part>(), start = 0
   for at in 1..text.size {
@@ -67,7 +144,6 @@ pub fn cut(text: [Word]) -> List<Part> {
   found
 }
 
-// A word `is_free` if it's outside any quotation or citation.
 fn starts_phrase(text: [Word], is_free: [Bool], at: Int) -> Bool {
   follows_break =
     is_free[at - 1] and text[at - 1].lower is "." | ";" | "," | ":" | "-" | "and" | "but"
