@@ -23,13 +23,15 @@ pub data Clause {
 }
 
 // `owners` gives the clause of each word, and `holders` what each clause comes under. `closes` has
-// the closing words of each list, with the list's last item.
+// the closing words of each list, with the list's last item. `respective` has the items whose
+// closing words say "respectively".
 pub type Draft {
   pub readonly clauses: List<Clause>,
   pub readonly words: List<Word>,
   pub readonly owners: List<Int>,
   pub readonly holders: List<Int?> = [],
   pub readonly closes: Map<Int, Int> = Map(),
+  respective: Set<Int> = Set(),
 }
   // Each word is in the body of its owner, and of no other clause.
   claim @owners.size == @words.size
@@ -55,10 +57,12 @@ pub fn Draft.is_lead_in(self, clause: Int) -> Bool {
     or last.lower is "shall" | "will" | "must" | "may" | "not" | "to" | "for" | "if"
 }
 
-// Whether a clause is an item of a list whose order matters, going by the list's lead-in.
+// Whether a clause is an item of a list whose order matters, going by the list's lead-in and its
+// closing words.
 pub fn Draft.is_ranked(self, clause: Int) -> Bool {
   item = @clauses[clause]
   parent = item.parent else return false
+  if @respective.has(clause) { return true }
   body = @body(parent)
   is_listed = item.number.ends_with(")") or (item.number == "" and not item.is_paragraph)
   (@is_lead_in(parent) or (is_listed and body.last()?.text == "."))
@@ -86,6 +90,26 @@ fn Draft.find_closing_words(self) -> Map<Int, Int> {
       found[at] = at - 1
     } else if found.get(at - 1) is some(item) and @is_plain_paragraph(at) and not @is_caption(at) {
       found[at] = item
+    }
+  }
+
+  found
+}
+
+// Where an inner list ends an outer one too, the closing words may be those of either.
+fn Draft.find_respective_items(self) -> Set<Int> {
+  var found = Set<Int>()
+  last_items = Set.of(@closes.values())
+  for closing, innermost in @closes {
+    if not @body(closing).any(word => word.lower == "respectively") { continue }
+    for last in @lineage(innermost) {
+      parent = @clauses[last].parent else break
+      if not (@is_item(last) and @ends_list(last)) { break }
+      found.add(last)
+      for item in @children(parent).filter(each => each < last and @is_item(each)).reversed() {
+        if last_items.has(item) { break }  // It ends an earlier list under the same clause.
+        found.add(item)
+      }
     }
   }
 
@@ -223,6 +247,7 @@ pub fn read(text: Str) -> Draft {
 
   reader.draft.holders = reader.draft.find_holders()
   reader.draft.closes = reader.draft.find_closing_words()
+  reader.draft.respective = reader.draft.find_respective_items()
   reader.draft
 }
 

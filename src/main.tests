@@ -644,3 +644,54 @@ test "a class of shares that's lost beside a disclosed figure" with scenarios {
     * line 1: Clause 1: from 100 to 200.
     """)
 }
+
+test "a label that gives way, and items that swap before \"respectively\"" with scenarios {
+  was = """
+    1. Terms
+    1.1 The Buyer shall pay the price within 30 days.
+    1.2 The Seller shall deliver the goods within 30 days.
+    1.3 These costs are paid:
+    (a) the freight;
+    (b) the import duty;
+    (c) the storage fee,
+
+    by the Buyer, the Seller and the Agent respectively.
+    """
+  now = """
+    1. Terms
+    1.1 The Buyer shall pay the price within 30 days.
+    1.2 The Seller shall deliver the goods within 45 days.
+    1.3 These costs are paid:
+    (a) the import duty;
+    (b) the freight;
+    (c) the storage fee,
+
+    by the Buyer, the Seller and the Agent respectively.
+    """
+  expect_report(was, now, "Clause 1.1: agreed. Clause 1.2: from 30 to 45 days.", 1, """
+    Undisclosed changes:   1 (1 to amounts, deadlines or obligations)
+    Redirected references: 0
+    Changed definitions:   0
+    Disclosed changes:     1
+
+    Numbers are the returned draft's unless marked "sent". Changes read [-removed-] and [+added+].
+
+    == UNDISCLOSED: amounts, deadlines and obligations ==
+
+    * OBLIGATION: clause 1.3(b) (Terms) has moved from sent clause 1.3(a)
+      words:     the freight;
+      was under: clause 1.3: These costs are paid:
+      now under: clause 1.3: These costs are paid:
+
+    == Disclosed changes ==
+
+    * DEADLINE: clause 1.2 (Terms)
+      was: The Seller shall deliver the goods within [-30-] days.
+      now: The Seller shall deliver the goods within [+45+] days.
+      Line 1 of the list says: Clause 1.1: agreed. Clause 1.2: from 30 to 45 days.
+
+    == Harmless: numbering and layout ==
+
+    * sent clause 1.3(b) is now clause 1.3(a)
+    """)
+}

@@ -243,6 +243,68 @@ test "closing words join or leave an item only as a move in the first group" (
   if other is not :joined(1) | :wrapped(1) { expect edits.size == moves }
 }
 
+fn with_order(marks: Marks, order: [Int], closing: Str) -> Text {
+  var contract = "1. Liability\n1.1 These losses are borne:\n"
+  for at, loss in order {
+    contract.add(
+      "{marks.form.replace("@", "abc"[at..at + 1]).replace("#", "{at + 1}")} {losses[loss]};\n"
+    )
+  }
+
+  "{contract}\n{closing}\n2. English law governs."
+}
+
+test "\"respectively\" in the closing words ranks a list, and other words there don't" (
+  marks: Marks,
+  swaps: List<(Section, Section)>,
+) {
+  closing = each(
+    "by the Buyer, the Seller and the Agent respectively.",
+    "They fall RESPECTIVELY on the Buyer, the Seller and the Agent.",
+    "in each case in full.\n\nThey fall on the Buyer, the Seller and the Agent respectively.",
+    "by the Buyer in order to save time.",
+  )
+  original: List<Int> = [0, 1, 2]
+  var order = copy original
+  for (a, b) in swaps { order.swap(a, b) }
+
+  reviewed = review(with_order(marks, original, closing), with_order(marks, order, closing), "")
+  expect reviewed.is_clear() == (order == original or closing.contains("in order"))
+  expect reviewed.findings.minor.is_empty()
+}
+
+test "closing words rank the lists that they end, and no other" {
+  sent = """
+    1. The Seller shall supply:
+    (a) new pumps;
+    (b) spare valves;
+
+    at its own cost.
+
+    These are then paid:
+    (a) the freight;
+    (b) the import duty;
+    (c) the charges for:
+    (i) cold storage;
+    (ii) night work,
+
+    by each party respectively.
+    2. The Buyer shall:
+    (a) open the gate;
+    (b) unload every crate;
+    (c) sign for them.
+    """
+  for (a, b, is_ranked) in [
+    ("new pumps", "spare valves", false),
+    ("the freight", "the import duty", true),
+    ("cold storage", "night work", true),
+    ("open the gate", "unload every crate", false),
+  ] {
+    returned = sent.replace(a, "#").replace(b, a).replace("#", b)
+    expect review(sent, returned, "").is_clear() == not is_ranked
+  }
+}
+
 test "a line break inside an item is no change" (marks: Marks, item: Section) {
   text = "in each case up to £1,000."
   expect review(
