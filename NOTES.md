@@ -73,6 +73,7 @@
 - Any change of words in a sentence with "shall", "may", "pays" or the like is a change to an obligation, unless it touches an amount or a deadline. A sentence is followed for 1,000 words each way, and doesn't end at "Ltd." or "e.g."
 - A shift in meaning that follows from disclosed changes is reported, but doesn't change the exit code.
 - A decision fits the change or reference whose entry reads the same, apart from spacing, line breaks and the remark about their list. An edited clause may have a new number, if it's the same sent clause. Entries that read alike are matched in order, but only if there are as many as before.
+- Words that are run together don't read the same as words that are apart. What looks like a remark is compared like the rest if it's on a line that's laid out as a quotation, since their draft could say it.
 - There may be blank lines between an entry and its mark, but not between a heading and its mark. A mark inside an entry is refused, and so is one whose note runs on to another line.
 - A heading's mark also goes to an entry that's marked `undecided`, and its note goes with it.
 - Decisions that fit nothing aren't read back, but a wrong mark among them is still refused, as is one below their heading.

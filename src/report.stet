@@ -11,7 +11,7 @@ import ./review { Finding, Review }
 import ./structure { Shift }
 import ./words
 
-const width = 92
+pub const width = 92
 
 type Page { text: Text = "" }
 

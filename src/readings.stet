@@ -1,0 +1,92 @@
+// Tells whether two entries of a report read the same. Today's entries are read just as the saved
+// ones are, so an entry always reads the same as itself.
+import ./marks
+import ./report
+import ./stakes { Stake }
+import ./words
+
+// Both leave out spacing, line breaks and the remark about their list. `key` also leaves out an
+// edited clause's new number, so it's the same for all the entries that a decision may fit.
+pub data Reading { text: Text, key: Text }
+
+pub fn of(lines: [Text]) -> Reading {
+  all = lines.flat_map(line => texts_of(line))
+  is_change = all is [_, class, ":", ..] and Stake.from_name(class.lower_ascii()) is not none
+  kept = all[..(if is_change { remark_start(lines, all) } else { none }) else all.size]
+  text = kept.join(" ")
+  Reading { text, key: (if is_change { by_sent_clause(kept) } else { none }) else text }
+}
+
+// Words stay apart, since "a part" isn't "apart".
+fn texts_of(line: Str) -> List<Text> { words.split(line).map(word => word.text) }
+
+fn starts_label(text: [Text]) -> Bool {
+  text is ["was" | "now" | "words", ":", ..]
+    or text is ["was" | "now", "under", ":", ..]
+    or text is ["pointed" | "points", "to", ":", ..]
+}
+
+fn starts_remark(text: [Text]) -> Bool {
+  text is ["Line", _, "of", "the", "list", "says", ":", ..]
+    or text is ["Line", _, "of", "the", "list", "names", "the", "clause", "but", "says", "only", ..]
+}
+
+// A quotation's later lines are indented past its label, of which this is the shortest.
+const hanging_indent = "was: ".size
+
+// Their draft may imitate a remark, to keep the words after it from being compared. So one doesn't
+// count on a line that's laid out as a quotation, or in the middle of any line if added words end
+// after it.
+fn remark_start(lines: [Text], all: [Text]) -> Int? {
+  var start = 0, margin: Int? = none, is_past_title = false
+  for line in lines {
+    own = texts_of(line)
+    indent = marks.indent(line)
+    if starts_label(own) { margin = indent }
+    is_quotation = line.char_count() <= report.width
+      and (starts_label(own) or (margin is some(left) and indent >= left + hanging_indent))
+    for at in start..start + own.size {
+      if starts_label(all[at..]) { is_past_title = true }
+      if is_quotation or not is_past_title or not starts_remark(all[at..]) { continue }
+      if at == start or not any end in at..all.size { all[end..] is ["+", "]", ..] } { return at }
+    }
+
+    start += own.size
+  }
+
+  none
+}
+
+// Makes one key of `AMOUNT: clause 3.1 (Cap) was: …` and `AMOUNT: clause 4.1 (Cap), sent as clause
+// 3.1 was: …`. Returns none for any other shape of title. A heading and a term are in their words,
+// so nothing inside those is taken for the report's own.
+fn by_sent_clause(entry: [Text]) -> Text? {
+  var name = List<Text>(), titles = List<Text>()
+  var at = 3, depth = 0, is_in_term = false, is_renumbered = false
+  while at < entry.size and depth >= 0 {
+    if depth == 0 and not is_in_term {
+      if entry[at..] is ["was", ":", ..] {
+        return [entry[..3], name, titles, entry[at..]].map(part => part.join(" ")).join("\n")
+      }
+
+      if starts_label(entry[at..]) { return none }
+      if not is_renumbered
+          and entry[at..] is [",", "sent", "as", noun, ..]
+          and noun[0].is_letter() {
+        name.clear()
+        is_renumbered = true
+        at += 3
+      }
+    }
+
+    word = entry[at]
+    if word == "\"" and depth == 0 { is_in_term = not is_in_term }
+    if word == "(" and not is_in_term { depth += 1 }
+    if depth == 0 { name.push(word) }
+    if (depth > 0 or is_in_term) and not is_renumbered { titles.push(word) }
+    if word == ")" and not is_in_term { depth -= 1 }
+    at += 1
+  }
+
+  none
+}
