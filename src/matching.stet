@@ -1,0 +1,97 @@
+// Matches the entries of a saved report with today's.
+import ./marks { Saved }
+import ./readings { Reading }
+
+pub data Current { lines: List<Text>, is_disclosed: Bool }
+
+// Returns the position of the saved entry for each current one. Those have to be in the order that
+// a report would give them if nothing were disclosed or accepted.
+pub fn pair(saved: [Saved], current: [Current]) -> List<Int?> {
+  before = saved.map(entry => readings.of(entry.lines))
+  now = current.map(entry => readings.of(entry.lines))
+  saved_by_key = positions_by_key(before)
+  current_by_key = positions_by_key(now)
+  matcher = Matcher { saved, current, before, now, bounds: bounds(saved, before, current_by_key) }
+  var found: List<Int?> = List.filled(current.size, none)
+  for key, places in current_by_key {
+    alike = saved_by_key.get(key) else continue
+    if alike.size != places.size or matcher.is_order_lost(alike, places) { continue }
+    ranks = matcher.ranks(alike, places)
+    for at, entry in alike.sorted_by(each => ranks[each]) { found[places[at]] = entry }
+  }
+
+  found
+}
+
+fn positions_by_key(all: [Reading]) -> Map<Text, List<Int>> {
+  List.filled_by(all.size, at => at).group_by(at => copy all[at].key)
+}
+
+// The first and last of today's places that a saved entry could have, going by the entries above
+// and below it in its section.
+data Bounds { first: Int, last: Int }
+
+fn bounds(saved: [Saved], before: [Reading], places: Map<Text, List<Int>>) -> List<Bounds> {
+  var found = before.map(reading => if places.get(reading.key) is some(own) {
+    Bounds { first: own[0], last: own[own.size - 1] }
+  } else {
+    Bounds { first: 0, last: Int.max_value() }
+  })
+
+  for at in 1..saved.size {
+    if saved[at].section != saved[at - 1].section { continue }
+    found[at].first = max(found[at].first, found[at - 1].first)
+  }
+
+  for at in reverse 1..saved.size {
+    if saved[at].section != saved[at - 1].section { continue }
+    found[at - 1].last = min(found[at - 1].last, found[at].last)
+  }
+
+  found
+}
+
+type Matcher {
+  saved: [Saved],
+  current: [Current],
+  before: [Reading],
+  now: [Reading],
+  bounds: List<Bounds>,
+}
+
+// Entries with one key may be in clauses with different numbers, as the pieces of a split are. If
+// they're in different sections too, only those numbers say which is which.
+fn Matcher.is_order_lost(self, alike: [Int], places: [Int]) -> Bool {
+  first = @saved[alike[0]]
+  alike.any(at => @saved[at].section != first.section)
+    and alike.any(at => @saved[at].decision != first.decision)
+    and places.any(at => @now[at].text != @now[places[0]].text)
+    and alike.map(at => @before[at].text).sorted() != places.map(at => @now[at].text).sorted()
+}
+
+// Puts saved entries that read alike in the draft's order. Each section has them in that order, but
+// the file as a whole doesn't, since those that are accepted or disclosed come later.
+fn Matcher.ranks(self, alike: [Int], places: [Int]) -> Map<Int, Int> {
+  is_disclosed_as_before = alike.count(at => @saved[at].section == :disclosed)
+    == places.count(at => @current[at].is_disclosed)
+  var sections = alike.group_by(at => @saved[at].section).values().map(each => each.reversed())
+  var found = Map<Int, Int>()
+  for place in places {
+    // An item of their list goes to the first of the edits that it fits.
+    wants_disclosed = @current[place].is_disclosed or not is_disclosed_as_before
+    edit best = sections.min_by(section => {
+      next = section[section.size - 1]
+      (
+        @before[next].text != @now[place].text,
+        (@saved[next].section == :disclosed) != wants_disclosed,
+        @bounds[next].first > place,
+        @bounds[next].last,
+      )
+    }) else panic("there are as many as before")
+
+    found[best.remove(best.size - 1)] = place
+    sections.retain(section => not section.is_empty())
+  }
+
+  found
+}
