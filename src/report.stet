@@ -2,12 +2,14 @@
 import printf
 import unicode/wrapping
 import ./comparison { Comparison, Crossing, Edit, Excerpt, TokenPair, Version }
+import ./decisions { Decided }
 import ./dependence { ChangedTerm, Link, Shifted }
 import ./draft { Draft }
+import ./marks { Section }
 import ./naming { name, titled }
 import ./ranges { Range }
 import ./references { Reference }
-import ./review { Finding, Review }
+import ./review { Finding, Point, Review }
 import ./structure { Shift }
 import ./words
 
@@ -34,7 +36,20 @@ fn Page.heading(edit self, title: Str, count: Int) {
   if count > 0 { @text.add("\n== {title} ==\n") }
 }
 
-pub fn write(reviewed: Review) -> Text {
+// Adds a line as it was typed, unwrapped and with its tabs.
+fn Page.verbatim(edit self, line: Str) {
+  @text.add("{line.split('\t').map(piece => printf.replace_control_chars(piece)).join("\t")}\n")
+}
+
+// Returns the lines of one entry, without a mark.
+pub fn entry(reviewed: Review, point: Point) -> List<Text> {
+  var page = Page {}
+  page.point(reviewed, point)
+  page.text.trim_start().lines().map(line => copy line)
+}
+
+// There are only marks if there's a file of decisions, even an empty one.
+pub fn write(reviewed: Review, decided: Decided? = none) -> Text {
   // Each finding, redirected reference and changed definition is put on the page.
   claim every finding in reviewed.findings.major
       + reviewed.findings.minor
@@ -50,25 +65,25 @@ pub fn write(reviewed: Review) -> Text {
     any Page.term(_, _, shown) returned _ { shown == term }
   }
 
-  // None of them comes before an undisclosed amount, deadline or obligation.
+  // None of them comes before an undisclosed amount, deadline or obligation that isn't accepted.
   claim before Page.finding(_, _, finding) {
-    reviewed.findings.major.has(finding) or are_shown(reviewed.findings.major)
+    is_pressing(reviewed, decided, finding) or are_pressing_shown(reviewed, decided)
   }
 
-  claim before Page.redirect(_, _, _) { are_shown(reviewed.findings.major) }
-  claim before Page.term(_, _, _) { are_shown(reviewed.findings.major) }
+  claim before Page.redirect(_, _, _) { are_pressing_shown(reviewed, decided) }
+  claim before Page.term(_, _, _) { are_pressing_shown(reviewed, decided) }
 
   compared = reviewed.compared
   findings = reviewed.findings
   var page = Page {}
-  page.summary(reviewed)
+  page.summary(reviewed, decided)
 
-  page.heading("UNDISCLOSED: amounts, deadlines and obligations", findings.major.size)
-  for finding in findings.major { page.finding(reviewed, finding) }
-  page.heading("References that read the same but now point elsewhere", compared.redirected.size)
-  for pair in compared.redirected { page.redirect(compared, pair) }
-  page.heading("UNDISCLOSED: other changes", findings.minor.size)
-  for finding in findings.minor { page.finding(reviewed, finding) }
+  major = review.changes(findings.major)
+  redirected = reviewed.references()
+  minor = review.changes(findings.minor)
+  page.section(reviewed, decided, :major, unaccepted(decided, major))
+  page.section(reviewed, decided, :redirected, unaccepted(decided, redirected))
+  page.section(reviewed, decided, :minor, unaccepted(decided, minor))
 
   page.heading(
     "Changed definitions, and the clauses that depend on them",
@@ -78,8 +93,11 @@ pub fn write(reviewed: Review) -> Text {
   page.heading("Same words, but the meaning may have shifted", reviewed.effects.shifted.size)
   for shifted in reviewed.effects.shifted { page.entry(shift_in_meaning(compared, shifted)) }
 
-  page.heading("Disclosed changes", findings.disclosed.size)
-  for finding in findings.disclosed { page.finding(reviewed, finding) }
+  accepted = (major + redirected + minor).filter(point => is_accepted(decided, point))
+  page.section(reviewed, decided, :accepted, accepted)
+  page.section(reviewed, decided, :disclosed, review.changes(findings.disclosed))
+  if decided is some(all) { page.unfitted(all) }
+
   page.heading("Items in the list that describe no change that was found", reviewed.unmatched.size)
   for item in reviewed.unmatched {
     page.entry("line {reviewed.items[item].line}: {reviewed.items[item].text}")
@@ -97,11 +115,50 @@ spec fn is_shown(finding: Finding) -> Bool {
   any Page.finding(_, _, shown) returned _ { shown == finding }
 }
 
-spec fn are_shown(findings: [Finding]) -> Bool {
-  every finding in findings { is_shown(finding) }
+spec fn is_pressing(reviewed: Review, decided: Decided?, finding: Finding) -> Bool {
+  reviewed.findings.major.has(finding)
+    and not (decided is some(all) and all.fitted.get(:change(finding))?.answer == :accept)
 }
 
-fn Page.summary(edit self, reviewed: Review) {
+spec fn are_pressing_shown(reviewed: Review, decided: Decided?) -> Bool {
+  every finding in reviewed.findings.major {
+    if is_pressing(reviewed, decided, finding) { is_shown(finding) }
+  }
+}
+
+fn is_accepted(decided: Decided?, point: Point) -> Bool {
+  decided is some(all) and all.accepts(point)
+}
+
+fn unaccepted(decided: Decided?, points: [Point]) -> List<Point> {
+  points.filter(point => not is_accepted(decided, point))
+}
+
+fn Page.section(edit self, reviewed: Review, decided: Decided?, section: Section, points: [Point]) {
+  @heading(section.title, points.size)
+  for point in points {
+    @point(reviewed, point)
+    if decided is some(all) { @verbatim(marks.write(all.fitted.get(point))) }
+  }
+}
+
+fn Page.point(edit self, reviewed: Review, point: Point) {
+  match point {
+    :change(finding) => @finding(reviewed, finding)
+    :reference(pair) => @redirect(reviewed.compared, pair)
+  }
+}
+
+fn Page.unfitted(edit self, decided: Decided) {
+  @heading(Section.unfitted.title, decided.unfitted.size)
+  for saved in decided.unfitted {
+    @text.add("\n")
+    for line in saved.lines { @verbatim(line) }
+    @verbatim(marks.write(saved.decision))
+  }
+}
+
+fn Page.summary(edit self, reviewed: Review, decided: Decided?) {
   findings = reviewed.findings
   undisclosed = findings.major.size + findings.minor.size
   major = if undisclosed == 0 {
@@ -114,6 +171,11 @@ fn Page.summary(edit self, reviewed: Review) {
   @line("Redirected references: ", "{reviewed.compared.redirected.size}")
   @line("Changed definitions:   ", "{reviewed.effects.terms.size}")
   @line("Disclosed changes:     ", "{findings.disclosed.size}")
+  if decided is some(all) {
+    @line("Undecided:             ", "{all.undecided(reviewed)}")
+    @line("Objections:            ", "{all.objections(reviewed).size}")
+  }
+
   if not reviewed.compared.edits.is_empty() or not reviewed.is_clear() {
     @text.add(
       "\nNumbers are the returned draft's unless marked \"sent\". Changes read [-removed-] and [+added+].\n"

@@ -1,6 +1,6 @@
 // Puts the whole comparison together, and sorts its edits by how urgently they need reading.
 import ./change_list { Item }
-import ./comparison { Comparison }
+import ./comparison { Comparison, TokenPair }
 import ./dependence { Effects }
 import ./disclosure { Verdict }
 import ./draft
@@ -120,4 +120,24 @@ spec fn times_filed(findings: Findings, change: Int) -> Int {
 // Whether the list tells the whole story.
 pub fn Review.is_clear(self) -> Bool {
   @findings.major.is_empty() and @findings.minor.is_empty() and @compared.redirected.is_empty()
+}
+
+// Something that can be accepted or objected to.
+pub type Point = change(Finding) | reference(TokenPair)
+
+pub fn Point.is_disclosed(self) -> Bool {
+  self is :change(finding) and finding.verdict is :disclosed(_)
+}
+
+pub fn changes(findings: [Finding]) -> List<Point> {
+  findings.map(finding => Point.change(finding))
+}
+
+pub fn Review.references(self) -> List<Point> {
+  @compared.redirected.map(pair => Point.reference(pair))
+}
+
+// Lists every change and redirected reference, in the report's usual order.
+pub fn Review.points(self) -> List<Point> {
+  changes(@findings.major) + @references() + changes(@findings.minor) + changes(@findings.disclosed)
 }

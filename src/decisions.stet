@@ -1,0 +1,52 @@
+// Carries the decisions of a saved report forward to today's changes and redirected references.
+import ./marks { Decision, Saved }
+import ./matching { Current }
+import ./report
+import ./review { Point, Review }
+import ./stakes { Stake }
+
+// `unfitted` are the saved entries whose decisions fit nothing, in the file's order.
+pub data Decided { fitted: Map<Point, Decision>, unfitted: List<Saved> }
+
+pub fn decide(reviewed: Review, saved: [Saved]) -> Decided {
+  points = reviewed.points().sorted_by(order_if_undisclosed)
+  matches = matching.pair(saved, points.map(point => Current {
+    lines: report.entry(reviewed, point),
+    is_disclosed: point.is_disclosed(),
+  }))
+
+  var decided = Decided { fitted: Map(), unfitted: [] }, used = Set<Int>()
+  for at, point in points {
+    entry = matches[at] else continue
+    decided.fitted[point] = saved[entry].decision else continue
+    used.add(entry)
+  }
+
+  for at, entry in saved {
+    if entry.decision is not none and not used.has(at) { decided.unfitted.push(entry) }
+  }
+
+  decided
+}
+
+// References come just after the changes to obligations.
+fn order_if_undisclosed(point: Point) -> (Int, Bool, Int) {
+  match point {
+    :change(finding) => (Int(finding.stake), false, finding.change)
+    :reference(pair) => (Int(Stake.obligation), true, pair.returned)
+  }
+}
+
+pub fn Decided.accepts(self, point: Point) -> Bool { @fitted.get(point)?.answer == :accept }
+
+pub fn Decided.undecided(self, reviewed: Review) -> Int {
+  reviewed.points().count(point => not @fitted.has(point))
+}
+
+pub fn Decided.objections(self, reviewed: Review) -> List<Point> {
+  reviewed.points().filter(point => @fitted.get(point)?.answer == :object)
+}
+
+pub fn Decided.accepts_all(self, reviewed: Review) -> Bool {
+  reviewed.points().all(point => @accepts(point))
+}
