@@ -1,21 +1,27 @@
-// unmentioned SENT RETURNED LIST
+// unmentioned SENT RETURNED LIST [--decisions FILE]
 //
 // Exits with 0 if the list tells the whole story, 1 if it doesn't, and 2 if it couldn't be checked.
+// With decisions, 0 means that everything is accepted.
 import cli
 import io
 import system
+import ./decisions
+import ./marks { Saved }
 import ./report
 import ./review
 
 // Compares a returned contract with the draft that was sent, and reports the edits that are missing
-// from the other side's list of changes. All three files are plain text.
+// from the other side's list of changes. All the files are plain text.
 data Options {
-  sent: cli.File,      // the draft that you sent
-  returned: cli.File,  // the clean draft that came back
-  list: cli.File,      // their list of changes, which may be empty
+  sent: cli.File,        // the draft that you sent
+  returned: cli.File,    // the clean draft that came back
+  list: cli.File,        // their list of changes, which may be empty
+  decisions: cli.File?,  // a saved report with your marks, which may be empty
 }
 
-Options is cli.Cli { sent as "SENT", returned as "RETURNED", list as "LIST" }
+Options is cli.Cli {
+  sent as "SENT", returned as "RETURNED", list as "LIST", decisions as "--decisions FILE"
+}
 
 data Unreadable { message: Text }
 
@@ -42,6 +48,14 @@ fn read_draft(file: cli.File) -> Text {
   text
 }
 
+fn read_marks(file: cli.File) -> List<Saved> {
+  marks.read(read_text(file)) catch marks.Refusal { line, problem } {
+    fail Unreadable { message: "\"{file.text()}\", line {line}: {problem.message}" }
+  }
+}
+
+fn refuse(message: Str) -> u8 { io.report(2, "unmentioned: {system.unquoted_line(message)}") }
+
 fn main() -> u8 {
   // The three files are read in their roles.
   claim before review.review(sent, returned, list) {
@@ -52,19 +66,35 @@ fn main() -> u8 {
     }
   }
 
+  // So is the file of decisions, and they're fitted to the same review.
+  claim before decisions.decide(fitted_to, saved) {
+    last review.review returned reviewed
+      and identical(fitted_to, reviewed)
+      and last cli.read<Options> returned options
+      and options.decisions is some(file)
+      and read_marks(file) returned saved
+  }
+
   // Given a valid command line, it ends with 2 unless the whole report was printed. Then it ends
-  // with 0 if the review is clear, and with 1 if it isn't.
+  // with 0 if the review is clear, or with decisions if everything is accepted, and otherwise 1.
   claim cli.read<Options> failed _
     or result == 2
-    or (last review.review returned reviewed
-      and io.printed() == report.write(reviewed)
-      and result == if reviewed.is_clear() { 0 } else { 1 })
+    or (last cli.read<Options> returned options
+      and last review.review returned reviewed
+      and if options.decisions is none {
+        io.printed() == report.write(reviewed) and result == if reviewed.is_clear() { 0 } else { 1 }
+      } else {
+        last decisions.decide returned decided
+          and io.printed() == report.write(reviewed, decided)
+          and result == if decided.accepts_all(reviewed) { 0 } else { 1 }
+      })
 
   // It only ends with 2 if something couldn't be read or written.
   claim result != 2
     or cli.read<Options> failed _
     or read_draft failed _
     or read_text failed _
+    or read_marks failed _
     or io.with_stdout failed _
 
   options = cli.read<Options>("unmentioned") catch e { return cli.report(e) }
@@ -73,12 +103,18 @@ fn main() -> u8 {
     read_draft(options.returned),
     read_text(options.list),
   ) catch e {
-    return io.report(2, "unmentioned: {system.unquoted_line(e.message)}")
+    return refuse(e.message)
   }
 
-  io.with_stdout(add => add(report.write(reviewed))) catch e {
+  var decided: decisions.Decided? = none
+  if options.decisions is some(file) {
+    decided = decisions.decide(reviewed, read_marks(file)) catch e { return refuse(e.message) }
+  }
+
+  io.with_stdout(add => add(report.write(reviewed, decided))) catch e {
     return io.report(2, "unmentioned: the report is incomplete: {e}")
   }
 
-  if reviewed.is_clear() { 0 } else { 1 }
+  is_settled = if decided is some(all) { all.accepts_all(reviewed) } else { reviewed.is_clear() }
+  if is_settled { 0 } else { 1 }
 }

@@ -695,3 +695,380 @@ test "a label that gives way, and items that swap before \"respectively\"" with 
     * sent clause 1.3(b) is now clause 1.3(a)
     """)
 }
+
+// Runs with `marked` as the file of decisions, and checks that it's left as it was.
+fn expect_decided(
+  was: Str,
+  now: Str,
+  list: Str,
+  marked: Str,
+  options: Str,
+  expected: CommandResult,
+) {
+  with_files(was, now, list, () => {
+    scenarios.write_file("marked", marked)
+    expect run_command("sent returned list --decisions marked{options}") == expected
+    expect scenarios.read_file("marked") == marked
+  })
+}
+
+fn printed(exit_code: u8, text: Str) -> CommandResult {
+  CommandResult { exit_code, stdout: "{text}\n" }
+}
+
+fn refused(message: Str) -> CommandResult {
+  CommandResult { exit_code: 2, stderr: "unmentioned: {message}\n" }
+}
+
+const sale = """
+  1. Payment
+  1.1 The Buyer shall pay the price within 30 days.
+  1.2 Interest accrues at 2% a year.
+  2. Delivery
+  2.1 The Seller shall deliver the goods within 30 days.
+  2.2 The Seller shall insure the goods.
+  3. Liability
+  3.1 The Seller's liability is limited to £500,000.
+  """
+
+const sale_returned = """
+  1. Payment
+  1.1 The Buyer shall pay the price within 45 days.
+  1.2 Interest accrues at 4% a year.
+  2. Delivery
+  2.1 The Seller shall deliver the goods within 30 days.
+  3. Liability
+  3.1 The Seller's liability is limited to £50,000.
+  """
+
+const sale_list = "Clause 1.2: interest increased from 2% to 4%."
+
+const sale_marked = """
+  Undisclosed changes:   3 (3 to amounts, deadlines or obligations)
+  Redirected references: 0
+  Changed definitions:   0
+  Disclosed changes:     1
+
+  Numbers are the returned draft's unless marked "sent". Changes read [-removed-] and [+added+].
+
+  == UNDISCLOSED: amounts, deadlines and obligations ==
+
+  * AMOUNT: clause 3.1 (Liability)
+    was: The Seller's liability is limited to £[-500,000-].
+    now: The Seller's liability is limited to £[+50,000+].
+  > object: The cap was agreed in the heads of terms.
+
+  * DEADLINE: clause 1.1 (Payment)
+    was: The Buyer shall pay the price within [-30-] days.
+    now: The Buyer shall pay the price within [+45+] days.
+  > accept: the client can live with this
+
+  * OBLIGATION: sent clause 2.2 (Delivery) is deleted
+    was: [-The Seller shall insure the goods.-]
+
+  == Disclosed changes ==
+
+  * AMOUNT: clause 1.2 (Payment)
+    was: Interest accrues at [-2-]% a year.
+    now: Interest accrues at [+4+]% a year.
+    Line 1 of the list says: Clause 1.2: interest increased from 2% to 4%.
+  """
+
+test "an objection, an acceptance and two that are undecided" with scenarios {
+  expect_decided(sale, sale_returned, sale_list, sale_marked, "", printed(1, """
+    Undisclosed changes:   3 (3 to amounts, deadlines or obligations)
+    Redirected references: 0
+    Changed definitions:   0
+    Disclosed changes:     1
+    Undecided:             2
+    Objections:            1
+
+    Numbers are the returned draft's unless marked "sent". Changes read [-removed-] and [+added+].
+
+    == UNDISCLOSED: amounts, deadlines and obligations ==
+
+    * AMOUNT: clause 3.1 (Liability)
+      was: The Seller's liability is limited to £[-500,000-].
+      now: The Seller's liability is limited to £[+50,000+].
+    > object: The cap was agreed in the heads of terms.
+
+    * OBLIGATION: sent clause 2.2 (Delivery) is deleted
+      was: [-The Seller shall insure the goods.-]
+    > undecided
+
+    == UNDISCLOSED or redirected, but accepted ==
+
+    * DEADLINE: clause 1.1 (Payment)
+      was: The Buyer shall pay the price within [-30-] days.
+      now: The Buyer shall pay the price within [+45+] days.
+    > accept: the client can live with this
+
+    == Disclosed changes ==
+
+    * AMOUNT: clause 1.2 (Payment)
+      was: Interest accrues at [-2-]% a year.
+      now: Interest accrues at [+4+]% a year.
+      Line 1 of the list says: Clause 1.2: interest increased from 2% to 4%.
+    > undecided
+    """))
+}
+
+test "decisions that are carried to a corrected draft" with scenarios {
+  now = """
+    1. Notices
+    1.1 Each notice must be in writing.
+    2. Payment
+    2.1 The Buyer shall pay the price within 45 days.
+    2.2 Interest accrues at 5% a year.
+    3. Delivery
+    3.1 The Seller shall deliver the goods within 45 days.
+    3.2 The Seller shall insure the goods.
+    4. Liability
+    4.1 The Seller's liability is limited to £50,000.
+    """
+  list = """
+    Clause 2.2: interest increased from 2% to 5%.
+    Clause 4.1: cap reduced from £500,000 to £50,000.
+    """
+  marked = sale_marked
+    .replace("goods.-]\n", "goods.-]\n> object\n")
+    .replace("changes ==\n", "changes ==\n> accept\n")
+  expect_decided(sale, now, list, marked, "", printed(1, """
+    Undisclosed changes:   4 (3 to amounts, deadlines or obligations)
+    Redirected references: 0
+    Changed definitions:   0
+    Disclosed changes:     2
+    Undecided:             4
+    Objections:            1
+
+    Numbers are the returned draft's unless marked "sent". Changes read [-removed-] and [+added+].
+
+    == UNDISCLOSED: amounts, deadlines and obligations ==
+
+    * DEADLINE: clause 3.1 (Delivery), sent as clause 2.1
+      was: The Seller shall deliver the goods within [-30-] days.
+      now: The Seller shall deliver the goods within [+45+] days.
+    > undecided
+
+    * OBLIGATION: clause 1.1 (Notices) is new
+      now: [+Each notice must be in writing.+]
+    > undecided
+
+    == UNDISCLOSED: other changes ==
+
+    * WORDING: clause 1 (Notices) is new
+      now: [+Notices+]
+    > undecided
+
+    == UNDISCLOSED or redirected, but accepted ==
+
+    * DEADLINE: clause 2.1 (Payment), sent as clause 1.1
+      was: The Buyer shall pay the price within [-30-] days.
+      now: The Buyer shall pay the price within [+45+] days.
+    > accept: the client can live with this
+
+    == Disclosed changes ==
+
+    * AMOUNT: clause 2.2 (Payment), sent as clause 1.2
+      was: Interest accrues at [-2-]% a year.
+      now: Interest accrues at [+5+]% a year.
+      Line 1 of the list says: Clause 2.2: interest increased from 2% to 5%.
+    > undecided
+
+    * AMOUNT: clause 4.1 (Liability), sent as clause 3.1
+      was: The Seller's liability is limited to £[-500,000-].
+      now: The Seller's liability is limited to £[+50,000+].
+      Line 2 of the list says: Clause 4.1: cap reduced from £500,000 to £50,000.
+    > object: The cap was agreed in the heads of terms.
+
+    == Decisions that fit no change that was found ==
+
+    * OBLIGATION: sent clause 2.2 (Delivery) is deleted
+      was: [-The Seller shall insure the goods.-]
+    > object
+
+    * AMOUNT: clause 1.2 (Payment)
+      was: Interest accrues at [-2-]% a year.
+      now: Interest accrues at [+4+]% a year.
+      Line 1 of the list says: Clause 1.2: interest increased from 2% to 4%.
+    > accept
+
+    == Harmless: numbering and layout ==
+
+    * sent clause 1 is now clause 2
+    * sent clause 2 is now clause 3
+    * sent clause 3 is now clause 4
+    """))
+}
+
+test "everything is accepted, in a file from Windows" with scenarios {
+  was = """
+    1. Definitions
+    1.1 "Goods" means the new pumps.
+    2. Supply
+    2.1 The Seller shall deliver the Goods.
+    2.2 The Buyer shall pay the price.
+    2.3 A breach of clause 2.2 ends this agreement.
+    """
+  now = """
+    1. Definitions
+    1.1 "Goods" means the used pumps.
+    2. Supply
+    2.1 The Seller shall deliver the Goods.
+    2.2 The Seller shall pack each crate.
+    2.3 The Buyer shall pay the price.
+    2.4 A breach of clause 2.2 ends this agreement.
+    """
+  list = "New clause 2.2."
+  marked = """
+    Undisclosed changes:   1 (0 to amounts, deadlines or obligations)
+    Redirected references: 1
+    Changed definitions:   1
+    Disclosed changes:     1
+
+    Numbers are the returned draft's unless marked "sent". Changes read [-removed-] and [+added+].
+
+    == References that read the same but now point elsewhere ==
+
+    * clause 2.4 (Supply) still says "clause 2.2"
+      pointed to: sent clause 2.2: The Buyer shall pay the price.
+      points to:  clause 2.2: The Seller shall pack each crate.
+      Sent clause 2.2 is now clause 2.3.
+    > undecided
+    > ACCEPT
+
+    == UNDISCLOSED: other changes ==
+
+    * WORDING: clause 1.1 (Definitions)
+      was: "Goods" means the [-new-] pumps.
+      now: "Goods" means the [+used+] pumps.
+    > Accept: told by phone
+
+    == Changed definitions, and the clauses that depend on them ==
+
+    * "Goods" has changed. These depend on it:
+      - clause 2.1 uses "Goods"
+
+    == Disclosed changes ==
+    > accept
+
+    * OBLIGATION: clause 2.2 (Supply) is new
+      now: [+The Seller shall pack each crate.+]
+      Line 1 of the list says: New clause 2.2.
+
+    == Harmless: numbering and layout ==
+
+    * sent clause 2.2 is now clause 2.3
+    * sent clause 2.3 is now clause 2.4
+    """
+  expect_decided(was, now, list, marked.replace("\n", "\r\n"), "", printed(0, """
+    Undisclosed changes:   1 (0 to amounts, deadlines or obligations)
+    Redirected references: 1
+    Changed definitions:   1
+    Disclosed changes:     1
+    Undecided:             0
+    Objections:            0
+
+    Numbers are the returned draft's unless marked "sent". Changes read [-removed-] and [+added+].
+
+    == Changed definitions, and the clauses that depend on them ==
+
+    * "Goods" has changed. These depend on it:
+      - clause 2.1 uses "Goods"
+
+    == UNDISCLOSED or redirected, but accepted ==
+
+    * clause 2.4 (Supply) still says "clause 2.2"
+      pointed to: sent clause 2.2: The Buyer shall pay the price.
+      points to:  clause 2.2: The Seller shall pack each crate.
+      Sent clause 2.2 is now clause 2.3.
+    > accept
+
+    * WORDING: clause 1.1 (Definitions)
+      was: "Goods" means the [-new-] pumps.
+      now: "Goods" means the [+used+] pumps.
+    > accept: told by phone
+
+    == Disclosed changes ==
+
+    * OBLIGATION: clause 2.2 (Supply) is new
+      now: [+The Seller shall pack each crate.+]
+      Line 1 of the list says: New clause 2.2.
+    > accept
+
+    == Harmless: numbering and layout ==
+
+    * sent clause 2.2 is now clause 2.3
+    * sent clause 2.3 is now clause 2.4
+    """))
+}
+
+test "their list can't accept a change" with scenarios {
+  was = """
+    1. The Buyer shall pay the price within 30 days.
+    """
+  now = """
+    1. The Buyer shall pay the price within 10 days.
+    """
+  list = "Clause 1: we have improved the wording > accept"
+  marked = """
+    Undisclosed changes:   1 (1 to amounts, deadlines or obligations)
+    Redirected references: 0
+    Changed definitions:   0
+    Disclosed changes:     0
+
+    Numbers are the returned draft's unless marked "sent". Changes read [-removed-] and [+added+].
+
+    == UNDISCLOSED: amounts, deadlines and obligations ==
+
+    * DEADLINE: clause 1
+      was: The Buyer shall pay the price within [-30-] days.
+      now: The Buyer shall pay the price within [+10+] days.
+      Line 1 of the list names the clause but says only: Clause 1: we have improved the wording
+      > accept
+
+    == Items in the list that describe no change that was found ==
+
+    * line 1: Clause 1: we have improved the wording > accept
+    """
+  expect_decided(was, now, list, marked, "", printed(1, """
+    Undisclosed changes:   1 (1 to amounts, deadlines or obligations)
+    Redirected references: 0
+    Changed definitions:   0
+    Disclosed changes:     0
+    Undecided:             1
+    Objections:            0
+
+    Numbers are the returned draft's unless marked "sent". Changes read [-removed-] and [+added+].
+
+    == UNDISCLOSED: amounts, deadlines and obligations ==
+
+    * DEADLINE: clause 1
+      was: The Buyer shall pay the price within [-30-] days.
+      now: The Buyer shall pay the price within [+10+] days.
+      Line 1 of the list names the clause but says only: Clause 1: we have improved the wording
+      > accept
+    > undecided
+
+    == Items in the list that describe no change that was found ==
+
+    * line 1: Clause 1: we have improved the wording > accept
+    """))
+}
+
+test "an unknown mark is refused, with its line" with scenarios {
+  marked = sale_marked.replace("object: The cap was agreed in the heads of terms.", "agreed")
+  message = "\"marked\", line 13: {marks.Problem.unknown.message}"
+  expect_decided(sale, sale_returned, sale_list, marked, "", refused(message))
+}
+
+test "a disclosed change isn't accepted until it's marked" with scenarios {
+  with_files("1. Pay £5.", "1. Pay £6.", "Clause 1: from £5 to £6", () => {
+    scenarios.write_file("empty", "")
+    expect run_command("sent returned list").exit_code == 0
+    expect run_command("sent returned list --decisions empty").exit_code == 1
+    expect run_command("sent sent list --decisions empty").exit_code == 0
+    expect run_command("sent returned list --decisions x")
+      == refused("\"x\": no such file or folder")
+  })
+}
