@@ -210,3 +210,35 @@ test "nothing that they write is a mark, or keeps mine from fitting" (
   decided = decide(unlisted, marks.read(marked))
   expect decided.accepts_all(unlisted) and decided.unfitted.is_empty()
 }
+
+fn reply_to(returned: Str, marked: Str) -> Text? {
+  reviewed = review.review(contract, returned, list)
+  report.reply(reviewed, decide(reviewed, marks.read(marked)))
+}
+
+test "the reply has the note on each objection, in order, and no other" (answers: [Answer; 8]) {
+  given = List.filled_by(8, at => "{answers[at].name}: Note {at}")
+  marked = with_marks(report_with(contract, changed, list, ""), given.map(mark => mark[..]))
+  letter = reply_to(changed, marked) else panic("everything is decided")
+  objected = List.filled_by(8, at => at).filter(at => answers[at] == :object)
+  expect letter.lines().filter_map(line => line.strip_prefix("  Note ")?.to_int()) == objected
+  expect letter.count("\n* ") == objected.size and letter.count("Note") == objected.size
+  expect reply_to(changed, report_with(contract, changed, list, marked)) == letter
+}
+
+test "a long note is one line in the report, and is wrapped in the reply" {
+  returned = contract.replace("new", "used")
+  note = "{"Our client needs new pumps. ".repeat(4)}Please\trestore them."
+  marked = with_marks(report_with(contract, returned, list, ""), ["object: {note}"])
+  expect marks_in(report_with(contract, returned, list, marked)) == "object: {note}"
+  expect reply_to(returned, marked)?.ends_with("""
+    * clause 1.1 (Definitions)
+      was: "Goods" means the [-new-] pumps.
+      now: "Goods" means the [+used+] pumps.
+      We did not find this in your list.
+      Our client needs new pumps. Our client needs new pumps. Our client needs new pumps. Our
+      client needs new pumps. Please restore them.
+
+    """)
+    == true
+}

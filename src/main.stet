@@ -1,7 +1,7 @@
-// unmentioned SENT RETURNED LIST [--decisions FILE]
+// unmentioned SENT RETURNED LIST [--decisions FILE [--reply]]
 //
 // Exits with 0 if the list tells the whole story, 1 if it doesn't, and 2 if it couldn't be checked.
-// With decisions, 0 means that everything is accepted.
+// With decisions, 0 means that everything is accepted, or that the reply was printed.
 import cli
 import io
 import system
@@ -17,7 +17,8 @@ data Options {
   returned: cli.File,    // the clean draft that came back
   list: cli.File,        // their list of changes, which may be empty
   decisions: cli.File?,  // a saved report with your marks, which may be empty
-}
+  reply: Bool,           // print a letter with your objections, in place of the report
+} where not reply or decisions is not none, "--reply needs --decisions"
 
 Options is cli.Cli {
   sent as "SENT", returned as "RETURNED", list as "LIST", decisions as "--decisions FILE"
@@ -56,6 +57,19 @@ fn read_marks(file: cli.File) -> List<Saved> {
 
 fn refuse(message: Str) -> u8 { io.report(2, "unmentioned: {system.unquoted_line(message)}") }
 
+fn print_reply(reviewed: review.Review, decided: decisions.Decided) -> u8 {
+  letter = report.reply(reviewed, decided) else {
+    count = decided.undecided(reviewed).with_noun("entry is", "entries are")
+    return refuse("{count} undecided, so there's no reply yet. Leave out --reply to see which.")
+  }
+
+  io.with_stdout(add => add(letter)) catch e {
+    return io.report(2, "unmentioned: the reply is incomplete: {e}")
+  }
+
+  0
+}
+
 fn main() -> u8 {
   // The three files are read in their roles.
   claim before review.review(sent, returned, list) {
@@ -75,8 +89,9 @@ fn main() -> u8 {
       and read_marks(file) returned saved
   }
 
-  // Given a valid command line, it ends with 2 unless the whole report was printed. Then it ends
-  // with 0 if the review is clear, or with decisions if everything is accepted, and otherwise 1.
+  // Given a valid command line, it ends with 2 unless the whole report or reply was printed. After
+  // a reply it ends with 0. After a report it ends with 0 if the review is clear, or with decisions
+  // if everything is accepted, and otherwise with 1.
   claim cli.read<Options> failed _
     or result == 2
     or (last cli.read<Options> returned options
@@ -85,17 +100,24 @@ fn main() -> u8 {
         io.printed() == report.write(reviewed) and result == if reviewed.is_clear() { 0 } else { 1 }
       } else {
         last decisions.decide returned decided
-          and io.printed() == report.write(reviewed, decided)
-          and result == if decided.accepts_all(reviewed) { 0 } else { 1 }
+          and if options.reply {
+            report.reply(reviewed, decided) is some(letter)
+              and io.printed() == letter
+              and result == 0
+          } else {
+            io.printed() == report.write(reviewed, decided)
+              and result == if decided.accepts_all(reviewed) { 0 } else { 1 }
+          }
       })
 
-  // It only ends with 2 if something couldn't be read or written.
+  // It only ends with 2 if something couldn't be read or written, or there's no reply yet.
   claim result != 2
     or cli.read<Options> failed _
     or read_draft failed _
     or read_text failed _
     or read_marks failed _
     or io.with_stdout failed _
+    or report.reply returned none
 
   options = cli.read<Options>("unmentioned") catch e { return cli.report(e) }
   reviewed = review.review(
@@ -110,6 +132,8 @@ fn main() -> u8 {
   if options.decisions is some(file) {
     decided = decisions.decide(reviewed, read_marks(file)) catch e { return refuse(e.message) }
   }
+
+  if options.reply and decided is some(all) { return print_reply(reviewed, all) }
 
   io.with_stdout(add => add(report.write(reviewed, decided))) catch e {
     return io.report(2, "unmentioned: the report is incomplete: {e}")

@@ -1072,3 +1072,116 @@ test "a disclosed change isn't accepted until it's marked" with scenarios {
       == refused("\"x\": no such file or folder")
   })
 }
+
+test "the reply" with scenarios {
+  was = """
+    1. Payment
+    1.1 The Buyer shall pay the price within 30 days.
+    1.2 Interest accrues at 2% a year.
+    2. Delivery
+    2.1 The Seller shall deliver the goods within 30 days.
+    2.2 The Seller shall insure the goods.
+    3. Liability
+    3.1 The Seller's liability is limited to £500,000.
+    3.2 A breach of clause 2.2 ends this agreement.
+    """
+  now = """
+    1. Payment
+    1.1 The Buyer shall pay the price within 45 days.
+    1.2 Interest accrues at 4% a year.
+    2. Delivery
+    2.1 The Seller shall deliver the goods within 30 days.
+    2.2 The Buyer shall open the gate.
+    2.3 The Seller shall insure the goods.
+    3. Liability
+    3.1 The Seller's liability is limited to £50,000.
+    3.2 A breach of clause 2.2 ends this agreement.
+    """
+  list = "Clause 1.2: interest increased from 2% to 4%.\nNew clause 2.2."
+  marked = """
+    Undisclosed changes:   2 (2 to amounts, deadlines or obligations)
+    Redirected references: 1
+    Changed definitions:   0
+    Disclosed changes:     2
+
+    Numbers are the returned draft's unless marked "sent". Changes read [-removed-] and [+added+].
+
+    == UNDISCLOSED: amounts, deadlines and obligations ==
+
+    * AMOUNT: clause 3.1 (Liability)
+      was: The Seller's liability is limited to £[-500,000-].
+      now: The Seller's liability is limited to £[+50,000+].
+    > object: The cap was agreed in the heads of terms.
+
+    * DEADLINE: clause 1.1 (Payment)
+      was: The Buyer shall pay the price within [-30-] days.
+      now: The Buyer shall pay the price within [+45+] days.
+    > accept: the client can live with this
+
+    == References that read the same but now point elsewhere ==
+
+    * clause 3.2 (Liability) still says "clause 2.2"
+      pointed to: sent clause 2.2: The Seller shall insure the goods.
+      points to:  clause 2.2: The Buyer shall open the gate.
+      Sent clause 2.2 is now clause 2.3.
+    > object: This should say clause 2.3.
+
+    == Disclosed changes ==
+    > accept
+
+    * AMOUNT: clause 1.2 (Payment)
+      was: Interest accrues at [-2-]% a year.
+      now: Interest accrues at [+4+]% a year.
+      Line 1 of the list says: Clause 1.2: interest increased from 2% to 4%.
+    > object
+
+    * OBLIGATION: clause 2.2 (Delivery) is new
+      now: [+The Buyer shall open the gate.+]
+      Line 2 of the list says: New clause 2.2.
+
+    == Harmless: numbering and layout ==
+
+    * sent clause 2.2 is now clause 2.3
+    """
+  expect_decided(was, now, list, marked, " --reply", printed(0, """
+    We do not accept these changes to our draft.
+
+    Numbers are your draft's unless marked "sent". Changes read [-removed-] and [+added+].
+
+    * clause 3.1 (Liability)
+      was: The Seller's liability is limited to £[-500,000-].
+      now: The Seller's liability is limited to £[+50,000+].
+      We did not find this in your list.
+      The cap was agreed in the heads of terms.
+
+    * clause 3.2 (Liability) still says "clause 2.2"
+      pointed to: sent clause 2.2: The Seller shall insure the goods.
+      points to:  clause 2.2: The Buyer shall open the gate.
+      Sent clause 2.2 is now clause 2.3.
+      This should say clause 2.3.
+
+    * clause 1.2 (Payment)
+      was: Interest accrues at [-2-]% a year.
+      now: Interest accrues at [+4+]% a year.
+    """))
+}
+
+test "there's no reply while anything is undecided" with scenarios {
+  (marked, count) = each((sale_marked, "2 entries are"), (sale_marked + "\n> object", "1 entry is"))
+  message = "{count} undecided, so there's no reply yet. Leave out --reply to see which."
+  expect_decided(sale, sale_returned, sale_list, marked, " --reply", refused(message))
+}
+
+test "an objection that fits nothing isn't in the reply" with scenarios {
+  now = each(copy sale, sale.replace("price within 30", "price within 45"))
+  letter = printed(0, "We have no objection to your changes.")
+  expect_decided(sale, now, "", sale_marked, " --reply", letter)
+}
+
+test "a reply needs decisions" with scenarios {
+  with_files(sale, sale, "", () => {
+    result = run_command("sent returned list --reply")
+    expect result.exit_code == 2 and result.stdout == ""
+    expect result.stderr.contains("--reply needs --decisions")
+  })
+}

@@ -1,4 +1,6 @@
 // Writes a review as plain text, with what needs reading most at the top.
+part reply
+
 import printf
 import unicode/wrapping
 import ./comparison { Comparison, Crossing, Edit, Excerpt, TokenPair, Version }
@@ -177,16 +179,31 @@ fn Page.summary(edit self, reviewed: Review, decided: Decided?) {
   }
 
   if not reviewed.compared.edits.is_empty() or not reviewed.is_clear() {
-    @text.add(
-      "\nNumbers are the returned draft's unless marked \"sent\". Changes read [-removed-] and [+added+].\n"
-    )
+    @legend("the returned draft's")
   }
 }
 
+fn Page.legend(edit self, whose: Str) {
+  @text.add(
+    "\nNumbers are {whose} unless marked \"sent\". Changes read [-removed-] and [+added+].\n"
+  )
+}
+
 fn Page.finding(edit self, reviewed: Review, finding: Finding) {
-  compared = reviewed.compared
-  change = compared.edits[finding.change]
-  @entry("{finding.stake.name.upper_ascii()}: {place(compared, change)}")
+  change = reviewed.compared.edits[finding.change]
+  @change(reviewed.compared, "{finding.stake.name.upper_ascii()}: ", change)
+  match finding.verdict {
+    :disclosed(item) =>
+      @detail("Line {reviewed.items[item].line} of the list says: {reviewed.items[item].text}")
+    :undisclosed(some(item)) => @detail(
+      "Line {reviewed.items[item].line} of the list names the clause but says only: {reviewed.items[item].text}"
+    )
+    :undisclosed(none) => {}
+  }
+}
+
+fn Page.change(edit self, compared: Comparison, class: Str, change: Edit) {
+  @entry("{class}{place(compared, change)}")
   if change.kind == :moved_clause {
     // An item that closing words have joined has its own words too.
     moved = if change.changes_scope and compared.sent.draft.closes.has(change.was.clauses[0]) {
@@ -212,15 +229,6 @@ fn Page.finding(edit self, reviewed: Review, finding: Finding) {
   if compared.sent.is_one_reference(change.was.changed)
       and compared.returned.is_one_reference(change.now.changed) {
     @targets(compared, TokenPair { sent: change.was.changed[0], returned: change.now.changed[0] })
-  }
-
-  match finding.verdict {
-    :disclosed(item) =>
-      @detail("Line {reviewed.items[item].line} of the list says: {reviewed.items[item].text}")
-    :undisclosed(some(item)) => @detail(
-      "Line {reviewed.items[item].line} of the list names the clause but says only: {reviewed.items[item].text}"
-    )
-    :undisclosed(none) => {}
   }
 }
 
