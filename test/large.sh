@@ -32,7 +32,24 @@ Changed definitions:   0
 Disclosed changes:     252
 END
 
+# Object to what's undisclosed and accept the rest. The report that gives can be used in turn.
+awk '{ print } /^== UNDISCLOSED/ { print "> object: No." } /^== Disclosed/ { print "> accept" }' out > marked
+"$PROGRAM" sent returned list --decisions marked > decided || test $? = 1
+"$PROGRAM" sent returned list --decisions decided --reply > reply
+test "$(grep -c '^  No\.$' reply)" = 250
+
 # A draft with no numbers, of 40,000 paragraphs. The time mustn't grow with its square.
 awk 'BEGIN { for (at = 1; at <= 40000; at++) print "The Supplier shall deliver batch" at ".\n" }' > plain
 : > empty
 timeout 20 "$PROGRAM" plain plain empty > out
+
+# Nor may it where 20,000 entries read alike.
+awk 'BEGIN {
+  print "1. We deliver pumps.\n2. You pay." > "sent"
+  print "1. Notices go by post.\n2. We deliver pumps.\n3. You pay." > "returned"
+  for (at = 1; at <= 20000; at++) print "See clause 1." | "tee -a sent >> returned"
+}'
+"$PROGRAM" sent returned empty --decisions empty > out || test $? = 1
+sed 's/^> undecided$/> accept/' out > marked
+timeout 20 "$PROGRAM" sent returned empty --decisions marked > out
+test "$(grep -c '^> accept$' out)" = 20001
