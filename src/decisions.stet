@@ -4,11 +4,30 @@ import ./matching { Current }
 import ./report
 import ./review { Point, Review }
 import ./stakes { Stake }
+import ./readings
 
 // `unfitted` are the saved entries whose decisions fit nothing, in the file's order.
 pub data Decided { fitted: Map<Point, Decision>, unfitted: List<Saved> }
 
 pub fn decide(reviewed: Review, saved: [Saved]) -> Decided {
+  // Each decision was marked on an entry that reads the same.
+  claim every point, decision in result.fitted {
+    any entry in saved {
+      entry.decision == decision
+        and readings.of(entry.lines).key == readings.of(report.entry(reviewed, point)).key
+    }
+  }
+
+  // A saved decision is listed as fitting nothing, unless an entry that reads the same is decided.
+  claim every entry in saved {
+    if entry.decision is not none {
+      result.unfitted.has(entry) or any point in reviewed.points() {
+        result.fitted.has(point)
+          and readings.of(entry.lines).key == readings.of(report.entry(reviewed, point)).key
+      }
+    }
+  }
+
   points = reviewed.points().sorted_by(order_if_undisclosed)
   matches = matching.pair(saved, points.map(point => Current {
     lines: report.entry(reviewed, point),
@@ -17,6 +36,10 @@ pub fn decide(reviewed: Review, saved: [Saved]) -> Decided {
 
   var decided = Decided { fitted: Map(), unfitted: [] }, used = Set<Int>()
   for at, point in points {
+    invariant every entry in used {
+      any done in 0..at { matches[done] == entry and decided.fitted.has(points[done]) }
+    }
+
     entry = matches[at] else continue
     decided.fitted[point] = saved[entry].decision else continue
     used.add(entry)

@@ -30,13 +30,25 @@ pub data Refusal { line: Int, problem: Problem }
 
 // Returns the entries for changes and redirected references, whether or not they're decided.
 pub fn read(text: Str) -> List<Saved> {
+  // Every decision was read from a line that has > in its first column.
+  claim before read_mark(line, _) { line.get(0) == '>' }
+  claim if succeeds {
+    every entry in result { was_read(entry.decision) }
+  }
+
   var reader = Reader {}
   for index, line in text.replace("\r\n", "\n").replace("\r", "\n").lines() {
+    invariant was_read(reader.shared) and every entry in reader.found { was_read(entry.decision) }
+
     // The other side's words are never in the first column of a report, so nothing is trimmed.
     if line.starts_with(">") { reader.add_mark(line, index + 1) } else { reader.add_text(line) }
   }
 
   reader.found.filter(saved => saved.section != :unfitted)
+}
+
+spec fn was_read(decision: Decision?) -> Bool {
+  decision is none or any read_mark(_, _) returned mark { mark == decision }
 }
 
 pub fn write(decision: Decision?) -> Text {

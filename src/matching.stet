@@ -7,6 +7,27 @@ pub data Current { lines: List<Text>, is_disclosed: Bool }
 // Returns the position of the saved entry for each current one. Those have to be in the order that
 // a report would give them if nothing were disclosed or accepted.
 pub fn pair(saved: [Saved], current: [Current]) -> List<Int?> {
+  claim result.size == current.size
+
+  // An entry is only matched with one that reads the same.
+  claim every at, found in result {
+    if found is some(entry) {
+      0 <= entry < saved.size
+        and readings.of(saved[entry].lines).key == readings.of(current[at].lines).key
+    }
+  }
+
+  // That's only where there are as many of them as before, and no saved entry is matched twice.
+  spec old_readings = saved.map(entry => readings.of(entry.lines))
+  spec new_readings = current.map(entry => readings.of(entry.lines))
+  claim every at, found in result {
+    found is none
+      or count_of(old_readings, new_readings[at].key)
+        == count_of(new_readings, new_readings[at].key)
+  }
+
+  claim is_one_to_one(result)
+
   before = saved.map(entry => readings.of(entry.lines))
   now = current.map(entry => readings.of(entry.lines))
   saved_by_key = positions_by_key(before)
@@ -14,17 +35,73 @@ pub fn pair(saved: [Saved], current: [Current]) -> List<Int?> {
   matcher = Matcher { saved, current, before, now, bounds: bounds(saved, before, current_by_key) }
   var found: List<Int?> = List.filled(current.size, none)
   for key, places in current_by_key {
+    invariant is_one_to_one(found)
+    invariant every place, matched in found {
+      if matched is some(entry) {
+        0 <= entry < saved.size
+          and before[entry].key == now[place].key
+          and not _rest.has(now[place].key)
+          and count_of(before, now[place].key) == count_of(now, now[place].key)
+      }
+    }
+
     alike = saved_by_key.get(key) else continue
     if alike.size != places.size or matcher.is_order_lost(alike, places) { continue }
     ranks = matcher.ranks(alike, places)
-    for at, entry in alike.sorted_by(each => ranks[each]) { found[places[at]] = entry }
+    ordered = alike.sorted_by(each => ranks[each])
+    proof permutation_distinct(ordered, alike, each => each)
+    prove ordered.all_distinct(each => each)
+    spec earlier = found
+    for at, entry in ordered {
+      invariant is_one_to_one(found)
+      invariant every place, matched in found {
+        if matched is some(other) {
+          0 <= other < saved.size
+            and before[other].key == now[place].key
+            and count_of(before, now[place].key) == count_of(now, now[place].key)
+            and if now[place].key == key {
+              ordered[..at].has(other)
+            } else {
+              earlier[place] is not none
+            }
+        }
+      }
+
+      found[places[at]] = entry
+    }
   }
 
   found
 }
 
+spec fn count_of(all: [Reading], key: Text) -> Int { all.count(reading => reading.key == key) }
+
+spec fn is_one_to_one(matches: [Int?]) -> Bool {
+  every later in 0..matches.size {
+    every earlier in 0..later { matches[later] is none or matches[later] != matches[earlier] }
+  }
+}
+
 fn positions_by_key(all: [Reading]) -> Map<Text, List<Int>> {
-  List.filled_by(all.size, at => at).group_by(at => copy all[at].key)
+  claim are_groups(result, all)
+
+  var groups = Map<Text, List<Int>>()
+  for at, reading in all {
+    invariant are_groups(groups, all[..at])
+    invariant every key: Text { groups.has(key) or count_of(all[..at], key) == 0 }
+
+    groups.get_or_insert(reading.key, []).push(at)
+  }
+
+  groups
+}
+
+spec fn are_groups(groups: Map<Text, List<Int>>, all: [Reading]) -> Bool {
+  every key, group in groups {
+    group.size == count_of(all, key)
+      and group.all_distinct(each => each)
+      and every at in group { 0 <= at < all.size and all[at].key == key }
+  }
 }
 
 // The first and last of today's places that a saved entry could have, going by the entries above

@@ -83,7 +83,11 @@ pub fn write(reviewed: Review, decided: Decided? = none) -> Text {
   major = review.changes(findings.major)
   redirected = reviewed.references()
   minor = review.changes(findings.minor)
+  prove every finding in findings.major { major.has(:change(finding)) }
+  prove every finding in findings.minor { minor.has(:change(finding)) }
+  prove every pair in compared.redirected { redirected.has(:reference(pair)) }
   page.section(reviewed, decided, :major, unaccepted(decided, major))
+  prove are_pressing_shown(reviewed, decided)
   page.section(reviewed, decided, :redirected, unaccepted(decided, redirected))
   page.section(reviewed, decided, :minor, unaccepted(decided, minor))
 
@@ -137,6 +141,19 @@ fn unaccepted(decided: Decided?, points: [Point]) -> List<Point> {
 }
 
 fn Page.section(edit self, reviewed: Review, decided: Decided?, section: Section, points: [Point]) {
+  claim every point in points {
+    if point is :change(finding) { is_shown(finding) }
+  }
+
+  claim every point in points {
+    if point is :reference(pair) {
+      any Page.redirect(_, _, shown) returned _ { shown == pair }
+    }
+  }
+
+  claim before Page.finding(_, _, finding) { points.has(:change(finding)) }
+  claim before Page.redirect(_, _, pair) { points.has(:reference(pair)) }
+
   @heading(section.title, points.size)
   for point in points {
     @point(reviewed, point)
