@@ -35,7 +35,6 @@ pub fn pair(saved: [Saved], current: [Current]) -> List<Int?> {
   matcher = Matcher { saved, current, before, now, bounds: bounds(saved, before, current_by_key) }
   var found: List<Int?> = List.filled(current.size, none)
   for key, places in current_by_key {
-    invariant is_one_to_one(found)
     invariant every place, matched in found {
       if matched is some(entry) {
         0 <= entry < saved.size
@@ -50,7 +49,6 @@ pub fn pair(saved: [Saved], current: [Current]) -> List<Int?> {
     ranks = matcher.ranks(alike, places)
     ordered = alike.sorted_by(each => ranks[each])
     proof permutation_distinct(ordered, alike, each => each)
-    prove ordered.all_distinct(each => each)
     spec earlier = found
     for at, entry in ordered {
       invariant is_one_to_one(found)
