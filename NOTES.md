@@ -2,6 +2,7 @@
 
 ## Open questions
 - **Should a decision follow a paragraph to another line?** A paragraph with no number is named by its line in the returned draft, so its entry reads differently if they add a line above it, and has to be decided again. So does a new clause, a move or a redirected reference that gets a new number, since only an edited clause may have one.
+- **Should entries that read alike say which they are?** When a clause has the same redirected reference twice, or the same edit in the same words, a saved report only shows which is which by their order. Accepting one, or their list disclosing one, moves it to another section and loses that order. It's worked out again from the entries around them, taking a disclosed one for the first. Two that are side by side may still exchange decisions, though their entries read the same. Where the order that's found disagrees with the file, or they have several numbers and those have changed, rule 9 wins and they have to be decided again.
 
 ## Rules that must always hold
 1. Every word that they added or removed is in my report, as disclosed or as undisclosed.
@@ -73,7 +74,7 @@
 - Any change of words in a sentence with "shall", "may", "pays" or the like is a change to an obligation, unless it touches an amount or a deadline. A sentence is followed for 1,000 words each way, and doesn't end at "Ltd." or "e.g."
 - A shift in meaning that follows from disclosed changes is reported, but doesn't change the exit code.
 - A decision fits the change or reference whose entry reads the same, apart from spacing, line breaks and the remark about their list. An edited clause may have a new number, if it's the same sent clause. Entries that read alike are matched in order, but only if there are as many as before.
-- Words that are run together don't read the same as words that are apart. What looks like a remark is compared like the rest if it's on a line that's laid out as a quotation, since their draft could say it.
+- The style of quotes and dashes makes no difference to a decision, but words that are run together don't read the same as words that are apart. What looks like a remark is compared like the rest if it's on a line that's laid out as a quotation, since their draft could say it.
 - There may be blank lines between an entry and its mark, but not between a heading and its mark. A mark inside an entry is refused, and so is one whose note runs on to another line.
 - A heading's mark also goes to an entry that's marked `undecided`, and its note goes with it.
 - Decisions that fit nothing aren't read back, but a wrong mark among them is still refused, as is one below their heading.

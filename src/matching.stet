@@ -1,5 +1,5 @@
 // Matches the entries of a saved report with today's.
-import ./marks { Saved }
+import ./marks { Saved, Section }
 import ./readings { Reading }
 
 pub data Current { lines: List<Text>, is_disclosed: Bool }
@@ -33,7 +33,7 @@ pub fn pair(saved: [Saved], current: [Current]) -> List<Int?> {
   saved_by_key = positions_by_key(before)
   current_by_key = positions_by_key(now)
   matcher = Matcher { saved, current, before, now, bounds: bounds(saved, before, current_by_key) }
-  var found: List<Int?> = List.filled(current.size, none)
+  var found: List<Int?> = List.filled(current.size, none), scattered = Set<Text>()
   for key, places in current_by_key {
     invariant every place, matched in found {
       if matched is some(entry) {
@@ -45,7 +45,12 @@ pub fn pair(saved: [Saved], current: [Current]) -> List<Int?> {
     }
 
     alike = saved_by_key.get(key) else continue
-    if alike.size != places.size or matcher.is_order_lost(alike, places) { continue }
+    if alike.size != places.size { continue }
+    if matcher.are_scattered(alike) {
+      if matcher.have_new_numbers(alike, places) { continue }
+      scattered.add(key)
+    }
+
     ranks = matcher.ranks(alike, places)
     ordered = alike.sorted_by(each => ranks[each])
     proof permutation_distinct(ordered, alike, each => each)
@@ -69,7 +74,9 @@ pub fn pair(saved: [Saved], current: [Current]) -> List<Int?> {
     }
   }
 
-  found
+  // A decision that may have gone to the wrong one of several is better made again.
+  if matcher.keeps_sections_in_order(found, scattered) { return found }
+  List.filled_by(found.size, at => if scattered.has(now[at].key) { none } else { found[at] })
 }
 
 spec fn count_of(all: [Reading], key: Text) -> Int { all.count(reading => reading.key == key) }
@@ -134,14 +141,37 @@ type Matcher {
   bounds: List<Bounds>,
 }
 
-// Entries with one key may be in clauses with different numbers, as the pieces of a split are. If
-// they're in different sections too, only those numbers say which is which.
-fn Matcher.is_order_lost(self, alike: [Int], places: [Int]) -> Bool {
+// Whether it matters which is which, and they aren't in one section to show their order.
+fn Matcher.are_scattered(self, alike: [Int]) -> Bool {
   first = @saved[alike[0]]
   alike.any(at => @saved[at].section != first.section)
     and alike.any(at => @saved[at].decision != first.decision)
-    and places.any(at => @now[at].text != @now[places[0]].text)
+}
+
+// Entries with one key may be in different clauses, as the pieces of a split are. Their numbers
+// only say which is which if those haven't changed.
+fn Matcher.have_new_numbers(self, alike: [Int], places: [Int]) -> Bool {
+  places.any(at => @now[at].text != @now[places[0]].text)
     and alike.map(at => @before[at].text).sorted() != places.map(at => @now[at].text).sorted()
+}
+
+// Whether the `scattered` entries were matched in step with their neighbors in the file. Disclosed
+// changes aren't sorted by class, so their order says nothing.
+fn Matcher.keeps_sections_in_order(self, matches: [Int?], scattered: Set<Text>) -> Bool {
+  var latest = Map<Section, Int>()
+  for entry in matches.filter_map(each => each) {
+    section = @saved[entry].section
+    if section != :disclosed
+        and latest.get(section) is some(previous)
+        and previous > entry
+        and (scattered.has(@before[previous].key) or scattered.has(@before[entry].key)) {
+      return false
+    }
+
+    latest[section] = entry
+  }
+
+  true
 }
 
 // Puts saved entries that read alike in the draft's order. Each section has them in that order, but

@@ -1,4 +1,4 @@
-import ./marks { Decision, Section }
+import ./marks { Decision }
 
 fn lines(title: Str) -> List<Text> { ["* AMOUNT: {title}", "  was: £[-5-]", "  now: £[+6+]"] }
 
@@ -78,4 +78,23 @@ test "each entry is matched once, with one that reads the same" (
     expect found[at].map(entry => before[entry].0) == if is_as_many { number } else { none }
     expect found[at] is none or found.count(each => each == found[at]) == 1
   }
+}
+
+test "no section of the file comes back in another order" (today: [(Number, Bool); 7]) {
+  titles = today.map(((number, _)) => "clause {number}")
+  places = List.filled_by(today.size, at => at).sorted_by(at => today[at].1)
+  saved =
+    file(places.map(at => (titles[at][..], if today[at].1 { Section.accepted } else { :major })))
+  found =
+    matched(saved, titles.map(title => title[..])).char_list().filter_map(char => char.to_digit(10))
+  for section in [Section.major, :accepted] {
+    expect found.filter(entry => saved[Int(entry)].section == section).is_sorted()
+  }
+}
+
+test "entries that read alike aren't matched against the order of their neighbors" {
+  (one, two) = ("clause 1", "clause 2")
+  saved = file([(one, :major), (two, :major), (one, :accepted), ("clause 3", :accepted)])
+  expect matched(saved, [one, one, two, "clause 3"]) == "0213"
+  expect matched(saved, [two, one, one, "clause 3"]) == "1--3"
 }
