@@ -71,5 +71,9 @@ pub fn Decided.objections(self, reviewed: Review) -> List<Point> {
 }
 
 pub fn Decided.accepts_all(self, reviewed: Review) -> Bool {
+  claim result == every point in reviewed.points() {
+    @fitted.get(point) is some(decision) and decision.answer == :accept
+  }
+
   reviewed.points().all(point => @accepts(point))
 }

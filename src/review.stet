@@ -139,5 +139,11 @@ pub fn Review.references(self) -> List<Point> {
 
 // Lists every change and redirected reference, in the report's usual order.
 pub fn Review.points(self) -> List<Point> {
+  claim every finding in @findings.major + @findings.minor + @findings.disclosed {
+    result.has(:change(finding))
+  }
+
+  claim every pair in @compared.redirected { result.has(:reference(pair)) }
+
   changes(@findings.major) + @references() + changes(@findings.minor) + changes(@findings.disclosed)
 }
