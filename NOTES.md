@@ -1,7 +1,7 @@
 # Notes
 
 ## Open questions
-- **Should a decision follow a paragraph to another line?** A paragraph with no number is named by its line in the returned draft, so its entry reads differently if they add a line above it, and has to be decided again. So does a new clause, a move or a redirected reference that gets a new number, since only an edited clause may have one.
+- **Should a decision follow a paragraph to another line?** A paragraph with no number is named by its line in the returned draft, so its entry reads differently if they add a line above it, and has to be decided again. If another paragraph with the same edit in the same words comes to be at that line, its entry reads the same and the decision fits it. A new clause, a move or a redirected reference that gets a new number has to be decided again too, since only an edited clause may have one.
 - **Should entries that read alike say which they are?** When a clause has the same redirected reference twice, or the same edit in the same words, a saved report only shows which is which by their order. Accepting one, or their list disclosing one, moves it to another section and loses that order. It's worked out again from the entries around them, taking a disclosed one for the first. Two that are side by side may still exchange decisions, though their entries read the same. Where the order that's found disagrees with the file, or they have several numbers and those have changed, rule 9 wins and they have to be decided again.
 
 ## Rules that must always hold
@@ -35,7 +35,7 @@
 - An item may use either draft's numbers, or those of a clause above. A deleted clause goes by its sent number, and a new one by its returned number.
 - An item that names no clause covers one edit, and if it has a subject, such as "payment period", only in a clause that mentions it.
 - If the sentence, or the part between commas, that describes a change cites a clause of its own, the change is in that clause and not in one that was mentioned earlier. "But", "we" and a colon start a part too. That doesn't go for an item that opens with a label such as "Clause 1.1:", or for a paragraph that's cited after its schedule. After "In clause 1.1,", the other clause has to be what's "changed" or "deleted".
-- A label gives way to a later sentence that opens with a clause of its own, as in "Clause 1.1: agreed. Clause 1.2: from 30 to 45 days". A semicolon ends a sentence too, and the clause may come after a word such as "In" or "New", or be in a label. It doesn't give way to "We have changed clause 1.2", or to a paragraph that's cited after its schedule.
+- A label gives way to a later sentence that opens with a clause of its own, as in "Clause 1.1: agreed. Clause 1.2: from 30 to 45 days". A semicolon ends a sentence too, and the clause may come after a word such as "In" or "New", or be in a label. It doesn't give way to "We have changed clause 1.2", or to a paragraph that's cited after its schedule. A bare number with a dot that opens a sentence is a clause, unless a known unit follows it.
 - Otherwise an item's words apply to the first clause that it cites, to those listed with it, and to those after "in", "also" or "change to". They don't apply to one that's cited for comparison, as in "to match clause 2", "as in clause 2" or "see clause 2", or to the rest of a clause that's cited along with a part of it.
 - An item covers one edit in each clause that it names. It covers as many as it says with "twice", "in three places" or "both instances", and any number with "throughout", "references to" or a range of clauses. "Throughout the Term" doesn't count, and "throughout" doesn't reach a change that's listed after it.
 - `Deleted "x" and inserted "y"` covers one replacement, or a deletion and an insertion, but not all three.
