@@ -47,7 +47,10 @@ timeout 20 "$PROGRAM" plain plain empty > out
 awk 'BEGIN {
   print "1. We deliver pumps.\n2. You pay." > "sent"
   print "1. Notices go by post.\n2. We deliver pumps.\n3. You pay." > "returned"
-  for (at = 1; at <= 20000; at++) print "See clause 1." | "tee -a sent >> returned"
+  for (at = 1; at <= 20000; at++) {
+    print "See clause 1." > "sent"
+    print "See clause 1." > "returned"
+  }
 }'
 "$PROGRAM" sent returned empty --decisions empty > out || test $? = 1
 sed 's/^> undecided$/> accept/' out > marked
