@@ -1,8 +1,7 @@
 # Notes
 
 ## Open questions
-- **Should a decision follow a paragraph to another line?** A paragraph with no number is named by its line in the returned draft, so its entry reads differently if they add a line above it, and has to be decided again. If another paragraph with the same edit in the same words comes to be at that line, its entry reads the same and the decision fits it. A new clause, a move or a redirected reference that gets a new number has to be decided again too, since only an edited clause may have one.
-- **Should entries that read alike say which they are?** When a clause has the same redirected reference twice, or the same edit in the same words, a saved report only shows which is which by their order. Accepting one, or their list disclosing one, moves it to another section and loses that order. It's worked out again from the entries around them, taking a disclosed one for the first. Two that are side by side may still exchange decisions, though their entries read the same. Where the order that's found disagrees with the file, or they have several numbers and those have changed, rule 9 wins and they have to be decided again.
+- **Should an entry give its paragraph's line in the sent draft?** It only does so where the clause above has a new number. Without that, two paragraphs under one clause or schedule can't be told apart if the words that an entry quotes are in both. "They added lines" then looks just like "they put one back and changed the other", so rules 9 and 12 clash. Rule 9 wins: such a decision only follows its paragraph if all of them had that edit and still do, and otherwise I decide again once the lines shift. Two gaps are left. If they edit another of those paragraphs in the same way, and it comes to be at the very line that I marked, the decision fits it, as it did before. And two that they swap, or swap back, may exchange decisions. The sent line would settle all of this, but it changes the report.
 
 ## Rules that must always hold
 1. Every word that they added or removed is in my report, as disclosed or as undisclosed.
@@ -16,6 +15,7 @@
 9. A decision never covers a change other than the one I marked, and nothing that the other side writes can count as a mark.
 10. Deciding hides nothing: every change, redirected reference and dependent clause is still in the report.
 11. The reply has every objection that fits, and never a note on something I accepted. There's no reply while anything is undecided.
+12. Lines that they add or remove elsewhere in their draft don't make me decide the same edit twice, unless that would break rule 9.
 
 ## Other rules
 - Naming a clause doesn't disclose what was done to it. A false alarm costs a minute, and a false all-clear may cost the deal.
@@ -73,7 +73,11 @@
 - A clause depends on the terms that it uses, the clauses that it refers to, the lead-in that it continues, and whatever those depend on.
 - Any change of words in a sentence with "shall", "may", "pays" or the like is a change to an obligation, unless it touches an amount or a deadline. A sentence is followed for 1,000 words each way, and doesn't end at "Ltd." or "e.g."
 - A shift in meaning that follows from disclosed changes is reported, but doesn't change the exit code.
-- A decision fits the change or reference whose entry reads the same, apart from spacing, line breaks and the remark about their list. An edited clause may have a new number, if it's the same sent clause. Entries that read alike are matched in order, but only if there are as many as before.
+- A decision fits the change or reference whose entry reads the same, apart from spacing, line breaks and the remark about their list. An edited clause may have a new number, if it's the same sent clause. An edited paragraph with no number may have a new line, and the clause above it a new number, if it's the same sent paragraph. The heading in the entry's title has to be the same. Entries that read alike are matched in order, but only if there are as many as before.
+- A new paragraph, a new clause, a move or a redirected reference has to be decided again if it has another line or number.
+- Where the words that an entry quotes are in several paragraphs under one clause or schedule, a decision follows its paragraph if the saved entry gives the sent line. Otherwise they all have to have that edit, then and now, and be in the sent order. Failing that, it only fits at the line that I marked, and only if no such entry has come while another has gone, and the saved report doesn't show that it was another paragraph.
+- An edit to a reference's number keeps its decision when a paragraph that the reference points to, or pointed to, is at another line.
+- When a clause has the same redirected reference twice, or the same edit in the same words, a saved report only shows which is which by their order. Accepting one, or their list disclosing one, moves it to another section and loses that order. It's worked out again from the entries around them, taking a disclosed one for the first. Two that are side by side may still exchange decisions. Where the order that's found disagrees with the file, or they have several numbers and those have changed, they have to be decided again.
 - The style of quotes and dashes makes no difference to a decision, but words that are run together don't read the same as words that are apart. What looks like a remark is compared like the rest if it's on a line that's laid out as a quotation, since their draft could say it.
 - There may be blank lines between an entry and its mark, but not between a heading and its mark. A mark inside an entry is refused, and so is one whose note runs on to another line.
 - A heading's mark also goes to an entry that's marked `undecided`, and its note goes with it.
