@@ -29,8 +29,9 @@ pub fn decide(reviewed: Review, saved: [Saved]) -> Decided {
   }
 
   points = reviewed.points().sorted_by(order_if_undisclosed)
-  matches = matching.pair(saved, points.map(point => Current {
-    lines: report.entry(reviewed, point),
+  before = saved.map(entry => readings.of(entry.lines))
+  matches = matching.pair(saved, before, points.map(point => Current {
+    reading: readings.of(report.entry(reviewed, point)),
     is_disclosed: point.is_disclosed(),
   }))
 

@@ -1,39 +1,37 @@
 // Matches the entries of a saved report with today's.
 import ./marks { Saved, Section }
-import ./readings { Reading }
+import ./readings { Key, Reading }
 
-pub data Current { lines: List<Text>, is_disclosed: Bool }
+pub data Current { reading: Reading, is_disclosed: Bool }
 
 // Returns the position of the saved entry for each current one. Those have to be in the order that
-// a report would give them if nothing were disclosed or accepted.
-pub fn pair(saved: [Saved], current: [Current]) -> List<Int?> {
+// a report would give them if nothing were disclosed or accepted. `before` is how each saved one
+// reads.
+pub fn pair(saved: [Saved], before: [Reading], current: [Current]) -> List<Int?> {
+  require before.size == saved.size
   claim result.size == current.size
 
   // An entry is only matched with one that reads the same.
   claim every at, found in result {
     if found is some(entry) {
-      0 <= entry < saved.size
-        and readings.of(saved[entry].lines).key == readings.of(current[at].lines).key
+      0 <= entry < saved.size and before[entry].key == current[at].reading.key
     }
   }
 
   // That's only where there are as many of them as before, and no saved entry is matched twice.
-  spec old_readings = saved.map(entry => readings.of(entry.lines))
-  spec new_readings = current.map(entry => readings.of(entry.lines))
+  spec new_readings = current.map(entry => entry.reading)
   claim every at, found in result {
     found is none
-      or count_of(old_readings, new_readings[at].key)
-        == count_of(new_readings, new_readings[at].key)
+      or count_of(before, new_readings[at].key) == count_of(new_readings, new_readings[at].key)
   }
 
   claim is_one_to_one(result)
 
-  before = saved.map(entry => readings.of(entry.lines))
-  now = current.map(entry => readings.of(entry.lines))
+  now = current.map(entry => entry.reading)
   saved_by_key = positions_by_key(before)
   current_by_key = positions_by_key(now)
   matcher = Matcher { saved, current, before, now, bounds: bounds(saved, before, current_by_key) }
-  var found: List<Int?> = List.filled(current.size, none), scattered = Set<Text>()
+  var found: List<Int?> = List.filled(current.size, none), scattered = Set<Key>()
   for key, places in current_by_key {
     invariant every place, matched in found {
       if matched is some(entry) {
@@ -79,7 +77,7 @@ pub fn pair(saved: [Saved], current: [Current]) -> List<Int?> {
   List.filled_by(found.size, at => if scattered.has(now[at].key) { none } else { found[at] })
 }
 
-spec fn count_of(all: [Reading], key: Text) -> Int { all.count(reading => reading.key == key) }
+spec fn count_of(all: [Reading], key: Key) -> Int { all.count(reading => reading.key == key) }
 
 spec fn is_one_to_one(matches: [Int?]) -> Bool {
   every later in 0..matches.size {
@@ -87,13 +85,13 @@ spec fn is_one_to_one(matches: [Int?]) -> Bool {
   }
 }
 
-fn positions_by_key(all: [Reading]) -> Map<Text, List<Int>> {
+fn positions_by_key(all: [Reading]) -> Map<Key, List<Int>> {
   claim are_groups(result, all)
 
-  var groups = Map<Text, List<Int>>()
+  var groups = Map<Key, List<Int>>()
   for at, reading in all {
     invariant are_groups(groups, all[..at])
-    invariant every key: Text { groups.has(key) or count_of(all[..at], key) == 0 }
+    invariant every key: Key { groups.has(key) or count_of(all[..at], key) == 0 }
 
     groups.get_or_insert(reading.key, []).push(at)
   }
@@ -101,7 +99,7 @@ fn positions_by_key(all: [Reading]) -> Map<Text, List<Int>> {
   groups
 }
 
-spec fn are_groups(groups: Map<Text, List<Int>>, all: [Reading]) -> Bool {
+spec fn are_groups(groups: Map<Key, List<Int>>, all: [Reading]) -> Bool {
   every key, group in groups {
     group.size == count_of(all, key)
       and group.all_distinct(each => each)
@@ -113,7 +111,7 @@ spec fn are_groups(groups: Map<Text, List<Int>>, all: [Reading]) -> Bool {
 // and below it in its section.
 data Bounds { first: Int, last: Int }
 
-fn bounds(saved: [Saved], before: [Reading], places: Map<Text, List<Int>>) -> List<Bounds> {
+fn bounds(saved: [Saved], before: [Reading], places: Map<Key, List<Int>>) -> List<Bounds> {
   var found = before.map(reading => if places.get(reading.key) is some(own) {
     Bounds { first: own[0], last: own[own.size - 1] }
   } else {
@@ -157,7 +155,7 @@ fn Matcher.have_new_numbers(self, alike: [Int], places: [Int]) -> Bool {
 
 // Whether the `scattered` entries were matched in step with their neighbors in the file. Disclosed
 // changes aren't sorted by class, so their order says nothing.
-fn Matcher.keeps_sections_in_order(self, matches: [Int?], scattered: Set<Text>) -> Bool {
+fn Matcher.keeps_sections_in_order(self, matches: [Int?], scattered: Set<Key>) -> Bool {
   var latest = Map<Section, Int>()
   for entry in matches.filter_map(each => each) {
     section = @saved[entry].section
@@ -175,19 +173,22 @@ fn Matcher.keeps_sections_in_order(self, matches: [Int?], scattered: Set<Text>) 
 }
 
 // Puts saved entries that read alike in the draft's order. Each section has them in that order, but
-// the file as a whole doesn't, since those that are accepted or disclosed come later.
+// the file as a whole doesn't, since those that are accepted or disclosed come later. Their
+// lines give that order, where they have any.
 fn Matcher.ranks(self, alike: [Int], places: [Int]) -> Map<Int, Int> {
   is_disclosed_as_before = alike.count(at => @saved[at].section == :disclosed)
     == places.count(at => @current[at].is_disclosed)
-  var sections = alike.group_by(at => @saved[at].section).values().map(each => each.reversed())
+  by_line = alike.sorted_by(at => @before[at].line else 0)
+  var sections = by_line.group_by(at => @saved[at].section).values().map(each => each.reversed())
   var found = Map<Int, Int>()
-  for place in places {
+  for place in places.sorted_by(at => @now[at].line else 0) {
     // An item of their list goes to the first of the edits that it fits.
     wants_disclosed = @current[place].is_disclosed or not is_disclosed_as_before
     edit best = sections.min_by(section => {
       next = section[section.size - 1]
       (
         @before[next].text != @now[place].text,
+        @before[next].line else 0,
         (@saved[next].section == :disclosed) != wants_disclosed,
         @bounds[next].first > place,
         @bounds[next].last,

@@ -11,14 +11,18 @@ fn file(entries: [(Str, Section)]) -> List<Saved> {
   })
 }
 
+fn readings_of(saved: [Saved]) -> List<Reading> { saved.map(entry => readings.of(entry.lines)) }
+
 // A title that ends in ! is disclosed.
 fn matched(saved: [Saved], titles: [Str]) -> Text {
   current = titles.map(title => Current {
-    lines: lines(title.trim_suffix("!")),
+    reading: readings.of(lines(title.trim_suffix("!"))),
     is_disclosed: title.ends_with("!"),
   })
 
-  pair(saved, current).map(at => if at is some(found) { "{found}" } else { "-" }).join("")
+  pair(saved, readings_of(saved), current)
+    .map(at => if at is some(found) { "{found}" } else { "-" })
+    .join("")
 }
 
 test "an entry is matched wherever it now is" {
@@ -59,6 +63,14 @@ test "the pieces of a split are told apart by their numbers, or not matched" {
     == "01"
 }
 
+test "pieces with no number are told apart by the order of their lines" {
+  titles = [7, 9, 11].map(line => "clause 2 at line {line}, sent as clause 1")
+  saved = file([(titles[1], :major), (titles[0], :accepted)])
+  (upper, lower) = each((0, 1), (1, 2))
+  expect matched(saved, [titles[upper], titles[lower]]) == "10"
+  expect matched(saved, [titles[lower], titles[upper]]) == "01"
+}
+
 type Number = Int where 1 <= it <= 3
 
 test "each entry is matched once, with one that reads the same" (
@@ -71,8 +83,14 @@ test "each entry is matched once, with one that reads the same" (
     decision: none,
   })
 
-  found =
-    pair(saved, now.map(number => Current { lines: lines("clause {number}"), is_disclosed: false }))
+  found = pair(
+    saved,
+    readings_of(saved),
+    now.map(number => Current {
+      reading: readings.of(lines("clause {number}")),
+      is_disclosed: false,
+    }),
+  )
   for at, number in now {
     is_as_many = before.count(each => each.0 == number) == now.count(each => each == number)
     expect found[at].map(entry => before[entry].0) == if is_as_many { number } else { none }

@@ -5,16 +5,38 @@ import ./report
 import ./stakes { Stake }
 import ./words
 
-// Both leave out spacing, line breaks and the remark about their list. `key` also leaves out an
-// edited clause's new number, so it's the same for all the entries that a decision may fit.
-pub data Reading { text: Text, key: Text }
+// What an edit's title says of the sent clause, besides a number. A paragraph with no number is
+// known by its line in the sent draft, which the title only has after "sent as".
+pub type Origin = numbered | sent_line(Int) | returned_line(Int)
+
+// `words` leaves out an edited clause's new number, and an edited paragraph's lines.
+pub data Key { words: Text, origin: Origin = :numbered }
+
+// This leaves out spacing, line breaks and the remark about their list. `line` is an edited
+// paragraph's in the returned draft, and `text` has no lines.
+pub data Reading { text: Text, line: Int? = none, key: Key }
 
 pub fn of(lines: [Text]) -> Reading {
   all = lines.flat_map(line => texts_of(line))
   is_change = all is [_, class, ":", ..] and Stake.from_name(class.lower_ascii()) is not none
   kept = all[..(if is_change { remark_start(lines, all) } else { none }) else all.size]
-  text = kept.join(" ")
-  Reading { text, key: (if is_change { by_sent_clause(kept) } else { none }) else text }
+  (if is_change { by_sent_clause(kept) } else { none })
+    else Reading { text: without_lines(kept), key: Key { words: kept.join(" ") } }
+}
+
+// Returns the 9 of a text that starts "at line 9".
+fn line_at_start(text: [Text]) -> Int? {
+  ["at", "line", number, ..] = text else return none
+  number.to_int()
+}
+
+fn without_lines(text: [Text]) -> Text {
+  var kept = List<Text>()
+  for at, word in text {
+    if at < 2 or line_at_start(text[at - 2..]) is none { kept.push(word) }
+  }
+
+  kept.join(" ")
 }
 
 // Words stay apart, since "a part" isn't "apart".
@@ -60,13 +82,16 @@ fn remark_start(lines: [Text], all: [Text]) -> Int? {
 // Makes one key of `AMOUNT: clause 3.1 (Cap) was: …` and `AMOUNT: clause 4.1 (Cap), sent as clause
 // 3.1 was: …`. Returns none for any other shape of title. A heading and a term are in their words,
 // so nothing inside those is taken for the report's own.
-fn by_sent_clause(entry: [Text]) -> Text? {
+fn by_sent_clause(entry: [Text]) -> Reading? {
   var name = List<Text>(), titles = List<Text>()
   var at = 3, depth = 0, is_in_term = false, is_renumbered = false
+  var line: Int? = none, origin = Origin.numbered
   while at < entry.size and depth >= 0 {
     if depth == 0 and not is_in_term {
       if entry[at..] is ["was", ":", ..] {
-        return [entry[..3], name, titles, entry[at..]].map(part => part.join(" ")).join("\n")
+        parts = [entry[..3], name, titles, entry[at..]].map(part => part.join(" "))
+        key = Key { words: parts.join("\n"), origin }
+        return Reading { text: without_lines(entry), line, key }
       }
 
       if starts_label(entry[at..]) { return none }
@@ -74,8 +99,17 @@ fn by_sent_clause(entry: [Text]) -> Text? {
           and entry[at..] is [",", "sent", "as", noun, ..]
           and noun[0].is_letter() {
         name.clear()
+        origin = :numbered
         is_renumbered = true
         at += 3
+      }
+
+      // A deleted paragraph is named by its sent line, which stays in the name.
+      if origin == :numbered and entry[3] != "sent" and line_at_start(entry[at..]) is some(number) {
+        origin = if is_renumbered { :sent_line(number) } else { :returned_line(number) }
+        if not is_renumbered { line = number }
+        at += 3
+        continue
       }
     }
 

@@ -1,4 +1,4 @@
-fn key(entry: Str) -> Text { of(entry.lines().map(line => copy line)).key }
+fn key(entry: Str) -> Key { of(entry.lines().map(line => copy line)).key }
 
 const edited = """
   * AMOUNT: clause 3.1 (Liability)
@@ -56,6 +56,33 @@ test "an edited clause may have a new number" {
   before = edited.replace("clause 3.1 (Liability)", "{sent}{heading}")
   after = edited.replace("clause 3.1 (Liability)", "{now}{heading}, sent as {sent}")
   expect key(before) == key(after) and of([before]).text != of([after]).text
+}
+
+test "an edited paragraph's lines are read apart from its words" {
+  sent = each("the text", "Schedule 1", "clause 3.1(a)")
+  heading = each("", " (Liability)", " (Stop at line 4)")
+  (title, line, origin) = each<(Text, Int?, Origin)>(
+    ("{sent} at line 9{heading}", some(9), Origin.returned_line(9)),
+    ("clause 4 at line 12{heading}, sent as {sent} at line 8", some(12), Origin.sent_line(8)),
+    ("clause 4{heading}, sent as {sent} at line 8", none, Origin.sent_line(8)),
+    ("clause 4 at line 12{heading}, sent as {sent}", some(12), Origin.numbered),
+  )
+  reading = of([edited.replace("clause 3.1 (Liability)", title)])
+  unlined = key(edited.replace("clause 3.1 (Liability)", "{sent}{heading}"))
+  expect reading.line == line and reading.key == Key { words: unlined.words, origin }
+}
+
+test "any other line is one of the entry's words" {
+  entry = each(
+    "* WORDING: Schedule 1 at line # is new\n  now: [+Post.+]",
+    "* WORDING: sent Schedule 1 at line # is deleted\n  was: [-Post.-]",
+    "* WORDING: clause 2 at line # has moved from sent clause 1 at line 2\n  words: post",
+    "* Schedule 1 at line # still says \"clause 1\"\n  pointed to: sent clause 1: Post",
+    "* WORDING: clause 1, \"Stop at line #\"\n  was: [-5-]\n  now: [+6+]",
+    "* WORDING: clause 1 at line 2 (Stop at line #)\n  was: [-5-]\n  now: [+6+]",
+    "* WORDING: clause 1 at line 2\n  was: Stop [-here-].\n  now: Stop [+at line #+].",
+  )
+  expect key(entry.replace("#", "4")).words != key(entry.replace("#", "5")).words
 }
 
 test "a new clause, a move and a reference may not" {
