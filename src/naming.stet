@@ -38,6 +38,16 @@ fn name_under(draft: Draft, clause: Int, lineage: [Int]) -> Text {
   }
 }
 
+pub fn is_named_by_line(draft: Draft, clause: Int) -> Bool {
+  name(draft, clause).ends_with(" at line {draft.clauses[clause].line}")
+}
+
+// Names the nearest clause with a number, from this one up. It's "" if there's none.
+pub fn holder_name(draft: Draft, clause: Int) -> Text {
+  outer = draft.lineage(clause).first_where(each => draft.clauses[each].number != "") else return ""
+  numbered_name(draft, outer)
+}
+
 fn numbered_name(draft: Draft, clause: Int) -> Text {
   number = draft.clauses[clause].number
   headings = draft.numbers_above(clause)[1..].filter(outer => outer.has(' ')).reversed()

@@ -272,7 +272,7 @@ fn place(compared: Comparison, change: Edit) -> Text {
 }
 
 // Shows one side of an edit in its surroundings.
-fn quote(version: Version, excerpt: Excerpt, open: Str, close: Str) -> Text {
+pub fn quote(version: Version, excerpt: Excerpt, open: Str, close: Str) -> Text {
   // However long an edit is, none of its words is left out.
   claim every at in excerpt.changed { has_word(result, version, at) }
 
