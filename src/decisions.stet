@@ -1,6 +1,7 @@
 // Carries the decisions of a saved report forward to today's changes and redirected references.
 import ./marks { Decision, Saved }
 import ./matching { Current }
+import ./paragraphs
 import ./report
 import ./review { Point, Review }
 import ./stakes { Stake }
@@ -13,8 +14,7 @@ pub fn decide(reviewed: Review, saved: [Saved]) -> Decided {
   // Each decision was marked on an entry that reads the same.
   claim every point, decision in result.fitted {
     any entry in saved {
-      entry.decision == decision
-        and readings.of(entry.lines).key == readings.of(report.entry(reviewed, point)).key
+      entry.decision == decision and reads_the_same(entry.lines, report.entry(reviewed, point))
     }
   }
 
@@ -22,18 +22,23 @@ pub fn decide(reviewed: Review, saved: [Saved]) -> Decided {
   claim every entry in saved {
     if entry.decision is not none {
       result.unfitted.has(entry) or any point in reviewed.points() {
-        result.fitted.has(point)
-          and readings.of(entry.lines).key == readings.of(report.entry(reviewed, point)).key
+        result.fitted.has(point) and reads_the_same(entry.lines, report.entry(reviewed, point))
       }
     }
   }
 
   points = reviewed.points().sorted_by(order_if_undisclosed)
   before = saved.map(entry => readings.of(entry.lines))
-  matches = matching.pair(saved, before, points.map(point => Current {
-    reading: readings.of(report.entry(reviewed, point)),
-    is_disclosed: point.is_disclosed(),
-  }))
+  now = points.map(point => readings.of(report.entry(reviewed, point)))
+  origins = paragraphs.trace(reviewed.compared, points, before, now)
+  matches = matching.pair(
+    saved,
+    List.filled_by(saved.size, at => before[at].traced_to(origins.saved.get(at))),
+    List.filled_by(points.size, at => Current {
+      reading: now[at].traced_to(origins.current.get(at)),
+      is_disclosed: points[at].is_disclosed(),
+    }),
+  )
 
   var decided = Decided { fitted: Map(), unfitted: [] }, used = Set<Int>()
   for at, point in points {
@@ -51,6 +56,16 @@ pub fn decide(reviewed: Review, saved: [Saved]) -> Decided {
   }
 
   decided
+}
+
+// Only an edited paragraph's line in the returned draft may differ, or give way to its sent one.
+spec fn reads_the_same(saved: [Text], current: [Text]) -> Bool {
+  spec was = readings.of(saved).key
+  spec now = readings.of(current).key
+  was.words == now.words
+    and (was.origin == now.origin
+      or was.origin is :returned_line(_)
+      or now.origin is :returned_line(_))
 }
 
 // References come just after the changes to obligations.

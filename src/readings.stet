@@ -24,6 +24,15 @@ pub fn of(lines: [Text]) -> Reading {
     else Reading { text: without_lines(kept), key: Key { words: kept.join(" ") } }
 }
 
+// Puts the sent paragraph, if that's known, in place of a line in the returned draft.
+pub fn Reading.traced_to(self, origin: Origin?) -> Reading {
+  if @key.origin is :returned_line(_) and origin is some(known) {
+    Reading { ..self, key: Key { words: @key.words, origin: known } }
+  } else {
+    self
+  }
+}
+
 // Returns the 9 of a text that starts "at line 9".
 fn line_at_start(text: [Text]) -> Int? {
   ["at", "line", number, ..] = text else return none
