@@ -1185,3 +1185,301 @@ test "a reply needs decisions" with scenarios {
     expect result.stderr.contains("--reply needs --decisions")
   })
 }
+
+const priced = """
+  1. Payment
+  1.1 The Buyer shall pay each invoice within 30 days.
+  1.2 The Buyer may set off any sum that the Seller owes it.
+
+  2. Delivery
+  2.1 The Seller shall deliver the goods to the Buyer's warehouse.
+
+  Schedule 1 (Prices)
+
+  Each valve costs £40, including packing.
+
+  Each sensor costs £60, including calibration.
+  """
+
+const repriced = priced.replace("£40", "£42").replace("£60", "£66")
+
+// This is of a draft without clause 1.2.
+const repriced_marked = """
+  Undisclosed changes:   3 (3 to amounts, deadlines or obligations)
+  Redirected references: 0
+  Changed definitions:   0
+  Disclosed changes:     0
+  Undecided:             3
+  Objections:            0
+
+  Numbers are the returned draft's unless marked "sent". Changes read [-removed-] and [+added+].
+
+  == UNDISCLOSED: amounts, deadlines and obligations ==
+
+  * AMOUNT: Schedule 1 at line 9
+    was: Each valve costs £[-40-], including packing.
+    now: Each valve costs £[+42+], including packing.
+  > accept
+
+  * AMOUNT: Schedule 1 at line 11
+    was: Each sensor costs £[-60-], including calibration.
+    now: Each sensor costs £[+66+], including calibration.
+  > accept: within budget
+
+  * OBLIGATION: sent clause 1.2 (Payment) is deleted
+    was: [-The Buyer may set off any sum that the Seller owes it.-]
+  > object: Please put this back.
+  """
+
+test "a schedule that's pushed down by a line" with scenarios {
+  expect_decided(priced, repriced, "", repriced_marked, "", printed(0, """
+    Undisclosed changes:   2 (2 to amounts, deadlines or obligations)
+    Redirected references: 0
+    Changed definitions:   0
+    Disclosed changes:     0
+    Undecided:             0
+    Objections:            0
+
+    Numbers are the returned draft's unless marked "sent". Changes read [-removed-] and [+added+].
+
+    == UNDISCLOSED or redirected, but accepted ==
+
+    * AMOUNT: Schedule 1 at line 10
+      was: Each valve costs £[-40-], including packing.
+      now: Each valve costs £[+42+], including packing.
+    > accept
+
+    * AMOUNT: Schedule 1 at line 12
+      was: Each sensor costs £[-60-], including calibration.
+      now: Each sensor costs £[+66+], including calibration.
+    > accept: within budget
+
+    == Decisions that fit no change that was found ==
+
+    * OBLIGATION: sent clause 1.2 (Payment) is deleted
+      was: [-The Buyer may set off any sum that the Seller owes it.-]
+    > object: Please put this back.
+    """))
+}
+
+test "the reply gives today's line" with scenarios {
+  marked = repriced_marked
+    .replace("accept: within budget", "object: The sensor price was agreed at £60.")
+    .replace("> accept", "> accept: within budget")
+  expect_decided(priced, repriced, "", marked, " --reply", printed(0, """
+    We do not accept these changes to our draft.
+
+    Numbers are your draft's unless marked "sent". Changes read [-removed-] and [+added+].
+
+    * Schedule 1 at line 12
+      was: Each sensor costs £[-60-], including calibration.
+      now: Each sensor costs £[+66+], including calibration.
+      We did not find this in your list.
+      The sensor price was agreed at £60.
+    """))
+}
+
+test "a price that's changed again, at another line" with scenarios {
+  marked = repriced_marked.replace(": within budget", "").replace(": Please put this back.", "")
+  expect_decided(priced, repriced.replace("£66", "£69"), "", marked, "", printed(1, """
+    Undisclosed changes:   2 (2 to amounts, deadlines or obligations)
+    Redirected references: 0
+    Changed definitions:   0
+    Disclosed changes:     0
+    Undecided:             1
+    Objections:            0
+
+    Numbers are the returned draft's unless marked "sent". Changes read [-removed-] and [+added+].
+
+    == UNDISCLOSED: amounts, deadlines and obligations ==
+
+    * AMOUNT: Schedule 1 at line 12
+      was: Each sensor costs £[-60-], including calibration.
+      now: Each sensor costs £[+69+], including calibration.
+    > undecided
+
+    == UNDISCLOSED or redirected, but accepted ==
+
+    * AMOUNT: Schedule 1 at line 10
+      was: Each valve costs £[-40-], including packing.
+      now: Each valve costs £[+42+], including packing.
+    > accept
+
+    == Decisions that fit no change that was found ==
+
+    * AMOUNT: Schedule 1 at line 11
+      was: Each sensor costs £[-60-], including calibration.
+      now: Each sensor costs £[+66+], including calibration.
+    > accept
+
+    * OBLIGATION: sent clause 1.2 (Payment) is deleted
+      was: [-The Buyer may set off any sum that the Seller owes it.-]
+    > object
+    """))
+}
+
+test "the text before clause 1 moves up, and is now disclosed" with scenarios {
+  was = """
+    SUPPLY AGREEMENT
+
+
+
+    This agreement is made between Acme Limited and Birch Limited on 1 March 2027.
+
+    1. Payment
+    1.1 The Buyer shall pay each invoice within 30 days.
+    """
+  now = was.replace("\n\n\n\n", "\n\n").replace("March", "April")
+  marked = """
+    Undisclosed changes:   1 (1 to amounts, deadlines or obligations)
+    Redirected references: 0
+    Changed definitions:   0
+    Disclosed changes:     0
+    Undecided:             1
+    Objections:            0
+
+    Numbers are the returned draft's unless marked "sent". Changes read [-removed-] and [+added+].
+
+    == UNDISCLOSED: amounts, deadlines and obligations ==
+
+    * DEADLINE: the text at line 5
+      was: …between Acme Limited and Birch Limited on 1 [-March-] 2027.
+      now: …between Acme Limited and Birch Limited on 1 [+April+] 2027.
+    > object: The start date is fixed.
+    """
+  expect_decided(was, now, `Changed "March" to "April".`, marked, "", printed(1, """
+    Undisclosed changes:   0
+    Redirected references: 0
+    Changed definitions:   0
+    Disclosed changes:     1
+    Undecided:             0
+    Objections:            1
+
+    Numbers are the returned draft's unless marked "sent". Changes read [-removed-] and [+added+].
+
+    == Disclosed changes ==
+
+    * DEADLINE: the text at line 3
+      was: …between Acme Limited and Birch Limited on 1 [-March-] 2027.
+      now: …between Acme Limited and Birch Limited on 1 [+April+] 2027.
+      Line 1 of the list says: Changed "March" to "April".
+    > object: The start date is fixed.
+    """))
+}
+
+test "closing words at another line, under another number" with scenarios {
+  was = """
+    1. Payment
+    1.1 The Buyer shall pay each invoice within 30 days.
+    1.2 The Buyer may set off any sum that the Seller owes it.
+    1.3 The Seller shall reimburse the Buyer for:
+    (a) the cost of returning faulty goods; and
+    (b) the cost of testing them,
+
+    in each case up to £1,000 a year.
+    """
+  now = "\n\n" + was.replace("£1,000", "£800")
+  marked = """
+    Undisclosed changes:   2 (2 to amounts, deadlines or obligations)
+    Redirected references: 0
+    Changed definitions:   0
+    Disclosed changes:     0
+    Undecided:             2
+    Objections:            0
+
+    Numbers are the returned draft's unless marked "sent". Changes read [-removed-] and [+added+].
+
+    == UNDISCLOSED: amounts, deadlines and obligations ==
+
+    * AMOUNT: clause 1.2 at line 7 (Payment), sent as clause 1.3 at line 8
+      was: in each case up to £[-1,000-] a year.
+      now: in each case up to £[+800+] a year.
+    > accept
+
+    * OBLIGATION: sent clause 1.2 (Payment) is deleted
+      was: [-The Buyer may set off any sum that the Seller owes it.-]
+    > object
+
+    == Harmless: numbering and layout ==
+
+    * sent clause 1.3 is now clause 1.2
+    """
+  expect_decided(was, now, "", marked, "", printed(0, """
+    Undisclosed changes:   1 (1 to amounts, deadlines or obligations)
+    Redirected references: 0
+    Changed definitions:   0
+    Disclosed changes:     0
+    Undecided:             0
+    Objections:            0
+
+    Numbers are the returned draft's unless marked "sent". Changes read [-removed-] and [+added+].
+
+    == UNDISCLOSED or redirected, but accepted ==
+
+    * AMOUNT: clause 1.3 at line 10 (Payment)
+      was: in each case up to £[-1,000-] a year.
+      now: in each case up to £[+800+] a year.
+    > accept
+
+    == Decisions that fit no change that was found ==
+
+    * OBLIGATION: sent clause 1.2 (Payment) is deleted
+      was: [-The Buyer may set off any sum that the Seller owes it.-]
+    > object
+    """))
+}
+
+test "a new paragraph at another line is decided again" with scenarios {
+  now = priced.replace("invoice ", "invoice\n").replace("£40", "£42")
+    + "\n\nPallets are charged at £9 each."
+  marked = """
+    Undisclosed changes:   2 (2 to amounts, deadlines or obligations)
+    Redirected references: 0
+    Changed definitions:   0
+    Disclosed changes:     0
+    Undecided:             2
+    Objections:            0
+
+    Numbers are the returned draft's unless marked "sent". Changes read [-removed-] and [+added+].
+
+    == UNDISCLOSED: amounts, deadlines and obligations ==
+
+    * AMOUNT: Schedule 1 at line 10
+      was: Each valve costs £[-40-], including packing.
+      now: Each valve costs £[+42+], including packing.
+    > accept
+
+    * AMOUNT: Schedule 1 at line 14 is new
+      now: [+Pallets are charged at £9 each.+]
+    > accept
+    """
+  expect_decided(priced, now, "", marked, "", printed(1, """
+    Undisclosed changes:   2 (2 to amounts, deadlines or obligations)
+    Redirected references: 0
+    Changed definitions:   0
+    Disclosed changes:     0
+    Undecided:             1
+    Objections:            0
+
+    Numbers are the returned draft's unless marked "sent". Changes read [-removed-] and [+added+].
+
+    == UNDISCLOSED: amounts, deadlines and obligations ==
+
+    * AMOUNT: Schedule 1 at line 15 is new
+      now: [+Pallets are charged at £9 each.+]
+    > undecided
+
+    == UNDISCLOSED or redirected, but accepted ==
+
+    * AMOUNT: Schedule 1 at line 11
+      was: Each valve costs £[-40-], including packing.
+      now: Each valve costs £[+42+], including packing.
+    > accept
+
+    == Decisions that fit no change that was found ==
+
+    * AMOUNT: Schedule 1 at line 14 is new
+      now: [+Pallets are charged at £9 each.+]
+    > accept
+    """))
+}
