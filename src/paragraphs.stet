@@ -16,19 +16,25 @@ pub fn trace(compared: Comparison, points: [Point], before: [Reading], now: [Rea
   for words, current in paragraphs_by_words(now) {
     saved = saved_by_words.get(words) else continue
     old_lines = bare_lines(before, saved)
-    if old_lines == bare_lines(now, current) { continue }
+    new_lines = bare_lines(now, current)
+    if old_lines == new_lines { continue }
     edits = current.filter_map(at => rewording(compared, points[at]))
     if edits.size < current.size { continue }
 
     if index is none { index = Index.new(compared) }
     edit made = index else panic("it was just made")
-    sent_clauses = sent_clauses_at(old_lines, made.sources(edits[0])) else continue
-    for at in saved {
-      if before[at].key.origin is :returned_line(line) {
-        found.saved[at] = origin_of(compared, sent_clauses[line])
+    known = sent_clauses_at(old_lines, made.sources(edits[0]), edits)
+    if known is some(sent_clauses) and saved.size == current.size {
+      for at in saved {
+        if before[at].key.origin is :returned_line(line) {
+          found.saved[at] = origin_of(compared, sent_clauses[line])
+        }
       }
+    } else if are_nested(old_lines, new_lines) and not has_other_clause(compared, edits, known) {
+      continue  // Nothing shows that a line has shifted, so each entry goes by its own.
     }
 
+    // A saved entry that's left with a bare line fits none of these.
     for nth, at in current {
       found.current[at] = origin_of(compared, edits[nth].was.clauses[0])
     }
@@ -62,10 +68,36 @@ fn rewording(compared: Comparison, point: Point) -> Edit? {
   if change.kind == :reworded { change } else { none }
 }
 
-// Returns the sent clause for each saved line, if the quotation's `sources` leave no doubt.
-fn sent_clauses_at(lines: [Int], sources: [Int]) -> Map<Int, Int>? {
+// Returns the sent clause for each saved line, if the quotation's `sources` leave no doubt: they're
+// all in one clause, or each had an entry, and today's `edits` have them in the sent order.
+fn sent_clauses_at(lines: [Int], sources: [Int], edits: [Edit]) -> Map<Int, Int>? {
   first = try sources.first()
-  if sources.last() == first { Map.of(lines, line => (line, first)) } else { none }
+  if sources.last() == first { return Map.of(lines, line => (line, first)) }
+  order = edits.sorted_by(change => change.now.clauses[0]).map(change => change.was.clauses[0])
+  if lines.size != sources.size or not order.is_sorted() { return none }
+
+  var clauses = Map<Int, Int>()
+  for at, line in lines {
+    // Lines don't give the order of paragraphs that were merged.
+    if clauses.get_or_insert(line, sources[at]) != sources[at] { return none }
+  }
+
+  clauses
+}
+
+// Whether entries have only come or only gone, and some have stayed. No shift alone does that.
+fn are_nested(old_lines: [Int], new_lines: [Int]) -> Bool {
+  (was, now) = (Set.of(old_lines), Set.of(new_lines))
+  was.has_any(now) and (was.has_all(now) or now.has_all(was))
+}
+
+// Whether an edit is at a line that's known to have had another sent clause.
+fn has_other_clause(compared: Comparison, edits: [Edit], known: Map<Int, Int>?) -> Bool {
+  sent_clauses = known else return false
+  edits.any(change => {
+    line = compared.returned.draft.clauses[change.now.clauses[0]].line
+    sent_clauses.get(line) is some(clause) and clause != change.was.clauses[0]
+  })
 }
 
 fn origin_of(compared: Comparison, clause: Int) -> Origin {

@@ -64,7 +64,93 @@ test "a decision doesn't go to the same edit in another paragraph" {
   expect carried(schedule(0, [care, care]), first, second) == "-"
 }
 
-test "nor to the loss of another, though a deleted paragraph keeps its own" {
+test "paragraphs that read alike are followed in order, if they all have the edit" {
+  (first, second) = (schedule(each(0..5), [dearer; 3]), schedule(each(0..5), [dearer; 3]))
+  expect carried(schedule(0, [care; 3]), first, second) == "012"
+}
+
+test "if only some do, a shift can't be told from a change to others" {
+  endings = [dearer, dearer, care]
+  (sent, first) = (schedule(0, [care; 3]), schedule(0, endings))
+  expect carried(sent, first, first) == "01"
+  expect carried(sent, first, schedule(each(1..5), endings)) == "--"
+}
+
+test "unless the saved entry gives the sent line" {
+  sent = "1. We work hard.\n\nWe fit the valves {care}\n\nWe paint the fences {care}"
+  valves = sent.replace("valves {care}", "valves {dearer}")
+  first = valves.replace("1. We", "1. Notices go by post.\n2. We")
+  above = "\n".repeat(each(0..4))
+  expect carried(sent, first, above + valves) == "0"
+  expect carried(sent, first, above + sent.replace("fences {care}", "fences {dearer}")) == "-"
+}
+
+test "where one of them comes or goes, the others only fit at their own lines" {
+  (sent, both) = (schedule(0, [care, care]), schedule(0, [dearer, dearer]))
+  expect carried(sent, schedule(0, [dearer, care]), both) == "0-"
+  expect carried(sent, both, schedule(0, [care, dearer])) == "1"
+  expect carried(sent, both, schedule(1, [care, dearer])) == "-"
+
+  // The first is now at the line of the second.
+  expect carried(sent, both, schedule(2, [dearer, care])) == "-"
+}
+
+test "paragraphs that read alike aren't followed into another order" {
+  valves = "We fit the brass valves in each of the boiler rooms"
+  fences = "Our crew paints all fences around your yard green"
+  first = "Schedule 1\n\n{valves} {dearer}\n\n{fences} {dearer}"
+  swapped = "\nSchedule 1\n\n{fences} {dearer}\n\n{valves} {dearer}"
+  expect carried(first.replace("£42", "£40"), first, swapped) == "--"
+  expect carried(first.replace("£42", "£40"), swapped, swapped) == "01"
+}
+
+type Gap = Int where 0 <= it <= 2
+
+// One round of drafting, with the blank lines that it adds above each of three paragraphs.
+data Round { is_edited: [Bool; 3], gaps: [Gap; 3], is_renumbered: Bool }
+
+fn Round.draft(self, terms: [Bool]) -> Text {
+  var text = if @is_renumbered { "1. Notices go by post.\n2. " } else { "1. " }
+  text.add("We work hard.\n")
+  for at, duty in ["fit the valves", "paint the fences", "audit the ledgers"] {
+    ending = (if @is_edited[at] { dearer } else { care }).replace(
+      "each",
+      if terms[at] { "each" } else { "in all" },
+    )
+    text.add("{"\n".repeat(@gaps[at] + 1)}We {duty} {ending}\n")
+  }
+
+  text
+}
+
+fn Round.edited(self) -> List<Int> { [0, 1, 2].filter(at => @is_edited[at]) }
+
+fn Round.line(self, paragraph: Int) -> Int {
+  (if @is_renumbered { 2 } else { 1 }) + @gaps[..paragraph + 1].sum(gap => gap + 2)
+}
+
+// Paragraphs with the same `terms` read alike.
+test "a decision goes to its own paragraph" (first: Round, next: Round, terms: [Bool; 3]) {
+  sent = Round { is_edited: [false; 3], gaps: [0; 3], is_renumbered: false }.draft(terms)
+  is_only_shifted = each(false, true)
+  second = if is_only_shifted { Round { ..next, is_edited: first.is_edited } } else { next }
+  notes = carried(sent, first.draft(terms), second.draft(terms))
+  for nth, paragraph in second.edited() {
+    alike = [0, 1, 2].filter(at => terms[at] == terms[paragraph])
+    marked = notes[nth].to_digit(10).map(note => first.edited()[Int(note)])
+    is_plain = first.is_renumbered or alike.all(at => first.is_edited[at] and second.is_edited[at])
+    if first.is_edited[paragraph] and is_plain { expect marked == paragraph }
+
+    // The one mistake that can't be seen is a new edit that comes to be at the marked line.
+    if marked is some(other) and other != paragraph {
+      expect not is_only_shifted and not alike.all(at => first.is_edited[at])
+      expect alike.has(other) and first.line(other) == second.line(paragraph)
+      expect not first.is_renumbered and not second.is_renumbered
+    }
+  }
+}
+
+test "a decision on a deleted paragraph goes by its sent line" {
   sent = "Schedule 1\n\nValves\n\nPrices are fixed.\n\nSensors\n\nPrices are fixed."
   first = sent.replace("Valves\n\nPrices are fixed.", "Valves")
   expect carried(sent, first, "\n\n{first}") == "0"
