@@ -73,7 +73,7 @@
 - A clause depends on the terms that it uses, the clauses that it refers to, the lead-in that it continues, and whatever those depend on.
 - Any change of words in a sentence with "shall", "may", "pays" or the like is a change to an obligation, unless it touches an amount or a deadline. A sentence is followed for 1,000 words each way, and doesn't end at "Ltd." or "e.g."
 - A shift in meaning that follows from disclosed changes is reported, but doesn't change the exit code.
-- A decision fits the change or reference whose entry reads the same, apart from spacing, line breaks and the remark about their list. An edited clause may have a new number, if it's the same sent clause. An edited paragraph with no number may have a new line, and the clause above it a new number, if it's the same sent paragraph. The heading in the entry's title has to be the same. Entries that read alike are matched in order, but only if there are as many as before.
+- A decision fits the change or reference whose entry reads the same, apart from spacing, line breaks and the remark about their list. An edited clause may have a new number, if it's the same sent clause. An edited paragraph with no number may have a new line, and the clause above it a new number, if it's the same sent paragraph. A section that they add or remove just above it may put it under another heading, so the heading may differ too if either entry says what the paragraph was sent as. Entries that read alike are matched in order, but only if there are as many as before.
 - A new paragraph, a new clause, a move or a redirected reference has to be decided again if it has another line or number.
 - Where the words that an entry quotes are in several paragraphs under one clause or schedule, a decision follows its paragraph if the saved entry gives the sent line. Otherwise they all have to have that edit, then and now, and be in the sent order. Failing that, it only fits at the line that I marked, and only if no such entry has come while another has gone, and the saved report doesn't show that it was another paragraph.
 - An edit to a reference's number keeps its decision when a paragraph that the reference points to, or pointed to, is at another line.

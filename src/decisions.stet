@@ -30,15 +30,11 @@ pub fn decide(reviewed: Review, saved: [Saved]) -> Decided {
   points = reviewed.points().sorted_by(order_if_undisclosed)
   before = saved.map(entry => readings.of(entry.lines))
   now = points.map(point => readings.of(report.entry(reviewed, point)))
-  origins = paragraphs.trace(reviewed.compared, points, before, now)
-  matches = matching.pair(
-    saved,
-    List.filled_by(saved.size, at => before[at].traced_to(origins.saved.get(at))),
-    List.filled_by(points.size, at => Current {
-      reading: now[at].traced_to(origins.current.get(at)),
-      is_disclosed: points[at].is_disclosed(),
-    }),
-  )
+  followed = paragraphs.follow(reviewed.compared, points, before, now)
+  matches = matching.pair(saved, followed.saved, List.filled_by(points.size, at => Current {
+    reading: followed.current[at],
+    is_disclosed: points[at].is_disclosed(),
+  }))
 
   var decided = Decided { fitted: Map(), unfitted: [] }, used = Set<Int>()
   for at, point in points {
@@ -59,10 +55,12 @@ pub fn decide(reviewed: Review, saved: [Saved]) -> Decided {
 }
 
 // Only an edited paragraph's line in the returned draft may differ, or give way to its sent one.
+// So may the heading above it.
 spec fn reads_the_same(saved: [Text], current: [Text]) -> Bool {
   spec was = readings.of(saved).key
   spec now = readings.of(current).key
   was.words == now.words
+    and (was.heading == now.heading or (was.origin != :numbered and now.origin != :numbered))
     and (was.origin == now.origin
       or was.origin is :returned_line(_)
       or now.origin is :returned_line(_))

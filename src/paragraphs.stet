@@ -6,11 +6,46 @@ import ./quotations { Index }
 import ./readings { Origin, Reading }
 import ./review { Point }
 
-// The sent paragraphs of some entries, by the entries' positions. The rest go by their titles.
-pub data Origins { saved: Map<Int, Origin>, current: Map<Int, Origin> }
+pub data Followed { saved: List<Reading>, current: List<Reading> }
 
-// `now` is how each of the points reads, and `before` each saved entry.
-pub fn trace(compared: Comparison, points: [Point], before: [Reading], now: [Reading]) -> Origins {
+// `now` is how each of the points reads, and `before` each saved entry. Returns those with a key
+// that's the same for the same sent paragraph, wherever that's known.
+pub fn follow(
+  compared: Comparison,
+  points: [Point],
+  before: [Reading],
+  now: [Reading],
+) -> Followed {
+  origins = trace(compared, points, before, now)
+
+  // A paragraph falls under whatever clause is before it. So if that has another number than it was
+  // sent with, then or now, the heading may be another clause's too.
+  var rehoused = Set<Text>()
+  for all in [before, now] {
+    for reading in all {
+      if reading.key.origin is :sent_line(_) { rehoused.add(reading.key.words) }
+    }
+  }
+
+  Followed {
+    saved: with_origins(before, origins.saved, rehoused),
+    current: with_origins(now, origins.current, rehoused),
+  }
+}
+
+fn with_origins(all: [Reading], origins: Map<Int, Origin>, rehoused: Set<Text>) -> List<Reading> {
+  List.filled_by(all.size, at => {
+    var key = copy all[at].key
+    if key.origin is :returned_line(_) and origins.get(at) is some(known) { key.origin = known }
+    if key.origin is :sent_line(_) and rehoused.has(key.words) { key.heading = "" }
+    Reading { ..all[at], key }
+  })
+}
+
+// The sent paragraphs of some entries, by the entries' positions. The rest go by their titles.
+data Origins { saved: Map<Int, Origin>, current: Map<Int, Origin> }
+
+fn trace(compared: Comparison, points: [Point], before: [Reading], now: [Reading]) -> Origins {
   var found = Origins { saved: Map(), current: Map() }, index: Index? = none
   saved_by_words = paragraphs_by_words(before)
   for words, current in paragraphs_by_words(now) {

@@ -161,3 +161,15 @@ test "a heading can't pass a new paragraph off as an edited one" {
   first = "1. A) was: (\n1.1 You pay.\n\nWe fit valves {care}"
   expect carried("1. A) was: (\n1.1 You pay.", first, "\n{first}") == "-"
 }
+
+test "a section that comes or goes above a paragraph changes its heading, and not its decision" {
+  sent = "1. Payment\n1.1 The Buyer shall pay each invoice within 30 days.\n\nWe fit valves {care}"
+  drafts = ["", "\n2. Notices\n2.1 All letters go by post to our head office."].map(
+    added => sent.replace("days.", "days.{added}").replace("£40", "£42")
+  )
+  expect carried(sent, drafts[each(0..2)], drafts[each(0..2)]).starts_with("0")
+
+  // As with an edited clause, a heading that's reworded has to be read again.
+  reworded = "\n".repeat(each(0, 1)) + drafts[0].replace("Payment", "Refunds")
+  expect carried(sent, drafts[0], reworded).starts_with("-")
+}

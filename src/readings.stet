@@ -9,8 +9,8 @@ import ./words
 // known by its line in the sent draft, which the title only has after "sent as".
 pub type Origin = numbered | sent_line(Int) | returned_line(Int)
 
-// `words` leaves out an edited clause's new number, and an edited paragraph's lines.
-pub data Key { words: Text, origin: Origin = :numbered }
+// For an edit, `words` leaves out the clause's new number and heading, and a paragraph's lines.
+pub data Key { words: Text, heading: Text = "", origin: Origin = :numbered }
 
 // This leaves out spacing, line breaks and the remark about their list. `line` is an edited
 // paragraph's in the returned draft, and `text` has no lines.
@@ -22,15 +22,6 @@ pub fn of(lines: [Text]) -> Reading {
   kept = all[..(if is_change { remark_start(lines, all) } else { none }) else all.size]
   (if is_change { by_sent_clause(kept) } else { none })
     else Reading { text: without_lines(kept), key: Key { words: kept.join(" ") } }
-}
-
-// Puts the sent paragraph, if that's known, in place of a line in the returned draft.
-pub fn Reading.traced_to(self, origin: Origin?) -> Reading {
-  if @key.origin is :returned_line(_) and origin is some(known) {
-    Reading { ..self, key: Key { words: @key.words, origin: known } }
-  } else {
-    self
-  }
 }
 
 // Returns the 9 of a text that starts "at line 9".
@@ -98,8 +89,8 @@ fn by_sent_clause(entry: [Text]) -> Reading? {
   while at < entry.size and depth >= 0 {
     if depth == 0 and not is_in_term {
       if entry[at..] is ["was", ":", ..] {
-        parts = [entry[..3], name, titles, entry[at..]].map(part => part.join(" "))
-        key = Key { words: parts.join("\n"), origin }
+        parts = [entry[..3], name, entry[at..]].map(part => part.join(" "))
+        key = Key { words: parts.join("\n"), heading: titles.join(" "), origin }
         return Reading { text: without_lines(entry), line, key }
       }
 

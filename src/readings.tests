@@ -69,7 +69,7 @@ test "an edited paragraph's lines are read apart from its words" {
   )
   reading = of([edited.replace("clause 3.1 (Liability)", title)])
   unlined = key(edited.replace("clause 3.1 (Liability)", "{sent}{heading}"))
-  expect reading.line == line and reading.key == Key { words: unlined.words, origin }
+  expect reading.line == line and reading.key == Key { ..unlined, origin }
 }
 
 test "any other line is one of the entry's words" {
@@ -82,7 +82,8 @@ test "any other line is one of the entry's words" {
     "* WORDING: clause 1 at line 2 (Stop at line #)\n  was: [-5-]\n  now: [+6+]",
     "* WORDING: clause 1 at line 2\n  was: Stop [-here-].\n  now: Stop [+at line #+].",
   )
-  expect key(entry.replace("#", "4")).words != key(entry.replace("#", "5")).words
+  (one, other) = (key(entry.replace("#", "4")), key(entry.replace("#", "5")))
+  expect (one.words, one.heading) != (other.words, other.heading)
 }
 
 test "a new clause, a move and a reference may not" {
