@@ -173,3 +173,23 @@ test "a section that comes or goes above a paragraph changes its heading, and no
   reworded = "\n".repeat(each(0, 1)) + drafts[0].replace("Payment", "Refunds")
   expect carried(sent, drafts[0], reworded).starts_with("-")
 }
+
+test "an edited reference keeps its decision when its targets are at other lines" {
+  sent = """
+    1. The Buyer shall pay each invoice within 30 days. The Seller shall send every invoice by post.
+    2. Interest accrues daily on late sums.
+    3. A breach of clause 1 ends this agreement.
+
+    Valves are made of brass.
+
+    Nothing in the preceding paragraph limits liability.
+
+    Sensors come in boxes.
+    """
+  first = sent
+    .replace("days. ", "days.\n\n")
+    .replace("clause 1", "clause 2")
+    .replace("preceding", "following")
+  expect carried(sent, first, "\n".repeat(each(0..3)) + first) == "01"
+  expect carried(sent, first, first.replace("Sensors come", "Sensors ship")).starts_with("-")
+}

@@ -42,6 +42,20 @@ fn without_lines(text: [Text]) -> Text {
 // Words stay apart, since "a part" isn't "apart".
 fn texts_of(line: Str) -> List<Text> { words.split(line).map(word => word.text) }
 
+fn without_target_lines(body: [Text]) -> Text {
+  start = new_targets_start(body) else return body.join(" ")
+  "{body[..start].join(" ")} {without_lines(body[start..])}"
+}
+
+// An edit to a reference ends with where its targets now are. That's only looked for after the
+// added words, since those could imitate it.
+fn new_targets_start(body: [Text]) -> Int? {
+  places = List.filled_by(body.size, at => at)
+  edit_end = try places.last_where(at => body[at..] is ["+", "]", ..])
+  old_targets = try places[edit_end..].first_where(at => body[at..] is ["pointed", "to", ":", ..])
+  places[old_targets..].first_where(at => body[at..] is ["points", "to", ":", ..])
+}
+
 fn starts_label(text: [Text]) -> Bool {
   text is ["was" | "now" | "words", ":", ..]
     or text is ["was" | "now", "under", ":", ..]
@@ -89,7 +103,7 @@ fn by_sent_clause(entry: [Text]) -> Reading? {
   while at < entry.size and depth >= 0 {
     if depth == 0 and not is_in_term {
       if entry[at..] is ["was", ":", ..] {
-        parts = [entry[..3], name, entry[at..]].map(part => part.join(" "))
+        parts = [entry[..3].join(" "), name.join(" "), without_target_lines(entry[at..])]
         key = Key { words: parts.join("\n"), heading: titles.join(" "), origin }
         return Reading { text: without_lines(entry), line, key }
       }

@@ -81,6 +81,10 @@ test "any other line is one of the entry's words" {
     "* WORDING: clause 1, \"Stop at line #\"\n  was: [-5-]\n  now: [+6+]",
     "* WORDING: clause 1 at line 2 (Stop at line #)\n  was: [-5-]\n  now: [+6+]",
     "* WORDING: clause 1 at line 2\n  was: Stop [-here-].\n  now: Stop [+at line #+].",
+    "* WORDING: clause 1\n  was: [-5-]\n  now: [+6+] pointed to: it points to: [+at line #+]",
+    "* WORDING: clause 1\n  was: [-5-]\n  now: [+6 +] pointed to: points to: at line #+]",
+    "* WORDING: clause 1\n  was: [-5-]\n  now: [+6+] points to: at line #",
+    "* WORDING: clause 1\n  was: [-5-]\n  now: [+6+]\n  pointed to: sent clause 5 at line #: A\n  points to: clause 6: B",
   )
   (one, other) = (key(entry.replace("#", "4")), key(entry.replace("#", "5")))
   expect (one.words, one.heading) != (other.words, other.heading)
