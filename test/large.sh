@@ -56,3 +56,19 @@ awk 'BEGIN {
 sed 's/^> undecided$/> accept/' out > marked
 timeout 20 "$PROGRAM" sent returned empty --decisions marked > out
 test "$(grep -c '^> accept$' out)" = 20001
+
+# Nor where a schedule of 10,000 edited paragraphs is pushed down. Half of them read alike.
+awk 'BEGIN {
+  print "Schedule 1" > "sent"
+  print "Schedule 1" > "returned"
+  for (at = 1; at <= 10000; at++) {
+    text = "\nLot" at (at % 2 == 0 ? "" : " comes with all the usual parts and papers and") " costs £%d.\n"
+    printf text, 40 > "sent"
+    printf text, 42 > "returned"
+  }
+}'
+"$PROGRAM" sent returned empty --decisions empty > out || test $? = 1
+sed 's/^> undecided$/> accept/' out > marked
+{ printf '\n\n'; cat returned; } > lower
+timeout 20 "$PROGRAM" sent lower empty --decisions marked > out
+test "$(grep -c '^> accept$' out)" = 10000
