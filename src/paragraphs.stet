@@ -16,6 +16,8 @@ pub fn follow(
   before: [Reading],
   now: [Reading],
 ) -> Followed {
+  claim are_followed(before, result.saved) and are_followed(now, result.current)
+
   origins = trace(compared, points, before, now)
 
   // A paragraph falls under whatever clause is before it. So if that has another number than it was
@@ -33,7 +35,19 @@ pub fn follow(
   }
 }
 
+// Only a bare line is replaced, and only a paragraph loses its heading.
+pub spec fn are_followed(all: [Reading], followed: [Reading]) -> Bool {
+  followed.size == all.size and every at, reading in all {
+    spec key = followed[at].key
+    key.words == reading.key.words
+      and (key.origin == reading.key.origin or reading.key.origin is :returned_line(_))
+      and (key.heading == reading.key.heading or key.origin is :sent_line(_))
+  }
+}
+
 fn with_origins(all: [Reading], origins: Map<Int, Origin>, rehoused: Set<Text>) -> List<Reading> {
+  claim are_followed(all, result)
+
   List.filled_by(all.size, at => {
     var key = copy all[at].key
     if key.origin is :returned_line(_) and origins.get(at) is some(known) { key.origin = known }
