@@ -1483,3 +1483,84 @@ test "a new paragraph at another line is decided again" with scenarios {
     > accept
     """))
 }
+
+test "a reference into a clause whose heading ends in \"parts\"" with scenarios {
+  was = """
+    1. Supply of spare parts
+    1.1 The Seller shall:
+    (a) deliver the goods;
+    (b) insure the goods;
+    (c) send a catalogue;
+    (d) keep records.
+    2. Survival
+    2.1 Clause 1.1(b) survives termination.
+    """
+  now = """
+    1. Supply of spare parts
+    1.1 The Seller shall:
+    (a) deliver the goods;
+    (b) send a catalogue;
+    (c) insure the goods;
+    (d) keep records.
+    2. Survival
+    2.1 Clause 1.1(b) survives termination.
+    """
+  expect_report(was, now, "", 1, """
+    Undisclosed changes:   0
+    Redirected references: 1
+    Changed definitions:   0
+    Disclosed changes:     0
+
+    Numbers are the returned draft's unless marked "sent". Changes read [-removed-] and [+added+].
+
+    == References that read the same but now point elsewhere ==
+
+    * clause 2.1 (Survival) still says "clause 1.1(b)"
+      pointed to: sent clause 1.1(b): insure the goods;
+      points to:  clause 1.1(b): send a catalogue;
+      Sent clause 1.1(b) is now clause 1.1(c).
+
+    == Harmless: numbering and layout ==
+
+    * sent clause 1.1(c) is now clause 1.1(b)
+    * sent clause 1.1(b) is in a new order, as clause 1.1(c)
+    """)
+}
+
+test "a clause that starts with \"Minutes\" is renumbered" with scenarios {
+  was = """
+    1. Terms
+    1.1 The Buyer shall pay the price.
+    1.2 Minutes of each meeting shall be kept.
+    2. Survival
+    2.1 Clause 1.2 survives termination.
+    """
+  now = """
+    1. Terms
+    1.1 The Buyer shall pay the price.
+    1.2 Notices must be in writing.
+    1.3 Minutes of each meeting shall be kept.
+    2. Survival
+    2.1 Clause 1.3 survives termination.
+    """
+  list = "New clause 1.2 (Notices)"
+  expect_report(was, now, list, 0, """
+    Undisclosed changes:   0
+    Redirected references: 0
+    Changed definitions:   0
+    Disclosed changes:     1
+
+    Numbers are the returned draft's unless marked "sent". Changes read [-removed-] and [+added+].
+
+    == Disclosed changes ==
+
+    * OBLIGATION: clause 1.2 (Terms) is new
+      now: [+Notices must be in writing.+]
+      Line 1 of the list says: New clause 1.2 (Notices)
+
+    == Harmless: numbering and layout ==
+
+    * sent clause 1.2 is now clause 1.3
+    * in clause 2.1, "clause 1.2" became "clause 1.3", which is the same clause
+    """)
+}
