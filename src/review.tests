@@ -1,3 +1,5 @@
+import ./words
+
 test "undisclosed edits are sorted by what's at stake" {
   sent = "1. We met in Leeds.\n2. The Seller shall insure the goods.\n3. Pay within 30 days.\n4. The price is £5.\n5. The fee is £1."
   returned = sent
@@ -344,4 +346,68 @@ test "a changed figure in brackets is one edit, wherever the line breaks" (was: 
     expect reviewed.compared.edits.size == edits and reviewed.findings.major.size == edits
     expect reviewed.compared.shifts.is_empty()
   }
+}
+
+// Words that the reader looks for at the end of a line, or straight after a number.
+const telling_words: List<Text> = [
+  "parts", "schedule", "articles", "clause", "conditions", "in", "to", "by", "of", "terms",
+  "minutes", "hours", "business days", "months", "may", "sterling", "per diem", "working hours",
+]
+
+// The ? is one of those words, and the ! is the same with a capital. The # is the section's number.
+table Opening | form: Str {
+  short       | "#. Spare ?\n#.1 The Seller shall:"
+  hyphenated  | "#. Step-?\n#.1 The Seller shall:"
+  long        | "#. What the Seller must do about the supply of ?\n#.1 The Seller shall:"
+  wrapped     | "#. Delivery and\npayment ?\n#.1 The Seller shall:"
+  lower_case  | "#. Spare ?\n#.1 the Seller shall:"
+  unnumbered  | "Spare-?\n#. Supply\n#.1 The Seller shall:"
+  undivided   | "#. Supply\n#.1 Stock of spare-?"
+  first_word  | "#. Supply\n#.1 ! apart, the Seller shall:"
+  title       | "#. Supply\n#.1 !\nThe Seller shall:"
+  section     | "#. !\n#.1 The Seller shall:"
+}
+
+const duties: List<Text> = [
+  "deliver the goods", "insure every crate", "send a catalogue", "keep full records",
+]
+
+fn with_opening(opening: Text, section: Int, order: [Int], cited: Int) -> Text {
+  above = ["1. Notices go by post.\n", "2. English law governs.\n"][..section - 1].join("")
+  items = List.filled_by(4, at => "({"abcd"[at..at + 1]}) {duties[order[at]]};\n").join("")
+  survival = "{section + 1}. Clause #.1({"abcd"[cited..cited + 1]}) survives."
+  "{above}{opening}\n{items}{survival}".replace("#", "{section}")
+}
+
+test "whatever a clause's heading or first word, a reference is flagged just if it's redirected" (
+  opening: Opening,
+  pick: u8,
+  swapped: (Place, Place),
+  cited: Place,
+) {
+  word = telling_words[Int(pick) % telling_words.size]
+  text = opening.form.replace("?", word).replace("!", words.capitalized(word))
+  original: List<Int> = [0, 1, 2, 3]
+  var order = copy original
+  order.swap(swapped.0, swapped.1)
+  sent = with_opening(text, 2, original, cited)
+
+  reordered = review(sent, with_opening(text, 2, order, cited), "").compared
+  expect reordered.edits.is_empty()
+  expect reordered.redirected.size == if order[cited] == cited { 0 } else { 1 }
+  expect review(sent, with_opening(text, 3, original, cited), "New clause 2").is_clear()
+}
+
+test "a quantity that changes in step with the numbering is still an edit" {
+  unit = each("Business Days", "Hours", "Minutes", "Hours per visit")
+  layout = each(
+    "We reply within:\n\nGold\n\n? {unit}\n\nSilver\n\n9 {unit}",
+    "We reply within:\nGold\n? {unit}",
+    "We shall reply within\n? {unit}.",
+    "The time to reply is:\n\n? {unit}.",
+  )
+  (was, now) = each(("1.2", "2.2"), ("2", "3"))
+  sent = "1. Support\n1.1 {layout.replace("?", was)}"
+  returned = "1. Notices go by post.\n2. Support\n2.1 {layout.replace("?", now)}"
+  expect review(sent, returned, "New clause 1").findings.major.size == 1
 }
