@@ -29,6 +29,8 @@
 - A list is ranked if its lead-in has "order", "priority", "precedence" or "respectively" in either draft, or its closing words have "respectively". Closing words after a list that ends an outer list rank both. The lead-in may end in a full stop if the items are lettered or bulleted. A heading ranks nothing. A move in a ranked list is at least a change to an obligation.
 - Spacing, tabs, line breaks other than the blank line before closing words, Markdown's `#` and `**`, soft hyphens, and the style of quotes and dashes aren't changes. Capitals and punctuation are.
 - A clause's number isn't one of its words, so a new number is listed as harmless. A number that's out of order counts as a word. So does one after a gap, unless the next number follows on from it, or it skips fewer than ten and comes after a whole sentence or a heading.
+- A line may end like a wrapped sentence and still be a heading, as "Spare parts" and "Step-in" are. The next number in order is then a clause's if two of these hold: it's straight under that line's clause; its line starts with a capital or ends in a colon; the line above reads as a heading, or the number after it bears it out. A heading has a capital, and no colon, no verb such as "shall" or "is", and no "of" or the like at its end. The number isn't a clause's if the one after it is the same or earlier.
+- A number before a unit with a capital, as in "1.2 Hours of work", is a clause's if it's in order and comes after a whole sentence or a heading, or if the number after it bears it out. A line with nothing but figures and units needs the sentence or a numbered heading. A number with no dot has to be borne out, so "2 Business Days" is a figure.
 - A number in brackets that starts a line is a figure, and no item's mark, if it follows a number in words or has a known unit after it. With only one of those, it's a mark if it's in sequence with the items beside it, unless it repeats the number before it in mid-sentence.
 - Page numbers, running headers and a table of contents are compared like any other text.
 - A draft with no text in it is refused.

@@ -1,12 +1,14 @@
 // A contract as a tree of clauses. Each word of the text is in exactly one clause, as part of its
 // label or of its body.
+part numbering
+
 import ./definitions
 import ./figures
 import ./labels { Label }
 import ./lookalikes
 import ./outline { Outline, Placement }
 import ./vocabulary
-import ./words { Word, lower_at }
+import ./words { Word, lower_at, set_of }
 
 // A numbered clause, or a paragraph with no number. Its own words are `first..end` in the draft,
 // and its descendants are the clauses that follow it, up to `subtree_end`.
@@ -231,12 +233,15 @@ pub fn read(text: Str) -> Draft {
     // The row "1.2 Quantity 500" in a table of definitions doesn't end in a page number.
     is_row = in_contents[at] and reader.is_in_numbered_glossary()
     if (if is_row { labels.read_label(line) } else { candidates[at] }) is some(label) {
-      next_item = candidates[at + 1..].first_where(later => later is not none)
-      next_number = if next_item is some(some(next)) { next.number[..] } else { "" }
+      later = candidates[at + 1..]
+      next_number = next_label(later)?.number else ""
       var placement = reader.outline.place(label, next_number)
-      if reader.accepts(label, placement, line, above)
-          and not reader.is_bracketed_figure(placement, line, next_number) {
-        if reader.may_be_figure(label, placement, candidates[at + 1..]) { placement.fit = :stray }
+      is_headed = may_run_on(above) and reader.follows_heading(label, placement, line, later)
+      lead: [Word] = if is_headed { [] } else { above }
+      if reader.accepts(label, placement, line, lead)
+          and not reader.is_bracketed_figure(placement, line, next_number)
+          and not reader.is_quantity(label, placement, line, lead, later) {
+        if reader.may_be_figure(label, placement, later) { placement.fit = :stray }
         reader.start_numbered(label, placement, line, at + 1)
         continue
       }
@@ -257,7 +262,7 @@ type Reader { draft: Draft, outline: Outline, marks_top_numbers: Bool = false }
 // to fit both the numbers and the sentence before it.
 fn Reader.accepts(self, label: Label, placement: Placement, line: [Word], above: [Word]) -> Bool {
   next = line.get(label.size)
-  starts_sentence = next is some(word) and (word.is_capitalized() or word.text is "\"" | "[")
+  has_capital = starts_sentence(label, line)
   is_in_order = placement.fit is :next | :first
   if invites_number(above) {
     return label.shape is :item(_) and placement.fit == :next and not ends_in_reference(above)
@@ -283,16 +288,16 @@ fn Reader.accepts(self, label: Label, placement: Placement, line: [Word], above:
   match label.shape {
     :attachment | :part | :article => not runs_on(above) or line.size == label.size
     :decimal(parts) => if not label.is_marked {
-      starts_sentence and is_in_order and not @marks_top_numbers
+      has_capital and is_in_order and not @marks_top_numbers
     } else if next is none {
       is_in_order and not may_be_cited
     } else if may_be_cited {
-      starts_sentence and is_in_order
+      has_capital and is_in_order
     } else {
-      starts_sentence or is_in_order or (placement.fit == :later and parts.size > 1)
+      has_capital or is_in_order or (placement.fit == :later and parts.size > 1)
     }
     :item(_) => if runs_on(above) {
-      placement.fit == :next or (placement.fit == :first and starts_sentence)
+      placement.fit == :next or (placement.fit == :first and has_capital)
     } else {
       // In "(1) this, and" followed by "(2) that", both are inside one sentence.
       is_inline =
@@ -324,13 +329,14 @@ fn Reader.is_bracketed_figure(self, placement: Placement, line: [Word], next_num
 fn Reader.may_be_figure(self, label: Label, placement: Placement, later: [Label?]) -> Bool {
   :decimal(parts) = label.shape else return false
   if placement.fit != :later { return false }
-  if later.first_where(each => each?.shape is some(:decimal(_))) is some(some(next))
+  if later.first_where(each => each?.shape is some(:decimal(_)) and each?.may_be_quantity == false)
+        is some(some(next))
       and next.shape is :decimal(next_parts)
       and @outline.bears_out(parts, next_parts) {
     return false
   }
 
-  @outline.is_leap(parts) or not @is_at_break(parts)
+  label.may_be_quantity or @outline.is_leap(parts) or not @is_at_break(parts)
 }
 
 // Whether the text so far ends with a whole sentence or item, or with a heading.
@@ -427,6 +433,10 @@ fn runs_on(line: [Word]) -> Bool {
   last = line.last() else return false
   if last.lower is "and" | "or" and lower_at(line, line.size - 2) is ";" | "," { return false }
   last.text == "," or (last.text[0].is_letter() and not last.is_capitalized())
+}
+
+fn may_run_on(line: [Word]) -> Bool {
+  runs_on(line) or invites_number(line) or lookalikes.ends_in_noun(line)
 }
 
 // Whether the next line is likely to go on with a figure or a reference.

@@ -128,3 +128,23 @@ test "a list in digits may follow a number, or start with a unit" {
   )
   expect shape(text) == "1 >1(1) >1(2)"
 }
+
+test "a heading that ends in lower case doesn't run on into what's under it" {
+  expect shape("1. Seller's duties\n(a) deliver;\n(b) insure.") == "1 >1(a) >1(b)"
+  expect shape("Schedule 1 - Spare parts\nPart A - Other parts\n1. Pumps.")
+    == "Schedule 1 >Part A >>1"
+  expect shape("4. Spare parts\n4.2 The Seller stocks them.") == "4 >4.2"
+  expect shape("1 Scope\n2 Hours of work\n2.1 They are fixed.") == "1 2 >2.1"
+}
+
+test "a wrapped reference isn't a clause, if its number is still to come" {
+  expect shape("1. Subject to clause\n1.1. These apply:\n1.1 Fees.") == "1 >1.1"
+  expect shape("1. Fees\n1.1 A breach of clause\n2. It governs.\n1.2 Tax.\n2. Law")
+    == "1 >1.1 >1.2 2"
+}
+
+test "the items of a list may all start with a unit" {
+  expect shape(
+    "1. The Seller shall record:\n1.1 Minutes of meetings\n1.2 Hours of work;\n1.3 Days off."
+  ) == "1 >1.1 >1.2 >1.3"
+}

@@ -12,8 +12,15 @@ pub type Shape =
   | item(List<(Counting, Int)>)  // (a), a) or a., with each way to read it
 
 // `size` is how many words it takes up. `is_marked` says that it's more than a bare figure or an
-// initial, thanks to a dot, a bracket or a noun.
-pub data Label { shape: Shape, number: Text, size: Int, is_marked: Bool }
+// initial, thanks to a dot, a bracket or a noun. It `may_be_quantity` if a unit with a capital
+// comes next, as in "1.2 Hours of work".
+pub data Label {
+  shape: Shape,
+  number: Text,
+  size: Int,
+  is_marked: Bool,
+  may_be_quantity: Bool = false,
+}
 
 // Leaves room between 4 and 5 for 4A to 4Z.
 pub const step = 32
@@ -21,10 +28,6 @@ pub const step = 32
 pub fn read_label(line: [Word]) -> Label? {
   label = try (named_label(line) else decimal_label(line) else item_label(line))
   next = lower_at(line, label.size)
-  is_quantity = vocabulary.time_units.has(next)
-    or vocabulary.amount_units.has(next)
-    or vocabulary.months.has(next)
-    or next == "per"
 
   // "30 Business Days" and "1.5 million" are figures, but "4.2 Business Continuity" is a heading,
   // and "1.1 Business Day means …" a definition.
@@ -32,11 +35,27 @@ pub fn read_label(line: [Word]) -> Label? {
   is_heading = next is "business" | "working" | "calendar" and not vocabulary.time_units.has(after)
   is_definition = label.is_marked and definitions.opening_term(line[label.size..], true) is not none
   ends_in_figure = label.size == 1 and not line[0].is_item_mark() and not is_definition
-  if ends_in_figure and is_quantity and not is_heading and next is not "£" | "$" | "€" {
+  if not ends_in_figure or not is_unit(next) or is_heading or next is "£" | "$" | "€" {
+    return label
+  }
+
+  if not line[1].is_capitalized() or (not label.is_marked and is_only_quantity(line)) {
     return none
   }
 
-  label
+  Label { ..label, may_be_quantity: true }
+}
+
+fn is_unit(lower: Str) -> Bool {
+  vocabulary.time_units.has(lower)
+    or vocabulary.amount_units.has(lower)
+    or vocabulary.months.has(lower)
+    or lower == "per"
+}
+
+// Whether a line has nothing but figures and their units, as a table's cell does.
+pub fn is_only_quantity(line: [Word]) -> Bool {
+  line.all(word => word.starts_with_digit() or word.is_punctuation() or is_unit(word.lower))
 }
 
 // Whether a word can follow "Schedule" or "Article" as its number.

@@ -80,6 +80,14 @@ pub fn Outline.bears_out(self, parts: [Int], next: [Int]) -> Bool {
   decimal_fit(parts, next) == :next and decimal_fit(@last_decimal, next) is :later | :stray
 }
 
+// Whether a new clause would be straight under the last one.
+pub fn Outline.is_inside_last(self, placement: Placement) -> Bool { placement.depth == @open.size }
+
+// Whether the number `next` could come after another.
+pub fn may_follow(parts: [Int], next: [Int]) -> Bool {
+  parts != next and decimal_fit(parts, next) != :stray
+}
+
 // Whether a number leaves out ten or more, as 4.50 does after 4.1.
 pub fn Outline.is_leap(self, parts: [Int]) -> Bool {
   shared = @last_decimal.common_prefix(parts).size

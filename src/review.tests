@@ -361,7 +361,7 @@ table Opening | form: Str {
   long        | "#. What the Seller must do about the supply of ?\n#.1 The Seller shall:"
   wrapped     | "#. Delivery and\npayment ?\n#.1 The Seller shall:"
   lower_case  | "#. Spare ?\n#.1 the Seller shall:"
-  unnumbered  | "Spare-?\n#. Supply\n#.1 The Seller shall:"
+  unnumbered  | "\nSpare-?\n#. Supply\n#.1 The Seller shall:"
   undivided   | "#. Supply\n#.1 Stock of spare-?"
   first_word  | "#. Supply\n#.1 ! apart, the Seller shall:"
   title       | "#. Supply\n#.1 !\nThe Seller shall:"
