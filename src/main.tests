@@ -1564,3 +1564,52 @@ test "a clause that starts with \"Minutes\" is renumbered" with scenarios {
     * in clause 2.1, "clause 1.2" became "clause 1.3", which is the same clause
     """)
 }
+
+test "a duty that goes from the Seller's list to the Buyer's" with scenarios {
+  was = """
+    1. Duties
+
+    The Seller shall:
+    (a) deliver the goods;
+    (b) pay the import duty;
+    (c) insure the goods.
+
+    The Buyer shall:
+    (a) pay the price;
+    (b) provide a loading bay;
+    (c) unload the goods.
+    """
+  now = """
+    1. Duties
+
+    The Seller shall:
+    (a) deliver the goods;
+    (b) insure the goods.
+
+    The Buyer shall:
+    (a) pay the price;
+    (b) provide a loading bay;
+    (c) pay the import duty;
+    (d) unload the goods.
+    """
+  expect_report(was, now, "", 1, """
+    Undisclosed changes:   1 (1 to amounts, deadlines or obligations)
+    Redirected references: 0
+    Changed definitions:   0
+    Disclosed changes:     0
+
+    Numbers are the returned draft's unless marked "sent". Changes read [-removed-] and [+added+].
+
+    == UNDISCLOSED: amounts, deadlines and obligations ==
+
+    * OBLIGATION: clause 1(c) (Duties) has moved from sent clause 1(b)
+      words:     pay the import duty;
+      was under: clause 1 at line 3: The Seller shall:
+      now under: clause 1 at line 7: The Buyer shall:
+
+    == Harmless: numbering and layout ==
+
+    * sent clause 1(c) is now clause 1(b)
+    * sent clause 1(c) is now clause 1(d)
+    """)
+}
