@@ -411,3 +411,85 @@ test "a quantity that changes in step with the numbering is still an edit" {
   returned = "1. Notices go by post.\n2. Support\n2.1 {layout.replace("?", now)}"
   expect review(sent, returned, "New clause 1").findings.major.size == 1
 }
+
+// The ? is a party, and the ! is the same in capitals.
+table Lead   | form: Str {
+  shall      | "The ? shall:"
+  capitals   | "!'S OBLIGATIONS"
+  title      | "## ?'s Tasks"
+  sentence   | "?'s tasks"
+  introduced | "!'S TASKS\n\nThese start at once."
+  stacked    | "!'S TASKS\n\nDaily Work"
+}
+
+// The @ is an item's letter and the # its position, in its own list. The % counts through them all.
+table Numbering | form: Str {
+  letters       | "(@)"
+  digits        | "(#)"
+  restarted     | "#)"
+  decimals      | "1.%"
+  clauses       | "%."
+  bullets       | "-"
+}
+
+data Layout { lead: Lead, numbering: Numbering, has_blank_lines: Bool }
+
+const parties: List<Text> = ["Seller", "Buyer", "Agent"]
+
+// Each party's first and last task stay with it.
+const own_tasks: List<Text> = [
+  "Pack each pump", "Label all boxes", "Open the gate", "Sign for receipt", "Book a ship",
+  "File customs forms",
+]
+
+// `under` gives the party that has each of the `paragraphs`, which come in `order`.
+fn Layout.draft(self, under: [Section], order: [Int]) -> Text {
+  gap = if @has_blank_lines { "\n\n" } else { "\n" }
+  var blocks: List<Text> = [if @numbering == :clauses { "SUPPLY AGREEMENT" } else { "1. Tasks" }]
+  var count = 0
+  for section, party in parties {
+    blocks.push(
+      @lead.form.replace("!", party.upper_ascii()).replace("?", party).replace("\n\n", gap)
+    )
+    tasks = ["{own_tasks[2 * section]}."]
+      + order.filter(task => under[task] == section).map(task => paragraphs[task])
+      + ["{own_tasks[2 * section + 1]}."]
+    for at, task in tasks {
+      count += 1
+      mark = @numbering.form.replace("@", "abcdef"[at..at + 1]).replace("#", "{at + 1}")
+      blocks.push("{mark.replace("%", "{count}")} {task}")
+    }
+  }
+
+  blocks.join(gap)
+}
+
+test "each item that goes under another heading or lead-in is a move, and nothing else is" (
+  layout: Layout,
+  was: [Section; 4],
+  change: (Place, Section),
+  swapped: (Place, Place),
+) {
+  var now = was, order: List<Int> = [0, 1, 2, 3]
+  sent = layout.draft(was, order)
+  now[change.0] = change.1
+  order.swap(swapped.0, swapped.1)
+  reviewed = review(sent, layout.draft(now, order), "")
+  moves = if was == now { 0 } else { 1 }
+  expect reviewed.compared.edits.map(each => each.kind) == List.filled(moves, :moved_clause)
+  if layout.numbering != :bullets { expect reviewed.findings.major.size == moves }
+}
+
+test "rewrapping a heading or a lead-in is no change" (layout: Layout, under: [Section; 4]) {
+  sent = layout.draft(under, [0, 1, 2, 3])
+  (was, now) = each(
+    (" shall:", "\nshall:"),
+    (".\nThe", ". The"),
+    (".\nBUYER", ". BUYER"),
+    (".\nBuyer", ". Buyer"),
+    ("'S ", "'S\n"),
+    ("for receipt", "for\nreceipt"),
+  )
+  compared = review(sent, sent.replace(was, now), "").compared
+  expect compared.edits.is_empty() and compared.shifts.is_empty()
+}
