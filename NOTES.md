@@ -7,7 +7,7 @@
 1. Every word that they added or removed is in my report, as disclosed or as undisclosed.
 2. An edit is only called disclosed by an item that describes it, in that clause. One honest item never covers a second edit beside it.
 3. A reference that was renumbered, and still points to the same clause, raises no alarm.
-4. A reference that reads the same, and now points elsewhere, is always flagged, whatever their list says. A range is a reference, and points to every clause in it.
+4. A reference that reads the same, and now points elsewhere, is always flagged, whatever their list says. That holds whatever the heading above its clause says. A range is a reference, and points to every clause in it.
 5. An amount is never passed off as a renumbered reference. But a number with a dot that's listed after a reference with a dot is a reference, unless a known unit follows it.
 6. When a definition changes, I'm shown every clause that depends on it, even through other definitions and references, in any layout that README.md gives.
 7. Undisclosed changes to amounts, deadlines and obligations come before everything else, unless I've accepted them.
@@ -16,6 +16,7 @@
 10. Deciding hides nothing: every change, redirected reference and dependent clause is still in the report.
 11. The reply has every objection that fits, and never a note on something I accepted. There's no reply while anything is undecided.
 12. Lines that they add or remove elsewhere in their draft don't make me decide the same edit twice, unless that would break rule 9.
+13. Words that go under another heading or lead-in are never called harmless.
 
 ## Other rules
 - Naming a clause doesn't disclose what was done to it. A false alarm costs a minute, and a false all-clear may cost the deal.
@@ -26,6 +27,9 @@
 - A list's items are lettered or bulleted, or numbered under a lead-in. Its closing words may have a capital, and go on through further paragraphs up to a heading. It's also a move if they get a letter of their own, or if an item passes them. Running a whole list into one paragraph isn't one.
 - A move of closing words is at least a change to an obligation. Its item has to say "moved", and give both ends. "Closing words" is one, so "Closing words moved into clause 1(c)" will do.
 - A paragraph with no number is a heading or a table's cell if it ends in a colon, or has up to eight words and no full stop. It's a move when a paragraph passes one of those, or when cells change order, even by whole rows.
+- A heading or lead-in with no number is over the numbered clause or item after it, and over the rest of that list, up to the next one. A move past it is at least a change to an obligation, apart from a bullet's.
+- It's surely one if it's the sentence before a list that starts again at (a), or if it comes after a whole sentence and straight before the list's next number, and ends in a colon or is a short title. A title that isn't a paragraph of its own has to be in capitals or Title Case. A sure one is no part of the clause before it, and adding or deleting it moves the clauses under it.
+- Any other line that starts with a capital and looks like a heading or lead-in only counts as one for a clause or paragraph that passes it. A table's cells don't, where a figure comes after them, unless they're in capitals.
 - A list is ranked if its lead-in has "order", "priority", "precedence" or "respectively" in either draft, or its closing words have "respectively". Closing words after a list that ends an outer list rank both. The lead-in may end in a full stop if the items are lettered or bulleted. A heading ranks nothing. A move in a ranked list is at least a change to an obligation.
 - Spacing, tabs, line breaks other than the blank line before closing words, Markdown's `#` and `**`, soft hyphens, and the style of quotes and dashes aren't changes. Capitals and punctuation are.
 - A clause's number isn't one of its words, so a new number is listed as harmless. A number that's out of order counts as a word. So does one after a gap, unless the next number follows on from it, or it skips fewer than ten and comes after a whole sentence or a heading.

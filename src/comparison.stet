@@ -38,23 +38,33 @@ fn Version.new(take draft: Draft, take group_of: List<Int>) -> Version {
 }
 
 // One side of an edit, as positions of words in a draft, with a few on either side. `clauses` are
-// those that it touches, and is empty on the side where a whole clause doesn't exist.
-pub data Excerpt { clauses: List<Int>, leading: List<Int>, changed: List<Int>, trailing: List<Int> }
+// those that it touches, and is empty on the side where a whole clause doesn't exist. A move has
+// the `heading` that it comes under, where the tree doesn't show that.
+pub data Excerpt {
+  clauses: List<Int>,
+  leading: List<Int>,
+  changed: List<Int>,
+  trailing: List<Int>,
+  heading: Int? = none,
+}
 
 pub type EditKind = reworded | added_clause | deleted_clause | moved_clause
 
-// A move `changes_scope` if it joins a list's closing words to an item, or splits them off one.
+// A move `changes_scope` if it joins a list's closing words to an item, or splits them off one. It
+// `changes_heading` if it's between headings or lead-ins that have no numbers.
 pub data Edit {
   kind: EditKind,
   was: Excerpt,
   now: Excerpt,
   changes_rank: Bool = false,
   changes_scope: Bool = false,
+  changes_heading: Bool = false,
 }
 
 // Returns what one side of a move comes under.
-pub fn Edit.holder(self, draft: Draft, clause: Int) -> Int? {
-  if @changes_scope { draft.scope(clause) } else { draft.holders[clause] }
+pub fn Edit.holder(self, draft: Draft, side: Excerpt) -> Int? {
+  clause = side.clauses[0]
+  if @changes_scope { draft.scope(clause) } else { side.heading else draft.holders[clause] }
 }
 
 // The same word or reference in each draft, by its position.
@@ -446,10 +456,11 @@ fn moves(paired: Paired, shifts: [Shift]) -> List<Edit> {
 
   shifts.filter(shift => shift.how is :moved | :reranked | :rescoped).map(shift => Edit {
     kind: :moved_clause,
-    was: paired.sent.opening(shift.sent),
-    now: paired.returned.opening(shift.returned),
+    was: Excerpt { ..paired.sent.opening(shift.sent), heading: shift.passage?.was },
+    now: Excerpt { ..paired.returned.opening(shift.returned), heading: shift.passage?.now },
     changes_rank: shift.how == :reranked,
     changes_scope: shift.how == :rescoped,
+    changes_heading: shift.passage is not none,
   })
 }
 

@@ -1,6 +1,6 @@
 // A contract as a tree of clauses. Each word of the text is in exactly one clause, as part of its
 // label or of its body.
-part numbering
+part numbering, openers
 
 import ./definitions
 import ./figures
@@ -11,7 +11,8 @@ import ./vocabulary
 import ./words { Word, lower_at, set_of }
 
 // A numbered clause, or a paragraph with no number. Its own words are `first..end` in the draft,
-// and its descendants are the clauses that follow it, up to `subtree_end`.
+// and its descendants are the clauses that follow it, up to `subtree_end`. A paragraph `is_opener`
+// if it's a heading or lead-in that parts the clause after it from those before.
 pub data Clause {
   label: Text,   // as written, such as "(a)"
   number: Text,  // in full, such as "4.2(a)" or "Schedule 1", or "" if it has none
@@ -19,18 +20,20 @@ pub data Clause {
   parent: Int?,
   is_paragraph: Bool,
   follows_blank: Bool = false,
+  is_opener: Bool = false,
   first: Int,
   end: Int,
   subtree_end: Int,
 }
 
-// `owners` gives the clause of each word, and `holders` what each clause comes under. `closes` has
-// the closing words of each list, with the list's last item. `respective` has the items whose
-// closing words say "respectively".
+// `owners` gives the clause of each word and `lines` its line, and `holders` what each clause comes
+// under. `closes` has the closing words of each list, with the list's last item. `respective` has
+// the items whose closing words say "respectively".
 pub type Draft {
   pub readonly clauses: List<Clause>,
   pub readonly words: List<Word>,
   pub readonly owners: List<Int>,
+  pub readonly lines: List<Int> = [],
   pub readonly holders: List<Int?> = [],
   pub readonly closes: Map<Int, Int> = Map(),
   respective: Set<Int> = Set(),
@@ -45,6 +48,7 @@ pub type Draft {
       and every word in clause.first..clause.end { @owners[word] == at }
   }
   claim if @clauses.last() is some(last) { last.end == @words.size }
+  claim every at in 0..@clauses.size - 1 { @clauses[at].end <= @clauses[@clauses.size - 1].first }
 
 pub fn Draft.body(self, clause: Int) -> [Word] {
   @words[@clauses[clause].first..@clauses[clause].end]
@@ -137,14 +141,16 @@ pub fn Draft.scope(self, clause: Int) -> Int? {
 
 // Whether a clause is a heading, a lead-in or a table's cell that has no number.
 pub fn Draft.is_caption(self, clause: Int) -> Bool {
-  body = @body(clause)
-  (body.size <= 8 or body.last()?.text == ":")
-    and not body.last_items(2).any(word => word.text is "." | ";" | ",")
-    and not body.any(word => word.ends_cell)
-    and @is_plain_paragraph(clause)
+  reads_as_caption(@body(clause)) and @is_plain_paragraph(clause)
 }
 
-fn Draft.is_plain_paragraph(self, clause: Int) -> Bool {
+pub fn reads_as_caption(text: [Word]) -> Bool {
+  (text.size <= 8 or text.last()?.text == ":")
+    and not text.last_items(2).any(word => word.text is "." | ";" | ",")
+    and not text.any(word => word.ends_cell)
+}
+
+pub fn Draft.is_plain_paragraph(self, clause: Int) -> Bool {
   @clauses[clause].is_paragraph
     and definitions.opening_term(@body(clause), @is_in_glossary(clause)) is none
 }
@@ -157,6 +163,7 @@ fn Draft.find_holders(self) -> List<Int?> {
     is_caption = @is_caption(at)
     if last_captions.get(clause.parent) is some(caption)
         and @is_plain_paragraph(at)
+        and not clause.is_opener
         and (not is_caption or @clauses[caption].subtree_end == at) {
       found.push(caption)
     } else {
@@ -360,7 +367,7 @@ fn Reader.start_numbered(
 
   // A number that's out of order stays among the words too, so any change to it counts as an edit.
   label_size = if placement.fit == :stray { 0 } else { label.size }
-  clause = @start(placement, line_number)
+  clause = @start_listed(placement, line_number)
   outer = @draft.numbers_above(clause).first()
   prefix = if label.shape is :item(_) and outer is some(number) and not number.has(' ') {
     number
@@ -370,12 +377,12 @@ fn Reader.start_numbered(
 
   @draft.clauses[clause].number = prefix + label.number
   @draft.clauses[clause].label = words.join(line[..label_size])
-  @add_words(line[label_size..])
+  @add_line(line[label_size..], line_number)
 }
 
 fn Reader.add_plain(edit self, line: [Word], above: [Word], line_number: Int) {
   if line[0].text is "•" | "◦" | "▪" or (line[0].text is "-" | "*" and not runs_on(above)) {
-    _ = @start(@outline.place_bullet(), line_number)
+    _ = @start_listed(@outline.place_bullet(), line_number)
   } else if @starts_definition(line, above) {
     _ = @start(@outline.place_definition(), line_number)
   } else if above.is_empty() {
@@ -384,7 +391,7 @@ fn Reader.add_plain(edit self, line: [Word], above: [Word], line_number: Int) {
 
   if above.is_empty() { @draft.clauses[@draft.clauses.size - 1].follows_blank = true }
 
-  @add_words(line)
+  @add_line(line, line_number)
 }
 
 fn Reader.is_in_numbered_glossary(self) -> Bool {
@@ -419,6 +426,11 @@ fn Reader.start(edit self, placement: Placement, line: Int) -> Int {
 
   for outer in @draft.lineage(clause) { @draft.clauses[outer].subtree_end = clause + 1 }
   clause
+}
+
+fn Reader.add_line(edit self, line: [Word], line_number: Int) {
+  @draft.lines.grow_by(line.size, line_number)
+  @add_words(line)
 }
 
 fn Reader.add_words(edit self, line: [Word]) {

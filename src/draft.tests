@@ -148,3 +148,18 @@ test "the items of a list may all start with a unit" {
     "1. The Seller shall record:\n1.1 Minutes of meetings\n1.2 Hours of work;\n1.3 Days off."
   ) == "1 >1.1 >1.2 >1.3"
 }
+
+test "a lead-in or heading with no number is taken out of the clause before it" {
+  gap = each("\n\n", "\n", " ")
+  expect shape("1. Duties\n\nWe shall:\n(a) sell;\n(b) pack.{gap}You shall:\n(a) pay.")
+    == "1 >¶ >>1(a) >>1(b) >¶ >>1(a)"
+  expect shape("1. We shall:\n(a) sell; and{gap}You shall:\n(b) pay.") == "1 >1(a) >¶ >>1(b)"
+  expect shape("1. Duties\n1.1 We sell.{gap}You shall:\n1.2 pay.") == "1 >1.1 >¶ >1.2"
+  expect shape("1. Sale\n1.1 We sell.{gap}YOUR DUTIES\n2. You pay.") == "1 >1.1 ¶ 2"
+}
+
+test "a clause keeps its own lead-in, its last cell and its last words" {
+  expect shape("1. We sell. You shall:\n(a) pay.") == "1 >1(a)"
+  expect shape("1. Rates follow.\n\nGold\n\nFree\n\n2. Law") == "1 >¶ >¶ 2"
+  expect shape("1. We sell. Time is of the essence\n2. Law") == "1 2"
+}

@@ -1,6 +1,6 @@
 // Decides whether a statement gives both ends of a move to another heading or lead-in: where the
 // clause was and where it went, each by number or in words.
-import ./comparison { Comparison, Edit, Version }
+import ./comparison { Comparison, Edit, Excerpt, Version }
 import ./descriptions { move_verbs }
 import ./glossary
 import ./statement { Statement }
@@ -108,8 +108,8 @@ pub fn Ends.subject(self, said: Statement) -> List<Text> {
 pub fn Ends.suffice(self, compared: Comparison, index: Int) -> Bool {
   change = compared.edits[index]
   if change.changes_rank { return true }
-  was = Side.new(compared.sent, change, change.was.clauses[0])
-  now = Side.new(compared.returned, change, change.now.clauses[0])
+  was = Side.new(compared.sent, change, change.was)
+  now = Side.new(compared.returned, change, change.now)
   (has_origin, has_destination) = (@gives(:origin, was, now), @gives(:destination, now, was))
   (has_destination and (has_origin or @names_origin or @gives(:subject, was, now)))
     or (has_origin and @gives(:subject, now, was))
@@ -118,8 +118,9 @@ pub fn Ends.suffice(self, compared: Comparison, index: Int) -> Bool {
 // A clause in one draft, and all that it's under, from the nearest.
 data Side { version: read Version, clause: Int, holders: List<Int>, is_closing: Bool }
 
-fn Side.new(version: Version, change: Edit, clause: Int) -> Side {
-  var holders = List<Int>(), next = change.holder(version.draft, clause)
+fn Side.new(version: Version, change: Edit, end: Excerpt) -> Side {
+  clause = end.clauses[0]
+  var holders = List<Int>(), next = change.holder(version.draft, end)
   while next is some(outer) {
     holders.push(outer)
     next = version.draft.holders[outer]

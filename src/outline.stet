@@ -83,6 +83,22 @@ pub fn Outline.bears_out(self, parts: [Int], next: [Int]) -> Bool {
 // Whether a new clause would be straight under the last one.
 pub fn Outline.is_inside_last(self, placement: Placement) -> Bool { placement.depth == @open.size }
 
+// Whether a new clause comes after another in the same list.
+pub fn Outline.has_sibling(self, placement: Placement) -> Bool {
+  @open.get(placement.depth)?.level is some(:decimal(_) | :item(_, _) | :bullet)
+}
+
+// Places the heading or lead-in of a clause that has a sibling. It goes beside a clause with a
+// decimal number. An item goes under it, so it goes beside the lead-in that the list had.
+pub fn Outline.place_opener(self, next: Placement) -> Placement {
+  has_lead_in = next.level is not :decimal(_) and @open.get(next.depth - 1)?.level == :paragraph
+  Placement {
+    level: :paragraph,
+    depth: if has_lead_in { next.depth - 1 } else { next.depth },
+    fit: :next,
+  }
+}
+
 // Whether the number `next` could come after another.
 pub fn may_follow(parts: [Int], next: [Int]) -> Bool {
   parts != next and decimal_fit(parts, next) != :stray

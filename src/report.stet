@@ -7,6 +7,7 @@ import ./comparison { Comparison, Crossing, Edit, Excerpt, TokenPair, Version }
 import ./decisions { Decided }
 import ./dependence { ChangedTerm, Link, Shifted }
 import ./draft { Draft }
+import ./headings
 import ./marks { Section }
 import ./naming { name, titled }
 import ./ranges { Range }
@@ -230,8 +231,8 @@ fn Page.change(edit self, compared: Comparison, class: Str, change: Edit) {
     }
 
     @line("  words:     ", moved)
-    @line("  was under: ", holder(compared.sent.draft, change, change.was.clauses[0]))
-    @line("  now under: ", holder(compared.returned.draft, change, change.now.clauses[0]))
+    @line("  was under: ", holder(compared.sent.draft, change, change.was))
+    @line("  now under: ", holder(compared.returned.draft, change, change.now))
   } else {
     if not change.was.clauses.is_empty() {
       @line("  was: ", quote(compared.sent, change.was, "[-", "-]"))
@@ -308,12 +309,15 @@ spec fn has_word(text: [u8], version: Version, at: Int) -> Bool {
   version.draft.words.get(at) is some(word) and text.contains(word.text)
 }
 
-fn holder(draft: Draft, change: Edit, clause: Int) -> Text {
-  if change.holder(draft, clause) is some(outer) {
-    with_opening(draft, outer)
-  } else {
-    "no heading"
+fn holder(draft: Draft, change: Edit, side: Excerpt) -> Text {
+  outer = change.holder(draft, side) else return "no heading"
+  if side.heading is not none
+      and not draft.clauses[outer].is_paragraph
+      and headings.heading_line(draft, outer) is some(line) {
+    return "the heading in {name(draft, outer)}: {words.join(line)}"
   }
+
+  with_opening(draft, outer)
 }
 
 fn with_opening(draft: Draft, clause: Int) -> Text {

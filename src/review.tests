@@ -493,3 +493,27 @@ test "rewrapping a heading or a lead-in is no change" (layout: Layout, under: [S
   compared = review(sent, sent.replace(was, now), "").compared
   expect compared.edits.is_empty() and compared.shifts.is_empty()
 }
+
+test "a move under a heading with no number is disclosed by both its ends, and by no less" {
+  (lead, numbering, number) = each(
+    (Lead.shall, Numbering.letters, "1(b)"),
+    (Lead.shall, Numbering.decimals, "1.2"),
+    (Lead.capitals, Numbering.clauses, "2"),
+  )
+  layout = Layout { lead, numbering, has_blank_lines: each(false, true) }
+  (sent, returned) = (layout.draft([0; 4], [0, 1, 2, 3]), layout.draft([1, 0, 0, 0], [0, 1, 2, 3]))
+  expect review(sent, returned, "Clause {number} moved to the Buyer's list").is_clear()
+  for rest in ["", " to the Seller's list", " to the Agent's list"] {
+    expect review(sent, returned, "Clause {number} moved{rest}").findings.major.size == 1
+  }
+}
+
+test "a lead-in needn't end in a colon, nor an item in a stop" {
+  lead_in = each("The Buyer shall", "The Buyer shall -", "The Buyer must do the following.")
+  (stop, gap) = (each(".", ""), each("\n", "\n\n"))
+  text =
+    "1. We shall:\n(a) pack pumps;\n<label boxes{stop}{gap}{lead_in}\n(a) pay;\n(b) sign;\n>unload."
+  sent = text.replace("<", "(b) insure every crate;\n(c) ").replace(">", "(c) ")
+  returned = text.replace("<", "(b) ").replace(">", "(c) insure every crate;\n(d) ")
+  expect not review(sent, returned, "").findings.major.is_empty()
+}

@@ -33,7 +33,7 @@ const sentence_reach = 1000
 
 pub fn of(compared: Comparison, change: Edit) -> Stake {
   // An edit is in the first group if it adds or removes a figure, a sum's unit or a word of duty,
-  // or changes a ranking or what closing words govern.
+  // or changes a ranking or what closing words govern, or passes a heading that has no number.
   claim every at in change.was.changed {
     if is_weighty(compared.sent, at) { result.is_major }
   }
@@ -42,7 +42,8 @@ pub fn of(compared: Comparison, change: Edit) -> Stake {
     if is_weighty(compared.returned, at) { result.is_major }
   }
 
-  claim if change.kind == :moved_clause and (change.changes_rank or change.changes_scope) {
+  claim if change.kind == :moved_clause
+      and (change.changes_rank or change.changes_scope or change.changes_heading) {
     result.is_major
   }
 
@@ -50,7 +51,10 @@ pub fn of(compared: Comparison, change: Edit) -> Stake {
 
   if compared.is_punctuation(change) { return :punctuation }
   sides = [on_side(compared.sent, change.was), on_side(compared.returned, change.now)]
-  binds = change.changes_rank or change.changes_scope or sides.any(side => side.states_duty)
+  binds = change.changes_rank
+    or change.changes_scope
+    or change.changes_heading
+    or sides.any(side => side.states_duty)
   most_pressing(sides.flat_map(side => side.changed))
     else most_pressing(sides.flat_map(side => side.beside.filter(stake => stake != :obligation)))
     else (if binds { Stake.obligation } else { none })

@@ -1,6 +1,7 @@
 // Tells how the paired clauses were rearranged, apart from any change to their words.
 import diff
 import ./draft { Draft }
+import ./headings { Headings, Passage }
 import ./pairing { Group, Pairing }
 
 // Only three of these can change a meaning. `moved` words are under another heading or lead-in,
@@ -8,7 +9,14 @@ import ./pairing { Group, Pairing }
 // in one draft and belong to an item in the other.
 pub type Rearrangement = renumbered | reordered | split | merged | moved | reranked | rescoped
 
-pub data Shift { how: Rearrangement, sent: List<Int>, returned: List<Int> }
+// A move has a `passage` if it's from one heading or lead-in to another within a numbered clause,
+// or outside any.
+pub data Shift {
+  how: Rearrangement,
+  sent: List<Int>,
+  returned: List<Int>,
+  passage: Passage? = none,
+}
 
 // The words that a clause of one draft shares with a clause of the other.
 data Piece { group: Int, sent: Int, returned: Int }
@@ -40,6 +48,7 @@ pub fn shifts(sent: Draft, returned: Draft, paired: Pairing) -> List<Shift> {
   displaced = displaced_pieces(all)
   reranked = reranked_pieces(sent, returned, paired, all)
   displaced_clauses = Set.of(displaced.keys().map(piece => piece.returned))
+  headed = Headings.new(sent, returned, paired)
   var found = List<Shift>()
   for index, group in paired.groups {
     invariant every done in paired.groups[..index] {
@@ -94,11 +103,19 @@ pub fn shifts(sent: Draft, returned: Draft, paired: Pairing) -> List<Shift> {
         was_under != now_under
       }
 
+      passage: Passage? = if not is_moved {
+        headed.passage(piece.sent, piece.returned)
+      } else if changes_list(sent, returned, paired, piece) {
+        Passage { was: none, now: none }
+      } else {
+        none
+      }
+
       rides_along =
         returned.clauses[piece.returned].parent is some(parent) and displaced_clauses.has(parent)
       how: Rearrangement = if is_rescoped(sent, returned, paired, piece) {
         :rescoped
-      } else if is_moved {
+      } else if is_moved or passage is not none {
         :moved
       } else if reranked.has(piece) {
         :reranked
@@ -112,7 +129,7 @@ pub fn shifts(sent: Draft, returned: Draft, paired: Pairing) -> List<Shift> {
         continue
       }
 
-      found.push(Shift { how, sent: [piece.sent], returned: [piece.returned] })
+      found.push(Shift { how, sent: [piece.sent], returned: [piece.returned], passage })
     }
   }
 
@@ -196,6 +213,19 @@ fn paragraph_moved(
     or (is_under_heading and not old_holder.is_empty() and not new_holder.is_empty())
     or follows_heading(sent, piece.sent)
     or follows_heading(returned, piece.returned)
+}
+
+// Whether a numbered item that has moved is still in the same clause, under another of its
+// lead-ins.
+fn changes_list(sent: Draft, returned: Draft, paired: Pairing, piece: Piece) -> Bool {
+  sent.clauses[piece.sent].number != ""
+    and returned.clauses[piece.returned].number != ""
+    and list_owner(sent, piece.sent).map(outer => paired.group_of_sent[outer])
+      == list_owner(returned, piece.returned).map(outer => paired.group_of_returned[outer])
+}
+
+fn list_owner(draft: Draft, item: Int) -> Int? {
+  draft.lineage(item)[1..].first_where(outer => not draft.is_plain_paragraph(outer))
 }
 
 fn outer_holder(draft: Draft, group_of: [Int], clause: Int) -> Int? {

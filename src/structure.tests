@@ -102,3 +102,35 @@ test "closing words stay as they are when the items change" {
   expect rearranged(sent, "{liable}\n(c) lost profit,\n\n{capped}") == ""
   expect rearranged(sent, "{liable}\n2. {capped}") == "renumbered >2"
 }
+
+test "clauses go under a heading that's put among them, but not under a new title or cell" {
+  sent = "OUR TERMS\n\n1. {pay}\n\nGold\n\nFree\n\n2. {deliver}\n3. {insure}"
+  expect rearranged(sent, sent.replace("\n3.", "\nYOUR TERMS\n3.")) == "moved 3>3"
+  expect rearranged(sent, sent.replace("\n\n1.", "\n\nAGREED TERMS\n\n1.")) == ""
+  expect rearranged(sent, sent.replace("Free", "Free\n\nSilver\n\nIncluded")) == ""
+}
+
+test "sections that swap with their headings, and clauses that pass a table of figures" {
+  expect not rearranged(
+    "SELLER\n1. {deliver}\nBUYER\n2. {pay}",
+    "BUYER\n1. {pay}\nSELLER\n2. {deliver}",
+  ).contains("moved")
+  fees = "2. Fees are below.\n\nGold\n\n£500\n\n"
+  expect not rearranged("1. {pay}\n{fees}3. {insure}", "1. {insure}\n{fees}3. {pay}")
+    .contains("moved")
+}
+
+test "a heading may have no blank line below it" {
+  expect rearranged(
+    "Seller\n{deliver}\n\n{insure}\n\nBuyer\n{pay}",
+    "Seller\n{deliver}\n\nBuyer\n{pay}\n\n{insure}",
+  ).contains("moved")
+}
+
+test "recitals or rows that swap don't move the clauses after them" {
+  (first, second) =
+    each(("(A) We make pumps.", "(B) You need valves."), ("Gold\n\nFree", "Silver\n\nIncluded"))
+  clauses = "\n\n1. {pay}\n2. {deliver}"
+  swapped = "{second}\n\n{first}".replace("(A)", "#").replace("(B)", "(A)").replace("#", "(B)")
+  expect not rearranged("{first}\n\n{second}{clauses}", swapped + clauses).contains("moved 1>1")
+}
