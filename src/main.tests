@@ -1613,3 +1613,50 @@ test "a duty that goes from the Seller's list to the Buyer's" with scenarios {
     * sent clause 1(c) is now clause 1(d)
     """)
 }
+
+test "a reference to a clause \"of this Schedule\"" with scenarios {
+  was = """
+    1. Supply
+    1.1 The Seller shall supply the goods.
+    2. Price
+    2.1 The Buyer shall pay the price.
+
+    Schedule 1 - Fees
+    1. The hosting fee is payable monthly.
+    2. The support fee is capped at £500.
+    3. Travel is charged at cost.
+    4. Clause 2 of this Schedule survives termination.
+    """
+  now = """
+    1. Supply
+    1.1 The Seller shall supply the goods.
+    2. Price
+    2.1 The Buyer shall pay the price.
+
+    Schedule 1 - Fees
+    1. The hosting fee is payable monthly.
+    2. Travel is charged at cost.
+    3. The support fee is capped at £500.
+    4. Clause 2 of this Schedule survives termination.
+    """
+  expect_report(was, now, "", 1, """
+    Undisclosed changes:   0
+    Redirected references: 1
+    Changed definitions:   0
+    Disclosed changes:     0
+
+    Numbers are the returned draft's unless marked "sent". Changes read [-removed-] and [+added+].
+
+    == References that read the same but now point elsewhere ==
+
+    * Schedule 1, paragraph 4 (Fees) still says "clause 2"
+      pointed to: sent Schedule 1, paragraph 2: The support fee is capped at £500.
+      points to:  Schedule 1, paragraph 2: Travel is charged at cost.
+      Sent Schedule 1, paragraph 2 is now Schedule 1, paragraph 3.
+
+    == Harmless: numbering and layout ==
+
+    * sent Schedule 1, paragraph 3 is now Schedule 1, paragraph 2
+    * sent Schedule 1, paragraph 2 is in a new order, as Schedule 1, paragraph 3
+    """)
+}
