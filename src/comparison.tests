@@ -439,3 +439,107 @@ test "a number with a dot isn't a sure reference after one that may be a figure"
   form = each("Keep it under 9.1 or # hectares.", "See clause 9 and 9.1 or # hectares.")
   expect after_insertion(form, "2.1", "2.2") == "2.1>2.2|>{audit}"
 }
+
+// Two parts of a contract, at the < and the >, that both number their clauses from 1. The ? is a
+// reference into the second.
+table Parts | form: Str {
+  schedule  | "<4. ?\n\nSchedule 1 - Fees\n>"
+  own       | "<\nSchedule 1 - Fees\n>4. ?"
+  own_part  | "<\nSchedule 1 - Fees\nPart A\n>4. ?"
+  part      | "<4. ?\n\nSchedule 1 - Fees\nPart A\n>"
+  bare      | "<4. ?\n\nTHE SCHEDULE\n\n>"
+  article   | "Article I\n<4. ?\nArticle II\n>"
+}
+
+const qualified: List<(Parts, Text)> = [
+  (:own, "Clause # of this Schedule survives."),
+  (:own, "Nothing limits clause # of this schedule."),
+  (:own, "Clause # in this Schedule survives."),
+  (:own_part, "Clause # of this Part survives."),
+  (:own_part, "Clause # of Part A of this Schedule survives."),
+  (:schedule, "Paragraph # in Schedule 1 survives."),
+  (:schedule, "Nothing limits paragraph # in Schedule 1."),
+  (:schedule, "Schedule 1, Section # survives."),
+  (:schedule, "The fees in Schedule 1 (Fees), clause # are fixed."),
+  (:schedule, "Paragraph # of the Schedule survives."),
+  (:part, "Schedule 1, Part A, paragraph # survives."),
+  (:part, "Section # in Part A of Schedule 1 survives."),
+  (:bare, "Paragraph # of the Schedule survives."),
+  (:article, "Article II, Section # survives."),
+  (:article, "It is subject to Article II, Section # of this Agreement."),
+]
+
+const main_clauses: List<Text> = [cap, law, audit]
+const fee_clauses: List<Text> = ["Hosting is monthly.", "Support costs £500.", "Travel is at cost."]
+
+fn numbered(clauses: [Text], order: [Int]) -> Text {
+  List.filled_by(order.size, at => "{at + 1}. {clauses[order[at]]}\n").join("")
+}
+
+fn in_parts(parts: Parts, reference: Str, number: Int, main: [Int], fees: [Int]) -> Text {
+  parts.form
+    .replace("?", reference.replace("#", "{number}"))
+    .replace("<", numbered(main_clauses, main))
+    .replace(">", numbered(fee_clauses, fees))
+}
+
+fn swapped(pair: (Position, Position)) -> List<Int> {
+  var order: List<Int> = [0, 1, 2]
+  order.swap(pair.0, pair.1)
+  order
+}
+
+test "a reference into one part of a contract goes by that part's numbers, and no other's" (
+  cited: Position,
+  in_main: (Position, Position),
+  in_fees: (Position, Position),
+  written: Position,
+) {
+  (main, fees) = (swapped(in_main), swapped(in_fees))
+  for (parts, form) in qualified {
+    outcome = found(
+      in_parts(parts, form, cited + 1, [0, 1, 2], [0, 1, 2]),
+      in_parts(parts, form, written + 1, main, fees),
+    )
+
+    expect outcome == match (written == cited, fees[written] == cited) {
+      (true, true) => ""
+      (true, false) => "!{written + 1}"
+      (false, true) => "~{written + 1}"
+      (false, false) => "{cited + 1}>{written + 1}"
+    }
+  }
+}
+
+test "a reference with two readings is flagged if either changes" (
+  first: (Position, Position),
+  second: (Position, Position),
+) {
+  (text, reference) = each(
+    ("1. ?\nSchedule 1\n<Schedule 2\n>", "Paragraph 2 of the Schedule survives."),
+    ("<4. ?\nSchedule 1\n>", "Schedule 1, clause 2 and clause 9 survive."),
+    ("<4. ?\nSchedule 1\n>", "Subject to Schedule 1, clause 2 survives."),
+    ("<4. ?\nSchedule 1\n>", "List the goods under clause 2 in Schedule 1."),
+  )
+  sent = text.replace("?", reference)
+  original: List<Int> = [0, 1, 2]
+  expect found(
+    sent
+      .replace("<", numbered(main_clauses, original))
+      .replace(">", numbered(fee_clauses, original)),
+    sent
+      .replace("<", numbered(main_clauses, swapped(first)))
+      .replace(">", numbered(fee_clauses, swapped(second))),
+  ) == if swapped(first)[1] == 1 and swapped(second)[1] == 1 { "" } else { "!2" }
+}
+
+test "an item is looked for in the clause that's cited with it" {
+  reference =
+    each("clause 1, paragraph (b)", "clause 1, sub-clause (b)", "paragraph (b) in clause 1")
+  gap = each("\n", " ")
+  text = "1. We shall:{gap}(a) <;{gap}(b) >.\n2. You shall:\n(a) pay;\n(b) obey {reference}."
+  expect found(
+    text.replace("<", "pack pumps").replace(">", "insure crates"),
+    text.replace("<", "insure crates").replace(">", "pack pumps"),
+  ).ends_with("!(b)")
+}
