@@ -72,7 +72,8 @@
 - A line such as "Schedule 1 (Fees)" is a heading, unless it goes on from the line above or is in a list.
 - An item that's lettered inside a paragraph is known by its first words, or by as many as tell it from its neighbors. A reference to it is flagged if those change.
 - "Condition 4" and "Art. 4" can head a clause, and can name one in their list.
-- In a schedule, "paragraph 2" and "Condition 2" mean the schedule's own and "clause 2" the main agreement's, where they have one.
+- In a schedule, "paragraph 2" and "Condition 2" mean the schedule's own and "clause 2" the main agreement's, where they have one. "Of this Schedule" and "of this Part" keep any number inside that. "The Schedule" stands for every schedule, even one that's headed by the bare word. If the draft has none, a change to the number is an edit.
+- "Schedule 1, Section 2" and "clause 2 in Schedule 1" mean the one inside, if there is one. They also mean what the clause would alone, where the words could be a list ("Schedule 1, clause 2 and clause 3"), or the comma could end an opening phrase ("Subject to Schedule 1, clause 2 applies"), or a clause or section that's "in" something doesn't start its phrase. It's flagged if either reading changes, and renumbering it is an edit unless both stay the same.
 - A definition has changed if it's new, gone or edited, or has a redirected reference. For a term that's defined in passing, any edit to that clause counts.
 - Two words with the same plural, such as "Base" and "Basis", count as one term.
 - If several clauses define one term, each that has the term is listed as depending on it.

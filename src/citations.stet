@@ -18,6 +18,14 @@ pub data Cited {
 // Which document a citation is about. "Section 5 of the Lease" may or may not be about this one.
 pub type Document = unstated | this | perhaps_other | other
 
+// A part of the contract that's cited with no number. "This Schedule" `is_own`, and "the Schedule"
+// isn't.
+pub data Enclosure { kind: Text, is_own: Bool }
+
+// How surely a citation is narrowed by what's beside it. "Schedule 1, clause 2" may be a list of
+// two.
+pub type Tie = sure | likely | possible
+
 // It takes up the words `first..end`. `within` has the numbers that narrow it, from the nearest,
 // and `is_qualifier` says that it narrows another, as "Schedule 1" does above. In a list of
 // changes, one that `is_aside` doesn't say where words changed, as in "to match clause 2".
@@ -27,6 +35,8 @@ pub data Citation {
   noun: Text,
   cited: List<Cited>,
   within: List<Text> = [],
+  enclosure: Enclosure? = none,
+  tie: Tie = :sure,
   is_qualifier: Bool = false,
   document: Document = :unstated,
   may_be_figure: Bool = false,
@@ -327,4 +337,4 @@ fn link_qualifiers(text: [Word], edit found: List<Citation>) {
 }
 
 // An item, in a paragraph, in an article, in a part, in a schedule.
-const max_qualifiers = 4
+pub const max_qualifiers = 4

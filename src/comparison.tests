@@ -464,6 +464,7 @@ const qualified: List<(Parts, Text)> = [
   (:schedule, "Paragraph # of the Schedule survives."),
   (:part, "Schedule 1, Part A, paragraph # survives."),
   (:part, "Section # in Part A of Schedule 1 survives."),
+  (:part, "Schedule 1, paragraph # of Part A survives."),
   (:bare, "Paragraph # of the Schedule survives."),
   (:article, "Article II, Section # survives."),
   (:article, "It is subject to Article II, Section # of this Agreement."),
@@ -518,6 +519,7 @@ test "a reference with two readings is flagged if either changes" (
   (text, reference) = each(
     ("1. ?\nSchedule 1\n<Schedule 2\n>", "Paragraph 2 of the Schedule survives."),
     ("<4. ?\nSchedule 1\n>", "Schedule 1, clause 2 and clause 9 survive."),
+    ("<4. ?\nSchedule 1\n>", "Schedule 1, clauses 2 and 9 survive."),
     ("<4. ?\nSchedule 1\n>", "Subject to Schedule 1, clause 2 survives."),
     ("<4. ?\nSchedule 1\n>", "List the goods under clause 2 in Schedule 1."),
   )
@@ -537,9 +539,33 @@ test "an item is looked for in the clause that's cited with it" {
   reference =
     each("clause 1, paragraph (b)", "clause 1, sub-clause (b)", "paragraph (b) in clause 1")
   gap = each("\n", " ")
-  text = "1. We shall:{gap}(a) <;{gap}(b) >.\n2. You shall:\n(a) pay;\n(b) obey {reference}."
+  text = "1. We shall:{gap}(a) <;{gap}(b) >;\n2. You shall:\n(a) pay;\n(b) obey {reference}."
   expect found(
     text.replace("<", "pack pumps").replace(">", "insure crates"),
     text.replace("<", "insure crates").replace(">", "pack pumps"),
   ).ends_with("!(b)")
+}
+
+test "a range in \"the Schedule\" is a range in each schedule, and nothing between them" {
+  text = "1. Paragraphs 1 to 3 of the Schedule survive.\nSchedule 1\n<Schedule 2\n{numbered(fee_clauses, [0, 1, 2])}"
+  four = main_clauses + ["Notices go by post."]
+  sent = text.replace("<", numbered(four, [0, 1, 2, 3]))
+  expect found(sent, text.replace("<", numbered(four, [0, 3, 2, 1]))) == "!1"
+  expect not found(sent, text.replace("<", numbered(four, [0, 1, 2]))).contains("!")
+}
+
+test "a paragraph of a schedule that isn't in the draft doesn't follow our numbering" {
+  expect after_insertion("See paragraph # of the Schedule.", "2.1", "2.2") == "2.1>2.2|>{audit}"
+}
+
+test "a clause that's listed after a schedule is still the main agreement's" {
+  form = each("Schedule 1, clause # survive.", "See Schedule 1, clause # and clause 9.")
+  expect after_insertion(form, "2.1", "2.1") == ">{audit}|!2.1"
+  expect after_insertion(form, "2.1", "2.2") == ">{audit}|~2.2"
+}
+
+test "two schedules that exchange a paragraph change both readings of \"the Schedule\"" {
+  text = "1. See paragraph 1 of the Schedule.\nSchedule 1 - Fees\n1. <\nSchedule 2 - Rules\n1. >"
+  sent = text.replace("<", cap).replace(">", law)
+  expect found(sent, text.replace("<", law).replace(">", cap)).ends_with("!1")
 }

@@ -4,27 +4,31 @@ import ./labels
 import ./words { Counting }
 
 // `word` is the position of its first number, and `numbers` has both. `ends` are its first and last
-// clauses, unless the draft has none of them. `items` has the openings of the items that it covers
-// inside a paragraph. "Apply clause 1 to clause 3" `may_be_pair`, and no range at all.
+// clauses, in each schedule that it may be about or in the main agreement. `items` has the openings
+// of the items that it covers inside a paragraph. "Apply clause 1 to clause 3" `may_be_pair`, and
+// no range at all.
 pub data Range {
   phrase: Text,
   word: Int,
   numbers: (Text, Text),
-  ends: (Int, Int)?,
+  ends: List<(Int, Int)>,
   items: List<Text>,
   may_be_pair: Bool,
 }
 
 // "Clauses 1.2 to 2.3" takes in what's under 2.3, but not the whole of 2.
 pub fn Range.has(self, draft: Draft, clause: Int) -> Bool {
-  (first, last) = @ends else return false
-  draft.contains(last, clause) or (first <= clause < last and not draft.contains(clause, last))
+  @ends.any(
+    ((first, last)) => draft.contains(last, clause)
+      or (first <= clause < last and not draft.contains(clause, last))
+  )
 }
 
 pub fn Range.clauses(self, draft: Draft) -> List<Int> {
-  (first, last) = @ends else return []
-  List
-    .filled_by(draft.clauses[last].subtree_end - first, at => first + at)
+  @ends
+    .flat_map(
+      ((first, last)) => List.filled_by(draft.clauses[last].subtree_end - first, at => first + at)
+    )
     .filter(clause => @has(draft, clause))
 }
 

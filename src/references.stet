@@ -1,15 +1,19 @@
 // Works out which clauses each cross-reference in a draft points to.
 import ./amounts
-import ./citations { Citation }
+import ./citations { Citation, Enclosure }
 import ./draft { Draft }
+import ./labels
+import ./qualifiers
 import ./ranges { Range }
+import ./redline { Span }
 import ./vocabulary
 import ./words { lower_at }
 
 // `targets` is empty if no clause has the number, and has several if several do. An item that's
 // lettered inside a paragraph isn't a clause, so `opening` has its first words, to know it by.
 // `relied_on` adds the middle of a range, and is empty for the "Schedule 1" of "Part A of Schedule
-// 1". Both ends of a range have the `range`. `size` is how many words its number takes up.
+// 1". Both ends of a range have the `range`. `size` is how many words its number takes up. If
+// it `has_readings`, each of the targets may be the only one that's meant.
 pub data Reference {
   phrase: Text,
   size: WordCount = 1,
@@ -18,13 +22,15 @@ pub data Reference {
   relied_on: List<Int>,
   is_certain: Bool = true,
   may_be_figure: Bool = false,
+  has_readings: Bool = false,
   range: Range? = none,
 }
 
 pub type WordCount = Int where it >= 1
 
 // The clauses that have each number, in order. "4(a)(i)" is also under "(a)(i)" and "(i)".
-pub type Index { by_number: Map<Text, List<Int>> }
+// `attachments` has the kind and the clauses of each, even if its heading is a bare "SCHEDULE".
+pub type Index { by_number: Map<Text, List<Int>>, attachments: List<(Text, Span)> }
 
 pub fn Index.new(draft: Draft) -> Index {
   var by_number = Map<Text, List<Int>>()
@@ -34,19 +40,109 @@ pub fn Index.new(draft: Draft) -> Index {
     }
   }
 
-  Index { by_number }
+  Index { by_number, attachments: find_attachments(draft) }
+}
+
+fn find_attachments(draft: Draft) -> List<(Text, Span)> {
+  var found = List<(Text, Span)>()
+  for at, clause in draft.clauses {
+    noun = if clause.is_paragraph {
+      bare_heading(draft, at)
+    } else {
+      clause.number.cut(' ').0.lower_ascii()
+    }
+
+    if not vocabulary.attachment_nouns.has(noun) { continue }
+    if edit found.last() is some(last) { last.1.end = at }
+    found.push((words.capitalized(noun), Span { start: at, end: draft.clauses.size }))
+  }
+
+  found
+}
+
+// Returns the first word of a heading such as "THE SCHEDULE", or "". With a number after it, it's a
+// line of the contents.
+fn bare_heading(draft: Draft, clause: Int) -> Text {
+  body = draft.body(clause)
+  noun = if lower_at(body, 0) == "the" { 1 } else { 0 }
+  is_bare = labels.attachment_number_size(body, noun + 1) is none
+    and draft.attachment_of(clause) is none
+    and draft.is_caption(clause)
+  if is_bare { lower_at(body, noun) } else { "" }
 }
 
 // `from` is the clause that has the citation, or none if it's outside the draft.
 pub fn Index.resolve(self, draft: Draft, citation: Citation, number: Str, from: Int?) -> List<Int> {
   if citation.document == :other { return [] }
   path: List<Text> = citation.within.reversed() + [number]
-  var found = @nearest(draft, citation, path[0], from)
-  for inner in path[1..] {
+  var found =
+    @enclosed(draft, citation, path[0], from) else @nearest(draft, citation, path[0], from)
+  for inner in path[1..].filter(each => each != "") {
     found = found.flat_map(outer => inside(draft, @numbered(inner), outer))
   }
 
   found
+}
+
+// Looks for a number in "this Schedule", or in each that "the Schedule" could be. Returns none if
+// the citation has no such words, or the draft has no such part.
+fn Index.enclosed(self, draft: Draft, citation: Citation, number: Str, from: Int?) -> List<Int>? {
+  enclosure = try citation.enclosure
+  spans = @spans(draft, enclosure, try from)
+  if spans.is_empty() { return none }
+  candidates = @numbered(number)
+  if enclosure.is_own {
+    for outer in draft.lineage(try from).filter(each => each >= spans[0].start) {
+      found = inside(draft, candidates, outer)
+      if not found.is_empty() { return found }
+    }
+  }
+
+  spans.flat_map(span => least_nested(draft, candidates, span))
+}
+
+fn Index.spans(self, draft: Draft, enclosure: Enclosure, from: Int) -> List<Span> {
+  if enclosure.is_own
+      and draft.lineage(from)
+          .first_where(outer => draft.clauses[outer].number.starts_with(enclosure.kind))
+        is some(own) {
+    return [subtree(draft, own)]
+  }
+
+  @attachments
+    .filter(((kind, span)) => if enclosure.is_own {
+      span.start <= from < span.end
+    } else {
+      kind == enclosure.kind
+    })
+    .map(each => each.1)
+}
+
+// Whether it's about a schedule or the like that isn't in the draft.
+fn Index.is_adrift(self, draft: Draft, citation: Citation, from: Int) -> Bool {
+  citation.enclosure is some(enclosure)
+    and citation.tie == :sure
+    and vocabulary.is_attachment_noun(enclosure.kind.lower_ascii())
+    and @spans(draft, enclosure, from).is_empty()
+}
+
+// Where a citation may not be narrowed after all, it stands for what it would mean alone too.
+fn Index.resolve_readings(
+  self,
+  draft: Draft,
+  citation: Citation,
+  number: Str,
+  from: Int,
+) -> (List<Int>, Text) {
+  (found, opening) = @resolve_item(draft, citation, number, from)
+  if citation.tie == :sure or (citation.tie == :likely and not found.is_empty()) {
+    return (found, opening)
+  }
+
+  alone = Citation { ..citation, within: [], enclosure: none }
+  (others, other_opening) = @resolve_item(draft, alone, number, from)
+  openings = Set.of([opening, other_opening].filter(each => each != ""))
+  (Set.of(found + others).keys().sorted(), openings.keys().join(" / "))
 }
 
 // Also returns the item's opening, if the last marks of a number such as "2(b)(i)" are inside a
@@ -114,10 +210,18 @@ fn Index.nearest(self, draft: Draft, citation: Citation, number: Str, from: Int?
   in_main
 }
 
-// Returns the least deeply nested of the candidates that are inside a clause.
 fn inside(draft: Draft, candidates: [Int], outer: Int) -> List<Int> {
-  start = candidates.partition_point(clause => clause < outer)
-  end = candidates.partition_point(clause => clause < draft.clauses[outer].subtree_end)
+  least_nested(draft, candidates, subtree(draft, outer))
+}
+
+fn subtree(draft: Draft, clause: Int) -> Span {
+  Span { start: clause, end: draft.clauses[clause].subtree_end }
+}
+
+// Returns the least deeply nested of the candidates that are among some clauses.
+fn least_nested(draft: Draft, candidates: [Int], among: Span) -> List<Int> {
+  start = candidates.partition_point(clause => clause < among.start)
+  end = candidates.partition_point(clause => clause < among.end)
   depth = candidates[start..end].map(clause => draft.lineage(clause).size).min() else return []
   candidates[start..end].filter(clause => draft.lineage(clause).size == depth)
 }
@@ -132,7 +236,7 @@ pub fn find_all(draft: Draft) -> Map<Int, Reference> {
   var found = Map<Int, Reference>()
   for at, clause in draft.clauses {
     body = draft.body(at)
-    for citation in citations.join_ranges(body, citations.find_all(body)) {
+    for citation in qualifiers.link(body, citations.join_ranges(body, citations.find_all(body))) {
       if citation.document == :other { continue }
       for cited, reference in citation_references(draft, index, citation, at) {
         found[clause.first + citation.cited[cited].word] = reference
@@ -166,7 +270,7 @@ fn citation_references(
   for at, cited in citation.cited {
     invariant not has_dotted or has_dotted_before(citation, at, found)
 
-    (targets, opening) = index.resolve_item(draft, citation, cited.number, from)
+    (targets, opening) = index.resolve_readings(draft, citation, cited.number, from)
     relied_on: List<Int> = if citation.is_qualifier { [] } else { copy targets }
     is_own = targets.any(target => draft.contains(target, from))
     is_dotted = cited.number.has('.')
@@ -179,8 +283,11 @@ fn citation_references(
       targets,
       opening,
       relied_on,
-      is_certain: citation.document != :perhaps_other and not may_be_figure,
+      is_certain: citation.document != :perhaps_other
+        and not may_be_figure
+        and not index.is_adrift(draft, citation, from),
       may_be_figure,
+      has_readings: citation.tie == :possible or citation.enclosure?.is_own == false,
     })
   }
 
@@ -229,9 +336,9 @@ fn Index.range(
 ) -> Range {
   (low, high) = (citation.cited[at - 1], citation.cited[at])
   var clauses = ends.flat_map(end => end.targets)
-  if ends.any(end => end.targets.is_empty()) {
+  if ends[0].targets.is_empty() or ends[0].targets.size != ends[1].targets.size {
     for number in ranges.between(@by_number.keys(), low.number, high.number) {
-      clauses.extend(@resolve(draft, citation, number, from))
+      clauses.extend(@resolve_readings(draft, citation, number, from).0)
     }
   }
 
@@ -239,10 +346,17 @@ fn Index.range(
   noun = if is_heading { words.capitalized(citation.noun) } else { citation.noun }
   written = words.join(draft.body(from)[low.word..high.word + high.size])
   Range {
-    phrase: "{noun} {written}{qualifiers(citation)}".trim_start(),
+    phrase: "{noun} {written}{narrowing(citation)}".trim_start(),
     word: draft.clauses[from].first + low.word,
     numbers: (low.number, high.number),
-    ends: clauses.min().map(first => (first, clauses.max() else first)),
+    ends: clauses.sorted()
+      .group_by(clause => if is_in_attachment(draft, clause) {
+        draft.attachment_of(clause)
+      } else {
+        none
+      })
+      .values()
+      .map(run => (run[0], run[run.size - 1])),
     items: items_between(draft, ends, low.number, high.number),
     may_be_pair: high.repeats_noun,
   }
@@ -270,10 +384,12 @@ fn phrase(citation: Citation, number: Str) -> Text {
   noun = citation.noun.trim_suffix("s")
   own = if noun == "art" { number.trim_prefix("Article ") } else { number }
   lead = if noun is "" | "§" or own.has(' ') { "" } else { "{noun} " }
-  lead + own + qualifiers(citation)
+  lead + own + narrowing(citation)
 }
 
-fn qualifiers(citation: Citation) -> Text { citation.within.map(outer => " of {outer}").join("") }
+fn narrowing(citation: Citation) -> Text {
+  if citation.tie == :possible { "" } else { citation.within.map(outer => " of {outer}").join("") }
+}
 
 pub data InlineItem { mark: Text, opening: Text }
 

@@ -60,7 +60,12 @@ fn Paired.token(self, version: Version, at: Int, members: fn(Group) -> List<Int>
     (group, members(@groups[group]).all(member => draft.contains(clause, member)))
   })
 
-  target = Target { groups: groups.sorted(), opening: reference.opening }
+  // Two readings that exchange their clauses have both changed.
+  target = Target {
+    groups: if reference.has_readings { groups } else { groups.sorted() },
+    opening: reference.opening,
+  }
+
   range = reference.range.map(each => @coverage(version, each, target, members))
   Token {
     text: version.token_text(at),
