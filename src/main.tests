@@ -1660,3 +1660,72 @@ test "a reference to a clause \"of this Schedule\"" with scenarios {
     * sent Schedule 1, paragraph 2 is in a new order, as Schedule 1, paragraph 3
     """)
 }
+
+test "a list that is lettered a), b) names the wrong clause" with scenarios {
+  was = """
+    1. Terms
+    1.1 The Buyer shall pay each invoice within 30 days.
+    1.2 The Seller shall pay each refund within 30 days.
+    """
+  now = """
+    1. Terms
+    1.1 The Buyer shall pay each invoice within 45 days.
+    1.2 The Seller shall pay each refund within 30 days.
+    """
+  list = "a) Clause 1.1: minor tidying\nb) Clause 1.2: from 30 to 45 days"
+  expect_report(was, now, list, 1, """
+    Undisclosed changes:   1 (1 to amounts, deadlines or obligations)
+    Redirected references: 0
+    Changed definitions:   0
+    Disclosed changes:     0
+
+    Numbers are the returned draft's unless marked "sent". Changes read [-removed-] and [+added+].
+
+    == UNDISCLOSED: amounts, deadlines and obligations ==
+
+    * DEADLINE: clause 1.1 (Terms)
+      was: The Buyer shall pay each invoice within [-30-] days.
+      now: The Buyer shall pay each invoice within [+45+] days.
+      Line 1 of the list names the clause but says only: Clause 1.1: minor tidying
+
+    == Items in the list that describe no change that was found ==
+
+    * line 1: Clause 1.1: minor tidying
+
+    * line 2: Clause 1.2: from 30 to 45 days
+    """)
+}
+
+test "true items under Word's bullet" with scenarios {
+  was = """
+    1. Terms
+    1.1 The Buyer shall pay each invoice within 30 days.
+    1.2 The Seller shall pay each refund within 30 days.
+    """
+  now = """
+    1. Terms
+    1.1 The Buyer shall pay each invoice within 45 days.
+    1.2 The Seller shall pay each refund within 60 days.
+    """
+  list = "·\tClause 1.1: from 30 to 45 days\n·\tClause 1.2: from 30 to 60 days"
+  expect_report(was, now, list, 0, """
+    Undisclosed changes:   0
+    Redirected references: 0
+    Changed definitions:   0
+    Disclosed changes:     2
+
+    Numbers are the returned draft's unless marked "sent". Changes read [-removed-] and [+added+].
+
+    == Disclosed changes ==
+
+    * DEADLINE: clause 1.1 (Terms)
+      was: The Buyer shall pay each invoice within [-30-] days.
+      now: The Buyer shall pay each invoice within [+45+] days.
+      Line 1 of the list says: Clause 1.1: from 30 to 45 days
+
+    * DEADLINE: clause 1.2 (Terms)
+      was: The Seller shall pay each refund within [-30-] days.
+      now: The Seller shall pay each refund within [+60+] days.
+      Line 2 of the list says: Clause 1.2: from 30 to 60 days
+    """)
+}
