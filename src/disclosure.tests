@@ -1120,3 +1120,57 @@ test "a move's ends may be whole numbers, or names that look alike" {
   )
   expect verdicts(sent, returned, "Clause 1(b) moved to {goal}") == expected
 }
+
+// An item has its clause at the <, and what it says at the >. The @ is its letter, the $ its roman
+// numeral and the # its position.
+table ListLayout | head: Str                               | row: Str {
+  bracketed      | ""                                      | "(@) <: >"
+  half_bracket   | ""                                      | "@) <: >"
+  dotted         | ""                                      | "@. <: >"
+  numerals       | ""                                      | "$)\t<: >"
+  word           | "Our changes:\n"                        | "·\t<: >"
+  word_nested    | ""                                      | "o\t<: >"
+  symbol_font    | ""                                      | "\u{f0b7}\t<: >"
+  square         | ""                                      | "▪ <: >"
+  plus           | ""                                      | "+ <: >"
+  markdown       | "| Clause | Change |\n|---|---|\n"      | "| < | > |"
+  counted_rows   | "| No. | Clause | Change |\n|-|:-|-|\n" | "| # | < | > |"
+  open_rows      | "Clause | Change\n--- | ---\n"          | "< | >"
+}
+
+const sayings: List<Text> = [
+  "from 30 to 45 days",
+  "from 30 to 60 days",
+  "minor tidying",
+  "deleted",
+  "added \"promptly\"",
+  "from 30 to 45 days. Not accepted",
+]
+
+fn laid_out(row: Str, items: [(u8, u8)], noun: Str) -> Text {
+  List
+    .filled_by(items.size, at => {
+      row
+        .replace("@", "abcd"[at..at + 1])
+        .replace("$", ["i", "ii", "iii", "iv"][at])
+        .replace("#", "{at + 1}")
+        .replace("<", "{noun}1.{items[at].0 % 3 + 1}")
+        .replace(">", sayings[Int(items[at].1) % sayings.size])
+    })
+    .join("\n")
+}
+
+test "however their list is laid out, it has the same items and answers as with dashes" (
+  layout: ListLayout,
+  items: [(u8, u8); 4],
+) {
+  start = "1. Terms\n1.1 The Buyer shall pay each invoice within 30 days.\n"
+  sent = "{start}1.2 The Seller shall send refunds within 30 days.\n1.3 English law governs."
+  returned = "{start.replace("30", "45")}1.2 The Seller shall send refunds within 60 days."
+  compared = comparison.compare(draft.read(sent), draft.read(returned))
+  noun = each("Clause ", "")
+  listed = change_list.read(layout.head + laid_out(layout.row, items, noun))
+    .filter(item => item.claims_change())
+  expect check(compared, listed)
+    == check(compared, change_list.read(laid_out("- <: >", items, noun)))
+}
