@@ -38,6 +38,8 @@
 - A number in brackets that starts a line is a figure, and no item's mark, if it follows a number in words or has a known unit after it. With only one of those, it's a mark if it's in sequence with the items beside it, unless it repeats the number before it in mid-sentence.
 - Page numbers, running headers and a table of contents are compared like any other text.
 - A draft with no text in it is refused.
+- A line of their list starts an item if it has a bullet, a letter or numeral such as "(a)", "a)" or "iv.", or any one letter or symbol before a tab. Inside an open quotation or bracket, "a)" and "a." only do so if a clause is cited next.
+- A row of a Markdown table is an item, and reads as "first cell: second - third". A first cell that's a letter is left out, and so is a whole number if another cell opens with a clause. The row above the rule is a header, unless it has a figure or a quotation.
 - An item may use either draft's numbers, or those of a clause above. A deleted clause goes by its sent number, and a new one by its returned number.
 - An item that names no clause covers one edit, and if it has a subject, such as "payment period", only in a clause that mentions it.
 - If the sentence, or the part between commas, that describes a change cites a clause of its own, the change is in that clause and not in one that was mentioned earlier. "But", "we" and a colon start a part too. That doesn't go for an item that opens with a label such as "Clause 1.1:", or for a paragraph that's cited after its schedule. After "In clause 1.1,", the other clause has to be what's "changed" or "deleted".

@@ -2,18 +2,20 @@
 import ./citations { Citation }
 import ./descriptions
 import ./mentions
+import ./rows
 import ./statement { Statement }
-import ./words { Word, lower_at }
+import ./words { Word, lower_at, set_of }
 
 pub data Item { line: Int, text: Text, statements: List<Statement> }
 
-data Entry { line: Int, text: List<Word>, has_marker: Bool, indent: Int }
+data Entry { line: Int, text: List<Word>, has_marker: Bool, indent: Int, is_row: Bool = false }
 
 pub fn read(text: Str) -> List<Item> {
   var items = List<Item>(), heading = List<Citation>()
   for entry in entries(text) {
     var statements = List<Statement>(), inherited = copy heading
-    for part in mentions.cut_item(entry.text, parts(entry.text)) {
+    said = if entry.is_row { rows.as_sentence(entry.text) } else { copy entry.text }
+    for part in mentions.cut_item(said, parts(said)) {
       var next = statement.read(part.text, inherited)
       if part.is_mention { next.descriptions.clear() }
       inherited = next.citations
@@ -54,10 +56,12 @@ pub fn Item.claims_change(self) -> Bool {
 }
 
 fn entries(text: Str) -> List<Entry> {
+  raw_lines = text.replace("\r\n", "\n").replace("\r", "\n").lines()
+  lines = raw_lines.map(raw => words.split(raw))
   var found = List<Entry>(), next_number = 1, is_open = false
-  for index, raw in text.replace("\r\n", "\n").replace("\r", "\n").lines() {
-    line = words.split(raw)
-    if line.is_empty() {
+  for index, kind in rows.kinds(lines) {
+    line = lines[index]
+    if line.is_empty() or kind == :frame {
       is_open = false
       continue
     }
@@ -65,27 +69,18 @@ fn entries(text: Str) -> List<Entry> {
     // "4. Payment" is the list's fourth item if it follows the third, and otherwise cites clause 4.
     is_counted = line[0].text == "{next_number}" and lower_at(line, 1) is "." | ")"
     if is_counted { next_number += 1 }
-    marker_size = if is_counted {
-      2
-    } else if line[0].text is "-" | "*" | "•" or line[0].is_item_mark() {
-      1
-    } else {
-      0
-    }
-
-    indent = raw.size - raw.trim_start().size
+    above: [Word] = if is_open { found[found.size - 1].text } else { [] }
+    marker = if is_counted { 2 } else { marker_size(line, above) }
+    is_row = kind == :row
+    own = if is_row { rows.contents(line) } else { line[marker..] }
+    has_marker = is_row or marker > 0
+    indent = raw_lines[index].size - raw_lines[index].trim_start().size
     if is_open
         and edit found.last() is some(last)
-        and (statement.is_bare_refusal(line[marker_size..])
-          or (marker_size == 0 and continues(last, line, indent))) {
-      last.text.extend(line)
+        and (statement.is_bare_refusal(own) or (not has_marker and continues(last, line, indent))) {
+      last.text.extend(own)
     } else {
-      found.push(Entry {
-        line: index + 1,
-        text: line[marker_size..],
-        has_marker: marker_size > 0,
-        indent,
-      })
+      found.push(Entry { line: index + 1, text: own, has_marker, indent, is_row })
     }
 
     is_open = true
@@ -94,12 +89,35 @@ fn entries(text: Str) -> List<Entry> {
   found
 }
 
+// The last two are Word's, from its symbol fonts.
+const bullets = set_of("- * + • · ∙ ◦ ○ ● ▪ ■ □ ‣ ⁃ ➢ ► \u{f0b7} \u{f0a7}")
+
+// Returns how many words a line's bullet or letter takes up. `above` is the item that it may go on
+// from.
+fn marker_size(line: [Word], above: [Word]) -> Int {
+  first = line[0]
+  if first.starts_with_digit() { return 0 }
+  is_tabbed = first.ends_cell and first.text.char_count() == 1 and not first.is_punctuation()
+  if bullets.has(first.text) or first.is_item_mark() or is_tabbed { return 1 }
+
+  is_lettered = not words.item_positions(first.text).is_empty()
+    and line.get(1)?.follows_space == false
+    and (line[1].text == ")" or (line[1].text == "." and line.get(2)?.follows_space == true))
+  if not is_lettered { return 0 }
+
+  // It may be a quoted clause's own letter, or the end of "(as in item b)".
+  is_enclosed = is_in_quotation(above)
+    or above.count(word => word.text == "(") > above.count(word => word.text == ")")
+  if is_enclosed and statement.cited_in(line[2..]).first()?.first != 0 { 0 } else { 2 }
+}
+
+fn is_in_quotation(text: [Word]) -> Bool { text.count(word => word.text == "\"") % 2 == 1 }
+
 fn continues(entry: Entry, line: [Word], indent: Int) -> Bool {
-  is_in_quotation = entry.text.count(word => word.text == "\"") % 2 == 1
   starts_item = line[0].is_capitalized() or line[0].starts_with_digit()
   is_unfinished = lower_at(entry.text, entry.text.size - 1) is "to" | "from" | "with" | "the" | "of"
     | "in" | "and" | ","
-  is_in_quotation
+  is_in_quotation(entry.text)
     or is_unfinished
     or (entry.has_marker and indent > entry.indent)
     or not (starts_item or citations.find_all(line).first()?.first == 0)

@@ -71,3 +71,16 @@ test "the definitions that an item names" {
   )
   expect only(item).terms == [["busine", "day"]]
 }
+
+test "a letter inside a quotation or brackets starts no item, unless a clause comes next" {
+  expect places("a) Clause 4: added \"It covers:\nb) fire\"\nc) Clause 5 deleted") == "1:4 3:5"
+  expect places("a) Clause 4: tidied (as in item\nb) only\nb) Clause 5 deleted") == "1:4 3:5"
+  expect places("a) Clause 4: 6\" pipes (sic\nb) Clause 5 deleted") == "1:4 2:5"
+}
+
+test "a table's first cell is a clause, unless another cell gives one" {
+  expect places("| 4 | 30 to 45 days |\n|---|---|\n| 2 | Clause 5 | deleted |\n|7|deleted|")
+    == "1:4 3:5 4:7"
+  expect numbers(only("| Clause 7 | Deleted | | Not needed |").deleted()) == "7"
+  expect read("| Clause 7 | added \"a | b\" |")[0].text == "Clause 7 | added \"a | b\""
+}
