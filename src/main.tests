@@ -1729,3 +1729,171 @@ test "true items under Word's bullet" with scenarios {
       Line 2 of the list says: Clause 1.2: from 30 to 60 days
     """)
 }
+
+test "a price that is accepted for one row and comes back in another" with scenarios {
+  was = """
+    1. Payment
+    1.1 The Buyer shall pay within 30 days.
+
+    Schedule 1 (Prices)
+
+    Hosting
+
+    £40
+
+    Support
+
+    £40
+
+    Training
+
+    £40
+    """
+  now = """
+    1. Payment
+    1.1 The Buyer shall pay within 30 days.
+
+    Schedule 1 (Prices)
+
+    Hosting
+
+    £42
+
+    Support
+
+    £40
+
+    Training
+
+    £45
+    """
+  marked = """
+    Undisclosed changes:   2 (2 to amounts, deadlines or obligations)
+    Redirected references: 0
+    Changed definitions:   0
+    Disclosed changes:     0
+
+    Numbers are the returned draft's unless marked "sent". Changes read [-removed-] and [+added+].
+
+    == UNDISCLOSED: amounts, deadlines and obligations ==
+
+    * AMOUNT: Schedule 1 at line 12, sent as Schedule 1 at line 8
+      was: £[-40-]
+      now: £[+42+]
+    > accept: hosting
+
+    * AMOUNT: Schedule 1 at line 16, sent as Schedule 1 at line 12
+      was: £[-40-]
+      now: £[+45+]
+    > accept: support
+    """
+  expect_decided(was, now, "", marked, "", printed(1, """
+    Undisclosed changes:   2 (2 to amounts, deadlines or obligations)
+    Redirected references: 0
+    Changed definitions:   0
+    Disclosed changes:     0
+    Undecided:             1
+    Objections:            0
+
+    Numbers are the returned draft's unless marked "sent". Changes read [-removed-] and [+added+].
+
+    == UNDISCLOSED: amounts, deadlines and obligations ==
+
+    * AMOUNT: Schedule 1 at line 16, sent as Schedule 1 at line 16
+      was: £[-40-]
+      now: £[+45+]
+    > undecided
+
+    == UNDISCLOSED or redirected, but accepted ==
+
+    * AMOUNT: Schedule 1 at line 8, sent as Schedule 1 at line 8
+      was: £[-40-]
+      now: £[+42+]
+    > accept: hosting
+
+    == Decisions that fit no change that was found ==
+
+    * AMOUNT: Schedule 1 at line 16, sent as Schedule 1 at line 12
+      was: £[-40-]
+      now: £[+45+]
+    > accept: support
+    """))
+}
+
+test "an older entry for one of several cells that read alike" with scenarios {
+  was = """
+    1. Payment
+    1.1 The Buyer shall pay within 30 days.
+
+    Schedule 1 (Prices)
+
+    Hosting
+
+    £40
+
+    Support
+
+    £40
+
+    Training
+
+    £40
+    """
+  now = """
+    1. Payment
+    1.1 The Buyer shall pay within 30 days.
+
+    Schedule 1 (Prices)
+
+    Hosting
+
+    £40
+
+    Support
+
+    £40
+
+    Training
+
+    £45
+    """
+  marked = """
+    Undisclosed changes:   1 (1 to amounts, deadlines or obligations)
+    Redirected references: 0
+    Changed definitions:   0
+    Disclosed changes:     0
+
+    Numbers are the returned draft's unless marked "sent". Changes read [-removed-] and [+added+].
+
+    == UNDISCLOSED: amounts, deadlines and obligations ==
+
+    * AMOUNT: Schedule 1 at line 16
+      was: £[-40-]
+      now: £[+45+]
+    > accept: support
+    """
+  expect_decided(was, now, "", marked, "", printed(1, """
+    Undisclosed changes:   1 (1 to amounts, deadlines or obligations)
+    Redirected references: 0
+    Changed definitions:   0
+    Disclosed changes:     0
+    Undecided:             1
+    Objections:            0
+
+    Numbers are the returned draft's unless marked "sent". Changes read [-removed-] and [+added+].
+
+    == UNDISCLOSED: amounts, deadlines and obligations ==
+
+    * AMOUNT: Schedule 1 at line 16, sent as Schedule 1 at line 16
+      was: £[-40-]
+      now: £[+45+]
+    > undecided
+
+    == Decisions that fit no change that was found ==
+
+    * AMOUNT: Schedule 1 at line 16
+      was: £[-40-]
+      now: £[+45+]
+    > accept: support
+    """))
+}

@@ -193,3 +193,11 @@ test "an edited reference keeps its decision when its targets are at other lines
   expect carried(sent, first, "\n".repeat(each(0..3)) + first) == "01"
   expect carried(sent, first, first.replace("Sensors come", "Sensors ship")).starts_with("-")
 }
+
+test "two rows that end alike keep their own decisions when they're swapped back" {
+  valves = "We fit the brass valves in each of the boiler rooms"
+  fences = "Our crew paints all fences around your yard green"
+  restored = "\nSchedule 1\n\n{valves} {dearer}\n\n{fences} {dearer}"
+  swapped = "Schedule 1\n\n{fences} {dearer}\n\n{valves} {dearer}"
+  expect carried(restored.replace("£42", "£40"), swapped, restored) == "10"
+}
