@@ -106,48 +106,71 @@ test "paragraphs that read alike aren't followed into another order" {
 
 type Gap = Int where 0 <= it <= 2
 
-// One round of drafting, with the blank lines that it adds above each of three paragraphs.
-data Round { is_edited: [Bool; 3], gaps: [Gap; 3], is_renumbered: Bool }
+// One round of drafting, with the blank lines that it adds above each of three paragraphs. The
+// first two may be swapped.
+data Round { is_edited: [Bool; 3], gaps: [Gap; 3], is_renumbered: Bool, is_swapped: Bool }
+
+const jobs: List<Text> = [
+  "We fit the brass valves in each of the boiler rooms",
+  "Our crew paints all fences around your yard green",
+  "An outside firm audits both ledgers once a quarter",
+]
+
+fn Round.order(self) -> List<Int> {
+  if @is_swapped { [1, 0, 2] } else { [0, 1, 2] }
+}
 
 fn Round.draft(self, terms: [Bool]) -> Text {
   var text = if @is_renumbered { "1. Notices go by post.\n2. " } else { "1. " }
   text.add("We work hard.\n")
-  for at, duty in ["fit the valves", "paint the fences", "audit the ledgers"] {
+  for at in @order() {
     ending = (if @is_edited[at] { dearer } else { care }).replace(
       "each",
       if terms[at] { "each" } else { "in all" },
     )
-    text.add("{"\n".repeat(@gaps[at] + 1)}We {duty} {ending}\n")
+    text.add("{"\n".repeat(@gaps[at] + 1)}{jobs[at]} {ending}\n")
   }
 
   text
 }
 
-fn Round.edited(self) -> List<Int> { [0, 1, 2].filter(at => @is_edited[at]) }
-
-fn Round.line(self, paragraph: Int) -> Int {
-  (if @is_renumbered { 2 } else { 1 }) + @gaps[..paragraph + 1].sum(gap => gap + 2)
-}
+fn Round.edited(self) -> List<Int> { @order().filter(at => @is_edited[at]) }
 
 // Paragraphs with the same `terms` read alike.
-test "a decision goes to its own paragraph" (first: Round, next: Round, terms: [Bool; 3]) {
-  sent = Round { is_edited: [false; 3], gaps: [0; 3], is_renumbered: false }.draft(terms)
+test "a decision goes to its own paragraph, and to no other" (
+  first: Round,
+  next: Round,
+  terms: [Bool; 3],
+) {
+  sent = Round {
+    is_edited: [false; 3],
+    gaps: [0; 3],
+    is_renumbered: false,
+    is_swapped: false,
+  }.draft(terms)
+
   is_only_shifted = each(false, true)
   second = if is_only_shifted { Round { ..next, is_edited: first.is_edited } } else { next }
   notes = carried(sent, first.draft(terms), second.draft(terms))
   for nth, paragraph in second.edited() {
-    alike = [0, 1, 2].filter(at => terms[at] == terms[paragraph])
     marked = notes[nth].to_digit(10).map(note => first.edited()[Int(note)])
-    is_plain = first.is_renumbered or alike.all(at => first.is_edited[at] and second.is_edited[at])
-    if first.is_edited[paragraph] and is_plain { expect marked == paragraph }
-
-    // The one mistake that can't be seen is a new edit that comes to be at the marked line.
-    if marked is some(other) and other != paragraph {
-      expect not is_only_shifted and not alike.all(at => first.is_edited[at])
-      expect alike.has(other) and first.line(other) == second.line(paragraph)
-      expect not first.is_renumbered and not second.is_renumbered
-    }
+    expect marked == if first.is_edited[paragraph] { some(paragraph) } else { none }
   }
+}
+
+test "a shift of lines doesn't hand on the decision on a reference or a new paragraph" {
+  (sent, first) = each(
+    (
+      "1. We work hard.\n2. You pay.\nSchedule 1\n\nValves: see clause 2.\n\nFences are under clause 2.",
+      "1. You pay.\n2. We work hard.\nSchedule 1\n\nValves: see clause 2.\n\nFences are under clause 2.",
+    ),
+    (
+      "Schedule 1\n\nWe fit valves.",
+      "Schedule 1\n\nTax is extra.\n\nTax is extra.\n\nWe fit valves.",
+    ),
+  )
+  expect carried(sent, first, first) == "01"
+  expect carried(sent, first, "\n".repeat(each(1..4)) + first) == "--"
 }
 
 test "a decision on a deleted paragraph goes by its sent line" {
