@@ -1,7 +1,7 @@
 # Notes
 
 ## Open questions
-- **Should an entry give its paragraph's line in the sent draft?** It only does so where the clause above has a new number. Without that, two paragraphs under one clause or schedule can't be told apart if the words that an entry quotes are in both. "They added lines" then looks just like "they put one back and changed the other", so rules 9 and 12 clash. Rule 9 wins: such a decision only follows its paragraph if all of them had that edit and still do, and otherwise I decide again once the lines shift. Two gaps are left. If they edit another of those paragraphs in the same way, and it comes to be at the very line that I marked, the decision fits it, as it did before. And two that they swap, or swap back, may exchange decisions. The sent line would settle all of this, but it changes the report.
+- **Should a redirected reference give its sent line too, and a new paragraph what it comes after?** An edit does so now, where its words are in several paragraphs. The ticket says that other entries read as before, so these two are still known by their returned line alone. Where several read alike, I decide them all again unless they're at the very lines that they had. That leaves one gap in rule 9: another paragraph with the same reference, or with the same new words, may take the place of the one I marked at the same line. Only a change to the report can close it.
 
 ## Rules that must always hold
 1. Every word that they added or removed is in my report, as disclosed or as undisclosed.
@@ -12,7 +12,7 @@
 6. When a definition changes, I'm shown every clause that depends on it, even through other definitions and references, in any layout that README.md gives.
 7. Undisclosed changes to amounts, deadlines and obligations come before everything else, unless I've accepted them.
 8. Closing words never join or leave an item as harmless layout.
-9. A decision never covers a change other than the one I marked, and nothing that the other side writes can count as a mark.
+9. A decision never covers a change or a paragraph other than the one I marked, and nothing that the other side writes can count as a mark.
 10. Deciding hides nothing: every change, redirected reference and dependent clause is still in the report.
 11. The reply has every objection that fits, and never a note on something I accepted. There's no reply while anything is undecided.
 12. Lines that they add or remove elsewhere in their draft don't make me decide the same edit twice, unless that would break rule 9.
@@ -82,9 +82,9 @@
 - A clause depends on the terms that it uses, the clauses that it refers to, the lead-in that it continues, and whatever those depend on.
 - Any change of words in a sentence with "shall", "may", "pays" or the like is a change to an obligation, unless it touches an amount or a deadline. A sentence is followed for 1,000 words each way, and doesn't end at "Ltd." or "e.g."
 - A shift in meaning that follows from disclosed changes is reported, but doesn't change the exit code.
-- A decision fits the change or reference whose entry reads the same, apart from spacing, line breaks and the remark about their list. An edited clause may have a new number, if it's the same sent clause. An edited paragraph with no number may have a new line, and the clause above it a new number, if it's the same sent paragraph. A section that they add or remove just above it may put it under another heading, so the heading may differ too if either entry says what the paragraph was sent as. Entries that read alike are matched in order, but only if there are as many as before.
-- A new paragraph, a new clause, a move or a redirected reference has to be decided again if it has another line or number.
-- Where the words that an entry quotes are in several paragraphs under one clause or schedule, a decision follows its paragraph if the saved entry gives the sent line. Otherwise they all have to have that edit, then and now, and be in the sent order. Failing that, it only fits at the line that I marked, and only if no such entry has come while another has gone, and the saved report doesn't show that it was another paragraph.
+- A decision fits the change or reference whose entry reads the same, apart from spacing, line breaks and the remark about their list. An edited clause may have a new number, if it's the same sent clause. An edited paragraph with no number may have a new line, and the clause above it a new number, if it's the same sent paragraph. A section that they add or remove just above it may put it under another heading, so the heading may differ too if either entry says that the paragraph was sent under another number. Entries that read alike are matched in order, but only if there are as many as before.
+- A new paragraph, a new clause, a move or a redirected reference has to be decided again if it has another line or number. So do new paragraphs or redirected references that read alike, if any of them has come, gone or changed its line.
+- An entry's words are in several paragraphs if each would be quoted in the same way, down to any "…". So a cell of "£40" isn't like "Support costs £40". The reply gives the sent line wherever the report does.
 - An edit to a reference's number keeps its decision when a paragraph that the reference points to, or pointed to, is at another line.
 - When a clause has the same redirected reference twice, or the same edit in the same words, a saved report only shows which is which by their order. Accepting one, or their list disclosing one, moves it to another section and loses that order. It's worked out again from the entries around them, taking a disclosed one for the first. Two that are side by side may still exchange decisions. Where the order that's found disagrees with the file, or they have several numbers and those have changed, they have to be decided again.
 - The style of quotes and dashes makes no difference to a decision, but words that are run together don't read the same as words that are apart. What looks like a remark is compared like the rest if it's on a line that's laid out as a quotation, since their draft could say it.

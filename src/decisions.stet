@@ -30,7 +30,8 @@ pub fn decide(reviewed: Review, saved: [Saved]) -> Decided {
   points = reviewed.points().sorted_by(order_if_undisclosed)
   before = saved.map(entry => readings.of(entry.lines))
   now = points.map(point => readings.of(report.entry(reviewed, point)))
-  followed = paragraphs.follow(reviewed.compared, points, before, now)
+  followed = paragraphs.follow(reviewed, points, before, now)
+  confusable = paragraphs.confusable(reviewed.compared, points, before, now)
   matches = matching.pair(saved, followed.saved, List.filled_by(points.size, at => Current {
     reading: followed.current[at],
     is_disclosed: points[at].is_disclosed(),
@@ -42,6 +43,7 @@ pub fn decide(reviewed: Review, saved: [Saved]) -> Decided {
       any done in 0..at { matches[done] == entry and decided.fitted.has(points[done]) }
     }
 
+    if confusable.has(at) { continue }
     entry = matches[at] else continue
     decided.fitted[point] = saved[entry].decision else continue
     used.add(entry)

@@ -69,14 +69,14 @@ test "paragraphs that read alike are followed in order, if they all have the edi
   expect carried(schedule(0, [care; 3]), first, second) == "012"
 }
 
-test "if only some do, a shift can't be told from a change to others" {
+test "they're followed if only some have it, too" {
   endings = [dearer, dearer, care]
   (sent, first) = (schedule(0, [care; 3]), schedule(0, endings))
   expect carried(sent, first, first) == "01"
-  expect carried(sent, first, schedule(each(1..5), endings)) == "--"
+  expect carried(sent, first, schedule(each(1..5), endings)) == "01"
 }
 
-test "unless the saved entry gives the sent line" {
+test "and when the clause above had another number" {
   sent = "1. We work hard.\n\nWe fit the valves {care}\n\nWe paint the fences {care}"
   valves = sent.replace("valves {care}", "valves {dearer}")
   first = valves.replace("1. We", "1. Notices go by post.\n2. We")
@@ -85,22 +85,22 @@ test "unless the saved entry gives the sent line" {
   expect carried(sent, first, above + sent.replace("fences {care}", "fences {dearer}")) == "-"
 }
 
-test "where one of them comes or goes, the others only fit at their own lines" {
+test "where one of them comes or goes, the others keep their decisions" {
   (sent, both) = (schedule(0, [care, care]), schedule(0, [dearer, dearer]))
   expect carried(sent, schedule(0, [dearer, care]), both) == "0-"
   expect carried(sent, both, schedule(0, [care, dearer])) == "1"
-  expect carried(sent, both, schedule(1, [care, dearer])) == "-"
+  expect carried(sent, both, schedule(1, [care, dearer])) == "1"
 
   // The first is now at the line of the second.
-  expect carried(sent, both, schedule(2, [dearer, care])) == "-"
+  expect carried(sent, both, schedule(2, [dearer, care])) == "0"
 }
 
-test "paragraphs that read alike aren't followed into another order" {
+test "paragraphs that read alike are followed into another order" {
   valves = "We fit the brass valves in each of the boiler rooms"
   fences = "Our crew paints all fences around your yard green"
   first = "Schedule 1\n\n{valves} {dearer}\n\n{fences} {dearer}"
   swapped = "\nSchedule 1\n\n{fences} {dearer}\n\n{valves} {dearer}"
-  expect carried(first.replace("£42", "£40"), first, swapped) == "--"
+  expect carried(first.replace("£42", "£40"), first, swapped) == "10"
   expect carried(first.replace("£42", "£40"), swapped, swapped) == "01"
 }
 
@@ -223,4 +223,11 @@ test "two rows that end alike keep their own decisions when they're swapped back
   restored = "\nSchedule 1\n\n{valves} {dearer}\n\n{fences} {dearer}"
   swapped = "Schedule 1\n\n{fences} {dearer}\n\n{valves} {dearer}"
   expect carried(restored.replace("£42", "£40"), swapped, restored) == "10"
+}
+
+test "a reworded heading has to be read again, though the entry gives its sent line" {
+  sent = "1. Fitting\n\nWe fit valves {care}\n\nWe paint fences {care}"
+  first = sent.replace("valves {care}", "valves {dearer}")
+  expect carried(sent, first, "\n{first}") == "0"
+  expect carried(sent, first, first.replace("Fitting", "Refunds")).starts_with("-")
 }

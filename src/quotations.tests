@@ -1,20 +1,18 @@
 import ./comparison
 import ./draft
 
-// Returns the sent lines that the edit of the first "£40" could be at.
-fn lines_for(sent: Str) -> List<Int> {
+// Whether the edit of the first "£40" could be in another paragraph.
+fn is_repeated(sent: Str) -> Bool {
   (before, after) = sent.cut_text("£40")
-  compared = comparison.compare(draft.read(sent), draft.read("{before}£42{after else ""}"))
-  var index = Index.new(compared)
-  index.sources(compared.edits[0]).map(clause => compared.sent.draft.clauses[clause].line)
+  repeated(comparison.compare(draft.read(sent), draft.read("{before}£42{after else ""}"))).has(0)
 }
 
 const price = "at our own cost and with all due care for £40 each."
 
 test "paragraphs that only differ outside the quotation" {
-  expect lines_for("Schedule 1\n\nWe fit valves {price}\n\nWe paint fences {price}") == [3, 5]
-  expect lines_for("We fit valves {price}\n\nWe paint  fences {price.replace("£", "£ ")}") == [1, 3]
-  expect lines_for("We fit valves {price} That is the whole of the price. ".repeat(2)) == [1, 1]
+  expect is_repeated("Schedule 1\n\nWe fit valves {price}\n\nWe paint fences {price}")
+  expect is_repeated("We fit valves {price}\n\nWe paint  fences {price.replace("£", "£ ")}")
+  expect not is_repeated("We fit valves {price} That is the whole of the price. ".repeat(2))
 }
 
 test "a paragraph that would be quoted otherwise" {
@@ -24,10 +22,17 @@ test "a paragraph that would be quoted otherwise" {
     "Each valve costs £40. That is all.",
     "Note: Each valve costs £40.",
   )
-  expect lines_for("Schedule 1\n\nEach valve costs £40.\n\n{other}") == [3]
+  expect not is_repeated("Schedule 1\n\nEach valve costs £40.\n\n{other}")
 }
 
 test "a clause that would be named otherwise" {
   start = each("1. ", "Schedule 2\n\n")
-  expect lines_for("Schedule 1\n\nWe fit valves {price}\n\n{start}We paint fences {price}") == [3]
+  expect not is_repeated("Schedule 1\n\nWe fit valves {price}\n\n{start}We paint fences {price}")
+}
+
+test "two paragraphs that are merged, and one that reads as they then do" {
+  rest = "Valves are made of brass. Each costs £40."
+  sent = "Valves are made of brass.\n\nEach costs £40.\n\nSensors\n\n{rest}"
+  returned = "{rest.replace("40", "42")}\n\nSensors\n\n{rest}"
+  expect repeated(comparison.compare(draft.read(sent), draft.read(returned))).has(0)
 }

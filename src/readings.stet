@@ -13,8 +13,9 @@ pub type Origin = numbered | sent_line(Int) | returned_line(Int)
 pub data Key { words: Text, heading: Text = "", origin: Origin = :numbered }
 
 // This leaves out spacing, line breaks and the remark about their list. `line` is an edited
-// paragraph's in the returned draft, and `text` has no lines.
-pub data Reading { text: Text, line: Int? = none, key: Key }
+// paragraph's in the returned draft, and `text` has no lines. It `is_renamed` if it was sent under
+// another number.
+pub data Reading { text: Text, line: Int? = none, is_renamed: Bool = false, key: Key }
 
 pub fn of(lines: [Text]) -> Reading {
   all = lines.flat_map(line => texts_of(line))
@@ -97,7 +98,7 @@ fn remark_start(lines: [Text], all: [Text]) -> Int? {
 // 3.1 was: …`. Returns none for any other shape of title. A heading and a term are in their words,
 // so nothing inside those is taken for the report's own.
 fn by_sent_clause(entry: [Text]) -> Reading? {
-  var name = List<Text>(), titles = List<Text>()
+  var name = List<Text>(), new_name = List<Text>(), titles = List<Text>()
   var at = 3, depth = 0, is_in_term = false, is_renumbered = false
   var line: Int? = none, origin = Origin.numbered
   while at < entry.size and depth >= 0 {
@@ -105,14 +106,19 @@ fn by_sent_clause(entry: [Text]) -> Reading? {
       if entry[at..] is ["was", ":", ..] {
         parts = [entry[..3].join(" "), name.join(" "), without_target_lines(entry[at..])]
         key = Key { words: parts.join("\n"), heading: titles.join(" "), origin }
-        return Reading { text: without_lines(entry), line, key }
+        return Reading {
+          text: without_lines(entry),
+          line,
+          is_renamed: is_renumbered and name != new_name,
+          key,
+        }
       }
 
       if starts_label(entry[at..]) { return none }
       if not is_renumbered
           and entry[at..] is [",", "sent", "as", noun, ..]
           and noun[0].is_letter() {
-        name.clear()
+        new_name = replace(edit name, [])
         origin = :numbered
         is_renumbered = true
         at += 3

@@ -25,20 +25,18 @@ pub fn reply(reviewed: Review, decided: Decided) -> Text? {
 
   var page = Page { text: "We do not accept these changes to our draft.\n" }
   page.legend("your draft's")
-  for point in objections {
-    page.objection(reviewed.compared, point, decided.fitted[point].note)
-  }
+  for point in objections { page.objection(reviewed, point, decided.fitted[point].note) }
 
   page.text
 }
 
-fn Page.objection(edit self, compared: Comparison, point: Point, note: Str) {
+fn Page.objection(edit self, reviewed: Review, point: Point, note: Str) {
   match point {
     :change(finding) => {
-      @change(compared, "", compared.edits[finding.change])
+      @change(reviewed, "", finding.change)
       if not point.is_disclosed() { @detail("We did not find this in your list.") }
     }
-    :reference(pair) => @redirect(compared, pair)
+    :reference(pair) => @redirect(reviewed.compared, pair)
   }
 
   if not note.is_empty() { @detail(note.replace("\t", " ")) }

@@ -208,8 +208,7 @@ fn Page.legend(edit self, whose: Str) {
 }
 
 fn Page.finding(edit self, reviewed: Review, finding: Finding) {
-  change = reviewed.compared.edits[finding.change]
-  @change(reviewed.compared, "{finding.stake.name.upper_ascii()}: ", change)
+  @change(reviewed, "{finding.stake.name.upper_ascii()}: ", finding.change)
   match finding.verdict {
     :disclosed(item) =>
       @detail("Line {reviewed.items[item].line} of the list says: {reviewed.items[item].text}")
@@ -220,8 +219,10 @@ fn Page.finding(edit self, reviewed: Review, finding: Finding) {
   }
 }
 
-fn Page.change(edit self, compared: Comparison, class: Str, change: Edit) {
-  @entry("{class}{place(compared, change)}")
+fn Page.change(edit self, reviewed: Review, class: Str, index: Int) {
+  compared = reviewed.compared
+  change = compared.edits[index]
+  @entry("{class}{place(compared, change, reviewed.repeated.has(index))}")
   if change.kind == :moved_clause {
     // An item that closing words have joined has its own words too.
     moved = if change.changes_scope and compared.sent.draft.closes.has(change.was.clauses[0]) {
@@ -250,7 +251,7 @@ fn Page.change(edit self, compared: Comparison, class: Str, change: Edit) {
   }
 }
 
-fn place(compared: Comparison, change: Edit) -> Text {
+fn place(compared: Comparison, change: Edit, is_repeated: Bool) -> Text {
   if change.changes_scope {
     (draft, reached) = (compared.returned.draft, change.now.clauses[0])
     left = naming.scoped_name(compared.sent.draft, change.was.clauses[0])
@@ -265,7 +266,7 @@ fn place(compared: Comparison, change: Edit) -> Text {
   sent_as = was else return "{now} is new"
   if change.kind == :moved_clause { return "{now} has moved from sent {sent_as}" }
   was_numbered = compared.sent.draft.numbers_above(change.was.clauses[0])
-  if was_numbered == compared.returned.draft.numbers_above(clause) {
+  if was_numbered == compared.returned.draft.numbers_above(clause) and not is_repeated {
     now
   } else {
     "{now}, sent as {sent_as}"

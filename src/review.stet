@@ -4,6 +4,7 @@ import ./comparison { Comparison, TokenPair }
 import ./dependence { Effects }
 import ./disclosure { Verdict }
 import ./draft
+import ./quotations
 import ./stakes { Stake }
 
 // `change` is a position in the comparison's edits.
@@ -12,12 +13,14 @@ pub data Finding { change: Int, stake: Stake, verdict: Verdict }
 // `major` and `minor` are the undisclosed ones.
 pub data Findings { major: List<Finding>, minor: List<Finding>, disclosed: List<Finding> }
 
+// `repeated` has the edits whose quoted words are in several sent paragraphs.
 pub data Review {
   compared: Comparison,
   findings: Findings,
   effects: Effects,
   items: List<Item>,
   unmatched: List<Int>,
+  repeated: Set<Int>,
 }
 
 pub fn review(sent: Str, returned: Str, list: Str) -> Review {
@@ -54,6 +57,7 @@ pub fn review(sent: Str, returned: Str, list: Str) -> Review {
     findings,
     effects: dependence.trace_effects(compared),
     unmatched: outcome.unmatched,
+    repeated: quotations.repeated(compared),
     compared,
     items,
   }
