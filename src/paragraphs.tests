@@ -231,3 +231,31 @@ test "a reworded heading has to be read again, though the entry gives its sent l
   expect carried(sent, first, "\n{first}") == "0"
   expect carried(sent, first, first.replace("Fitting", "Refunds")).starts_with("-")
 }
+
+// A table with three cells in each row. Each is £40, or £45 if it's raised.
+fn price_table(is_raised: [Bool]) -> Text {
+  var text = "Schedule 1"
+  for at, raised in is_raised {
+    if at % 3 == 0 { text.add("\n\n{["Hosting", "Support", "Training"][at / 3]}") }
+    text.add(if raised { "\n\n£45" } else { "\n\n£40" })
+  }
+
+  text
+}
+
+fn raised_cells(is_raised: [Bool]) -> List<Int> {
+  List.filled_by(is_raised.size, at => at).filter(at => is_raised[at])
+}
+
+test "a decision stays with its cell, among others like it in the same row" (
+  first: [Bool; 9],
+  second: [Bool; 9],
+  gap: Gap,
+) {
+  notes =
+    carried(price_table([false; 9]), price_table(first), "\n".repeat(gap) + price_table(second))
+  expect notes
+    == raised_cells(second)
+      .map(cell => raised_cells(first).find(cell).map(note => "{note}") else "-")
+      .join("")
+}
