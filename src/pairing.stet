@@ -1,8 +1,8 @@
 // Decides which clauses of the returned draft came from which clauses of the sent one. It goes by
 // their words and not their numbers. A wrong guess makes the report longer, but hides no word.
-import diff
 import ./draft { Draft }
 import ./likeness { Profile, Remainder }
+import ./unchanged
 import ./vocabulary
 
 // Clauses that have the same words, give or take the edits. An added clause has nothing in `sent`,
@@ -102,22 +102,24 @@ fn Matches.link(edit self, sent: Int, returned: Int) {
 fn Matches.pair_unchanged(edit self) {
   sent_keys = List.filled_by(@sent.partners.size, clause => @sent.key(clause))
   returned_keys = List.filled_by(@returned.partners.size, clause => @returned.key(clause))
-  var gap = 0
-  for change in diff.items(sent_keys, returned_keys) {
-    match change {
-      :removed(sent) => @sent.gaps[sent] = gap
-      :added(returned) => @returned.gaps[returned] = gap
-      :same(sent, returned) => {
-        @sent.gaps[sent] = gap
-        @returned.gaps[returned] = gap
+  var counts = Map<Text, Int>()
+  for clause, key in sent_keys {
+    if @sent.draft.clauses[clause].is_paragraph { counts.increment(key) }
+  }
 
-        // A bare "Schedule 2" is known only by what's under it.
-        if not @sent.draft.body(sent).is_empty() {
-          @link(sent, returned)
-          gap += 1
-        }
-      }
-    }
+  repeated = Set.of(counts.filter_map((key, count) => if count > 1 { copy key } else { none }))
+  for (sent, returned) in unchanged.pairs(sent_keys, returned_keys, repeated) {
+    // A bare "Schedule 2" is known only by what's under it.
+    if not @sent.draft.body(sent).is_empty() { @link(sent, returned) }
+  }
+
+  @sent.count_gaps()
+  @returned.count_gaps()
+}
+
+fn Side.count_gaps(edit self) {
+  for clause in 1..@gaps.size {
+    @gaps[clause] = @gaps[clause - 1] + if @is_free(clause - 1) { 0 } else { 1 }
   }
 }
 
