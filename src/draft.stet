@@ -241,7 +241,7 @@ pub fn read(text: Str) -> Draft {
     is_row = in_contents[at] and reader.is_in_numbered_glossary()
     if (if is_row { labels.read_label(line) } else { candidates[at] }) is some(label) {
       later = candidates[at + 1..]
-      next_number = next_label(later)?.number else ""
+      next_number = if label.shape is :item(_) { next_label(later)?.number else "" } else { "" }
       var placement = reader.outline.place(label, next_number)
       is_headed = may_run_on(above) and reader.follows_heading(label, placement, line, later)
       lead: [Word] = if is_headed { [] } else { above }
