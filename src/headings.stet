@@ -4,6 +4,7 @@
 // The text often can't show whether some words are a heading, or a table's last cell or the end of
 // a wrapped line. They count as one here, but only for a clause that passes them.
 import ./draft { Clause, Draft }
+import ./lookalikes
 import ./pairing { Pairing }
 import ./vocabulary
 import ./words { Word }
@@ -143,6 +144,9 @@ fn leads_next(draft: Draft, clause: Int) -> Bool {
 
   draft.is_plain_paragraph(clause)
     and (announces_list(body)
+      or (body.last()?.text == "."
+        and is_heading_line(body[..body.size - 1])
+        and not lookalikes.is_prose(body))
       or (draft.is_lead_in(clause) and body.last()?.text is not some(";" | ",")))
 }
 
@@ -185,7 +189,7 @@ pub fn heading_line(draft: Draft, clause: Int) -> [Word]? {
 }
 
 fn is_heading_line(line: [Word]) -> Bool {
-  line[0].is_capitalized()
+  line.first()?.is_capitalized() == true
     and (draft.reads_as_caption(line) or (announces_list(line) and line[line.size - 1].text == "."))
     and not vocabulary.glue.has(line[line.size - 1].lower)
 }

@@ -134,3 +134,10 @@ test "recitals or rows that swap don't move the clauses after them" {
   swapped = "{second}\n\n{first}".replace("(A)", "#").replace("(B)", "(A)").replace("#", "(B)")
   expect not rearranged("{first}\n\n{second}{clauses}", swapped + clauses).contains("moved 1>1")
 }
+
+test "a heading in capitals may end in a full stop" {
+  text = "SELLER.\n\n1. We pack pumps.\n<. We label boxes.\n\nBUYER.\n\n>. You sign."
+  sent = text.replace("<", "2. {insure}\n3").replace(">", "4. {pay}\n5")
+  expect rearranged(sent, text.replace("<", "2").replace(">", "3. {pay}\n4. {insure}\n5"))
+    .contains("moved 2>4")
+}
