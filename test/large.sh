@@ -72,3 +72,17 @@ sed 's/^> undecided$/> accept/' out > marked
 { printf '\n\n'; cat returned; } > lower
 timeout 20 "$PROGRAM" sent lower empty --decisions marked > out
 test "$(grep -c '^> accept$' out)" = 10000
+
+# Nor where 10,000 lists have lead-ins with no number, and each has a reference into a schedule.
+awk 'BEGIN {
+  print "1. Duties"
+  for (at = 1; at <= 10000; at++) {
+    print "Party" at " shall:\n(a) pack lot" at ";\n(b) obey Schedule 1, Section 1."
+  }
+  print "Schedule 1\n1. Crates are sealed."
+}' > sent
+sed -e '/^(a) pack lot1;$/d' -e 's/^(a) pack lot2;$/&\n(b) pack lot1;/' sent |
+  awk 'NR == 3 { sub(/\(b\)/, "(a)") } NR == 7 { sub(/\(b\)/, "(c)") } { print }' > returned
+printf '| Clause | Change |\n|---|---|\n| 1(a) | moved from the Party1 list to the Party2 list |\n' > list
+timeout 20 "$PROGRAM" sent returned list > out
+grep -q '^Disclosed changes:     1$' out
