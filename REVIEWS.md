@@ -1,5 +1,7 @@
 # Reviews
 
+Since these were written, bugs 1, 8, 12 and 15 and the gap "Cells that read alike" have been fixed. So has the moved duty in bug 9, but not its order of precedence. The rest stand.
+
 ## 2027-01-07, at bf8979a
 
 I tried about 130 small drafts and lists by hand: moves, tables, forms of reference, plurals, misleading items, and decisions carried to a corrected draft. I also tried links, pipes, a folder, and decisions with a BOM and CR LF. 18,000 random mutations of the example gave no panic, and each marked report read back the same. A table of 10,000 changed rows took 3.4 s, and 3,000 edited clauses with 3,000 items took under a second. Decisions followed shifted lines in schedules, bullets, closing words and signature blocks, apart from bug 7.
