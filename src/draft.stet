@@ -269,7 +269,7 @@ type Reader { draft: Draft, outline: Outline, marks_top_numbers: Bool = false }
 // to fit both the numbers and the sentence before it.
 fn Reader.accepts(self, label: Label, placement: Placement, line: [Word], above: [Word]) -> Bool {
   next = line.get(label.size)
-  has_capital = starts_sentence(label, line)
+  is_opening = starts_sentence(label, line)
   is_in_order = placement.fit is :next | :first
   if invites_number(above) {
     return label.shape is :item(_) and placement.fit == :next and not ends_in_reference(above)
@@ -295,16 +295,16 @@ fn Reader.accepts(self, label: Label, placement: Placement, line: [Word], above:
   match label.shape {
     :attachment | :part | :article => not runs_on(above) or line.size == label.size
     :decimal(parts) => if not label.is_marked {
-      has_capital and is_in_order and not @marks_top_numbers
+      is_opening and is_in_order and not @marks_top_numbers
     } else if next is none {
       is_in_order and not may_be_cited
     } else if may_be_cited {
-      has_capital and is_in_order
+      is_opening and is_in_order
     } else {
-      has_capital or is_in_order or (placement.fit == :later and parts.size > 1)
+      is_opening or is_in_order or (placement.fit == :later and parts.size > 1)
     }
     :item(_) => if runs_on(above) {
-      placement.fit == :next or (placement.fit == :first and has_capital)
+      placement.fit == :next or (placement.fit == :first and is_opening)
     } else {
       // In "(1) this, and" followed by "(2) that", both are inside one sentence.
       is_inline =

@@ -3,7 +3,7 @@
 //
 // The text often can't show whether some words are a heading, or a table's last cell or the end of
 // a wrapped line. They count as one here, but only for a clause that passes them.
-import ./draft { Clause, Draft }
+import ./draft { Draft }
 import ./lookalikes
 import ./pairing { Pairing }
 import ./vocabulary

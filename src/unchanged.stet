@@ -1,6 +1,6 @@
-// Lines up the clauses that read the same in both drafts. A plain diff could take one cell of "£40"
-// for the next, and a decision on one would then cover the other. So the `repeated` keys are left
-// out at first, and lined up between the others.
+// Lines up the clauses that read the same in both drafts. A plain diff could take one price for the
+// same price in the next cell, and a decision on one would then cover the other. So the `repeated`
+// keys are left out at first, and lined up between the others.
 import diff
 
 // Returns positions in each draft, in order.
