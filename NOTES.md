@@ -1,8 +1,5 @@
 # Notes
 
-## Open questions
-- **Should a redirected reference give its sent line too, and a new paragraph what it comes after?** An edit does so now, where its words are in several paragraphs. The ticket says that other entries read as before, so these two are still known by their returned line alone. Where several read alike, I decide them all again unless they're at the very lines that they had. That leaves one gap in rule 9: another paragraph with the same reference, or with the same new words, may take the place of the one I marked at the same line. Only a change to the report can close it.
-
 ## Rules that must always hold
 1. Every word that they added or removed is in my report, as disclosed or as undisclosed.
 2. An edit is only called disclosed by an item that describes it, in that clause. One honest item never covers a second edit beside it.
@@ -12,7 +9,7 @@
 6. When a definition changes, I'm shown every clause that depends on it, even through other definitions and references, in any layout that README.md gives.
 7. Undisclosed changes to amounts, deadlines and obligations come before everything else, unless I've accepted them.
 8. Closing words never join or leave an item as harmless layout.
-9. A decision never covers a change or a paragraph other than the one I marked, and nothing that the other side writes can count as a mark.
+9. A decision never covers a change or a paragraph other than the one I marked, and nothing that the other side writes can count as a mark. One gap is accepted: a redirected reference or a new paragraph is known by its returned line alone, so one that reads alike and takes its place at that line gets its decision.
 10. Deciding hides nothing: every change, redirected reference and dependent clause is still in the report.
 11. The reply has every objection that fits, and never a note on something I accepted. There's no reply while anything is undecided.
 12. Lines that they add or remove elsewhere in their draft don't make me decide the same edit twice, unless that would break rule 9.
