@@ -1897,3 +1897,370 @@ test "an older entry for one of several cells that read alike" with scenarios {
     > accept: support
     """))
 }
+
+test "a move between headings in capitals is disclosed in words" with scenarios {
+  was = """
+    SELLER'S OBLIGATIONS
+    1. Deliver the goods.
+    2. Pay the import duty.
+    3. Insure the goods.
+    BUYER'S OBLIGATIONS
+    4. Pay the price.
+    5. Open the gate.
+    6. Unload the goods.
+    """
+  now = """
+    SELLER'S OBLIGATIONS
+    1. Deliver the goods.
+    2. Insure the goods.
+    BUYER'S OBLIGATIONS
+    3. Pay the price.
+    4. Open the gate.
+    5. Pay the import duty.
+    6. Unload the goods.
+    """
+  list = "Clause 2 moved to the Buyer's obligations"
+  expect_report(was, now, list, 0, """
+    Undisclosed changes:   0
+    Redirected references: 0
+    Changed definitions:   0
+    Disclosed changes:     1
+
+    Numbers are the returned draft's unless marked "sent". Changes read [-removed-] and [+added+].
+
+    == Disclosed changes ==
+
+    * OBLIGATION: clause 5 has moved from sent clause 2
+      words:     Pay the import duty.
+      was under: the text at line 1: SELLER'S OBLIGATIONS
+      now under: the text at line 4: BUYER'S OBLIGATIONS
+      Line 1 of the list says: Clause 2 moved to the Buyer's obligations
+
+    == Harmless: numbering and layout ==
+
+    * sent clause 3 is now clause 2
+    * sent clause 4 is now clause 3
+    * sent clause 5 is now clause 4
+    """)
+}
+
+test "an item that gives one of two opposite moves discloses only that one" with scenarios {
+  was = """
+    1. Goods
+    1.1 The Seller shall deliver the pumps by road.
+    1.2 The Seller shall insure every crate.
+    2. Fees
+    2.1 The Buyer shall pay each invoice.
+    2.2 The Buyer may audit all ledgers.
+    """
+  now = """
+    1. Goods
+    1.1 The Seller shall deliver the pumps by road.
+    1.2 The Buyer may audit all ledgers.
+    2. Fees
+    2.1 The Buyer shall pay each invoice.
+    2.2 The Seller shall insure every crate.
+    """
+  list = "Clause 1.2 moved to 2.2"
+  expect_report(was, now, list, 1, """
+    Undisclosed changes:   1 (1 to amounts, deadlines or obligations)
+    Redirected references: 0
+    Changed definitions:   0
+    Disclosed changes:     1
+
+    Numbers are the returned draft's unless marked "sent". Changes read [-removed-] and [+added+].
+
+    == UNDISCLOSED: amounts, deadlines and obligations ==
+
+    * OBLIGATION: clause 1.2 (Goods) has moved from sent clause 2.2
+      words:     The Buyer may audit all ledgers.
+      was under: clause 2: Fees
+      now under: clause 1: Goods
+      Line 1 of the list names the clause but says only: Clause 1.2 moved to 2.2
+
+    == Disclosed changes ==
+
+    * OBLIGATION: clause 2.2 (Fees) has moved from sent clause 1.2
+      words:     The Seller shall insure every crate.
+      was under: clause 1: Goods
+      now under: clause 2: Fees
+      Line 1 of the list says: Clause 1.2 moved to 2.2
+    """)
+}
+
+test "a reference to \"the Schedule\" is flagged if it's redirected in any schedule"
+    with scenarios {
+  was = """
+    1. Paragraph 1 of the Schedule survives termination.
+
+    Schedule 1
+    1. Hosting is paid monthly.
+
+    Schedule 2
+    1. Visitors need a pass.
+    """
+  now = """
+    1. Paragraph 1 of the Schedule survives termination.
+
+    Schedule 1
+    1. Hosting is paid monthly.
+
+    Schedule 2
+    1. Smoking is forbidden.
+    2. Visitors need a pass.
+    """
+  list = "New paragraph 1 of Schedule 2 (smoking)"
+  expect_report(was, now, list, 1, """
+    Undisclosed changes:   0
+    Redirected references: 1
+    Changed definitions:   0
+    Disclosed changes:     1
+
+    Numbers are the returned draft's unless marked "sent". Changes read [-removed-] and [+added+].
+
+    == References that read the same but now point elsewhere ==
+
+    * clause 1 still says "paragraph 1"
+      pointed to: sent Schedule 1, paragraph 1: Hosting is paid monthly.; and sent Schedule 2,
+                  paragraph 1: Visitors need a pass.
+      points to:  Schedule 1, paragraph 1: Hosting is paid monthly.; and Schedule 2, paragraph
+                  1: Smoking is forbidden.
+      Sent Schedule 1, paragraph 1 is now Schedule 1, paragraph 1.
+      Sent Schedule 2, paragraph 1 is now Schedule 2, paragraph 2.
+
+    == Disclosed changes ==
+
+    * WORDING: Schedule 2, paragraph 1 is new
+      now: [+Smoking is forbidden.+]
+      Line 1 of the list says: New paragraph 1 of Schedule 2 (smoking)
+
+    == Harmless: numbering and layout ==
+
+    * sent Schedule 2, paragraph 1 is now Schedule 2, paragraph 2
+    """)
+}
+
+test "an item under a clause's heading in the list is about that clause alone" with scenarios {
+  was = """
+    1. Payment
+    1.1 The Buyer shall pay each invoice within 30 days.
+    2. Refunds
+    2.1 The Seller shall send any refund within 30 days.
+    """
+  now = """
+    1. Payment
+    1.1 The Buyer shall pay each invoice within 45 days.
+    2. Refunds
+    2.1 The Seller shall send any refund within 45 days.
+    """
+  list = """
+    Clause 1 (Payment)
+    - 30 days changed to 45 days
+    """
+  expect_report(was, now, list, 1, """
+    Undisclosed changes:   1 (1 to amounts, deadlines or obligations)
+    Redirected references: 0
+    Changed definitions:   0
+    Disclosed changes:     1
+
+    Numbers are the returned draft's unless marked "sent". Changes read [-removed-] and [+added+].
+
+    == UNDISCLOSED: amounts, deadlines and obligations ==
+
+    * DEADLINE: clause 2.1 (Refunds)
+      was: The Seller shall send any refund within [-30-] days.
+      now: The Seller shall send any refund within [+45+] days.
+
+    == Disclosed changes ==
+
+    * DEADLINE: clause 1.1 (Payment)
+      was: The Buyer shall pay each invoice within [-30-] days.
+      now: The Buyer shall pay each invoice within [+45+] days.
+      Line 2 of the list says: 30 days changed to 45 days
+    """)
+}
+
+test "the rows of a Markdown table delete a sentence and refuse a change" with scenarios {
+  was = """
+    1. The Buyer may inspect the records. It shall bear the cost.
+    2. The Seller shall repair faults within 10 days.
+    3. A breach of clause 2 ends this agreement.
+    """
+  now = """
+    1. The Buyer may inspect the records.
+    2. The Seller shall repair faults within 20 days.
+    3. A breach of clause 2 ends this agreement.
+    """
+  list = """
+    | Clause | Change |
+    |---|---|
+    | 1 | last sentence deleted |
+    | 2 | from 10 to 20 days. Not accepted |
+    """
+  expect_report(was, now, list, 1, """
+    Undisclosed changes:   1 (1 to amounts, deadlines or obligations)
+    Redirected references: 0
+    Changed definitions:   0
+    Disclosed changes:     1
+
+    Numbers are the returned draft's unless marked "sent". Changes read [-removed-] and [+added+].
+
+    == UNDISCLOSED: amounts, deadlines and obligations ==
+
+    * DEADLINE: clause 2
+      was: The Seller shall repair faults within [-10-] days.
+      now: The Seller shall repair faults within [+20+] days.
+      Line 4 of the list names the clause but says only: 2 | from 10 to 20 days. Not accepted
+
+    == Same words, but the meaning may have shifted ==
+
+    * clause 3 refers to clause 2, which changed
+
+    == Disclosed changes ==
+
+    * OBLIGATION: clause 1
+      was: The Buyer may inspect the records. [-It shall bear the cost.-]
+      now: The Buyer may inspect the records.
+      Line 3 of the list says: 1 | last sentence deleted
+
+    == Items in the list that describe no change that was found ==
+
+    * line 4: 2 | from 10 to 20 days. Not accepted
+    """)
+}
+
+test "a deleted definition, a comma and a split are each in their own section" with scenarios {
+  was = """
+    1. Definitions
+    1.1 "Site" means the farm at Leeds.
+    1.2 "Goods" means the new pumps.
+    2. Supply
+    2.1 The Seller shall deliver the Goods.
+    2.2 The price covers packing or shipping by sea.
+    2.3 The Buyer shall open the gate. The Seller shall insure every crate.
+    """
+  now = """
+    1. Definitions
+    1.1 "Site" means the farm at Leeds.
+    2. Supply
+    2.1 The Seller shall deliver the Goods.
+    2.2 The price covers packing, or shipping by sea.
+    2.3 The Buyer shall open the gate.
+    2.4 The Seller shall insure every crate.
+    """
+  list = "Deleted the definition of \"Goods\""
+  expect_report(was, now, list, 1, """
+    Undisclosed changes:   1 (0 to amounts, deadlines or obligations)
+    Redirected references: 0
+    Changed definitions:   1
+    Disclosed changes:     1
+
+    Numbers are the returned draft's unless marked "sent". Changes read [-removed-] and [+added+].
+
+    == UNDISCLOSED: other changes ==
+
+    * PUNCTUATION: clause 2.2 (Supply)
+      was: The price covers packing or shipping by sea.
+      now: The price covers packing[+,+] or shipping by sea.
+
+    == Changed definitions, and the clauses that depend on them ==
+
+    * "Goods" is no longer defined. These depend on it:
+      - clause 2.1 uses "Goods"
+
+    == Disclosed changes ==
+
+    * WORDING: sent clause 1.2 (Definitions) is deleted
+      was: [-"Goods" means the new pumps.-]
+      Line 1 of the list says: Deleted the definition of "Goods"
+
+    == Harmless: numbering and layout ==
+
+    * sent clause 2.3 is split into clause 2.3; clause 2.4
+    """)
+}
+
+test "the reply follows a repeated cell to its new line, and gives a move" with scenarios {
+  was = """
+    1. The Seller shall:
+    (a) deliver the goods;
+    (b) pay the import duty;
+    2. The Buyer shall:
+    (a) open the gate;
+
+    Schedule 1
+
+    Hosting
+
+    £40
+
+    Support
+
+    £40
+    """
+  now = """
+    1. The Seller shall:
+    (a) deliver the goods;
+    2. The Buyer shall:
+    (a) open the gate;
+    (b) pay the import duty;
+
+
+
+    Schedule 1
+
+    Hosting
+
+    £40
+
+    Support
+
+    £45
+    """
+  marked = """
+    Undisclosed changes:   2 (2 to amounts, deadlines or obligations)
+    Redirected references: 0
+    Changed definitions:   0
+    Disclosed changes:     0
+
+    Numbers are the returned draft's unless marked "sent". Changes read [-removed-] and [+added+].
+
+    == UNDISCLOSED: amounts, deadlines and obligations ==
+
+    * AMOUNT: Schedule 1 at line 15, sent as Schedule 1 at line 15
+      was: £[-40-]
+      now: £[+45+]
+    > object: Support was agreed at £40.
+
+    * OBLIGATION: clause 2(b) has moved from sent clause 1(b)
+      words:     pay the import duty;
+      was under: clause 1: The Seller shall:
+      now under: clause 2: The Buyer shall:
+    > object
+    """
+  expect_decided(was, now, "", marked, " --reply", printed(0, """
+    We do not accept these changes to our draft.
+
+    Numbers are your draft's unless marked "sent". Changes read [-removed-] and [+added+].
+
+    * Schedule 1 at line 17, sent as Schedule 1 at line 15
+      was: £[-40-]
+      now: £[+45+]
+      We did not find this in your list.
+      Support was agreed at £40.
+
+    * clause 2(b) has moved from sent clause 1(b)
+      words:     pay the import duty;
+      was under: clause 1: The Seller shall:
+      now under: clause 2: The Buyer shall:
+      We did not find this in your list.
+    """))
+}
+
+test "a returned PDF is refused, with advice to save it as text" with scenarios {
+  with_files("1. The Buyer shall pay the price.\n", "%PDF-1.7\n", "", () => {
+    expect run_command("sent returned list") == refused(
+      "\"returned\" isn't plain text in UTF-8. In Word, use Save As, choose Plain Text, and then Unicode (UTF-8)."
+    )
+  })
+}
