@@ -7,9 +7,9 @@ import ./comparison { Comparison, Crossing, Edit, Excerpt, TokenPair, Version }
 import ./decisions { Decided }
 import ./dependence { ChangedTerm, Link, Shifted }
 import ./draft { Draft }
-import ./headings
 import ./marks { Section }
 import ./naming { name, titled }
+import ./passages
 import ./ranges { Range }
 import ./references { Reference }
 import ./review { Finding, Point, Review }
@@ -314,7 +314,7 @@ fn holder(draft: Draft, change: Edit, side: Excerpt) -> Text {
   outer = change.holder(draft, side) else return "no heading"
   if side.heading is not none
       and not draft.clauses[outer].is_paragraph
-      and headings.heading_line(draft, outer) is some(line) {
+      and passages.heading_line(draft, outer) is some(line) {
     return "the heading in {name(draft, outer)}: {words.join(line)}"
   }
 

@@ -1,8 +1,8 @@
 // Tells how the paired clauses were rearranged, apart from any change to their words.
 import diff
 import ./draft { Draft }
-import ./headings { Headings, Passage }
 import ./pairing { Group, Pairing }
+import ./passages { Passage, Passages }
 
 // Only three of these can change a meaning. `moved` words are under another heading or lead-in,
 // `reranked` ones have a new place in a list whose order matters, and `rescoped` ones close a list
@@ -48,7 +48,7 @@ pub fn shifts(sent: Draft, returned: Draft, paired: Pairing) -> List<Shift> {
   displaced = displaced_pieces(all)
   reranked = reranked_pieces(sent, returned, paired, all)
   displaced_clauses = Set.of(displaced.keys().map(piece => piece.returned))
-  headed = Headings.new(sent, returned, paired)
+  headed = Passages.new(sent, returned, paired)
   var found = List<Shift>()
   for index, group in paired.groups {
     invariant every done in paired.groups[..index] {

@@ -17,7 +17,7 @@ pub data Passage { was: Int?, now: Int? }
 type Rank = inner | outer
 
 // `over_sent` and `over_returned` have what each clause comes under, by rank.
-pub type Headings {
+pub type Passages {
   sent: read Draft,
   returned: read Draft,
   paired: read Pairing,
@@ -25,8 +25,8 @@ pub type Headings {
   over_returned: List<List<Int?>> = [],
 }
 
-pub fn Headings.new(sent: Draft, returned: Draft, paired: Pairing) -> Headings {
-  var found = Headings { sent, returned, paired }
+pub fn Passages.new(sent: Draft, returned: Draft, paired: Pairing) -> Passages {
+  var found = Passages { sent, returned, paired }
   for rank in Rank.all {
     // Words that may be a heading in one draft are one in the other too, however they're laid out.
     groups = (
@@ -43,7 +43,7 @@ pub fn Headings.new(sent: Draft, returned: Draft, paired: Pairing) -> Headings {
 }
 
 // Returns the two headings, if the sent clause `was` is under another one as `now`.
-pub fn Headings.passage(self, was: Int, now: Int) -> Passage? {
+pub fn Passages.passage(self, was: Int, now: Int) -> Passage? {
   Rank.all
     .map(rank => Passage { was: @over_sent[Int(rank)][was], now: @over_returned[Int(rank)][now] })
     .first_where(passage => @has_passed(passage, was, now))
@@ -51,7 +51,7 @@ pub fn Headings.passage(self, was: Int, now: Int) -> Passage? {
 
 // The headings may differ though the clause has passed neither, as where a new sub-clause comes
 // after a table, or two of its rows swap.
-fn Headings.has_passed(self, passage: Passage, was: Int, now: Int) -> Bool {
+fn Passages.has_passed(self, passage: Passage, was: Int, now: Int) -> Bool {
   left = passage.was.map(heading => @paired.group_of_sent[heading])
   reached = passage.now.map(heading => @paired.group_of_returned[heading])
   if left == reached { return false }
