@@ -4,11 +4,12 @@ part numbering, openers
 
 import ./definitions
 import ./figures
+import ./headings
 import ./labels { Label }
 import ./lookalikes
 import ./outline { Outline, Placement }
 import ./vocabulary
-import ./words { Word, lower_at, set_of }
+import ./words { Word, lower_at }
 
 // A numbered clause, or a paragraph with no number. Its own words are `first..end` in the draft,
 // and its descendants are the clauses that follow it, up to `subtree_end`. A paragraph `is_opener`
@@ -25,6 +26,9 @@ pub data Clause {
   end: Int,
   subtree_end: Int,
 }
+
+// Whether its number ends in a mark such as "(a)". A draft's "a)" and "a." are written so too.
+pub fn Clause.has_item_mark(self) -> Bool { @number.ends_with(")") }
 
 // `owners` gives the clause of each word and `lines` its line, and `holders` what each clause comes
 // under. `closes` has the closing words of each list, with the list's last item. `respective` has
@@ -55,12 +59,12 @@ pub fn Draft.body(self, clause: Int) -> [Word] {
 }
 
 // Whether a clause's sentence goes on in the clauses under it.
-pub fn Draft.is_lead_in(self, clause: Int) -> Bool {
-  body = @body(clause)
-  last = body.last() else return false
-  last.text is ":" | "-" | ","
-    or (last.text != "." and body.size > 8)
-    or last.lower is "shall" | "will" | "must" | "may" | "not" | "to" | "for" | "if"
+pub fn Draft.is_lead_in(self, clause: Int) -> Bool { headings.is_lead_in(@body(clause)) }
+
+// Whether a clause is unfinished, as a heading or a lead-in is, so that what's under it belongs to
+// it. An item of a list doesn't count, since it often has no stop.
+pub fn Draft.is_open_ended(self, clause: Int) -> Bool {
+  not @clauses[clause].has_item_mark() and not headings.is_finished(@body(clause))
 }
 
 // Whether a clause is an item of a list whose order matters, going by the list's lead-in and its
@@ -70,7 +74,7 @@ pub fn Draft.is_ranked(self, clause: Int) -> Bool {
   parent = item.parent else return false
   if @respective.has(clause) { return true }
   body = @body(parent)
-  is_listed = item.number.ends_with(")") or (item.number == "" and not item.is_paragraph)
+  is_listed = item.has_item_mark() or (item.number == "" and not item.is_paragraph)
   (@is_lead_in(parent) or (is_listed and body.last()?.text == "."))
     and body.any(
       word => word.text == "order" or word.lower is "priority" | "precedence" | "respectively"
@@ -82,7 +86,7 @@ pub fn Draft.is_item(self, clause: Int) -> Bool {
   item = @clauses[clause]
   not item.is_paragraph
     and (item.number == ""
-      or item.number.ends_with(")")
+      or item.has_item_mark()
       or (item.parent is some(parent) and @is_lead_in(parent)))
 }
 
@@ -141,13 +145,7 @@ pub fn Draft.scope(self, clause: Int) -> Int? {
 
 // Whether a clause is a heading, a lead-in or a table's cell that has no number.
 pub fn Draft.is_caption(self, clause: Int) -> Bool {
-  reads_as_caption(@body(clause)) and @is_plain_paragraph(clause)
-}
-
-pub fn reads_as_caption(text: [Word]) -> Bool {
-  (text.size <= 8 or text.last()?.text == ":")
-    and not text.last_items(2).any(word => word.text is "." | ";" | ",")
-    and not text.any(word => word.ends_cell)
+  headings.is_caption(@body(clause)) and @is_plain_paragraph(clause)
 }
 
 pub fn Draft.is_plain_paragraph(self, clause: Int) -> Bool {
@@ -265,6 +263,11 @@ pub fn read(text: Str) -> Draft {
 
 type Reader { draft: Draft, outline: Outline, marks_top_numbers: Bool = false }
 
+// The body of the clause that's being read.
+fn Reader.last_words(self) -> [Word] {
+  if @draft.clauses.is_empty() { [] } else { @draft.body(@draft.clauses.size - 1) }
+}
+
 // A figure that was taken for a label could be changed under cover of renumbering, so a label has
 // to fit both the numbers and the sentence before it.
 fn Reader.accepts(self, label: Label, placement: Placement, line: [Word], above: [Word]) -> Bool {
@@ -320,14 +323,14 @@ fn Reader.accepts(self, label: Label, placement: Placement, line: [Word], above:
 fn Reader.is_bracketed_figure(self, placement: Placement, line: [Word], next_number: Str) -> Bool {
   if not line[0].is_item_mark() or @draft.clauses.is_empty() { return false }
   value = line[0].text[1..line[0].text.size - 1].to_int() else return false
-  before = @draft.body(@draft.clauses.size - 1).last_items(8)
+  before = @last_words().last_items(8)
   key = figures.keys(before).last() else ""
   is_spelled = figures.is_figure(key) and before[before.size - 1].text[0].is_letter()
   has_unit = lookalikes.is_known_unit(lower_at(line, 1))
   if is_spelled and has_unit { return true }
 
   is_next = placement.fit == :next and next_number != line[0].text
-  if is_spelled and lookalikes.is_prose(before) { return key == "={value}" or not is_next }
+  if is_spelled and headings.is_prose(before) { return key == "={value}" or not is_next }
   (is_spelled or has_unit) and not is_next and next_number != "({value + 1})"
 }
 
@@ -349,11 +352,10 @@ fn Reader.may_be_figure(self, label: Label, placement: Placement, later: [Label?
 // Whether the text so far ends with a whole sentence or item, or with a heading.
 fn Reader.is_at_break(self, parts: [Int]) -> Bool {
   last = @draft.clauses.last() else return true
-  body = @draft.body(@draft.clauses.size - 1)
-  is_heading = labels.steps(last.number) == copy parts[..parts.size - 1]
-    or body.all(word => word.is_capitalized() or vocabulary.is_glue(word))
-  body.last_items(2).any(word => word.text is "." | ";" | "]")
-    or (is_heading and not @draft.is_lead_in(@draft.clauses.size - 1))
+  body = @last_words()
+  is_heading =
+    labels.steps(last.number) == copy parts[..parts.size - 1] or headings.is_all_capitalized(body)
+  headings.is_finished(body) or (is_heading and not headings.is_lead_in(body))
 }
 
 fn Reader.start_numbered(

@@ -1,5 +1,6 @@
 // Tells a reference from a figure where the same words can be either, as in "a breach of 1.2 above"
 // and "1.2 above base rate", or "under condition 2" and "in good condition 2 days later".
+import ./headings
 import ./vocabulary
 import ./words { Word, lower_at, set_of }
 
@@ -64,14 +65,9 @@ fn has_everyday_sense(text: [Word], noun: Int) -> Bool {
 // as "Quality and Condition" doesn't.
 pub fn ends_in_noun(line: [Word]) -> Bool {
   noun = line.size - if two_before(line, line.size) is "art ." | "arts ." { 2 } else { 1 }
-  is_everyday_noun(lower_at(line, noun)) and not has_everyday_sense(line, noun) and is_prose(line)
-}
-
-// Whether some words have one in lower case that a heading would give a capital.
-pub fn is_prose(text: [Word]) -> Bool {
-  text.any(
-    word => word.text[0].is_letter() and not word.is_capitalized() and not vocabulary.is_glue(word)
-  )
+  is_everyday_noun(lower_at(line, noun))
+    and not has_everyday_sense(line, noun)
+    and headings.is_prose(line)
 }
 
 const benchmarks = set_of("base prime par cost zero freezing inflation libor sonia sofr euribor")

@@ -1,6 +1,7 @@
 // Says which clause is meant, as a lawyer would.
 import ./definitions
 import ./draft { Draft }
+import ./headings
 import ./words
 
 // As in "clause 4.2(a)", "Schedule 1, paragraph 2" and `clause 1.1, "Fees" (a)`.
@@ -15,7 +16,7 @@ pub fn name(draft: Draft, clause: Int) -> Text {
       return "{place}\"{words.join(term)}\"{if items == "" { "" } else { " " }}{items}"
     }
 
-    if not number.ends_with(")") { break }
+    if not draft.clauses[outer].has_item_mark() { break }
     items = number[number.find_last('(') else 0..] + items
   }
 
@@ -50,7 +51,7 @@ pub fn holder_name(draft: Draft, clause: Int) -> Text {
 
 fn numbered_name(draft: Draft, clause: Int) -> Text {
   number = draft.clauses[clause].number
-  headings = draft.numbers_above(clause)[1..].filter(outer => outer.has(' ')).reversed()
+  divisions = draft.numbers_above(clause)[1..].filter(outer => outer.has(' ')).reversed()
   is_attached = draft.attachment_of(clause) is not none
   own = if number.has(' ') {
     copy number
@@ -62,21 +63,19 @@ fn numbered_name(draft: Draft, clause: Int) -> Text {
     "clause {number}"
   }
 
-  if is_attached or number.starts_with("(") { (headings + [own]).join(", ") } else { own }
+  if is_attached or number.starts_with("(") { (divisions + [own]).join(", ") } else { own }
 }
 
 // Adds the nearest heading, as in "clause 4.2 (Payment)".
 pub fn titled(draft: Draft, clause: Int) -> Text { name(draft, clause) + title(draft, clause) }
 
 pub fn title(draft: Draft, clause: Int) -> Text {
-  heading = draft.lineage(clause).first_where(outer => is_heading(draft, outer)) else return ""
+  heading = draft.lineage(clause).first_where(outer => gives_title(draft, outer)) else return ""
   " ({words.join(draft.body(heading)).trim_suffix(".")})"
 }
 
-fn is_heading(draft: Draft, clause: Int) -> Bool {
-  1 <= draft.body(clause).size <= 6
-    and draft.body(clause)[0].is_capitalized()
-    and draft.clauses[clause].number != ""
+fn gives_title(draft: Draft, clause: Int) -> Bool {
+  draft.clauses[clause].number != ""
     and draft.clauses[clause].subtree_end > clause + 1
-    and not draft.is_lead_in(clause)
+    and headings.is_short_title(draft.body(clause))
 }

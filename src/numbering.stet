@@ -11,7 +11,7 @@ fn Reader.follows_heading(
   line: [Word],
   later: [Label?],
 ) -> Bool {
-  is_heading = @ends_in_heading()
+  is_heading = headings.ends_in_heading(@last_words())
   is_inside = @outline.is_inside_last(placement)
   match label.shape {
     :attachment | :part | :article => is_heading and is_inside
@@ -52,33 +52,12 @@ fn Reader.is_quantity(
   if not is_bare and @is_borne_out(parts, later) { return false }
   if not label.is_marked or runs_on(above) { return true }
   last = @draft.clauses.last() else return false
-  if @draft.body(@draft.clauses.size - 1).last_items(2).any(word => word.text is "." | ";" | "]") {
-    return false
-  }
+  if headings.is_finished(@last_words()) { return false }
 
   // A short paragraph may be the cell before it.
   is_sentence = not is_bare and line[line.size - 1].text is "." | ":"
-  not (@ends_in_heading() and (last.number != "" or is_sentence))
+  not (headings.ends_in_heading(@last_words()) and (last.number != "" or is_sentence))
 }
-
-const verbs = set_of("shall will must may is are be has have means")
-const loose_ends = set_of("a an the of to in on at for by with and or within under than")
-
-// Whether the text so far ends with words that have a capital, and none of a sentence's verbs or
-// stops. They can't end in "of" or "in" either, unless that has a hyphen, as in "Step-in".
-fn Reader.ends_in_heading(self) -> Bool {
-  if @draft.clauses.is_empty() { return false }
-  body = @draft.body(@draft.clauses.size - 1).last_items(max_heading_words + 1)
-  start = (body.find_last_where(word => word.text is "." | ";") else -1) + 1
-  text = body[start..]
-  last = text.last() else return false
-  text.size <= max_heading_words
-    and text[0].is_capitalized()
-    and not text.any(word => word.text == ":" or (verbs.has(word.text) and word.follows_space))
-    and not (last.text == "," or (loose_ends.has(last.text) and last.follows_space))
-}
-
-const max_heading_words = 16
 
 fn starts_sentence(label: Label, line: [Word]) -> Bool {
   line.get(label.size) is some(word) and (word.is_capitalized() or word.text is "\"" | "[")

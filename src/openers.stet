@@ -30,17 +30,15 @@ fn Reader.opener_start(self, next: Placement) -> Int? {
   body = @draft.body(last)
   is_lead_in = starts_again or body.last()?.text == ":"
   if @draft.is_plain_paragraph(last) {
-    is_whole = is_lead_in or (reads_as_caption(body) and body[0].is_capitalized())
-    follows_sentence = @draft.body(last - 1).last_items(2).any(word => word.text is "." | ";")
+    is_whole = is_lead_in or headings.is_title(body)
+    follows_sentence = headings.ends_in_stop(@draft.body(last - 1))
     if starts_again or (is_whole and follows_sentence) { return clause.first }
   }
 
   // The dot of a number that's compared as a word ends no sentence.
   number_size = if clause.label == "" { labels.read_label(body)?.size else 0 } else { 0 }
   start = number_size + try last_sentence(body[number_size..], is_lead_in)
-  text = body[start..]
-  is_heading = reads_as_caption(text) and text[0].is_capitalized() and not lookalikes.is_prose(text)
-  if is_lead_in or is_heading { clause.first + start } else { none }
+  if is_lead_in or headings.is_run_in_title(body[start..]) { clause.first + start } else { none }
 }
 
 // Returns where the last of several sentences starts. A lead-in may also come after an item's ";

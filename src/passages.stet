@@ -4,7 +4,7 @@
 // The text often can't show whether some words are a heading, or a table's last cell or the end of
 // a wrapped line. They count as one here, but only for a clause that passes them.
 import ./draft { Draft }
-import ./lookalikes
+import ./headings
 import ./pairing { Pairing }
 import ./vocabulary
 import ./words { Word }
@@ -84,17 +84,17 @@ fn heading_groups(draft: Draft, paired: Pairing, group_of: [Int], rank: Rank) ->
 
 // A heading is over the paragraphs after it, and over the next numbered clause or item with the
 // rest of that list, up to the next heading.
-fn headed_by(draft: Draft, headings: Set<Int>) -> List<Int?> {
+fn headed_by(draft: Draft, heading_clauses: Set<Int>) -> List<Int?> {
   var found = List<Int?>(), by_parent = Map<Int?, Int>(), last: Int? = none
   for at, clause in draft.clauses {
     if clause.is_paragraph {
-      found.push(if headings.has(at) { none } else { last })
+      found.push(if heading_clauses.has(at) { none } else { last })
     } else {
       if last.take() is some(heading) { by_parent[clause.parent] = heading }
       found.push(by_parent.get(clause.parent))
     }
 
-    if headings.has(at) { last = at }
+    if heading_clauses.has(at) { last = at }
   }
 
   found
@@ -112,7 +112,7 @@ fn candidates(draft: Draft, rank: Rank) -> List<Int> {
     if heading_line(draft, at) is not none {
       if rank == :inner { found.push(at) }
       stacked.push(at)
-    } else if leads_next(draft, at) or (draft.is_caption(at) and is_title(draft, at)) {
+    } else if leads_next(draft, at) or (draft.is_caption(at) and is_free_title(draft, at)) {
       stacked.push(at)
     } else if draft.is_caption(at) {
       // After a cell such as "£500", the captions before it look like a table's too.
@@ -126,9 +126,9 @@ fn candidates(draft: Draft, rank: Rank) -> List<Int> {
 }
 
 // The caption after a number that's alone on its line is that clause's own.
-fn is_title(draft: Draft, caption: Int) -> Bool {
+fn is_free_title(draft: Draft, caption: Int) -> Bool {
   is_own = draft.clauses[caption].parent == caption - 1 and draft.body(caption - 1).is_empty()
-  draft.body(caption)[0].is_capitalized() and not is_own
+  headings.is_title(draft.body(caption)) and not is_own
 }
 
 // Whether a clause leads into the next, which has a number or a bullet and isn't under it.
@@ -143,28 +143,22 @@ fn leads_next(draft: Draft, clause: Int) -> Bool {
   }
 
   draft.is_plain_paragraph(clause)
-    and (announces_list(body)
-      or (body.last()?.text == "."
-        and is_heading_line(body[..body.size - 1])
-        and not lookalikes.is_prose(body))
-      or (draft.is_lead_in(clause) and body.last()?.text is not some(";" | ",")))
+    and (headings.announces_list(body)
+      or headings.is_title_with_stop(body)
+      or (headings.is_lead_in(body) and body.last()?.text is not some(";" | ",")))
 }
 
 // Whether a clause starts a list that's straight after another like it. An item that's out of order
 // does too, since its list's (a) may be inside the lead-in.
 fn starts_again(draft: Draft, at: Int) -> Bool {
   next = draft.clauses[at]
-  is_item = next.number.ends_with(")")
+  is_item = next.has_item_mark()
   is_first = next.number == "1" or next.number.ends_with("(a)") or next.number.ends_with("(1)")
   (is_first or (is_item and next.label == "")) and draft.lineage(at - 1).any(outer => {
     earlier = draft.clauses[outer]
-    earlier.parent == next.parent
-      and earlier.number != ""
-      and earlier.number.ends_with(")") == is_item
+    earlier.parent == next.parent and earlier.number != "" and earlier.has_item_mark() == is_item
   })
 }
-
-fn announces_list(text: [Word]) -> Bool { text.any(word => word.lower is "following" | "follows") }
 
 // Returns the last line in a clause of several that would be a heading or lead-in if it stood
 // alone. A numbered clause's first line is its own.
@@ -181,15 +175,12 @@ pub fn heading_line(draft: Draft, clause: Int) -> [Word]? {
       not vocabulary.glue.has(draft.words[start - 1].lower)
     }
 
-    if is_apart and is_heading_line(draft.words[start..end]) { return draft.words[start..end] }
+    if is_apart and headings.is_heading_line(draft.words[start..end]) {
+      return draft.words[start..end]
+    }
+
     end = start
   }
 
   none
-}
-
-fn is_heading_line(line: [Word]) -> Bool {
-  line.first()?.is_capitalized() == true
-    and (draft.reads_as_caption(line) or (announces_list(line) and line[line.size - 1].text == "."))
-    and not vocabulary.glue.has(line[line.size - 1].lower)
 }

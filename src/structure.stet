@@ -205,14 +205,14 @@ fn paragraph_moved(
 
   old_holder = if was_under is some(group) { paired.groups[group].returned } else { [] }
   new_holder = if now_under is some(group) { paired.groups[group].sent } else { [] }
-  is_under_heading = was is some(outer) and is_heading(sent, outer)
-    or now is some(outer) and is_heading(returned, outer)
+  is_under_heading = was is some(outer) and sent.is_open_ended(outer)
+    or now is some(outer) and returned.is_open_ended(outer)
   is_displaced
     or old_holder.any(at => at > piece.returned)
     or new_holder.any(at => at > piece.sent)
     or (is_under_heading and not old_holder.is_empty() and not new_holder.is_empty())
-    or follows_heading(sent, piece.sent)
-    or follows_heading(returned, piece.returned)
+    or is_first_under_heading(sent, piece.sent)
+    or is_first_under_heading(returned, piece.returned)
 }
 
 // Whether a numbered item that has moved is still in the same clause, under another of its
@@ -238,17 +238,11 @@ fn heads_text(draft: Draft, clause: Int) -> Bool {
   draft.is_caption(clause) and clause + 1 < draft.clauses.size and not draft.is_caption(clause + 1)
 }
 
-// A lead-in counts as one, and an item of a list doesn't.
-fn is_heading(draft: Draft, clause: Int) -> Bool {
-  not draft.clauses[clause].number.ends_with(")")
-    and not draft.body(clause).last_items(2).any(word => word.text is "." | ";" | "]")
-}
-
-// Whether a clause is the first under a numbered heading.
-fn follows_heading(draft: Draft, clause: Int) -> Bool {
+// The heading has to have a number.
+fn is_first_under_heading(draft: Draft, clause: Int) -> Bool {
   draft.clauses[clause].parent == clause - 1
     and draft.clauses[clause - 1].number != ""
-    and is_heading(draft, clause - 1)
+    and draft.is_open_ended(clause - 1)
 }
 
 spec fn has_moved(sent: Draft, returned: Draft, paired: Pairing, was: Int, now: Int) -> Bool {
