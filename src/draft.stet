@@ -237,22 +237,13 @@ pub fn read(text: Str) -> Draft {
 
     // The row "1.2 Quantity 500" in a table of definitions doesn't end in a page number.
     is_row = in_contents[at] and reader.is_in_numbered_glossary()
-    if (if is_row { labels.read_label(line) } else { candidates[at] }) is some(label) {
-      later = candidates[at + 1..]
-      next_number = if label.shape is :item(_) { next_label(later)?.number else "" } else { "" }
-      var placement = reader.outline.place(label, next_number)
-      is_headed = may_run_on(above) and reader.follows_heading(label, placement, line, later)
-      lead: [Word] = if is_headed { [] } else { above }
-      if reader.accepts(label, placement, line, lead)
-          and not reader.is_bracketed_figure(placement, line, next_number)
-          and not reader.is_quantity(label, placement, line, lead, later) {
-        if reader.may_be_figure(label, placement, later) { placement.fit = :stray }
-        reader.start_numbered(label, placement, line, at + 1)
-        continue
-      }
+    label = if is_row { labels.read_label(line) } else { candidates[at] }
+    if label is some(found)
+        and reader.place_number(found, line, above, candidates[at + 1..]) is some(placement) {
+      reader.start_numbered(found, placement, line, at + 1)
+    } else {
+      reader.add_plain(line, above, at + 1)
     }
-
-    reader.add_plain(line, above, at + 1)
   }
 
   reader.draft.holders = reader.draft.find_holders()
@@ -266,96 +257,6 @@ type Reader { draft: Draft, outline: Outline, marks_top_numbers: Bool = false }
 // The body of the clause that's being read.
 fn Reader.last_words(self) -> [Word] {
   if @draft.clauses.is_empty() { [] } else { @draft.body(@draft.clauses.size - 1) }
-}
-
-// A figure that was taken for a label could be changed under cover of renumbering, so a label has
-// to fit both the numbers and the sentence before it.
-fn Reader.accepts(self, label: Label, placement: Placement, line: [Word], above: [Word]) -> Bool {
-  next = line.get(label.size)
-  is_opening = starts_sentence(label, line)
-  is_in_order = placement.fit is :next | :first
-  if invites_number(above) {
-    return label.shape is :item(_) and placement.fit == :next and not ends_in_reference(above)
-  }
-
-  // In a table of definitions, "Part" may be the term and "A Spare Part" its meaning.
-  if line[0].ends_cell
-      and lower_at(line, 1) == "a"
-      and line.size > 3
-      and not line[1].ends_cell
-      and @starts_definition(line, above) {
-    return false
-  }
-
-  // After a lead-in or another of its kind, "Schedule 1 (Fees)" is one of a list of references.
-  if vocabulary.is_reference_noun(line[0].lower)
-      and lower_at(line, label.size) == "("
-      and lower_at(@draft.words, @draft.words.size - 1) is ":" | ";" | "," | ")" | "and" | "or" {
-    return false
-  }
-
-  may_be_cited = runs_on(above) or lookalikes.ends_in_noun(above)
-  match label.shape {
-    :attachment | :part | :article => not runs_on(above) or line.size == label.size
-    :decimal(parts) => if not label.is_marked {
-      is_opening and is_in_order and not @marks_top_numbers
-    } else if next is none {
-      is_in_order and not may_be_cited
-    } else if may_be_cited {
-      is_opening and is_in_order
-    } else {
-      is_opening or is_in_order or (placement.fit == :later and parts.size > 1)
-    }
-    :item(_) => if runs_on(above) {
-      placement.fit == :next or (placement.fit == :first and is_opening)
-    } else {
-      // In "(1) this, and" followed by "(2) that", both are inside one sentence.
-      is_inline =
-        not above.is_empty() and @draft.words.last_items(60).any(word => word.is_item_mark())
-      is_in_order
-        or (label.is_marked and not (is_inline and above[above.size - 1].lower is "and" | "or"))
-    }
-  }
-}
-
-// Whether a line starts with the "(1)" of "within One (1) Business Day". With just the number
-// before it or just the unit after, it's an item if the list bears that out.
-fn Reader.is_bracketed_figure(self, placement: Placement, line: [Word], next_number: Str) -> Bool {
-  if not line[0].is_item_mark() or @draft.clauses.is_empty() { return false }
-  value = line[0].text[1..line[0].text.size - 1].to_int() else return false
-  before = @last_words().last_items(8)
-  key = figures.keys(before).last() else ""
-  is_spelled = figures.is_figure(key) and before[before.size - 1].text[0].is_letter()
-  has_unit = lookalikes.is_known_unit(lower_at(line, 1))
-  if is_spelled and has_unit { return true }
-
-  is_next = placement.fit == :next and next_number != line[0].text
-  if is_spelled and headings.is_prose(before) { return key == "={value}" or not is_next }
-  (is_spelled or has_unit) and not is_next and next_number != "({value + 1})"
-}
-
-// Any figure fits after a gap in the numbering. So such a number has to be borne out by the next
-// one, or else come soon after the last, and not in the middle of a sentence or a table.
-fn Reader.may_be_figure(self, label: Label, placement: Placement, later: [Label?]) -> Bool {
-  :decimal(parts) = label.shape else return false
-  if placement.fit != :later { return false }
-  if later.first_where(each => each?.shape is some(:decimal(_)) and each?.may_be_quantity == false)
-        is some(some(next))
-      and next.shape is :decimal(next_parts)
-      and @outline.bears_out(parts, next_parts) {
-    return false
-  }
-
-  label.may_be_quantity or @outline.is_leap(parts) or not @is_at_break(parts)
-}
-
-// Whether the text so far ends with a whole sentence or item, or with a heading.
-fn Reader.is_at_break(self, parts: [Int]) -> Bool {
-  last = @draft.clauses.last() else return true
-  body = @last_words()
-  is_heading =
-    labels.steps(last.number) == copy parts[..parts.size - 1] or headings.is_all_capitalized(body)
-  headings.is_finished(body) or (is_heading and not headings.is_lead_in(body))
 }
 
 fn Reader.start_numbered(
@@ -447,30 +348,6 @@ fn runs_on(line: [Word]) -> Bool {
   last = line.last() else return false
   if last.lower is "and" | "or" and lower_at(line, line.size - 2) is ";" | "," { return false }
   last.text == "," or (last.text[0].is_letter() and not last.is_capitalized())
-}
-
-fn may_run_on(line: [Word]) -> Bool {
-  runs_on(line) or invites_number(line) or lookalikes.ends_in_noun(line)
-}
-
-// Whether the next line is likely to go on with a figure or a reference.
-fn invites_number(line: [Word]) -> Bool {
-  last = lower_at(line, line.size - 1)
-  ends_in_reference(line)
-    or last is "£" | "$" | "€"
-    or (runs_on(line) and last is "to" | "of" | "at" | "by" | "in")
-}
-
-// Whether a line ends as "clause" and "clauses 4.1 and" do. A heading such as "Delivery Schedule"
-// doesn't.
-fn ends_in_reference(line: [Word]) -> Bool {
-  last = lower_at(line, line.size - 1)
-  if last is "and" | "or" | "," {
-    line.get(line.size - 2) is some(before)
-      and (before.starts_with_digit() or before.is_item_mark())
-  } else {
-    vocabulary.is_reference_noun(last) and (line.size > 6 or runs_on(line[..line.size - 1]))
-  }
 }
 
 fn without_markdown(line: Str) -> Text {
