@@ -54,9 +54,9 @@ pub spec fn keeps_order(sent: Version, returned: Version, kept: [TokenPair]) -> 
 }
 
 pub spec fn shows_move(edits: [Edit], shift: Shift) -> Bool {
-  shift.how is not :moved | :reranked | :rescoped or any change in edits {
-    change.kind == :moved_clause
-      and change.changes_scope == (shift.how == :rescoped)
+  :moved(move) = shift.how else return true
+  any change in edits {
+    change.kind == :moved_clause(move)
       and change.was.clauses is [was]
       and change.now.clauses is [now]
       and shift.sent.has(was)

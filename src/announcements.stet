@@ -4,8 +4,9 @@ import ./citations
 import ./comparison { Comparison, Edit, EditKind, Excerpt, Version }
 import ./descriptions { add_verbs, delete_verbs, move_verbs, split_verbs }
 import ./draft { Draft }
-import ./ends
+import ./ends { Ends }
 import ./figures
+import ./moves { Move }
 import ./places { Finder }
 import ./statement { Statement }
 import ./vocabulary
@@ -70,7 +71,7 @@ fn announced_clauses(
       :added_clause => places.covers(compared.returned.draft, added, change.now.clauses)
           and gives_figures(compared.returned, said, change.now.clauses[0])
         or is_placeholder_for(compared, deleted, change.now.clauses[0])
-      :reworded | :moved_clause => false
+      :reworded | :moved_clause(_) => false
     }
   })
 }
@@ -80,7 +81,7 @@ fn announced_clauses(
 pub spec fn is_announced(compared: Comparison, said: Statement, index: Int) -> Bool {
   change = compared.edits.get(index) else return false
   match change.kind {
-    :moved_clause => has_verb(said, move_verbs)
+    :moved_clause(_) => has_verb(said, move_verbs)
     :deleted_clause => has_verb(said, delete_verbs)
     :added_clause => change.now.clauses.first() is some(clause)
       and ((says_new(said)
@@ -239,6 +240,9 @@ fn is_placeholder_for(compared: Comparison, deleted: [Int], clause: Int) -> Bool
     )
 }
 
+// A move, with the position of its edit.
+data Moved { index: Int, move: Move }
+
 // "Clause 1.2 moved to 2.2" doesn't say that 2.2 moved to 1.2 as well.
 fn announced_moves(
   compared: Comparison,
@@ -248,87 +252,113 @@ fn announced_moves(
 ) -> List<Int> {
   claim every index in result {
     in_reach.has(index)
-      and compared.edits.get(index)?.kind == :moved_clause
+      and compared.edits.get(index)?.kind is some(:moved_clause(_))
       and has_verb(said, move_verbs)
   }
 
   verb = said.text.find_where(word => move_verbs.has(word.lower)) else return []
   if not said.says(word => move_verbs.has(word)) { return [] }
-  moves = in_reach.filter(index => compared.edits[index].kind == :moved_clause)
+  all = in_reach.filter_map(index => Moved { index, move: try compared.edits[index].move() })
   given = ends.read(said)
-  subject = given.subject(said)
-
-  // A definition that's said to have moved hasn't just lost an item to another.
-  if not said.terms.is_empty() {
-    if subject.size > said.terms.sum(stems => stems.size) { return [] }
-    roots = finder.named_by(said).flat_map(place => place.sent)
-    return moves.filter(
-      index => roots.has(compared.edits[index].was.clauses[0]) and given.suffice(compared, index)
-    )
+  found = if said.terms.is_empty() {
+    moves_of_clauses(compared, said, given, verb, all)
+  } else {
+    moves_of_definitions(compared, finder, said, given, all)
   }
 
-  found =
-    moves_by_number(compared, said, verb, moves).filter(index => given.suffice(compared, index))
+  found.map(each => each.index)
+}
+
+// A definition that's said to have moved hasn't just lost an item to another.
+fn moves_of_definitions(
+  compared: Comparison,
+  finder: Finder,
+  said: Statement,
+  given: Ends,
+  all: [Moved],
+) -> List<Moved> {
+  claim every found in result { all.has(found) }
+
+  if given.subject(said).size > said.terms.sum(stems => stems.size) { return [] }
+  roots = finder.named_by(said).flat_map(place => place.sent)
+  all.filter(each => roots.has(each.move.was.clause) and given.suffice(compared, each.move))
+}
+
+fn moves_of_clauses(
+  compared: Comparison,
+  said: Statement,
+  given: Ends,
+  verb: Int,
+  all: [Moved],
+) -> List<Moved> {
+  claim every found in result { all.has(found) }
+
+  numbered =
+    moves_by_number(compared, said, verb, all).filter(each => given.suffice(compared, each.move))
 
   // An item's move doesn't cover its taking the list's closing words along.
-  if found.any(index => not compared.edits[index].changes_scope) {
-    return found.filter(index => not compared.edits[index].changes_scope)
-  }
-
-  if not found.is_empty() { return found }
+  items = numbered.filter(each => each.move.kind != :of_closing_words)
+  if not items.is_empty() { return items }
+  if not numbered.is_empty() { return numbered }
 
   // As in "The import duty has moved from the Seller's list to the Buyer's". With its number, as in
   // "the duty in clause 1(b)", that's only a part of the clause.
-  best = moves
-      .filter(index => {
-        change = compared.edits[index]
-        number = compared.sent.draft.clauses[change.was.clauses[0]].number
-        not change.changes_rank
-          and (change.changes_scope or not given.has_number(number))
-          and 2 * words_in_move(compared, index, subject) > subject.size
-          and given.suffice(compared, index)
+  subject = given.subject(said)
+  best = all
+      .filter(each => {
+        move = each.move
+        number = compared.sent.draft.clauses[move.was.clause].number
+        move.kind != :in_ranking
+          and (move.kind == :of_closing_words or not given.has_number(number))
+          and 2 * words_in_move(compared, move, subject) > subject.size
+          and given.suffice(compared, move)
       })
-      .max_by(index => words_in_move(compared, index, subject))
+      .max_by(each => words_in_move(compared, each.move, subject))
     else return []
   [best]
 }
 
-fn words_in_move(compared: Comparison, index: Int, subject: [Text]) -> Int {
-  change = compared.edits[index]
+fn words_in_move(compared: Comparison, move: Move, subject: [Text]) -> Int {
   subject.count(
-    key => (change.changes_scope and key == "closing")
-      or is_within(compared.sent.draft, change.was.clauses[0], key)
+    key => (move.kind == :of_closing_words and key == "closing")
+      or is_within(compared.sent.draft, move.was.clause, key)
   )
 }
 
 // Returns the moves of the clauses whose numbers a statement gives.
-fn moves_by_number(compared: Comparison, said: Statement, verb: Int, in_reach: [Int]) -> List<Int> {
-  claim every index in result { in_reach.has(index) }
+fn moves_by_number(compared: Comparison, said: Statement, verb: Int, all: [Moved]) -> List<Moved> {
+  claim every found in result { all.has(found) }
 
   route = Route.read(said, verb)
   if not (route.has_both_ends() or said.says_of_clause(move_verbs)) { return [] }
+  (sent, returned) = (compared.sent.draft, compared.returned.draft)
   is_in_words = route.destinations.is_empty() and gives_place_in_words(said.text[verb..])
-  moves = in_reach.filter(index => {
-    change = compared.edits[index]
-    not (is_in_words and change.changes_rank)
-      or said.topic.any(key => is_above(compared.returned.draft, change.now.clauses[0], key))
-  })
-
-  from = moves.map(index => compared.sent.draft.numbers_above(compared.edits[index].was.clauses[0]))
-  to = moves.map(
-    index => compared.returned.draft.numbers_above(compared.edits[index].now.clauses[0])
+  possible = all.filter(
+    each => not (is_in_words and each.move.kind == :in_ranking)
+      or said.topic.any(key => is_above(returned, each.move.now.clause, key))
   )
-  all = List.filled_by(moves.size, at => at)
-  var found = all.filter(at => route.fits(from[at], to[at], compared.edits[moves[at]].changes_rank))
+
+  var found = possible.filter(
+    each => route.fits(
+      sent.numbers_above(each.move.was.clause),
+      returned.numbers_above(each.move.now.clause),
+      each.move.kind == :in_ranking,
+    )
+  )
   if found.is_empty() {
-    found = all.filter(
-      at => is_swap(compared, compared.edits[moves[at]]) and route.fits(to[at], from[at], true)
+    found = possible.filter(
+      each => is_swap(compared, each.move)
+        and route.fits(
+          returned.numbers_above(each.move.now.clause),
+          sent.numbers_above(each.move.was.clause),
+          true,
+        )
     )
   }
 
   // A number means the clause that left it, before one that arrived there.
-  leaving = found.filter(at => from[at].first() is some(own) and route.numbers.has(own))
-  (if leaving.is_empty() { found } else { leaving }).map(at => moves[at])
+  leaving = found.filter(each => route.has_own(sent.numbers_above(each.move.was.clause)))
+  if leaving.is_empty() { found } else { leaving }
 }
 
 // As in "moved to the top".
@@ -339,10 +369,10 @@ fn gives_place_in_words(text: [Word]) -> Bool {
 }
 
 // When two neighbors in a ranked list swap, that's one edit, and either may be said to have moved.
-fn is_swap(compared: Comparison, change: Edit) -> Bool {
+fn is_swap(compared: Comparison, move: Move) -> Bool {
   (sent, returned) = (compared.sent.draft.clauses, compared.returned.draft.clauses)
-  (left, reached) = (sent[change.was.clauses[0]], returned[change.now.clauses[0]])
-  change.changes_rank
+  (left, reached) = (sent[move.was.clause], returned[move.now.clause])
+  move.kind == :in_ranking
     and compared.groups.any(
       group => group.sent.any(
         clause => sent[clause].parent == left.parent and sent[clause].number == reached.number
@@ -396,10 +426,13 @@ fn Route.has_both_ends(self) -> Bool {
   @numbers.size > 1 and not (@origins.is_empty() and @destinations.is_empty())
 }
 
+// Whether it has the first of a clause's numbers and those above it.
+fn Route.has_own(self, chain: [Text]) -> Bool { chain.first() is some(own) and @numbers.has(own) }
+
 // `from` and `to` are a clause's numbers and those above it. The ends that the route gives have to
 // be right, and the right way round. In a ranked list, any two numbers are taken for both ends.
 fn Route.fits(self, from: [Text], to: [Text], is_ranked: Bool) -> Bool {
-  is_exact = [from, to].any(chain => chain.first() is some(own) and @numbers.has(own))
+  is_exact = [from, to].any(chain => @has_own(chain))
   is_exact
     and (not is_ranked
       or @numbers.size == 1

@@ -7,6 +7,7 @@ import ./accounting {
 import ./alignment
 import ./carried
 import ./draft { Draft }
+import ./moves { Move }
 import ./pairing { Group, has_no_repeats, is_partition }
 import ./ranges { Range }
 import ./redline { Hunk, Kept, Span, Token }
@@ -38,33 +39,15 @@ fn Version.new(take draft: Draft, take group_of: List<Int>) -> Version {
 }
 
 // One side of an edit, as positions of words in a draft, with a few on either side. `clauses` are
-// those that it touches, and is empty on the side where a whole clause doesn't exist. A move has
-// the `heading` that it comes under, where the tree doesn't show that.
-pub data Excerpt {
-  clauses: List<Int>,
-  leading: List<Int>,
-  changed: List<Int>,
-  trailing: List<Int>,
-  heading: Int? = none,
-}
+// those that it touches, and is empty on the side where a whole clause doesn't exist.
+pub data Excerpt { clauses: List<Int>, leading: List<Int>, changed: List<Int>, trailing: List<Int> }
 
-pub type EditKind = reworded | added_clause | deleted_clause | moved_clause
+pub type EditKind = reworded | added_clause | deleted_clause | moved_clause(Move)
 
-// A move `changes_scope` if it joins a list's closing words to an item, or splits them off one. It
-// `changes_heading` if it's between headings or lead-ins that have no numbers.
-pub data Edit {
-  kind: EditKind,
-  was: Excerpt,
-  now: Excerpt,
-  changes_rank: Bool = false,
-  changes_scope: Bool = false,
-  changes_heading: Bool = false,
-}
+pub data Edit { kind: EditKind, was: Excerpt, now: Excerpt }
 
-// Returns what one side of a move comes under.
-pub fn Edit.holder(self, draft: Draft, side: Excerpt) -> Int? {
-  clause = side.clauses[0]
-  if @changes_scope { draft.scope(clause) } else { side.heading else draft.holders[clause] }
+pub fn Edit.move(self) -> Move? {
+  if @kind is :moved_clause(move) { move } else { none }
 }
 
 // The same word or reference in each draft, by its position.
@@ -231,7 +214,7 @@ pub fn compare(take sent: Draft, take returned: Draft) -> Comparison {
   }
 
   found = compare_groups(comparison.paired())
-  comparison.edits = found.edits + moves(comparison.paired(), comparison.shifts)
+  comparison.edits = found.edits + move_edits(comparison.paired(), comparison.shifts)
   comparison.kept = found.kept
   comparison.renumbered = found.renumbered
   comparison.redirected = each_once(
@@ -449,18 +432,17 @@ pub fn Comparison.has_same_target(self, pair: TokenPair) -> Bool {
   @paired().sent_token(pair.sent).target == @paired().returned_token(pair.returned).target
 }
 
-// A move under another heading or lead-in, within a ranked list or of closing words is an edit,
-// though it changes no word.
-fn moves(paired: Paired, shifts: [Shift]) -> List<Edit> {
+// A move is an edit, though it changes no word.
+fn move_edits(paired: Paired, shifts: [Shift]) -> List<Edit> {
   claim every shift in shifts { shows_move(result, shift) }
 
-  shifts.filter(shift => shift.how is :moved | :reranked | :rescoped).map(shift => Edit {
-    kind: :moved_clause,
-    was: Excerpt { ..paired.sent.opening(shift.sent), heading: shift.passage?.was },
-    now: Excerpt { ..paired.returned.opening(shift.returned), heading: shift.passage?.now },
-    changes_rank: shift.how == :reranked,
-    changes_scope: shift.how == :rescoped,
-    changes_heading: shift.passage is not none,
+  shifts.filter_map(shift => {
+    :moved(move) = shift.how else return none
+    Edit {
+      kind: :moved_clause(move),
+      was: paired.sent.opening(shift.sent),
+      now: paired.returned.opening(shift.returned),
+    }
   })
 }
 

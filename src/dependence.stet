@@ -146,13 +146,13 @@ data Changes { edited: Set<Int>, moved: Set<Int> }
 fn changes(edits: [Edit], side: fn(Edit) -> Excerpt, redirecting: [Int]) -> Changes {
   claim every clause in redirecting { result.edited.has(clause) }
   claim every change in edits {
-    change.kind == :moved_clause
+    change.kind is :moved_clause(_)
       or every clause in side(change).clauses { result.edited.has(clause) }
   }
 
   var found = Changes { edited: Set.of(redirecting), moved: Set() }
   for change in edits {
-    edit clauses = if change.kind == :moved_clause { found.moved } else { found.edited }
+    edit clauses = if change.kind is :moved_clause(_) { found.moved } else { found.edited }
     clauses.extend(side(change).clauses)
   }
 

@@ -250,8 +250,7 @@ fn Checker.describes_layout(self, said: Statement, named: [Place], in_reach: [(I
   )
   if not (is_about_layout or said.says(word => word == "moved")) { return false }
   has_other_heading = in_reach.any(
-    ((index, _)) => @compared.edits[index].kind == :moved_clause
-      and not @compared.edits[index].changes_rank
+    ((index, _)) => @compared.edits[index].move() is some(move) and move.kind != :in_ranking
   )
 
   @compared.shifts.any(

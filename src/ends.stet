@@ -1,8 +1,9 @@
 // Decides whether a statement gives both ends of a move to another heading or lead-in: where the
 // clause was and where it went, each by number or in words.
-import ./comparison { Comparison, Edit, Excerpt, Version }
+import ./comparison { Comparison, Version }
 import ./descriptions { move_verbs }
 import ./glossary
+import ./moves { End, Move }
 import ./statement { Statement }
 import ./vocabulary
 import ./words { Word, lower_at, set_of }
@@ -105,11 +106,9 @@ pub fn Ends.subject(self, said: Statement) -> List<Text> {
 }
 
 // Whether they're enough to disclose a move. One within a ranked list needn't have both.
-pub fn Ends.suffice(self, compared: Comparison, index: Int) -> Bool {
-  change = compared.edits[index]
-  if change.changes_rank { return true }
-  was = Side.new(compared.sent, change, change.was)
-  now = Side.new(compared.returned, change, change.now)
+pub fn Ends.suffice(self, compared: Comparison, move: Move) -> Bool {
+  if move.kind == :in_ranking { return true }
+  (was, now) = (Side.new(compared.sent, move.was), Side.new(compared.returned, move.now))
   (has_origin, has_destination) = (@gives(:origin, was, now), @gives(:destination, now, was))
   (has_destination and (has_origin or @names_origin or @gives(:subject, was, now)))
     or (has_origin and @gives(:subject, now, was))
@@ -118,20 +117,14 @@ pub fn Ends.suffice(self, compared: Comparison, index: Int) -> Bool {
 // A clause in one draft, and all that it's under, from the nearest.
 data Side { version: read Version, clause: Int, holders: List<Int>, is_closing: Bool }
 
-fn Side.new(version: Version, change: Edit, end: Excerpt) -> Side {
-  clause = end.clauses[0]
-  var holders = List<Int>(), next = change.holder(version.draft, end)
+fn Side.new(version: Version, end: End) -> Side {
+  var holders = List<Int>(), next = end.holder
   while next is some(outer) {
     holders.push(outer)
     next = version.draft.holders[outer]
   }
 
-  Side {
-    version,
-    clause,
-    holders,
-    is_closing: change.changes_scope and version.draft.closes.has(clause),
-  }
+  Side { version, clause: end.clause, holders, is_closing: end.is_closing }
 }
 
 // Returns the holders that aren't also among some of the other side's.

@@ -9,7 +9,7 @@ pub spec fn is_redefined(compared: Comparison, before: Term?, term: Term) -> Boo
   was = before else return true
   term.roots.is_empty()
     or (any change in compared.edits {
-      change.kind != :moved_clause
+      change.kind is not :moved_clause(_)
         and ((any clause in was.clauses { change.was.clauses.has(clause) })
           or (any clause in term.clauses { change.now.clauses.has(clause) }))
     })

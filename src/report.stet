@@ -8,6 +8,7 @@ import ./decisions { Decided }
 import ./dependence { ChangedTerm, Link, Shifted }
 import ./draft { Draft }
 import ./marks { Section }
+import ./moves { End, Move }
 import ./naming { name, titled }
 import ./passages
 import ./ranges { Range }
@@ -223,17 +224,17 @@ fn Page.change(edit self, reviewed: Review, class: Str, index: Int) {
   compared = reviewed.compared
   change = compared.edits[index]
   @entry("{class}{place(compared, change, reviewed.repeated.has(index))}")
-  if change.kind == :moved_clause {
+  if change.move() is some(move) {
     // An item that closing words have joined has its own words too.
-    moved = if change.changes_scope and compared.sent.draft.closes.has(change.was.clauses[0]) {
+    moved = if move.was.is_closing {
       quote(compared.sent, change.was, "", "")
     } else {
       quote(compared.returned, change.now, "", "")
     }
 
     @line("  words:     ", moved)
-    @line("  was under: ", holder(compared.sent.draft, change, change.was))
-    @line("  now under: ", holder(compared.returned.draft, change, change.now))
+    @line("  was under: ", holder(compared.sent.draft, move.was))
+    @line("  now under: ", holder(compared.returned.draft, move.now))
   } else {
     if not change.was.clauses.is_empty() {
       @line("  was: ", quote(compared.sent, change.was, "[-", "-]"))
@@ -252,25 +253,33 @@ fn Page.change(edit self, reviewed: Review, class: Str, index: Int) {
 }
 
 fn place(compared: Comparison, change: Edit, is_repeated: Bool) -> Text {
-  if change.changes_scope {
-    (draft, reached) = (compared.returned.draft, change.now.clauses[0])
-    left = naming.scoped_name(compared.sent.draft, change.was.clauses[0])
-    title = naming.title(draft, draft.scope(reached) else reached)
-    return "{naming.scoped_name(draft, reached)}{title} has moved from sent {left}"
-  }
-
+  if change.move() is some(move) { return place_of_move(compared, move) }
   was = change.was.clauses.first().map(clause => name(compared.sent.draft, clause))
   clause = change.now.clauses.first()
     else return "sent {titled(compared.sent.draft, change.was.clauses[0])} is deleted"
   now = titled(compared.returned.draft, clause)
   sent_as = was else return "{now} is new"
-  if change.kind == :moved_clause { return "{now} has moved from sent {sent_as}" }
   was_numbered = compared.sent.draft.numbers_above(change.was.clauses[0])
   if was_numbered == compared.returned.draft.numbers_above(clause) and not is_repeated {
     now
   } else {
     "{now}, sent as {sent_as}"
   }
+}
+
+fn place_of_move(compared: Comparison, move: Move) -> Text {
+  (sent, returned) = (compared.sent.draft, compared.returned.draft)
+  (left, reached) = if move.kind == :of_closing_words {
+    title = naming.title(returned, move.now.holder else move.now.clause)
+    (
+      naming.scoped_name(sent, move.was.clause),
+      naming.scoped_name(returned, move.now.clause) + title,
+    )
+  } else {
+    (name(sent, move.was.clause), titled(returned, move.now.clause))
+  }
+
+  "{reached} has moved from sent {left}"
 }
 
 // Shows one side of an edit in its surroundings.
@@ -310,9 +319,9 @@ spec fn has_word(text: [u8], version: Version, at: Int) -> Bool {
   version.draft.words.get(at) is some(word) and text.contains(word.text)
 }
 
-fn holder(draft: Draft, change: Edit, side: Excerpt) -> Text {
-  outer = change.holder(draft, side) else return "no heading"
-  if side.heading is not none
+fn holder(draft: Draft, end: End) -> Text {
+  outer = end.holder else return "no heading"
+  if end.is_under_heading
       and not draft.clauses[outer].is_paragraph
       and passages.heading_line(draft, outer) is some(line) {
     return "the heading in {name(draft, outer)}: {words.join(line)}"
@@ -438,7 +447,7 @@ fn shift_in_meaning(compared: Comparison, shifted: Shifted) -> Text {
 
 fn rearrangement(compared: Comparison, shift: Shift) -> Text? {
   verb = match shift.how {
-    :moved | :reranked | :rescoped => return none  // It's among the edits.
+    :moved(_) => return none  // It's among the edits.
     :renumbered => "is now"
     :reordered => "is in a new order, as"
     :split => "is split into"

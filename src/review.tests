@@ -66,9 +66,9 @@ test "any new order of a ranked list is in the first group, and that of another 
   reviewed = review(with_list(lead_in, original, false), with_list(lead_in, order, moves_list), "")
   if is_ranked and order != original {
     expect not reviewed.findings.major.is_empty() and reviewed.findings.minor.is_empty()
-    expect reviewed.compared.edits.all(change => change.kind == :moved_clause)
+    expect reviewed.compared.edits.all(change => change.kind is :moved_clause(_))
   } else {
-    expect reviewed.compared.edits.all(change => change.kind != :moved_clause)
+    expect reviewed.compared.edits.all(change => change.kind is not :moved_clause(_))
   }
 }
 
@@ -237,7 +237,7 @@ test "closing words join or leave an item only as a move in the first group" (
   reviewed = if is_joined { review(apart, changed, "") } else { review(changed, apart, "") }
   moves = if other == :apart { 0 } else { 1 }
   edits = reviewed.compared.edits
-  expect reviewed.findings.major.count(each => edits[each.change].kind == :moved_clause) == moves
+  expect reviewed.findings.major.count(each => edits[each.change].kind is :moved_clause(_)) == moves
   expect reviewed.compared.shifts.size == moves
 
   // An item of two words is too short to be found in a clause that's far from its other piece. So
@@ -476,7 +476,8 @@ test "each item that goes under another heading or lead-in is a move, and nothin
   order.swap(swapped.0, swapped.1)
   reviewed = review(sent, layout.draft(now, order), "")
   moves = if was == now { 0 } else { 1 }
-  expect reviewed.compared.edits.map(each => each.kind) == List.filled(moves, :moved_clause)
+  expect reviewed.compared.edits.map(each => each.kind is :moved_clause(_))
+    == List.filled(moves, true)
   if layout.numbering != :bullets { expect reviewed.findings.major.size == moves }
 }
 

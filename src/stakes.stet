@@ -42,8 +42,8 @@ pub fn of(compared: Comparison, change: Edit) -> Stake {
     if is_weighty(compared.returned, at) { result.is_major }
   }
 
-  claim if change.kind == :moved_clause
-      and (change.changes_rank or change.changes_scope or change.changes_heading) {
+  claim if change.kind is :moved_clause(move)
+      and move.kind is :in_ranking | :of_closing_words | :past_heading {
     result.is_major
   }
 
@@ -51,10 +51,7 @@ pub fn of(compared: Comparison, change: Edit) -> Stake {
 
   if compared.is_punctuation(change) { return :punctuation }
   sides = [on_side(compared.sent, change.was), on_side(compared.returned, change.now)]
-  binds = change.changes_rank
-    or change.changes_scope
-    or change.changes_heading
-    or sides.any(side => side.states_duty)
+  binds = change.move()?.kind.is_binding == true or sides.any(side => side.states_duty)
   most_pressing(sides.flat_map(side => side.changed))
     else most_pressing(sides.flat_map(side => side.beside.filter(stake => stake != :obligation)))
     else (if binds { Stake.obligation } else { none })

@@ -1,22 +1,14 @@
 // Tells how the paired clauses were rearranged, apart from any change to their words.
 import diff
 import ./draft { Draft }
+import ./moves { End, Move }
 import ./pairing { Group, Pairing }
-import ./passages { Passage, Passages }
+import ./passages { Passages }
 
-// Only three of these can change a meaning. `moved` words are under another heading or lead-in,
-// `reranked` ones have a new place in a list whose order matters, and `rescoped` ones close a list
-// in one draft and belong to an item in the other.
-pub type Rearrangement = renumbered | reordered | split | merged | moved | reranked | rescoped
+// Only a move can change a meaning.
+pub type Rearrangement = renumbered | reordered | split | merged | moved(Move)
 
-// A move has a `passage` if it's from one heading or lead-in to another within a numbered clause,
-// or outside any.
-pub data Shift {
-  how: Rearrangement,
-  sent: List<Int>,
-  returned: List<Int>,
-  passage: Passage? = none,
-}
+pub data Shift { how: Rearrangement, sent: List<Int>, returned: List<Int> }
 
 // The words that a clause of one draft shares with a clause of the other.
 data Piece { group: Int, sent: Int, returned: Int }
@@ -103,22 +95,27 @@ pub fn shifts(sent: Draft, returned: Draft, paired: Pairing) -> List<Shift> {
         was_under != now_under
       }
 
-      passage: Passage? = if not is_moved {
-        headed.passage(piece.sent, piece.returned)
-      } else if changes_list(sent, returned, paired, piece) {
-        Passage { was: none, now: none }
+      passage = if is_moved { none } else { headed.passage(piece.sent, piece.returned) }
+      kind: moves.Kind? = if is_rescoped(sent, returned, paired, piece) {
+        :of_closing_words
+      } else if is_moved and not changes_list(sent, returned, paired, piece) {
+        :to_clause
+      } else if is_moved or passage is not none {
+        :past_heading
+      } else if reranked.has(piece) {
+        :in_ranking
       } else {
         none
       }
 
       rides_along =
         returned.clauses[piece.returned].parent is some(parent) and displaced_clauses.has(parent)
-      how: Rearrangement = if is_rescoped(sent, returned, paired, piece) {
-        :rescoped
-      } else if is_moved or passage is not none {
-        :moved
-      } else if reranked.has(piece) {
-        :reranked
+      how: Rearrangement = if kind is some(known) {
+        :moved(Move {
+          kind: known,
+          was: End.new(sent, known, piece.sent, passage?.was),
+          now: End.new(returned, known, piece.returned, passage?.now),
+        })
       } else if displaced.has(piece)
           and not rides_along
           and not returned.is_ranked(piece.returned) {
@@ -129,7 +126,7 @@ pub fn shifts(sent: Draft, returned: Draft, paired: Pairing) -> List<Shift> {
         continue
       }
 
-      found.push(Shift { how, sent: [piece.sent], returned: [piece.returned], passage })
+      found.push(Shift { how, sent: [piece.sent], returned: [piece.returned] })
     }
   }
 
@@ -254,7 +251,10 @@ spec fn has_moved(sent: Draft, returned: Draft, paired: Pairing, was: Int, now: 
 
 spec fn lists_move(found: [Shift], was: Int, now: Int) -> Bool {
   any shift in found {
-    shift.how == :moved and shift.sent == [was] and shift.returned == [now]
+    shift.how is :moved(move)
+      and move.kind is :to_clause | :past_heading
+      and shift.sent == [was]
+      and shift.returned == [now]
   }
 }
 
@@ -286,7 +286,10 @@ spec fn is_an_item(draft: Draft, clause: Int) -> Bool {
 
 spec fn lists_rescoping(found: [Shift], was: Int, now: Int) -> Bool {
   any shift in found {
-    shift.how == :rescoped and shift.sent == [was] and shift.returned == [now]
+    shift.how is :moved(move)
+      and move.kind == :of_closing_words
+      and shift.sent == [was]
+      and shift.returned == [now]
   }
 }
 

@@ -1,3 +1,17 @@
+fn word_for(how: Rearrangement) -> Str {
+  match how {
+    :renumbered => "renumbered"
+    :reordered => "reordered"
+    :split => "split"
+    :merged => "merged"
+    :moved(move) => match move.kind {
+      :to_clause | :past_heading => "moved"
+      :in_ranking => "reranked"
+      :of_closing_words => "rescoped"
+    }
+  }
+}
+
 fn rearranged(sent_text: Str, returned_text: Str) -> Text {
   sent = draft.read(sent_text)
   returned = draft.read(returned_text)
@@ -5,7 +19,7 @@ fn rearranged(sent_text: Str, returned_text: Str) -> Text {
     .map(shift => {
       before = shift.sent.map(clause => sent.clauses[clause].number).join("+")
       after = shift.returned.map(clause => returned.clauses[clause].number).join("+")
-      "{shift.how.name} {before}>{after}"
+      "{word_for(shift.how)} {before}>{after}"
     })
     .join(", ")
 }
