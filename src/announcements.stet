@@ -4,7 +4,7 @@ import ./citations
 import ./comparison { Comparison, Edit, EditKind, Excerpt, Version }
 import ./descriptions { add_verbs, delete_verbs, move_verbs, split_verbs }
 import ./draft { Draft }
-import ./ends { Ends }
+import ./ends { Ends, Route }
 import ./figures
 import ./moves { Move }
 import ./places { Finder }
@@ -256,12 +256,11 @@ fn announced_moves(
       and has_verb(said, move_verbs)
   }
 
-  verb = said.text.find_where(word => move_verbs.has(word.lower)) else return []
   if not said.says(word => move_verbs.has(word)) { return [] }
   all = in_reach.filter_map(index => Moved { index, move: try compared.edits[index].move() })
   given = ends.read(said)
   found = if said.terms.is_empty() {
-    moves_of_clauses(compared, said, given, verb, all)
+    moves_of_clauses(compared, said, given, all)
   } else {
     moves_of_definitions(compared, finder, said, given, all)
   }
@@ -288,13 +287,12 @@ fn moves_of_clauses(
   compared: Comparison,
   said: Statement,
   given: Ends,
-  verb: Int,
   all: [Moved],
 ) -> List<Moved> {
   claim every found in result { all.has(found) }
 
-  numbered =
-    moves_by_number(compared, said, verb, all).filter(each => given.suffice(compared, each.move))
+  numbered = moves_by_number(compared, said, given.route, all)
+    .filter(each => given.suffice(compared, each.move))
 
   // An item's move doesn't cover its taking the list's closing words along.
   items = numbered.filter(each => each.move.kind != :of_closing_words)
@@ -326,15 +324,18 @@ fn words_in_move(compared: Comparison, move: Move, subject: [Text]) -> Int {
 }
 
 // Returns the moves of the clauses whose numbers a statement gives.
-fn moves_by_number(compared: Comparison, said: Statement, verb: Int, all: [Moved]) -> List<Moved> {
+fn moves_by_number(
+  compared: Comparison,
+  said: Statement,
+  route: Route,
+  all: [Moved],
+) -> List<Moved> {
   claim every found in result { all.has(found) }
 
-  route = Route.read(said, verb)
   if not (route.has_both_ends() or said.says_of_clause(move_verbs)) { return [] }
   (sent, returned) = (compared.sent.draft, compared.returned.draft)
-  is_in_words = route.destinations.is_empty() and gives_place_in_words(said.text[verb..])
   possible = all.filter(
-    each => not (is_in_words and each.move.kind == :in_ranking)
+    each => not (route.ends_in_words() and each.move.kind == :in_ranking)
       or said.topic.any(key => is_above(returned, each.move.now.clause, key))
   )
 
@@ -361,13 +362,6 @@ fn moves_by_number(compared: Comparison, said: Statement, verb: Int, all: [Moved
   if leaving.is_empty() { found } else { leaving }
 }
 
-// As in "moved to the top".
-fn gives_place_in_words(text: [Word]) -> Bool {
-  any at in 1..text.size {
-    text[at - 1].lower is "to" | "into" and (text[at].lower == "the" or text[at].is_capitalized())
-  }
-}
-
 // When two neighbors in a ranked list swap, that's one edit, and either may be said to have moved.
 fn is_swap(compared: Comparison, move: Move) -> Bool {
   (sent, returned) = (compared.sent.draft.clauses, compared.returned.draft.clauses)
@@ -378,67 +372,6 @@ fn is_swap(compared: Comparison, move: Move) -> Bool {
         clause => sent[clause].parent == left.parent and sent[clause].number == reached.number
       ) and group.returned.any(clause => returned[clause].number == left.number)
     )
-}
-
-// The numbers that a statement gives for a move, and those of them that follow "from" and "to".
-data Route {
-  numbers: Set<Text> = Set(),
-  origins: Set<Text> = Set(),
-  destinations: Set<Text> = Set(),
-}
-
-fn Route.read(said: Statement, verb: Int) -> Route {
-  var route = Route {}
-  for citation in said.citations {
-    for cited in citation.cited {
-      // An inherited citation isn't among this statement's words.
-      route.add(
-        cited.number,
-        if citation.end > 0 { said.text[min(verb, cited.word)..cited.word] } else { [] },
-      )
-    }
-  }
-
-  for at, word in said.text {
-    since_verb = said.text[min(verb, at)..at]
-    if word.starts_with_digit() and (word.text.has('.') or word.text.has('(')) {
-      route.add(word.text, since_verb)
-    }
-
-    // As in "Clause 1(c) moved to (a)".
-    if word.is_item_mark()
-        and lower_at(said.text, at - 1) == "to"
-        and route.numbers.keys() is [only] {
-      route.add(only.cut_last('(').0 + word.text, since_verb)
-    }
-  }
-
-  route
-}
-
-fn Route.add(edit self, number: Str, since_verb: [Word]) {
-  @numbers.add(number)
-  cue = since_verb.last_where(word => word.lower is "from" | "to" | "into" | "now") else return
-  if cue.lower == "from" { @origins.add(number) } else { @destinations.add(number) }
-}
-
-fn Route.has_both_ends(self) -> Bool {
-  @numbers.size > 1 and not (@origins.is_empty() and @destinations.is_empty())
-}
-
-// Whether it has the first of a clause's numbers and those above it.
-fn Route.has_own(self, chain: [Text]) -> Bool { chain.first() is some(own) and @numbers.has(own) }
-
-// `from` and `to` are a clause's numbers and those above it. The ends that the route gives have to
-// be right, and the right way round. In a ranked list, any two numbers are taken for both ends.
-fn Route.fits(self, from: [Text], to: [Text], is_ranked: Bool) -> Bool {
-  is_exact = [from, to].any(chain => @has_own(chain))
-  is_exact
-    and (not is_ranked
-      or @numbers.size == 1
-      or [from, to].all(chain => chain.any(number => @numbers.has(number))))
-    and (@origins.is_empty() or from.any(number => @origins.has(number)))
-    and (@destinations.is_empty() or to.any(number => @destinations.has(number)))
 }
 
 // "Clause 3.1: last sentence deleted", or "last sentence (audit right) deleted".

@@ -1,5 +1,10 @@
-// Decides whether a statement gives both ends of a move to another heading or lead-in: where the
-// clause was and where it went, each by number or in words.
+// Reads where a statement says that a clause was and where it went, each by number or in words.
+//
+// One pass answers two questions, and a doubtful number counts against the statement in each:
+// - The `Route` picks which move is meant, and rules out one that goes the other way. It takes any
+//   number after "to" for the destination, which then has to be right.
+// - The roles decide whether both ends of that move are given. They leave out the 2 of "moved
+//   to match clause 2", and any number in a quotation.
 import ./comparison { Comparison, Version }
 import ./descriptions { move_verbs }
 import ./glossary
@@ -12,54 +17,121 @@ import ./words { Word, lower_at, set_of }
 type Role = subject | origin | destination | aside
 
 // `numbers` and `terms` are those that a statement has in each role.
-pub type Ends { numbers: List<(Role, Text)>, terms: List<(Role, Word)>, names_origin: Bool }
+pub type Ends {
+  numbers: List<(Role, Text)> = [],
+  terms: List<(Role, Word)> = [],
+  names_origin: Bool,
+  pub readonly route: Route = Route {},
+}
 
-// These end a place that's given in words, as in "to the end at the Buyer's request".
-const stops = set_of("and at on for by so following")
+// Every number that a statement gives, and those of them that follow "from" and "to". It
+// `names_place` if it has words such as "to the top".
+pub type Route {
+  numbers: Set<Text> = Set(),
+  origins: Set<Text> = Set(),
+  destinations: Set<Text> = Set(),
+  names_place: Bool = false,
+}
 
 pub fn read(said: Statement) -> Ends {
   text = said.text
-  openers = descriptions.quotations(text)
-  verb = text.find_where(word => move_verbs.has(word.lower)) else text.size
-  var found = Ends { numbers: [], terms: [], names_origin: not said.terms.is_empty() }
-  var cited = Map<Int, Text>()
+  var reader = Reader {
+    text,
+    verb: text.find_where(word => move_verbs.has(word.lower)) else text.size,
+    openers: descriptions.quotations(text),
+    found: Ends { names_origin: not said.terms.is_empty() },
+  }
+
   for citation in said.citations {
-    for each_cited in citation.cited {
+    for cited in citation.cited {
+      reader.found.route.numbers.add(cited.number)
       if citation.end == 0 {
-        found.numbers.push((:subject, each_cited.number))
+        reader.found.numbers.push((:subject, cited.number))
       } else {
-        cited[each_cited.word] = each_cited.number
+        reader.cited[cited.word] = cited.number
       }
     }
   }
 
-  var role: Role = :subject, is_in_place = false
-  for at, word in text {
-    is_quoted = openers[at] is not none
-    if not is_quoted and role_after(text, at, verb, role) is some(next) {
-      role = next
-      is_in_place = next is :origin | :destination
-        and (word.lower != "now" or lower_at(text, at + 1) is "in" | "under" | "part")
-    } else if cited.get(at) is some(number) {
-      found.add_number(role, number, lower_at(text, at + 1))
-    } else if not is_quoted and is_bare_number(text, at) {
-      found.add_number(role, word.text, lower_at(text, at + 1))
-    } else if not is_quoted and (word.text is "," | "." | ";" or stops.has(word.lower)) {
-      is_in_place = false
-    } else if word.lower == "closing" or (is_in_place and not vocabulary.is_glue(word)) {
-      found.terms.push((role, word))
-    }
+  for at in 0..text.size {
+    reader.follow_route(at)
+    reader.follow_roles(at)
   }
 
-  found
+  reader.found
 }
 
-// As in "1.2", "1(b)" and "moved to 2".
+// `cited` has the citations' numbers by their positions. `direction` is what the last "from" or
+// "to" since the verb leads to, and `role` is that of the words being read.
+type Reader {
+  text: [Word],
+  verb: Int,
+  openers: List<Int?>,
+  cited: Map<Int, Text> = Map(),
+  direction: Role = :subject,
+  role: Role = :subject,
+  is_in_place: Bool = false,
+  found: Ends,
+}
+
+fn Reader.follow_route(edit self, at: Int) {
+  word = @text[at]
+  lead = lower_at(@text, at - 1)
+  edit route = @found.route
+  if @cited.get(at) is some(number) { route.add(@direction, number) }
+  if is_clause_like(word) { route.add(@direction, word.text) }
+
+  // As in "Clause 1(c) moved to (a)".
+  if word.is_item_mark() and lead == "to" and route.numbers.keys() is [only] {
+    route.add(@direction, only.cut_last('(').0 + word.text)
+  }
+
+  if at <= @verb { return }
+  if lead is "to" | "into" and (word.lower == "the" or word.is_capitalized()) {
+    route.names_place = true
+  }
+
+  if word.lower == "from" { @direction = :origin }
+  if word.lower is "to" | "into" | "now" { @direction = :destination }
+}
+
+fn Route.add(edit self, direction: Role, number: Str) {
+  @numbers.add(number)
+  if direction == :origin { @origins.add(number) }
+  if direction == :destination { @destinations.add(number) }
+}
+
+// These end a place that's given in words, as in "to the end at the Buyer's request".
+const stops = set_of("and at on for by so following")
+
+fn Reader.follow_roles(edit self, at: Int) {
+  word = @text[at]
+  next_word = lower_at(@text, at + 1)
+  is_quoted = @openers[at] is not none
+  if not is_quoted and role_after(@text, at, @verb, @role) is some(role) {
+    @role = role
+    @is_in_place = role is :origin | :destination
+      and (word.lower != "now" or next_word is "in" | "under" | "part")
+  } else if @cited.get(at) is some(number) {
+    @found.add_number(@role, number, next_word)
+  } else if not is_quoted and is_bare_number(@text, at) {
+    @found.add_number(@role, word.text, next_word)
+  } else if not is_quoted and (word.text is "," | "." | ";" or stops.has(word.lower)) {
+    @is_in_place = false
+  } else if word.lower == "closing" or (@is_in_place and not vocabulary.is_glue(word)) {
+    @found.terms.push((@role, word))
+  }
+}
+
+// As "1.2" and "1(b)" are.
+fn is_clause_like(word: Word) -> Bool {
+  word.starts_with_digit() and (word.text.has('.') or word.text.has('('))
+}
+
+// The 2 of "moved to 2" may give an end, but isn't enough to pick a move by.
 fn is_bare_number(text: [Word], at: Int) -> Bool {
-  text[at].starts_with_digit()
-    and (text[at].text.has('.')
-      or text[at].text.has('(')
-      or lower_at(text, at - 1) is "from" | "to")
+  is_clause_like(text[at])
+    or (text[at].starts_with_digit() and lower_at(text, at - 1) is "from" | "to")
 }
 
 // In "1(a) moved to 2(a), and 1(b) to 2(b)", the 1(b) is a subject again.
@@ -93,6 +165,30 @@ fn starts_place(text: [Word], at: Int) -> Bool {
     or word.lower.ends_with("'s")
     or vocabulary.is_reference_noun(word.lower)
     or word.lower is "the" | "a" | "new" | "end" | "sub" | "be" | "become" | "form" | "under" | "\""
+}
+
+// Whether it only says in words where a clause went.
+pub fn Route.ends_in_words(self) -> Bool { @destinations.is_empty() and @names_place }
+
+pub fn Route.has_both_ends(self) -> Bool {
+  @numbers.size > 1 and not (@origins.is_empty() and @destinations.is_empty())
+}
+
+// Whether it has the first of a clause's numbers and those above it.
+pub fn Route.has_own(self, chain: [Text]) -> Bool {
+  chain.first() is some(own) and @numbers.has(own)
+}
+
+// `from` and `to` are a clause's numbers and those above it. The ends that the route gives have to
+// be right, and the right way round. In a ranked list, any two numbers are taken for both ends.
+pub fn Route.fits(self, from: [Text], to: [Text], is_ranked: Bool) -> Bool {
+  is_exact = [from, to].any(chain => @has_own(chain))
+  is_exact
+    and (not is_ranked
+      or @numbers.size == 1
+      or [from, to].all(chain => chain.any(number => @numbers.has(number))))
+    and (@origins.is_empty() or from.any(number => @origins.has(number)))
+    and (@destinations.is_empty() or to.any(number => @destinations.has(number)))
 }
 
 pub fn Ends.has_number(self, number: Str) -> Bool { @numbers.any(given => given.1 == number) }
