@@ -1,4 +1,5 @@
-// Finds phrases such as "clauses 4.1 to 4.3" and "paragraph 2 of Schedule 1" in a run of words.
+// Finds phrases such as "clauses 4.1 to 4.3" and "Schedule 1" in a run of words. Narrowing one by
+// another, as in "paragraph 2 of Schedule 1", is left to qualifiers.stet.
 import ./descriptions
 import ./labels
 import ./lookalikes { Reading }
@@ -27,7 +28,7 @@ pub data Enclosure { kind: Text, is_own: Bool }
 pub type Tie = sure | likely | possible
 
 // It takes up the words `first..end`. `within` has the numbers that narrow it, from the nearest,
-// and `is_qualifier` says that it narrows another, as "Schedule 1" does above. In a list of
+// and `is_qualifier` says that it narrows another, as a schedule does its paragraph. In a list of
 // changes, one that `is_aside` doesn't say where words changed, as in "to match clause 2".
 pub data Citation {
   first: Int,
@@ -58,7 +59,6 @@ pub fn find_all(text: [Word], titles: Titles = :capitalized) -> List<Citation> {
     found.push(citation)
   }
 
-  link_qualifiers(text, edit found)
   found
 }
 
@@ -316,25 +316,3 @@ fn document_after(text: [Word], end: Int) -> Document {
   if name.any(word => law_names.has(word.lower)) { return :other }
   if own_names.has(name[0].lower) { :this } else { :perhaps_other }
 }
-
-fn link_qualifiers(text: [Word], edit found: List<Citation>) {
-  for at in reverse 1..found.size {
-    left = copy found[at - 1]
-    right = copy found[at]
-    between = words.join(text[left.end..right.first].first_items(3)).lower_ascii()
-    if between is "of" | "of this" and right.cited.size == 1 {
-      found[at - 1].within = [right.cited[0].number] + right.within.first_items(max_qualifiers - 1)
-      found[at - 1].document = right.document
-      found[at].is_qualifier = true
-    } else if between is "" | ","
-        and left.cited.size == 1
-        and vocabulary.attachment_nouns.has(left.noun)
-        and right.noun.starts_with("par") {
-      found[at].within.push(left.cited[0].number)
-      found[at - 1].is_qualifier = true
-    }
-  }
-}
-
-// An item, in a paragraph, in an article, in a part, in a schedule.
-pub const max_qualifiers = 4

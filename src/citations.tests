@@ -1,5 +1,7 @@
+import ./qualifiers
+
 fn numbers(text: Str) -> Text {
-  find_all(words.split(text))
+  qualifiers.cited_in_contract(words.split(text))
     .flat_map(citation => citation.cited.map(cited => ([cited.number] + citation.within).join("@")))
     .join(" ")
 }
@@ -33,12 +35,6 @@ test "a hyphen in an attachment's number, and a dash that only looks like one" {
   expect numbers(
     each("Schedule 1 - 2 copies", "Schedule 1—a copy", "Schedule 1—30 days", "Schedule 1-Fees")
   ) == "Schedule 1"
-}
-
-test "one citation can narrow another" {
-  expect numbers("paragraph 2 of Part A of Schedule 1")
-    == "2@Part A@Schedule 1 Part A@Schedule 1 Schedule 1"
-  expect numbers("Schedule 1, paragraph 2") == "Schedule 1 2@Schedule 1"
 }
 
 fn document(text: Str) -> Document { find_all(words.split(text))[0].document }

@@ -1,10 +1,48 @@
-// Narrows a contract's citations by the looser wording beside them: "clause 2 of this Schedule",
-// "paragraph 2 in Schedule 1" and "Article I, Section 2".
-import ./citations { Citation, Enclosure, Tie, max_qualifiers }
+// Narrows each citation by those beside it, as in "paragraph 2 of Schedule 1".
+//
+// Their list only gets the wording that's sure, since an item covers whatever it's read to name. A
+// contract gets the looser wording too, since a doubtful reference there can stand for each of its
+// readings, and be flagged if any of them changes.
+import ./citations { Citation, Enclosure, Tie }
 import ./vocabulary
 import ./words { Word, lower_at, set_of }
 
-pub fn link(text: [Word], take found: List<Citation>) -> List<Citation> {
+// An item, in a paragraph, in an article, in a part, in a schedule.
+const max_qualifiers = 4
+
+pub fn cited_in_list(text: [Word]) -> List<Citation> {
+  link_surely(text, citations.find_all(text, :any_case))
+}
+
+// Ranges are joined between the two passes. The first keeps "paragraph 1 of Schedule 1 to Schedule
+// 2" from becoming one, and the second narrows both ends of "Section 1 to Section 3 in Article I".
+pub fn cited_in_contract(text: [Word]) -> List<Citation> {
+  link_loosely(text, citations.join_ranges(text, link_surely(text, citations.find_all(text))))
+}
+
+// Reads "paragraph 2 of Schedule 1" and "Schedule 1, paragraph 2".
+fn link_surely(text: [Word], take found: List<Citation>) -> List<Citation> {
+  for at in reverse 1..found.size {
+    (left, right) = (copy found[at - 1], copy found[at])
+    link = words_between(text, left, right)
+    if link is "of" | "of this" and right.cited is [outer] {
+      found[at - 1].within = [outer.number] + right.within.first_items(max_qualifiers - 1)
+      found[at - 1].document = right.document
+      found[at].is_qualifier = true
+    } else if link is "" | ","
+        and left.cited is [outer]
+        and vocabulary.attachment_nouns.has(left.noun)
+        and right.noun.starts_with("par") {
+      found[at].within.push(outer.number)
+      found[at - 1].is_qualifier = true
+    }
+  }
+
+  found
+}
+
+// Reads "clause 2 of this Schedule", "paragraph 2 in Schedule 1" and "Article I, Section 2".
+fn link_loosely(text: [Word], take found: List<Citation>) -> List<Citation> {
   for at in reverse 0..found.size {
     found[at] = narrowed_by_next(text, found[at], found.get(at + 1))
     if found[at].tie == :likely and found[at].enclosure is none and at + 1 < found.size {
@@ -29,6 +67,7 @@ pub fn link(text: [Word], take found: List<Citation>) -> List<Citation> {
 
 // Reads what comes after "of" or "in". The `next` citation is already narrowed.
 fn narrowed_by_next(text: [Word], citation: Citation, next: Citation?) -> Citation {
+  // These two are already linked, but the outer one may have been narrowed since.
   if next is some(outer) and outer.is_qualifier and is_after(text, citation, outer, "of") {
     return inside(citation, outer, :sure)
   }
@@ -68,8 +107,12 @@ fn max_doubt(a: Tie, b: Tie) -> Tie {
 
 // Whether only `link` is between two citations, apart from the "sub-" of "sub-clause".
 fn is_after(text: [Word], left: Citation, right: Citation, link: Str) -> Bool {
-  between = words.join(text[left.end..right.first].first_items(4)).lower_ascii()
-  between.trim_suffix("sub-").trim() == link
+  words_between(text, left, right).trim_suffix("sub-").trim() == link
+}
+
+// No link is longer than ", and sub-", so the rest of a long gap is left out.
+fn words_between(text: [Word], left: Citation, right: Citation) -> Text {
+  words.join(text[left.end..right.first].first_items(4)).lower_ascii()
 }
 
 // Reads "this Schedule", "the Schedule" or "the Fees Schedule".

@@ -236,7 +236,7 @@ pub fn find_all(draft: Draft) -> Map<Int, Reference> {
   var found = Map<Int, Reference>()
   for at, clause in draft.clauses {
     body = draft.body(at)
-    for citation in qualifiers.link(body, citations.join_ranges(body, citations.find_all(body))) {
+    for citation in qualifiers.cited_in_contract(body) {
       if citation.document == :other { continue }
       for cited, reference in citation_references(draft, index, citation, at) {
         found[clause.first + citation.cited[cited].word] = reference

@@ -3,6 +3,7 @@ import ./citations { Citation }
 import ./descriptions { Description, add_verbs, auxiliaries, delete_verbs, move_verbs, split_verbs }
 import ./figures
 import ./glossary
+import ./qualifiers
 import ./vocabulary
 import ./words { Word, lower_at, set_of }
 
@@ -112,7 +113,7 @@ pub fn cited_in(text: [Word]) -> List<Citation> {
 // A list also cites by a bare number, as in "4.2: …", "deleted 7.3", "in 4.2" and "changed 4.2
 // from".
 fn find_citations(text: [Word]) -> List<Citation> {
-  var found = citations.find_all(text, :any_case).filter(citation => names_clause(text, citation))
+  var found = qualifiers.cited_in_list(text).filter(citation => names_clause(text, citation))
   var skip_to = 0
   for at, word in text {
     if at < skip_to
