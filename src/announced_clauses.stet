@@ -76,7 +76,7 @@ fn whole_clauses(
   names_whole = if is_deletion {
     said.deletes_described_clause()
   } else {
-    said.described_clause() is not none or not (said.citations.is_empty() or said.has_quotation())
+    said.described_clause() is not none or not (said.about().is_empty() or said.has_quotation())
   }
 
   if not names_whole { return [] }
@@ -136,8 +136,7 @@ fn gives_figure(said: Statement, key: Str, unit: Text?) -> Bool {
   any at in 0..given.size {
     given[at] == key
       and not said.citations.any(
-        citation => citation.end > 0
-          and citation.cited.any(cited => cited.word <= at < cited.word + cited.size)
+        citation => citation.cited.any(cited => cited.word <= at < cited.word + cited.size)
       )
       and (unit is none or figures.unit_of(given, at) is none or figures.unit_of(given, at) == unit)
   }

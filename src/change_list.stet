@@ -18,7 +18,7 @@ pub fn read(text: Str) -> List<Item> {
     for part in mentions.cut_item(said, parts(said)) {
       var next = statement.read(part.text, inherited)
       if part.is_mention { next.descriptions.clear() }
-      inherited = next.citations
+      inherited = next.about()
       statements.push(next)
     }
 
@@ -28,7 +28,7 @@ pub fn read(text: Str) -> List<Item> {
       continue
     }
 
-    if statements.any(each => each.citations.any(citation => citation.end > 0)) { heading = [] }
+    if statements.any(each => not each.citations.is_empty()) { heading = [] }
     items.push(Item { line: entry.line, text: words.join(entry.text), statements })
   }
 
@@ -38,7 +38,6 @@ pub fn read(text: Str) -> List<Item> {
 fn is_heading(only: Statement) -> Bool {
   [citation] = only.citations else return false
   citation.first == 0
-    and citation.end > 0
     and only.descriptions.is_empty()
     and only.text[citation.end..].all(
       word => word.is_punctuation() or word.is_capitalized() or word.lower is "and" | "of"
@@ -49,7 +48,7 @@ fn is_heading(only: Statement) -> Bool {
 // Whether it says that something changed, unlike a title or a greeting.
 pub fn Item.claims_change(self) -> Bool {
   @statements.any(
-    each => not each.citations.is_empty()
+    each => not each.about().is_empty()
       or not each.descriptions.is_empty()
       or each.says(word => descriptions.is_verb(word) and word != "changes")
   )

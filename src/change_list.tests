@@ -5,7 +5,7 @@ fn numbers(cited: [Citation]) -> Text {
 // Shows each item's line, and the clauses that each of its statements cites.
 fn places(list: Str) -> Text {
   read(list)
-    .map(item => "{item.line}:{item.statements.map(each => numbers(each.citations)).join(",")}")
+    .map(item => "{item.line}:{item.statements.map(each => numbers(each.about())).join(",")}")
     .join(" ")
 }
 

@@ -42,15 +42,14 @@ pub fn read(said: Statement) -> Ends {
     found: Ends { names_origin: not said.terms.is_empty() },
   }
 
-  for citation in said.citations {
-    for cited in citation.cited {
-      reader.found.route.numbers.add(cited.number)
-      if citation.end == 0 {
-        reader.found.numbers.push((:subject, cited.number))
-      } else {
-        reader.cited[cited.word] = cited.number
-      }
-    }
+  for cited in said.inherited.flat_map(citation => citation.cited) {
+    reader.found.route.numbers.add(cited.number)
+    reader.found.numbers.push((:subject, cited.number))
+  }
+
+  for cited in said.citations.flat_map(citation => citation.cited) {
+    reader.found.route.numbers.add(cited.number)
+    reader.cited[cited.word] = cited.number
   }
 
   for at in 0..text.size {

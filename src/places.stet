@@ -89,7 +89,7 @@ fn Finder.cited(self, citations: [Citation], is_whole: Bool) -> List<Place> {
 
 // A named definition is narrower than the clause that it's in, so it wins.
 pub fn Finder.named_by(self, said: Statement) -> List<Place> {
-  if said.terms.is_empty() { return @narrowed(@cited(said.citations, false)) }
+  if said.terms.is_empty() { return @narrowed(@cited(said.about(), false)) }
   said.terms.map(stems => Place {
     sent: @sent.terms.get(stems)?.roots else [],
     returned: @returned.terms.get(stems)?.roots else [],

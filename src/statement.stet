@@ -7,22 +7,30 @@ import ./qualifiers
 import ./vocabulary
 import ./words { Word, lower_at, set_of }
 
-// `terms` has the stems of each term whose definition it names. `topic` has the keys of the words
-// that say what it's about, such as "payment period".
+// `citations` are those among its own words. If it has none, it has `inherited` those of the
+// heading or statement before it. Those count as coming just before its first word, so "deleted"
+// below "Clause 4" reads as "Clause 4 deleted". `terms` has the stems of each term whose definition
+// it names. `topic` has the keys of the words that say what it's about, such as "payment period".
 pub data Statement {
   text: List<Word>,
   citations: List<Citation>,
+  inherited: List<Citation>,
   terms: List<List<Text>>,
   descriptions: List<Description>,
   topic: List<Text>,
+}
+
+// Returns the citations that say which clauses it's about, whether its own or inherited.
+pub fn Statement.about(self) -> [Citation] {
+  if @citations.is_empty() { @inherited } else { @citations }
 }
 
 const editorial_words = set_of(
   "we our has have was were now new old former existing word wording phrase text clause section paragraph provision definition defined term throughout all each every both everywhere globally reference from instead entirety full also agreement contract draft right obligation requirement requiring allowing regarding concerning covering about dealing schedule"
 )
 
-// `inherited` are the citations of the heading that it's listed under.
-pub fn read(take text: List<Word>, inherited: [Citation]) -> Statement {
+// `earlier` are the citations that it inherits if it has none.
+pub fn read(take text: List<Word>, earlier: [Citation]) -> Statement {
   cited = cited_in(text)
   var is_locator = List.filled(text.size, false)
   for index, citation in cited {
@@ -47,14 +55,20 @@ pub fn read(take text: List<Word>, inherited: [Citation]) -> Statement {
     }
   }
 
-  // An inherited citation takes up none of this statement's words.
-  citations = if cited.is_empty() {
-    inherited.map(citation => Citation { ..citation, first: 0, end: 0 })
+  inherited: List<Citation> = if cited.is_empty() {
+    earlier.map(citation => Citation { ..citation, first: 0, end: 0 })
   } else {
-    with_asides(text, cited)
+    []
   }
 
-  Statement { citations, terms, descriptions: descriptions.read(text, is_locator), topic, text }
+  Statement {
+    citations: with_asides(text, cited),
+    inherited,
+    terms,
+    descriptions: descriptions.read(text, is_locator),
+    topic,
+    text,
+  }
 }
 
 // Brackets with no capital may also give the change, as in "clause 4 (30 to 45 days)".
@@ -67,6 +81,7 @@ fn locator_end(text: [Word], citation: Citation) -> Int {
 // A change is in the first clause that's cited, unless that's for comparison. It's also in one that
 // follows "in", "also" or "change to", and in any that's listed with those.
 fn with_asides(text: [Word], take cited: List<Citation>) -> List<Citation> {
+  if cited.is_empty() { return cited }
   cited[0].is_aside = match (
     lower_at(text, cited[0].first - 2),
     lower_at(text, cited[0].first - 1),
@@ -337,7 +352,7 @@ pub fn Statement.is_about_words(self) -> Bool {
 pub fn Statement.deleted(self) -> List<Citation> {
   claim result.is_empty() or any word in @text { delete_verbs.has(word.lower) }
 
-  @citations.filter(citation => @deletes(citation.first, citation.end))
+  @about().filter(citation => @deletes(citation.first, citation.end))
 }
 
 // Whether it says that what the words `first..end` name was deleted, and not something in that.
@@ -369,7 +384,7 @@ fn reason_start(text: [Word]) -> Int {
 
 // Whether it says that a cited clause was itself moved or split, unlike "Clause 7: comma moved".
 pub fn Statement.says_of_clause(self, verbs: Set<Text>) -> Bool {
-  @citations.any(citation => {
+  @about().any(citation => {
     (before, after) = @neighbors(citation.first, citation.end)
     verbs.has(lower_at(@text, before))
       or (verbs.has(lower_at(@text, after)) and @is_subject(before) and @has_no_object(after))
@@ -430,7 +445,6 @@ fn Statement.has_no_object(self, verb: Int) -> Bool {
 // Returns the words of the title in "clause 7 (Audit)".
 pub fn Statement.title_of(self, number: Str) -> List<Word> {
   @citations
-    .filter(citation => citation.end > 0)
     .flat_map(citation => citation.cited.filter(cited => cited.number == number))
     .flat_map(cited => @title_at(cited.word + cited.size))
     .filter(word => word.lower != "inclusive")
@@ -455,7 +469,7 @@ fn Statement.stops_at(self, at: Int) -> Bool {
 pub fn Statement.added(self) -> List<Citation> {
   claim result.is_empty() or any word in @text { word.lower == "new" or add_verbs.has(word.lower) }
 
-  @citations.filter(citation => {
+  @about().filter(citation => {
     (before, after) = @neighbors(citation.first, citation.end)
     says_added(lower_at(@text, before))
       or (says_added(lower_at(@text, after))
