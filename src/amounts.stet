@@ -3,6 +3,7 @@
 import ./citations { Citation }
 import ./figures
 import ./lookalikes
+import ./units
 import ./vocabulary
 import ./words { Word, lower_at, set_of }
 
@@ -52,9 +53,8 @@ pub fn may_be_amount(
     return follows_whole_phrase(text, at, is_own)
   }
 
-  not is_in_open_list(text, citation, index)
-    and may_count(text, at)
-    and (not follows_dotted or has_known_unit(text, at))
+  if is_in_open_list(text, citation, index) { return false }
+  if follows_dotted { unit_after(text, at) == :known } else { may_count(text, at) }
 }
 
 spec fn is_listed_plainly(text: [Word], citation: Citation, index: Int) -> Bool {
@@ -65,13 +65,13 @@ spec fn is_listed_plainly(text: [Word], citation: Citation, index: Int) -> Bool 
 }
 
 spec fn precedes_known_unit(text: [Word], number: Int) -> Bool {
-  text.get(number + 1) is some(next) and lookalikes.is_known_unit(next.lower)
+  text.get(number + 1) is some(next) and units.is_known(next.lower)
 }
 
 // A word that's no known unit, and that doesn't lead on to one.
 spec fn precedes_other_word(text: [Word], number: Int) -> Bool {
   text.get(number + 1) is some(next)
-    and not lookalikes.is_known_unit(next.lower)
+    and not units.is_known(next.lower)
     and next.lower is not "and" | "or" | "to" | "-" | "(" | "above" | "below" | "clear"
       | "consecutive" | "full"
 }
@@ -122,9 +122,7 @@ fn is_compared(text: [Word], at: Int) -> Bool {
 fn follows_whole_phrase(text: [Word], at: Int, is_own: Bool) -> Bool {
   lead = lower_at(text, at - 2)
   if text[at - 1].text == "part" { return may_count(text, at) }
-  if lead is "that" | "such" or (lead == "this" and is_own) {
-    return lookalikes.is_quantity(text, at)
-  }
+  if lead is "that" | "such" or (lead == "this" and is_own) { return units.is_quantity(text, at) }
 
   pointers.has(lead) and may_count(text, at)
 }
@@ -137,37 +135,45 @@ fn is_in_open_list(text: [Word], citation: Citation, index: Int) -> Bool {
     )
 }
 
-// Whether the word after a number could be what it counts. In "5 or 6 copies", both count them.
-fn may_count(text: [Word], number: Int) -> Bool {
-  claim if precedes_unit(text, number) { result }
+// How surely the words after a number are what it counts.
+type Unit = absent | possible | known
+
+// A unit is known in "1.2 days", "1.2 or 1.5 clear days", "1.2-tonne" and "1.2 above base rate",
+// and only possible in "1.2 hectares". In "5 or 6 copies", both numbers count them.
+fn unit_after(text: [Word], number: Int) -> Unit {
+  claim if precedes_unit(text, number) { result != :absent }
+  claim if precedes_unit(text, number) and precedes_known_unit(text, number) { result == :known }
+  claim if precedes_other_word(text, number) { result != :known }
 
   at = after_figures(text, number)
-  next = text.get(at) else return false
+  next = text.get(at) else return :absent
   match next.lower[..] {
-    "above" | "below" => lookalikes.before_direction(text, number, at + 1) == :figure
-    "(" => figures.is_figure(figures.keys(text[at..].first_items(2)).last() else "")
-    "-" => not next.follows_space
-
-    // "0.5 of the price", but not "5 of the Agreement".
-    "of" => lower_at(text, at + 1) is not "this" | "these"
-      and not text[at + 1..].first_items(2)
-        .any(word => word.is_capitalized() and names_document(word.lower))
-    else => lookalikes.is_quantity(text, at - 1)
-      or not (next.is_punctuation() or next.is_item_mark() or cannot_be_counted(next.lower))
+    "above" | "below" => if lookalikes.before_direction(text, number, at + 1) == :figure {
+      :known
+    } else {
+      :absent
+    }
+    "(" => if is_bracketed_figure(text, at) { :known } else { :absent }
+    "-" if next.follows_space => :absent
+    "-" | "clear" | "consecutive" | "full" => {
+      unit = lower_at(text, at + 1)
+      if units.is_known(unit) or units.is_known("{unit}s") { :known } else { :possible }
+    }
+    "of" => if names_document(text, at + 1) { :absent } else { :possible }
+    _ if not units.is_quantity(text, at - 1) and cannot_be_counted(next) => :absent
+    unit => if units.is_known(unit) { :known } else { :possible }
   }
 }
 
-// As in "1.2 days", "1.2 or 1.5 clear days", "1.2-tonne" and "1.2 above base rate".
-fn has_known_unit(text: [Word], number: Int) -> Bool {
-  at = after_figures(text, number)
-  unit = lower_at(text, at + 1)
-  match lower_at(text, at) {
-    "above" | "below" => lookalikes.before_direction(text, number, at + 1) == :figure
-    "(" => figures.is_figure(figures.keys(text[at..].first_items(2)).last() else "")
-    "-" | "clear" | "consecutive" | "full" =>
-      lookalikes.is_known_unit(unit) or lookalikes.is_known_unit("{unit}s")
-    next => lookalikes.is_known_unit(next)
-  }
+fn may_count(text: [Word], number: Int) -> Bool {
+  claim if precedes_unit(text, number) { result }
+
+  unit_after(text, number) != :absent
+}
+
+// As in "5 (five)".
+fn is_bracketed_figure(text: [Word], bracket: Int) -> Bool {
+  figures.is_figure(figures.keys(text[bracket..].first_items(2)).last() else "")
 }
 
 // Returns the position after a number, and after any that are joined to it.
@@ -185,8 +191,18 @@ fn after_figures(text: [Word], number: Int) -> Int {
   at
 }
 
-fn names_document(lower: Str) -> Bool {
-  citations.own_names.has(lower) or vocabulary.is_reference_noun(lower)
+// As the words after "of" do in "5 of the Agreement", but not in "0.5 of the price".
+fn names_document(text: [Word], start: Int) -> Bool {
+  lower_at(text, start) is "this" | "these"
+    or text[start..].first_items(2).any(
+      word => word.is_capitalized()
+        and (citations.own_names.has(word.lower) or vocabulary.is_reference_noun(word.lower))
+    )
 }
 
-fn cannot_be_counted(lower: Str) -> Bool { uncountable.has(lower) or lookalikes.sequels.has(lower) }
+fn cannot_be_counted(word: Word) -> Bool {
+  word.is_punctuation()
+    or word.is_item_mark()
+    or uncountable.has(word.lower)
+    or lookalikes.sequels.has(word.lower)
+}

@@ -5,6 +5,7 @@ import ./labels
 import ./lookalikes { Reading }
 import ./vocabulary
 import ./words { Word, lower_at, set_of }
+import ./units
 
 // One number in a citation. In "clauses 4(a) and (b)", the second one's `number` is "4(b)". It
 // takes up `size` words from `word`, which is more than one for "A-1".
@@ -235,7 +236,7 @@ fn link_after(text: [Word], start: Int) -> (Int, Link)? {
 fn number_at(text: [Word], at: Int, noun: Str, joins_hyphens: Bool) -> Cited? {
   word = try text.get(at)
   follows_noun = lower_at(text, at - 1) == noun
-  if lookalikes.is_quantity(text, at) and not follows_noun { return none }
+  if units.is_quantity(text, at) and not follows_noun { return none }
   kind = vocabulary.heading_noun(noun) else {
     is_number = (word.starts_with_digit() and not word.text.has(',')) or word.is_item_mark()
     return if is_number { Cited { word: at, number: word.text } } else { none }

@@ -8,6 +8,7 @@ import ./headings
 import ./labels { Label }
 import ./lookalikes
 import ./outline { Outline, Placement }
+import ./units
 import ./vocabulary
 import ./words { Word, lower_at }
 

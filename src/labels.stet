@@ -1,6 +1,7 @@
 // Reads what may be a clause's number from the start of a line. Whether it really is one depends
 // on the lines around it, which outline.stet knows.
 import ./definitions
+import ./units
 import ./vocabulary
 import ./words { Counting, Word, lower_at }
 
@@ -35,7 +36,10 @@ pub fn read_label(line: [Word]) -> Label? {
   is_heading = next is "business" | "working" | "calendar" and not vocabulary.time_units.has(after)
   is_definition = label.is_marked and definitions.opening_term(line[label.size..], true) is not none
   ends_in_figure = label.size == 1 and not line[0].is_item_mark() and not is_definition
-  if not ends_in_figure or not is_unit(next) or is_heading or next is "£" | "$" | "€" {
+  if not ends_in_figure
+      or not units.is_unit_or_month(next)
+      or is_heading
+      or next is "£" | "$" | "€" {
     return label
   }
 
@@ -46,16 +50,11 @@ pub fn read_label(line: [Word]) -> Label? {
   Label { ..label, may_be_quantity: true }
 }
 
-fn is_unit(lower: Str) -> Bool {
-  vocabulary.time_units.has(lower)
-    or vocabulary.amount_units.has(lower)
-    or vocabulary.months.has(lower)
-    or lower == "per"
-}
-
 // Whether a line has nothing but figures and their units, as a table's cell does.
 pub fn is_only_quantity(line: [Word]) -> Bool {
-  line.all(word => word.starts_with_digit() or word.is_punctuation() or is_unit(word.lower))
+  line.all(
+    word => word.starts_with_digit() or word.is_punctuation() or units.is_unit_or_month(word.lower)
+  )
 }
 
 // Whether a word can follow "Schedule" or "Article" as its number.

@@ -1,32 +1,12 @@
 // Tells a reference from a figure where the same words can be either, as in "a breach of 1.2 above"
 // and "1.2 above base rate", or "under condition 2" and "in good condition 2 days later".
 import ./headings
+import ./units
 import ./vocabulary
 import ./words { Word, lower_at, set_of }
 
 // `either` gets the safe side of both. It's flagged if it's redirected, and changing it is an edit.
 pub type Reading = reference | either | figure
-
-const measures = set_of(
-  "times points percentage degrees units tonnes tons kg kilograms litres liters metres meters km miles"
-)
-
-// Whether the word after a number makes it a quantity. In "subject to 4.2 Units may be sold" and
-// "subject to 4.2 £5 is due", it doesn't.
-pub fn is_quantity(text: [Word], number: Int) -> Bool {
-  next = text.get(number + 1) else return false
-  vocabulary.time_units.has(next.lower)
-    or next.lower is "%" | "percent" | "per" | "million"
-    or measures.has(next.text)
-    or (vocabulary.amount_units.has(next.text) and next.text[0].is_letter())
-}
-
-pub fn is_known_unit(lower: Str) -> Bool {
-  vocabulary.time_units.has(lower)
-    or vocabulary.amount_units.has(lower)
-    or measures.has(lower)
-    or lower == "per"
-}
 
 // Whether the words before `at` call for a reference, as in "subject to 4.2".
 pub fn is_invited(text: [Word], at: Int) -> Bool {
@@ -44,7 +24,7 @@ const introducers = set_of("of under in to with by see this and or notwithstandi
 
 // Reads the number at `number`, which follows the everyday noun at `noun`.
 pub fn after_noun(text: [Word], noun: Int, number: Int) -> Reading {
-  match (has_everyday_sense(text, noun), is_quantity(text, number)) {
+  match (has_everyday_sense(text, noun), units.is_quantity(text, number)) {
     (false, false) => :reference
     (true, true) => :figure
     else => :either

@@ -3,11 +3,11 @@
 import ./citations { Citation }
 import ./descriptions { add_verbs, auxiliaries, delete_verbs, is_verb, move_verbs, split_verbs }
 import ./figures
-import ./lookalikes
 import ./redline { Span }
 import ./statement { Statement }
 import ./vocabulary
 import ./words { Word, lower_at, set_of }
+import ./units
 
 // One that `is_mention` names a clause, and says nothing of a change to it.
 pub data Part { text: List<Word>, is_mention: Bool = false }
@@ -105,7 +105,7 @@ fn gives_way(label: [Word], sentence: [Word]) -> Bool {
   if statement.cited_in(label).last() is some(outer) and is_relative(own, outer) { return false }
 
   // As in "1.5% is now 2.5%".
-  if own.noun == "" and lookalikes.is_known_unit(lower_at(sentence, own.end)) { return false }
+  if own.noun == "" and units.is_known(lower_at(sentence, own.end)) { return false }
   lead = sentence[..own.first]
   lead.all(word => opening_words.has(word.lower)) or (is_labeled and not opens_comparison(lead))
 }

@@ -95,7 +95,7 @@ fn Reader.is_bracketed_figure(self, candidate: Candidate, next_number: Str) -> B
   before = @last_words().last_items(8)
   key = figures.keys(before).last() else ""
   is_spelled = figures.is_figure(key) and before[before.size - 1].text[0].is_letter()
-  has_unit = lookalikes.is_known_unit(lower_at(candidate.line, 1))
+  has_unit = units.is_known(lower_at(candidate.line, 1))
   if is_spelled and has_unit { return true }
 
   is_next = candidate.placement.fit == :next and next_number != mark.text
