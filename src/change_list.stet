@@ -124,12 +124,12 @@ fn continues(entry: Entry, line: [Word], indent: Int) -> Bool {
 
 // Cuts "Clause 4: 30 to 45 days; clause 5: £1 to £2" in two, so that each change keeps its clause.
 fn parts(text: [Word]) -> List<List<Word>> {
-  openers = descriptions.quotations(text)
-  cited = citations.find_all(text).filter(citation => openers[citation.first] is none)
+  quote_starts = descriptions.quotations(text)
+  cited = citations.find_all(text).filter(citation => quote_starts[citation.first] is none)
   var found = List<List<Word>>(), start = 0
   for at in 1..text.size {
     is_in_citation = cited.any(citation => citation.first < at < citation.end)
-    if openers[at - 1] is not none or is_in_citation { continue }
+    if quote_starts[at - 1] is not none or is_in_citation { continue }
     lead = text[at - 1].lower
     says_change = text[start..at].any(
       word => descriptions.is_verb(word.lower) or word.lower is "new" | "to" | "now" | "instead"

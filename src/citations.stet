@@ -3,9 +3,9 @@
 import ./descriptions
 import ./labels
 import ./lookalikes { Reading }
+import ./units
 import ./vocabulary
 import ./words { Word, lower_at, set_of }
-import ./units
 
 // One number in a citation. In "clauses 4(a) and (b)", the second one's `number` is "4(b)". It
 // takes up `size` words from `word`, which is more than one for "A-1".

@@ -1,11 +1,11 @@
 // Carries the decisions of a saved report forward to today's changes and redirected references.
+import ./decision_lines
+import ./fingerprints
 import ./marks { Decision, Saved }
 import ./matching { Current }
-import ./paragraphs
 import ./report
 import ./review { Point, Review }
 import ./stakes { Stake }
-import ./readings
 
 // `unfitted` are the saved entries whose decisions fit nothing, in the file's order.
 pub data Decided { fitted: Map<Point, Decision>, unfitted: List<Saved> }
@@ -28,12 +28,12 @@ pub fn decide(reviewed: Review, saved: [Saved]) -> Decided {
   }
 
   points = reviewed.points().sorted_by(order_if_undisclosed)
-  before = saved.map(entry => readings.of(entry.lines))
-  now = points.map(point => readings.of(report.entry(reviewed, point)))
-  followed = paragraphs.follow(reviewed, points, before, now)
-  confusable = paragraphs.confusable(reviewed.compared, points, before, now)
+  before = saved.map(entry => fingerprints.of(entry.lines))
+  now = points.map(point => fingerprints.of(report.entry(reviewed, point)))
+  followed = decision_lines.follow(reviewed, points, before, now)
+  confusable = decision_lines.confusable(reviewed.compared, points, before, now)
   matches = matching.pair(saved, followed.saved, List.filled_by(points.size, at => Current {
-    reading: followed.current[at],
+    fingerprint: followed.current[at],
     is_disclosed: points[at].is_disclosed(),
   }))
 
@@ -59,8 +59,8 @@ pub fn decide(reviewed: Review, saved: [Saved]) -> Decided {
 // Only an edited paragraph's line in the returned draft may differ, or give way to its sent one.
 // So may the heading above it.
 spec fn reads_the_same(saved: [Text], current: [Text]) -> Bool {
-  spec was = readings.of(saved).key
-  spec now = readings.of(current).key
+  spec was = fingerprints.of(saved).key
+  spec now = fingerprints.of(current).key
   was.words == now.words
     and (was.heading == now.heading or (was.origin != :numbered and now.origin != :numbered))
     and (was.origin == now.origin

@@ -68,17 +68,17 @@ pub fn is_verb(lower: Str) -> Bool {
 
 // Gives each word the position of the quote mark that opened its quotation, if it's in one.
 pub fn quotations(text: [Word]) -> List<Int?> {
-  var openers = List<Int?>()
-  while openers.size < text.size {
-    at = openers.size
+  var quote_starts = List<Int?>()
+  while quote_starts.size < text.size {
+    at = quote_starts.size
     if words.closing_quote(text, at) is some(end) {
-      openers.grow_by(end + 1 - at, at)
+      quote_starts.grow_by(end + 1 - at, at)
     } else {
-      openers.push(none)
+      quote_starts.push(none)
     }
   }
 
-  openers
+  quote_starts
 }
 
 // `is_locator` marks the words that say where the change is, such as "Clause 4.2".
@@ -109,7 +109,7 @@ pub fn has_stated_change(text: [Word], is_locator: [Bool]) -> Bool {
 }
 
 fn read_stated(text: [Word], is_locator: [Bool]) -> Reader {
-  var reader = Reader { text, is_locator, keys: figures.keys(text), openers: quotations(text) }
+  var reader = Reader { text, is_locator, keys: figures.keys(text), quote_starts: quotations(text) }
   while reader.at < text.size { reader.step() }
   reader
 }
@@ -119,7 +119,7 @@ type Reader {
   text: [Word],
   is_locator: [Bool],
   keys: List<Text>,
-  openers: List<Int?>,
+  quote_starts: List<Int?>,
   found: List<Description> = [],
   at: Int = 0,
   floor: Int = 0,
@@ -140,7 +140,7 @@ fn Reader.step(edit self) {
     @found.push(Description { was: none, now, replaces: false })
   }
 
-  if @openers[at] is not none or @is_locator[at] { return }
+  if @quote_starts[at] is not none or @is_locator[at] { return }
 
   if word is "." | ";" { @last_verb = "" }
   if is_verb(word) or (word == "new" and @is_locator.get(at + 1) == true) { @last_verb = word }
@@ -271,7 +271,7 @@ fn Reader.read_bare_figures(edit self) {
   while at < @text.size {
     starts_figure = figures.is_figure(@keys[at]) or @keys[at] is "£" | "$" | "€"
     if starts_figure
-        and @openers[at] is none
+        and @quote_starts[at] is none
         and @phrase_after(at, stops_at_to: true) is some((phrase, end)) {
       phrases.push(phrase)
       at = end
@@ -290,7 +290,8 @@ fn Reader.read_bare_figures(edit self) {
 // "Was 40 days, now 45 days" gives the old figure too, and so has to be right about it.
 fn Reader.read_stray_old_figure(edit self) {
   for cue, word in @text {
-    if @openers[cue] is not none or word.lower is not "from" | "was" | "previously" | "formerly" {
+    if @quote_starts[cue] is not none
+        or word.lower is not "from" | "was" | "previously" | "formerly" {
       continue
     }
 
@@ -311,19 +312,20 @@ fn from_first_figure(phrase: Phrase) -> Phrase? {
 
 // Returns the quotation that opens at `start`, and the position after it.
 fn Reader.quoted(self, start: Int) -> (Phrase, Int)? {
-  if @openers.get(start) is not some(some(opener)) or opener != start or @is_locator[start] {
+  if @quote_starts.get(start) is not some(some(first)) or first != start or @is_locator[start] {
     return none
   }
 
-  end = start + (@openers[start..].find_where(each => each != start) else @openers.size - start)
+  end = start
+    + (@quote_starts[start..].find_where(each => each != start) else @quote_starts.size - start)
   (Phrase { start, keys: @keys[start + 1..end - 1], is_quoted: true }, end)
 }
 
 fn Reader.ends_phrase(self, at: Int) -> Bool {
   word = @word(at)
   if word == "," and vocabulary.months.has(@word(at - 2)) { return false }  // June 30, 2028
-  if @openers[at] is none and words.is_sign(@text, at) { return false }
-  @openers[at] is not none
+  if @quote_starts[at] is none and words.is_sign(@text, at) { return false }
+  @quote_starts[at] is not none
     or @is_locator[at]
     or (@text[at].is_punctuation() and word is not "-" | "'")
     or (word == "-" and @text[at].follows_space)
@@ -335,7 +337,7 @@ fn Reader.ends_phrase(self, at: Int) -> Bool {
 // Returns the phrase and the position after it.
 fn Reader.phrase_after(self, from: Int, stops_at_to: Bool) -> (Phrase, Int)? {
   var start = from
-  while start < @text.size and @openers[start] is none and fillers.has(@text[start].text) {
+  while start < @text.size and @quote_starts[start] is none and fillers.has(@text[start].text) {
     start += 1
   }
 
@@ -367,7 +369,7 @@ fn Reader.phrase_before(self, cue: Int) -> (Phrase, Int)? {
   if @word(cue) == ">" { end -= 1 }
   while end > @floor and (auxiliaries.has(@word(end - 1)) or is_verb(@word(end - 1))) { end -= 1 }
   if end <= @floor { return none }
-  if @openers[end - 1] is some(opener) { return ((try @quoted(opener)).0, opener) }
+  if @quote_starts[end - 1] is some(start) { return ((try @quoted(start)).0, start) }
 
   var start = end
   while start > @floor and not @ends_phrase(start - 1) and @word(start - 1) is not "from" | "to" {

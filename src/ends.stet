@@ -38,7 +38,7 @@ pub fn read(said: Statement) -> Ends {
   var reader = Reader {
     text,
     verb: text.find_where(word => move_verbs.has(word.lower)) else text.size,
-    openers: descriptions.quotations(text),
+    quote_starts: descriptions.quotations(text),
     found: Ends { names_origin: not said.terms.is_empty() },
   }
 
@@ -65,7 +65,7 @@ pub fn read(said: Statement) -> Ends {
 type Reader {
   text: [Word],
   verb: Int,
-  openers: List<Int?>,
+  quote_starts: List<Int?>,
   cited: Map<Int, Text> = Map(),
   direction: Role = :subject,
   role: Role = :subject,
@@ -106,7 +106,7 @@ const stops = set_of("and at on for by so following")
 fn Reader.follow_roles(edit self, at: Int) {
   word = @text[at]
   next_word = lower_at(@text, at + 1)
-  is_quoted = @openers[at] is not none
+  is_quoted = @quote_starts[at] is not none
   if not is_quoted and role_after(@text, at, @verb, @role) is some(role) {
     @role = role
     @is_in_place = role is :origin | :destination

@@ -1,33 +1,34 @@
 // Matches the entries of a saved report with today's.
+import ./fingerprints { Key, Fingerprint }
 import ./marks { Saved, Section }
-import ./readings { Key, Reading }
 
-pub data Current { reading: Reading, is_disclosed: Bool }
+pub data Current { fingerprint: Fingerprint, is_disclosed: Bool }
 
 // Returns the position of the saved entry for each current one. Those have to be in the order that
 // a report would give them if nothing were disclosed or accepted. `before` is how each saved one
 // reads.
-pub fn pair(saved: [Saved], before: [Reading], current: [Current]) -> List<Int?> {
+pub fn pair(saved: [Saved], before: [Fingerprint], current: [Current]) -> List<Int?> {
   require before.size == saved.size
   claim result.size == current.size
 
   // An entry is only matched with one that reads the same.
   claim every at, found in result {
     if found is some(entry) {
-      0 <= entry < saved.size and before[entry].key == current[at].reading.key
+      0 <= entry < saved.size and before[entry].key == current[at].fingerprint.key
     }
   }
 
   // That's only where there are as many of them as before, and no saved entry is matched twice.
-  spec new_readings = current.map(entry => entry.reading)
+  spec new_fingerprints = current.map(entry => entry.fingerprint)
   claim every at, found in result {
     found is none
-      or count_of(before, new_readings[at].key) == count_of(new_readings, new_readings[at].key)
+      or count_of(before, new_fingerprints[at].key)
+        == count_of(new_fingerprints, new_fingerprints[at].key)
   }
 
   claim is_one_to_one(result)
 
-  now = current.map(entry => entry.reading)
+  now = current.map(entry => entry.fingerprint)
   saved_by_key = positions_by_key(before)
   current_by_key = positions_by_key(now)
   matcher = Matcher { saved, current, before, now, bounds: bounds(saved, before, current_by_key) }
@@ -77,7 +78,9 @@ pub fn pair(saved: [Saved], before: [Reading], current: [Current]) -> List<Int?>
   List.filled_by(found.size, at => if scattered.has(now[at].key) { none } else { found[at] })
 }
 
-spec fn count_of(all: [Reading], key: Key) -> Int { all.count(reading => reading.key == key) }
+spec fn count_of(all: [Fingerprint], key: Key) -> Int {
+  all.count(fingerprint => fingerprint.key == key)
+}
 
 spec fn is_one_to_one(matches: [Int?]) -> Bool {
   every later in 0..matches.size {
@@ -85,21 +88,21 @@ spec fn is_one_to_one(matches: [Int?]) -> Bool {
   }
 }
 
-fn positions_by_key(all: [Reading]) -> Map<Key, List<Int>> {
+fn positions_by_key(all: [Fingerprint]) -> Map<Key, List<Int>> {
   claim are_groups(result, all)
 
   var groups = Map<Key, List<Int>>()
-  for at, reading in all {
+  for at, fingerprint in all {
     invariant are_groups(groups, all[..at])
     invariant every key: Key { groups.has(key) or count_of(all[..at], key) == 0 }
 
-    groups.get_or_insert(reading.key, []).push(at)
+    groups.get_or_insert(fingerprint.key, []).push(at)
   }
 
   groups
 }
 
-spec fn are_groups(groups: Map<Key, List<Int>>, all: [Reading]) -> Bool {
+spec fn are_groups(groups: Map<Key, List<Int>>, all: [Fingerprint]) -> Bool {
   every key, group in groups {
     group.size == count_of(all, key)
       and group.all_distinct(each => each)
@@ -111,8 +114,8 @@ spec fn are_groups(groups: Map<Key, List<Int>>, all: [Reading]) -> Bool {
 // and below it in its section.
 data Bounds { first: Int, last: Int }
 
-fn bounds(saved: [Saved], before: [Reading], places: Map<Key, List<Int>>) -> List<Bounds> {
-  var found = before.map(reading => if places.get(reading.key) is some(own) {
+fn bounds(saved: [Saved], before: [Fingerprint], places: Map<Key, List<Int>>) -> List<Bounds> {
+  var found = before.map(fingerprint => if places.get(fingerprint.key) is some(own) {
     Bounds { first: own[0], last: own[own.size - 1] }
   } else {
     Bounds { first: 0, last: Int.max_value() }
@@ -134,8 +137,8 @@ fn bounds(saved: [Saved], before: [Reading], places: Map<Key, List<Int>>) -> Lis
 type Matcher {
   saved: [Saved],
   current: [Current],
-  before: [Reading],
-  now: [Reading],
+  before: [Fingerprint],
+  now: [Fingerprint],
   bounds: List<Bounds>,
 }
 

@@ -11,16 +11,18 @@ fn file(entries: [(Str, Section)]) -> List<Saved> {
   })
 }
 
-fn readings_of(saved: [Saved]) -> List<Reading> { saved.map(entry => readings.of(entry.lines)) }
+fn fingerprints_of(saved: [Saved]) -> List<Fingerprint> {
+  saved.map(entry => fingerprints.of(entry.lines))
+}
 
 // A title that ends in ! is disclosed.
 fn matched(saved: [Saved], titles: [Str]) -> Text {
   current = titles.map(title => Current {
-    reading: readings.of(lines(title.trim_suffix("!"))),
+    fingerprint: fingerprints.of(lines(title.trim_suffix("!"))),
     is_disclosed: title.ends_with("!"),
   })
 
-  pair(saved, readings_of(saved), current)
+  pair(saved, fingerprints_of(saved), current)
     .map(at => if at is some(found) { "{found}" } else { "-" })
     .join("")
 }
@@ -85,9 +87,9 @@ test "each entry is matched once, with one that reads the same" (
 
   found = pair(
     saved,
-    readings_of(saved),
+    fingerprints_of(saved),
     now.map(number => Current {
-      reading: readings.of(lines("clause {number}")),
+      fingerprint: fingerprints.of(lines("clause {number}")),
       is_disclosed: false,
     }),
   )

@@ -5,9 +5,9 @@ import ./descriptions { add_verbs, auxiliaries, delete_verbs, is_verb, move_verb
 import ./figures
 import ./redline { Span }
 import ./statement { Statement }
+import ./units
 import ./vocabulary
 import ./words { Word, lower_at, set_of }
-import ./units
 
 // One that `is_mention` names a clause, and says nothing of a change to it.
 pub data Part { text: List<Word>, is_mention: Bool = false }
@@ -73,14 +73,14 @@ const short_forms = set_of("cf eg ie viz vs incl excl approx min max")
 
 // Lists where each sentence but the first starts. A semicolon ends one too.
 fn sentence_starts(text: [Word]) -> List<Int> {
-  openers = descriptions.quotations(text)
+  quote_starts = descriptions.quotations(text)
   is_free = free_words(text)
   List.filled_by(text.size, at => at).filter(at => {
     if at == 0 or not text[at].follows_space { return false }
 
     // A full stop may be inside the mark that closes a quotation or brackets.
     if text[at - 1].text is "\"" | "'" | ")" {
-      return openers[at] is none and lower_at(text, at - 2) == "."
+      return quote_starts[at] is none and lower_at(text, at - 2) == "."
     }
 
     is_short_form = short_forms.has(lower_at(text, at - 2))
@@ -112,11 +112,12 @@ fn gives_way(label: [Word], sentence: [Word]) -> Bool {
 
 // A word is free if it's outside any quotation or citation.
 fn free_words(text: [Word]) -> List<Bool> {
-  openers = descriptions.quotations(text)
+  quote_starts = descriptions.quotations(text)
   cited = statement.cited_in(text)
   List.filled_by(
     text.size,
-    at => openers[at] is none and not cited.any(citation => citation.first <= at < citation.end),
+    at => quote_starts[at] is none
+      and not cited.any(citation => citation.first <= at < citation.end),
   )
 }
 
@@ -196,9 +197,10 @@ fn own_citation(text: [Word]) -> Citation? {
   change = before.find_where(word => is_action(word.lower) or word.lower is "now" | "\"" | "'")
     else figures.keys(before).find_where(figures.is_figure)
     else return if opens_comparison(before) and not is_subject(text, own) { none } else { own }
-  openers = descriptions.quotations(before)
+  quote_starts = descriptions.quotations(before)
   for at in change..before.size {
-    if openers[at] is none and (before[at].lower == "as" or comparing_cues.has(before[at].lower)) {
+    if quote_starts[at] is none
+        and (before[at].lower == "as" or comparing_cues.has(before[at].lower)) {
       return none
     }
   }

@@ -4,7 +4,7 @@ import ./comparison { Comparison, TokenPair }
 import ./dependence { Effects }
 import ./disclosure { Verdict }
 import ./draft
-import ./quotations
+import ./repeats
 import ./stakes { Stake }
 
 // `change` is a position in the comparison's edits.
@@ -57,7 +57,7 @@ pub fn review(sent: Str, returned: Str, list: Str) -> Review {
     findings,
     effects: dependence.trace_effects(compared),
     unmatched: outcome.unmatched,
-    repeated: quotations.repeated(compared),
+    repeated: repeats.find(compared),
     compared,
     items,
   }

@@ -48,10 +48,10 @@ pub fn contents(row: [Word]) -> [Word] {
 
 // Makes "Clause 7: deleted - not needed" of a row's cells.
 pub fn as_sentence(row: [Word]) -> List<Word> {
-  openers = descriptions.quotations(row)
+  quote_starts = descriptions.quotations(row)
   var found = List<Word>(), mark = ":"
   for at, word in row {
-    if word.text != "|" or openers[at] is not none {
+    if word.text != "|" or quote_starts[at] is not none {
       found.push(Word {
         ..word,
         follows_space: word.follows_space or words.lower_at(row, at - 1) == "|",

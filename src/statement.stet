@@ -121,8 +121,8 @@ const comparing_words =
 
 // A citation inside a quotation is only wording.
 pub fn cited_in(text: [Word]) -> List<Citation> {
-  openers = descriptions.quotations(text)
-  find_citations(text).filter(citation => openers[citation.first] is none)
+  quote_starts = descriptions.quotations(text)
+  find_citations(text).filter(citation => quote_starts[citation.first] is none)
 }
 
 // A list also cites by a bare number, as in "4.2: …", "deleted 7.3", "in 4.2" and "changed 4.2
@@ -206,12 +206,12 @@ fn name_end(text: [Word], start: Int) -> Int? {
 
 // Whether it uses one of these words, outside any quotation.
 pub fn Statement.says(self, is_wanted: fn(Str) -> Bool) -> Bool {
-  openers = descriptions.quotations(@text)
-  any at in 0..@text.size { openers[at] is none and is_wanted(@text[at].lower) }
+  quote_starts = descriptions.quotations(@text)
+  any at in 0..@text.size { quote_starts[at] is none and is_wanted(@text[at].lower) }
 }
 
 pub fn Statement.has_quotation(self) -> Bool {
-  descriptions.quotations(@text).any(opener => opener is not none)
+  descriptions.quotations(@text).any(quote_start => quote_start is not none)
 }
 
 // "We reject it" is one, and "the Buyer may reject the goods" isn't.
@@ -232,9 +232,9 @@ const staying_words =
 // As in "we have not deleted clause 7", "your change to 60 days is rejected" and "it remains 60
 // days".
 pub fn Statement.denies_change(self) -> Bool {
-  openers = descriptions.quotations(@text)
+  quote_starts = descriptions.quotations(@text)
   if any at in 0..@text.size {
-    openers[at] is none and (is_refusal(@text, at) or negates_verb(@text, at))
+    quote_starts[at] is none and (is_refusal(@text, at) or negates_verb(@text, at))
   } {
     return true
   }
@@ -287,10 +287,10 @@ pub type Repetition = times(Int) | everywhere
 
 // How often it says that a change was made, as "twice" and "throughout" do.
 pub fn Statement.repetition(self) -> Repetition {
-  openers = descriptions.quotations(@text)
+  quote_starts = descriptions.quotations(@text)
   keys = figures.keys(@text)
   for at, word in @text {
-    if openers[at] is not none { continue }
+    if quote_starts[at] is not none { continue }
     lead = lower_at(@text, at - 1)
     count = if lead == "both" { 2 } else { keys.get(at - 1)?.strip_prefix("=")?.to_int() }
     match word.lower[..] {

@@ -67,9 +67,9 @@ test "an edited paragraph's lines are read apart from its words" {
     ("clause 4{heading}, sent as {sent} at line 8", none, Origin.sent_line(8)),
     ("clause 4 at line 12{heading}, sent as {sent}", some(12), Origin.numbered),
   )
-  reading = of([edited.replace("clause 3.1 (Liability)", title)])
+  fingerprint = of([edited.replace("clause 3.1 (Liability)", title)])
   unlined = key(edited.replace("clause 3.1 (Liability)", "{sent}{heading}"))
-  expect reading.line == line and reading.key == Key { ..unlined, origin }
+  expect fingerprint.line == line and fingerprint.key == Key { ..unlined, origin }
 }
 
 test "any other line is one of the entry's words" {

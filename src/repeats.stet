@@ -4,7 +4,7 @@ import ./naming
 import ./report
 
 // Returns the edits whose entries could be about another sent paragraph, unless they say which.
-pub fn repeated(compared: Comparison) -> Set<Int> {
+pub fn find(compared: Comparison) -> Set<Int> {
   var found = Set<Int>(), index: Index? = none
   for at, change in compared.edits {
     if change.kind != :reworded { continue }

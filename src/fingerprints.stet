@@ -15,14 +15,14 @@ pub data Key { words: Text, heading: Text = "", origin: Origin = :numbered }
 // This leaves out spacing, line breaks and the remark about their list. `line` is an edited
 // paragraph's in the returned draft, and `text` has no lines. It `is_renamed` if it was sent under
 // another number.
-pub data Reading { text: Text, line: Int? = none, is_renamed: Bool = false, key: Key }
+pub data Fingerprint { text: Text, line: Int? = none, is_renamed: Bool = false, key: Key }
 
-pub fn of(lines: [Text]) -> Reading {
+pub fn of(lines: [Text]) -> Fingerprint {
   all = lines.flat_map(line => texts_of(line))
   is_change = all is [_, class, ":", ..] and Stake.from_name(class.lower_ascii()) is not none
   kept = all[..(if is_change { remark_start(lines, all) } else { none }) else all.size]
   (if is_change { by_sent_clause(kept) } else { none })
-    else Reading { text: without_lines(kept), key: Key { words: kept.join(" ") } }
+    else Fingerprint { text: without_lines(kept), key: Key { words: kept.join(" ") } }
 }
 
 // Returns the 9 of a text that starts "at line 9".
@@ -97,7 +97,7 @@ fn remark_start(lines: [Text], all: [Text]) -> Int? {
 // Makes one key of `AMOUNT: clause 3.1 (Cap) was: …` and `AMOUNT: clause 4.1 (Cap), sent as clause
 // 3.1 was: …`. Returns none for any other shape of title. A heading and a term are in their words,
 // so nothing inside those is taken for the report's own.
-fn by_sent_clause(entry: [Text]) -> Reading? {
+fn by_sent_clause(entry: [Text]) -> Fingerprint? {
   var name = List<Text>(), new_name = List<Text>(), titles = List<Text>()
   var at = 3, depth = 0, is_in_term = false, is_renumbered = false
   var line: Int? = none, origin = Origin.numbered
@@ -106,7 +106,7 @@ fn by_sent_clause(entry: [Text]) -> Reading? {
       if entry[at..] is ["was", ":", ..] {
         parts = [entry[..3].join(" "), name.join(" "), without_target_lines(entry[at..])]
         key = Key { words: parts.join("\n"), heading: titles.join(" "), origin }
-        return Reading {
+        return Fingerprint {
           text: without_lines(entry),
           line,
           is_renamed: is_renumbered and name != new_name,

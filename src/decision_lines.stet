@@ -1,15 +1,21 @@
-// Follows edited paragraphs with no number to their new lines. An entry only gives the sent line
-// where it has to, and otherwise its quoted words show which sent paragraph it's about.
+// Keeps a decision with its entry where that's known by a line, as a paragraph with no number is.
+// An entry only gives the sent line where it has to, and otherwise its quoted words show which sent
+// paragraph it's about.
 import ./comparison { Comparison }
+import ./fingerprints { Key, Origin, Fingerprint }
 import ./naming
-import ./readings { Key, Origin, Reading }
 import ./review { Point, Review }
 
-pub data Followed { saved: List<Reading>, current: List<Reading> }
+pub data Followed { saved: List<Fingerprint>, current: List<Fingerprint> }
 
 // `now` is how each of the points reads, and `before` each saved entry. Returns those with a key
 // that's the same for the same sent paragraph, wherever that's known.
-pub fn follow(reviewed: Review, points: [Point], before: [Reading], now: [Reading]) -> Followed {
+pub fn follow(
+  reviewed: Review,
+  points: [Point],
+  before: [Fingerprint],
+  now: [Fingerprint],
+) -> Followed {
   claim are_followed(before, result.saved) and are_followed(now, result.current)
 
   origins = trace(reviewed, points, before, now)
@@ -18,9 +24,9 @@ pub fn follow(reviewed: Review, points: [Point], before: [Reading], now: [Readin
   // sent with, then or now, the heading may be another clause's too.
   var rehoused = Set<Text>()
   for all in [before, now] {
-    for reading in all {
-      if reading.is_renamed and reading.key.origin is :sent_line(_) {
-        rehoused.add(reading.key.words)
+    for fingerprint in all {
+      if fingerprint.is_renamed and fingerprint.key.origin is :sent_line(_) {
+        rehoused.add(fingerprint.key.words)
       }
     }
   }
@@ -32,30 +38,34 @@ pub fn follow(reviewed: Review, points: [Point], before: [Reading], now: [Readin
 }
 
 // Only a bare line is replaced, and only a paragraph loses its heading.
-pub spec fn are_followed(all: [Reading], followed: [Reading]) -> Bool {
-  followed.size == all.size and every at, reading in all {
+pub spec fn are_followed(all: [Fingerprint], followed: [Fingerprint]) -> Bool {
+  followed.size == all.size and every at, fingerprint in all {
     spec key = followed[at].key
-    key.words == reading.key.words
-      and (key.origin == reading.key.origin or reading.key.origin is :returned_line(_))
-      and (key.heading == reading.key.heading or key.origin is :sent_line(_))
+    key.words == fingerprint.key.words
+      and (key.origin == fingerprint.key.origin or fingerprint.key.origin is :returned_line(_))
+      and (key.heading == fingerprint.key.heading or key.origin is :sent_line(_))
   }
 }
 
-fn with_origins(all: [Reading], origins: Map<Int, Origin>, rehoused: Set<Text>) -> List<Reading> {
+fn with_origins(
+  all: [Fingerprint],
+  origins: Map<Int, Origin>,
+  rehoused: Set<Text>,
+) -> List<Fingerprint> {
   claim are_followed(all, result)
 
   List.filled_by(all.size, at => {
     var key = copy all[at].key
     if key.origin is :returned_line(_) and origins.get(at) is some(known) { key.origin = known }
     if key.origin is :sent_line(_) and rehoused.has(key.words) { key.heading = "" }
-    Reading { ..all[at], key }
+    Fingerprint { ..all[at], key }
   })
 }
 
 // The sent paragraphs of some entries, by the entries' positions. The rest go by their titles.
 data Origins { saved: Map<Int, Origin>, current: Map<Int, Origin> }
 
-fn trace(reviewed: Review, points: [Point], before: [Reading], now: [Reading]) -> Origins {
+fn trace(reviewed: Review, points: [Point], before: [Fingerprint], now: [Fingerprint]) -> Origins {
   var found = Origins { saved: Map(), current: Map() }
   saved_by_words = paragraphs_by_words(before)
   for words, current in paragraphs_by_words(now) {
@@ -73,11 +83,11 @@ fn trace(reviewed: Review, points: [Point], before: [Reading], now: [Reading]) -
 }
 
 // Groups the entries whose titles have a line, and that read alike apart from it.
-fn paragraphs_by_words(all: [Reading]) -> Map<Text, List<Int>> {
+fn paragraphs_by_words(all: [Fingerprint]) -> Map<Text, List<Int>> {
   var groups = Map<Text, List<Int>>()
-  for at, reading in all {
-    if reading.line is not none or reading.key.origin != :numbered {
-      groups.get_or_insert(reading.key.words, []).push(at)
+  for at, fingerprint in all {
+    if fingerprint.line is not none or fingerprint.key.origin != :numbered {
+      groups.get_or_insert(fingerprint.key.words, []).push(at)
     }
   }
 
@@ -107,8 +117,8 @@ fn origin_of(compared: Comparison, clause: Int) -> Origin {
 pub fn confusable(
   compared: Comparison,
   points: [Point],
-  before: [Reading],
-  now: [Reading],
+  before: [Fingerprint],
+  now: [Fingerprint],
 ) -> Set<Int> {
   (saved, current) = (keys_by_text(before), keys_by_text(now))
   var found = Set<Int>(), is_same = Map<Text, Bool>()
@@ -126,8 +136,11 @@ pub fn confusable(
   found
 }
 
-fn keys_by_text(all: [Reading]) -> Map<Text, Set<Key>> {
+fn keys_by_text(all: [Fingerprint]) -> Map<Text, Set<Key>> {
   var found = Map<Text, Set<Key>>()
-  for reading in all { found.get_or_insert(reading.text, Set()).add(reading.key) }
+  for fingerprint in all {
+    found.get_or_insert(fingerprint.text, Set()).add(fingerprint.key)
+  }
+
   found
 }

@@ -4,7 +4,7 @@ import ./draft
 // Whether the edit of the first "£40" could be in another paragraph.
 fn is_repeated(sent: Str) -> Bool {
   (before, after) = sent.cut_text("£40")
-  repeated(comparison.compare(draft.read(sent), draft.read("{before}£42{after else ""}"))).has(0)
+  find(comparison.compare(draft.read(sent), draft.read("{before}£42{after else ""}"))).has(0)
 }
 
 const price = "at our own cost and with all due care for £40 each."
@@ -34,5 +34,5 @@ test "two paragraphs that are merged, and one that reads as they then do" {
   rest = "Valves are made of brass. Each costs £40."
   sent = "Valves are made of brass.\n\nEach costs £40.\n\nSensors\n\n{rest}"
   returned = "{rest.replace("40", "42")}\n\nSensors\n\n{rest}"
-  expect repeated(comparison.compare(draft.read(sent), draft.read(returned))).has(0)
+  expect find(comparison.compare(draft.read(sent), draft.read(returned))).has(0)
 }
