@@ -1,6 +1,7 @@
 // Says which clause is meant, as a lawyer would.
 import ./definitions
 import ./draft { Draft }
+import ./entry_words
 import ./headings
 import ./words
 
@@ -33,14 +34,14 @@ pub fn scoped_name(draft: Draft, clause: Int) -> Text {
 fn name_under(draft: Draft, clause: Int, lineage: [Int]) -> Text {
   line = draft.clauses[clause].line
   match lineage.first_where(each => draft.clauses[each].number != "") {
-    none => "the text at line {line}"
+    none => "the text {entry_words.at_line} {line}"
     some(outer) if outer == clause => numbered_name(draft, clause)
-    some(outer) => "{numbered_name(draft, outer)} at line {line}"
+    some(outer) => "{numbered_name(draft, outer)} {entry_words.at_line} {line}"
   }
 }
 
 pub fn is_named_by_line(draft: Draft, clause: Int) -> Bool {
-  name(draft, clause).ends_with(" at line {draft.clauses[clause].line}")
+  name(draft, clause).ends_with(" {entry_words.at_line} {draft.clauses[clause].line}")
 }
 
 // Names the nearest clause with a number, from this one up. It's "" if there's none.

@@ -3,10 +3,12 @@ part reply
 
 import printf
 import unicode/wrapping
+import ./change_list { Item }
 import ./comparison { Comparison, Crossing, Edit, Excerpt, TokenPair, Version }
 import ./decisions { Decided }
 import ./dependence { ChangedTerm, Link, Shifted }
 import ./draft { Draft }
+import ./entry_words { Label }
 import ./marks { Section }
 import ./moves { End, Move }
 import ./naming { name, titled }
@@ -35,6 +37,11 @@ fn Page.entry(edit self, title: Str) {
 }
 
 fn Page.detail(edit self, text: Str) { @line("  ", text) }
+
+// Adds a line of an entry. A decision is fitted by these, so each has to have a `Label`.
+fn Page.labeled(edit self, label: Label, text: Str) {
+  @line("  {label.text.pad_end(label.width)}", text)
+}
 
 fn Page.heading(edit self, title: Str, count: Int) {
   if count > 0 { @text.add("\n== {title} ==\n") }
@@ -211,13 +218,14 @@ fn Page.legend(edit self, whose: Str) {
 fn Page.finding(edit self, reviewed: Review, finding: Finding) {
   @change(reviewed, "{finding.stake.name.upper_ascii()}: ", finding.change)
   match finding.verdict {
-    :disclosed(item) =>
-      @detail("Line {reviewed.items[item].line} of the list says: {reviewed.items[item].text}")
-    :undisclosed(some(item)) => @detail(
-      "Line {reviewed.items[item].line} of the list names the clause but says only: {reviewed.items[item].text}"
-    )
+    :disclosed(item) => @remark(reviewed.items[item], entry_words.says)
+    :undisclosed(some(item)) => @remark(reviewed.items[item], "{entry_words.says_only}:")
     :undisclosed(none) => {}
   }
+}
+
+fn Page.remark(edit self, item: Item, says: Str) {
+  @detail("{entry_words.remark_start} {item.line} {says} {item.text}")
 }
 
 fn Page.change(edit self, reviewed: Review, class: Str, index: Int) {
@@ -232,16 +240,16 @@ fn Page.change(edit self, reviewed: Review, class: Str, index: Int) {
       quote(compared.returned, change.now, "", "")
     }
 
-    @line("  words:     ", moved)
-    @line("  was under: ", holder(compared.sent.draft, move.was))
-    @line("  now under: ", holder(compared.returned.draft, move.now))
+    @labeled(:words, moved)
+    @labeled(:was_under, holder(compared.sent.draft, move.was))
+    @labeled(:now_under, holder(compared.returned.draft, move.now))
   } else {
     if not change.was.clauses.is_empty() {
-      @line("  was: ", quote(compared.sent, change.was, "[-", "-]"))
+      @labeled(:was, quote(compared.sent, change.was, "[-", "-]"))
     }
 
     if not change.now.clauses.is_empty() {
-      @line("  now: ", quote(compared.returned, change.now, "[+", "+]"))
+      @labeled(:now, quote(compared.returned, change.now, "[+", entry_words.added_end))
     }
   }
 
@@ -256,14 +264,14 @@ fn place(compared: Comparison, change: Edit, is_repeated: Bool) -> Text {
   if change.move() is some(move) { return place_of_move(compared, move) }
   was = change.was.clauses.first().map(clause => name(compared.sent.draft, clause))
   clause = change.now.clauses.first()
-    else return "sent {titled(compared.sent.draft, change.was.clauses[0])} is deleted"
+    else return "{entry_words.sent} {titled(compared.sent.draft, change.was.clauses[0])} is deleted"
   now = titled(compared.returned.draft, clause)
-  sent_as = was else return "{now} is new"
+  sent_name = was else return "{now} is new"
   was_numbered = compared.sent.draft.numbers_above(change.was.clauses[0])
   if was_numbered == compared.returned.draft.numbers_above(clause) and not is_repeated {
     now
   } else {
-    "{now}, sent as {sent_as}"
+    "{now}{entry_words.sent_as} {sent_name}"
   }
 }
 
@@ -371,9 +379,9 @@ fn items_only_in(range: Range, other: Range) -> List<Text> {
 
 fn Page.targets(edit self, compared: Comparison, pair: TokenPair) {
   before = compared.sent.references[pair.sent]
-  @line("  pointed to: ", pointee(compared.sent.draft, before, "sent "))
-  @line(
-    "  points to:  ",
+  @labeled(:pointed_to, pointee(compared.sent.draft, before, "sent "))
+  @labeled(
+    :points_to,
     pointee(compared.returned.draft, compared.returned.references[pair.returned], ""),
   )
   if not before.opening.is_empty() { return }
