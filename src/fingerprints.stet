@@ -138,7 +138,7 @@ fn line_at_start(text: [Text]) -> Int? {
 }
 
 fn without_lines(text: [Text]) -> Text {
-  var kept = List<Text>()
+  var kept = List<Str>()
   for at, word in text {
     if at < at_line.size or line_at_start(text[at - at_line.size..]) is none { kept.push(word) }
   }
@@ -188,7 +188,7 @@ fn remark_start(lines: [Text], all: [Text]) -> Int? {
     is_quotation = line.char_count() <= report.width
       and (starts_label(own) or (margin is some(left) and indent >= left + hanging_indent))
     for at in start..start + own.size {
-      if starts_label(all[at..]) { is_past_title = true }
+      is_past_title = is_past_title or starts_label(all[at..])
       if is_quotation or not is_past_title or not starts_remark(all[at..]) { continue }
       if at == start or not any end in at..all.size { all[end..].starts_with(added_end) } {
         return at
