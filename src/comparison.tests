@@ -1,3 +1,5 @@
+import ./helpers { made_up_word }
+
 // Shows the edits as "old>new", then each renumbered reference with ~ and each redirected with !.
 fn found(sent: Str, returned: Str) -> Text {
   result = compare(draft.read(sent), draft.read(returned))
@@ -228,8 +230,7 @@ test "a figure is never a renumbered reference, whatever it counts" (
   letters: [u8; 5],
   is_capitalized: Bool,
 ) {
-  // No word that the program knows starts with a z.
-  made_up = "z" + letters.map(byte => 'a' + byte % 26).utf8_lossy()
+  made_up = made_up_word(letters)
   unit = if is_capitalized { words.capitalized(made_up) } else { made_up }
   for form in figure_forms {
     expect after_insertion(form.replace("?", unit), "2.1", "2.2") == "2.1>2.2|>{audit}"
@@ -372,7 +373,7 @@ test "a figure at the end of its phrase isn't a renumbered reference" {
 test "a bare number is only a sure reference after words that call for a clause" (
   letters: [u8; 5],
 ) {
-  made_up = "z" + letters.map(byte => 'a' + byte % 26).utf8_lossy()
+  made_up = made_up_word(letters)
   ending = each(".", ", or pay.", " in every case.", " and the rest.")
   for form in [
     "Keep the ? under #",
@@ -408,7 +409,7 @@ test "after a reference with a dot, a number with a dot is one too, whatever wor
   letters: [u8; 5],
   is_capitalized: Bool,
 ) {
-  made_up = "z" + letters.map(byte => 'a' + byte % 26).utf8_lossy()
+  made_up = made_up_word(letters)
   word = if is_capitalized { words.capitalized(made_up) } else { made_up }
   for form in dotted_lists {
     expect after_insertion(form.replace("?", word), "2.1", "2.2") == ">{audit}|~2.2"

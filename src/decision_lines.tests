@@ -1,4 +1,5 @@
 import ./decisions
+import ./helpers { with_marks }
 import ./marks
 import ./report
 import ./review
@@ -7,16 +8,10 @@ import ./review
 // that each of the second draft's entries gets, or "-". Notes 1, 3, … are objections.
 fn carried(sent: Str, first: Str, second: Str) -> Text {
   before = review.review(sent, first, "")
-  var marked = ""
-  for at, piece in report.write(before, decisions.decide(before, []))
-      .split_text("> undecided")
-      .list() {
-    if at > 0 {
-      marked.add("> {if at % 2 == 1 { "accept" } else { "object" }}: {at - 1}")
-    }
-
-    marked.add(piece)
-  }
+  marked = with_marks(
+    report.write(before, decisions.decide(before, [])),
+    at => "{if at % 2 == 0 { "accept" } else { "object" }}: {at}",
+  )
 
   now = review.review(sent, second, "")
   decided = decisions.decide(now, marks.read(marked))

@@ -1,21 +1,10 @@
+import ./helpers { with_marks }
 import ./marks { Answer }
 import ./review
 
 fn report_with(sent: Str, returned: Str, items: Str, marked: Str) -> Text {
   reviewed = review.review(sent, returned, items)
   report.write(reviewed, decide(reviewed, marks.read(marked)))
-}
-
-// Fills in the undecided entries of a report, in order.
-fn with_marks(text: Str, given: [Str]) -> Text {
-  var marked = "", next = 0
-  for line in text.lines() {
-    is_open = line == "> undecided" and next < given.size
-    marked.add("{if is_open { "> {given[next]}" } else { copy line }}\n")
-    if is_open { next += 1 }
-  }
-
-  marked
 }
 
 fn marks_in(text: Str) -> Text {
@@ -46,8 +35,7 @@ const changed = """
 const list = "Clause 2.3: from 30 to 45 days."
 
 fn marked_as(answers: [Answer?]) -> Text {
-  given = answers.map(answer => answer?.name else "undecided")
-  with_marks(report_with(contract, changed, list, ""), given)
+  with_marks(report_with(contract, changed, list, ""), at => answers[at]?.name else "undecided")
 }
 
 // Returns the lines that aren't counts, headings or marks.
@@ -70,10 +58,11 @@ test "deciding hides nothing, and the report can be used in turn" (answers: [Ans
 }
 
 test "only what's accepted and undisclosed or redirected moves" {
-  marked = with_marks(report_with(contract, changed, list, ""), [
+  given = [
     "accept: 1", "object: 2", "accept: 3", "undecided", "accept: 5", "object: 6", "accept: 7",
     "accept: 8",
-  ])
+  ]
+  marked = with_marks(report_with(contract, changed, list, ""), at => given[at])
   decided = report_with(contract, changed, list, marked)
   expect marks_in(decided)
     == "object: 2|undecided|object: 6|accept: 1|accept: 3|accept: 5|accept: 7|accept: 8"
@@ -87,7 +76,7 @@ test "only what's accepted and undisclosed or redirected moves" {
 
 test "a decision that fits nothing is shown once, as the file had it" {
   returned = contract.replace("new", "used")
-  marked = with_marks(report_with(contract, returned, "", ""), ["OBJECT:  We\tneed new ones"])
+  marked = with_marks(report_with(contract, returned, "", ""), _ => "OBJECT:  We\tneed new ones")
     .replace("  now: ", "\tnow:  ")
   decided = report_with(contract, contract, "", marked)
   expect decided.ends_with("""
@@ -150,7 +139,7 @@ test "a decision covers the same change to the same clause, and no other" (
     else => "undecided"
   })
 
-  marked = with_marks(report.write(before, decide(before, [])), given.map(mark => mark[..]))
+  marked = with_marks(report.write(before, decide(before, [])), at => given[at])
   now = review.review(sent, second.draft(), second.list())
   decided = decide(now, marks.read(marked))
   for point in now.points() {
@@ -205,7 +194,7 @@ test "nothing that they write is a mark, or keeps mine from fitting" (
   expect saved.size == reviewed.points().size and saved.all(entry => entry.decision is none)
 
   // The marks are on a report that quotes their list, and are used without it.
-  marked = report.write(reviewed, decide(reviewed, saved)).replace("\n> undecided", "\n> accept")
+  marked = with_marks(report.write(reviewed, decide(reviewed, saved)), _ => "accept")
   unlisted = review.review(contract, returned, "")
   decided = decide(unlisted, marks.read(marked))
   expect decided.accepts_all(unlisted) and decided.unfitted.is_empty()
@@ -218,7 +207,7 @@ fn reply_to(returned: Str, marked: Str) -> Text? {
 
 test "the reply has the note on each objection, in order, and no other" (answers: [Answer; 8]) {
   given = List.filled_by(8, at => "{answers[at].name}: Note {at}")
-  marked = with_marks(report_with(contract, changed, list, ""), given.map(mark => mark[..]))
+  marked = with_marks(report_with(contract, changed, list, ""), at => given[at])
   letter = reply_to(changed, marked) else panic("everything is decided")
   objected = List.filled_by(8, at => at).filter(at => answers[at] == :object)
   expect letter.lines().filter_map(line => line.strip_prefix("  Note ")?.to_int()) == objected
@@ -229,7 +218,7 @@ test "the reply has the note on each objection, in order, and no other" (answers
 test "a long note is one line in the report, and is wrapped in the reply" {
   returned = contract.replace("new", "used")
   note = "{"Our client needs new pumps. ".repeat(4)}Please\trestore them."
-  marked = with_marks(report_with(contract, returned, list, ""), ["object: {note}"])
+  marked = with_marks(report_with(contract, returned, list, ""), _ => "object: {note}")
   expect marks_in(report_with(contract, returned, list, marked)) == "object: {note}"
   expect reply_to(returned, marked)?.ends_with("""
     * clause 1.1 (Definitions)

@@ -1,4 +1,5 @@
 import ./draft
+import ./helpers { made_up_word }
 
 // Shows each changed term with its dependents' numbers, and then the other clauses that shifted.
 fn effects(sent: Str, returned: Str) -> Text {
@@ -219,7 +220,8 @@ test "a term is followed between its singular and its plural, whatever it starts
   ending: Ending,
   is_defined_in_plural: Bool,
 ) {
-  start = "Za" + letters.map(byte => 'a' + byte % 26).utf8_lossy()
+  // It needs a vowel, since a word of one syllable, such as "Prix", has no Latin plural.
+  start = made_up_word(letters, "Za")
   (singular, plural) = (start + ending.singular, start + ending.plural)
   (term, used) = if is_defined_in_plural { (plural, singular) } else { (singular, plural) }
   sent =

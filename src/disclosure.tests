@@ -1,4 +1,5 @@
 import ./draft
+import ./helpers { made_up_word }
 
 // Shows each edit as + if it's disclosed, ? if only its clause is named, and - otherwise.
 fn verdicts(sent: Str, returned: Str, list: Str) -> Text {
@@ -486,7 +487,7 @@ fn Act.ending(self) -> Text {
 }
 
 test "a verb announces what it's said of, and nothing that holds it" (letters: [u8; 5]) {
-  thing = each("z" + letters.map(byte => 'a' + byte % 26).utf8_lossy(), "records", "\"records\"")
+  thing = each(made_up_word(letters), "records", "\"records\"")
   for act in Act.all {
     (verb, target, ending) = (act.verb, act.target, act.ending())
     for item in [
@@ -669,7 +670,7 @@ test "whatever else an item says, a like edit beside its own stays undisclosed" 
   letters: [u8; 5],
   is_in_same_clause: Bool,
 ) {
-  made_up = "z" + letters.map(byte => 'a' + byte % 26).utf8_lossy()
+  made_up = made_up_word(letters)
   text = "1. Work\n1.1 <{if is_in_same_clause { " " } else { "\n1.2 " }}>"
   sent = text.replace("<", sentence(0, none)).replace(">", sentence(1, none))
   returned = text.replace("<", sentence(0, tweak)).replace(">", sentence(1, tweak))

@@ -1,13 +1,10 @@
-import ./draft
+import ./helpers { compare_marked }
 
 // The text has the old words and the new ones as <old|new>.
 fn stake(text: Str) -> List<Stake> {
-  [start, was, now, end] = text.split_in(marks) else panic("the text has one <old|new>")
-  compared = comparison.compare(draft.read(start + was + end), draft.read(start + now + end))
+  compared = compare_marked(text)
   compared.edits.map(change => of(compared, change))
 }
-
-const marks = ascii_set("<|>")
 
 test "amounts" {
   expect stake(

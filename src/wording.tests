@@ -1,11 +1,9 @@
-const marks = ascii_set("<|>")
+import ./helpers { compare_marked }
 
 // The text has the old words and the new ones as <old|new>. Returns whether the item fits each
 // edit.
 fn fits(text: Str, item: Str) -> Bool {
-  [start, was, now, end] = text.split_in(marks) else panic("the text has one <old|new>")
-  compared =
-    comparison.compare(draft.read("1. {start}{was}{end}"), draft.read("1. {start}{now}{end}"))
+  compared = compare_marked("1. {text}")
   expect not compared.edits.is_empty()
   sent = Wording.new(compared.sent.draft)
   returned = Wording.new(compared.returned.draft)
