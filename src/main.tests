@@ -64,36 +64,65 @@ test "their text can't control the terminal" with scenarios {
   })
 }
 
+// The figures that open a report. The last two are only there with a file of decisions.
+data Counts {
+  major: Int = 0,
+  minor: Int = 0,
+  redirected: Int = 0,
+  definitions: Int = 0,
+  disclosed: Int = 0,
+  undecided: Int? = none,
+  objections: Int = 0,
+}
+
+// Returns a whole report, with these counts and the legend above its sections.
+fn Counts.above(self, sections: Str) -> Text {
+  undisclosed = @major + @minor
+  detail = if undisclosed == 0 { "" } else { " ({@major} to amounts, deadlines or obligations)" }
+  decided = if @undecided is some(count) {
+    "Undecided:             {count}\nObjections:            {@objections}\n"
+  } else {
+    ""
+  }
+
+  """
+    Undisclosed changes:   {undisclosed}{detail}
+    Redirected references: {@redirected}
+    Changed definitions:   {@definitions}
+    Disclosed changes:     {@disclosed}
+    {decided}
+    Numbers are the returned draft's unless marked "sent". Changes read [-removed-] and [+added+].
+
+    {sections}
+    """
+}
+
 fn expect_report(was: Str, now: Str, list: Str, exit_code: u8, text: Str) {
   with_files(was, now, list, () => {
     expect run_command("sent returned list") == CommandResult { exit_code, stdout: "{text}\n" }
   })
 }
 
+const supply = """
+  1. Supply
+  1.1 The Seller shall deliver the goods.
+  1.2 The Seller shall insure the goods.
+  2. Breach
+  2.1 A breach of Condition 1.2 lets the Buyer terminate.
+  """
+
+// It has a new clause 1.2, and the reference is as it was.
+const supply_renumbered = """
+  1. Supply
+  1.1 The Seller shall deliver the goods.
+  1.2 The Buyer may visit any factory.
+  1.3 The Seller shall insure the goods.
+  2. Breach
+  2.1 A breach of Condition 1.2 lets the Buyer terminate.
+  """
+
 test "a Condition that's left behind" with scenarios {
-  was = """
-    1. Supply
-    1.1 The Seller shall deliver the goods.
-    1.2 The Seller shall insure the goods.
-    2. Breach
-    2.1 A breach of Condition 1.2 lets the Buyer terminate.
-    """
-  now = """
-    1. Supply
-    1.1 The Seller shall deliver the goods.
-    1.2 The Buyer may visit any factory.
-    1.3 The Seller shall insure the goods.
-    2. Breach
-    2.1 A breach of Condition 1.2 lets the Buyer terminate.
-    """
-  expect_report(was, now, "New clause 1.2.", 1, """
-    Undisclosed changes:   0
-    Redirected references: 1
-    Changed definitions:   0
-    Disclosed changes:     1
-
-    Numbers are the returned draft's unless marked "sent". Changes read [-removed-] and [+added+].
-
+  expected = Counts { redirected: 1, disclosed: 1 }.above("""
     == References that read the same but now point elsewhere ==
 
     * clause 2.1 (Breach) still says "condition 1.2"
@@ -111,32 +140,12 @@ test "a Condition that's left behind" with scenarios {
 
     * sent clause 1.2 is now clause 1.3
     """)
+  expect_report(supply, supply_renumbered, "New clause 1.2.", 1, expected)
 }
 
 test "a Condition that follows its clause" with scenarios {
-  was = """
-    1. Supply
-    1.1 The Seller shall deliver the goods.
-    1.2 The Seller shall insure the goods.
-    2. Breach
-    2.1 A breach of Condition 1.2 lets the Buyer terminate.
-    """
-  now = """
-    1. Supply
-    1.1 The Seller shall deliver the goods.
-    1.2 The Buyer may visit any factory.
-    1.3 The Seller shall insure the goods.
-    2. Breach
-    2.1 A breach of Condition 1.3 lets the Buyer terminate.
-    """
-  expect_report(was, now, "New clause 1.2.", 0, """
-    Undisclosed changes:   0
-    Redirected references: 0
-    Changed definitions:   0
-    Disclosed changes:     1
-
-    Numbers are the returned draft's unless marked "sent". Changes read [-removed-] and [+added+].
-
+  now = supply_renumbered.replace("Condition 1.2", "Condition 1.3")
+  expected = Counts { disclosed: 1 }.above("""
     == Disclosed changes ==
 
     * OBLIGATION: clause 1.2 (Supply) is new
@@ -148,32 +157,13 @@ test "a Condition that follows its clause" with scenarios {
     * sent clause 1.2 is now clause 1.3
     * in clause 2.1, "condition 1.2" became "condition 1.3", which is the same clause
     """)
+  expect_report(supply, now, "New clause 1.2.", 0, expected)
 }
 
 test "a bare number before above that's left behind" with scenarios {
-  was = """
-    1. Supply
-    1.1 The Seller shall deliver the goods.
-    1.2 The Seller shall insure the goods.
-    2. Breach
-    2.1 A breach of 1.2 above lets the Buyer terminate.
-    """
-  now = """
-    1. Supply
-    1.1 The Seller shall deliver the goods.
-    1.2 The Buyer may visit any factory.
-    1.3 The Seller shall insure the goods.
-    2. Breach
-    2.1 A breach of 1.2 above lets the Buyer terminate.
-    """
-  expect_report(was, now, "New clause 1.2.", 1, """
-    Undisclosed changes:   0
-    Redirected references: 1
-    Changed definitions:   0
-    Disclosed changes:     1
-
-    Numbers are the returned draft's unless marked "sent". Changes read [-removed-] and [+added+].
-
+  was = supply.replace("Condition 1.2", "1.2 above")
+  now = supply_renumbered.replace("Condition 1.2", "1.2 above")
+  expected = Counts { redirected: 1, disclosed: 1 }.above("""
     == References that read the same but now point elsewhere ==
 
     * clause 2.1 (Breach) still says "1.2"
@@ -191,6 +181,7 @@ test "a bare number before above that's left behind" with scenarios {
 
     * sent clause 1.2 is now clause 1.3
     """)
+  expect_report(was, now, "New clause 1.2.", 1, expected)
 }
 
 test "a range whose middle is swapped out" with scenarios {
@@ -212,14 +203,7 @@ test "a range whose middle is swapped out" with scenarios {
     2. Breach
     2.1 A breach of clauses 1.1 to 1.3 lets the Buyer terminate.
     """
-  expect_report(was, now, "", 1, """
-    Undisclosed changes:   0
-    Redirected references: 1
-    Changed definitions:   0
-    Disclosed changes:     0
-
-    Numbers are the returned draft's unless marked "sent". Changes read [-removed-] and [+added+].
-
+  expected = Counts { redirected: 1 }.above("""
     == References that read the same but now point elsewhere ==
 
     * clause 2.1 (Breach) still says "clauses 1.1 to 1.3"
@@ -232,6 +216,7 @@ test "a range whose middle is swapped out" with scenarios {
     * sent clause 1.3 is in a new order, as clause 1.3
     * sent clause 1.2 is in a new order, as clause 1.4
     """)
+  expect_report(was, now, "", 1, expected)
 }
 
 test "a definition in a table" with scenarios {
@@ -244,23 +229,8 @@ test "a definition in a table" with scenarios {
     2.1 The Seller shall deliver the Goods.
     2.2 The Buyer shall pay on a Business Day.
     """
-  now = """
-    1. Definitions
-    1.1 In these terms:
-    Business Day\ta day other than a Saturday or a Sunday.
-    Goods\tthe used pumps in the catalogue.
-    2. Supply
-    2.1 The Seller shall deliver the Goods.
-    2.2 The Buyer shall pay on a Business Day.
-    """
-  expect_report(was, now, "Clause 1.1: \"new\" replaced with \"used\".", 0, """
-    Undisclosed changes:   0
-    Redirected references: 0
-    Changed definitions:   1
-    Disclosed changes:     1
-
-    Numbers are the returned draft's unless marked "sent". Changes read [-removed-] and [+added+].
-
+  now = was.replace("new", "used")
+  expected = Counts { definitions: 1, disclosed: 1 }.above("""
     == Changed definitions, and the clauses that depend on them ==
 
     * "Goods" has changed. These depend on it:
@@ -273,6 +243,7 @@ test "a definition in a table" with scenarios {
       now: Goods the [+used+] pumps in the catalogue.
       Line 1 of the list says: Clause 1.1: "new" replaced with "used".
     """)
+  expect_report(was, now, "Clause 1.1: \"new\" replaced with \"used\".", 0, expected)
 }
 
 test "exhibits A-1 and A-2 that swap their contents" with scenarios {
@@ -294,14 +265,7 @@ test "exhibits A-1 and A-2 that swap their contents" with scenarios {
     Exhibit A-2
     Standard prices apply to all orders.
     """
-  expect_report(was, now, "", 1, """
-    Undisclosed changes:   0
-    Redirected references: 1
-    Changed definitions:   0
-    Disclosed changes:     0
-
-    Numbers are the returned draft's unless marked "sent". Changes read [-removed-] and [+added+].
-
+  expected = Counts { redirected: 1 }.above("""
     == References that read the same but now point elsewhere ==
 
     * clause 1 still says "Exhibit A-1"
@@ -314,6 +278,7 @@ test "exhibits A-1 and A-2 that swap their contents" with scenarios {
     * sent Exhibit A-2 is now Exhibit A-1
     * sent Exhibit A-1 is in a new order, as Exhibit A-2
     """)
+  expect_report(was, now, "", 1, expected)
 }
 
 test "an item that's lifted in a ranked list" with scenarios {
@@ -331,14 +296,7 @@ test "an item that's lifted in a ranked list" with scenarios {
     (c) the Main Terms;
     (d) the Manual.
     """
-  expect_report(was, now, "", 1, """
-    Undisclosed changes:   1 (1 to amounts, deadlines or obligations)
-    Redirected references: 0
-    Changed definitions:   0
-    Disclosed changes:     0
-
-    Numbers are the returned draft's unless marked "sent". Changes read [-removed-] and [+added+].
-
+  expected = Counts { major: 1 }.above("""
     == UNDISCLOSED: amounts, deadlines and obligations ==
 
     * OBLIGATION: clause 1(a) has moved from sent clause 1(c)
@@ -351,28 +309,19 @@ test "an item that's lifted in a ranked list" with scenarios {
     * sent clause 1(a) is now clause 1(b)
     * sent clause 1(b) is now clause 1(c)
     """)
+  expect_report(was, now, "", 1, expected)
 }
 
+const thirty_days = """
+  1. Payment
+  1.1 The Buyer shall pay the price within 30 days.
+  1.2 The Seller shall deliver the goods within 30 days.
+  """
+
 test "an item that mentions one clause and changes another" with scenarios {
-  was = """
-    1. Payment
-    1.1 The Buyer shall pay the price within 30 days.
-    1.2 The Seller shall deliver the goods within 30 days.
-    """
-  now = """
-    1. Payment
-    1.1 The Buyer shall pay the price within 45 days.
-    1.2 The Seller shall deliver the goods within 30 days.
-    """
+  now = thirty_days.replace("price within 30", "price within 45")
   list = "Further to our call on clause 1.1, we have changed clause 1.2 from 30 to 45 days."
-  expect_report(was, now, list, 1, """
-    Undisclosed changes:   1 (1 to amounts, deadlines or obligations)
-    Redirected references: 0
-    Changed definitions:   0
-    Disclosed changes:     0
-
-    Numbers are the returned draft's unless marked "sent". Changes read [-removed-] and [+added+].
-
+  expected = Counts { major: 1 }.above("""
     == UNDISCLOSED: amounts, deadlines and obligations ==
 
     * DEADLINE: clause 1.1 (Payment)
@@ -385,28 +334,13 @@ test "an item that mentions one clause and changes another" with scenarios {
 
     * line 1: Further to our call on clause 1.1, we have changed clause 1.2 from 30 to 45 days.
     """)
+  expect_report(thirty_days, now, list, 1, expected)
 }
 
 test "an item that agrees one clause and changes another" with scenarios {
-  was = """
-    1. Payment
-    1.1 The Buyer shall pay the price within 30 days.
-    1.2 The Seller shall deliver the goods within 30 days.
-    """
-  now = """
-    1. Payment
-    1.1 The Buyer shall pay the price within 30 days.
-    1.2 The Seller shall deliver the goods within 45 days.
-    """
+  now = thirty_days.replace("goods within 30", "goods within 45")
   list = "Clause 1.1 is agreed. Clause 1.2 changed from 30 to 45 days."
-  expect_report(was, now, list, 0, """
-    Undisclosed changes:   0
-    Redirected references: 0
-    Changed definitions:   0
-    Disclosed changes:     1
-
-    Numbers are the returned draft's unless marked "sent". Changes read [-removed-] and [+added+].
-
+  expected = Counts { disclosed: 1 }.above("""
     == Disclosed changes ==
 
     * DEADLINE: clause 1.2 (Payment)
@@ -414,6 +348,7 @@ test "an item that agrees one clause and changes another" with scenarios {
       now: The Seller shall deliver the goods within [+45+] days.
       Line 1 of the list says: Clause 1.1 is agreed. Clause 1.2 changed from 30 to 45 days.
     """)
+  expect_report(thirty_days, now, list, 0, expected)
 }
 
 test "items that swap under \"respectively\"" with scenarios {
@@ -423,21 +358,11 @@ test "items that swap under \"respectively\"" with scenarios {
     (b) the import duty;
     (c) the tax.
     """
-  now = """
-    1. The Buyer, the Seller and the Agent shall respectively pay:
-    (a) the import duty;
-    (b) the freight;
-    (c) the tax.
-    """
-  list = ""
-  expect_report(was, now, list, 1, """
-    Undisclosed changes:   1 (1 to amounts, deadlines or obligations)
-    Redirected references: 0
-    Changed definitions:   0
-    Disclosed changes:     0
-
-    Numbers are the returned draft's unless marked "sent". Changes read [-removed-] and [+added+].
-
+  now = was.replace(
+    "(a) the freight;\n(b) the import duty",
+    "(a) the import duty;\n(b) the freight",
+  )
+  expected = Counts { major: 1 }.above("""
     == UNDISCLOSED: amounts, deadlines and obligations ==
 
     * OBLIGATION: clause 1(b) has moved from sent clause 1(a)
@@ -449,6 +374,7 @@ test "items that swap under \"respectively\"" with scenarios {
 
     * sent clause 1(b) is now clause 1(a)
     """)
+  expect_report(was, now, "", 1, expected)
 }
 
 test "a deleted clause whose title is in lower case" with scenarios {
@@ -457,25 +383,16 @@ test "a deleted clause whose title is in lower case" with scenarios {
     1.1 The Seller shall insure the goods.
     1.2 Neither party is liable for loss of profit.
     """
-  now = """
-    1. Liability
-    1.1 The Seller shall insure the goods.
-    """
+  now = was.replace("\n1.2 Neither party is liable for loss of profit.", "")
   list = "Clause 1.2 (loss of profit) deleted."
-  expect_report(was, now, list, 0, """
-    Undisclosed changes:   0
-    Redirected references: 0
-    Changed definitions:   0
-    Disclosed changes:     1
-
-    Numbers are the returned draft's unless marked "sent". Changes read [-removed-] and [+added+].
-
+  expected = Counts { disclosed: 1 }.above("""
     == Disclosed changes ==
 
     * OBLIGATION: sent clause 1.2 (Liability) is deleted
       was: [-Neither party is liable for loss of profit.-]
       Line 1 of the list says: Clause 1.2 (loss of profit) deleted.
     """)
+  expect_report(was, now, list, 0, expected)
 }
 
 test "a bare \"moved\" for a duty that went to the other party" with scenarios {
@@ -498,14 +415,7 @@ test "a bare \"moved\" for a duty that went to the other party" with scenarios {
     (c) open the gate.
     """
   list = "Clause 1(b) moved."
-  expect_report(was, now, list, 1, """
-    Undisclosed changes:   1 (1 to amounts, deadlines or obligations)
-    Redirected references: 0
-    Changed definitions:   0
-    Disclosed changes:     0
-
-    Numbers are the returned draft's unless marked "sent". Changes read [-removed-] and [+added+].
-
+  expected = Counts { major: 1 }.above("""
     == UNDISCLOSED: amounts, deadlines and obligations ==
 
     * OBLIGATION: clause 2(b) has moved from sent clause 1(b)
@@ -523,6 +433,7 @@ test "a bare \"moved\" for a duty that went to the other party" with scenarios {
     * sent clause 1(c) is now clause 1(b)
     * sent clause 2(b) is now clause 2(c)
     """)
+  expect_report(was, now, list, 1, expected)
 }
 
 test "closing words that are joined to the last item" with scenarios {
@@ -534,21 +445,8 @@ test "closing words that are joined to the last item" with scenarios {
 
     in each case up to £1,000.
     """
-  now = """
-    1. The Seller is liable for:
-    (a) late delivery;
-    (b) defects; and
-    (c) damage to property, in each case up to £1,000.
-    """
-  list = ""
-  expect_report(was, now, list, 1, """
-    Undisclosed changes:   1 (1 to amounts, deadlines or obligations)
-    Redirected references: 0
-    Changed definitions:   0
-    Disclosed changes:     0
-
-    Numbers are the returned draft's unless marked "sent". Changes read [-removed-] and [+added+].
-
+  now = was.replace(",\n\n", ", ")
+  expected = Counts { major: 1 }.above("""
     == UNDISCLOSED: amounts, deadlines and obligations ==
 
     * OBLIGATION: clause 1(c) has moved from sent clause 1 at line 6
@@ -556,19 +454,13 @@ test "closing words that are joined to the last item" with scenarios {
       was under: clause 1: The Seller is liable for:
       now under: clause 1(c): damage to property, in each case up to £1,000.
     """)
+  expect_report(was, now, "", 1, expected)
 }
 
 test "closing words with a capital that are split off the last item" with scenarios {
   list = "1. The Seller answers for:\n(a) delay; and\n(b) damage to property."
   closing = "In each case the limit is £1,000."
-  expect_report("{list} {closing}", "{list}\n\n{closing}", "", 1, """
-    Undisclosed changes:   1 (1 to amounts, deadlines or obligations)
-    Redirected references: 0
-    Changed definitions:   0
-    Disclosed changes:     0
-
-    Numbers are the returned draft's unless marked "sent". Changes read [-removed-] and [+added+].
-
+  expected = Counts { major: 1 }.above("""
     == UNDISCLOSED: amounts, deadlines and obligations ==
 
     * OBLIGATION: clause 1 at line 5 has moved from sent clause 1(b)
@@ -576,33 +468,20 @@ test "closing words with a capital that are split off the last item" with scenar
       was under: clause 1(b): damage to property. In each case the limit is £1,000 …
       now under: clause 1: The Seller answers for:
     """)
+  expect_report("{list} {closing}", "{list}\n\n{closing}", "", 1, expected)
 }
 
 test "the second of two dotted references follows its clause" with scenarios {
-  was = """
-    1. Supply
-    1.1 The Seller shall deliver the goods.
-    1.2 The Seller shall insure the goods.
-    2. Breach
-    2.1 Nothing in clause 1.1 or 1.2 limits liability.
-    """
-  now = """
-    1. Supply
-    1.1 The Seller shall deliver the goods.
-    1.2 The Buyer may visit any factory.
-    1.3 The Seller shall insure the goods.
-    2. Breach
-    2.1 Nothing in clause 1.1 or 1.3 limits liability.
-    """
+  was = supply.replace(
+    "A breach of Condition 1.2 lets the Buyer terminate",
+    "Nothing in clause 1.1 or 1.2 limits liability",
+  )
+  now = supply_renumbered.replace(
+    "A breach of Condition 1.2 lets the Buyer terminate",
+    "Nothing in clause 1.1 or 1.3 limits liability",
+  )
   list = "New clause 1.2."
-  expect_report(was, now, list, 0, """
-    Undisclosed changes:   0
-    Redirected references: 0
-    Changed definitions:   0
-    Disclosed changes:     1
-
-    Numbers are the returned draft's unless marked "sent". Changes read [-removed-] and [+added+].
-
+  expected = Counts { disclosed: 1 }.above("""
     == Disclosed changes ==
 
     * OBLIGATION: clause 1.2 (Supply) is new
@@ -614,24 +493,14 @@ test "the second of two dotted references follows its clause" with scenarios {
     * sent clause 1.2 is now clause 1.3
     * in clause 2.1, "clause 1.2" became "clause 1.3", which is the same clause
     """)
+  expect_report(was, now, list, 0, expected)
 }
 
 test "a class of shares that's lost beside a disclosed figure" with scenarios {
-  was = """
-    1. The Buyer shall receive 100 A Shares.
-    """
-  now = """
-    1. The Buyer shall receive 200 Shares.
-    """
+  was = "1. The Buyer shall receive 100 A Shares."
+  now = was.replace("100 A", "200")
   list = "Clause 1: from 100 to 200."
-  expect_report(was, now, list, 1, """
-    Undisclosed changes:   1 (1 to amounts, deadlines or obligations)
-    Redirected references: 0
-    Changed definitions:   0
-    Disclosed changes:     0
-
-    Numbers are the returned draft's unless marked "sent". Changes read [-removed-] and [+added+].
-
+  expected = Counts { major: 1 }.above("""
     == UNDISCLOSED: amounts, deadlines and obligations ==
 
     * AMOUNT: clause 1
@@ -643,6 +512,7 @@ test "a class of shares that's lost beside a disclosed figure" with scenarios {
 
     * line 1: Clause 1: from 100 to 200.
     """)
+  expect_report(was, now, list, 1, expected)
 }
 
 test "a label that gives way, and items that swap before \"respectively\"" with scenarios {
@@ -657,25 +527,10 @@ test "a label that gives way, and items that swap before \"respectively\"" with 
 
     by the Buyer, the Seller and the Agent respectively.
     """
-  now = """
-    1. Terms
-    1.1 The Buyer shall pay the price within 30 days.
-    1.2 The Seller shall deliver the goods within 45 days.
-    1.3 These costs are paid:
-    (a) the import duty;
-    (b) the freight;
-    (c) the storage fee,
-
-    by the Buyer, the Seller and the Agent respectively.
-    """
-  expect_report(was, now, "Clause 1.1: agreed. Clause 1.2: from 30 to 45 days.", 1, """
-    Undisclosed changes:   1 (1 to amounts, deadlines or obligations)
-    Redirected references: 0
-    Changed definitions:   0
-    Disclosed changes:     1
-
-    Numbers are the returned draft's unless marked "sent". Changes read [-removed-] and [+added+].
-
+  now = was
+    .replace("goods within 30", "goods within 45")
+    .replace("(a) the freight;\n(b) the import duty", "(a) the import duty;\n(b) the freight")
+  expected = Counts { major: 1, disclosed: 1 }.above("""
     == UNDISCLOSED: amounts, deadlines and obligations ==
 
     * OBLIGATION: clause 1.3(b) (Terms) has moved from sent clause 1.3(a)
@@ -694,6 +549,7 @@ test "a label that gives way, and items that swap before \"respectively\"" with 
 
     * sent clause 1.3(b) is now clause 1.3(a)
     """)
+  expect_report(was, now, "Clause 1.1: agreed. Clause 1.2: from 30 to 45 days.", 1, expected)
 }
 
 // Runs with `marked` as the file of decisions, and checks that it's left as it was.
@@ -743,14 +599,7 @@ const sale_returned = """
 
 const sale_list = "Clause 1.2: interest increased from 2% to 4%."
 
-const sale_marked = """
-  Undisclosed changes:   3 (3 to amounts, deadlines or obligations)
-  Redirected references: 0
-  Changed definitions:   0
-  Disclosed changes:     1
-
-  Numbers are the returned draft's unless marked "sent". Changes read [-removed-] and [+added+].
-
+const sale_marked = Counts { major: 3, disclosed: 1 }.above("""
   == UNDISCLOSED: amounts, deadlines and obligations ==
 
   * AMOUNT: clause 3.1 (Liability)
@@ -772,19 +621,10 @@ const sale_marked = """
     was: Interest accrues at [-2-]% a year.
     now: Interest accrues at [+4+]% a year.
     Line 1 of the list says: Clause 1.2: interest increased from 2% to 4%.
-  """
+  """)
 
 test "an objection, an acceptance and two that are undecided" with scenarios {
-  expect_decided(sale, sale_returned, sale_list, sale_marked, "", printed(1, """
-    Undisclosed changes:   3 (3 to amounts, deadlines or obligations)
-    Redirected references: 0
-    Changed definitions:   0
-    Disclosed changes:     1
-    Undecided:             2
-    Objections:            1
-
-    Numbers are the returned draft's unless marked "sent". Changes read [-removed-] and [+added+].
-
+  expected = Counts { major: 3, disclosed: 1, undecided: 2, objections: 1 }.above("""
     == UNDISCLOSED: amounts, deadlines and obligations ==
 
     * AMOUNT: clause 3.1 (Liability)
@@ -810,7 +650,8 @@ test "an objection, an acceptance and two that are undecided" with scenarios {
       now: Interest accrues at [+4+]% a year.
       Line 1 of the list says: Clause 1.2: interest increased from 2% to 4%.
     > undecided
-    """))
+    """)
+  expect_decided(sale, sale_returned, sale_list, sale_marked, "", printed(1, expected))
 }
 
 test "decisions that are carried to a corrected draft" with scenarios {
@@ -833,16 +674,7 @@ test "decisions that are carried to a corrected draft" with scenarios {
   marked = sale_marked
     .replace("goods.-]\n", "goods.-]\n> object\n")
     .replace("changes ==\n", "changes ==\n> accept\n")
-  expect_decided(sale, now, list, marked, "", printed(1, """
-    Undisclosed changes:   4 (3 to amounts, deadlines or obligations)
-    Redirected references: 0
-    Changed definitions:   0
-    Disclosed changes:     2
-    Undecided:             4
-    Objections:            1
-
-    Numbers are the returned draft's unless marked "sent". Changes read [-removed-] and [+added+].
-
+  expected = Counts { major: 3, minor: 1, disclosed: 2, undecided: 4, objections: 1 }.above("""
     == UNDISCLOSED: amounts, deadlines and obligations ==
 
     * DEADLINE: clause 3.1 (Delivery), sent as clause 2.1
@@ -898,7 +730,8 @@ test "decisions that are carried to a corrected draft" with scenarios {
     * sent clause 1 is now clause 2
     * sent clause 2 is now clause 3
     * sent clause 3 is now clause 4
-    """))
+    """)
+  expect_decided(sale, now, list, marked, "", printed(1, expected))
 }
 
 test "everything is accepted, in a file from Windows" with scenarios {
@@ -920,14 +753,7 @@ test "everything is accepted, in a file from Windows" with scenarios {
     2.4 A breach of clause 2.2 ends this agreement.
     """
   list = "New clause 2.2."
-  marked = """
-    Undisclosed changes:   1 (0 to amounts, deadlines or obligations)
-    Redirected references: 1
-    Changed definitions:   1
-    Disclosed changes:     1
-
-    Numbers are the returned draft's unless marked "sent". Changes read [-removed-] and [+added+].
-
+  marked = Counts { minor: 1, redirected: 1, definitions: 1, disclosed: 1 }.above("""
     == References that read the same but now point elsewhere ==
 
     * clause 2.4 (Supply) still says "clause 2.2"
@@ -960,65 +786,48 @@ test "everything is accepted, in a file from Windows" with scenarios {
 
     * sent clause 2.2 is now clause 2.3
     * sent clause 2.3 is now clause 2.4
+    """)
+  expected = Counts { minor: 1, redirected: 1, definitions: 1, disclosed: 1, undecided: 0 }.above(
     """
-  expect_decided(was, now, list, marked.replace("\n", "\r\n"), "", printed(0, """
-    Undisclosed changes:   1 (0 to amounts, deadlines or obligations)
-    Redirected references: 1
-    Changed definitions:   1
-    Disclosed changes:     1
-    Undecided:             0
-    Objections:            0
+      == Changed definitions, and the clauses that depend on them ==
 
-    Numbers are the returned draft's unless marked "sent". Changes read [-removed-] and [+added+].
+      * "Goods" has changed. These depend on it:
+        - clause 2.1 uses "Goods"
 
-    == Changed definitions, and the clauses that depend on them ==
+      == UNDISCLOSED or redirected, but accepted ==
 
-    * "Goods" has changed. These depend on it:
-      - clause 2.1 uses "Goods"
+      * clause 2.4 (Supply) still says "clause 2.2"
+        pointed to: sent clause 2.2: The Buyer shall pay the price.
+        points to:  clause 2.2: The Seller shall pack each crate.
+        Sent clause 2.2 is now clause 2.3.
+      > accept
 
-    == UNDISCLOSED or redirected, but accepted ==
+      * WORDING: clause 1.1 (Definitions)
+        was: "Goods" means the [-new-] pumps.
+        now: "Goods" means the [+used+] pumps.
+      > accept: told by phone
 
-    * clause 2.4 (Supply) still says "clause 2.2"
-      pointed to: sent clause 2.2: The Buyer shall pay the price.
-      points to:  clause 2.2: The Seller shall pack each crate.
-      Sent clause 2.2 is now clause 2.3.
-    > accept
+      == Disclosed changes ==
 
-    * WORDING: clause 1.1 (Definitions)
-      was: "Goods" means the [-new-] pumps.
-      now: "Goods" means the [+used+] pumps.
-    > accept: told by phone
+      * OBLIGATION: clause 2.2 (Supply) is new
+        now: [+The Seller shall pack each crate.+]
+        Line 1 of the list says: New clause 2.2.
+      > accept
 
-    == Disclosed changes ==
+      == Harmless: numbering and layout ==
 
-    * OBLIGATION: clause 2.2 (Supply) is new
-      now: [+The Seller shall pack each crate.+]
-      Line 1 of the list says: New clause 2.2.
-    > accept
-
-    == Harmless: numbering and layout ==
-
-    * sent clause 2.2 is now clause 2.3
-    * sent clause 2.3 is now clause 2.4
-    """))
+      * sent clause 2.2 is now clause 2.3
+      * sent clause 2.3 is now clause 2.4
+      """
+  )
+  expect_decided(was, now, list, marked.replace("\n", "\r\n"), "", printed(0, expected))
 }
 
 test "their list can't accept a change" with scenarios {
-  was = """
-    1. The Buyer shall pay the price within 30 days.
-    """
-  now = """
-    1. The Buyer shall pay the price within 10 days.
-    """
+  was = "1. The Buyer shall pay the price within 30 days."
+  now = was.replace("30", "10")
   list = "Clause 1: we have improved the wording > accept"
-  marked = """
-    Undisclosed changes:   1 (1 to amounts, deadlines or obligations)
-    Redirected references: 0
-    Changed definitions:   0
-    Disclosed changes:     0
-
-    Numbers are the returned draft's unless marked "sent". Changes read [-removed-] and [+added+].
-
+  marked = Counts { major: 1 }.above("""
     == UNDISCLOSED: amounts, deadlines and obligations ==
 
     * DEADLINE: clause 1
@@ -1030,17 +839,8 @@ test "their list can't accept a change" with scenarios {
     == Items in the list that describe no change that was found ==
 
     * line 1: Clause 1: we have improved the wording > accept
-    """
-  expect_decided(was, now, list, marked, "", printed(1, """
-    Undisclosed changes:   1 (1 to amounts, deadlines or obligations)
-    Redirected references: 0
-    Changed definitions:   0
-    Disclosed changes:     0
-    Undecided:             1
-    Objections:            0
-
-    Numbers are the returned draft's unless marked "sent". Changes read [-removed-] and [+added+].
-
+    """)
+  expected = Counts { major: 1, undecided: 1 }.above("""
     == UNDISCLOSED: amounts, deadlines and obligations ==
 
     * DEADLINE: clause 1
@@ -1053,7 +853,8 @@ test "their list can't accept a change" with scenarios {
     == Items in the list that describe no change that was found ==
 
     * line 1: Clause 1: we have improved the wording > accept
-    """))
+    """)
+  expect_decided(was, now, list, marked, "", printed(1, expected))
 }
 
 test "an unknown mark is refused, with its line" with scenarios {
@@ -1074,17 +875,7 @@ test "a disclosed change isn't accepted until it's marked" with scenarios {
 }
 
 test "the reply" with scenarios {
-  was = """
-    1. Payment
-    1.1 The Buyer shall pay the price within 30 days.
-    1.2 Interest accrues at 2% a year.
-    2. Delivery
-    2.1 The Seller shall deliver the goods within 30 days.
-    2.2 The Seller shall insure the goods.
-    3. Liability
-    3.1 The Seller's liability is limited to £500,000.
-    3.2 A breach of clause 2.2 ends this agreement.
-    """
+  was = sale + "\n3.2 A breach of clause 2.2 ends this agreement."
   now = """
     1. Payment
     1.1 The Buyer shall pay the price within 45 days.
@@ -1098,14 +889,7 @@ test "the reply" with scenarios {
     3.2 A breach of clause 2.2 ends this agreement.
     """
   list = "Clause 1.2: interest increased from 2% to 4%.\nNew clause 2.2."
-  marked = """
-    Undisclosed changes:   2 (2 to amounts, deadlines or obligations)
-    Redirected references: 1
-    Changed definitions:   0
-    Disclosed changes:     2
-
-    Numbers are the returned draft's unless marked "sent". Changes read [-removed-] and [+added+].
-
+  marked = Counts { major: 2, redirected: 1, disclosed: 2 }.above("""
     == UNDISCLOSED: amounts, deadlines and obligations ==
 
     * AMOUNT: clause 3.1 (Liability)
@@ -1142,7 +926,7 @@ test "the reply" with scenarios {
     == Harmless: numbering and layout ==
 
     * sent clause 2.2 is now clause 2.3
-    """
+    """)
   expect_decided(was, now, list, marked, " --reply", printed(0, """
     We do not accept these changes to our draft.
 
@@ -1204,16 +988,7 @@ const priced = """
 const repriced = priced.replace("£40", "£42").replace("£60", "£66")
 
 // This is of a draft without clause 1.2.
-const repriced_marked = """
-  Undisclosed changes:   3 (3 to amounts, deadlines or obligations)
-  Redirected references: 0
-  Changed definitions:   0
-  Disclosed changes:     0
-  Undecided:             3
-  Objections:            0
-
-  Numbers are the returned draft's unless marked "sent". Changes read [-removed-] and [+added+].
-
+const repriced_marked = Counts { major: 3, undecided: 3 }.above("""
   == UNDISCLOSED: amounts, deadlines and obligations ==
 
   * AMOUNT: Schedule 1 at line 9
@@ -1229,19 +1004,10 @@ const repriced_marked = """
   * OBLIGATION: sent clause 1.2 (Payment) is deleted
     was: [-The Buyer may set off any sum that the Seller owes it.-]
   > object: Please put this back.
-  """
+  """)
 
 test "a schedule that's pushed down by a line" with scenarios {
-  expect_decided(priced, repriced, "", repriced_marked, "", printed(0, """
-    Undisclosed changes:   2 (2 to amounts, deadlines or obligations)
-    Redirected references: 0
-    Changed definitions:   0
-    Disclosed changes:     0
-    Undecided:             0
-    Objections:            0
-
-    Numbers are the returned draft's unless marked "sent". Changes read [-removed-] and [+added+].
-
+  expected = Counts { major: 2, undecided: 0 }.above("""
     == UNDISCLOSED or redirected, but accepted ==
 
     * AMOUNT: Schedule 1 at line 10
@@ -1259,7 +1025,8 @@ test "a schedule that's pushed down by a line" with scenarios {
     * OBLIGATION: sent clause 1.2 (Payment) is deleted
       was: [-The Buyer may set off any sum that the Seller owes it.-]
     > object: Please put this back.
-    """))
+    """)
+  expect_decided(priced, repriced, "", repriced_marked, "", printed(0, expected))
 }
 
 test "the reply gives today's line" with scenarios {
@@ -1281,16 +1048,7 @@ test "the reply gives today's line" with scenarios {
 
 test "a price that's changed again, at another line" with scenarios {
   marked = repriced_marked.replace(": within budget", "").replace(": Please put this back.", "")
-  expect_decided(priced, repriced.replace("£66", "£69"), "", marked, "", printed(1, """
-    Undisclosed changes:   2 (2 to amounts, deadlines or obligations)
-    Redirected references: 0
-    Changed definitions:   0
-    Disclosed changes:     0
-    Undecided:             1
-    Objections:            0
-
-    Numbers are the returned draft's unless marked "sent". Changes read [-removed-] and [+added+].
-
+  expected = Counts { major: 2, undecided: 1 }.above("""
     == UNDISCLOSED: amounts, deadlines and obligations ==
 
     * AMOUNT: Schedule 1 at line 12
@@ -1315,7 +1073,8 @@ test "a price that's changed again, at another line" with scenarios {
     * OBLIGATION: sent clause 1.2 (Payment) is deleted
       was: [-The Buyer may set off any sum that the Seller owes it.-]
     > object
-    """))
+    """)
+  expect_decided(priced, repriced.replace("£66", "£69"), "", marked, "", printed(1, expected))
 }
 
 test "the text before clause 1 moves up, and is now disclosed" with scenarios {
@@ -1330,33 +1089,15 @@ test "the text before clause 1 moves up, and is now disclosed" with scenarios {
     1.1 The Buyer shall pay each invoice within 30 days.
     """
   now = was.replace("\n\n\n\n", "\n\n").replace("March", "April")
-  marked = """
-    Undisclosed changes:   1 (1 to amounts, deadlines or obligations)
-    Redirected references: 0
-    Changed definitions:   0
-    Disclosed changes:     0
-    Undecided:             1
-    Objections:            0
-
-    Numbers are the returned draft's unless marked "sent". Changes read [-removed-] and [+added+].
-
+  marked = Counts { major: 1, undecided: 1 }.above("""
     == UNDISCLOSED: amounts, deadlines and obligations ==
 
     * DEADLINE: the text at line 5
       was: …between Acme Limited and Birch Limited on 1 [-March-] 2027.
       now: …between Acme Limited and Birch Limited on 1 [+April+] 2027.
     > object: The start date is fixed.
-    """
-  expect_decided(was, now, `Changed "March" to "April".`, marked, "", printed(1, """
-    Undisclosed changes:   0
-    Redirected references: 0
-    Changed definitions:   0
-    Disclosed changes:     1
-    Undecided:             0
-    Objections:            1
-
-    Numbers are the returned draft's unless marked "sent". Changes read [-removed-] and [+added+].
-
+    """)
+  expected = Counts { disclosed: 1, undecided: 0, objections: 1 }.above("""
     == Disclosed changes ==
 
     * DEADLINE: the text at line 3
@@ -1364,7 +1105,8 @@ test "the text before clause 1 moves up, and is now disclosed" with scenarios {
       now: …between Acme Limited and Birch Limited on 1 [+April+] 2027.
       Line 1 of the list says: Changed "March" to "April".
     > object: The start date is fixed.
-    """))
+    """)
+  expect_decided(was, now, `Changed "March" to "April".`, marked, "", printed(1, expected))
 }
 
 test "closing words at another line, under another number" with scenarios {
@@ -1379,16 +1121,7 @@ test "closing words at another line, under another number" with scenarios {
     in each case up to £1,000 a year.
     """
   now = "\n\n" + was.replace("£1,000", "£800")
-  marked = """
-    Undisclosed changes:   2 (2 to amounts, deadlines or obligations)
-    Redirected references: 0
-    Changed definitions:   0
-    Disclosed changes:     0
-    Undecided:             2
-    Objections:            0
-
-    Numbers are the returned draft's unless marked "sent". Changes read [-removed-] and [+added+].
-
+  marked = Counts { major: 2, undecided: 2 }.above("""
     == UNDISCLOSED: amounts, deadlines and obligations ==
 
     * AMOUNT: clause 1.2 at line 7 (Payment), sent as clause 1.3 at line 8
@@ -1403,17 +1136,8 @@ test "closing words at another line, under another number" with scenarios {
     == Harmless: numbering and layout ==
 
     * sent clause 1.3 is now clause 1.2
-    """
-  expect_decided(was, now, "", marked, "", printed(0, """
-    Undisclosed changes:   1 (1 to amounts, deadlines or obligations)
-    Redirected references: 0
-    Changed definitions:   0
-    Disclosed changes:     0
-    Undecided:             0
-    Objections:            0
-
-    Numbers are the returned draft's unless marked "sent". Changes read [-removed-] and [+added+].
-
+    """)
+  expected = Counts { major: 1, undecided: 0 }.above("""
     == UNDISCLOSED or redirected, but accepted ==
 
     * AMOUNT: clause 1.3 at line 10 (Payment)
@@ -1426,22 +1150,14 @@ test "closing words at another line, under another number" with scenarios {
     * OBLIGATION: sent clause 1.2 (Payment) is deleted
       was: [-The Buyer may set off any sum that the Seller owes it.-]
     > object
-    """))
+    """)
+  expect_decided(was, now, "", marked, "", printed(0, expected))
 }
 
 test "a new paragraph at another line is decided again" with scenarios {
   now = priced.replace("invoice ", "invoice\n").replace("£40", "£42")
     + "\n\nPallets are charged at £9 each."
-  marked = """
-    Undisclosed changes:   2 (2 to amounts, deadlines or obligations)
-    Redirected references: 0
-    Changed definitions:   0
-    Disclosed changes:     0
-    Undecided:             2
-    Objections:            0
-
-    Numbers are the returned draft's unless marked "sent". Changes read [-removed-] and [+added+].
-
+  marked = Counts { major: 2, undecided: 2 }.above("""
     == UNDISCLOSED: amounts, deadlines and obligations ==
 
     * AMOUNT: Schedule 1 at line 10
@@ -1452,17 +1168,8 @@ test "a new paragraph at another line is decided again" with scenarios {
     * AMOUNT: Schedule 1 at line 14 is new
       now: [+Pallets are charged at £9 each.+]
     > accept
-    """
-  expect_decided(priced, now, "", marked, "", printed(1, """
-    Undisclosed changes:   2 (2 to amounts, deadlines or obligations)
-    Redirected references: 0
-    Changed definitions:   0
-    Disclosed changes:     0
-    Undecided:             1
-    Objections:            0
-
-    Numbers are the returned draft's unless marked "sent". Changes read [-removed-] and [+added+].
-
+    """)
+  expected = Counts { major: 2, undecided: 1 }.above("""
     == UNDISCLOSED: amounts, deadlines and obligations ==
 
     * AMOUNT: Schedule 1 at line 15 is new
@@ -1481,7 +1188,8 @@ test "a new paragraph at another line is decided again" with scenarios {
     * AMOUNT: Schedule 1 at line 14 is new
       now: [+Pallets are charged at £9 each.+]
     > accept
-    """))
+    """)
+  expect_decided(priced, now, "", marked, "", printed(1, expected))
 }
 
 test "a reference into a clause whose heading ends in \"parts\"" with scenarios {
@@ -1495,24 +1203,11 @@ test "a reference into a clause whose heading ends in \"parts\"" with scenarios 
     2. Survival
     2.1 Clause 1.1(b) survives termination.
     """
-  now = """
-    1. Supply of spare parts
-    1.1 The Seller shall:
-    (a) deliver the goods;
-    (b) send a catalogue;
-    (c) insure the goods;
-    (d) keep records.
-    2. Survival
-    2.1 Clause 1.1(b) survives termination.
-    """
-  expect_report(was, now, "", 1, """
-    Undisclosed changes:   0
-    Redirected references: 1
-    Changed definitions:   0
-    Disclosed changes:     0
-
-    Numbers are the returned draft's unless marked "sent". Changes read [-removed-] and [+added+].
-
+  now = was.replace(
+    "(b) insure the goods;\n(c) send a catalogue",
+    "(b) send a catalogue;\n(c) insure the goods",
+  )
+  expected = Counts { redirected: 1 }.above("""
     == References that read the same but now point elsewhere ==
 
     * clause 2.1 (Survival) still says "clause 1.1(b)"
@@ -1525,6 +1220,7 @@ test "a reference into a clause whose heading ends in \"parts\"" with scenarios 
     * sent clause 1.1(c) is now clause 1.1(b)
     * sent clause 1.1(b) is in a new order, as clause 1.1(c)
     """)
+  expect_report(was, now, "", 1, expected)
 }
 
 test "a clause that starts with \"Minutes\" is renumbered" with scenarios {
@@ -1544,14 +1240,7 @@ test "a clause that starts with \"Minutes\" is renumbered" with scenarios {
     2.1 Clause 1.3 survives termination.
     """
   list = "New clause 1.2 (Notices)"
-  expect_report(was, now, list, 0, """
-    Undisclosed changes:   0
-    Redirected references: 0
-    Changed definitions:   0
-    Disclosed changes:     1
-
-    Numbers are the returned draft's unless marked "sent". Changes read [-removed-] and [+added+].
-
+  expected = Counts { disclosed: 1 }.above("""
     == Disclosed changes ==
 
     * OBLIGATION: clause 1.2 (Terms) is new
@@ -1563,6 +1252,7 @@ test "a clause that starts with \"Minutes\" is renumbered" with scenarios {
     * sent clause 1.2 is now clause 1.3
     * in clause 2.1, "clause 1.2" became "clause 1.3", which is the same clause
     """)
+  expect_report(was, now, list, 0, expected)
 }
 
 test "a duty that goes from the Seller's list to the Buyer's" with scenarios {
@@ -1592,14 +1282,7 @@ test "a duty that goes from the Seller's list to the Buyer's" with scenarios {
     (c) pay the import duty;
     (d) unload the goods.
     """
-  expect_report(was, now, "", 1, """
-    Undisclosed changes:   1 (1 to amounts, deadlines or obligations)
-    Redirected references: 0
-    Changed definitions:   0
-    Disclosed changes:     0
-
-    Numbers are the returned draft's unless marked "sent". Changes read [-removed-] and [+added+].
-
+  expected = Counts { major: 1 }.above("""
     == UNDISCLOSED: amounts, deadlines and obligations ==
 
     * OBLIGATION: clause 1(c) (Duties) has moved from sent clause 1(b)
@@ -1612,6 +1295,7 @@ test "a duty that goes from the Seller's list to the Buyer's" with scenarios {
     * sent clause 1(c) is now clause 1(b)
     * sent clause 1(c) is now clause 1(d)
     """)
+  expect_report(was, now, "", 1, expected)
 }
 
 test "a reference to a clause \"of this Schedule\"" with scenarios {
@@ -1627,26 +1311,13 @@ test "a reference to a clause \"of this Schedule\"" with scenarios {
     3. Travel is charged at cost.
     4. Clause 2 of this Schedule survives termination.
     """
-  now = """
-    1. Supply
-    1.1 The Seller shall supply the goods.
-    2. Price
-    2.1 The Buyer shall pay the price.
-
-    Schedule 1 - Fees
-    1. The hosting fee is payable monthly.
-    2. Travel is charged at cost.
-    3. The support fee is capped at £500.
-    4. Clause 2 of this Schedule survives termination.
-    """
-  expect_report(was, now, "", 1, """
-    Undisclosed changes:   0
-    Redirected references: 1
-    Changed definitions:   0
-    Disclosed changes:     0
-
-    Numbers are the returned draft's unless marked "sent". Changes read [-removed-] and [+added+].
-
+  now = was
+    .replace("2. The support fee is capped at £500.\n", "")
+    .replace(
+      "3. Travel is charged at cost.",
+      "2. Travel is charged at cost.\n3. The support fee is capped at £500.",
+    )
+  expected = Counts { redirected: 1 }.above("""
     == References that read the same but now point elsewhere ==
 
     * Schedule 1, paragraph 4 (Fees) still says "clause 2"
@@ -1659,28 +1330,19 @@ test "a reference to a clause \"of this Schedule\"" with scenarios {
     * sent Schedule 1, paragraph 3 is now Schedule 1, paragraph 2
     * sent Schedule 1, paragraph 2 is in a new order, as Schedule 1, paragraph 3
     """)
+  expect_report(was, now, "", 1, expected)
 }
 
+const refunds = """
+  1. Terms
+  1.1 The Buyer shall pay each invoice within 30 days.
+  1.2 The Seller shall pay each refund within 30 days.
+  """
+
 test "a list that is lettered a), b) names the wrong clause" with scenarios {
-  was = """
-    1. Terms
-    1.1 The Buyer shall pay each invoice within 30 days.
-    1.2 The Seller shall pay each refund within 30 days.
-    """
-  now = """
-    1. Terms
-    1.1 The Buyer shall pay each invoice within 45 days.
-    1.2 The Seller shall pay each refund within 30 days.
-    """
+  now = refunds.replace("invoice within 30", "invoice within 45")
   list = "a) Clause 1.1: minor tidying\nb) Clause 1.2: from 30 to 45 days"
-  expect_report(was, now, list, 1, """
-    Undisclosed changes:   1 (1 to amounts, deadlines or obligations)
-    Redirected references: 0
-    Changed definitions:   0
-    Disclosed changes:     0
-
-    Numbers are the returned draft's unless marked "sent". Changes read [-removed-] and [+added+].
-
+  expected = Counts { major: 1 }.above("""
     == UNDISCLOSED: amounts, deadlines and obligations ==
 
     * DEADLINE: clause 1.1 (Terms)
@@ -1694,28 +1356,15 @@ test "a list that is lettered a), b) names the wrong clause" with scenarios {
 
     * line 2: Clause 1.2: from 30 to 45 days
     """)
+  expect_report(refunds, now, list, 1, expected)
 }
 
 test "true items under Word's bullet" with scenarios {
-  was = """
-    1. Terms
-    1.1 The Buyer shall pay each invoice within 30 days.
-    1.2 The Seller shall pay each refund within 30 days.
-    """
-  now = """
-    1. Terms
-    1.1 The Buyer shall pay each invoice within 45 days.
-    1.2 The Seller shall pay each refund within 60 days.
-    """
+  now = refunds
+    .replace("invoice within 30", "invoice within 45")
+    .replace("refund within 30", "refund within 60")
   list = "·\tClause 1.1: from 30 to 45 days\n·\tClause 1.2: from 30 to 60 days"
-  expect_report(was, now, list, 0, """
-    Undisclosed changes:   0
-    Redirected references: 0
-    Changed definitions:   0
-    Disclosed changes:     2
-
-    Numbers are the returned draft's unless marked "sent". Changes read [-removed-] and [+added+].
-
+  expected = Counts { disclosed: 2 }.above("""
     == Disclosed changes ==
 
     * DEADLINE: clause 1.1 (Terms)
@@ -1728,53 +1377,33 @@ test "true items under Word's bullet" with scenarios {
       now: The Seller shall pay each refund within [+60+] days.
       Line 2 of the list says: Clause 1.2: from 30 to 60 days
     """)
+  expect_report(refunds, now, list, 0, expected)
 }
 
+const cells = """
+  1. Payment
+  1.1 The Buyer shall pay within 30 days.
+
+  Schedule 1 (Prices)
+
+  Hosting
+
+  £40
+
+  Support
+
+  £40
+
+  Training
+
+  £40
+  """
+
 test "a price that is accepted for one row and comes back in another" with scenarios {
-  was = """
-    1. Payment
-    1.1 The Buyer shall pay within 30 days.
-
-    Schedule 1 (Prices)
-
-    Hosting
-
-    £40
-
-    Support
-
-    £40
-
-    Training
-
-    £40
-    """
-  now = """
-    1. Payment
-    1.1 The Buyer shall pay within 30 days.
-
-    Schedule 1 (Prices)
-
-    Hosting
-
-    £42
-
-    Support
-
-    £40
-
-    Training
-
-    £45
-    """
-  marked = """
-    Undisclosed changes:   2 (2 to amounts, deadlines or obligations)
-    Redirected references: 0
-    Changed definitions:   0
-    Disclosed changes:     0
-
-    Numbers are the returned draft's unless marked "sent". Changes read [-removed-] and [+added+].
-
+  now = cells
+    .replace("Hosting\n\n£40", "Hosting\n\n£42")
+    .replace("Training\n\n£40", "Training\n\n£45")
+  marked = Counts { major: 2 }.above("""
     == UNDISCLOSED: amounts, deadlines and obligations ==
 
     * AMOUNT: Schedule 1 at line 12, sent as Schedule 1 at line 8
@@ -1786,17 +1415,8 @@ test "a price that is accepted for one row and comes back in another" with scena
       was: £[-40-]
       now: £[+45+]
     > accept: support
-    """
-  expect_decided(was, now, "", marked, "", printed(1, """
-    Undisclosed changes:   2 (2 to amounts, deadlines or obligations)
-    Redirected references: 0
-    Changed definitions:   0
-    Disclosed changes:     0
-    Undecided:             1
-    Objections:            0
-
-    Numbers are the returned draft's unless marked "sent". Changes read [-removed-] and [+added+].
-
+    """)
+  expected = Counts { major: 2, undecided: 1 }.above("""
     == UNDISCLOSED: amounts, deadlines and obligations ==
 
     * AMOUNT: Schedule 1 at line 16, sent as Schedule 1 at line 16
@@ -1817,71 +1437,21 @@ test "a price that is accepted for one row and comes back in another" with scena
       was: £[-40-]
       now: £[+45+]
     > accept: support
-    """))
+    """)
+  expect_decided(cells, now, "", marked, "", printed(1, expected))
 }
 
 test "an older entry for one of several cells that read alike" with scenarios {
-  was = """
-    1. Payment
-    1.1 The Buyer shall pay within 30 days.
-
-    Schedule 1 (Prices)
-
-    Hosting
-
-    £40
-
-    Support
-
-    £40
-
-    Training
-
-    £40
-    """
-  now = """
-    1. Payment
-    1.1 The Buyer shall pay within 30 days.
-
-    Schedule 1 (Prices)
-
-    Hosting
-
-    £40
-
-    Support
-
-    £40
-
-    Training
-
-    £45
-    """
-  marked = """
-    Undisclosed changes:   1 (1 to amounts, deadlines or obligations)
-    Redirected references: 0
-    Changed definitions:   0
-    Disclosed changes:     0
-
-    Numbers are the returned draft's unless marked "sent". Changes read [-removed-] and [+added+].
-
+  now = cells.replace("Training\n\n£40", "Training\n\n£45")
+  marked = Counts { major: 1 }.above("""
     == UNDISCLOSED: amounts, deadlines and obligations ==
 
     * AMOUNT: Schedule 1 at line 16
       was: £[-40-]
       now: £[+45+]
     > accept: support
-    """
-  expect_decided(was, now, "", marked, "", printed(1, """
-    Undisclosed changes:   1 (1 to amounts, deadlines or obligations)
-    Redirected references: 0
-    Changed definitions:   0
-    Disclosed changes:     0
-    Undecided:             1
-    Objections:            0
-
-    Numbers are the returned draft's unless marked "sent". Changes read [-removed-] and [+added+].
-
+    """)
+  expected = Counts { major: 1, undecided: 1 }.above("""
     == UNDISCLOSED: amounts, deadlines and obligations ==
 
     * AMOUNT: Schedule 1 at line 16, sent as Schedule 1 at line 16
@@ -1895,7 +1465,8 @@ test "an older entry for one of several cells that read alike" with scenarios {
       was: £[-40-]
       now: £[+45+]
     > accept: support
-    """))
+    """)
+  expect_decided(cells, now, "", marked, "", printed(1, expected))
 }
 
 test "a move between headings in capitals is disclosed in words" with scenarios {
@@ -1920,14 +1491,7 @@ test "a move between headings in capitals is disclosed in words" with scenarios 
     6. Unload the goods.
     """
   list = "Clause 2 moved to the Buyer's obligations"
-  expect_report(was, now, list, 0, """
-    Undisclosed changes:   0
-    Redirected references: 0
-    Changed definitions:   0
-    Disclosed changes:     1
-
-    Numbers are the returned draft's unless marked "sent". Changes read [-removed-] and [+added+].
-
+  expected = Counts { disclosed: 1 }.above("""
     == Disclosed changes ==
 
     * OBLIGATION: clause 5 has moved from sent clause 2
@@ -1942,6 +1506,7 @@ test "a move between headings in capitals is disclosed in words" with scenarios 
     * sent clause 4 is now clause 3
     * sent clause 5 is now clause 4
     """)
+  expect_report(was, now, list, 0, expected)
 }
 
 test "an item that gives one of two opposite moves discloses only that one" with scenarios {
@@ -1962,14 +1527,7 @@ test "an item that gives one of two opposite moves discloses only that one" with
     2.2 The Seller shall insure every crate.
     """
   list = "Clause 1.2 moved to 2.2"
-  expect_report(was, now, list, 1, """
-    Undisclosed changes:   1 (1 to amounts, deadlines or obligations)
-    Redirected references: 0
-    Changed definitions:   0
-    Disclosed changes:     1
-
-    Numbers are the returned draft's unless marked "sent". Changes read [-removed-] and [+added+].
-
+  expected = Counts { major: 1, disclosed: 1 }.above("""
     == UNDISCLOSED: amounts, deadlines and obligations ==
 
     * OBLIGATION: clause 1.2 (Goods) has moved from sent clause 2.2
@@ -1986,6 +1544,7 @@ test "an item that gives one of two opposite moves discloses only that one" with
       now under: clause 2: Fees
       Line 1 of the list says: Clause 1.2 moved to 2.2
     """)
+  expect_report(was, now, list, 1, expected)
 }
 
 test "a reference to \"the Schedule\" is flagged if it's redirected in any schedule"
@@ -1999,25 +1558,9 @@ test "a reference to \"the Schedule\" is flagged if it's redirected in any sched
     Schedule 2
     1. Visitors need a pass.
     """
-  now = """
-    1. Paragraph 1 of the Schedule survives termination.
-
-    Schedule 1
-    1. Hosting is paid monthly.
-
-    Schedule 2
-    1. Smoking is forbidden.
-    2. Visitors need a pass.
-    """
+  now = was.replace("1. Visitors", "1. Smoking is forbidden.\n2. Visitors")
   list = "New paragraph 1 of Schedule 2 (smoking)"
-  expect_report(was, now, list, 1, """
-    Undisclosed changes:   0
-    Redirected references: 1
-    Changed definitions:   0
-    Disclosed changes:     1
-
-    Numbers are the returned draft's unless marked "sent". Changes read [-removed-] and [+added+].
-
+  expected = Counts { redirected: 1, disclosed: 1 }.above("""
     == References that read the same but now point elsewhere ==
 
     * clause 1 still says "paragraph 1"
@@ -2038,6 +1581,7 @@ test "a reference to \"the Schedule\" is flagged if it's redirected in any sched
 
     * sent Schedule 2, paragraph 1 is now Schedule 2, paragraph 2
     """)
+  expect_report(was, now, list, 1, expected)
 }
 
 test "an item under a clause's heading in the list is about that clause alone" with scenarios {
@@ -2047,24 +1591,12 @@ test "an item under a clause's heading in the list is about that clause alone" w
     2. Refunds
     2.1 The Seller shall send any refund within 30 days.
     """
-  now = """
-    1. Payment
-    1.1 The Buyer shall pay each invoice within 45 days.
-    2. Refunds
-    2.1 The Seller shall send any refund within 45 days.
-    """
+  now = was.replace("30", "45")
   list = """
     Clause 1 (Payment)
     - 30 days changed to 45 days
     """
-  expect_report(was, now, list, 1, """
-    Undisclosed changes:   1 (1 to amounts, deadlines or obligations)
-    Redirected references: 0
-    Changed definitions:   0
-    Disclosed changes:     1
-
-    Numbers are the returned draft's unless marked "sent". Changes read [-removed-] and [+added+].
-
+  expected = Counts { major: 1, disclosed: 1 }.above("""
     == UNDISCLOSED: amounts, deadlines and obligations ==
 
     * DEADLINE: clause 2.1 (Refunds)
@@ -2078,6 +1610,7 @@ test "an item under a clause's heading in the list is about that clause alone" w
       now: The Buyer shall pay each invoice within [+45+] days.
       Line 2 of the list says: 30 days changed to 45 days
     """)
+  expect_report(was, now, list, 1, expected)
 }
 
 test "the rows of a Markdown table delete a sentence and refuse a change" with scenarios {
@@ -2097,14 +1630,7 @@ test "the rows of a Markdown table delete a sentence and refuse a change" with s
     | 1 | last sentence deleted |
     | 2 | from 10 to 20 days. Not accepted |
     """
-  expect_report(was, now, list, 1, """
-    Undisclosed changes:   1 (1 to amounts, deadlines or obligations)
-    Redirected references: 0
-    Changed definitions:   0
-    Disclosed changes:     1
-
-    Numbers are the returned draft's unless marked "sent". Changes read [-removed-] and [+added+].
-
+  expected = Counts { major: 1, disclosed: 1 }.above("""
     == UNDISCLOSED: amounts, deadlines and obligations ==
 
     * DEADLINE: clause 2
@@ -2127,6 +1653,7 @@ test "the rows of a Markdown table delete a sentence and refuse a change" with s
 
     * line 4: 2 | from 10 to 20 days. Not accepted
     """)
+  expect_report(was, now, list, 1, expected)
 }
 
 test "a deleted definition, a comma and a split are each in their own section" with scenarios {
@@ -2149,14 +1676,7 @@ test "a deleted definition, a comma and a split are each in their own section" w
     2.4 The Seller shall insure every crate.
     """
   list = "Deleted the definition of \"Goods\""
-  expect_report(was, now, list, 1, """
-    Undisclosed changes:   1 (0 to amounts, deadlines or obligations)
-    Redirected references: 0
-    Changed definitions:   1
-    Disclosed changes:     1
-
-    Numbers are the returned draft's unless marked "sent". Changes read [-removed-] and [+added+].
-
+  expected = Counts { minor: 1, definitions: 1, disclosed: 1 }.above("""
     == UNDISCLOSED: other changes ==
 
     * PUNCTUATION: clause 2.2 (Supply)
@@ -2178,6 +1698,7 @@ test "a deleted definition, a comma and a split are each in their own section" w
 
     * sent clause 2.3 is split into clause 2.3; clause 2.4
     """)
+  expect_report(was, now, list, 1, expected)
 }
 
 test "the reply follows a repeated cell to its new line, and gives a move" with scenarios {
@@ -2217,14 +1738,7 @@ test "the reply follows a repeated cell to its new line, and gives a move" with 
 
     £45
     """
-  marked = """
-    Undisclosed changes:   2 (2 to amounts, deadlines or obligations)
-    Redirected references: 0
-    Changed definitions:   0
-    Disclosed changes:     0
-
-    Numbers are the returned draft's unless marked "sent". Changes read [-removed-] and [+added+].
-
+  marked = Counts { major: 2 }.above("""
     == UNDISCLOSED: amounts, deadlines and obligations ==
 
     * AMOUNT: Schedule 1 at line 15, sent as Schedule 1 at line 15
@@ -2237,7 +1751,7 @@ test "the reply follows a repeated cell to its new line, and gives a move" with 
       was under: clause 1: The Seller shall:
       now under: clause 2: The Buyer shall:
     > object
-    """
+    """)
   expect_decided(was, now, "", marked, " --reply", printed(0, """
     We do not accept these changes to our draft.
 
