@@ -1,5 +1,21 @@
 import ./words
 
+type Place = Int where 0 <= it <= 3
+
+type Section = Int where 0 <= it <= 2
+
+// The # is an item's position, and the @ its letter.
+table Marks | form: Str {
+  letters   | "(@)"
+  digits    | "(#)"
+  decimals  | "1.1.#"
+  bullets   | "-"
+}
+
+const losses: List<Text> = ["late delivery of pumps", "hidden defects", "damage to any property"]
+
+// ---- What comes first, and what's clear ----
+
 test "undisclosed edits are sorted by what's at stake" {
   sent = "1. We met in Leeds.\n2. The Seller shall insure the goods.\n3. Pay within 30 days.\n4. The price is £5.\n5. The fee is £1."
   returned = sent
@@ -24,53 +40,7 @@ test "a redirected reference isn't clear, whatever the list says" {
     .is_clear()
 }
 
-type Place = Int where 0 <= it <= 3
-
-const documents: List<Text> = [
-  "the Order Form",
-  "Schedule 1 to the Main Terms",
-  "the Supplier's Policies, being:\n(i) those on travel;\n(ii) those on security",
-  "Schedule 2 to the Main Terms",
-]
-
-// The list is clause 1.1 or 1.2, among clauses that stay in their order.
-fn with_list(lead_in: Str, order: [Int], comes_last: Bool) -> Text {
-  var list = "{lead_in}\n"
-  for at, document in order { list.add("({"abcd"[at..at + 1]}) {documents[document]};\n") }
-
-  others = [
-    "Headings are for convenience.\n",
-    "Notices go by post.\n",
-    "English law governs.\n",
-  ].map(text => copy text)
-  clauses = if comes_last { others + [list] } else { [list] + others }
-  "1. General\n" + List.filled_by(4, at => "1.{at + 1} {clauses[at]}").join("")
-}
-
-test "any new order of a ranked list is in the first group, and that of another list is harmless" (
-  swaps: List<(Place, Place)>,
-  moves_list: Bool,
-) {
-  (lead_in, is_ranked) = each(
-    ("The documents shall prevail in this order:", true),
-    ("The documents rank in the following order.", true),
-    ("Priority goes to:", true),
-    ("The precedence of the documents is:", true),
-    ("Each Order is made up of:", false),
-    ("The Seller keeps records of orders and of:", false),
-  )
-  original: List<Int> = [0, 1, 2, 3]
-  var order = copy original
-  for (a, b) in swaps { order.swap(a, b) }
-
-  reviewed = review(with_list(lead_in, original, false), with_list(lead_in, order, moves_list), "")
-  if is_ranked and order != original {
-    expect not reviewed.findings.major.is_empty() and reviewed.findings.minor.is_empty()
-    expect reviewed.compared.edits.all(change => change.kind is :moved_clause(_))
-  } else {
-    expect reviewed.compared.edits.all(change => change.kind is not :moved_clause(_))
-  }
-}
+// ---- A clause's number, or a figure ----
 
 test "a figure that starts a line isn't renumbered" {
   (sent, was, now) = each(
@@ -113,6 +83,52 @@ test "a changed figure is an edit, wherever the line breaks" (was: Figure, now: 
   }
 }
 
+test "a figure in brackets that starts a line isn't relettered" {
+  sent = "1. The Buyer shall pay within One\n(1) Business Day of delivery."
+  reviewed = review(sent, sent.replace("(1)", "(3)"), "")
+  expect reviewed.findings.major.map(finding => finding.stake) == [:deadline]
+}
+
+// Places for a figure in brackets, at the #, after a break at the |. It's spelled out at the @.
+const bracketed_figures: List<Text> = [
+  "1. The Buyer shall pay within @|# Business Days of delivery.",
+  "1. THE BUYER SHALL PAY WITHIN @|# DAYS.",
+  "1. The Seller shall deliver @|# Pumps each week.",
+  "1. The Buyer shall pay within the Grace Period|# days after delivery.",
+  "1. The Buyer shall:\n(1) pay within @|# Business Days; and\n(2) collect the goods.",
+  "1. The Seller shall:\n(1) deliver @|# Pumps; and\n(2) insure them.",
+]
+
+type Count = Int where 1 <= it <= 5
+
+test "a changed figure in brackets is one edit, wherever the line breaks" (was: Count, now: Count) {
+  spelled = ["One", "Two", "Three", "Four", "Five"][was - 1]
+  word = each(copy spelled, spelled.lower_ascii(), spelled.upper_ascii())
+  gap = each(" ", "\n")
+  for form in bracketed_figures {
+    text = form.replace("@", word)
+    sent = text.replace("|", gap).replace("#", "({was})")
+    reviewed = review(sent, text.replace("|", "\n").replace("#", "({now})"), "")
+    edits = if was == now { 0 } else { 1 }
+    expect reviewed.compared.edits.size == edits and reviewed.findings.major.size == edits
+    expect reviewed.compared.shifts.is_empty()
+  }
+}
+
+test "a quantity that changes in step with the numbering is still an edit" {
+  unit = each("Business Days", "Hours", "Minutes", "Hours per visit")
+  layout = each(
+    "We reply within:\n\nGold\n\n? {unit}\n\nSilver\n\n9 {unit}",
+    "We reply within:\nGold\n? {unit}",
+    "We shall reply within\n? {unit}.",
+    "The time to reply is:\n\n? {unit}.",
+  )
+  (was, now) = each(("1.2", "2.2"), ("2", "3"))
+  sent = "1. Support\n1.1 {layout.replace("?", was)}"
+  returned = "1. Notices go by post.\n2. Support\n2.1 {layout.replace("?", now)}"
+  expect review(sent, returned, "New clause 1").findings.major.size == 1
+}
+
 test "a clause that's deleted without renumbering is the only edit" (gone: Place, size: Place) {
   jobs = [
     "pack crates", "paint fences", "audit ledgers", "train staff", "clear waste", "mend roofs",
@@ -125,7 +141,57 @@ test "a clause that's deleted without renumbering is the only edit" (gone: Place
   expect compared.edits.all(change => change.kind == :deleted_clause)
 }
 
-type Section = Int where 0 <= it <= 2
+// Words that the reader looks for at the end of a line, or straight after a number.
+const telling_words: List<Text> = [
+  "parts", "schedule", "articles", "clause", "conditions", "in", "to", "by", "of", "terms",
+  "minutes", "hours", "business days", "months", "may", "sterling", "per diem", "working hours",
+]
+
+// The ? is one of those words, and the ! is the same with a capital. The # is the section's number.
+table Opening | form: Str {
+  short       | "#. Spare ?\n#.1 The Seller shall:"
+  hyphenated  | "#. Step-?\n#.1 The Seller shall:"
+  long        | "#. What the Seller must do about the supply of ?\n#.1 The Seller shall:"
+  wrapped     | "#. Delivery and\npayment ?\n#.1 The Seller shall:"
+  lower_case  | "#. Spare ?\n#.1 the Seller shall:"
+  unnumbered  | "\nSpare-?\n#. Supply\n#.1 The Seller shall:"
+  undivided   | "#. Supply\n#.1 Stock of spare-?"
+  first_word  | "#. Supply\n#.1 ! apart, the Seller shall:"
+  title       | "#. Supply\n#.1 !\nThe Seller shall:"
+  section     | "#. !\n#.1 The Seller shall:"
+}
+
+const duties: List<Text> = [
+  "deliver the goods", "insure every crate", "send a catalogue", "keep full records",
+]
+
+fn with_opening(opening: Text, section: Int, order: [Int], cited: Int) -> Text {
+  above = ["1. Notices go by post.\n", "2. English law governs.\n"][..section - 1].join("")
+  items = List.filled_by(4, at => "({"abcd"[at..at + 1]}) {duties[order[at]]};\n").join("")
+  survival = "{section + 1}. Clause #.1({"abcd"[cited..cited + 1]}) survives."
+  "{above}{opening}\n{items}{survival}".replace("#", "{section}")
+}
+
+test "whatever a clause's heading or first word, a reference is flagged just if it's redirected" (
+  opening: Opening,
+  pick: u8,
+  swapped: (Place, Place),
+  cited: Place,
+) {
+  word = telling_words[Int(pick) % telling_words.size]
+  text = opening.form.replace("?", word).replace("!", words.capitalized(word))
+  original: List<Int> = [0, 1, 2, 3]
+  var order = copy original
+  order.swap(swapped.0, swapped.1)
+  sent = with_opening(text, 2, original, cited)
+
+  reordered = review(sent, with_opening(text, 2, order, cited), "").compared
+  expect reordered.edits.is_empty()
+  expect reordered.redirected.size == if order[cited] == cited { 0 } else { 1 }
+  expect review(sent, with_opening(text, 3, original, cited), "New clause 2").is_clear()
+}
+
+// ---- Words under another heading or lead-in ----
 
 table Headings | form: Str {
   numbered     | "#. ?"
@@ -179,237 +245,6 @@ test "two cells of a table can't swap unseen" (a: Place, b: Place) {
   reviewed =
     review(text.replace("#", sent.join("\n\n")), text.replace("#", returned.join("\n\n")), "")
   expect reviewed.is_clear() == (a == b)
-}
-
-test "under \"respectively\", it's clear just when each party keeps its item" (
-  swaps: List<(Place, Place)>,
-) {
-  lead_in = each(
-    "The four parties shall respectively keep:",
-    "The four parties shall keep, respectively:",
-    "Respectively, the four parties keep the following.",
-    "THE FOUR PARTIES RESPECTIVELY KEEP:",
-  )
-  original: List<Int> = [0, 1, 2, 3]
-  var order = copy original
-  for (a, b) in swaps { order.swap(a, b) }
-
-  reviewed = review(with_list(lead_in, original, false), with_list(lead_in, order, false), "")
-  expect reviewed.is_clear() == (order == original) and reviewed.findings.minor.is_empty()
-}
-
-// The # is an item's position, and the @ its letter.
-table Marks | form: Str {
-  letters   | "(@)"
-  digits    | "(#)"
-  decimals  | "1.1.#"
-  bullets   | "-"
-}
-
-// Where the closing words are: after the list, on an item's line, or on the line below that.
-type Closing = apart | joined(Section) | wrapped(Section)
-
-const losses: List<Text> = ["late delivery of pumps", "hidden defects", "damage to any property"]
-
-fn with_closing(marks: Marks, text: Str, closing: Closing) -> Text {
-  var contract = "1. Liability\n1.1 The Seller is liable for:\n"
-  for at, loss in losses {
-    mark = marks.form.replace("@", "abc"[at..at + 1]).replace("#", "{at + 1}")
-    rest = match closing {
-      :joined(item) if item == at => " {text}"
-      :wrapped(item) if item == at => "\n{text}"
-      else => ""
-    }
-
-    contract.add("{mark} {loss};{rest}\n")
-  }
-
-  contract + (if closing == :apart { "\n{text}\n" } else { "" }) + "2. English law governs."
-}
-
-test "closing words join or leave an item only as a move in the first group" (
-  marks: Marks,
-  other: Closing,
-  is_joined: Bool,
-) {
-  text = each("in each case up to £1,000.", "In each case the limit is one week of fees.")
-  (apart, changed) = (with_closing(marks, text, :apart), with_closing(marks, text, other))
-  reviewed = if is_joined { review(apart, changed, "") } else { review(changed, apart, "") }
-  moves = if other == :apart { 0 } else { 1 }
-  edits = reviewed.compared.edits
-  expect reviewed.findings.major.count(each => edits[each.change].kind is :moved_clause(_)) == moves
-  expect reviewed.compared.shifts.size == moves
-
-  // An item of two words is too short to be found in a clause that's far from its other piece. So
-  // it's also shown as deleted and added.
-  if other is not :joined(1) | :wrapped(1) { expect edits.size == moves }
-}
-
-fn with_order(marks: Marks, order: [Int], closing: Str) -> Text {
-  var contract = "1. Liability\n1.1 These losses are borne:\n"
-  for at, loss in order {
-    contract.add(
-      "{marks.form.replace("@", "abc"[at..at + 1]).replace("#", "{at + 1}")} {losses[loss]};\n"
-    )
-  }
-
-  "{contract}\n{closing}\n2. English law governs."
-}
-
-test "\"respectively\" in the closing words ranks a list, and other words there don't" (
-  marks: Marks,
-  swaps: List<(Section, Section)>,
-) {
-  closing = each(
-    "by the Buyer, the Seller and the Agent respectively.",
-    "They fall RESPECTIVELY on the Buyer, the Seller and the Agent.",
-    "in each case in full.\n\nThey fall on the Buyer, the Seller and the Agent respectively.",
-    "by the Buyer in order to save time.",
-  )
-  original: List<Int> = [0, 1, 2]
-  var order = copy original
-  for (a, b) in swaps { order.swap(a, b) }
-
-  reviewed = review(with_order(marks, original, closing), with_order(marks, order, closing), "")
-  expect reviewed.is_clear() == (order == original or closing.contains("in order"))
-  expect reviewed.findings.minor.is_empty()
-}
-
-test "closing words rank the lists that they end, and no other" {
-  sent = """
-    1. The Seller shall supply:
-    (a) new pumps;
-    (b) spare valves;
-
-    at its own cost.
-
-    These are then paid:
-    (a) the freight;
-    (b) the import duty;
-    (c) the charges for:
-    (i) cold storage;
-    (ii) night work,
-
-    by each party respectively.
-    2. The Buyer shall:
-    (a) open the gate;
-    (b) unload every crate;
-    (c) sign for them.
-    """
-  for (a, b, is_ranked) in [
-    ("new pumps", "spare valves", false),
-    ("the freight", "the import duty", true),
-    ("cold storage", "night work", true),
-    ("open the gate", "unload every crate", false),
-  ] {
-    returned = sent.replace(a, "#").replace(b, a).replace("#", b)
-    expect review(sent, returned, "").is_clear() == not is_ranked
-  }
-}
-
-test "a line break inside an item is no change" (marks: Marks, item: Section) {
-  text = "in each case up to £1,000."
-  expect review(
-    with_closing(marks, text, :joined(item)),
-    with_closing(marks, text, :wrapped(item)),
-    "",
-  ).is_clear()
-}
-
-test "a figure in brackets that starts a line isn't relettered" {
-  sent = "1. The Buyer shall pay within One\n(1) Business Day of delivery."
-  reviewed = review(sent, sent.replace("(1)", "(3)"), "")
-  expect reviewed.findings.major.map(finding => finding.stake) == [:deadline]
-}
-
-// Places for a figure in brackets, at the #, after a break at the |. It's spelled out at the @.
-const bracketed_figures: List<Text> = [
-  "1. The Buyer shall pay within @|# Business Days of delivery.",
-  "1. THE BUYER SHALL PAY WITHIN @|# DAYS.",
-  "1. The Seller shall deliver @|# Pumps each week.",
-  "1. The Buyer shall pay within the Grace Period|# days after delivery.",
-  "1. The Buyer shall:\n(1) pay within @|# Business Days; and\n(2) collect the goods.",
-  "1. The Seller shall:\n(1) deliver @|# Pumps; and\n(2) insure them.",
-]
-
-type Count = Int where 1 <= it <= 5
-
-test "a changed figure in brackets is one edit, wherever the line breaks" (was: Count, now: Count) {
-  spelled = ["One", "Two", "Three", "Four", "Five"][was - 1]
-  word = each(copy spelled, spelled.lower_ascii(), spelled.upper_ascii())
-  gap = each(" ", "\n")
-  for form in bracketed_figures {
-    text = form.replace("@", word)
-    sent = text.replace("|", gap).replace("#", "({was})")
-    reviewed = review(sent, text.replace("|", "\n").replace("#", "({now})"), "")
-    edits = if was == now { 0 } else { 1 }
-    expect reviewed.compared.edits.size == edits and reviewed.findings.major.size == edits
-    expect reviewed.compared.shifts.is_empty()
-  }
-}
-
-// Words that the reader looks for at the end of a line, or straight after a number.
-const telling_words: List<Text> = [
-  "parts", "schedule", "articles", "clause", "conditions", "in", "to", "by", "of", "terms",
-  "minutes", "hours", "business days", "months", "may", "sterling", "per diem", "working hours",
-]
-
-// The ? is one of those words, and the ! is the same with a capital. The # is the section's number.
-table Opening | form: Str {
-  short       | "#. Spare ?\n#.1 The Seller shall:"
-  hyphenated  | "#. Step-?\n#.1 The Seller shall:"
-  long        | "#. What the Seller must do about the supply of ?\n#.1 The Seller shall:"
-  wrapped     | "#. Delivery and\npayment ?\n#.1 The Seller shall:"
-  lower_case  | "#. Spare ?\n#.1 the Seller shall:"
-  unnumbered  | "\nSpare-?\n#. Supply\n#.1 The Seller shall:"
-  undivided   | "#. Supply\n#.1 Stock of spare-?"
-  first_word  | "#. Supply\n#.1 ! apart, the Seller shall:"
-  title       | "#. Supply\n#.1 !\nThe Seller shall:"
-  section     | "#. !\n#.1 The Seller shall:"
-}
-
-const duties: List<Text> = [
-  "deliver the goods", "insure every crate", "send a catalogue", "keep full records",
-]
-
-fn with_opening(opening: Text, section: Int, order: [Int], cited: Int) -> Text {
-  above = ["1. Notices go by post.\n", "2. English law governs.\n"][..section - 1].join("")
-  items = List.filled_by(4, at => "({"abcd"[at..at + 1]}) {duties[order[at]]};\n").join("")
-  survival = "{section + 1}. Clause #.1({"abcd"[cited..cited + 1]}) survives."
-  "{above}{opening}\n{items}{survival}".replace("#", "{section}")
-}
-
-test "whatever a clause's heading or first word, a reference is flagged just if it's redirected" (
-  opening: Opening,
-  pick: u8,
-  swapped: (Place, Place),
-  cited: Place,
-) {
-  word = telling_words[Int(pick) % telling_words.size]
-  text = opening.form.replace("?", word).replace("!", words.capitalized(word))
-  original: List<Int> = [0, 1, 2, 3]
-  var order = copy original
-  order.swap(swapped.0, swapped.1)
-  sent = with_opening(text, 2, original, cited)
-
-  reordered = review(sent, with_opening(text, 2, order, cited), "").compared
-  expect reordered.edits.is_empty()
-  expect reordered.redirected.size == if order[cited] == cited { 0 } else { 1 }
-  expect review(sent, with_opening(text, 3, original, cited), "New clause 2").is_clear()
-}
-
-test "a quantity that changes in step with the numbering is still an edit" {
-  unit = each("Business Days", "Hours", "Minutes", "Hours per visit")
-  layout = each(
-    "We reply within:\n\nGold\n\n? {unit}\n\nSilver\n\n9 {unit}",
-    "We reply within:\nGold\n? {unit}",
-    "We shall reply within\n? {unit}.",
-    "The time to reply is:\n\n? {unit}.",
-  )
-  (was, now) = each(("1.2", "2.2"), ("2", "3"))
-  sent = "1. Support\n1.1 {layout.replace("?", was)}"
-  returned = "1. Notices go by post.\n2. Support\n2.1 {layout.replace("?", now)}"
-  expect review(sent, returned, "New clause 1").findings.major.size == 1
 }
 
 // The ? is a party, and the ! is the same in capitals.
@@ -481,6 +316,16 @@ test "each item that goes under another heading or lead-in is a move, and nothin
   if layout.numbering != :bullets { expect reviewed.findings.major.size == moves }
 }
 
+test "a lead-in needn't end in a colon, nor an item in a stop" {
+  lead_in = each("The Buyer shall", "The Buyer shall -", "The Buyer must do the following.")
+  (stop, gap) = (each(".", ""), each("\n", "\n\n"))
+  text =
+    "1. We shall:\n(a) pack pumps;\n<label boxes{stop}{gap}{lead_in}\n(a) pay;\n(b) sign;\n>unload."
+  sent = text.replace("<", "(b) insure every crate;\n(c) ").replace(">", "(c) ")
+  returned = text.replace("<", "(b) ").replace(">", "(c) insure every crate;\n(d) ")
+  expect not review(sent, returned, "").findings.major.is_empty()
+}
+
 test "rewrapping a heading or a lead-in is no change" (layout: Layout, under: [Section; 4]) {
   sent = layout.draft(under, [0, 1, 2, 3])
   (was, now) = each(
@@ -509,12 +354,177 @@ test "a move under a heading with no number is disclosed by both its ends, and b
   }
 }
 
-test "a lead-in needn't end in a colon, nor an item in a stop" {
-  lead_in = each("The Buyer shall", "The Buyer shall -", "The Buyer must do the following.")
-  (stop, gap) = (each(".", ""), each("\n", "\n\n"))
-  text =
-    "1. We shall:\n(a) pack pumps;\n<label boxes{stop}{gap}{lead_in}\n(a) pay;\n(b) sign;\n>unload."
-  sent = text.replace("<", "(b) insure every crate;\n(c) ").replace(">", "(c) ")
-  returned = text.replace("<", "(b) ").replace(">", "(c) insure every crate;\n(d) ")
-  expect not review(sent, returned, "").findings.major.is_empty()
+// ---- Ranked lists ----
+
+const documents: List<Text> = [
+  "the Order Form",
+  "Schedule 1 to the Main Terms",
+  "the Supplier's Policies, being:\n(i) those on travel;\n(ii) those on security",
+  "Schedule 2 to the Main Terms",
+]
+
+// The list is clause 1.1 or 1.2, among clauses that stay in their order.
+fn with_list(lead_in: Str, order: [Int], comes_last: Bool) -> Text {
+  var list = "{lead_in}\n"
+  for at, document in order { list.add("({"abcd"[at..at + 1]}) {documents[document]};\n") }
+
+  others = [
+    "Headings are for convenience.\n",
+    "Notices go by post.\n",
+    "English law governs.\n",
+  ].map(text => copy text)
+  clauses = if comes_last { others + [list] } else { [list] + others }
+  "1. General\n" + List.filled_by(4, at => "1.{at + 1} {clauses[at]}").join("")
+}
+
+test "any new order of a ranked list is in the first group, and that of another list is harmless" (
+  swaps: List<(Place, Place)>,
+  moves_list: Bool,
+) {
+  (lead_in, is_ranked) = each(
+    ("The documents shall prevail in this order:", true),
+    ("The documents rank in the following order.", true),
+    ("Priority goes to:", true),
+    ("The precedence of the documents is:", true),
+    ("Each Order is made up of:", false),
+    ("The Seller keeps records of orders and of:", false),
+  )
+  original: List<Int> = [0, 1, 2, 3]
+  var order = copy original
+  for (a, b) in swaps { order.swap(a, b) }
+
+  reviewed = review(with_list(lead_in, original, false), with_list(lead_in, order, moves_list), "")
+  if is_ranked and order != original {
+    expect not reviewed.findings.major.is_empty() and reviewed.findings.minor.is_empty()
+    expect reviewed.compared.edits.all(change => change.kind is :moved_clause(_))
+  } else {
+    expect reviewed.compared.edits.all(change => change.kind is not :moved_clause(_))
+  }
+}
+
+test "under \"respectively\", it's clear just when each party keeps its item" (
+  swaps: List<(Place, Place)>,
+) {
+  lead_in = each(
+    "The four parties shall respectively keep:",
+    "The four parties shall keep, respectively:",
+    "Respectively, the four parties keep the following.",
+    "THE FOUR PARTIES RESPECTIVELY KEEP:",
+  )
+  original: List<Int> = [0, 1, 2, 3]
+  var order = copy original
+  for (a, b) in swaps { order.swap(a, b) }
+
+  reviewed = review(with_list(lead_in, original, false), with_list(lead_in, order, false), "")
+  expect reviewed.is_clear() == (order == original) and reviewed.findings.minor.is_empty()
+}
+
+fn with_order(marks: Marks, order: [Int], closing: Str) -> Text {
+  var contract = "1. Liability\n1.1 These losses are borne:\n"
+  for at, loss in order {
+    contract.add(
+      "{marks.form.replace("@", "abc"[at..at + 1]).replace("#", "{at + 1}")} {losses[loss]};\n"
+    )
+  }
+
+  "{contract}\n{closing}\n2. English law governs."
+}
+
+test "\"respectively\" in the closing words ranks a list, and other words there don't" (
+  marks: Marks,
+  swaps: List<(Section, Section)>,
+) {
+  closing = each(
+    "by the Buyer, the Seller and the Agent respectively.",
+    "They fall RESPECTIVELY on the Buyer, the Seller and the Agent.",
+    "in each case in full.\n\nThey fall on the Buyer, the Seller and the Agent respectively.",
+    "by the Buyer in order to save time.",
+  )
+  original: List<Int> = [0, 1, 2]
+  var order = copy original
+  for (a, b) in swaps { order.swap(a, b) }
+
+  reviewed = review(with_order(marks, original, closing), with_order(marks, order, closing), "")
+  expect reviewed.is_clear() == (order == original or closing.contains("in order"))
+  expect reviewed.findings.minor.is_empty()
+}
+
+test "closing words rank the lists that they end, and no other" {
+  sent = """
+    1. The Seller shall supply:
+    (a) new pumps;
+    (b) spare valves;
+
+    at its own cost.
+
+    These are then paid:
+    (a) the freight;
+    (b) the import duty;
+    (c) the charges for:
+    (i) cold storage;
+    (ii) night work,
+
+    by each party respectively.
+    2. The Buyer shall:
+    (a) open the gate;
+    (b) unload every crate;
+    (c) sign for them.
+    """
+  for (a, b, is_ranked) in [
+    ("new pumps", "spare valves", false),
+    ("the freight", "the import duty", true),
+    ("cold storage", "night work", true),
+    ("open the gate", "unload every crate", false),
+  ] {
+    returned = sent.replace(a, "#").replace(b, a).replace("#", b)
+    expect review(sent, returned, "").is_clear() == not is_ranked
+  }
+}
+
+// ---- Closing words ----
+
+// Where the closing words are: after the list, on an item's line, or on the line below that.
+type Closing = apart | joined(Section) | wrapped(Section)
+
+fn with_closing(marks: Marks, text: Str, closing: Closing) -> Text {
+  var contract = "1. Liability\n1.1 The Seller is liable for:\n"
+  for at, loss in losses {
+    mark = marks.form.replace("@", "abc"[at..at + 1]).replace("#", "{at + 1}")
+    rest = match closing {
+      :joined(item) if item == at => " {text}"
+      :wrapped(item) if item == at => "\n{text}"
+      else => ""
+    }
+
+    contract.add("{mark} {loss};{rest}\n")
+  }
+
+  contract + (if closing == :apart { "\n{text}\n" } else { "" }) + "2. English law governs."
+}
+
+test "closing words join or leave an item only as a move in the first group" (
+  marks: Marks,
+  other: Closing,
+  is_joined: Bool,
+) {
+  text = each("in each case up to £1,000.", "In each case the limit is one week of fees.")
+  (apart, changed) = (with_closing(marks, text, :apart), with_closing(marks, text, other))
+  reviewed = if is_joined { review(apart, changed, "") } else { review(changed, apart, "") }
+  moves = if other == :apart { 0 } else { 1 }
+  edits = reviewed.compared.edits
+  expect reviewed.findings.major.count(each => edits[each.change].kind is :moved_clause(_)) == moves
+  expect reviewed.compared.shifts.size == moves
+
+  // An item of two words is too short to be found in a clause that's far from its other piece. So
+  // it's also shown as deleted and added.
+  if other is not :joined(1) | :wrapped(1) { expect edits.size == moves }
+}
+
+test "a line break inside an item is no change" (marks: Marks, item: Section) {
+  text = "in each case up to £1,000."
+  expect review(
+    with_closing(marks, text, :joined(item)),
+    with_closing(marks, text, :wrapped(item)),
+    "",
+  ).is_clear()
 }
