@@ -23,11 +23,11 @@ fn changes(before_text: Str, after_text: Str) -> Text {
   (edits + alarms).join("|")
 }
 
-test "replaced, removed and added words" {
+test "the hunks show the words that were replaced, removed and added" {
   expect changes("shall not pay in 30 days", "shall pay in 60 days net") == "not>|30>60|>net"
 }
 
-test "a list of references that's renumbered, left behind or shortened" {
+test "a list of references lines up when it's renumbered, left behind or shortened" {
   expect changes("see 4@4 , 5@5 , 6@6 now", "see 5@4 , 6@5 , 7@6 later") == "now>later"
   expect changes("see 4@4 , 5@5 , 6@6 now", "see 4@9 , 5@4 , 6@5 later") == "now>later|!4|!5|!6"
   expect changes("see 4@4 , 5@5 , 6@6", "see 5@4 , 7@6") is "5 ,>" | ", 5>"

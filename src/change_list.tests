@@ -35,7 +35,7 @@ test "a citation in a quotation is wording" {
   expect places("Clause 4: added \"subject to clause 9\"") == "1:4"
 }
 
-test "a whole clause that's deleted" {
+test "an item may say that a whole clause was deleted" {
   item = each(
     "Clause 7 deleted.",
     "Deleted old clause 7",
@@ -55,7 +55,7 @@ test "a deletion from a clause isn't one of the clause" {
   expect only(item).deleted().is_empty()
 }
 
-test "a new clause" {
+test "an item may say that a clause is new, but adding a reference to it doesn't" {
   expect numbers(
     only(each("New clause 7 on audits", "Added clause 7: audits", "Clause 7 has been inserted"))
       .added()
@@ -63,7 +63,7 @@ test "a new clause" {
   expect only("Added a reference to clause 7").added().is_empty()
 }
 
-test "the definitions that an item names" {
+test "an item may name definitions by their terms" {
   item = each(
     "Definition of \"Business Day\" amended",
     "Amended the Business Day definition",

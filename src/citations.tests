@@ -6,7 +6,7 @@ fn numbers(text: Str) -> Text {
     .join(" ")
 }
 
-test "lists, ranges and titles" {
+test "a citation's numbers are read through lists, ranges and titles" {
   expect numbers("clauses 4 (Fees), 5.1, and 6 to 8 survive") == "4 5.1 6 8"
   expect numbers("Section 4.2(a) or (b), and sub-clause 5 (c)") == "4.2(a) 4.2(b) 5 5(c)"
   expect numbers("Exhibits A and B, subject to 4.2") == "Exhibit A Exhibit B 4.2"
@@ -28,7 +28,7 @@ test "a quantity after a citation isn't cited" {
   expect numbers("under clause 5 and 30 days later") == "5"
 }
 
-test "a hyphen in an attachment's number, and a dash that only looks like one" {
+test "a hyphen in an attachment's number is told from a dash" {
   expect numbers("Exhibit A-1 {each("and", "to")} A-2") == "Exhibit A-1 Exhibit A-2"
   expect numbers("Exhibits 1-2 and 1-3") == "Exhibit 1-2 Exhibit 1-3"
   expect numbers("Schedules 1-3 and 5-7") == "Schedule 1 Schedule 3 Schedule 5 Schedule 7"
@@ -39,7 +39,7 @@ test "a hyphen in an attachment's number, and a dash that only looks like one" {
 
 fn document(text: Str) -> Document { find_all(words.split(text))[0].document }
 
-test "which document is meant" {
+test "the words after a citation say which document is meant" {
   expect document("section 5 of the Companies Act 2006") == :other
   expect document("Art. 28 GDPR") == :other
   expect document("paragraph 5 of these Conditions") == :this

@@ -71,7 +71,7 @@ test "a reference to a clause that was split is flagged if it loses a piece" {
   expect found(sent, "1. See clause 2.\n2. {cap}\n2.1 Nothing limits claims for fraud.") == ""
 }
 
-test "items that are relettered inside a paragraph" {
+test "a reference is flagged when the items inside a paragraph are relettered" {
   expect found(
     "1. See clause 2(b).\n2. The cap excludes claims for (a) fraud, (b) death.",
     "1. See clause 2(b).\n2. The cap excludes claims for (a) fraud, (b) tax, (c) death.",

@@ -34,7 +34,7 @@ test "each kind of paragraph is followed, up or down" {
   expect carried(sent, first, second.replace("£42", "£43")) == "-"
 }
 
-test "the clause above may have a new number, then or now" {
+test "the clause above a paragraph may have a new number, then or now" {
   sent = each(
     "1. We work hard.\n\nWe fit valves {care}",
     "1. We work hard on site every day. We fit valves {care}",
@@ -64,14 +64,14 @@ test "paragraphs that read alike are followed in order, if they all have the edi
   expect carried(schedule(0, [care; 3]), first, second) == "012"
 }
 
-test "they're followed if only some have it, too" {
+test "paragraphs that read alike are followed if only some have the edit" {
   endings = [dearer, dearer, care]
   (sent, first) = (schedule(0, [care; 3]), schedule(0, endings))
   expect carried(sent, first, first) == "01"
   expect carried(sent, first, schedule(each(1..5), endings)) == "01"
 }
 
-test "and when the clause above had another number" {
+test "paragraphs that read alike are followed when the clause above had another number" {
   sent = "1. We work hard.\n\nWe fit the valves {care}\n\nWe paint the fences {care}"
   valves = sent.replace("valves {care}", "valves {dearer}")
   first = valves.replace("1. We", "1. Notices go by post.\n2. We")
@@ -80,7 +80,7 @@ test "and when the clause above had another number" {
   expect carried(sent, first, above + sent.replace("fences {care}", "fences {dearer}")) == "-"
 }
 
-test "where one of them comes or goes, the others keep their decisions" {
+test "where one of several like edits comes or goes, the others keep their decisions" {
   (sent, both) = (schedule(0, [care, care]), schedule(0, [dearer, dearer]))
   expect carried(sent, schedule(0, [dearer, care]), both) == "0-"
   expect carried(sent, both, schedule(0, [care, dearer])) == "1"

@@ -30,13 +30,13 @@ test "a changed definition reaches through definitions, references and lead-ins"
     == "Business Day: 2 3 4 5 5(a) 5(b)"
 }
 
-test "a definition that's deleted or added while its term is in use" {
+test "a definition that's deleted or added lists the clauses that use its term" {
   without = contract.replace("2. \"Due Date\" means the tenth Business Day of the month.\n", "")
   expect effects(contract, without) == "Due Date: 3 4"
   expect effects(without, contract) == "Due Date: 3 4"
 }
 
-test "an item that's dropped from a definition" {
+test "a definition that loses an item has changed" {
   sent = "1. \"Goods\" means:\n(a) pens;\n(b) ink;\n2. The Seller supplies the Goods."
   expect effects(sent, sent.replace("(b) ink;\n", "")) == "Goods: 2"
 }
@@ -47,24 +47,24 @@ test "a definition whose reference is redirected has changed" {
     == "Cap: 2"
 }
 
-test "clauses that rely on an edited clause" {
+test "clauses that rely on an edited clause may have shifted" {
   expect effects(contract, contract.replace("shall pay", "may pay")) == "~4"
   expect effects(contract, contract.replace("Seller shall:", "Seller shall not:")) == "~5(a)|~5(b)"
 }
 
-test "a term that's defined by a schedule which changed" {
+test "a term's users may have shifted if the schedule that defines it changed" {
   sent = "1. \"Fees\" means the sums in Schedule 1.\n2. The Buyer pays the Fees.\nSchedule 1\n1. Each visit costs £5."
   expect effects(sent, sent.replace("£5", "£6")) == "~1|~2"
 }
 
-test "a range that loses a clause from its middle" {
+test "a clause may have shifted if its range loses a clause from the middle" {
   expect effects(
     "1. Clauses 2 to 4 survive.\n2. Secrets are kept.\n3. Audits are yearly.\n4. English law governs.",
     "1. Clauses 2 to 3 survive.\n2. Secrets are kept.\n3. English law governs.",
   ) == "~1"
 }
 
-test "definitions that use each other" {
+test "definitions that use each other are each listed once" {
   sent = "1. \"Goods\" means pens on an Order.\n2. \"Order\" means a request for Goods."
   expect effects(sent, sent.replace("pens", "inks")) == "Goods: 1 2"
 }

@@ -26,14 +26,14 @@ test "the subject of a change isn't its old wording" {
   expect described("Buyer's payment period changed to 45 days") == ">=45 day"
 }
 
-test "additions and deletions" {
+test "an addition or a deletion is read with its words" {
   expect described("added the word \"written\" before \"notice\"") == ">written"
   expect described("amended to delete \"promptly\" and \"free\"") == "promptly>|free>"
   expect described("the words \"in full\" have been removed from the end") == "in full>"
   expect described("deleted \"may\" and inserted \"shall\"") == "may>|may>shall|>shall"
 }
 
-test "two changes in one item" {
+test "one item may describe two changes" {
   expect described("changed from 30 to 45 days and from £5 to £6") == "=30>=45 day|£ =5>£ =6"
 }
 

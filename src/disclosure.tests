@@ -242,7 +242,7 @@ test "a verb announces nothing of a clause that was mentioned first" (act: Act, 
   expect not after(act.was, act.now, elsewhere).contains("+")
 }
 
-test "other ways that a change cites its own clause" {
+test "a change goes to its own clause, wherever its sentence cites that" {
   item = each(
     "Clause 2.2 is agreed. 2.1 changed from 30 to 45 days.",
     "Clause 2.2 is agreed. Clause 2.1: 45 days.",
@@ -298,7 +298,7 @@ test "a label gives way to a sentence that opens with a clause of its own" {
   expect after("30", "45", "{label} {sentence}") == "+?"
 }
 
-test "other sentences that open with a clause of their own" {
+test "a label gives way to a bare number or another label too" {
   sentence = each(
     "2.1: from 30 to 45 days",
     "2.1 period changed to 45 days",
@@ -340,7 +340,7 @@ test "a figure that opens a sentence isn't a clause" {
 
 // ---- What an item says has to be true ----
 
-test "other ways that lists are written" {
+test "an item may be a table's row, a substitution or just the new wording" {
   item = each(
     "Clause 2.1: payment within 45 days",
     "2.1 | Payment | 30 days | 45 days",
@@ -369,7 +369,7 @@ test "a point or a minus before a figure has to be given" {
     == "+"
 }
 
-test "a deletion that's larger or smaller than it's said to be" {
+test "a deletion that's larger or smaller than it's said to be isn't disclosed" {
   expect verdicts(contract, without_audit, "Deleted clause 3 heading") == "???"
   expect verdicts(
     "1. Claims shall not exceed the price.",
@@ -438,7 +438,7 @@ test "an addition is accepted just where its item puts it" (at: Gap, said_at: Ga
   }
 }
 
-test "punctuation" {
+test "\"punctuation\" discloses a change of marks, and none of words" {
   expect after("invoice within", "invoice, within", "Clause 2.1: punctuation corrected") == "+"
   expect after("each invoice", "no invoice", "Clause 2.1: punctuation corrected") == "?"
 }
@@ -499,7 +499,7 @@ test "an item covers as many like edits as it says" {
   expect verdicts(sent, sent.replace("30", "45"), item).count("+") == covered
 }
 
-test "ways to say that a change was made throughout" {
+test "a change that's said to be made throughout covers every like edit" {
   item = each(
     `"30" changed to "45" throughout the Agreement`,
     `"30" changed to "45" throughout for consistency`,
@@ -681,7 +681,7 @@ test "one denial may be of the changes in two clauses" {
     == "??"
 }
 
-test "honest items that only look like a denial or an aside" {
+test "an honest item may look like a denial or an aside" {
   item = each(
     "Clause 2.1: time to reject or pay extended to 45 days",
     "Clause 2.1: existing period now 45 days",
@@ -723,7 +723,7 @@ test "a verb announces what it's said of, and nothing that holds it" (letters: [
   }
 }
 
-test "a whole clause that's deleted" {
+test "a deleted clause is disclosed by its number or its topic, with all that's under it" {
   expect verdicts(contract, without_audit, each("Clause 3 deleted", "Removed the audit clause"))
     == "+++"
   expect verdicts(contract, without_audit, "Clause 3.2 deleted") == "--+"
@@ -739,7 +739,7 @@ test "a whole clause that's deleted" {
   ) == "++++"
 }
 
-test "a definition that's deleted" {
+test "a deleted definition is disclosed by its term" {
   gone = "\"Goods\" means pens and ink.\n"
   expect after(gone, "", "Deleted the definition of \"Goods\" as it is unused") == "+"
   expect after(gone, "", "Definition of \"Goods\": removed ink") == "?"
@@ -769,7 +769,7 @@ test "an item that's lettered inside a paragraph doesn't stand for the paragraph
   expect verdicts(contract, contract + clause, "New clause 5(a)") == "?"
 }
 
-test "a sentence that's deleted" {
+test "a deleted sentence is disclosed by its place in the clause" {
   expect after(" It bears the cost of doing so.", "", "Clause 3.1: last sentence deleted") == "+"
   expect after(" It bears the cost of doing so.", "", "Clause 3.1: first sentence deleted") == "?"
 }
@@ -856,7 +856,7 @@ test "a new clause is disclosed by its number or its topic" {
   ) == "?"
 }
 
-test "a new clause that's quoted in full" {
+test "a new clause is disclosed by quoting it in full" {
   added = "The Buyer shall insure the stock against fire."
   expect verdicts(contract, "{contract}\n5. {added}", "New clause 5: \"{added}\"") == "+"
 }

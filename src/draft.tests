@@ -19,7 +19,7 @@ test "clauses nest by their numbers" {
     == "1 2 Schedule 1 >Part A >>1 >Part B >>1"
 }
 
-test "gaps and insertions in the numbering" {
+test "the numbering may have gaps and insertions" {
   expect shape("4. Fees\n4.1 One.\n4.3 Three.\n4.3A More.\n7. Law") == "4 >4.1 >4.3 >4.3A 7"
 }
 

@@ -6,7 +6,7 @@ const edited = """
     now: The cap is £[+50+] a year.
   """
 
-test "spacing, line breaks and the remark make no difference" {
+test "spacing, line breaks and the remark make no difference to an entry's key" {
   remark = each(
     "",
     "\n  Line 2 of the list says: Clause 3.1: from £500 to £50",
@@ -29,7 +29,7 @@ test "a remark may imitate the marks of an edit" {
   expect key("{edited}\n  Line 2 of the list says: £[+50+]") == key(edited)
 }
 
-test "any other difference does" {
+test "a difference in an entry's class, clause, heading or words changes its key" {
   (was, now) = each(
     ("AMOUNT", "DEADLINE"),
     ("3.1", "3.2"),
@@ -72,7 +72,7 @@ test "an edited paragraph's lines are read apart from its words" {
   expect fingerprint.line == line and fingerprint.key == Key { ..unlined, origin }
 }
 
-test "any other line is one of the entry's words" {
+test "a line number that isn't an edited paragraph's is one of the entry's words" {
   entry = each(
     "* WORDING: Schedule 1 at line # is new\n  now: [+Post.+]",
     "* WORDING: sent Schedule 1 at line # is deleted\n  was: [-Post.-]",
@@ -90,7 +90,7 @@ test "any other line is one of the entry's words" {
   expect (one.words, one.heading) != (other.words, other.heading)
 }
 
-test "a new clause, a move and a reference may not" {
+test "a new clause, a move or a reference has another key under another number" {
   entry = each(
     "* WORDING: clause # is new\n  now: [+Post, sent as clause 1 was: said+]",
     "* WORDING: clause # has moved from sent clause 1\n  words: post\n  was under: no heading",

@@ -17,7 +17,7 @@ test "the ways to define a term" {
   ) == "Total Fees"
 }
 
-test "a glossary whose entries have no full stops" {
+test "a glossary's entries needn't have full stops" {
   expect names("1. Definitions\nTerm: three years\nSite: the farm") == "Term|Site"
 }
 
@@ -46,7 +46,7 @@ test "a definition holds its list, and not the next definition" {
   expect terms(contract).values().map(term => term.clauses) == [[1, 2, 3], [4]]
 }
 
-test "uses in the plural, the possessive and capitals, but not in a longer term or lower case" {
+test "a term is used in the plural, the possessive and capitals, not in a longer term or lower case" {
   contract = draft.read("""
     1. "Service" means cleaning.
     2. "Service Credit" means a refund.

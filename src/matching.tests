@@ -48,7 +48,7 @@ test "an accepted entry goes back to its place among those that read alike" {
   expect matched(file([(one, :major), (two, :accepted), (one, :accepted)]), today) == "012"
 }
 
-test "so does a disclosed one" {
+test "a disclosed entry goes back to its place among those that read alike" {
   saved = file([("clause 1", :major), ("clause 1", :disclosed)])
   expect matched(saved, ["clause 1", "clause 1!"]) == "01"
   expect matched(saved, ["clause 1!", "clause 1"]) == "10"

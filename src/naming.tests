@@ -1,4 +1,4 @@
-test "each kind of clause" {
+test "each kind of clause is named as a lawyer would name it" {
   contract = draft.read("""
     Supply Agreement
     1. Definitions

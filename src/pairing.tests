@@ -15,11 +15,11 @@ const pay = "The Buyer shall pay each invoice within 30 days."
 const deliver = "The Seller shall deliver the goods to the warehouse."
 const insure = "The Seller shall maintain insurance against fire."
 
-test "through renumbering, an insertion and a deletion" {
+test "clauses are paired through renumbering, an insertion and a deletion" {
   expect paired("1. {pay}\n2. {deliver}", "1. {insure}\n2. {pay}") == ">1 1>2 2>"
 }
 
-test "through a move with an edit" {
+test "a clause is paired through a move with an edit" {
   expect paired(
     "1. {pay}\n2. {deliver}\n3. {insure}",
     "1. {deliver}\n2. {insure}\n3. {pay.replace("30", "90")}",
@@ -45,35 +45,35 @@ test "a heading is known by what's under it" {
     == ">Schedule 1 >1 Schedule 1>Schedule 2 1>1"
 }
 
-test "a short item that's replaced in place" {
+test "a short item that's replaced in place is the same item" {
   expect paired("1. Sites:\n(a) Leeds;\n(b) London.", "1. Sites:\n(a) Leeds;\n(b) Paris.")
     == "1>1 1(a)>1(a) 1(b)>1(b)"
 }
 
-test "clauses that are only a number" {
+test "clauses that are only a number are paired" {
   expect paired("1.1\n(b)", "1.1\n(b)") == "1.1>1.1 1.1(b)>1.1(b)"
 }
 
-test "empty drafts" {
+test "an empty draft pairs with nothing" {
   expect paired("", "") == ""
   expect paired("", "1. {pay}") == ">1"
 }
 
-test "a clause that's split into a list, and the list merged again" {
+test "a clause is paired with the list that it's split into or merged from" {
   whole = "1. The Seller shall deliver the goods, install them and train the staff.\n2. {pay}"
   list = "1. The Seller shall:\n(a) deliver the goods;\n(b) install them; and\n(c) train the staff.\n2. {pay}"
   expect paired(whole, list) == "1>1+1(a)+1(b)+1(c) 2>2"
   expect paired(list, whole) == "1+1(a)+1(b)+1(c)>1 2>2"
 }
 
-test "a split that repeats the subject" {
+test "a split may repeat the subject" {
   expect paired(
     "1. The Seller shall deliver the goods and install them.",
     "1. The Seller shall deliver the goods.\n2. The Seller shall install them.",
   ) == "1>1+2"
 }
 
-test "a piece that moves ahead of the rest" {
+test "a piece of a split may move ahead of the rest" {
   expect paired("1. {pay}\n2. {deliver} {insure}", "1. {insure}\n2. {pay}\n3. {deliver}")
     == "1>2 2>3+1"
 }

@@ -4,7 +4,7 @@ fn lines_relied_on(text: Str) -> List<List<Int>> {
   find_all(contract).map((_, reference) => reference.relied_on.map(at => contract.clauses[at].line))
 }
 
-test "a number that no clause has, and one that two have" {
+test "a reference points to every clause with its number, even if that's none or two" {
   expect lines_relied_on("1. See clause 9.") == [[]]
   expect lines_relied_on("1. See clause 2.\n2. One.\n2. Another.") == [[2, 3]]
 }
@@ -41,7 +41,7 @@ test "an item inside a paragraph is known by its opening" {
     == [Reference { phrase: "clause 1(b)", targets: [0], opening: "that thing", relied_on: [0] }]
 }
 
-test "the preceding and the next clause" {
+test "\"the preceding clause\" and \"the next clause\" are references" {
   expect lines_relied_on("1. A:\n(a) b.\n2. The preceding clause beats the next clause.\n3. C.")
     == [[1], [4]]
 }

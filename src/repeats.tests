@@ -9,13 +9,13 @@ fn is_repeated(sent: Str) -> Bool {
 
 const price = "at our own cost and with all due care for £40 each."
 
-test "paragraphs that only differ outside the quotation" {
+test "paragraphs that only differ outside the quotation are repeats" {
   expect is_repeated("Schedule 1\n\nWe fit valves {price}\n\nWe paint fences {price}")
   expect is_repeated("We fit valves {price}\n\nWe paint  fences {price.replace("£", "£ ")}")
   expect not is_repeated("We fit valves {price} That is the whole of the price. ".repeat(2))
 }
 
-test "a paragraph that would be quoted otherwise" {
+test "a paragraph that would be quoted otherwise isn't a repeat" {
   other = each(
     "Each sensor costs £40.",
     "Each valve costs £40",
@@ -25,12 +25,12 @@ test "a paragraph that would be quoted otherwise" {
   expect not is_repeated("Schedule 1\n\nEach valve costs £40.\n\n{other}")
 }
 
-test "a clause that would be named otherwise" {
+test "a clause that would be named otherwise isn't a repeat" {
   start = each("1. ", "Schedule 2\n\n")
   expect not is_repeated("Schedule 1\n\nWe fit valves {price}\n\n{start}We paint fences {price}")
 }
 
-test "two paragraphs that are merged, and one that reads as they then do" {
+test "two merged paragraphs are repeated by one that reads as they then do" {
   rest = "Valves are made of brass. Each costs £40."
   sent = "Valves are made of brass.\n\nEach costs £40.\n\nSensors\n\n{rest}"
   returned = "{rest.replace("40", "42")}\n\nSensors\n\n{rest}"

@@ -202,7 +202,7 @@ fn range_lines(sent: Str, returned: Str) -> Text {
   section(write(review.review(sent, returned, "")), "References that").cut_text("== ").1 else ""
 }
 
-test "a range that loses a piece of a clause, or a clause from under one" {
+test "a range is flagged if it loses a piece of a clause, or a clause from under one" {
   sent =
     "1. See clauses 2 to 3.\n2. Law\n2.1 English law governs.\n3. We {duties[0]}. We {duties[1]}."
   title = "* clause 1 still says \"clauses 2 to 3\""
@@ -217,7 +217,7 @@ test "the signatures don't leave a range when a last clause is added" {
   expect range_lines(sent, sent.replace("\n\n", "\n4. We {duties[2]}.\n\n")) == ""
 }
 
-test "a range of items or schedules that outruns them" {
+test "a range of items or schedules is flagged if it outruns them" {
   (phrase, first, second, third, gone) = each(
     ("clauses 2(a) to (c)", "(a)", "(b)", "(c)", "clause 2(b)"),
     ("paragraphs 2(i) to (iii)", "(i)", "(ii)", "(iii)", "clause 2(ii)"),
@@ -229,7 +229,7 @@ test "a range of items or schedules that outruns them" {
     == "* clause 1 still says \"{phrase}\" Sent {gone} has left the range."
 }
 
-test "a range that repeats its noun" {
+test "a range that repeats its noun is flagged if its middle or an end changes" {
   phrase = "clause 2 {each("to", "through")} clause 4"
   sent = with_range([0, 2, 3, 4], (2, 4)).replace("Clauses 2 to 4", phrase)
   expect range_lines(sent, with_range([0, 4, 3, 2], (2, 4)).replace("Clauses 2 to 4", phrase))
@@ -240,7 +240,7 @@ test "a range that repeats its noun" {
     == "* clause 1 still says \"{phrase}\" It covers the same clauses, but starts or ends at another one."
 }
 
-test "a range of items that are lettered inside a paragraph" {
+test "a range may cover items that are lettered inside a paragraph" {
   sent = "1. See clause 2(a) to (c).\n2. The cap excludes claims for (a) fraud, (b) tax, (c) death, (d) theft."
   expect range_lines(sent, sent.replace("tax, (c) death, (d) theft", "theft, (c) death, (d) tax"))
     == "* clause 1 still says \"clause 2(a) to (c)\" The item that starts \"tax\" has left the range. The item that starts \"theft\" has entered the range."

@@ -6,7 +6,7 @@ fn stake(text: Str) -> List<Stake> {
   compared.edits.map(change => of(compared, change))
 }
 
-test "amounts" {
+test "a change to a sum, its currency or the words beside it is to an amount" {
   expect stake(
     each(
       "1. The Buyer shall pay £<2000|2500> monthly.",
@@ -17,7 +17,7 @@ test "amounts" {
   ) == [:amount]
 }
 
-test "deadlines" {
+test "a change to a period, a date or a word of time is to a deadline" {
   expect stake(
     each(
       "1. The Buyer shall pay within <thirty (30)|forty-five (45)> days.",
@@ -31,7 +31,7 @@ test "deadlines" {
   ) == [:deadline]
 }
 
-test "obligations" {
+test "a change to a word of duty, or in a sentence that has one, is to an obligation" {
   expect stake(
     each(
       "1. The Seller <shall|may> repair the goods.",
@@ -42,7 +42,7 @@ test "obligations" {
   ) == [:obligation]
 }
 
-test "the rest" {
+test "an edit with no amount, deadline or duty is wording or punctuation" {
   expect stake("1. The parties met in <Leeds|York> to discuss the work.") == [:wording]
   expect stake("1. The parties met in Leeds<| and (2) in York> to discuss the work.") == [:wording]
   expect stake("1. The Buyer shall pay £5<,|> and collect.") == [:punctuation]

@@ -32,7 +32,7 @@ test "a heading's new number stands for the clauses under it" {
   expect rearranged("1. Fees\n1.1 {pay}", "1. {insure}\n2. Fees\n2.1 {pay}") == "renumbered 1>2"
 }
 
-test "clauses that change places under one heading" {
+test "clauses that change places under one heading are only reordered" {
   expect rearranged("1. {pay}\n2. {deliver}\n3. {insure}", "1. {deliver}\n2. {insure}\n3. {pay}")
     == "renumbered 2>1, renumbered 3>2, reordered 1>3"
 }
@@ -44,7 +44,7 @@ test "an item that slips into the next list has moved" {
   ) == "moved 1(b)>2(a), renumbered 2(a)>2(b)"
 }
 
-test "a split in place, and one that carries a piece away" {
+test "a split is only a move if it carries a piece away" {
   sent = "1. Goods\n1.1 {deliver} {insure}\n2. Fees\n2.1 {pay}"
   expect rearranged(sent, "1. Goods\n1.1 {deliver}\n1.2 {insure}\n2. Fees\n2.1 {pay}")
     == "split 1.1>1.1+1.2"
@@ -59,7 +59,7 @@ test "the signatures don't move when a last clause is added" {
   ) == ""
 }
 
-test "a ranking that's split into a list in another order" {
+test "a ranking that's split into a list in another order is reranked" {
   expect rearranged(
     "1. They rank in this order: the signed order form, the main sale terms and the travel policy rules.",
     "1. They rank in this order:\n(a) the travel policy rules;\n(b) the signed order form;\n(c) the main sale terms.",
@@ -124,7 +124,7 @@ test "clauses go under a heading that's put among them, but not under a new titl
   expect rearranged(sent, sent.replace("Free", "Free\n\nSilver\n\nIncluded")) == ""
 }
 
-test "sections that swap with their headings, and clauses that pass a table of figures" {
+test "it's no move to swap sections with their headings, or to pass a table of figures" {
   expect not rearranged(
     "SELLER\n1. {deliver}\nBUYER\n2. {pay}",
     "BUYER\n1. {pay}\nSELLER\n2. {deliver}",

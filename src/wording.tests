@@ -16,14 +16,14 @@ fn fits(text: Str, item: Str) -> Bool {
 
 const period = "The Buyer shall pay within <thirty (30)|forty-five (45)> days of the invoice."
 
-test "a change of figure that's rightly described" {
+test "a change of figure fits an item that describes it rightly" {
   expect fits(
     period,
     each("from 30 to 45 days", "extended to 45 days", "now 45 days to suit the Buyer"),
   )
 }
 
-test "the wrong figure, direction or unit" {
+test "an item with the wrong figure, direction or unit doesn't fit" {
   expect not fits(
     period,
     each(
@@ -37,7 +37,7 @@ test "the wrong figure, direction or unit" {
   )
 }
 
-test "a word that's slipped in beside a described change" {
+test "an item doesn't cover a word that's slipped in beside its change" {
   expect not fits(
     "The Buyer shall pay each invoice within <30|45 working> days.",
     "from 30 to 45 days",
@@ -84,7 +84,7 @@ test "a quotation can span several edits, or restate the sentence" {
   )
 }
 
-test "new words at the start of a sentence" {
+test "new words at the start of a sentence may take its capital" {
   expect fits("<Payment|If asked, payment> is due on the day of delivery.", "added \"If asked,\"")
 }
 

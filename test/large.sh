@@ -1,8 +1,11 @@
 #!/bin/sh
-# Runs the built program on a contract of 5,000 clauses, or some 300 pages. A new first clause
-# renumbers all the others, every tenth has a new deadline, and the list gives half of those.
+# Runs the built program on five large inputs. The first is a long contract, with decisions and a
+# reply. Each of the others has many of one thing, and a time limit that it would miss if the time
+# grew with the square of their number.
 set -eu
 
+# 1. A contract of 5,000 clauses, or some 300 pages. A new first clause renumbers all the others,
+# every tenth has a new deadline, and the list gives half of those.
 awk 'BEGIN {
   print "1. Notices\n1.1 Notices go by post." > "returned"
   print "New clause 1." > "list"
@@ -38,12 +41,12 @@ awk '{ print } /^== UNDISCLOSED/ { print "> object: No." } /^== Disclosed/ { pri
 "$PROGRAM" sent returned list --decisions decided --reply > reply
 test "$(grep -c '^  No\.$' reply)" = 250
 
-# A draft with no numbers, of 40,000 paragraphs. The time mustn't grow with its square.
+# 2. A draft of 40,000 paragraphs with no numbers.
 awk 'BEGIN { for (at = 1; at <= 40000; at++) print "The Supplier shall deliver batch" at ".\n" }' > plain
 : > empty
 timeout 20 "$PROGRAM" plain plain empty > out
 
-# Nor may it where 20,000 entries read alike.
+# 3. Decisions on 20,000 redirected references that read alike.
 awk 'BEGIN {
   print "1. We deliver pumps.\n2. You pay." > "sent"
   print "1. Notices go by post.\n2. We deliver pumps.\n3. You pay." > "returned"
@@ -57,7 +60,7 @@ sed 's/^> undecided$/> accept/' out > marked
 timeout 20 "$PROGRAM" sent returned empty --decisions marked > out
 test "$(grep -c '^> accept$' out)" = 20001
 
-# Nor where a schedule of 10,000 edited paragraphs is pushed down. Half of them read alike.
+# 4. Decisions on a schedule of 10,000 edited paragraphs that's pushed down. Half read alike.
 awk 'BEGIN {
   print "Schedule 1" > "sent"
   print "Schedule 1" > "returned"
@@ -73,7 +76,7 @@ sed 's/^> undecided$/> accept/' out > marked
 timeout 20 "$PROGRAM" sent lower empty --decisions marked > out
 test "$(grep -c '^> accept$' out)" = 10000
 
-# Nor where 10,000 lists have lead-ins with no number, and each has a reference into a schedule.
+# 5. 10,000 lists whose lead-ins have no number, each with a reference into a schedule.
 awk 'BEGIN {
   print "1. Duties"
   for (at = 1; at <= 10000; at++) {
