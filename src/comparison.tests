@@ -96,7 +96,7 @@ test "each reference in a long list that's left behind is flagged" {
   ) == "now>later|>{audit}|!2|!3|!4|!5|!6"
 }
 
-// Each way to write a reference that README.md gives, with # for the number.
+// Each way to write a reference that NOTES.md gives, with # for the number.
 const reference_forms: List<Text> = [
   "A breach of clause # lets it end.",
   "A breach of Section # lets it end.",
